@@ -1,0 +1,23 @@
+import ./fabric { Fabric, Stitch }
+
+// Three stitches wide, with the left two crossed in row 2. Stitch n has 10 + n mm of yarn, so the
+// whole has 186 mm.
+//
+//     11 10  9
+//      |  |  |
+//      6  7  8
+//       X    |
+//      5  4  3
+//      |  |  |
+//      0  1  2
+pub fn sampler() -> Fabric {
+  links: [Size?] = [none, none, none, 2, 1, 0, 4, 5, 3, 8, 7, 6]
+  var fabric = Fabric()
+  for id, below in links {
+    row = id / 3
+    column = if row % 2 == 0 { id % 3 } else { 2 - id % 3 }
+    fabric.add(Stitch { row, column, length: u8(10 + id), below })
+  }
+
+  fabric
+}

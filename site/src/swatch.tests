@@ -1,0 +1,46 @@
+import ./helpers { sampler }
+
+test "a wale follows its loops across a cable" {
+  expect sampler().wale(5) == [0, 5, 7, 10]
+  expect sampler().wale(11) == [1, 4, 6, 11]
+}
+
+test "a stitch is held until the loop through it has gone" {
+  var swatch = Swatch(sampler())
+  expect not swatch.drop(6)
+  expect swatch.drop(11) and swatch.drop(6)
+
+  // Stitch 5 lies under the gap, but the cable took its loop the other way.
+  expect not swatch.drop(5)
+  expect swatch.drop(4)
+  expect not swatch.drop(1)
+  expect swatch.yarn == Yarn { knitted: 135, in_ladders: 21 + 16 + 14, in_heap: 200 }
+}
+
+test "the hook takes a ladder's rungs from the bottom up" {
+  var swatch = Swatch(sampler())
+  expect swatch.drop(11) and swatch.drop(6)
+  expect not swatch.hook(11)
+  expect swatch.hook(6) and swatch.hook(11)
+  expect swatch == Swatch(sampler())
+}
+
+test "pulling takes stitches and rungs alike, in the order of the yarn" {
+  var swatch = Swatch(sampler())
+  expect swatch.drop(10) and swatch.drop(7)
+  expect swatch.pull() == 11 and swatch.pull() == 10
+  expect swatch.yarn == Yarn { knitted: 128, in_ladders: 17, in_heap: 241 }
+
+  for id in reverse 0..10 { expect swatch.pull() == id }
+  expect swatch.pull() is none
+  expect swatch.yarn == Yarn { knitted: 0, in_ladders: 0, in_heap: 386 }
+}
+
+test "knitting back over a ladder leaves a rung" {
+  var swatch = Swatch(sampler())
+  expect swatch.drop(10) and swatch.drop(7)
+  expect swatch.pull() == 11 and swatch.pull() == 10
+  expect swatch.knit_back() == 10 and swatch.knit_back() == 11
+  expect swatch.states[10] == :dropped and swatch.states[11] == :knitted
+  expect swatch.knit_back() is none
+}
