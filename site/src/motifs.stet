@@ -5,13 +5,13 @@ import ./fabric { Face }
 // `cast_on` has a k for each knit and a p for each purl. The crossings come round every `repeat`
 // rows.
 pub table Motif   | title: Str        | cast_on: Str   | repeat: Int {
-  rope            | "rope"            | "kkkk"         | 4
+  rope            | "rope"            | "kkkk"         | 6
   hawser          | "hawser"          | "kkkkkk"       | 8
-  wave            | "wave"            | "kkkk"         | 10
-  plait           | "plait"           | "kkkkkk"       | 6
+  wave            | "wave"            | "kkkk"         | 12
+  plait           | "plait"           | "kkkkkk"       | 8
   horseshoe       | "horseshoe"       | "kkkkkkkk"     | 6
-  honeycomb       | "honeycomb"       | "kkkkkkkk"     | 8
-  hugs_and_kisses | "hugs and kisses" | "kkkkkkkk"     | 16
+  honeycomb       | "honeycomb"       | "kkkkkkkk"     | 10
+  hugs_and_kisses | "hugs and kisses" | "kkkkkkkk"     | 20
   diamond         | "diamond"         | "pppkkkkppp"   | 14
   net             | "fishing net"     | "pkkkkppkkkkp" | 8
 }
@@ -20,13 +20,13 @@ pub table Motif   | title: Str        | cast_on: Str   | repeat: Int {
 fn Motif.crossings(self) -> List<Crossing> {
   match self {
     :rope => [cross(2, 0, :left)]
-    :hawser => [cross(4, 0, :left, left: 3, right: 3)]
-    :wave => [cross(2, 0, :left), cross(7, 0, :right)]
-    :plait => [cross(2, 0, :left), cross(5, 2, :right)]
-    :horseshoe => @with_mirror([cross(3, 0, :right)])
-    :honeycomb => @with_mirror([cross(2, 0, :right), cross(6, 0, :left)])
+    :hawser => [cross(2, 0, :left, left: 3, right: 3)]
+    :wave => [cross(2, 0, :left), cross(8, 0, :right)]
+    :plait => [cross(2, 0, :left), cross(6, 2, :right)]
+    :horseshoe => @with_mirror([cross(2, 0, :right)])
+    :honeycomb => @with_mirror([cross(2, 0, :right), cross(7, 0, :left)])
     :hugs_and_kisses => @with_mirror([
-      cross(2, 0, :right), cross(6, 0, :left), cross(10, 0, :left), cross(14, 0, :right),
+      cross(2, 0, :right), cross(7, 0, :left), cross(12, 0, :left), cross(17, 0, :right),
     ])
     :diamond => [cross(2, 3, :left)]
       + @with_mirror([go_left(4, 3), go_left(6, 2), go_left(8, 1)])
@@ -54,12 +54,12 @@ fn Motif.with_mirror(self, half: [Crossing]) -> List<Crossing> {
   half.flat_map(crossing => [crossing, crossing.mirrored(@cast_on.size)])
 }
 
-// A panel of this motif alone. The top row is left plain, so that its loops stand in a line.
+// A panel of this motif alone. The rows at each end are left plain, so that the edges lie straight.
 pub fn Motif.chart(self, rows: Size, rise: Size = 0) -> Chart {
   var crossings = List<Crossing>()
   for crossing in @crossings() {
-    var row = crossing.row + rise
-    while row < rows - 1 {
+    var row = crossing.row + rise + 2
+    while row < rows - 2 {
       crossings.push(Crossing { ..crossing, row })
       row += @repeat
     }

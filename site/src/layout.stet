@@ -1,0 +1,44 @@
+// Where things lie on the table, and how the table fits the canvas.
+import ./vector { Vector }
+
+pub const heap_radius = 6.2
+
+// `ring` and `hook` are where those rest, and `heap` is the heap's middle. The view has to show
+// everything from `top_left` to `bottom_right`.
+pub data Layout { ring: Vector, heap: Vector, hook: Vector, top_left: Vector, bottom_right: Vector }
+
+// The heap goes beside the swatch, or above it on a tall screen.
+pub fn Layout.new(swatch_size: Vector, is_tall: Bool) -> Layout {
+  right = swatch_size.x / 2.0
+  bottom = swatch_size.y / 2.0
+  hook = Vector { x: -6.0, y: bottom + 3.2 }
+  if is_tall {
+    return Layout {
+      ring: Vector { x: right - 6.0, y: -bottom - 6.0 },
+      heap: Vector { x: -5.0, y: -bottom - 8.5 },
+      hook,
+      top_left: Vector { x: -right - 1.5, y: -bottom - 15.5 },
+      bottom_right: Vector { x: right + 1.5, y: bottom + 6.0 },
+    }
+  }
+
+  Layout {
+    ring: Vector { x: right + 5.5, y: -bottom + 2.5 },
+    heap: Vector { x: right + 9.0, y: 4.5 },
+    hook,
+    top_left: Vector { x: -right - 2.5, y: -bottom - 4.0 },
+    bottom_right: Vector { x: right + 17.0, y: bottom + 6.0 },
+  }
+}
+
+// `scale` is a stitch's width in CSS pixels, and `origin` is the pixel at the swatch's middle.
+pub data Camera { scale: F64, origin: Vector }
+
+pub fn Layout.camera(self, canvas_size: Vector) -> Camera {
+  span = @bottom_right - @top_left
+  scale = max(min(canvas_size.x / span.x, canvas_size.y / span.y), 1.0)
+  Camera { scale, origin: canvas_size / 2.0 - @top_left.toward(@bottom_right, 0.5) * scale }
+}
+
+pub fn Camera.place_at(self, pixel: Vector) -> Vector { (pixel - @origin) / @scale }
+pub fn Camera.pixel_at(self, place: Vector) -> Vector { @origin + place * @scale }

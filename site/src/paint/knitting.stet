@@ -1,0 +1,116 @@
+// Paints the swatch: a V for each knit, and a bump for each purl.
+import browser
+import ../shape { Shape, row_height }
+import ../swatch { Swatch }
+import ../vector { Vector }
+import ./brush { Brush }
+
+// The outline of a loop that has nothing through it, in its stitch's frame.
+const open_loop: List<(F64, F64)> = [
+  (-0.36, 0.5), (-0.36, 1.0), (0.0, 1.35), (0.36, 1.0), (0.36, 0.5),
+]
+
+// A stitch's middle, the step from there to the next row, and a step of its width to the right.
+data Frame { middle: Vector, up: Vector, right: Vector }
+
+fn Frame.at(self, x: F64, y: F64) -> Vector { @middle + @right * x + @up * y }
+
+pub fn paint(brush: Brush, swatch: Swatch, shape: Shape, places: [Vector]) {
+  paint_backing(brush, swatch, places)
+  for layer in shape.layers {
+    for id in layer {
+      height = shape.spots[id].height
+      if swatch.is_knitted(id) and height > 0.3 { paint_cable_shadow(brush, places[id], height) }
+    }
+
+    for id in layer {
+      if swatch.is_knitted(id) {
+        paint_stitch(brush, swatch, places, id, shape.spots[id].height)
+      }
+    }
+  }
+}
+
+// The yarn at the back, which joins each stitch to the next and shows dimly between them.
+fn paint_backing(brush: Brush, swatch: Swatch, places: [Vector]) {
+  pen = brush.pen
+  var joins = List<(Vector, Vector)>()
+  for id in 1..swatch.attached {
+    if swatch.is_knitted(id - 1) and swatch.is_knitted(id) {
+      joins.push((places[id - 1], places[id]))
+    }
+  }
+
+  brush.use_table_units()
+  pen.begin_path()
+  for (from, to) in joins {
+    pen.move_to(from.x, from.y)
+    pen.line_to(to.x, to.y)
+  }
+
+  pen.line_width = 0.95
+  pen.stroke_style = brush.wool.color(0.34)
+  pen.stroke()
+  for (from, to) in joins {
+    if from.distance_to(to) > 1.15 { brush.twist(from, to, 0.62, 0.56) }
+  }
+}
+
+fn paint_cable_shadow(brush: Brush, place: Vector, height: F64) {
+  middle = place + Vector { x: 0.1, y: 0.22 }
+  reach = Vector { x: 1.2 }
+  brush.shadow(middle - reach, middle + reach, 2.4, opacity: 0.62 * height * height)
+}
+
+fn paint_stitch(brush: Brush, swatch: Swatch, places: [Vector], id: Size, height: F64) {
+  stitch = swatch.fabric.stitches[id]
+  frame = frame_of(swatch, places, id)
+
+  // Handspun wool is never quite even.
+  unevenness = F64(id * 7919 % 13 - 6) * 0.006
+  light = unevenness + match stitch.face {
+    :knit => 0.92 + height * if height > 0.0 { 0.08 } else { 0.24 }
+    :purl => 0.72 + height * 0.08
+  }
+
+  if swatch.holder(id) is none { brush.yarn(open_loop.map(((x, y)) => frame.at(x, y)), light) }
+  match stitch.face {
+    :knit => paint_knit(brush, frame, light)
+    :purl => paint_purl(brush, frame, light)
+  }
+
+  if stitch.below is none { paint_cast_on(brush, frame) }
+}
+
+fn frame_of(swatch: Swatch, places: [Vector], id: Size) -> Frame {
+  below = swatch.fabric.stitches[id].below
+  above = swatch.holder(id)
+  rise = places[above else id] - places[below else id]
+  up = match (below, above) {
+    (none, none) => Vector { y: -row_height }
+    (some(_), some(_)) => rise / 2.0
+    else => rise
+  }
+
+  Frame { middle: places[id], up, right: up.turned().with_length(1.0) }
+}
+
+fn paint_knit(brush: Brush, frame: Frame, light: F64) {
+  for side in [-1.0, 1.0] {
+    brush.twist(frame.at(0.03 * side, -0.88), frame.at(0.5 * side, 0.88), 0.6, light - 0.03 * side)
+  }
+}
+
+// A purl shows the head of the loop below, and the yarn that dips from it to the next stitch.
+fn paint_purl(brush: Brush, frame: Frame, light: F64) {
+  right = Vector { x: 1.0 }.toward(frame.right, 0.3)
+  dip = frame.middle + Vector { y: 0.36 }
+  brush.twist(dip - right * 0.05, dip + right * 0.87, 0.54, light - 0.12)
+  brush.twist(frame.middle - right * 0.56, frame.middle + right * 0.56, 0.6, light)
+}
+
+fn paint_cast_on(brush: Brush, frame: Frame) {
+  edge = frame.middle + Vector { y: 0.6 }
+  slant = Vector { x: 0.75, y: -0.2 }
+  brush.twist(edge - slant, edge + slant, 0.62, 0.9)
+}
