@@ -3,4 +3,4 @@
 @palette { color: #a8402f; gray: warm }
 
 body { background: #16262e }
-canvas { display: block; width: 100%; height: 100dvh }
+canvas { display: block; width: 100%; height: 100dvh; touch-action: none }

@@ -46,6 +46,15 @@ pub fn Fabric.add(edit self, stitch: Stitch) {
   @above.push(none)
 }
 
+// A stitch's neighbours along the yarn, unless the row turns there.
+pub fn Fabric.previous_in_row(self, id: Size) -> Size? {
+  if id > 0 and @stitches[id - 1].row == @stitches[id].row { id - 1 } else { none }
+}
+
+pub fn Fabric.next_in_row(self, id: Size) -> Size? {
+  if id + 1 < @size() and @stitches[id + 1].row == @stitches[id].row { id + 1 } else { none }
+}
+
 // The whole column of loops that a stitch belongs to, from the cast-on up. Knitters call it a wale.
 pub fn Fabric.wale(self, id: Size) -> List<Size> {
   var foot = id

@@ -72,7 +72,7 @@ fn layer_of(stitch: Stitch, is_over: Bool) -> Size {
 fn charted_xs(fabric: Fabric, width: F64) -> List<F64> {
   var xs = List<F64>(), along = 0.0
   for id, stitch in fabric.stitches {
-    if id > 0 and fabric.stitches[id - 1].row != stitch.row { along = 0.0 }
+    if fabric.previous_in_row(id) is none { along = 0.0 }
     x = along + (width_of(stitch) - width) / 2.0
     xs.push(if stitch.row % 2 == 0 { x } else { -x })
     along += width_of(stitch)

@@ -1,30 +1,58 @@
-// The canvas, which keeps itself sharp at any size.
+// The canvas, and the loop that moves and paints what's on it.
 import browser
-import ./design { Design }
-import ./layout { Camera, Layout }
+import ./layout { Camera }
 import ./paint/brush { Brush }
 import ./paint/knitting
-import ./shape { Shape }
-import ./swatch { Swatch }
+import ./play
 import ./vector { Vector }
 
-fn paint(canvas: HTMLCanvasElement) {
-  pen = canvas.get_context("2d") else return
-  size = Vector { x: F64(canvas.client_width), y: F64(canvas.client_height) }
-  ratio = window.device_pixel_ratio
-  canvas.width = (size.x * ratio).to_int_clamped(1, 8192)
-  canvas.height = (size.y * ratio).to_int_clamped(1, 8192)
-
-  swatch = Swatch(Design(6).chart().knit())
-  shape = Shape(swatch.fabric)
-  camera = Layout(shape.size, size.y > size.x).camera(size * ratio)
-  knitting.paint(Brush(pen, camera, :bawneen), swatch, shape, shape.spots.map(spot => spot.place))
-}
+// A hidden tab gets no frames, so a long gap between two counts as this many milliseconds.
+const longest_frame = 100.0
 
 pub view Stage() {
   <canvas
     role="img"
     aria-label="The swatch"
-    on.mount={ResizeObserver(_ => paint(element)).observe(element)}
+    on.mount={await animate(element)}
+    on.pointerdown={play.press(event)}
+    on.pointermove={play.move(event)}
+    on.pointerup={play.lift(event)}
+    on.pointercancel={play.lift(event)}
   ></canvas>
+}
+
+fn animate(canvas: HTMLCanvasElement) {
+  pen = canvas.get_context("2d") else return
+  ResizeObserver(_ => measure(canvas)).observe(canvas)
+  measure(canvas)
+
+  var brush = Brush(pen, fit(canvas), :bawneen)
+  loop {
+    await until play.needs_frame
+    var last_frame: F64? = none
+    while play.needs_frame {
+      now = await Window.next_frame()
+      play.advance(min(now - (last_frame else now - 16.0), longest_frame) / 1000.0)
+      last_frame = now
+      camera = fit(canvas)
+      if camera != brush.camera { brush = Brush(pen, camera, :bawneen) }
+      brush.clear()
+      knitting.paint(brush, play.scene.swatch, play.scene.shape, play.scene.cloth)
+    }
+  }
+}
+
+fn measure(canvas: HTMLCanvasElement) {
+  play.resize(Vector { x: F64(canvas.client_width), y: F64(canvas.client_height) })
+}
+
+// Gives the canvas a pixel for each of the screen's, and returns the camera for those pixels. More
+// than two to a CSS pixel would cost more than it shows.
+fn fit(canvas: HTMLCanvasElement) -> Camera {
+  ratio = min(window.device_pixel_ratio, 2.0)
+  width = (play.canvas_size.x * ratio).round().to_int_clamped(1, 8192)
+  height = (play.canvas_size.y * ratio).round().to_int_clamped(1, 8192)
+  if canvas.width != width { canvas.width = width }
+  if canvas.height != height { canvas.height = height }
+  Camera { scale: play.camera.scale * ratio, origin: play.camera.origin * ratio }
 }

@@ -2,7 +2,7 @@
 import browser
 import ../layout { Camera }
 import ../vector { Vector }
-import ./stamps { Stamps, cell_for, shadow_cell }
+import ./stamps { Stamp, Stamps, shade_for }
 import ./wool { Wool }
 
 // Here the camera counts the canvas's own pixels.
@@ -25,7 +25,8 @@ pub fn Brush.use_table_units(self) {
 }
 
 pub fn Brush.twist(self, from: Vector, to: Vector, thickness: F64, light: F64) {
-  @stamp(cell_for(light), from, to, thickness)
+  reach = (to - from) / 2.0
+  @stamp(:twist, from + reach, reach, reach.turned().with_length(thickness / 2.0), light)
 }
 
 // A length of yarn through these points, as a row of twists that each lean on the next.
@@ -38,17 +39,33 @@ pub fn Brush.yarn(self, points: [Vector], light: F64) {
   }
 }
 
-pub fn Brush.shadow(self, from: Vector, to: Vector, thickness: F64, opacity: F64) {
+pub fn Brush.shadow(self, middle: Vector, radius: F64, opacity: F64) {
   @pen.global_alpha = opacity
-  @stamp(shadow_cell, from, to, thickness)
+  @stamp(:shadow, middle, Vector { x: radius }, Vector { y: radius }, 1.0)
   @pen.global_alpha = 1
 }
 
-fn Brush.stamp(self, cell: Int, from: Vector, to: Vector, thickness: F64) {
-  start = @camera.pixel_at(from)
-  along = (to - from) * @camera.scale
-  across = along.turned().with_length(thickness * @camera.scale)
-  (width, height) = (@stamps.width, @stamps.height)
-  @pen.set_transform(along.x, along.y, across.x, across.y, start.x, start.y)
-  @pen.draw_image(@stamps.sheet, 0, height * F64(cell), width, height, 0, -0.5, 1, 1)
+// `right` and `down` go from the stamp's middle to the middles of those two edges.
+pub fn Brush.stamp(self, stamp: Stamp, middle: Vector, right: Vector, down: Vector, light: F64) {
+  pixel = @camera.pixel_at(middle)
+  (scale, size) = (@camera.scale, @stamps.size)
+  @pen.set_transform(
+    right.x * scale,
+    right.y * scale,
+    down.x * scale,
+    down.y * scale,
+    pixel.x,
+    pixel.y,
+  )
+  @pen.draw_image(
+    @stamps.sheet,
+    size * F64(Int(stamp)),
+    size * F64(shade_for(light)),
+    size,
+    size,
+    -1,
+    -1,
+    2,
+    2,
+  )
 }

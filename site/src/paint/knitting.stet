@@ -1,9 +1,11 @@
 // Paints the swatch: a V for each knit, and a bump for each purl.
 import browser
+import ../cloth { Cloth }
 import ../shape { Shape, row_height }
 import ../swatch { Swatch }
 import ../vector { Vector }
 import ./brush { Brush }
+import ./stamps { stitch_stamp_reach }
 
 // The outline of a loop that has nothing through it, in its stitch's frame.
 const open_loop: List<(F64, F64)> = [
@@ -15,29 +17,31 @@ data Frame { middle: Vector, up: Vector, right: Vector }
 
 fn Frame.at(self, x: F64, y: F64) -> Vector { @middle + @right * x + @up * y }
 
-pub fn paint(brush: Brush, swatch: Swatch, shape: Shape, places: [Vector]) {
-  paint_backing(brush, swatch, places)
+pub fn paint(brush: Brush, swatch: Swatch, shape: Shape, cloth: Cloth) {
+  paint_backing(brush, swatch, cloth)
   for layer in shape.layers {
     for id in layer {
       height = shape.spots[id].height
-      if swatch.is_knitted(id) and height > 0.3 { paint_cable_shadow(brush, places[id], height) }
+      if swatch.is_knitted(id) and height > 0.45 {
+        paint_cable_shadow(brush, cloth.place(id), height)
+      }
     }
 
     for id in layer {
       if swatch.is_knitted(id) {
-        paint_stitch(brush, swatch, places, id, shape.spots[id].height)
+        paint_stitch(brush, swatch, cloth, id, shape.spots[id].height)
       }
     }
   }
 }
 
 // The yarn at the back, which joins each stitch to the next and shows dimly between them.
-fn paint_backing(brush: Brush, swatch: Swatch, places: [Vector]) {
+fn paint_backing(brush: Brush, swatch: Swatch, cloth: Cloth) {
   pen = brush.pen
   var joins = List<(Vector, Vector)>()
   for id in 1..swatch.attached {
     if swatch.is_knitted(id - 1) and swatch.is_knitted(id) {
-      joins.push((places[id - 1], places[id]))
+      joins.push((cloth.place(id - 1), cloth.place(id)))
     }
   }
 
@@ -57,14 +61,12 @@ fn paint_backing(brush: Brush, swatch: Swatch, places: [Vector]) {
 }
 
 fn paint_cable_shadow(brush: Brush, place: Vector, height: F64) {
-  middle = place + Vector { x: 0.1, y: 0.22 }
-  reach = Vector { x: 1.2 }
-  brush.shadow(middle - reach, middle + reach, 2.4, opacity: 0.62 * height * height)
+  brush.shadow(place + Vector { x: 0.1, y: 0.22 }, 1.2, opacity: 0.62 * height * height)
 }
 
-fn paint_stitch(brush: Brush, swatch: Swatch, places: [Vector], id: Size, height: F64) {
+fn paint_stitch(brush: Brush, swatch: Swatch, cloth: Cloth, id: Size, height: F64) {
   stitch = swatch.fabric.stitches[id]
-  frame = frame_of(swatch, places, id)
+  frame = frame_of(swatch, cloth, id)
 
   // Handspun wool is never quite even.
   unevenness = F64(id * 7919 % 13 - 6) * 0.006
@@ -82,31 +84,29 @@ fn paint_stitch(brush: Brush, swatch: Swatch, places: [Vector], id: Size, height
   if stitch.below is none { paint_cast_on(brush, frame) }
 }
 
-fn frame_of(swatch: Swatch, places: [Vector], id: Size) -> Frame {
+fn frame_of(swatch: Swatch, cloth: Cloth, id: Size) -> Frame {
   below = swatch.fabric.stitches[id].below
   above = swatch.holder(id)
-  rise = places[above else id] - places[below else id]
+  rise = cloth.place(above else id) - cloth.place(below else id)
   up = match (below, above) {
     (none, none) => Vector { y: -row_height }
     (some(_), some(_)) => rise / 2.0
     else => rise
   }
 
-  Frame { middle: places[id], up, right: up.turned().with_length(1.0) }
+  width = (1.0 + cloth.widening(swatch.fabric, id)).clamp(0.8, 1.5)
+  Frame { middle: cloth.place(id), up, right: up.turned().with_length(width) }
 }
 
 fn paint_knit(brush: Brush, frame: Frame, light: F64) {
-  for side in [-1.0, 1.0] {
-    brush.twist(frame.at(0.03 * side, -0.88), frame.at(0.5 * side, 0.88), 0.6, light - 0.03 * side)
-  }
+  down = frame.up * (-stitch_stamp_reach / row_height)
+  brush.stamp(:knit, frame.middle, frame.right * stitch_stamp_reach, down, light)
 }
 
-// A purl shows the head of the loop below, and the yarn that dips from it to the next stitch.
+// A purl's bump stays nearly level, even where its wale leans.
 fn paint_purl(brush: Brush, frame: Frame, light: F64) {
-  right = Vector { x: 1.0 }.toward(frame.right, 0.3)
-  dip = frame.middle + Vector { y: 0.36 }
-  brush.twist(dip - right * 0.05, dip + right * 0.87, 0.54, light - 0.12)
-  brush.twist(frame.middle - right * 0.56, frame.middle + right * 0.56, 0.6, light)
+  right = Vector { x: frame.right.length() }.toward(frame.right, 0.3) * stitch_stamp_reach
+  brush.stamp(:purl, frame.middle, right, right.turned().with_length(stitch_stamp_reach), light)
 }
 
 fn paint_cast_on(brush: Brush, frame: Frame) {

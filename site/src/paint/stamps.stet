@@ -1,40 +1,74 @@
 // Small pictures that are painted once and then stamped thousands of times. All the wool on the
-// page is made of one plump twist of yarn, in several shades.
+// page is made of one plump twist of yarn.
 import browser
 import math { tau }
 import random
+import ../vector { Vector }
 import ./wool { Wool }
 
-pub const shade_count = 12
-
+const shade_count = 14
 const darkest = 0.42
 
-// The twists are in a column, darkest first, with a soft shadow after them. Each is `width` by
-// `height` pixels.
-pub data Stamps { sheet: HTMLCanvasElement, width: F64, height: F64 }
+// Each stamp is drawn in a square that goes from -1 to 1 both ways. For a stitch, 1 is this many
+// stitch widths.
+pub const stitch_stamp_reach = 0.85
 
-// The cell that has the shadow.
-pub const shadow_cell = shade_count
+pub type Stamp = twist | knit | purl | shadow
 
-// The cell whose twist is nearest to this much light.
-pub fn cell_for(light: F64) -> Int {
+// The sheet has a column for each kind of stamp and a row for each shade, and its cells are `size`
+// pixels square. A browser can draw from one sheet faster than from many.
+pub data Stamps { sheet: HTMLCanvasElement, size: F64 }
+
+// The row that's nearest to this much light.
+pub fn shade_for(light: F64) -> Int {
   share = (light - darkest) / (1.0 - darkest)
   (share * F64(shade_count - 1)).round().to_int_clamped(0, shade_count - 1)
 }
 
-// A stamp looks best at a little over the size at which it's used.
 pub fn Stamps.new(wool: Wool, pixels_per_stitch: F64) -> Stamps {
-  height = pixels_per_stitch.ceil() + 2.0
-  width = height * 2.0
-  pen = spare_canvas(width, height * F64(shade_count + 1))
-  for cell in 0..=shade_count {
-    // Each cell is drawn as if it went from -1 to 1 both ways.
-    pen.set_transform(width / 2.0, 0, 0, height / 2.0, width / 2.0, height * (F64(cell) + 0.5))
-    light = darkest + (1.0 - darkest) * F64(cell) / F64(shade_count - 1)
-    if cell == shadow_cell { paint_shadow(pen) } else { paint_twist(pen, wool, light, seed: cell) }
+  size = (pixels_per_stitch * stitch_stamp_reach * 2.5).ceil()
+  pen = spare_canvas(size * F64(Stamp.all.size), size * F64(shade_count))
+  for shade in 0..shade_count {
+    light = darkest + (1.0 - darkest) * F64(shade) / F64(shade_count - 1)
+    for column, stamp in Stamp.all {
+      pen.set_transform(
+        size / 2.0,
+        0,
+        0,
+        size / 2.0,
+        size * (F64(column) + 0.5),
+        size * (F64(shade) + 0.5),
+      )
+      paint_stamp(pen, stamp, wool, light)
+    }
   }
 
-  Stamps { sheet: pen.canvas, width, height }
+  Stamps { sheet: pen.canvas, size }
+}
+
+fn paint_stamp(pen: CanvasRenderingContext2D, stamp: Stamp, wool: Wool, light: F64) {
+  match stamp {
+    :twist => paint_twist(pen, wool, light)
+    :knit => {
+      paint_leg(pen, Vector { x: -0.31 }, Vector { x: -0.28, y: -0.82 }, wool, light + 0.03)
+      paint_leg(pen, Vector { x: 0.31 }, Vector { x: 0.28, y: -0.82 }, wool, light - 0.03)
+    }
+    // A purl shows the yarn that dips to the next stitch, and the head of the loop below.
+    :purl => {
+      paint_leg(pen, Vector { x: 0.45, y: 0.42 }, Vector { x: 0.54 }, wool, light - 0.12)
+      paint_leg(pen, Vector {}, Vector { x: 0.66 }, wool, light)
+    }
+    :shadow => paint_shadow(pen)
+  }
+}
+
+// A twist that goes `reach` each way from `middle`.
+fn paint_leg(pen: CanvasRenderingContext2D, middle: Vector, reach: Vector, wool: Wool, light: F64) {
+  across = reach.turned().with_length(0.36)
+  pen.save()
+  pen.transform(reach.x, reach.y, across.x, across.y, middle.x, middle.y)
+  paint_twist(pen, wool, light)
+  pen.restore()
 }
 
 // A canvas that isn't on the page.
@@ -45,7 +79,7 @@ pub fn spare_canvas(width: F64, height: F64) -> CanvasRenderingContext2D {
   canvas.get_context("2d") else panic("a new canvas has a 2D context")
 }
 
-fn paint_twist(pen: CanvasRenderingContext2D, wool: Wool, light: F64, seed: Int = 0) {
+fn paint_twist(pen: CanvasRenderingContext2D, wool: Wool, light: F64) {
   body = pen.create_radial_gradient(0.08, -0.1, 0.0, 0.0, 0.0, 0.9)
   body.add_color_stop(0.0, wool.color(light * 1.05))
   body.add_color_stop(0.55, wool.color(light * 0.97))
@@ -60,7 +94,7 @@ fn paint_twist(pen: CanvasRenderingContext2D, wool: Wool, light: F64, seed: Int 
   pen.clip()
   paint_plies(pen, wool, light)
   pen.restore()
-  paint_fibres(pen, wool, light, seed)
+  paint_fibres(pen, wool, light)
 }
 
 // The grooves between the plies, which wind round the yarn.
@@ -76,8 +110,8 @@ fn paint_plies(pen: CanvasRenderingContext2D, wool: Wool, light: F64) {
   pen.stroke()
 }
 
-fn paint_fibres(pen: CanvasRenderingContext2D, wool: Wool, light: F64, seed: Int) {
-  var rng = random.new(seed)
+fn paint_fibres(pen: CanvasRenderingContext2D, wool: Wool, light: F64) {
+  var rng = random.new(shade_for(light))
   pen.line_width = 0.035
   for _ in 0..26 {
     x = (rng.float() - 0.5) * 1.3

@@ -1,0 +1,156 @@
+// The swatch as a mesh of springs. It moves stitches about, and never undoes one.
+import ./fabric { Fabric }
+import ./shape { Shape }
+import ./swatch { Swatch }
+import ./vector { Vector, eased }
+
+// The springs would blow up if a step were much longer than this many seconds.
+const longest_step = 1.0 / 300.0
+
+const knit_stiffness = 1500.0
+const purl_stiffness = 600.0
+const bias_stiffness = 500.0
+const shear_stiffness = 350.0
+const grip_stiffness = 2500.0
+
+// Wool gives easily until its loops are pulled tight, and it doesn't like to be squashed.
+const easy_stretch = 0.55
+const easy_squash = 0.08
+const tight_stiffness = 5000.0
+
+// The wool clings to the table, which is what a single hand pulls against.
+const cling = 16.0
+const damping = 6.0
+const spring_damping = 6.0
+
+const grip_radius = 4.0
+
+// How much wider a rung is than the stitch that it was, and how quickly it gets there.
+const rung_slack = 0.9
+const opening_speed = 7.0
+
+// `axis` is the way from `from` to `to` on the chart. A spring that `needs_loops` lets go when
+// either stitch is dropped. The others are the yarn along a row, which a ladder leaves in place.
+data Spring { from: Size, to: Size, axis: Vector, stiffness: F64, needs_loops: Bool }
+
+// `offset` is how far a stitch is from where it rests, and `looseness` goes from 0 to 1 as it falls
+// open into a rung.
+data Node { offset: Vector = Vector {}, speed: Vector = Vector {}, looseness: F64 = 0.0 }
+
+// A hand that holds the stitches round `id`, and has moved them by `offset`.
+pub data Grip { id: Size, offset: Vector }
+
+pub type Cloth { rests: List<Vector>, nodes: List<Node>, springs: List<Spring> }
+
+pub fn Cloth.new(fabric: Fabric, shape: Shape) -> Cloth {
+  var springs = List<Spring>()
+  for id in 0..fabric.size() { add_springs(edit springs, fabric, id) }
+  rests = shape.spots.map(spot => spot.place)
+  Cloth { rests, nodes: List.filled(fabric.size(), Node {}), springs }
+}
+
+fn add_springs(edit springs: List<Spring>, fabric: Fabric, id: Size) {
+  stitch = fabric.stitches[id]
+  if fabric.next_in_row(id) is some(next) {
+    axis = Vector { x: F64(fabric.stitches[next].column - stitch.column) }
+    stiffness = if stitch.face == :knit { knit_stiffness } else { purl_stiffness }
+    springs.push(Spring { from: id, to: next, axis, stiffness, needs_loops: false })
+  }
+
+  below = stitch.below else return
+  down = Vector { y: 1.0 }
+  springs.push(Spring {
+    from: id,
+    to: below,
+    axis: down,
+    stiffness: knit_stiffness,
+    needs_loops: true,
+  })
+
+  // These run on the bias, and make the swatch narrow one way as it's stretched the other.
+  for beside in [fabric.previous_in_row(below), fabric.next_in_row(below)] {
+    to = beside else continue
+    sideways = F64(fabric.stitches[to].column - fabric.stitches[below].column)
+    axis = Vector { x: sideways, y: 1.0 }.with_length(1.0)
+    springs.push(Spring { from: id, to, axis, stiffness: bias_stiffness, needs_loops: true })
+  }
+}
+
+pub fn Cloth.place(self, id: Size) -> Vector { @rests[id] + @nodes[id].offset }
+pub fn Cloth.offset(self, id: Size) -> Vector { @nodes[id].offset }
+pub fn Cloth.looseness(self, id: Size) -> F64 { @nodes[id].looseness }
+
+// How much further a stitch is from its neighbours in the row than it is at rest.
+pub fn Cloth.widening(self, fabric: Fabric, id: Size) -> F64 {
+  before = fabric.previous_in_row(id) else id
+  after = fabric.next_in_row(id) else id
+  columns = fabric.stitches[after].column - fabric.stitches[before].column
+  if columns == 0 { 0.0 } else { (@offset(after).x - @offset(before).x) / F64(columns) }
+}
+
+pub fn Cloth.is_moving(self) -> Bool {
+  @nodes.any(node => node.speed.length() > 0.03 or 0.0 < node.looseness < 1.0)
+}
+
+pub fn Cloth.advance(edit self, seconds: F64, swatch: Swatch, grips: [Grip]) {
+  for id, edit node in @nodes {
+    change = if swatch.states[id] == :dropped { opening_speed } else { -opening_speed }
+    node.looseness = (node.looseness + change * seconds).clamp(0.0, 1.0)
+  }
+
+  springs = @springs.filter(spring => is_joined(spring, swatch))
+  holds = grips.flat_map(grip => @holds_of(grip))
+  steps = (seconds / longest_step).ceil().to_int_clamped(1, 100)
+  for _ in 0..steps { @step(seconds / F64(steps), springs, holds) }
+}
+
+fn is_joined(spring: Spring, swatch: Swatch) -> Bool {
+  if spring.needs_loops {
+    return swatch.is_knitted(spring.from) and swatch.is_knitted(spring.to)
+  }
+
+  spring.to < swatch.attached
+}
+
+// A grip's pull on one stitch.
+data Hold { id: Size, offset: Vector, stiffness: F64 }
+
+fn Cloth.holds_of(self, grip: Grip) -> List<Hold> {
+  var holds = List<Hold>()
+  for id, rest in @rests {
+    nearness = eased(1.0 - rest.distance_to(@rests[grip.id]) / grip_radius)
+    if nearness > 0.0 {
+      holds.push(Hold { id, offset: grip.offset, stiffness: grip_stiffness * nearness })
+    }
+  }
+
+  holds
+}
+
+fn Cloth.step(edit self, seconds: F64, springs: [Spring], holds: [Hold]) {
+  for spring in springs {
+    push = spring.force(@nodes[spring.from], @nodes[spring.to]) * seconds
+    @nodes[spring.from].speed += push
+    @nodes[spring.to].speed -= push
+  }
+
+  for hold in holds {
+    edit node = @nodes[hold.id]
+    node.speed += ((hold.offset - node.offset) * hold.stiffness - node.speed * 8.0) * seconds
+  }
+
+  for edit node in @nodes {
+    node.speed -= (node.offset * cling + node.speed * damping) * seconds
+    node.offset += node.speed * seconds
+  }
+}
+
+// The spring's pull on its `from` end.
+fn Spring.force(self, from: Node, to: Node) -> Vector {
+  slack = (from.looseness + to.looseness) / 2.0 * rung_slack
+  gap = to.offset - from.offset - @axis * slack
+  stretch = gap.x * @axis.x + gap.y * @axis.y
+  excess = stretch - stretch.clamp(-easy_squash, easy_stretch + slack)
+  drag = (to.speed - from.speed) * spring_damping
+  @axis * (stretch * @stiffness + excess * tight_stiffness) + gap * shear_stiffness + drag
+}

@@ -1,0 +1,43 @@
+// The page's state, and all the ways to change it.
+import ./design { Seed }
+import ./hands { Hands }
+import ./layout { Layout }
+import ./scene { Scene }
+import ./vector { Vector }
+
+const first_seed: Seed = 6
+
+pub var scene = Scene(first_seed)
+pub var hands = Hands()
+
+// The canvas's size, in CSS pixels.
+pub var canvas_size = Vector { x: 1.0, y: 1.0 }
+
+// A table on which nothing is happening isn't painted again.
+pub var needs_frame = true
+
+live swatch_size = @scene.shape.size
+pub live layout = Layout(@swatch_size, is_tall: @canvas_size.y > @canvas_size.x * 1.05)
+pub live camera = @layout.camera(@canvas_size)
+
+pub fn resize(size: Vector) {
+  @canvas_size = size
+  @needs_frame = true
+}
+
+pub fn advance(seconds: F64) {
+  @scene.advance(seconds, @hands.grips())
+  @needs_frame = @scene.is_moving() or not @hands.is_empty()
+}
+
+fn place_of(event: PointerEvent) -> Vector { @camera.place_at(Vector { x: event.x, y: event.y }) }
+
+pub fn press(event: PointerEvent) {
+  if event.button != 0 { return }
+  @hands.press(@scene, event.id, place_of(event))
+  @needs_frame = true
+}
+
+pub fn move(event: PointerEvent) { @hands.move(event.id, place_of(event)) }
+
+pub fn lift(event: PointerEvent) { @hands.lift(event.id) }
