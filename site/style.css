@@ -2,5 +2,60 @@
 
 @palette { color: #a8402f; gray: warm }
 
-body { background: #16262e }
-canvas { display: block; width: 100%; height: 100dvh; touch-action: none }
+:root {
+  --paper: #f5eddc;
+  --ink: #2a2622;
+  --faded-ink: #665c4e;
+  --rule: #cdbfa3;
+  --font-heading: "Iowan Old Style", "Palatino Linotype", Palatino, Georgia, serif;
+}
+
+body { margin: 0; background: var(--paper) }
+
+/* A paper pattern lies beside a painted table. */
+main {
+  display: grid;
+  grid-template: "header table" auto "controls table" minmax(0, 1fr) / 20rem minmax(0, 1fr);
+  height: 100dvh;
+  background: var(--paper);
+  color: var(--ink);
+}
+
+main > header { grid-area: header; padding: 1.4rem 1.4rem 0.9rem }
+h1 { margin: 0; font: 700 1.65rem/1.15 var(--font-heading); letter-spacing: -0.02em }
+h1 span { display: block; color: var(--primary-text); font-style: italic; font-weight: 400 }
+main > header p { margin: 0.4rem 0 0; color: var(--faded-ink); font-size: 0.85rem }
+
+.controls {
+  grid-area: controls;
+  display: flex;
+  flex-direction: column;
+  gap: 1rem;
+  padding: 0.2rem 1.4rem 1.2rem;
+  overflow-y: auto;
+  font-size: 0.875rem;
+}
+
+.table-top {
+  grid-area: table;
+  position: relative;
+  background:
+    radial-gradient(ellipse at 42% 42%, #0000 35%, #04101799),
+    url(/grain.svg),
+    #284654;
+}
+
+canvas { position: absolute; inset: 0; width: 100%; height: 100%; touch-action: none }
+
+@media (max-width: 52rem) and (orientation: portrait) {
+  main {
+    grid-template: "header" auto "table" min(72svh, 150vw) "controls" auto / minmax(0, 1fr);
+    height: auto;
+  }
+
+  main > header { padding: 0.7rem 1rem }
+  main > header p { display: none }
+  h1 { font-size: 1.2rem }
+  h1 span { display: inline }
+  .controls { padding: 1rem }
+}

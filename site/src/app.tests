@@ -1,26 +1,61 @@
-import test_tabs { css, open_tab, wait }
+import test_tabs { BrowserTab, css, open_tab, wait }
+import ./layout { Camera, Layout }
+import ./scene { Scene }
+import ./vector { Vector }
 
 with test_tabs
 
-test "the swatch is painted in cream on a bare table" {
+// The page opens on swatch 6, which is 34 stitches wide and 33 rows tall. Its yarn, in mm, is:
+//
+//     the cast-on                        34 × 32                     1,088
+//     32 rows of 22 knits and 12 purls   32 × (22 × 24 + 12 × 26)   26,880
+//     25 crossings of two over two       25 × 8 columns × 3            600
+//     28 crossings of two over one       28 × 4 columns × 3            336
+//                                                                   28,904
+fn open_table() -> BrowserTab {
   tab = open_tab("/")
-  wait(100ms)
-  wool = tab.color_at(css("canvas"), 400.0, 400.0)
-  expect wool.a == 255 and wool.r > wool.b
-  expect tab.color_at(css("canvas"), 20.0, 20.0).a == 0
+  tab.set_frame_rate(10)
+  tab.resize(900, 480)
+  wait(300ms)
+  tab
+}
+
+fn camera(tab: BrowserTab) -> Camera {
+  box = tab.bounding_box(css("canvas"))
+  size = Vector { x: box.width, y: box.height }
+  Layout(Scene(6).shape.size, is_tall: size.y > size.x * 1.05).camera(size)
+}
+
+// Places are in stitch widths from the swatch's middle.
+fn point_at(tab: BrowserTab, x: F64, y: F64) {
+  pixel = camera(tab).pixel_at(Vector { x, y })
+  tab.point_at(css("canvas"), pixel.x, pixel.y)
+}
+
+fn has_wool_at(tab: BrowserTab, x: F64, y: F64) -> Bool {
+  pixel = camera(tab).pixel_at(Vector { x, y })
+  color = tab.color_at(css("canvas"), pixel.x, pixel.y)
+  color.a > 200 and color.r > color.b
+}
+
+// The lengths that are knitted, in ladders, on the table, and in all.
+fn figures(tab: BrowserTab) -> List<Text> { tab.texts(css(".tally dd")) }
+
+test "a new swatch is all knitted but for its tail" {
+  tab = open_table()
+  expect has_wool_at(tab, 0.0, 0.0) and not has_wool_at(tab, -17.5, 0.0)
+  expect figures(tab) == ["28,904 mm", "0 mm", "200 mm", "29,104 mm"]
 }
 
 test "the swatch stretches, and springs back" {
-  tab = open_tab("/")
-  tab.set_frame_rate(10)
-  wait(100ms)
-  expect tab.color_at(css("canvas"), 900.0, 400.0).a == 0
-  tab.point_at(css("canvas"), 820.0, 400.0)
+  tab = open_table()
+  expect not has_wool_at(tab, 18.0, 0.0)
+  point_at(tab, 14.0, 0.0)
   tab.pointer_down()
-  tab.point_at(css("canvas"), 1100.0, 400.0)
+  point_at(tab, 24.0, 0.0)
   wait(1s)
-  expect tab.color_at(css("canvas"), 900.0, 400.0).a > 0
+  expect has_wool_at(tab, 18.0, 0.0)
   tab.pointer_up()
   wait(2s)
-  expect tab.color_at(css("canvas"), 900.0, 400.0).a == 0
+  expect not has_wool_at(tab, 18.0, 0.0)
 }
