@@ -38,6 +38,12 @@ fn has_wool_at(tab: BrowserTab, x: F64, y: F64) -> Bool {
   color.a > 200 and color.r > color.b
 }
 
+fn click_at(tab: BrowserTab, x: F64, y: F64) {
+  point_at(tab, x, y)
+  tab.pointer_down()
+  tab.pointer_up()
+}
+
 // The lengths that are knitted, in ladders, on the table, and in all.
 fn figures(tab: BrowserTab) -> List<Text> { tab.texts(css(".tally dd")) }
 
@@ -58,4 +64,19 @@ test "the swatch stretches, and springs back" {
   tab.pointer_up()
   wait(2s)
   expect not has_wool_at(tab, 18.0, 0.0)
+}
+
+// The purl at x = -14.5 is in column 1, and y = 0 is row 16, so 17 purls of 26 mm have to go.
+test "a click opens a ladder, whose yarn moves from one figure to the other" {
+  tab = open_table()
+  expect wool_between_rows(tab) == 6
+  click_at(tab, -14.5, 0.0)
+  wait(2s)
+  expect figures(tab) == ["28,462 mm", "442 mm", "200 mm", "29,104 mm"]
+  expect 0 < wool_between_rows(tab) < 5
+}
+
+// How many of six points down one row's height of column 1 have wool on them.
+fn wool_between_rows(tab: BrowserTab) -> Int {
+  [0.0, 0.13, 0.26, 0.39, 0.52, 0.65].count(step => has_wool_at(tab, -14.9, step - 6.0))
 }

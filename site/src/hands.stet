@@ -6,8 +6,11 @@ import ./vector { Vector }
 // However far a hand goes, the wool follows it no further than this.
 const longest_stretch = 11.0
 
+// A hand that's lifted without ever going this far has tapped.
+const tap_reach = 0.6
+
 // `grip` is the stitch that's held, and how far it had been moved when it was picked up.
-data Hand { grip: Grip, start: Vector, place: Vector }
+data Hand { grip: Grip, start: Vector, place: Vector, has_moved: Bool = false }
 
 pub type Hands { down: Map<Int, Hand> = Map() }
 
@@ -21,10 +24,19 @@ pub fn Hands.press(edit self, scene: Scene, pointer: Int, place: Vector) {
 }
 
 pub fn Hands.move(edit self, pointer: Int, place: Vector) {
-  if edit @down.get(pointer) is some(hand) { hand.place = place }
+  if edit @down.get(pointer) is some(hand) {
+    hand.place = place
+    if place.distance_to(hand.start) > tap_reach { hand.has_moved = true }
+  }
 }
 
-pub fn Hands.lift(edit self, pointer: Int) { _ = @down.swap_remove(pointer) }
+pub fn Hands.lift(edit self, edit scene: Scene, pointer: Int) {
+  hand = @down.swap_remove(pointer) else return
+  if not hand.has_moved { scene.touch(hand.grip.id) }
+}
+
+// Lets go without a tap, as when the browser takes a touch for itself.
+pub fn Hands.cancel(edit self, pointer: Int) { _ = @down.swap_remove(pointer) }
 
 pub fn Hands.grips(self) -> List<Grip> {
   @down.values().map(hand => {

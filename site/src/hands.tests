@@ -1,3 +1,5 @@
+import ./design { Design }
+
 fn wait(edit scene: Scene, hands: Hands, seconds: F64) {
   for _ in 0..(seconds * 20.0).to_int_clamped() { scene.advance(0.05, hands.grips()) }
 }
@@ -21,11 +23,86 @@ test "two hands stretch the swatch further than one, and it springs back unharme
   wait(edit scene, hands, 1.5)
   expect width(scene) > with_one + 3.0
 
-  hands.lift(1)
-  hands.lift(2)
+  hands.lift(edit scene, 1)
+  hands.lift(edit scene, 2)
   wait(edit scene, hands, 3.0)
   expect width(scene).is_near(at_rest, 0.02) and not scene.is_moving()
   expect scene.swatch.yarn.loose() == 200
+}
+
+fn dropped_columns(scene: Scene) -> List<Size> {
+  var columns = List<Size>()
+  for id, stitch in reverse scene.swatch.fabric.stitches {
+    if scene.swatch.states[id] == :dropped { columns.push(stitch.column) }
+  }
+
+  columns
+}
+
+fn place_of(scene: Scene, row: Size, column: Size) -> Vector {
+  scene.cloth.place(Design(6).chart().id_at(row, column))
+}
+
+fn tap(edit scene: Scene, place: Vector) {
+  var hands = Hands()
+  hands.press(scene, 1, place)
+  hands.lift(edit scene, 1)
+}
+
+// In swatch 6, the left plait crosses columns 3 and 4 over 5 and 6 in rows 20 and 28, and columns
+// 7 and 8 over 5 and 6 in row 24.
+test "a tap runs a ladder from the top down to that stitch, through the plait's crossings" {
+  var scene = Scene(6)
+  tap(edit scene, place_of(scene, 18, 3))
+  wait(edit scene, Hands(), 0.2)
+  expect 0 < dropped_columns(scene).size < 8
+  wait(edit scene, Hands(), 3.0)
+  expect dropped_columns(scene) == [7, 7, 7, 7, 7, 7, 7, 7, 7, 5, 5, 5, 5, 3, 3]
+  expect not scene.is_moving()
+}
+
+test "where cables cross, a tap finds the one on top" {
+  scene = Scene(6)
+  id = scene.stitch_at(place_of(scene, 20, 4)) else panic("there's wool there")
+  expect scene.shape.spots[id].height > 0.5
+}
+
+test "tapping twice, or higher up a running ladder, changes nothing" {
+  var once = Scene(6), thrice = Scene(6)
+  tap(edit once, place_of(once, 10, 1))
+  for row in [10, 10, 20] { tap(edit thrice, place_of(thrice, row, 1)) }
+  for seconds in [0.3, 2.0] {
+    wait(edit once, Hands(), seconds)
+    wait(edit thrice, Hands(), seconds)
+    expect once.swatch == thrice.swatch
+  }
+}
+
+test "a drag that comes back to its start isn't a tap, and nor is a canceled press" {
+  var scene = Scene(6), hands = Hands()
+  hands.press(scene, 1, Vector {})
+  hands.move(1, Vector { x: 2.0 })
+  hands.move(1, Vector {})
+  hands.lift(edit scene, 1)
+  hands.press(scene, 2, Vector {})
+  hands.cancel(2)
+  hands.lift(edit scene, 2)
+  wait(edit scene, hands, 1.0)
+  expect dropped_columns(scene).is_empty()
+}
+
+test "stretching across a ladder makes it run, and holding still doesn't" {
+  var scene = Scene(6), hands = Hands()
+  tap(edit scene, place_of(scene, 28, 23))
+  wait(edit scene, hands, 1.0)
+  edge = place_of(scene, 22, 32)
+  hands.press(scene, 1, edge)
+  wait(edit scene, hands, 1.0)
+  expect dropped_columns(scene).size == 5
+
+  hands.move(1, edge + Vector { x: 8.0 })
+  wait(edit scene, hands, 3.0)
+  expect dropped_columns(scene).size > 12 and dropped_columns(scene).all(column => column == 23)
 }
 
 test "a press on the bare table holds nothing" {

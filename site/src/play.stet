@@ -10,6 +10,9 @@ const first_seed: Seed = 6
 pub var scene = Scene(first_seed)
 pub var hands = Hands()
 
+// The stitch that a click would act on.
+pub var aim: Size? = none
+
 // The canvas's size, in CSS pixels.
 pub var canvas_size = Vector { x: 1.0, y: 1.0 }
 
@@ -38,6 +41,21 @@ pub fn press(event: PointerEvent) {
   @needs_frame = true
 }
 
-pub fn move(event: PointerEvent) { @hands.move(event.id, place_of(event)) }
+pub fn move(event: PointerEvent) {
+  @hands.move(event.id, place_of(event))
+  aim_at(
+    if @hands.is_empty() and not event.touch { @scene.stitch_at(place_of(event)) } else { none }
+  )
+}
 
-pub fn lift(event: PointerEvent) { @hands.lift(event.id) }
+pub fn lift(event: PointerEvent) {
+  @hands.lift(edit @scene, event.id)
+  aim_at(none)
+}
+
+pub fn cancel(event: PointerEvent) { @hands.cancel(event.id) }
+
+pub fn aim_at(id: Size?) {
+  if id != @aim { @needs_frame = true }
+  @aim = id
+}

@@ -1,6 +1,7 @@
 // Everything on the table, and how it moves. It knows nothing about the browser.
 import ./cloth { Cloth, Grip }
 import ./design { Design, Seed }
+import ./runs { Runs }
 import ./shape { Shape }
 import ./swatch { Swatch }
 import ./vector { Vector }
@@ -8,7 +9,15 @@ import ./vector { Vector }
 // How near a stitch's middle counts as being on it.
 const stitch_reach = 1.1
 
-pub type Scene { pub readonly swatch: Swatch, pub readonly shape: Shape, pub readonly cloth: Cloth }
+// A hand that has moved the wool less than this is only resting on it, and can't make a ladder run.
+const firm_stretch = 1.5
+
+pub type Scene {
+  pub readonly swatch: Swatch,
+  pub readonly shape: Shape,
+  pub readonly cloth: Cloth,
+  runs: Runs = Runs(),
+}
 
 pub fn Scene.new(seed: Seed) -> Scene {
   fabric = Design(seed).chart().knit()
@@ -29,8 +38,15 @@ pub fn Scene.stitch_at(self, place: Vector) -> Size? {
   found
 }
 
+// Drops a knitted stitch, and first all those above it that hold it.
+pub fn Scene.touch(edit self, id: Size) {
+  if @swatch.is_knitted(id) { @runs.free(@swatch, id) }
+}
+
 pub fn Scene.advance(edit self, seconds: F64, grips: [Grip]) {
+  if grips.any(grip => grip.offset.length() > firm_stretch) { @runs.give_way(@swatch, @cloth) }
+  _ = @runs.advance(seconds, edit @swatch)
   @cloth.advance(seconds, @swatch, grips)
 }
 
-pub fn Scene.is_moving(self) -> Bool { @cloth.is_moving() }
+pub fn Scene.is_moving(self) -> Bool { not @runs.is_empty() or @cloth.is_moving() }

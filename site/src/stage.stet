@@ -2,7 +2,7 @@
 import browser
 import ./layout { Camera }
 import ./paint/brush { Brush }
-import ./paint/knitting
+import ./paint/picture
 import ./play
 import ./vector { Vector }
 
@@ -17,13 +17,15 @@ pub view Stage() {
     on.pointerdown={play.press(event)}
     on.pointermove={play.move(event)}
     on.pointerup={play.lift(event)}
-    on.pointercancel={play.lift(event)}
+    on.pointercancel={play.cancel(event)}
+    on.pointerleave={play.aim_at(none)}
   ></canvas>
 }
 
 fn animate(canvas: HTMLCanvasElement) {
   pen = canvas.get_context("2d") else return
   ResizeObserver(_ => measure(canvas)).observe(canvas)
+  window.on_resize(_ => measure(canvas))  // Zooming can change the pixels and leave the size.
   measure(canvas)
 
   var brush = Brush(pen, fit(canvas), :bawneen)
@@ -36,8 +38,7 @@ fn animate(canvas: HTMLCanvasElement) {
       last_frame = now
       camera = fit(canvas)
       if camera != brush.camera { brush = Brush(pen, camera, :bawneen) }
-      brush.clear()
-      knitting.paint(brush, play.scene.swatch, play.scene.shape, play.scene.cloth)
+      picture.paint(brush, play.scene, play.aim)
     }
   }
 }

@@ -8,6 +8,11 @@ pub fn Vector.length(self) -> F64 { (@x * @x + @y * @y).sqrt() }
 pub fn Vector.distance_to(self, other: Vector) -> F64 { (other - self).length() }
 pub fn Vector.toward(self, other: Vector, share: F64) -> Vector { self + (other - self) * share }
 
+// A point along a curve from here to `end`, which is drawn toward `bend`.
+pub fn Vector.curve_to(self, end: Vector, bend: Vector, share: F64) -> Vector {
+  @toward(bend, share).toward(bend.toward(end, share), share)
+}
+
 // A quarter turn clockwise, so that up becomes right.
 pub fn Vector.turned(self) -> Vector { Vector { x: -@y, y: @x } }
 

@@ -30,12 +30,12 @@ pub fn Brush.twist(self, from: Vector, to: Vector, thickness: F64, light: F64) {
 }
 
 // A length of yarn through these points, as a row of twists that each lean on the next.
-pub fn Brush.yarn(self, points: [Vector], light: F64) {
+pub fn Brush.yarn(self, points: [Vector], light: F64, thickness: F64 = 0.42) {
   for at in 1..points.size {
     step = points[at] - points[at - 1]
     middle = points[at - 1] + step / 2.0
     reach = step.with_length(step.length() * 0.6 + 0.26) + step.turned().with_length(0.07)
-    @twist(middle - reach, middle + reach, 0.42, light)
+    @twist(middle - reach, middle + reach, thickness, light)
   }
 }
 

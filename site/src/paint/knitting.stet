@@ -5,6 +5,7 @@ import ../shape { Shape, row_height }
 import ../swatch { Swatch }
 import ../vector { Vector }
 import ./brush { Brush }
+import ./rungs
 import ./stamps { stitch_stamp_reach }
 
 // The outline of a loop that has nothing through it, in its stitch's frame.
@@ -20,6 +21,11 @@ fn Frame.at(self, x: F64, y: F64) -> Vector { @middle + @right * x + @up * y }
 pub fn paint(brush: Brush, swatch: Swatch, shape: Shape, cloth: Cloth) {
   paint_backing(brush, swatch, cloth)
   for layer in shape.layers {
+    for id in layer {
+      if swatch.states[id] != :dropped { continue }
+      rungs.paint(brush, swatch, cloth, id, light: 0.95 + 0.1 * shape.spots[id].height)
+    }
+
     for id in layer {
       height = shape.spots[id].height
       if swatch.is_knitted(id) and height > 0.45 {

@@ -1,0 +1,12 @@
+// Paints the whole table, from the back to the front.
+import ../scene { Scene }
+import ./brush { Brush }
+import ./knitting
+import ./marks
+
+// `aim` is the stitch that the pointer or the keyboard is on.
+pub fn paint(brush: Brush, scene: Scene, aim: Size?) {
+  brush.clear()
+  knitting.paint(brush, scene.swatch, scene.shape, scene.cloth)
+  if aim is some(id) { marks.paint_aim(brush, scene, id) }
+}
