@@ -36,6 +36,9 @@ main > header p { margin: 0.4rem 0 0; color: var(--faded-ink); font-size: 0.85re
   font-size: 0.875rem;
 }
 
+.actions { display: grid; grid-template-columns: 1fr 1fr; gap: 0.4rem }
+.actions button { justify-content: start; padding-inline: 0.65rem; white-space: nowrap }
+
 .table-top {
   grid-area: table;
   position: relative;

@@ -1,3 +1,4 @@
+import ./actions { Actions }
 import ./stage { Stage }
 import ./tally { Tally }
 
@@ -5,10 +6,11 @@ view Page() {
   <main class="light">
     <header>
       <h1><span>"Unravel the "</span> "Fisherman’s Sweater"</h1>
-      <p>"Go on. Nobody will make you knit it again."</p>
+      <p>"Go on. You know you’ve always wanted to."</p>
     </header>
     <div class="table-top"><Stage/></div>
     <div class="controls">
+      <Actions/>
       <Tally/>
     </div>
   </main>

@@ -1,9 +1,10 @@
 import test_tabs { BrowserTab, css, open_tab, wait }
 import ./layout { Camera, Layout }
-import ./scene { Scene }
 import ./vector { Vector }
 
 with test_tabs
+
+const swatch_size = Vector { x: 22.0 + 12.0 * 0.82, y: 32.0 * 0.76 }
 
 // The page opens on swatch 6, which is 34 stitches wide and 33 rows tall. Its yarn, in mm, is:
 //
@@ -23,7 +24,7 @@ fn open_table() -> BrowserTab {
 fn camera(tab: BrowserTab) -> Camera {
   box = tab.bounding_box(css("canvas"))
   size = Vector { x: box.width, y: box.height }
-  Layout(Scene(6).shape.size, is_tall: size.y > size.x * 1.05).camera(size)
+  Layout(swatch_size, is_tall: size.y > size.x * 1.05).camera(size)
 }
 
 // Places are in stitch widths from the swatch's middle.
@@ -79,4 +80,45 @@ test "a click opens a ladder, whose yarn moves from one figure to the other" {
 // How many of six points down one row's height of column 1 have wool on them.
 fn wool_between_rows(tab: BrowserTab) -> Int {
   [0.0, 0.13, 0.26, 0.39, 0.52, 0.65].count(step => has_wool_at(tab, -14.9, step - 6.0))
+}
+
+test "dragging the ring pulls stitches until it's let go" {
+  tab = open_table()
+  point_at(tab, 21.0, -10.5)
+  tab.pointer_down()
+  point_at(tab, 30.0, -10.5)
+  wait(2s)
+  tab.pointer_up()
+  expect not has_wool_at(tab, -15.4, -11.5) and has_wool_at(tab, -15.4, -6.0)
+  pulled = figures(tab)
+  wait(1s)
+  expect figures(tab) == pulled and pulled[0] != "28,904 mm" and pulled[3] == "29,104 mm"
+}
+
+test "a row can be pulled and knitted back" {
+  tab = open_table()
+  expect tab.is_disabled("Knit it back")
+  tab.click("Pull a row")
+  wait(2s)
+  expect figures(tab) == ["28,064 mm", "0 mm", "1,040 mm", "29,104 mm"]
+  tab.click("Knit it back")
+  wait(1s)
+  expect figures(tab) == ["28,904 mm", "0 mm", "200 mm", "29,104 mm"]
+  expect tab.is_disabled("Knit it back")
+}
+
+test "unravelling can be stopped, and then goes on to the last stitch" {
+  set_time_limit(2m)
+  tab = open_table()
+  tab.click("Unravel it all")
+  wait(1s)
+  tab.click("Stop pulling")
+  stopped = figures(tab)
+  wait(1s)
+  expect figures(tab) == stopped
+  tab.click("Unravel it all")
+  wait(15s)
+  expect figures(tab) == ["0 mm", "0 mm", "29,104 mm", "29,104 mm"]
+  expect not has_wool_at(tab, 0.0, 0.0)
+  expect tab.is_disabled("Unravel it all") and tab.is_disabled("Pull a row")
 }

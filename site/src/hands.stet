@@ -1,6 +1,8 @@
 // What the pointers are holding. A mouse is one hand, and so is each finger.
 import ./cloth { Grip }
-import ./scene { Scene }
+import ./layout { heap_radius }
+import ./loose_end { Pull }
+import ./scene { Holds, Scene }
 import ./vector { Vector }
 
 // However far a hand goes, the wool follows it no further than this.
@@ -9,8 +11,25 @@ const longest_stretch = 11.0
 // A hand that's lifted without ever going this far has tapped.
 const tap_reach = 0.6
 
-// `grip` is the stitch that's held, and how far it had been moved when it was picked up.
-data Hand { grip: Grip, start: Vector, place: Vector, has_moved: Bool = false }
+// A stitch's Grip has how far it had been moved when it was picked up.
+pub type Thing = stitch(Grip) | loose_end
+
+pub fn thing_at(scene: Scene, place: Vector) -> Thing? {
+  if scene.stitch_at(place) is some(id) {
+    return :stitch(Grip { id, offset: scene.cloth.offset(id) })
+  }
+
+  ring = scene.loose_end.ring
+  is_on_tag = place.is_near_line(ring, ring + Vector { x: 4.5, y: -1.4 }, 2.2)
+  is_on_yarn = place.is_near_line(ring, scene.layout.heap, 2.5)
+  if is_on_tag or is_on_yarn or place.distance_to(scene.layout.heap) < heap_radius {
+    return :loose_end
+  }
+
+  none
+}
+
+data Hand { thing: Thing, start: Vector, place: Vector, has_moved: Bool = false }
 
 pub type Hands { down: Map<Int, Hand> = Map() }
 
@@ -19,8 +38,11 @@ pub fn Hands.new() -> Hands { Hands {} }
 pub fn Hands.is_empty(self) -> Bool { @down.size == 0 }
 
 pub fn Hands.press(edit self, scene: Scene, pointer: Int, place: Vector) {
-  id = scene.stitch_at(place) else return
-  @down[pointer] = Hand { grip: Grip { id, offset: scene.cloth.offset(id) }, start: place, place }
+  thing = thing_at(scene, place) else return
+
+  // Only the swatch has room for more than one hand.
+  if thing is not :stitch(_) and @down.any((_, hand) => hand.thing == thing) { return }
+  @down[pointer] = Hand { thing, start: place, place }
 }
 
 pub fn Hands.move(edit self, pointer: Int, place: Vector) {
@@ -32,16 +54,34 @@ pub fn Hands.move(edit self, pointer: Int, place: Vector) {
 
 pub fn Hands.lift(edit self, edit scene: Scene, pointer: Int) {
   hand = @down.swap_remove(pointer) else return
-  if not hand.has_moved { scene.touch(hand.grip.id) }
+  if hand.has_moved { return }
+  match hand.thing {
+    :stitch(grip) => scene.touch(grip.id)
+    :loose_end => scene.pull_stitch()
+  }
 }
 
 // Lets go without a tap, as when the browser takes a touch for itself.
 pub fn Hands.cancel(edit self, pointer: Int) { _ = @down.swap_remove(pointer) }
 
-pub fn Hands.grips(self) -> List<Grip> {
-  @down.values().map(hand => {
-    wanted = hand.grip.offset + hand.place - hand.start
-    stretch = longest_stretch * (wanted.length() / longest_stretch).tanh()
-    Grip { id: hand.grip.id, offset: wanted.with_length(stretch) }
-  })
+pub fn Hands.holds(self) -> Holds {
+  var holds = Holds {}
+  for _, hand in @down {
+    moved = hand.place - hand.start
+    match hand.thing {
+      :stitch(grip) => holds.grips.push(Grip { id: grip.id, offset: yielded(grip.offset + moved) })
+      :loose_end if hand.has_moved => holds.pull = Pull {
+        place: hand.place,
+        distance: moved.length(),
+      }
+      :loose_end => {}
+    }
+  }
+
+  holds
+}
+
+// Wool follows a hand closely at first, and then less and less.
+fn yielded(offset: Vector) -> Vector {
+  offset.with_length(longest_stretch * (offset.length() / longest_stretch).tanh())
 }

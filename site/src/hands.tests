@@ -1,7 +1,7 @@
 import ./design { Design }
 
 fn wait(edit scene: Scene, hands: Hands, seconds: F64) {
-  for _ in 0..(seconds * 20.0).to_int_clamped() { scene.advance(0.05, hands.grips()) }
+  for _ in 0..(seconds * 20.0).to_int_clamped() { scene.advance(0.05, hands.holds()) }
 }
 
 fn width(scene: Scene) -> F64 {
@@ -119,7 +119,50 @@ test "ten fingers shaking the swatch can't blow its springs up" {
       hands.move(finger, Vector.at_angle(F64(shake * 3 + finger / 8)) * 5000.0)
     }
 
-    scene.advance(0.1, hands.grips())
+    scene.advance(0.1, hands.holds())
     for id in 0..scene.swatch.attached { expect scene.cloth.offset(id).length() < 40.0 }
   }
+}
+
+test "a tap on the ring pulls one stitch, and a second tap pulls another" {
+  var scene = Scene(6)
+  for _ in 0..2 { tap(edit scene, scene.layout.ring) }
+  wait(edit scene, Hands(), 1.0)
+  expect scene.swatch.attached == 34 * 33 - 2
+  expect scene.swatch.yarn.in_heap == 200 + 24 + 26
+}
+
+fn pulled_in_a_second(distance: F64) -> Int {
+  var scene = Scene(6), hands = Hands()
+  hands.press(scene, 1, scene.layout.ring)
+  hands.move(1, scene.layout.ring + Vector { x: distance })
+  wait(edit scene, hands, 1.0)
+  34 * 33 - scene.swatch.attached
+}
+
+test "the further the end is pulled, the faster the stitches go" {
+  expect [0.8, 3.0, 9.0].map(pulled_in_a_second) == [0, 6, 60]
+}
+
+test "taking hold of the end stops the knitting, and letting go stops the pulling" {
+  var scene = Scene(6), hands = Hands()
+  scene.wind(:out(900))
+  wait(edit scene, hands, 6.0)
+  scene.wind(:back)
+  hands.press(scene, 1, scene.layout.heap)
+  hands.move(1, scene.layout.heap + Vector { x: 3.0 })
+  wait(edit scene, hands, 1.0)
+  hands.lift(edit scene, 1)
+  left = scene.swatch.attached
+  wait(edit scene, hands, 3.0)
+  expect left < 900 and scene.swatch.attached == left and not scene.is_moving()
+}
+
+test "asking for a row twice pulls two, and finishes one that was begun" {
+  var scene = Scene(6)
+  scene.pull_stitch()
+  scene.pull_row()
+  scene.pull_row()
+  wait(edit scene, Hands(), 3.0)
+  expect scene.swatch.attached == 34 * 31
 }

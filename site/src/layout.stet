@@ -1,7 +1,7 @@
 // Where things lie on the table, and how the table fits the canvas.
 import ./vector { Vector }
 
-pub const heap_radius = 6.2
+pub const heap_radius = 5.8
 
 // `ring` and `hook` are where those rest, and `heap` is the heap's middle. The view has to show
 // everything from `top_left` to `bottom_right`.
@@ -14,7 +14,7 @@ pub fn Layout.new(swatch_size: Vector, is_tall: Bool) -> Layout {
   hook = Vector { x: -6.0, y: bottom + 3.2 }
   if is_tall {
     return Layout {
-      ring: Vector { x: right - 6.0, y: -bottom - 6.0 },
+      ring: Vector { x: right - 7.0, y: -bottom - 6.0 },
       heap: Vector { x: -5.0, y: -bottom - 8.5 },
       hook,
       top_left: Vector { x: -right - 1.5, y: -bottom - 15.5 },
@@ -23,11 +23,11 @@ pub fn Layout.new(swatch_size: Vector, is_tall: Bool) -> Layout {
   }
 
   Layout {
-    ring: Vector { x: right + 5.5, y: -bottom + 2.5 },
-    heap: Vector { x: right + 9.0, y: 4.5 },
+    ring: Vector { x: right + 5.0, y: -bottom + 1.5 },
+    heap: Vector { x: right + 8.3, y: 5.0 },
     hook,
     top_left: Vector { x: -right - 2.5, y: -bottom - 4.0 },
-    bottom_right: Vector { x: right + 17.0, y: bottom + 6.0 },
+    bottom_right: Vector { x: right + 15.5, y: bottom + 6.0 },
   }
 }
 

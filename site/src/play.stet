@@ -1,7 +1,7 @@
 // The page's state, and all the ways to change it.
 import ./design { Seed }
 import ./hands { Hands }
-import ./layout { Layout }
+import ./loose_end { Winding }
 import ./scene { Scene }
 import ./vector { Vector }
 
@@ -19,17 +19,16 @@ pub var canvas_size = Vector { x: 1.0, y: 1.0 }
 // A table on which nothing is happening isn't painted again.
 pub var needs_frame = true
 
-live swatch_size = @scene.shape.size
-pub live layout = Layout(@swatch_size, is_tall: @canvas_size.y > @canvas_size.x * 1.05)
-pub live camera = @layout.camera(@canvas_size)
+pub live camera = @scene.layout.camera(@canvas_size)
 
 pub fn resize(size: Vector) {
   @canvas_size = size
+  @scene.fit(size)
   @needs_frame = true
 }
 
 pub fn advance(seconds: F64) {
-  @scene.advance(seconds, @hands.grips())
+  @scene.advance(seconds, @hands.holds())
   @needs_frame = @scene.is_moving() or not @hands.is_empty()
 }
 
@@ -58,4 +57,14 @@ pub fn cancel(event: PointerEvent) { @hands.cancel(event.id) }
 pub fn aim_at(id: Size?) {
   if id != @aim { @needs_frame = true }
   @aim = id
+}
+
+pub fn pull_row() {
+  @scene.pull_row()
+  @needs_frame = true
+}
+
+pub fn wind(winding: Winding) {
+  @scene.wind(winding)
+  @needs_frame = true
 }

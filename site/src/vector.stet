@@ -8,6 +8,12 @@ pub fn Vector.length(self) -> F64 { (@x * @x + @y * @y).sqrt() }
 pub fn Vector.distance_to(self, other: Vector) -> F64 { (other - self).length() }
 pub fn Vector.toward(self, other: Vector, share: F64) -> Vector { self + (other - self) * share }
 
+pub fn Vector.is_near_line(self, from: Vector, to: Vector, reach: F64) -> Bool {
+  (line, own) = (to - from, self - from)
+  share = (own.x * line.x + own.y * line.y) / max(line.length().powi(2), 0.001)
+  @distance_to(from.toward(to, share.clamp(0.0, 1.0))) < reach
+}
+
 // A point along a curve from here to `end`, which is drawn toward `bend`.
 pub fn Vector.curve_to(self, end: Vector, bend: Vector, share: F64) -> Vector {
   @toward(bend, share).toward(bend.toward(end, share), share)
@@ -27,3 +33,6 @@ pub fn eased(share: F64) -> F64 {
   part = share.clamp(0.0, 1.0)
   part * part * (3.0 - 2.0 * part)
 }
+
+// The share of its way that something covers in this time, if it closes in at this rate.
+pub fn settling(seconds: F64, rate: F64) -> F64 { 1.0 - (-seconds * rate).exp() }

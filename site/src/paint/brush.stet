@@ -39,6 +39,30 @@ pub fn Brush.yarn(self, points: [Vector], light: F64, thickness: F64 = 0.42) {
   }
 }
 
+// The shadow of a length of yarn that's lifted `drop` off what's under it.
+pub fn Brush.yarn_shadow(self, points: [Vector], drop: F64, opacity: F64) {
+  @use_table_units()
+  @pen.begin_path()
+  for point in points { @pen.line_to(point.x + drop * 0.4, point.y + drop) }
+  @pen.line_width = 0.55
+  @pen.stroke_style = "rgb(14 10 8 / {opacity})"
+  @pen.stroke()
+}
+
+// Centres words at a place in the pen's present frame. Browsers round a font of a pixel or two, so
+// this shrinks a larger one.
+pub fn Brush.write(self, words: Str, place: Vector, size: F64, color: Str) {
+  @pen.save()
+  @pen.translate(place.x, place.y)
+  @pen.scale(size / 32.0, size / 32.0)
+  @pen.font = "italic 600 32px 'Iowan Old Style', Palatino, Georgia, serif"
+  @pen.text_align = :center
+  @pen.text_baseline = :middle
+  @pen.fill_style = color
+  @pen.fill_text(words, 0, 0)
+  @pen.restore()
+}
+
 pub fn Brush.shadow(self, middle: Vector, radius: F64, opacity: F64) {
   @pen.global_alpha = opacity
   @stamp(:shadow, middle, Vector { x: radius }, Vector { y: radius }, 1.0)
