@@ -3,12 +3,20 @@ import icons { Icon }
 import ./play
 
 live attached = play.scene.swatch.attached
-live is_whole = @attached == play.scene.swatch.states.size
+live has_ladders = play.scene.swatch.yarn.in_ladders > 0
+live is_whole = play.scene.swatch.pulled_count() == 0
 live is_unravelling = play.scene.loose_end.winding == :out(0)
 live is_knitting = play.scene.loose_end.winding == :back
 
 pub view Actions() {
   <div class="actions">
+    <button disabled={not @has_ladders} on.click={play.toggle_mending()}>
+      if play.scene.hook.has_errands() {
+        <Icon name={icons.pause}/>"Stop mending"
+      } else {
+        <Icon name={icons.chevrons_up}/>"Mend ladders"
+      }
+    </button>
     <button disabled={@attached == 0 or @is_unravelling} on.click={play.pull_row()}>
       <Icon name={icons.chevrons_right}/>"Pull a row"
     </button>

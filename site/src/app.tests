@@ -107,7 +107,7 @@ test "a row can be pulled and knitted back" {
   expect tab.is_disabled("Knit it back")
 }
 
-test "unravelling can be stopped, and then goes on to the last stitch" {
+test "unravelling can be stopped, goes on to the last stitch, and can all be knitted back" {
   set_time_limit(2m)
   tab = open_table()
   tab.click("Unravel it all")
@@ -119,6 +119,38 @@ test "unravelling can be stopped, and then goes on to the last stitch" {
   tab.click("Unravel it all")
   wait(15s)
   expect figures(tab) == ["0 mm", "0 mm", "29,104 mm", "29,104 mm"]
-  expect not has_wool_at(tab, 0.0, 0.0)
+  expect not has_wool_at(tab, -8.0, 0.0) and wool_around(tab, 6.5, -2.0) == 9
   expect tab.is_disabled("Unravel it all") and tab.is_disabled("Pull a row")
+
+  tab.click("Knit it back")
+  wait(13s)
+  expect figures(tab) == ["28,904 mm", "0 mm", "200 mm", "29,104 mm"]
+  expect has_wool_at(tab, -8.0, 0.0) and wool_around(tab, 24.0, 5.0) < 4
+}
+
+// How many of nine points round a place have wool on them.
+fn wool_around(tab: BrowserTab, x: F64, y: F64) -> Int {
+  steps = [-2.0, 0.0, 2.0]
+  steps.sum(right => steps.count(down => has_wool_at(tab, x + right, y + down)))
+}
+
+test "the hook is dragged to a ladder's foot and up it" {
+  tab = open_table()
+  click_at(tab, -14.5, 0.0)
+  wait(1.5s)
+  point_at(tab, 2.0, 15.4)
+  tab.pointer_down()
+  point_at(tab, -14.7, 0.3)
+  wait(300ms)
+  point_at(tab, -14.7, -4.2)
+  wait(1s)
+  tab.pointer_up()
+
+  // Rows 16 to 21 are below the hand, which leaves 11 of the 17 rungs.
+  expect figures(tab) == ["28,618 mm", "286 mm", "200 mm", "29,104 mm"]
+  tab.click("Mend ladders")
+  expect tab.is_visible("Stop mending")
+  wait(1.5s)
+  expect figures(tab) == ["28,904 mm", "0 mm", "200 mm", "29,104 mm"]
+  expect tab.is_disabled("Mend ladders")
 }

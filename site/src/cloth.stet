@@ -88,6 +88,11 @@ pub fn Cloth.widening(self, fabric: Fabric, id: Size) -> F64 {
   if columns == 0 { 0.0 } else { (@offset(after).x - @offset(before).x) / F64(columns) }
 }
 
+pub fn Cloth.flick(edit self, id: Size, speed: Vector) { @nodes[id].speed += speed }
+
+// Moves a stitch as far as another has moved, so that joining them doesn't jerk the cloth.
+pub fn Cloth.move_beside(edit self, id: Size, other: Size) { @nodes[id].offset = @offset(other) }
+
 pub fn Cloth.is_moving(self) -> Bool {
   @nodes.any(node => node.speed.length() > 0.03 or 0.0 < node.looseness < 1.0)
 }

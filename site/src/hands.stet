@@ -1,6 +1,7 @@
 // What the pointers are holding. A mouse is one hand, and so is each finger.
 import ./cloth { Grip }
-import ./layout { heap_radius }
+import ./hook { hook_length }
+import ./layout { Layout, heap_radius }
 import ./loose_end { Pull }
 import ./scene { Holds, Scene }
 import ./vector { Vector }
@@ -12,21 +13,19 @@ const longest_stretch = 11.0
 const tap_reach = 0.6
 
 // A stitch's Grip has how far it had been moved when it was picked up.
-pub type Thing = stitch(Grip) | loose_end
+pub type Thing = stitch(Grip) | loose_end | hook
 
 pub fn thing_at(scene: Scene, place: Vector) -> Thing? {
   if scene.stitch_at(place) is some(id) {
     return :stitch(Grip { id, offset: scene.cloth.offset(id) })
   }
 
-  ring = scene.loose_end.ring
+  hook = scene.layout.hook
+  if place.is_near_line(hook, hook + Vector { x: hook_length }, 2.0) { return :hook }
+  (ring, heap) = (scene.loose_end.ring, scene.heap_middle())
   is_on_tag = place.is_near_line(ring, ring + Vector { x: 4.5, y: -1.4 }, 2.2)
-  is_on_yarn = place.is_near_line(ring, scene.layout.heap, 2.5)
-  if is_on_tag or is_on_yarn or place.distance_to(scene.layout.heap) < heap_radius {
-    return :loose_end
-  }
-
-  none
+  is_on_yarn = place.is_near_line(ring, heap, 2.5) or place.distance_to(heap) < heap_radius
+  if is_on_tag or is_on_yarn { :loose_end } else { none }
 }
 
 data Hand { thing: Thing, start: Vector, place: Vector, has_moved: Bool = false }
@@ -58,27 +57,33 @@ pub fn Hands.lift(edit self, edit scene: Scene, pointer: Int) {
   match hand.thing {
     :stitch(grip) => scene.touch(grip.id)
     :loose_end => scene.pull_stitch()
+    :hook => scene.mend_all()
   }
 }
 
 // Lets go without a tap, as when the browser takes a touch for itself.
 pub fn Hands.cancel(edit self, pointer: Int) { _ = @down.swap_remove(pointer) }
 
-pub fn Hands.holds(self) -> Holds {
+pub fn Hands.holds(self, layout: Layout) -> Holds {
   var holds = Holds {}
   for _, hand in @down {
     moved = hand.place - hand.start
     match hand.thing {
       :stitch(grip) => holds.grips.push(Grip { id: grip.id, offset: yielded(grip.offset + moved) })
-      :loose_end if hand.has_moved => holds.pull = Pull {
-        place: hand.place,
-        distance: moved.length(),
-      }
-      :loose_end => {}
+      :loose_end if hand.has_moved => holds.pull = hand.pull(layout.ring)
+      :hook if hand.has_moved => holds.hook = hand.place
+      else => {}
     }
   }
 
   holds
+}
+
+// A hand that took the ring or its tag keeps that hold. The ring slides to one that took the yarn.
+fn Hand.pull(self, ring: Vector) -> Pull {
+  moved = @place - @start
+  place = if @start.distance_to(ring) < 6.5 { ring + moved } else { @place }
+  Pull { place, distance: moved.length() }
 }
 
 // Wool follows a hand closely at first, and then less and less.

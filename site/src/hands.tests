@@ -1,7 +1,7 @@
 import ./design { Design }
 
 fn wait(edit scene: Scene, hands: Hands, seconds: F64) {
-  for _ in 0..(seconds * 20.0).to_int_clamped() { scene.advance(0.05, hands.holds()) }
+  for _ in 0..(seconds * 20.0).to_int_clamped() { scene.advance(0.05, hands.holds(scene.layout)) }
 }
 
 fn width(scene: Scene) -> F64 {
@@ -119,7 +119,7 @@ test "ten fingers shaking the swatch can't blow its springs up" {
       hands.move(finger, Vector.at_angle(F64(shake * 3 + finger / 8)) * 5000.0)
     }
 
-    scene.advance(0.1, hands.holds())
+    scene.advance(0.1, hands.holds(scene.layout))
     for id in 0..scene.swatch.attached { expect scene.cloth.offset(id).length() < 40.0 }
   }
 }
@@ -165,4 +165,49 @@ test "asking for a row twice pulls two, and finishes one that was begun" {
   scene.pull_row()
   wait(edit scene, Hands(), 3.0)
   expect scene.swatch.attached == 34 * 31
+}
+
+// Swatch 6 with a ladder of 15 rungs down the left plait, and one of 5 down a purl.
+fn laddered() -> Scene {
+  var scene = Scene(6)
+  tap(edit scene, place_of(scene, 18, 3))
+  tap(edit scene, place_of(scene, 28, 23))
+  wait(edit scene, Hands(), 2.0)
+  scene
+}
+
+test "a tap on a rung mends that ladder alone, and a tap on the hook mends the rest" {
+  var scene = laddered()
+  tap(edit scene, place_of(scene, 31, 7))
+  wait(edit scene, Hands(), 2.0)
+  expect dropped_columns(scene) == [23, 23, 23, 23, 23]
+  tap(edit scene, scene.layout.hook)
+  wait(edit scene, Hands(), 4.0)
+  expect scene.swatch == Scene(6).swatch and not scene.is_moving()
+}
+
+test "by hand, the hook has to start at a ladder's foot, and climbs as far as the hand" {
+  var scene = laddered(), hands = Hands()
+  hands.press(scene, 1, scene.layout.hook)
+  hands.move(1, place_of(scene, 26, 7))
+  wait(edit scene, hands, 1.0)
+  expect dropped_columns(scene).size == 20 and scene.hook.is_seeking()
+
+  hands.move(1, place_of(scene, 18, 3))
+  wait(edit scene, hands, 0.2)
+  hands.move(1, place_of(scene, 26, 1) - Vector { y: 0.38 })
+  wait(edit scene, hands, 2.0)
+  expect dropped_columns(scene).filter(column => column != 23) == [7, 7, 7, 7, 7, 7]
+
+  hands.lift(edit scene, 1)
+  wait(edit scene, hands, 3.0)
+  expect dropped_columns(scene).size == 11 and not scene.is_moving()
+}
+
+test "the hook gives up on a ladder that's pulled out from under it" {
+  var scene = laddered()
+  scene.mend_all()
+  scene.wind(:out(34 * 10))
+  wait(edit scene, Hands(), 15.0)
+  expect scene.swatch.yarn.in_ladders == 0 and not scene.is_moving()
 }

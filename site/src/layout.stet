@@ -3,9 +3,14 @@ import ./vector { Vector }
 
 pub const heap_radius = 5.8
 
-// `ring` and `hook` are where those rest, and `heap` is the heap's middle. The view has to show
-// everything from `top_left` to `bottom_right`.
-pub data Layout { ring: Vector, heap: Vector, hook: Vector, top_left: Vector, bottom_right: Vector }
+pub data Layout {
+  ring: Vector,  // Where the ring and the hook's tip rest.
+  hook: Vector,
+  heap: Vector,  // The heap's middle as it begins, and once it has all the yarn.
+  whole_heap: Vector,
+  top_left: Vector,  // The view has to show everything between these.
+  bottom_right: Vector,
+}
 
 // The heap goes beside the swatch, or above it on a tall screen.
 pub fn Layout.new(swatch_size: Vector, is_tall: Bool) -> Layout {
@@ -16,6 +21,7 @@ pub fn Layout.new(swatch_size: Vector, is_tall: Bool) -> Layout {
     return Layout {
       ring: Vector { x: right - 7.0, y: -bottom - 6.0 },
       heap: Vector { x: -5.0, y: -bottom - 8.5 },
+      whole_heap: Vector { y: -4.0 },
       hook,
       top_left: Vector { x: -right - 1.5, y: -bottom - 15.5 },
       bottom_right: Vector { x: right + 1.5, y: bottom + 6.0 },
@@ -25,6 +31,7 @@ pub fn Layout.new(swatch_size: Vector, is_tall: Bool) -> Layout {
   Layout {
     ring: Vector { x: right + 5.0, y: -bottom + 1.5 },
     heap: Vector { x: right + 8.3, y: 5.0 },
+    whole_heap: Vector { x: 6.5, y: -2.0 },
     hook,
     top_left: Vector { x: -right - 2.5, y: -bottom - 4.0 },
     bottom_right: Vector { x: right + 15.5, y: bottom + 6.0 },

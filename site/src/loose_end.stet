@@ -93,6 +93,6 @@ fn LooseEnd.is_wound(self, swatch: Swatch) -> Bool {
   match @winding {
     :still => true
     :out(left) => swatch.attached <= left
-    :back => swatch.attached == swatch.states.size
+    :back => swatch.pulled_count() == 0
   }
 }

@@ -28,7 +28,7 @@ pub fn resize(size: Vector) {
 }
 
 pub fn advance(seconds: F64) {
-  @scene.advance(seconds, @hands.holds())
+  @scene.advance(seconds, @hands.holds(@scene.layout))
   @needs_frame = @scene.is_moving() or not @hands.is_empty()
 }
 
@@ -66,5 +66,10 @@ pub fn pull_row() {
 
 pub fn wind(winding: Winding) {
   @scene.wind(winding)
+  @needs_frame = true
+}
+
+pub fn toggle_mending() {
+  if @scene.hook.has_errands() { @scene.stop_mending() } else { @scene.mend_all() }
   @needs_frame = true
 }

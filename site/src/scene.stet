@@ -1,12 +1,15 @@
 // Everything on the table, and how it moves. It knows nothing about the browser.
 import ./cloth { Cloth, Grip }
 import ./design { Design, Seed }
+import ./heap { Heap }
+import ./hook { Hook }
+import ./ladder
 import ./layout { Layout }
 import ./loose_end { LooseEnd, Pull, Winding }
 import ./runs { Runs }
 import ./shape { Shape }
 import ./swatch { Swatch }
-import ./vector { Vector }
+import ./vector { Vector, eased }
 
 // How near a stitch's middle counts as being on it.
 const stitch_reach = 1.1
@@ -14,15 +17,24 @@ const stitch_reach = 1.1
 // A hand that has moved the wool less than this is only resting on it, and can't make a ladder run.
 const firm_stretch = 1.5
 
+pub const pop_seconds = 0.5
+
+// A loop that sprang free `age` seconds ago.
+pub data Pop { place: Vector, age: F64 = 0.0 }
+
 // What the hands are doing.
-pub data Holds { grips: List<Grip> = [], pull: Pull? = none }
+pub data Holds { grips: List<Grip> = [], pull: Pull? = none, hook: Vector? = none }
 
 pub type Scene {
+  pub readonly seed: Seed,
   pub readonly swatch: Swatch,
   pub readonly shape: Shape,
   pub readonly cloth: Cloth,
   pub readonly layout: Layout,
   pub readonly loose_end: LooseEnd,
+  pub readonly hook: Hook,
+  pub readonly heap: Heap,
+  pub readonly pops: List<Pop> = [],
   runs: Runs = Runs(),
 }
 
@@ -31,7 +43,17 @@ pub fn Scene.new(seed: Seed) -> Scene {
   shape = Shape(fabric)
   cloth = Cloth(fabric, shape)
   layout = Layout(shape.size, is_tall: false)
-  Scene { swatch: Swatch(fabric), shape, cloth, layout, loose_end: LooseEnd(layout.ring) }
+  heap = Heap(fabric, seed)
+  Scene {
+    seed,
+    swatch: Swatch(fabric),
+    shape,
+    cloth,
+    layout,
+    heap,
+    loose_end: LooseEnd(layout.ring),
+    hook: Hook(layout.hook),
+  }
 }
 
 // Lays the table out for a canvas of this size.
@@ -40,6 +62,13 @@ pub fn Scene.fit(edit self, canvas_size: Vector) {
   if layout == @layout { return }
   @layout = layout
   @loose_end.put_down(layout.ring)
+  @hook.put_down(layout.hook)
+}
+
+// The heap is dragged into the room that the last rows leave.
+pub fn Scene.heap_middle(self) -> Vector {
+  share = F64(@swatch.pulled_count()) / F64(@swatch.states.size)
+  @layout.heap.toward(@layout.whole_heap, eased((share - 0.6) / 0.4))
 }
 
 // The stitch or rung that shows at a place. Where cables cross, that's the one on top.
@@ -54,10 +83,22 @@ pub fn Scene.stitch_at(self, place: Vector) -> Size? {
   found
 }
 
-// Drops a knitted stitch, and first all those above it that hold it.
+// A knitted stitch is dropped, after all those above it that hold it. A rung calls the hook.
 pub fn Scene.touch(edit self, id: Size) {
-  if @swatch.is_knitted(id) { @runs.free(@swatch, id) }
+  match @swatch.states[id] {
+    :knitted => @runs.free(@swatch, id)
+    :dropped => @hook.send_to(id)
+    :pulled => {}
+  }
 }
+
+pub fn Scene.mend_all(edit self) {
+  for rung in ladder.lowest_rungs(@swatch).sorted_by(id => @cloth.place(id).x) {
+    @hook.send_to(rung)
+  }
+}
+
+pub fn Scene.stop_mending(edit self) { @hook.call_back() }
 
 pub fn Scene.pull_stitch(edit self) { @loose_end.pull_more(@swatch, 1) }
 pub fn Scene.pull_row(edit self) { @loose_end.pull_row(@swatch) }
@@ -68,9 +109,26 @@ pub fn Scene.advance(edit self, seconds: F64, holds: Holds) {
     @runs.give_way(@swatch, @cloth)
   }
 
-  _ = @runs.advance(seconds, edit @swatch)
-  _ = @loose_end.advance(seconds, edit @swatch, holds.pull, @layout.ring)
+  dropped = @runs.advance(seconds, edit @swatch)
+  hooked = @hook.advance(seconds, edit @swatch, @cloth, holds.hook, @layout.hook)
+  wound = @loose_end.advance(seconds, edit @swatch, holds.pull, @layout.ring)
+
+  for edit pop in @pops { pop.age += seconds }
+  @pops.retain(pop => pop.age < pop_seconds)
+  for id in dropped + hooked + wound { @react_to(id) }
   @cloth.advance(seconds, @swatch, holds.grips + @tugs())
+}
+
+// The loop below a stitch jumps as that stitch leaves it or joins it.
+fn Scene.react_to(edit self, id: Size) {
+  below = @swatch.fabric.stitches[id].below else id
+  if @swatch.is_knitted(id) {
+    @cloth.move_beside(id, below)
+  } else {
+    @pops.push(Pop { place: @cloth.place(id) })
+  }
+
+  @cloth.flick(below, Vector { y: -14.0 })
 }
 
 // Taut yarn drags its stitch toward the ring.
@@ -81,5 +139,9 @@ fn Scene.tugs(self) -> List<Grip> {
 }
 
 pub fn Scene.is_moving(self) -> Bool {
-  not @runs.is_empty() or @loose_end.is_moving(@layout.ring) or @cloth.is_moving()
+  not @runs.is_empty()
+    or not @pops.is_empty()
+    or @loose_end.is_moving(@layout.ring)
+    or @hook.is_moving(@layout.hook)
+    or @cloth.is_moving()
 }

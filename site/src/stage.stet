@@ -1,8 +1,7 @@
 // The canvas, and the loop that moves and paints what's on it.
 import browser
 import ./layout { Camera }
-import ./paint/brush { Brush }
-import ./paint/picture
+import ./paint/picture { Painter, Setup }
 import ./play
 import ./vector { Vector }
 
@@ -28,7 +27,7 @@ fn animate(canvas: HTMLCanvasElement) {
   window.on_resize(_ => measure(canvas))  // Zooming can change the pixels and leave the size.
   measure(canvas)
 
-  var brush = Brush(pen, fit(canvas), :bawneen)
+  var painter = Painter(pen, setup_for(canvas))
   loop {
     await until play.needs_frame
     var last_frame: F64? = none
@@ -36,15 +35,19 @@ fn animate(canvas: HTMLCanvasElement) {
       now = await Window.next_frame()
       play.advance(min(now - (last_frame else now - 16.0), longest_frame) / 1000.0)
       last_frame = now
-      camera = fit(canvas)
-      if camera != brush.camera { brush = Brush(pen, camera, :bawneen) }
-      picture.paint(brush, play.scene, play.aim)
+      setup = setup_for(canvas)
+      if setup != painter.setup { painter = Painter(pen, setup) }
+      painter.paint(play.scene, play.aim)
     }
   }
 }
 
 fn measure(canvas: HTMLCanvasElement) {
   play.resize(Vector { x: F64(canvas.client_width), y: F64(canvas.client_height) })
+}
+
+fn setup_for(canvas: HTMLCanvasElement) -> Setup {
+  Setup { camera: fit(canvas), wool: :bawneen, seed: play.scene.seed }
 }
 
 // Gives the canvas a pixel for each of the screen's, and returns the camera for those pixels. More

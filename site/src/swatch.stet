@@ -75,6 +75,8 @@ pub fn Swatch.total_length(self) -> Int {
   @yarn.knitted + @yarn.loose()
 }
 
+pub fn Swatch.pulled_count(self) -> Size { @states.size - @attached }
+
 pub fn Swatch.is_knitted(self, id: Size) -> Bool { @states[id] == :knitted }
 
 // The knitted loop that passes through this stitch, and so holds it.

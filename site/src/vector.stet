@@ -5,12 +5,13 @@ pub Vector is vector
 pub fn Vector.at_angle(radians: F64) -> Vector { Vector { x: radians.cos(), y: radians.sin() } }
 
 pub fn Vector.length(self) -> F64 { (@x * @x + @y * @y).sqrt() }
+pub fn Vector.dot(self, other: Vector) -> F64 { @x * other.x + @y * other.y }
 pub fn Vector.distance_to(self, other: Vector) -> F64 { (other - self).length() }
 pub fn Vector.toward(self, other: Vector, share: F64) -> Vector { self + (other - self) * share }
 
 pub fn Vector.is_near_line(self, from: Vector, to: Vector, reach: F64) -> Bool {
   (line, own) = (to - from, self - from)
-  share = (own.x * line.x + own.y * line.y) / max(line.length().powi(2), 0.001)
+  share = own.dot(line) / max(line.dot(line), 0.001)
   @distance_to(from.toward(to, share.clamp(0.0, 1.0))) < reach
 }
 

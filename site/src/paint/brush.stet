@@ -44,8 +44,8 @@ pub fn Brush.yarn_shadow(self, points: [Vector], drop: F64, opacity: F64) {
   @use_table_units()
   @pen.begin_path()
   for point in points { @pen.line_to(point.x + drop * 0.4, point.y + drop) }
-  @pen.line_width = 0.55
-  @pen.stroke_style = "rgb(14 10 8 / {opacity})"
+  @pen.line_width = 0.66
+  @pen.stroke_style = @wool.color(0.14, opacity: opacity)
   @pen.stroke()
 }
 

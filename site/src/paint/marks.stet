@@ -3,6 +3,7 @@ import browser
 import math { tau }
 import ../ladder
 import ../scene { Scene }
+import ../vector { Vector }
 import ./brush { Brush }
 
 const dropping_color = "#e0321a"
@@ -31,9 +32,22 @@ pub fn paint_aim(brush: Brush, scene: Scene, id: Size) {
     pen.stroke()
   }
 
-  place = scene.cloth.place(id)
   pen.set_line_dash(List<F64>())
+  paint_ring(pen, scene.cloth.place(id), 0.66)
+}
+
+// Rings the foot of each ladder, where the hook can catch it.
+pub fn paint_feet(brush: Brush, scene: Scene) {
+  brush.use_table_units()
+  brush.pen.stroke_style = hooking_color
+  brush.pen.line_width = 0.2
+  for rung in ladder.lowest_rungs(scene.swatch) {
+    paint_ring(brush.pen, scene.cloth.place(rung), 1.0)
+  }
+}
+
+fn paint_ring(pen: CanvasRenderingContext2D, middle: Vector, radius: F64) {
   pen.begin_path()
-  pen.arc(place.x, place.y, 0.66, 0, tau)
+  pen.arc(middle.x, middle.y, radius, 0, tau)
   pen.stroke()
 }

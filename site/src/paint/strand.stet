@@ -9,30 +9,34 @@ const kink_length = 1.9
 const twist_length = 0.3
 const ring_radius = 0.95
 
-pub fn paint(brush: Brush, scene: Scene, heap_top: Vector) {
-  end = scene.loose_end
+data Kinks { depth: F64, travel: F64 }
 
-  // The kinks move along as the yarn does.
-  travel = F64(scene.swatch.attached) * 0.37
+pub fn paint(brush: Brush, scene: Scene) {
+  end = scene.loose_end
+  pulled = scene.swatch.pulled_count()
+  heap_top = scene.heap_middle() + scene.heap.top(pulled)
+
+  // The tail was never knitted, so the kinks come only after it, and move along as the yarn does.
+  kinks = Kinks { depth: 0.3 * min(F64(pulled) / 6.0, 1.0), travel: F64(pulled) * -0.37 }
   paint_tag(brush, end.ring, if scene.swatch.attached > 0 { "Pull" } else { "Oops" })
-  paint_span(brush, kinked(end.ring, heap_top, 1.0, travel))
+  paint_span(brush, kinked(end.ring, heap_top, 1.0, kinks))
   paint_ring(brush, end.ring)
   if scene.swatch.attached == 0 { return }
   last_stitch = scene.cloth.place(scene.swatch.attached - 1)
-  paint_span(brush, kinked(last_stitch, end.ring, 1.0 - 0.8 * end.tension, travel))
+  paint_span(brush, kinked(last_stitch, end.ring, 1.0 - 0.8 * end.tension, kinks))
 }
 
 // Yarn that has been knitted remembers it. With less `slack`, it's straighter.
-fn kinked(from: Vector, to: Vector, slack: F64, travel: F64) -> List<Vector> {
+fn kinked(from: Vector, to: Vector, slack: F64, kinks: Kinks) -> List<Vector> {
   length = from.distance_to(to)
   across = (to - from).turned().with_length(1.0)
   bend = from.toward(to, 0.5) - across * (min(length * 0.3, 3.5) * slack * slack)
   count = (length / twist_length).to_int_clamped(2, 400)
   List.filled_by(count + 1, at => {
     share = F64(at) / F64(count)
-    wave = (tau * (share * length / kink_length + travel)).sin()
+    wave = (tau * (share * length / kink_length + kinks.travel)).sin()
     fade = min((share * pi).sin() * 4.0, 1.0)
-    from.curve_to(to, bend, share) + across * (0.3 * slack * wave * fade)
+    from.curve_to(to, bend, share) + across * (kinks.depth * slack * wave * fade)
   })
 }
 
