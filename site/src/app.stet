@@ -1,4 +1,5 @@
 import ./actions { Actions }
+import ./pattern { Pattern }
 import ./stage { Stage }
 import ./tally { Tally }
 
@@ -12,6 +13,7 @@ view Page() {
     <div class="controls">
       <Actions/>
       <Tally/>
+      <Pattern/>
     </div>
   </main>
 }

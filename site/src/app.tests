@@ -1,4 +1,4 @@
-import test_tabs { BrowserTab, css, open_tab, wait }
+import test_tabs { BrowserTab, TestColor, css, open_tab, wait }
 import ./layout { Camera, Layout }
 import ./vector { Vector }
 
@@ -13,8 +13,8 @@ const swatch_size = Vector { x: 22.0 + 12.0 * 0.82, y: 32.0 * 0.76 }
 //     25 crossings of two over two       25 × 8 columns × 3            600
 //     28 crossings of two over one       28 × 4 columns × 3            336
 //                                                                   28,904
-fn open_table() -> BrowserTab {
-  tab = open_tab("/")
+fn open_table(address: Str = "/") -> BrowserTab {
+  tab = open_tab(address)
   tab.set_frame_rate(10)
   tab.resize(900, 480)
   wait(300ms)
@@ -33,9 +33,13 @@ fn point_at(tab: BrowserTab, x: F64, y: F64) {
   tab.point_at(css("canvas"), pixel.x, pixel.y)
 }
 
-fn has_wool_at(tab: BrowserTab, x: F64, y: F64) -> Bool {
+fn color_at(tab: BrowserTab, x: F64, y: F64) -> TestColor {
   pixel = camera(tab).pixel_at(Vector { x, y })
-  color = tab.color_at(css("canvas"), pixel.x, pixel.y)
+  tab.color_at(css("canvas"), pixel.x, pixel.y)
+}
+
+fn has_wool_at(tab: BrowserTab, x: F64, y: F64) -> Bool {
+  color = color_at(tab, x, y)
   color.a > 200 and color.r > color.b
 }
 
@@ -153,4 +157,58 @@ test "the hook is dragged to a ladder's foot and up it" {
   wait(1.5s)
   expect figures(tab) == ["28,904 mm", "0 mm", "200 mm", "29,104 mm"]
   expect tab.is_disabled("Mend ladders")
+}
+
+test "a swatch's number is in the address, and always gives the same swatch" {
+  tab = open_table("/?swatch=2")
+  expect tab.texts(css("h2")) == ["Diamond with rope cables"]
+  second = figures(tab)
+  tab.click("Pull a row")
+  wait(500ms)
+  tab.click("New swatch")
+  expect tab.address() == "/?swatch={tab.value("Swatch number")}" and tab.address() != "/?swatch=2"
+  wait(500ms)
+  expect figures(tab)[2] == "200 mm"
+
+  tab.back()
+  expect figures(tab) == second and tab.value("Swatch number") == "2"
+  tab.type("Swatch number", "6")
+  tab.press("enter")
+  expect figures(tab)[3] == "29,104 mm" and second[3] != "29,104 mm"
+  expect tab.is_focused("Swatch number")
+}
+
+test "a number that's no swatch's is explained, and leaves the table alone" {
+  tab = open_table("/?swatch=wool")
+  expect tab.value("Swatch number") == "6"
+  for text in ["0", "10000", "2.5", ""] {
+    tab.type("Swatch number", text)
+    tab.press("enter")
+    expect tab.is_visible("Swatches go from 1 to 9999.") and figures(tab)[3] == "29,104 mm"
+  }
+}
+
+test "changing the swatch in the middle of a stretch lets go of it" {
+  tab = open_table("/?swatch=2")
+  tab.type("Swatch number", "6")
+  tab.press("enter")
+  point_at(tab, 15.4, -12.0)
+  tab.pointer_down()
+  tab.back()
+  wait(300ms)
+  tab.pointer_up()
+  wait(500ms)
+  expect figures(tab)[1] == "0 mm"
+}
+
+test "another wool dyes the swatch, keeps its ladders, and is remembered" {
+  tab = open_table()
+  click_at(tab, -14.5, 0.0)
+  wait(3s)
+  tab.click("Sea glass")
+  wait(200ms)
+  dyed = color_at(tab, 15.4, 0.0)
+  expect dyed.g > dyed.r + 15 and figures(tab)[1] == "442 mm"
+  tab.reload()
+  expect tab.is_checked("Sea glass")
 }

@@ -1,13 +1,11 @@
 // The page's state, and all the ways to change it.
-import ./design { Seed }
+import ./choices
 import ./hands { Hands }
 import ./loose_end { Winding }
 import ./scene { Scene }
 import ./vector { Vector }
 
-const first_seed: Seed = 6
-
-pub var scene = Scene(first_seed)
+pub var scene = Scene(choices.seed)
 pub var hands = Hands()
 
 // The stitch that a click would act on.
@@ -20,6 +18,19 @@ pub var canvas_size = Vector { x: 1.0, y: 1.0 }
 pub var needs_frame = true
 
 pub live camera = @scene.layout.camera(@canvas_size)
+
+task follow_choices {
+  restart on choices.seed, choices.wool
+
+  if choices.seed != @scene.seed {
+    @scene = Scene(choices.seed)
+    @scene.fit(@canvas_size)
+    @hands = Hands()
+    @aim = none
+  }
+
+  @needs_frame = true
+}
 
 pub fn resize(size: Vector) {
   @canvas_size = size

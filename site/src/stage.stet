@@ -1,5 +1,6 @@
 // The canvas, and the loop that moves and paints what's on it.
 import browser
+import ./choices
 import ./layout { Camera }
 import ./paint/picture { Painter, Setup }
 import ./play
@@ -47,7 +48,7 @@ fn measure(canvas: HTMLCanvasElement) {
 }
 
 fn setup_for(canvas: HTMLCanvasElement) -> Setup {
-  Setup { camera: fit(canvas), wool: :bawneen, seed: play.scene.seed }
+  Setup { camera: fit(canvas), wool: choices.wool, seed: play.scene.seed }
 }
 
 // Gives the canvas a pixel for each of the screen's, and returns the camera for those pixels. More
