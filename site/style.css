@@ -39,17 +39,6 @@ main > header p { margin: 0.4rem 0 0; color: var(--faded-ink); font-size: 0.85re
 .actions { display: grid; grid-template-columns: 1fr 1fr; gap: 0.4rem }
 .actions button { justify-content: start; padding-inline: 0.65rem; white-space: nowrap }
 
-.table-top {
-  grid-area: table;
-  position: relative;
-  background:
-    radial-gradient(ellipse at 42% 42%, #0000 35%, #04101799),
-    url(/grain.svg),
-    #284654;
-}
-
-canvas { position: absolute; inset: 0; width: 100%; height: 100%; touch-action: none }
-
 @media (max-width: 52rem) and (orientation: portrait) {
   main {
     grid-template: "header" auto "table" min(72svh, 150vw) "controls" auto / minmax(0, 1fr);

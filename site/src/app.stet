@@ -9,7 +9,7 @@ view Page() {
       <h1><span>"Unravel the "</span> "Fisherman’s Sweater"</h1>
       <p>"Go on. You know you’ve always wanted to."</p>
     </header>
-    <div class="table-top"><Stage/></div>
+    <Stage/>
     <div class="controls">
       <Actions/>
       <Tally/>

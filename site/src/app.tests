@@ -49,6 +49,8 @@ fn click_at(tab: BrowserTab, x: F64, y: F64) {
   tab.pointer_up()
 }
 
+fn caption(tab: BrowserTab) -> Text { tab.texts(css(".table-top p")).join("") }
+
 // The lengths that are knitted, in ladders, on the table, and in all.
 fn figures(tab: BrowserTab) -> List<Text> { tab.texts(css(".tally dd")) }
 
@@ -124,6 +126,7 @@ test "unravelling can be stopped, goes on to the last stitch, and can all be kni
   wait(15s)
   expect figures(tab) == ["0 mm", "0 mm", "29,104 mm", "29,104 mm"]
   expect not has_wool_at(tab, -8.0, 0.0) and wool_around(tab, 6.5, -2.0) == 9
+  expect caption(tab) == "Nothing left but 29.1 metres of very kinked wool."
   expect tab.is_disabled("Unravel it all") and tab.is_disabled("Pull a row")
 
   tab.click("Knit it back")
@@ -211,4 +214,20 @@ test "another wool dyes the swatch, keeps its ladders, and is remembered" {
   expect dyed.g > dyed.r + 15 and figures(tab)[1] == "442 mm"
   tab.reload()
   expect tab.is_checked("Sea glass")
+}
+
+// The left plait's outer stitch in row 17 crosses in rows 20 and 24, and goes straight on in 28.
+test "pointing at a stitch traces its ladder through the cable, and says what would drop" {
+  tab = open_table()
+  point_at(tab, -12.8, -0.7)
+  wait(200ms)
+  expect caption(tab)
+    == "A knit in row 17. A ladder to here drops 16 stitches, through 2 crossings."
+  expect color_at(tab, -8.78, -11.0).g < 110 and color_at(tab, -12.78, -11.0).g > 110
+
+  point_at(tab, 2.0, 15.4)
+  expect caption(tab) == "There’s no ladder to mend. Drop a stitch first."
+  tab.hover("Pull a row")
+  wait(200ms)
+  expect caption(tab).starts_with("Drag the swatch") and color_at(tab, -8.78, -11.0).g > 110
 }

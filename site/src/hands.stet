@@ -12,14 +12,10 @@ const longest_stretch = 11.0
 // A hand that's lifted without ever going this far has tapped.
 const tap_reach = 0.6
 
-// A stitch's Grip has how far it had been moved when it was picked up.
-pub type Thing = stitch(Grip) | loose_end | hook
+pub type Thing = stitch(Size) | loose_end | hook
 
 pub fn thing_at(scene: Scene, place: Vector) -> Thing? {
-  if scene.stitch_at(place) is some(id) {
-    return :stitch(Grip { id, offset: scene.cloth.offset(id) })
-  }
-
+  if scene.stitch_at(place) is some(id) { return :stitch(id) }
   hook = scene.layout.hook
   if place.is_near_line(hook, hook + Vector { x: hook_length }, 2.0) { return :hook }
   (ring, heap) = (scene.loose_end.ring, scene.heap_middle())
@@ -28,7 +24,8 @@ pub fn thing_at(scene: Scene, place: Vector) -> Thing? {
   if is_on_tag or is_on_yarn { :loose_end } else { none }
 }
 
-data Hand { thing: Thing, start: Vector, place: Vector, has_moved: Bool = false }
+// `offset` is how far a stitch had already been moved when it was picked up.
+data Hand { thing: Thing, offset: Vector, start: Vector, place: Vector, has_moved: Bool = false }
 
 pub type Hands { down: Map<Int, Hand> = Map() }
 
@@ -41,7 +38,8 @@ pub fn Hands.press(edit self, scene: Scene, pointer: Int, place: Vector) {
 
   // Only the swatch has room for more than one hand.
   if thing is not :stitch(_) and @down.any((_, hand) => hand.thing == thing) { return }
-  @down[pointer] = Hand { thing, start: place, place }
+  offset = if thing is :stitch(id) { scene.cloth.offset(id) } else { Vector {} }
+  @down[pointer] = Hand { thing, offset, start: place, place }
 }
 
 pub fn Hands.move(edit self, pointer: Int, place: Vector) {
@@ -55,7 +53,7 @@ pub fn Hands.lift(edit self, edit scene: Scene, pointer: Int) {
   hand = @down.swap_remove(pointer) else return
   if hand.has_moved { return }
   match hand.thing {
-    :stitch(grip) => scene.touch(grip.id)
+    :stitch(id) => scene.touch(id)
     :loose_end => scene.pull_stitch()
     :hook => scene.mend_all()
   }
@@ -69,7 +67,7 @@ pub fn Hands.holds(self, layout: Layout) -> Holds {
   for _, hand in @down {
     moved = hand.place - hand.start
     match hand.thing {
-      :stitch(grip) => holds.grips.push(Grip { id: grip.id, offset: yielded(grip.offset + moved) })
+      :stitch(id) => holds.grips.push(Grip { id, offset: yielded(hand.offset + moved) })
       :loose_end if hand.has_moved => holds.pull = hand.pull(layout.ring)
       :hook if hand.has_moved => holds.hook = hand.place
       else => {}

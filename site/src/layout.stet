@@ -24,7 +24,7 @@ pub fn Layout.new(swatch_size: Vector, is_tall: Bool) -> Layout {
       whole_heap: Vector { y: -4.0 },
       hook,
       top_left: Vector { x: -right - 1.5, y: -bottom - 15.5 },
-      bottom_right: Vector { x: right + 1.5, y: bottom + 6.0 },
+      bottom_right: Vector { x: right + 1.5, y: bottom + 8.5 },
     }
   }
 
@@ -33,8 +33,8 @@ pub fn Layout.new(swatch_size: Vector, is_tall: Bool) -> Layout {
     heap: Vector { x: right + 8.3, y: 5.0 },
     whole_heap: Vector { x: 6.5, y: -2.0 },
     hook,
-    top_left: Vector { x: -right - 2.5, y: -bottom - 4.0 },
-    bottom_right: Vector { x: right + 15.5, y: bottom + 6.0 },
+    top_left: Vector { x: -right - 2.5, y: -bottom - 3.5 },
+    bottom_right: Vector { x: right + 15.5, y: bottom + 7.0 },
   }
 }
 

@@ -1,6 +1,6 @@
 // The page's state, and all the ways to change it.
 import ./choices
-import ./hands { Hands }
+import ./hands { Hands, Thing, thing_at }
 import ./loose_end { Winding }
 import ./scene { Scene }
 import ./vector { Vector }
@@ -8,8 +8,14 @@ import ./vector { Vector }
 pub var scene = Scene(choices.seed)
 pub var hands = Hands()
 
-// The stitch that a click would act on.
-pub var aim: Size? = none
+// What a click would act on. A stitch may be pulled out while the pointer rests on it.
+var pointed_at: Thing? = none
+
+pub live aim = if @pointed_at is some(:stitch(id)) and id >= @scene.swatch.attached {
+  none
+} else {
+  @pointed_at
+}
 
 // The canvas's size, in CSS pixels.
 pub var canvas_size = Vector { x: 1.0, y: 1.0 }
@@ -26,7 +32,7 @@ task follow_choices {
     @scene = Scene(choices.seed)
     @scene.fit(@canvas_size)
     @hands = Hands()
-    @aim = none
+    @pointed_at = none
   }
 
   @needs_frame = true
@@ -48,13 +54,14 @@ fn place_of(event: PointerEvent) -> Vector { @camera.place_at(Vector { x: event.
 pub fn press(event: PointerEvent) {
   if event.button != 0 { return }
   @hands.press(@scene, event.id, place_of(event))
+  @pointed_at = none
   @needs_frame = true
 }
 
 pub fn move(event: PointerEvent) {
   @hands.move(event.id, place_of(event))
   aim_at(
-    if @hands.is_empty() and not event.touch { @scene.stitch_at(place_of(event)) } else { none }
+    if @hands.is_empty() and not event.touch { thing_at(@scene, place_of(event)) } else { none }
   )
 }
 
@@ -65,9 +72,9 @@ pub fn lift(event: PointerEvent) {
 
 pub fn cancel(event: PointerEvent) { @hands.cancel(event.id) }
 
-pub fn aim_at(id: Size?) {
-  if id != @aim { @needs_frame = true }
-  @aim = id
+pub fn aim_at(thing: Thing?) {
+  if thing != @pointed_at { @needs_frame = true }
+  @pointed_at = thing
 }
 
 pub fn pull_row() {

@@ -138,6 +138,11 @@ fn Scene.tugs(self) -> List<Grip> {
   [Grip { id, offset: (@loose_end.ring - @cloth.place(id)).with_length(0.6 * @loose_end.tension) }]
 }
 
+// Whether stitches are coming and going.
+pub fn Scene.is_busy(self) -> Bool {
+  not @runs.is_empty() or @hook.has_errands() or @loose_end.tension > 0.5
+}
+
 pub fn Scene.is_moving(self) -> Bool {
   not @runs.is_empty()
     or not @pops.is_empty()

@@ -1,5 +1,6 @@
 // The canvas, and the loop that moves and paints what's on it.
 import browser
+import ./caption { caption }
 import ./choices
 import ./layout { Camera }
 import ./paint/picture { Painter, Setup }
@@ -9,8 +10,25 @@ import ./vector { Vector }
 // A hidden tab gets no frames, so a long gap between two counts as this many milliseconds.
 const longest_frame = 100.0
 
+type Cursor = default | pointer | grab | grabbing
+
 pub view Stage() {
+  <div class="table-top">
+    <Canvas/>
+    <p role="status" aria-busy={play.scene.is_busy()}>{caption(play.scene, play.aim)}</p>
+  </div>
+}
+
+view Canvas() {
+  live cursor = match play.aim {
+    _ if not play.hands.is_empty() => Cursor.grabbing
+    some(:stitch(_)) => :pointer
+    some(_) => :grab
+    none => :default
+  }
+
   <canvas
+    class={@cursor.name}
     role="img"
     aria-label="The swatch"
     on.mount={await animate(element)}

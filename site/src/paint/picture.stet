@@ -1,6 +1,7 @@
 // Paints the whole table, from the back to the front.
 import browser
 import ../design { Seed }
+import ../hands { Thing }
 import ../layout { Camera }
 import ../scene { Scene }
 import ./brush { Brush }
@@ -22,14 +23,14 @@ pub fn Painter.new(pen: CanvasRenderingContext2D, setup: Setup) -> Painter {
   Painter { setup, brush, pile: Pile(brush) }
 }
 
-// `aim` is the stitch that the pointer or the keyboard is on.
-pub fn Painter.paint(edit self, scene: Scene, aim: Size?) {
+// `aim` is what the pointer or the keyboard is on.
+pub fn Painter.paint(edit self, scene: Scene, aim: Thing?) {
   @brush.clear()
   knitting.paint(@brush, scene.swatch, scene.shape, scene.cloth)
   @pile.paint(@brush, scene.heap, scene.swatch.pulled_count(), scene.heap_middle())
   strand.paint(@brush, scene)
   pops.paint(@brush, scene.pops)
-  if aim is some(id) { marks.paint_aim(@brush, scene, id) }
+  if aim is some(:stitch(id)) { marks.paint_aim(@brush, scene, id) }
   if scene.hook.is_seeking() { marks.paint_feet(@brush, scene) }
   crochet_hook.paint(@brush, scene.hook)
 }

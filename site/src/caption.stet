@@ -1,0 +1,68 @@
+// The line under the swatch, which says what has happened or what can be done next.
+import ./hands { Thing }
+import ./ladder
+import ./scene { Scene }
+import ./swatch { Swatch }
+
+// `aim` is what the pointer or the keyboard is on.
+pub fn caption(scene: Scene, aim: Thing?) -> Text {
+  swatch = scene.swatch
+  if swatch.attached == 0 {
+    metres = F64(swatch.total_length()) / 1000.0
+    return "Nothing left but {metres.to_fixed(1)} metres of very kinked wool."
+  }
+
+  if (scene.hook.is_held or aim == :hook) and swatch.yarn.in_ladders == 0 {
+    return "There’s no ladder to mend. Drop a stitch first."
+  }
+
+  if scene.hook.is_seeking() { return "Catch the ringed loop at the foot of a ladder." }
+  if scene.hook.is_held { return "Got it. Now draw the hook up." }
+  match aim {
+    some(:stitch(id)) => about_stitch(swatch, id)
+    some(:hook) => "Drag the hook to the foot of a ladder, or click it to mend them all."
+    some(:loose_end) => "Drag it away. The further you go, the faster the stitches pop."
+    none => about_swatch(swatch)
+  }
+}
+
+fn about_stitch(swatch: Swatch, id: Size) -> Text {
+  stitches = swatch.fabric.stitches
+  stitch = stitches[id]
+  if not swatch.is_knitted(id) {
+    rungs = ladder.rungs_with(swatch, id).size.with_noun("rung", "rungs")
+    return "A ladder of {rungs}. The hook can work it back up."
+  }
+
+  // The cast-on never drops, so it isn't counted.
+  path = ladder.path_to(swatch, id).filter(other => stitches[other].below is not none)
+  if path.is_empty() {
+    return "The cast-on holds. Only pulling the end will undo it."
+  }
+
+  name = if stitch.row == 0 { "The cast-on" } else { "A {stitch.face.name} in row {stitch.row}" }
+  crossings = path.count(other => stitches[other].lane != :straight)
+  through = if crossings == 0 {
+    ""
+  } else {
+    ", through {crossings.with_noun("crossing", "crossings")}"
+  }
+
+  "{name}. A ladder to here drops {stitch_count(path.size)}{through}."
+}
+
+fn about_swatch(swatch: Swatch) -> Text {
+  ladders = ladder.lowest_rungs(swatch).size
+  if ladders > 0 {
+    dropped = stitch_count(swatch.states.count(state => state == :dropped))
+    return "{dropped} dropped, in {ladders.with_noun("ladder", "ladders")}. Stretch a ladder to make it run."
+  }
+
+  if swatch.pulled_count() == 0 {
+    return "Drag the swatch to stretch it, tap a stitch to drop it, or pull the red tag."
+  }
+
+  "{stitch_count(swatch.pulled_count())} pulled out, and {swatch.attached.with_commas()} to go."
+}
+
+fn stitch_count(count: Int) -> Text { count.with_noun("stitch", "stitches") }

@@ -1,0 +1,19 @@
+import ./helpers { sampler }
+
+test "a stitch's caption counts what would drop" {
+  var swatch = Swatch(sampler())
+  expect about_stitch(swatch, 9) == "A knit in row 3. A ladder to here drops 1 stitch."
+  expect about_stitch(swatch, 2) == "The cast-on. A ladder to here drops 3 stitches."
+  for id in [9, 8, 3] { expect swatch.drop(id) }
+  expect about_stitch(swatch, 2) == "The cast-on holds. Only pulling the end will undo it."
+  expect about_stitch(swatch, 8) == "A ladder of 3 rungs. The hook can work it back up."
+}
+
+test "the swatch's caption counts ladders before pulled stitches" {
+  var swatch = Swatch(sampler())
+  expect swatch.pull() == 11
+  expect about_swatch(swatch) == "1 stitch pulled out, and 11 to go."
+  for id in [6, 9, 8] { expect swatch.drop(id) }
+  expect about_swatch(swatch)
+    == "3 stitches dropped, in 2 ladders. Stretch a ladder to make it run."
+}
