@@ -36,6 +36,20 @@ main > header p { margin: 0.4rem 0 0; color: var(--faded-ink); font-size: 0.85re
   font-size: 0.875rem;
 }
 
+.controls > section { padding-top: 1rem; border-top: 1px dashed var(--rule) }
+.controls > footer { display: flex; justify-content: space-between; margin: auto -0.5rem 0 }
+.controls button:not(.primary, .ghost), .controls input:not([type="radio"]) {
+  border: 1px solid var(--rule);
+  background: #fffaf0;
+}
+
+.controls button:not(.primary, :disabled):hover { background: #eadfc6 }
+
+dialog { background: var(--paper) }
+
+.guide { display: grid; gap: 0.3rem; margin: 0; padding: 0; list-style: none; line-height: 1.35 }
+.guide b { color: var(--primary-text) }
+
 .actions { display: grid; grid-template-columns: 1fr 1fr; gap: 0.4rem }
 .actions button { justify-content: start; padding-inline: 0.65rem; white-space: nowrap }
 

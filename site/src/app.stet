@@ -1,19 +1,31 @@
 import ./actions { Actions }
+import ./keys { KeysButton }
 import ./pattern { Pattern }
 import ./stage { Stage }
 import ./tally { Tally }
 
 view Page() {
-  <main class="light">
+  <main class="light" on.keydown={keys.press(event)}>
     <header>
       <h1><span>"Unravel the "</span> "Fisherman’s Sweater"</h1>
       <p>"Go on. You know you’ve always wanted to."</p>
     </header>
     <Stage/>
     <div class="controls">
+      <Guide/>
       <Actions/>
       <Tally/>
       <Pattern/>
+      <footer><KeysButton/></footer>
     </div>
   </main>
+}
+
+view Guide() {
+  <ul class="guide">
+    <li><b>"Stretch"</b> " the swatch by dragging it."</li>
+    <li><b>"Drop"</b> " any stitch with a tap. A ladder runs down to it, following the twists."</li>
+    <li><b>"Mend"</b> " it by drawing the hook up from the ladder’s foot."</li>
+    <li><b>"Pull"</b> " the red tag, and keep pulling."</li>
+  </ul>
 }

@@ -231,3 +231,36 @@ test "pointing at a stitch traces its ladder through the cable, and says what wo
   wait(200ms)
   expect caption(tab).starts_with("Drag the swatch") and color_at(tab, -8.78, -11.0).g > 110
 }
+
+test "the keyboard can drop a stitch, mend it and pull" {
+  tab = open_table()
+  for key in ["down", "down", "down"] { tab.press_in(css("canvas"), key) }
+  expect caption(tab) == "A knit in row 30. A ladder to here drops 3 stitches."
+  tab.press("enter")
+  wait(500ms)
+  expect figures(tab)[1] == "72 mm"
+  tab.press("space")
+  wait(1s)
+  expect figures(tab)[1] == "0 mm"
+  tab.press("p")
+  wait(300ms)
+  expect figures(tab)[2] == "224 mm"
+
+  // Typing a number isn't a command.
+  tab.press_in("Swatch number", "u")
+  wait(300ms)
+  expect figures(tab)[2] == "224 mm"
+  tab.click("Keys")
+  expect tab.has_text(css("dialog"), "Pull a stitch")
+}
+
+test "the buttons drop a stitch, and stretch its ladder further" {
+  tab = open_table()
+  tab.click("Drop a stitch")
+  wait(1.5s)
+  expect caption(tab).ends_with("in 1 ladder. Stretch a ladder to make it run.")
+  before = tab.texts(css(".in-ladders dd"))
+  tab.click("Stretch it")
+  wait(1s)
+  expect has_wool_at(tab, 18.5, 0.0) and tab.texts(css(".in-ladders dd")) != before
+}

@@ -80,10 +80,14 @@ pub fn Cloth.place(self, id: Size) -> Vector { @rests[id] + @nodes[id].offset }
 pub fn Cloth.offset(self, id: Size) -> Vector { @nodes[id].offset }
 pub fn Cloth.looseness(self, id: Size) -> F64 { @nodes[id].looseness }
 
-// How much further a stitch is from its neighbours in the row than it is at rest.
-pub fn Cloth.widening(self, fabric: Fabric, id: Size) -> F64 {
-  before = fabric.previous_in_row(id) else id
-  after = fabric.next_in_row(id) else id
+// How much wider than at rest the stitches in a row are, on average, within `reach` of this one.
+pub fn Cloth.widening(self, fabric: Fabric, id: Size, reach: Size = 1) -> F64 {
+  var before = id, after = id
+  for _ in 0..reach {
+    before = fabric.previous_in_row(before) else before
+    after = fabric.next_in_row(after) else after
+  }
+
   columns = fabric.stitches[after].column - fabric.stitches[before].column
   if columns == 0 { 0.0 } else { (@offset(after).x - @offset(before).x) / F64(columns) }
 }

@@ -55,6 +55,10 @@ pub fn Fabric.next_in_row(self, id: Size) -> Size? {
   if id + 1 < @size() and @stitches[id + 1].row == @stitches[id].row { id + 1 } else { none }
 }
 
+pub fn Fabric.is_at_edge(self, id: Size) -> Bool {
+  @previous_in_row(id) is none or @next_in_row(id) is none
+}
+
 // The whole column of loops that a stitch belongs to, from the cast-on up. Knitters call it a wale.
 pub fn Fabric.wale(self, id: Size) -> List<Size> {
   var foot = id

@@ -1,4 +1,4 @@
-import ./design { Design }
+import ./design { Design, Seed }
 
 fn wait(edit scene: Scene, hands: Hands, seconds: F64) {
   for _ in 0..(seconds * 20.0).to_int_clamped() { scene.advance(0.05, hands.holds(scene.layout)) }
@@ -210,4 +210,26 @@ test "the hook gives up on a ladder that's pulled out from under it" {
   scene.wind(:out(34 * 10))
   wait(edit scene, Hands(), 15.0)
   expect scene.swatch.yarn.in_ladders == 0 and not scene.is_moving()
+}
+
+test "stretching the whole swatch runs any ladder further" {
+  seed: Seed = each(2, 4, 6, 7, 11)
+  column: Size = each(0, 2, 5, 11, 13)
+  var scene = Scene(seed)
+  scene.touch(Design(seed).chart().id_at(20, column))
+  wait(edit scene, Hands(), 1.0)
+  expect dropped_columns(scene).size == 13
+  scene.stretch()
+  wait(edit scene, Hands(), 1.5)
+  expect dropped_columns(scene).size > 15
+}
+
+test "a stretch on the far side leaves a ladder alone" {
+  var scene = Scene(6), hands = Hands()
+  tap(edit scene, place_of(scene, 20, 1))
+  wait(edit scene, hands, 1.0)
+  hands.press(scene, 1, place_of(scene, 5, 32))
+  hands.move(1, place_of(scene, 5, 32) + Vector { x: 3.0 })
+  wait(edit scene, hands, 2.0)
+  expect dropped_columns(scene).size == 13
 }

@@ -33,7 +33,7 @@ pub fn Layout.new(swatch_size: Vector, is_tall: Bool) -> Layout {
     heap: Vector { x: right + 8.3, y: 5.0 },
     whole_heap: Vector { x: 6.5, y: -2.0 },
     hook,
-    top_left: Vector { x: -right - 2.5, y: -bottom - 3.5 },
+    top_left: Vector { x: -right - 3.2, y: -bottom - 3.5 },
     bottom_right: Vector { x: right + 15.5, y: bottom + 7.0 },
   }
 }

@@ -1,7 +1,8 @@
 // The page's state, and all the ways to change it.
 import ./choices
+import ./commands { Command }
+import ./cursor { Direction }
 import ./hands { Hands, Thing, thing_at }
-import ./loose_end { Winding }
 import ./scene { Scene }
 import ./vector { Vector }
 
@@ -77,17 +78,18 @@ pub fn aim_at(thing: Thing?) {
   @pointed_at = thing
 }
 
-pub fn pull_row() {
-  @scene.pull_row()
+pub fn run(command: Command) {
+  command.run(edit @scene, Random.below(1_000_000))
   @needs_frame = true
 }
 
-pub fn wind(winding: Winding) {
-  @scene.wind(winding)
-  @needs_frame = true
+pub fn move_cursor(direction: Direction) {
+  from: Size? = if @aim is some(:stitch(id)) { id } else { none }
+  aim_at(cursor.step(@scene.swatch, from, direction).map(id => Thing.stitch(id)))
 }
 
-pub fn toggle_mending() {
-  if @scene.hook.has_errands() { @scene.stop_mending() } else { @scene.mend_all() }
+// With no stitch picked yet, this only shows the cursor.
+pub fn touch_cursor() {
+  if @aim is some(:stitch(id)) { @scene.touch(id) } else { move_cursor(:down) }
   @needs_frame = true
 }

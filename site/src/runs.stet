@@ -6,8 +6,9 @@ import ./swatch { Swatch }
 
 const stitches_per_second = 22.0
 
-// A stretch that widens the loop at a ladder's foot by this much pulls it out.
-const slipping_stretch = 0.42
+// The loop at a ladder's foot slips out when the stitches this near it are stretched this much.
+const strained_stitches = 4
+const slipping_stretch = 0.09
 
 // Each run ends at one of the `targets`.
 pub type Runs { targets: List<Size> = [], pace: Pace = Pace() }
@@ -28,7 +29,8 @@ pub fn Runs.free(edit self, swatch: Swatch, id: Size) {
 pub fn Runs.give_way(edit self, swatch: Swatch, cloth: Cloth) {
   for rung in ladder.lowest_rungs(swatch) {
     loop_below = swatch.fabric.stitches[rung].below else continue
-    if cloth.widening(swatch.fabric, loop_below) > slipping_stretch { @free(swatch, loop_below) }
+    stretch = cloth.widening(swatch.fabric, loop_below, reach: strained_stitches)
+    if stretch > slipping_stretch { @free(swatch, loop_below) }
   }
 }
 

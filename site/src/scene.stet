@@ -17,6 +17,7 @@ const stitch_reach = 1.1
 // A hand that has moved the wool less than this is only resting on it, and can't make a ladder run.
 const firm_stretch = 1.5
 
+const stretch_seconds = 1.2
 pub const pop_seconds = 0.5
 
 // A loop that sprang free `age` seconds ago.
@@ -36,6 +37,7 @@ pub type Scene {
   pub readonly heap: Heap,
   pub readonly pops: List<Pop> = [],
   runs: Runs = Runs(),
+  stretch_left: F64 = 0.0,  // How many more seconds the swatch is held wide with no hand on it.
 }
 
 pub fn Scene.new(seed: Seed) -> Scene {
@@ -98,6 +100,8 @@ pub fn Scene.mend_all(edit self) {
   }
 }
 
+pub fn Scene.stretch(edit self) { @stretch_left = stretch_seconds }
+
 pub fn Scene.stop_mending(edit self) { @hook.call_back() }
 
 pub fn Scene.pull_stitch(edit self) { @loose_end.pull_more(@swatch, 1) }
@@ -105,9 +109,9 @@ pub fn Scene.pull_row(edit self) { @loose_end.pull_row(@swatch) }
 pub fn Scene.wind(edit self, winding: Winding) { @loose_end.wind(winding) }
 
 pub fn Scene.advance(edit self, seconds: F64, holds: Holds) {
-  if holds.grips.any(grip => grip.offset.length() > firm_stretch) {
-    @runs.give_way(@swatch, @cloth)
-  }
+  @stretch_left = max(@stretch_left - seconds, 0.0)
+  grips = holds.grips + @stretching_grips()
+  if grips.any(grip => grip.offset.length() > firm_stretch) { @runs.give_way(@swatch, @cloth) }
 
   dropped = @runs.advance(seconds, edit @swatch)
   hooked = @hook.advance(seconds, edit @swatch, @cloth, holds.hook, @layout.hook)
@@ -116,7 +120,7 @@ pub fn Scene.advance(edit self, seconds: F64, holds: Holds) {
   for edit pop in @pops { pop.age += seconds }
   @pops.retain(pop => pop.age < pop_seconds)
   for id in dropped + hooked + wound { @react_to(id) }
-  @cloth.advance(seconds, @swatch, holds.grips + @tugs())
+  @cloth.advance(seconds, @swatch, grips + @tugs())
 }
 
 // The loop below a stitch jumps as that stitch leaves it or joins it.
@@ -129,6 +133,19 @@ fn Scene.react_to(edit self, id: Size) {
   }
 
   @cloth.flick(below, Vector { y: -14.0 })
+}
+
+// Holds both edges at every fourth row, and draws them apart.
+fn Scene.stretching_grips(self) -> List<Grip> {
+  if @stretch_left == 0.0 { return [] }
+  reach = 3.0 * eased((stretch_seconds - @stretch_left) * 2.5)
+  var grips = List<Grip>()
+  for id, stitch in @swatch.fabric.stitches[..@swatch.attached] {
+    if stitch.row % 4 != 0 or not @swatch.fabric.is_at_edge(id) { continue }
+    grips.push(Grip { id, offset: Vector { x: if stitch.column == 0 { -reach } else { reach } } })
+  }
+
+  grips
 }
 
 // Taut yarn drags its stitch toward the ring.
@@ -146,6 +163,7 @@ pub fn Scene.is_busy(self) -> Bool {
 pub fn Scene.is_moving(self) -> Bool {
   not @runs.is_empty()
     or not @pops.is_empty()
+    or @stretch_left > 0.0
     or @loose_end.is_moving(@layout.ring)
     or @hook.is_moving(@layout.hook)
     or @cloth.is_moving()

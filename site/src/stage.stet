@@ -2,6 +2,7 @@
 import browser
 import ./caption { caption }
 import ./choices
+import ./keys
 import ./layout { Camera }
 import ./paint/picture { Painter, Setup }
 import ./play
@@ -29,8 +30,11 @@ view Canvas() {
 
   <canvas
     class={@cursor.name}
-    role="img"
-    aria-label="The swatch"
+    role="application"
+    tabindex="0"
+    aria-label="The swatch. The arrows pick a stitch, and Enter drops it or mends its ladder."
+    on.keydown={keys.press_on_swatch(event)}
+    on.blur={play.aim_at(none)}
     on.mount={await animate(element)}
     on.pointerdown={play.press(event)}
     on.pointermove={play.move(event)}

@@ -11,7 +11,7 @@ pub fn paint(brush: Brush, swatch: Swatch, cloth: Cloth, id: Size, light: F64) {
   own = cloth.place(id)
   from = end_toward(swatch, cloth, id, id - 1)
   to = end_toward(swatch, cloth, id, min(id + 1, swatch.attached - 1))
-  is_at_edge = swatch.fabric.previous_in_row(id) is none or swatch.fabric.next_in_row(id) is none
+  is_at_edge = swatch.fabric.is_at_edge(id)
   bend = if is_at_edge { own + outward(own) } else { from.toward(to, 0.5) }
 
   // It starts as tall as the loop that it was, and keeps a little of that.
