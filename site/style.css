@@ -37,8 +37,8 @@ main > header p { margin: 0.4rem 0 0; color: var(--faded-ink); font-size: 0.85re
 }
 
 .controls > section { padding-top: 1rem; border-top: 1px dashed var(--rule) }
-.controls > footer { display: flex; justify-content: space-between; margin: auto -0.5rem 0 }
-.controls button:not(.primary, .ghost), .controls input:not([type="radio"]) {
+.controls > footer { display: flex; justify-content: space-between; align-items: center; margin: auto -0.5rem 0 0 }
+.controls button:not(.primary, .ghost), .controls input[inputmode] {
   border: 1px solid var(--rule);
   background: #fffaf0;
 }

@@ -1,11 +1,20 @@
 import ./actions { Actions }
 import ./keys { KeysButton }
 import ./pattern { Pattern }
+import ./sound
 import ./stage { Stage }
 import ./tally { Tally }
 
 view Page() {
-  <main class="light" on.keydown={keys.press(event)}>
+  <main
+    class="light"
+    on.pointerdown={sound.wake()}
+    on.click={sound.wake()}
+    on.keydown={
+      sound.wake()
+      keys.press(event)
+    }
+  >
     <header>
       <h1><span>"Unravel the "</span> "Fisherman’s Sweater"</h1>
       <p>"Go on. You know you’ve always wanted to."</p>
@@ -16,7 +25,18 @@ view Page() {
       <Actions/>
       <Tally/>
       <Pattern/>
-      <footer><KeysButton/></footer>
+      <footer>
+        <label>
+          <input
+            type="checkbox"
+            role="switch"
+            checked={sound.is_on}
+            on.change={sound.set_on(checked)}
+          />
+          "Sound"
+        </label>
+        <KeysButton/>
+      </footer>
     </div>
   </main>
 }

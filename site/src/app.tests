@@ -264,3 +264,11 @@ test "the buttons drop a stitch, and stretch its ladder further" {
   wait(1s)
   expect has_wool_at(tab, 18.5, 0.0) and tab.texts(css(".in-ladders dd")) != before
 }
+
+test "sound is on until it's switched off, which is remembered" {
+  tab = open_table()
+  expect tab.is_checked("Sound")
+  tab.click("Sound")
+  tab.reload()
+  expect not tab.is_checked("Sound")
+}

@@ -4,6 +4,7 @@ import ./commands { Command }
 import ./cursor { Direction }
 import ./hands { Hands, Thing, thing_at }
 import ./scene { Scene }
+import ./sound
 import ./vector { Vector }
 
 pub var scene = Scene(choices.seed)
@@ -46,7 +47,7 @@ pub fn resize(size: Vector) {
 }
 
 pub fn advance(seconds: F64) {
-  @scene.advance(seconds, @hands.holds(@scene.layout))
+  sound.play(@scene.advance(seconds, @hands.holds(@scene.layout)))
   @needs_frame = @scene.is_moving() or not @hands.is_empty()
 }
 

@@ -23,6 +23,9 @@ pub const pop_seconds = 0.5
 // A loop that sprang free `age` seconds ago.
 pub data Pop { place: Vector, age: F64 = 0.0 }
 
+pub type ChangeKind = dropped | hooked | pulled | knitted_back
+pub data Change { kind: ChangeKind, id: Size, row: Size }
+
 // What the hands are doing.
 pub data Holds { grips: List<Grip> = [], pull: Pull? = none, hook: Vector? = none }
 
@@ -108,28 +111,39 @@ pub fn Scene.pull_stitch(edit self) { @loose_end.pull_more(@swatch, 1) }
 pub fn Scene.pull_row(edit self) { @loose_end.pull_row(@swatch) }
 pub fn Scene.wind(edit self, winding: Winding) { @loose_end.wind(winding) }
 
-pub fn Scene.advance(edit self, seconds: F64, holds: Holds) {
+// Returns what happened to stitches, in order.
+pub fn Scene.advance(edit self, seconds: F64, holds: Holds) -> ignorable List<Change> {
   @stretch_left = max(@stretch_left - seconds, 0.0)
   grips = holds.grips + @stretching_grips()
   if grips.any(grip => grip.offset.length() > firm_stretch) { @runs.give_way(@swatch, @cloth) }
-
-  dropped = @runs.advance(seconds, edit @swatch)
-  hooked = @hook.advance(seconds, edit @swatch, @cloth, holds.hook, @layout.hook)
-  wound = @loose_end.advance(seconds, edit @swatch, holds.pull, @layout.ring)
+  changes = @work_stitches(seconds, holds)
 
   for edit pop in @pops { pop.age += seconds }
   @pops.retain(pop => pop.age < pop_seconds)
-  for id in dropped + hooked + wound { @react_to(id) }
+  for change in changes { @react_to(change) }
   @cloth.advance(seconds, @swatch, grips + @tugs())
+  changes
+}
+
+fn Scene.work_stitches(edit self, seconds: F64, holds: Holds) -> List<Change> {
+  dropped = @runs.advance(seconds, edit @swatch)
+  hooked = @hook.advance(seconds, edit @swatch, @cloth, holds.hook, @layout.hook)
+  wound = @loose_end.advance(seconds, edit @swatch, holds.pull, @layout.ring)
+  dropped.map(id => @change(:dropped, id))
+    + hooked.map(id => @change(:hooked, id))
+    + wound.map(id => @change(if id < @swatch.attached { :knitted_back } else { :pulled }, id))
+}
+
+fn Scene.change(self, kind: ChangeKind, id: Size) -> Change {
+  Change { kind, id, row: @swatch.fabric.stitches[id].row }
 }
 
 // The loop below a stitch jumps as that stitch leaves it or joins it.
-fn Scene.react_to(edit self, id: Size) {
-  below = @swatch.fabric.stitches[id].below else id
-  if @swatch.is_knitted(id) {
-    @cloth.move_beside(id, below)
-  } else {
-    @pops.push(Pop { place: @cloth.place(id) })
+fn Scene.react_to(edit self, change: Change) {
+  below = @swatch.fabric.stitches[change.id].below else change.id
+  match change.kind {
+    :dropped | :pulled => @pops.push(Pop { place: @cloth.place(change.id) })
+    :hooked | :knitted_back => @cloth.move_beside(change.id, below)
   }
 
   @cloth.flick(below, Vector { y: -14.0 })
