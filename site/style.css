@@ -10,7 +10,7 @@
   --font-heading: "Iowan Old Style", "Palatino Linotype", Palatino, Georgia, serif;
 }
 
-body { margin: 0; background: var(--paper) }
+html, body { margin: 0; background: var(--paper) }
 
 /* A paper pattern lies beside a painted table. */
 main {
@@ -63,5 +63,10 @@ dialog { background: var(--paper) }
   main > header p { display: none }
   h1 { font-size: 1.2rem }
   h1 span { display: inline }
-  .controls { padding: 1rem }
+  .controls { padding: 0.8rem 1rem 1rem }
+}
+
+/* Where there's little room, the buttons come before the words. */
+@media (max-width: 52rem), (max-height: 32rem) {
+  .actions { order: -1 }
 }

@@ -1,4 +1,4 @@
-import test_tabs { BrowserTab, TestColor, css, open_tab, wait }
+import test_tabs { BrowserTab, TestColor, css, open_blank_tab, open_tab, wait }
 import ./layout { Camera, Layout }
 import ./vector { Vector }
 
@@ -24,7 +24,7 @@ fn open_table(address: Str = "/") -> BrowserTab {
 fn camera(tab: BrowserTab) -> Camera {
   box = tab.bounding_box(css("canvas"))
   size = Vector { x: box.width, y: box.height }
-  Layout(swatch_size, is_tall: size.y > size.x * 1.05).camera(size)
+  Layout.best(swatch_size, size).camera(size)
 }
 
 // Places are in stitch widths from the swatch's middle.
@@ -271,4 +271,47 @@ test "sound is on until it's switched off, which is remembered" {
   tab.click("Sound")
   tab.reload()
   expect not tab.is_checked("Sound")
+}
+
+fn open_on_phone() -> BrowserTab {
+  tab = open_blank_tab()
+  tab.add_touch_screen()
+  tab.resize(360, 740)
+  tab.visit("/")
+  tab.set_frame_rate(10)
+  wait(300ms)
+  tab
+}
+
+fn finger_down(tab: BrowserTab, x: F64, y: F64, finger: Int = 1) {
+  pixel = camera(tab).pixel_at(Vector { x, y })
+  tab.finger_down(css("canvas"), pixel.x, pixel.y, finger: finger)
+}
+
+test "on a phone it fits, a tap drops a stitch, and an interrupted touch doesn't" {
+  tab = open_on_phone()
+  expect not tab.overflows_horizontally(css("html"))
+  finger_down(tab, 0.0, 0.0)
+  tab.cancel_touch()
+  finger_down(tab, -14.5, 0.0)
+  tab.finger_up()
+  wait(1.5s)
+  expect figures(tab)[1] == "442 mm"
+}
+
+test "one finger holds the swatch while another pulls, until the phone is turned" {
+  tab = open_on_phone()
+  finger_down(tab, 0.0, 5.0)
+  finger_down(tab, 9.0, -18.0, finger: 2)
+  tab.finger_move(css("canvas"), 180.0, 40.0, finger: 2)
+  wait(1s)
+  tab.resize(740, 360)
+  wait(300ms)
+  pulled = figures(tab)
+  expect pulled[2] != "200 mm"
+  wait(1s)
+  tab.finger_up()
+  tab.finger_up(finger: 2)
+  wait(500ms)
+  expect figures(tab) == pulled
 }

@@ -24,7 +24,8 @@ pub type Heap { points: List<Vector> }
 // The tip of the yarn as it falls, which swings toward one place after another.
 data Tip { place: Vector, heading: F64, goal: Vector }
 
-pub fn Heap.new(fabric: Fabric, seed: Int) -> Heap {
+// The tail leads up toward the ring, or to the right if the heap `is_turned`.
+pub fn Heap.new(fabric: Fabric, seed: Int, is_turned: Bool = false) -> Heap {
   var rng = random.new(seed)
   var tip = Tip { place: Vector { x: 3.6, y: 1.0 }, heading: 2.0, goal: Vector { x: 1.5, y: -9.0 } }
   var points: List<Vector> = [tip.place]
@@ -43,7 +44,7 @@ pub fn Heap.new(fabric: Fabric, seed: Int) -> Heap {
     tip.lay(edit points, F64(stitch.length), kink: 0.28 + 0.2 * rng.float())
   }
 
-  Heap { points }
+  Heap { points: if is_turned { points.map(point => point.turned()) } else { points } }
 }
 
 fn Tip.lay(edit self, edit points: List<Vector>, millimetres: F64, kink: F64) {

@@ -40,7 +40,17 @@ task follow_choices {
   @needs_frame = true
 }
 
+// A button that's let go in another window is never reported.
+task let_go_on_leaving {
+  loop {
+    await Window.wait_for(["blur"])
+    @hands = Hands()
+  }
+}
+
 pub fn resize(size: Vector) {
+  // The table is about to move under any hand that's on it.
+  if size != @canvas_size { @hands = Hands() }
   @canvas_size = size
   @scene.fit(size)
   @needs_frame = true

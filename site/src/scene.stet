@@ -63,9 +63,10 @@ pub fn Scene.new(seed: Seed) -> Scene {
 
 // Lays the table out for a canvas of this size.
 pub fn Scene.fit(edit self, canvas_size: Vector) {
-  layout = Layout(@shape.size, is_tall: canvas_size.y > canvas_size.x * 1.05)
+  layout = Layout.best(@shape.size, canvas_size)
   if layout == @layout { return }
   @layout = layout
+  @heap = Heap(@swatch.fabric, @seed, is_turned: layout.is_tall)
   @loose_end.put_down(layout.ring)
   @hook.put_down(layout.hook)
 }

@@ -40,6 +40,7 @@ view Canvas() {
     on.pointermove={play.move(event)}
     on.pointerup={play.lift(event)}
     on.pointercancel={play.cancel(event)}
+    on.lostpointercapture={play.cancel(event)}
     on.pointerleave={play.aim_at(none)}
   ></canvas>
 }

@@ -9,7 +9,8 @@ const kink_length = 1.9
 const twist_length = 0.3
 const ring_radius = 0.95
 
-data Kinks { depth: F64, travel: F64 }
+// `bow` is 1 or -1, for the side to which slack yarn bows.
+data Kinks { depth: F64, travel: F64, bow: F64 }
 
 pub fn paint(brush: Brush, scene: Scene) {
   end = scene.loose_end
@@ -17,7 +18,12 @@ pub fn paint(brush: Brush, scene: Scene) {
   heap_top = scene.heap_middle() + scene.heap.top(pulled)
 
   // The tail was never knitted, so the kinks come only after it, and move along as the yarn does.
-  kinks = Kinks { depth: 0.3 * min(F64(pulled) / 6.0, 1.0), travel: F64(pulled) * -0.37 }
+  kinks = Kinks {
+    depth: 0.3 * min(F64(pulled) / 6.0, 1.0),
+    travel: F64(pulled) * -0.37,
+    bow: if scene.layout.is_tall { 1.0 } else { -1.0 },
+  }
+
   paint_tag(brush, end.ring, if scene.swatch.attached > 0 { "Pull" } else { "Oops" })
   paint_span(brush, kinked(end.ring, heap_top, 1.0, kinks))
   paint_ring(brush, end.ring)
@@ -30,7 +36,7 @@ pub fn paint(brush: Brush, scene: Scene) {
 fn kinked(from: Vector, to: Vector, slack: F64, kinks: Kinks) -> List<Vector> {
   length = from.distance_to(to)
   across = (to - from).turned().with_length(1.0)
-  bend = from.toward(to, 0.5) - across * (min(length * 0.3, 3.5) * slack * slack)
+  bend = from.toward(to, 0.5) + across * (kinks.bow * min(length * 0.3, 3.5) * slack * slack)
   count = (length / twist_length).to_int_clamped(2, 400)
   List.filled_by(count + 1, at => {
     share = F64(at) / F64(count)
