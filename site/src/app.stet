@@ -8,8 +8,8 @@ import ./tally { Tally }
 view Page() {
   <main
     class="light"
-    on.pointerdown={sound.wake()}
-    on.click={sound.wake()}
+    on.pointerdown={if not event.touch { sound.wake() }}
+    on.pointerup={sound.wake()}
     on.keydown={
       sound.wake()
       keys.press(event)

@@ -109,8 +109,13 @@ pub fn Cloth.advance(edit self, seconds: F64, swatch: Swatch, grips: [Grip]) {
 
   springs = @springs.filter(spring => is_joined(spring, swatch))
   holds = grips.flat_map(grip => @holds_of(grip))
+
+  // The more ladders there are, the less each one gapes, or the swatch would spread off the table.
+  laddered_share =
+    F64(swatch.yarn.in_ladders) / F64(swatch.yarn.in_ladders + swatch.yarn.knitted + 1)
+  gape = rung_slack / (1.0 + 5.0 * laddered_share)
   steps = (seconds / longest_step).ceil().to_int_clamped(1, 100)
-  for _ in 0..steps { @step(seconds / F64(steps), springs, holds) }
+  for _ in 0..steps { @step(seconds / F64(steps), springs, holds, gape) }
 }
 
 fn is_joined(spring: Spring, swatch: Swatch) -> Bool {
@@ -136,9 +141,9 @@ fn Cloth.holds_of(self, grip: Grip) -> List<Hold> {
   holds
 }
 
-fn Cloth.step(edit self, seconds: F64, springs: [Spring], holds: [Hold]) {
+fn Cloth.step(edit self, seconds: F64, springs: [Spring], holds: [Hold], gape: F64) {
   for spring in springs {
-    push = spring.force(@nodes[spring.from], @nodes[spring.to]) * seconds
+    push = spring.force(@nodes[spring.from], @nodes[spring.to], gape) * seconds
     @nodes[spring.from].speed += push
     @nodes[spring.to].speed -= push
   }
@@ -155,8 +160,8 @@ fn Cloth.step(edit self, seconds: F64, springs: [Spring], holds: [Hold]) {
 }
 
 // The spring's pull on its `from` end.
-fn Spring.force(self, from: Node, to: Node) -> Vector {
-  slack = (from.looseness + to.looseness) / 2.0 * rung_slack
+fn Spring.force(self, from: Node, to: Node, gape: F64) -> Vector {
+  slack = (from.looseness + to.looseness) / 2.0 * gape
   gap = to.offset - from.offset - @axis * slack
   stretch = gap.x * @axis.x + gap.y * @axis.y
   excess = stretch - stretch.clamp(-easy_squash, easy_stretch + slack)

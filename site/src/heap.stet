@@ -73,3 +73,8 @@ pub fn Heap.piece(self, index: Size) -> [Vector] {
 
 // Where the yarn leaves the heap.
 pub fn Heap.top(self, pulled: Size) -> Vector { @points[piece_count(pulled) * points_per_piece] }
+
+// The way that the newest piece lies.
+pub fn Heap.heading(self, pulled: Size) -> Vector {
+  @top(pulled) - @piece(piece_count(pulled) - 1)[0]
+}

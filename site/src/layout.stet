@@ -4,7 +4,7 @@ import ./vector { Vector }
 pub const heap_radius = 5.8
 
 // This many CSS pixels at the bottom of the canvas are kept clear for the caption.
-const caption_room = 40.0
+const caption_room = 52.0
 
 pub data Layout {
   is_tall: Bool,

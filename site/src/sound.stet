@@ -12,7 +12,8 @@ var audio: AudioContext? = none
 
 pub fn set_on(is_on: Bool) { @saved_choice.set(is_on) }
 
-// A browser allows sound only once someone has pressed something, so each press calls this.
+// A browser allows sound only after a key, a mouse button or the end of a touch, so those call
+// this.
 pub fn wake() {
   if not @is_on or not window.supports("AudioContext") { return }
   if @audio is none { @audio = AudioContext() }

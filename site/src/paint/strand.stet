@@ -6,43 +6,54 @@ import ../vector { Vector }
 import ./brush { Brush }
 
 const kink_length = 1.9
+const kink_depth = 0.3
 const twist_length = 0.3
 const ring_radius = 0.95
 
-// `bow` is 1 or -1, for the side to which slack yarn bows.
-data Kinks { depth: F64, travel: F64, bow: F64 }
-
 pub fn paint(brush: Brush, scene: Scene) {
-  end = scene.loose_end
-  pulled = scene.swatch.pulled_count()
-  heap_top = scene.heap_middle() + scene.heap.top(pulled)
-
-  // The tail was never knitted, so the kinks come only after it, and move along as the yarn does.
-  kinks = Kinks {
-    depth: 0.3 * min(F64(pulled) / 6.0, 1.0),
-    travel: F64(pulled) * -0.37,
-    bow: if scene.layout.is_tall { 1.0 } else { -1.0 },
-  }
-
-  paint_tag(brush, end.ring, if scene.swatch.attached > 0 { "Pull" } else { "Oops" })
-  paint_span(brush, kinked(end.ring, heap_top, 1.0, kinks))
-  paint_ring(brush, end.ring)
-  if scene.swatch.attached == 0 { return }
-  last_stitch = scene.cloth.place(scene.swatch.attached - 1)
-  paint_span(brush, kinked(last_stitch, end.ring, 1.0 - 0.8 * end.tension, kinks))
+  ring = scene.loose_end.ring
+  is_attached = scene.swatch.attached > 0
+  paint_tag(brush, ring, if is_attached { "Pull" } else { "Oops" })
+  paint_span(brush, span_to_heap(scene))
+  paint_ring(brush, ring)
+  if is_attached { paint_span(brush, span_from_swatch(scene)) }
 }
 
-// Yarn that has been knitted remembers it. With less `slack`, it's straighter.
-fn kinked(from: Vector, to: Vector, slack: F64, kinks: Kinks) -> List<Vector> {
-  length = from.distance_to(to)
-  across = (to - from).turned().with_length(1.0)
-  bend = from.toward(to, 0.5) + across * (kinks.bow * min(length * 0.3, 3.5) * slack * slack)
+// This bows away from the swatch, and straightens as it's pulled.
+fn span_from_swatch(scene: Scene) -> List<Vector> {
+  (stitch, ring) = (scene.cloth.place(scene.swatch.attached - 1), scene.loose_end.ring)
+  slack = 1.0 - 0.8 * scene.loose_end.tension
+  side = if scene.layout.is_tall { 1.0 } else { -1.0 }
+  bow = (ring - stitch).turned().with_length(side * min(stitch.distance_to(ring) * 0.3, 3.5))
+  kinked(
+    stitch,
+    stitch.toward(ring, 0.5) + bow * (slack * slack),
+    ring,
+    scene.swatch.pulled_count(),
+    slack,
+  )
+}
+
+// This curves round to land in line with the heap's newest kink.
+fn span_to_heap(scene: Scene) -> List<Vector> {
+  (ring, pulled) = (scene.loose_end.ring, scene.swatch.pulled_count())
+  top = scene.heap_middle() + scene.heap.top(pulled)
+  bend = top + scene.heap.heading(pulled).with_length(min(ring.distance_to(top) * 0.5, 5.0))
+  kinked(ring, bend, top, pulled, 1.0)
+}
+
+// Yarn that has been knitted remembers it. The tail never was, so the kinks come only once some
+// stitches have been `pulled`, and they move along with each one.
+fn kinked(from: Vector, bend: Vector, to: Vector, pulled: Size, slack: F64) -> List<Vector> {
+  length = from.distance_to(bend) + bend.distance_to(to)
+  depth = kink_depth * slack * min(F64(pulled) / 6.0, 1.0)
   count = (length / twist_length).to_int_clamped(2, 400)
   List.filled_by(count + 1, at => {
     share = F64(at) / F64(count)
-    wave = (tau * (share * length / kink_length + kinks.travel)).sin()
+    wave = (tau * (share * length / kink_length - F64(pulled) * 0.37)).sin()
     fade = min((share * pi).sin() * 4.0, 1.0)
-    from.curve_to(to, bend, share) + across * (kinks.depth * slack * wave * fade)
+    across = (bend - from).toward(to - bend, share).turned()
+    from.curve_to(to, bend, share) + across.with_length(depth * wave * fade)
   })
 }
 
