@@ -315,3 +315,25 @@ test "one finger holds the swatch while another pulls, until the phone is turned
   wait(500ms)
   expect figures(tab) == pulled
 }
+
+// Whether the table shows through anywhere down one row's height from a place.
+fn has_gap_at(tab: BrowserTab, x: F64, y: F64) -> Bool {
+  [0.0, 0.15, 0.3, 0.45, 0.6].any(step => color_at(tab, x, y + step).a < 128)
+}
+
+// It starts in column 3 of row 17, and two crossings carry it to column 7 by the top.
+test "a ladder is drawn where the cable's loops go, and not straight up" {
+  tab = open_table()
+  tab.resize(1280, 800)
+  wait(200ms)
+  expect not has_gap_at(tab, -8.8, -11.3)
+  click_at(tab, -12.8, -0.7)
+  wait(1.5s)
+  expect figures(tab)[1] == "{16 * 24 + 2 * 6} mm"
+  expect has_gap_at(tab, -8.8, -11.3) and not has_gap_at(tab, -12.8, -11.3)
+}
+
+test "nothing that someone does at random breaks the page" {
+  set_time_limit(2m)
+  open_table().run_random_steps(30)
+}

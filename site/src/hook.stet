@@ -30,6 +30,8 @@ pub fn Hook.send_to(edit self, id: Size) {
   if not @errands.has(id) { @errands.push(id) }
 }
 
+pub fn Hook.leave(edit self, wale: [Size]) { @errands.retain(id => not wale.has(id)) }
+
 pub fn Hook.call_back(edit self) { @errands = [] }
 
 pub fn Hook.has_errands(self) -> Bool { not @errands.is_empty() }

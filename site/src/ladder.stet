@@ -49,6 +49,19 @@ pub fn rungs_with(swatch: Swatch, id: Size) -> List<Size> {
   swatch.fabric.wale(id).filter(other => swatch.states[other] == :dropped)
 }
 
+// The hook can always get started on a ladder, since every one has a lowest rung.
+pub proof fn ladder_has_a_foot(swatch: Swatch, id: Size) {
+  require id < swatch.states.size and swatch.states[id] == :dropped
+  claim any foot in 0..id + 1 { swatch.is_lowest_rung(foot) }
+  decreases id
+
+  if swatch.fabric.stitches[id].below is some(below) and swatch.states[below] == :dropped {
+    ladder_has_a_foot(swatch, below)
+  } else {
+    prove swatch.is_lowest_rung(id)
+  }
+}
+
 // No harm is for good: whatever has been dropped, the hook puts it back exactly as it was.
 pub proof fn hook_undoes_drop(swatch: Swatch, id: Size) {
   require id < swatch.states.size

@@ -21,9 +21,11 @@ pub fn Runs.is_empty(self) -> Bool { @targets.is_empty() }
 pub fn Runs.free(edit self, swatch: Swatch, id: Size) {
   wale = swatch.fabric.wale(id)
   if @targets.any(target => target <= id and wale.has(target)) { return }
-  @targets.retain(target => not wale.has(target))
+  @stop(wale)
   @targets.push(id)
 }
+
+pub fn Runs.stop(edit self, wale: [Size]) { @targets.retain(target => not wale.has(target)) }
 
 // Runs each ladder one stitch further if the cloth is strained at its foot.
 pub fn Runs.give_way(edit self, swatch: Swatch, cloth: Cloth) {

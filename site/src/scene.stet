@@ -74,7 +74,7 @@ pub fn Scene.fit(edit self, canvas_size: Vector) {
 // The heap is dragged into the room that the last rows leave.
 pub fn Scene.heap_middle(self) -> Vector {
   share = F64(@swatch.pulled_count()) / F64(@swatch.states.size)
-  @layout.heap.toward(@layout.whole_heap, eased((share - 0.6) / 0.4))
+  @layout.heap.toward(@layout.whole_heap, eased((share - 0.8) / 0.2))
 }
 
 // The stitch or rung that shows at a place. Where cables cross, that's the one on top.
@@ -92,7 +92,10 @@ pub fn Scene.stitch_at(self, place: Vector) -> Size? {
 // A knitted stitch is dropped, after all those above it that hold it. A rung calls the hook.
 pub fn Scene.touch(edit self, id: Size) {
   match @swatch.states[id] {
-    :knitted => @runs.free(@swatch, id)
+    :knitted => {
+      @hook.leave(@swatch.fabric.wale(id))
+      @runs.free(@swatch, id)
+    }
     :dropped => @hook.send_to(id)
     :pulled => {}
   }
@@ -129,6 +132,9 @@ pub fn Scene.advance(edit self, seconds: F64, holds: Holds) -> ignorable List<Ch
 fn Scene.work_stitches(edit self, seconds: F64, holds: Holds) -> List<Change> {
   dropped = @runs.advance(seconds, edit @swatch)
   hooked = @hook.advance(seconds, edit @swatch, @cloth, holds.hook, @layout.hook)
+
+  // The hook catches a ladder that's still running, or the two could undo each other for ever.
+  for id in hooked { @runs.stop(@swatch.fabric.wale(id)) }
   wound = @loose_end.advance(seconds, edit @swatch, holds.pull, @layout.ring)
   dropped.map(id => @change(:dropped, id))
     + hooked.map(id => @change(:hooked, id))

@@ -1,0 +1,121 @@
+import ./commands { Command }
+import ./hands { Hands }
+import ./layout { heap_radius }
+import ./swatch { State }
+
+type Finger = Int where 0 <= it < 3
+
+// A place on the table or near it, in stitch widths.
+type Across = Int where -22 <= it <= 32
+type Down = Int where -20 <= it <= 18
+
+type Step =
+  | press(Finger, Across, Down)
+  | drag(Finger, Across, Down)
+  | lift(Finger)
+  | tap(Across, Down)
+  | take_hook(Finger)
+  | take_ring(Finger)
+  | run(Command, luck: u16)
+  | turn_screen(is_tall: Bool)
+
+fn take_step(edit scene: Scene, edit hands: Hands, step: Step) {
+  match step {
+    :press(finger, x, y) => hands.press(scene, finger, Vector { x: F64(x), y: F64(y) })
+    :drag(finger, x, y) => hands.move(finger, Vector { x: F64(x), y: F64(y) })
+    :lift(finger) => hands.lift(edit scene, finger)
+    :tap(x, y) => {
+      hands.press(scene, 9, Vector { x: F64(x), y: F64(y) })
+      hands.lift(edit scene, 9)
+    }
+    :take_hook(finger) => hands.press(scene, finger, scene.layout.hook)
+    :take_ring(finger) => hands.press(scene, finger, scene.loose_end.ring)
+    :run(command, luck) => command.run(edit scene, luck)
+    :turn_screen(is_tall) => scene.fit(Vector { x: if is_tall { 400.0 } else { 1600.0 }, y: 800.0 })
+  }
+}
+
+// Replays changes on a plain list of states, and checks each against the brief's rule.
+fn replay(edit states: List<State>, swatch: Swatch, changes: [Change]) {
+  stitches = swatch.fabric.stitches
+  for change in changes {
+    for other, stitch in stitches {
+      if stitch.below == change.id { expect states[other] != :knitted }
+    }
+
+    has_footing = stitches[change.id].below.map(below => states[below] == :knitted) else true
+    states[change.id] = match change.kind {
+      :dropped => :dropped
+      :pulled => :pulled
+      :hooked | :knitted_back => if has_footing { :knitted } else { :dropped }
+    }
+  }
+
+  expect states == swatch.states
+}
+
+// Lets time pass until nothing moves, which it has to do within a minute.
+fn settle(edit scene: Scene) {
+  for _ in 0..600 {
+    scene.advance(0.1, Holds {})
+    if not scene.is_moving() { return }
+  }
+
+  panic("the table never came to rest")
+}
+
+test "whatever three hands and the buttons do at once, the rules hold and it can all be put right" (
+  seed: Seed,
+  steps: List<Step>,
+) {
+  var scene = Scene(seed), hands = Hands()
+  whole = scene.swatch
+  var states = copy whole.states
+  for step in steps {
+    take_step(edit scene, edit hands, step)
+    for _ in 0..3 {
+      changes = scene.advance(0.1, hands.holds(scene.layout))
+      replay(edit states, scene.swatch, changes)
+      expect scene.swatch.yarn.knitted + scene.swatch.yarn.loose() == whole.total_length()
+    }
+  }
+
+  scene.wind(:back)
+  settle(edit scene)
+  scene.mend_all()
+  settle(edit scene)
+  expect scene.swatch == whole
+}
+
+test "the hook catches a ladder that's still running" {
+  var scene = Scene(1)
+  scene.touch(40)
+  scene.advance(0.1, Holds {})
+  scene.mend_all()
+  settle(edit scene)
+  expect scene.swatch.yarn.in_ladders == 0
+}
+
+test "dropping a stitch under the hook calls it off that ladder" {
+  var scene = Scene(6)
+  chart = Design(6).chart()
+  scene.touch(chart.id_at(10, 1))
+  settle(edit scene)
+  scene.mend_all()
+  for _ in 0..5 { scene.advance(0.1, Holds {}) }
+  scene.touch(chart.id_at(3, 1))
+  settle(edit scene)
+  expect scene.swatch.yarn.in_ladders == 30 * 26
+}
+
+test "the heap never lies on what's left of the swatch" {
+  var scene = Scene(each(2, 4, 11))
+  scene.fit(Vector { x: each(400.0, 1600.0), y: 800.0 })
+  scene.wind(:out(0))
+  while scene.swatch.attached > 0 {
+    scene.advance(0.1, Holds {})
+    for spot in scene.shape.spots[..scene.swatch.attached] {
+      expect spot.place.distance_to(scene.heap_middle()) > heap_radius + 1.0
+    }
+  }
+}
