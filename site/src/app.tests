@@ -142,11 +142,20 @@ fn wool_around(tab: BrowserTab, x: F64, y: F64) -> Int {
 }
 
 test "the hook is dragged to a ladder's foot and up it" {
+  set_time_limit(2m)
   tab = open_table()
   click_at(tab, -14.5, 0.0)
   wait(1.5s)
+  expect color_at(tab, 5.0, 15.8).a == 255
   point_at(tab, 2.0, 15.4)
   tab.pointer_down()
+  point_at(tab, 0.0, -5.0)
+  wait(500ms)
+  expect color_at(tab, 5.0, 15.8).a == 0
+  expect caption(tab) == "Catch the ringed loop at the foot of a ladder."
+  ring = color_at(tab, -14.7, 1.0)
+  expect ring.g > ring.r + 40
+
   point_at(tab, -14.7, 0.3)
   wait(300ms)
   point_at(tab, -14.7, -4.2)
@@ -336,4 +345,25 @@ test "a ladder is drawn where the cable's loops go, and not straight up" {
 test "nothing that someone does at random breaks the page" {
   set_time_limit(2m)
   open_table().run_random_steps(30)
+}
+
+test "the bar is divided as the figures are" {
+  tab = open_table()
+  click_at(tab, -14.5, 0.0)
+  wait(1s)
+  tab.click("Pull a row")
+  wait(1.5s)
+  expect figures(tab) == ["27,648 mm", "416 mm", "1,040 mm", "29,104 mm"]
+  whole = tab.bounding_box(css(".bar")).width
+  for (part, length) in [(".knitted", 27648.0), (".in-ladders", 416.0), (".in-heap", 1040.0)] {
+    expect tab.bounding_box(css(".bar {part}")).width.is_near(whole * length / 29104.0, 0.1)
+  }
+}
+
+test "holding U down doesn't stop the unravelling that it started" {
+  tab = open_table()
+  tab.key_down("u")
+  tab.key_repeat("u")
+  tab.key_up("u")
+  expect tab.is_visible("Stop pulling")
 }

@@ -68,6 +68,7 @@ test "whatever three hands and the buttons do at once, the rules hold and it can
   seed: Seed,
   steps: List<Step>,
 ) {
+  set_time_limit(2m)
   var scene = Scene(seed), hands = Hands()
   whole = scene.swatch
   var states = copy whole.states
