@@ -367,3 +367,14 @@ test "holding U down doesn't stop the unravelling that it started" {
   tab.key_up("u")
   expect tab.is_visible("Stop pulling")
 }
+
+test "the red tag is where the guide says, and goes with the hand" {
+  tab = open_table()
+  tag = TestColor { r: 194, g: 69, b: 45, a: 255 }
+  expect color_at(tab, 22.4, -11.1) == tag
+  point_at(tab, 22.4, -11.1)
+  tab.pointer_down()
+  point_at(tab, 22.4, -6.1)
+  wait(500ms)
+  expect color_at(tab, 22.4, -6.1) == tag and color_at(tab, 22.4, -11.1) != tag
+}

@@ -19,6 +19,9 @@ type Step =
   | run(Command, luck: u16)
   | turn_screen(is_tall: Bool)
 
+// Every step runs the springs for a while, so a longer session would make the test slow.
+type Session = List<Step> where it.size <= 24
+
 fn take_step(edit scene: Scene, edit hands: Hands, step: Step) {
   match step {
     :press(finger, x, y) => hands.press(scene, finger, Vector { x: F64(x), y: F64(y) })
@@ -66,7 +69,7 @@ fn settle(edit scene: Scene) {
 
 test "whatever three hands and the buttons do at once, the rules hold and it can all be put right" (
   seed: Seed,
-  steps: List<Step>,
+  steps: Session,
 ) {
   set_time_limit(2m)
   var scene = Scene(seed), hands = Hands()
