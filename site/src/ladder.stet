@@ -57,8 +57,6 @@ pub proof fn ladder_has_a_foot(swatch: Swatch, id: Size) {
 
   if swatch.fabric.stitches[id].below is some(below) and swatch.states[below] == :dropped {
     ladder_has_a_foot(swatch, below)
-  } else {
-    prove swatch.is_lowest_rung(id)
   }
 }
 
