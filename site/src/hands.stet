@@ -3,7 +3,7 @@ import ./cloth { Grip }
 import ./hook { hook_length }
 import ./layout { Layout, heap_radius }
 import ./loose_end { Pull }
-import ./scene { Holds, Scene }
+import ./scene { Holds, Scene, firm_stretch }
 import ./vector { Vector }
 
 // However far a hand goes, the wool follows it no further than this.
@@ -67,7 +67,10 @@ pub fn Hands.holds(self, layout: Layout) -> Holds {
   for _, hand in @down {
     moved = hand.place - hand.start
     match hand.thing {
-      :stitch(id) => holds.grips.push(Grip { id, offset: yielded(hand.offset + moved) })
+      :stitch(id) => {
+        holds.grips.push(Grip { id, offset: yielded(hand.offset + moved) })
+        if hand.has_moved and moved.length() > firm_stretch { holds.is_stretching = true }
+      }
       :loose_end if hand.has_moved => holds.pull = hand.pull(layout.ring)
       :hook if hand.has_moved => holds.hook = hand.place
       else => {}

@@ -105,6 +105,41 @@ test "stretching across a ladder makes it run, and holding still doesn't" {
   expect dropped_columns(scene).size > 12 and dropped_columns(scene).all(column => column == 23)
 }
 
+// Swatch 6 with the left plait's columns 3 to 6 dropped to row 12, which is 4 ladders of 21 rungs.
+// They gape so wide that the wool round them lies well away from where it was knitted.
+fn laddered_cable() -> Scene {
+  var scene = Scene(6)
+  for column in 3..=6 { scene.touch(Design(6).chart().id_at(12, column)) }
+  wait(edit scene, Hands(), 4.0)
+  expect dropped_columns(scene).size == 84 and not scene.is_moving()
+  scene
+}
+
+test "a slow tap beside a laddered cable drops its own 5 stitches and no others" {
+  var scene = laddered_cable(), hands = Hands()
+  hands.press(scene, 1, place_of(scene, 28, 0))
+  wait(edit scene, hands, 0.1)
+  hands.lift(edit scene, 1)
+  wait(edit scene, hands, 3.0)
+  expect dropped_columns(scene).size == 89
+}
+
+test "fingers that rest or tremble anywhere on a laddered cable don't make it run" {
+  at_rest = laddered_cable()
+  for tremble in [0.0, -0.5] {
+    for column in [0, 2, 4, 8, 33] {
+      var scene = copy at_rest, hands = Hands()
+      for row in [11, 22, 32] {
+        hands.press(scene, row, place_of(scene, row, column))
+        hands.move(row, place_of(scene, row, column) + Vector { x: tremble })
+      }
+
+      wait(edit scene, hands, 0.5)
+      expect hands.down.size == 3 and scene.swatch == at_rest.swatch
+    }
+  }
+}
+
 test "a press on the bare table holds nothing" {
   var hands = Hands()
   hands.press(Scene(6), 1, Vector { x: -17.5 })

@@ -14,8 +14,8 @@ import ./vector { Vector, eased }
 // How near a stitch's middle counts as being on it.
 const stitch_reach = 1.1
 
-// A hand that has moved the wool less than this is only resting on it, and can't make a ladder run.
-const firm_stretch = 1.5
+// A hand that has moved less than this is only resting on the wool, and can't make a ladder run.
+pub const firm_stretch = 1.5
 
 const stretch_seconds = 1.2
 pub const pop_seconds = 0.5
@@ -26,8 +26,14 @@ pub data Pop { place: Vector, age: F64 = 0.0 }
 pub type ChangeKind = dropped | hooked | pulled | knitted_back
 pub data Change { kind: ChangeKind, id: Size, row: Size }
 
-// What the hands are doing.
-pub data Holds { grips: List<Grip> = [], pull: Pull? = none, hook: Vector? = none }
+// What the hands are doing. The grips alone don't say whether a hand `is_stretching` the wool,
+// since a ladder moves the wool too.
+pub data Holds {
+  grips: List<Grip> = [],
+  is_stretching: Bool = false,
+  pull: Pull? = none,
+  hook: Vector? = none,
+}
 
 pub type Scene {
   pub readonly seed: Seed,
@@ -119,7 +125,7 @@ pub fn Scene.wind(edit self, winding: Winding) { @loose_end.wind(winding) }
 pub fn Scene.advance(edit self, seconds: F64, holds: Holds) -> ignorable List<Change> {
   @stretch_left = max(@stretch_left - seconds, 0.0)
   grips = holds.grips + @stretching_grips()
-  if grips.any(grip => grip.offset.length() > firm_stretch) { @runs.give_way(@swatch, @cloth) }
+  if holds.is_stretching or @stretch_reach() > firm_stretch { @runs.give_way(@swatch, @cloth) }
   changes = @work_stitches(seconds, holds)
 
   for edit pop in @pops { pop.age += seconds }
@@ -156,10 +162,15 @@ fn Scene.react_to(edit self, change: Change) {
   @cloth.flick(below, Vector { y: -14.0 })
 }
 
+// How far "Stretch it" has drawn each edge out.
+fn Scene.stretch_reach(self) -> F64 {
+  if @stretch_left == 0.0 { 0.0 } else { 3.0 * eased((stretch_seconds - @stretch_left) * 2.5) }
+}
+
 // Holds both edges at every fourth row, and draws them apart.
 fn Scene.stretching_grips(self) -> List<Grip> {
   if @stretch_left == 0.0 { return [] }
-  reach = 3.0 * eased((stretch_seconds - @stretch_left) * 2.5)
+  reach = @stretch_reach()
   var grips = List<Grip>()
   for id, stitch in @swatch.fabric.stitches[..@swatch.attached] {
     if stitch.row % 4 != 0 or not @swatch.fabric.is_at_edge(id) { continue }
