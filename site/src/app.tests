@@ -13,9 +13,11 @@ const swatch_size = Vector { x: 22.0 + 12.0 * 0.82, y: 32.0 * 0.76 }
 //     25 crossings of two over two       25 × 8 columns × 3            600
 //     28 crossings of two over one       28 × 4 columns × 3            336
 //                                                                   28,904
-fn open_table(address: Str = "/") -> BrowserTab {
+//
+// Few frames keep these tests quick, and scene.tests shows that the rate changes nothing.
+fn open_table(address: Str = "/", frames_a_second: Int = 10) -> BrowserTab {
   tab = open_tab(address)
-  tab.set_frame_rate(10)
+  tab.set_frame_rate(frames_a_second)
   tab.resize(900, 480)
   wait(300ms)
   tab
@@ -272,6 +274,18 @@ test "the buttons drop a stitch, and stretch its ladder further" {
   tab.click("Stretch it")
   wait(1s)
   expect has_wool_at(tab, 18.5, 0.0) and tab.texts(css(".in-ladders dd")) != before
+}
+
+// Column 1 of row 24 has 9 purls down to it, and 32 down to the cast-on.
+test "a stretch runs a ladder as far on a slow screen as on a fast one" {
+  set_time_limit(2m)
+  tab = open_table(frames_a_second: each(10, 60, 120))
+  click_at(tab, -14.5, -6.1)
+  wait(1s)
+  expect figures(tab)[1] == "{9 * 26} mm"
+  tab.click("Stretch it")
+  wait(1.5s)
+  expect figures(tab)[1] == "{32 * 26} mm"
 }
 
 test "sound is on until it's switched off, which is remembered" {

@@ -4,8 +4,8 @@ import ./shape { Shape }
 import ./swatch { Swatch }
 import ./vector { Vector, eased }
 
-// The springs would blow up if a step were much longer than this many seconds.
-const longest_step = 1.0 / 300.0
+// The cloth moves a tick at a time. Its springs would blow up if a tick were much longer.
+pub const tick_seconds = 1.0 / 300.0
 
 const knit_stiffness = 1500.0
 const purl_stiffness = 600.0
@@ -40,7 +40,15 @@ data Node { offset: Vector = Vector {}, speed: Vector = Vector {}, looseness: F6
 // A hand that holds the stitches round `id`, and has moved them by `offset`.
 pub data Grip { id: Size, offset: Vector }
 
-pub type Cloth { rests: List<Vector>, nodes: List<Node>, springs: List<Spring> }
+// A grip's pull on one stitch.
+data Hold { id: Size, stiffness: F64 }
+
+pub type Cloth {
+  rests: List<Vector>,
+  nodes: List<Node>,
+  springs: List<Spring>,
+  holds: Map<Size, List<Hold>> = Map(),  // For each stitch that has been gripped, to save a search.
+}
 
 pub fn Cloth.new(fabric: Fabric, shape: Shape) -> Cloth {
   var springs = List<Spring>()
@@ -101,21 +109,25 @@ pub fn Cloth.is_moving(self) -> Bool {
   @nodes.any(node => node.speed.length() > 0.03 or 0.0 < node.looseness < 1.0)
 }
 
-pub fn Cloth.advance(edit self, seconds: F64, swatch: Swatch, grips: [Grip]) {
-  for id, edit node in @nodes {
-    change = if swatch.states[id] == :dropped { opening_speed } else { -opening_speed }
-    node.looseness = (node.looseness + change * seconds).clamp(0.0, 1.0)
-  }
-
-  springs = @springs.filter(spring => is_joined(spring, swatch))
-  holds = grips.flat_map(grip => @holds_of(grip))
-
+pub fn Cloth.tick(edit self, swatch: Swatch, grips: [Grip]) {
   // The more ladders there are, the less each one gapes, or the swatch would spread off the table.
   laddered_share =
     F64(swatch.yarn.in_ladders) / F64(swatch.yarn.in_ladders + swatch.yarn.knitted + 1)
   gape = rung_slack / (1.0 + 5.0 * laddered_share)
-  steps = (seconds / longest_step).ceil().to_int_clamped(1, 100)
-  for _ in 0..steps { @step(seconds / F64(steps), springs, holds, gape) }
+  for spring in @springs {
+    if not is_joined(spring, swatch) { continue }
+    push = spring.force(@nodes[spring.from], @nodes[spring.to], gape) * tick_seconds
+    @nodes[spring.from].speed += push
+    @nodes[spring.to].speed -= push
+  }
+
+  for grip in grips { @pull(grip) }
+  for id, edit node in @nodes {
+    node.speed -= (node.offset * cling + node.speed * damping) * tick_seconds
+    node.offset += node.speed * tick_seconds
+    change = if swatch.states[id] == :dropped { opening_speed } else { -opening_speed }
+    node.looseness = (node.looseness + change * tick_seconds).clamp(0.0, 1.0)
+  }
 }
 
 fn is_joined(spring: Spring, swatch: Swatch) -> Bool {
@@ -126,37 +138,24 @@ fn is_joined(spring: Spring, swatch: Swatch) -> Bool {
   spring.to < swatch.attached
 }
 
-// A grip's pull on one stitch.
-data Hold { id: Size, offset: Vector, stiffness: F64 }
+fn Cloth.pull(edit self, grip: Grip) {
+  if not @holds.has(grip.id) { @holds[grip.id] = @holds_around(grip.id) }
+  for hold in @holds[grip.id] {
+    edit node = @nodes[hold.id]
+    node.speed += ((grip.offset - node.offset) * hold.stiffness - node.speed * 8.0) * tick_seconds
+  }
+}
 
-fn Cloth.holds_of(self, grip: Grip) -> List<Hold> {
+fn Cloth.holds_around(self, gripped: Size) -> List<Hold> {
   var holds = List<Hold>()
   for id, rest in @rests {
-    nearness = eased(1.0 - rest.distance_to(@rests[grip.id]) / grip_radius)
+    nearness = eased(1.0 - rest.distance_to(@rests[gripped]) / grip_radius)
     if nearness > 0.0 {
-      holds.push(Hold { id, offset: grip.offset, stiffness: grip_stiffness * nearness })
+      holds.push(Hold { id, stiffness: grip_stiffness * nearness })
     }
   }
 
   holds
-}
-
-fn Cloth.step(edit self, seconds: F64, springs: [Spring], holds: [Hold], gape: F64) {
-  for spring in springs {
-    push = spring.force(@nodes[spring.from], @nodes[spring.to], gape) * seconds
-    @nodes[spring.from].speed += push
-    @nodes[spring.to].speed -= push
-  }
-
-  for hold in holds {
-    edit node = @nodes[hold.id]
-    node.speed += ((hold.offset - node.offset) * hold.stiffness - node.speed * 8.0) * seconds
-  }
-
-  for edit node in @nodes {
-    node.speed -= (node.offset * cling + node.speed * damping) * seconds
-    node.offset += node.speed * seconds
-  }
 }
 
 // The spring's pull on its `from` end.

@@ -1,11 +1,12 @@
 // Everything on the table, and how it moves. It knows nothing about the browser.
-import ./cloth { Cloth, Grip }
+import ./cloth { Cloth, Grip, tick_seconds }
 import ./design { Design, Seed }
 import ./heap { Heap }
 import ./hook { Hook }
 import ./ladder
 import ./layout { Layout }
 import ./loose_end { LooseEnd, Pull, Winding }
+import ./pace { Pace }
 import ./runs { Runs }
 import ./shape { Shape }
 import ./swatch { Swatch }
@@ -16,6 +17,10 @@ const stitch_reach = 1.1
 
 // A hand that has moved less than this is only resting on the wool, and can't make a ladder run.
 pub const firm_stretch = 1.5
+
+// The table is at rest once nothing has stirred for this many ticks. One wouldn't do, since a
+// spring is still for a moment at each end of its swing.
+const ticks_to_rest = 30
 
 const stretch_seconds = 1.2
 pub const pop_seconds = 0.5
@@ -47,6 +52,8 @@ pub type Scene {
   pub readonly pops: List<Pop> = [],
   runs: Runs = Runs(),
   stretch_left: F64 = 0.0,  // How many more seconds the swatch is held wide with no hand on it.
+  clock: Pace = Pace.nearest(),
+  calm_ticks: Int = ticks_to_rest,
 }
 
 pub fn Scene.new(seed: Seed) -> Scene {
@@ -121,27 +128,39 @@ pub fn Scene.pull_stitch(edit self) { @loose_end.pull_more(@swatch, 1) }
 pub fn Scene.pull_row(edit self) { @loose_end.pull_row(@swatch) }
 pub fn Scene.wind(edit self, winding: Winding) { @loose_end.wind(winding) }
 
-// Returns what happened to stitches, in order.
+// Returns what happened to stitches, in order. Time passes in ticks of one length, and not at all
+// on a table at rest, so the frame rate decides how often it's seen and never what happens.
 pub fn Scene.advance(edit self, seconds: F64, holds: Holds) -> ignorable List<Change> {
-  @stretch_left = max(@stretch_left - seconds, 0.0)
-  grips = holds.grips + @stretching_grips()
-  if holds.is_stretching or @stretch_reach() > firm_stretch { @runs.give_way(@swatch, @cloth) }
-  changes = @work_stitches(seconds, holds)
+  var changes = List<Change>()
+  for _ in 0..@clock.steps(seconds, 1.0 / tick_seconds) {
+    if holds == Holds {} and not @is_moving() { break }
+    changes.append(@tick(holds))
+  }
 
-  for edit pop in @pops { pop.age += seconds }
-  @pops.retain(pop => pop.age < pop_seconds)
-  for change in changes { @react_to(change) }
-  @cloth.advance(seconds, @swatch, grips + @tugs())
   changes
 }
 
-fn Scene.work_stitches(edit self, seconds: F64, holds: Holds) -> List<Change> {
-  dropped = @runs.advance(seconds, edit @swatch)
-  hooked = @hook.advance(seconds, edit @swatch, @cloth, holds.hook, @layout.hook)
+fn Scene.tick(edit self, holds: Holds) -> List<Change> {
+  @stretch_left = max(@stretch_left - tick_seconds, 0.0)
+  grips = holds.grips + @stretching_grips()
+  if holds.is_stretching or @stretch_reach() > firm_stretch { @runs.give_way(@swatch, @cloth) }
+  changes = @work_stitches(holds)
+
+  for edit pop in @pops { pop.age += tick_seconds }
+  @pops.retain(pop => pop.age < pop_seconds)
+  for change in changes { @react_to(change) }
+  @cloth.tick(@swatch, grips + @tugs())
+  @calm_ticks = if holds != Holds {} or @is_stirring() { 0 } else { @calm_ticks + 1 }
+  changes
+}
+
+fn Scene.work_stitches(edit self, holds: Holds) -> List<Change> {
+  dropped = @runs.advance(tick_seconds, edit @swatch)
+  hooked = @hook.advance(tick_seconds, edit @swatch, @cloth, holds.hook, @layout.hook)
 
   // The hook catches a ladder that's still running, or the two could undo each other for ever.
   for id in hooked { @runs.stop(@swatch.fabric.wale(id)) }
-  wound = @loose_end.advance(seconds, edit @swatch, holds.pull, @layout.ring)
+  wound = @loose_end.advance(tick_seconds, edit @swatch, holds.pull, @layout.ring)
   dropped.map(id => @change(:dropped, id))
     + hooked.map(id => @change(:hooked, id))
     + wound.map(id => @change(if id < @swatch.attached { :knitted_back } else { :pulled }, id))
@@ -192,7 +211,9 @@ pub fn Scene.is_busy(self) -> Bool {
   not @runs.is_empty() or @hook.has_errands() or @loose_end.tension > 0.5
 }
 
-pub fn Scene.is_moving(self) -> Bool {
+pub fn Scene.is_moving(self) -> Bool { @calm_ticks < ticks_to_rest or @is_stirring() }
+
+fn Scene.is_stirring(self) -> Bool {
   not @runs.is_empty()
     or not @pops.is_empty()
     or @stretch_left > 0.0

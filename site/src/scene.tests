@@ -21,6 +21,10 @@ type Step =
 
 // Every step runs the springs for a while, so a longer session would make the test slow.
 type Session = List<Step> where it.size <= 24
+type ShortSession = List<Step> where it.size <= 10
+
+// How many frames each tenth of a second has, so from 10 to 400 a second.
+type Frames = Int where 1 <= it <= 40
 
 fn take_step(edit scene: Scene, edit hands: Hands, step: Step) {
   match step {
@@ -58,9 +62,9 @@ fn replay(edit states: List<State>, swatch: Swatch, changes: [Change]) {
 }
 
 // Lets time pass until nothing moves, which it has to do within a minute.
-fn settle(edit scene: Scene) {
-  for _ in 0..600 {
-    scene.advance(0.1, Holds {})
+fn settle(edit scene: Scene, frames_a_second: Int = 60) {
+  for _ in 0..60 * frames_a_second {
+    scene.advance(1.0 / F64(frames_a_second), Holds {})
     if not scene.is_moving() { return }
   }
 
@@ -70,6 +74,7 @@ fn settle(edit scene: Scene) {
 test "whatever three hands and the buttons do at once, the rules hold and it can all be put right" (
   seed: Seed,
   steps: Session,
+  frames: Frames,
 ) {
   set_time_limit(2m)
   var scene = Scene(seed), hands = Hands()
@@ -77,8 +82,8 @@ test "whatever three hands and the buttons do at once, the rules hold and it can
   var states = copy whole.states
   for step in steps {
     take_step(edit scene, edit hands, step)
-    for _ in 0..3 {
-      changes = scene.advance(0.1, hands.holds(scene.layout))
+    for _ in 0..3 * frames {
+      changes = scene.advance(0.1 / F64(frames), hands.holds(scene.layout))
       replay(edit states, scene.swatch, changes)
       expect scene.swatch.yarn.knitted + scene.swatch.yarn.loose() == whole.total_length()
     }
@@ -89,6 +94,65 @@ test "whatever three hands and the buttons do at once, the rules hold and it can
   scene.mend_all()
   settle(edit scene)
   expect scene.swatch == whole
+}
+
+// Gives each step 0.3 s, in frames of these lengths, and then lets go. Returns all that happened.
+fn play(seed: Seed, steps: [Step], frames: [F64]) -> (List<Change>, Scene) {
+  var scene = Scene(seed), hands = Hands(), changes = List<Change>()
+
+  // A ladder's running is what depends most on timing, so every session has one.
+  Command.drop.run(edit scene, 0)
+  for step in steps {
+    take_step(edit scene, edit hands, step)
+    for seconds in frames {
+      changes.append(scene.advance(seconds, hands.holds(scene.layout)))
+    }
+  }
+
+  for seconds in frames { changes.append(scene.advance(seconds, Holds {})) }
+  (changes, Scene { ..scene, clock: Pace() })
+}
+
+test "a session goes just the same way at 60 frames a second as at any other rate, even or not" (
+  seed: Seed,
+  steps: ShortSession,
+  rates: (Frames, Frames, Frames),
+) {
+  set_time_limit(2m)
+  uneven = [rates.0, rates.1, rates.2].flat_map(frames => List.filled(frames, 0.1 / F64(frames)))
+  (changes, scene) = play(seed, steps, uneven)
+  (changes_at_60, scene_at_60) = play(seed, steps, List.filled(18, 1.0 / 60.0))
+  expect changes == changes_at_60
+  expect scene == scene_at_60
+}
+
+test "one stretch runs a ladder equally far at every frame rate" {
+  frames_a_second = each(10, 15, 60, 144, 500)
+  var scene = Scene(6)
+  scene.touch(Design(6).chart().id_at(24, 1))
+  settle(edit scene, frames_a_second: frames_a_second)
+  expect scene.swatch.yarn.in_ladders == 9 * 26
+  scene.stretch()
+  settle(edit scene, frames_a_second: frames_a_second)
+  expect scene.swatch.yarn.in_ladders == 32 * 26
+}
+
+test "a table at rest is left just as it is, however many more frames come" {
+  var scene = Scene(6)
+  Command.drop.run(edit scene, 0)
+  settle(edit scene)
+  at_rest = Scene { ..scene, clock: Pace() }
+  scene.advance(0.1, Holds {})
+  expect Scene { ..scene, clock: Pace() } == at_rest
+}
+
+test "wool that was held quite still springs back, even if a frame is too short for a tick" {
+  var scene = Scene(6)
+  holds = Holds { grips: [Grip { id: 500, offset: Vector { x: 4.0 } }] }
+  for _ in 0..40 { scene.advance(0.1, holds) }
+  expect not scene.cloth.is_moving()
+  settle(edit scene, frames_a_second: 1000)
+  expect scene.cloth.offset(500).length() < 0.02
 }
 
 test "the hook catches a ladder that's still running" {
