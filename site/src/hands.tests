@@ -268,3 +268,27 @@ test "a stretch on the far side leaves a ladder alone" {
   wait(edit scene, hands, 2.0)
   expect dropped_columns(scene).size == 13
 }
+
+fn rungs_after_drag(take scene: Scene, row: Size, column: Size, by: Vector) -> Int {
+  var hands = Hands()
+  hands.press(scene, 1, place_of(scene, row, column))
+  hands.move(1, place_of(scene, row, column) + by)
+  wait(edit scene, hands, 1.0)
+  dropped_columns(scene).size
+}
+
+test "a laddered cable runs when it's stretched, but not when it's squeezed or tugged from afar" {
+  scene = laddered_cable()
+  expect rungs_after_drag(scene, 14, 0, Vector { x: -3.0 }) > 100
+  expect rungs_after_drag(scene, 14, 0, Vector { x: 2.0 }) == 84
+  expect rungs_after_drag(scene, 5, 32, Vector { x: 3.0 }) == 84
+  expect rungs_after_drag(scene, 5, 32, Vector { x: -3.0 }) == 84
+  expect rungs_after_drag(scene, 2, 32, Vector { y: 2.0 }) == 84
+}
+
+test "stretching the whole swatch runs a laddered cable down to the cast-on" {
+  var scene = laddered_cable()
+  scene.stretch()
+  wait(edit scene, Hands(), 1.5)
+  expect dropped_columns(scene).size == 4 * 32
+}

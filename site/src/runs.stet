@@ -10,8 +10,14 @@ const stitches_per_second = 22.0
 const strained_stitches = 4
 const slipping_stretch = 0.09
 
-// Each run ends at one of the `targets`.
-pub type Runs { targets: List<Size> = [], pace: Pace = Pace() }
+// A wide ladder strains its own foot as much as that, so a stretch also has to add this much.
+const least_added_stretch = 0.05
+
+pub type Runs {
+  targets: List<Size> = [],  // Each run ends at one of these.
+  pace: Pace = Pace(),
+  strains_before: List<F64> = [],  // The strain at each stitch when the wool was taken hold of.
+}
 
 pub fn Runs.new() -> Runs { Runs {} }
 
@@ -27,12 +33,20 @@ pub fn Runs.free(edit self, swatch: Swatch, id: Size) {
 
 pub fn Runs.stop(edit self, wale: [Size]) { @targets.retain(target => not wale.has(target)) }
 
-// Runs each ladder one stitch further if the cloth is strained at its foot.
+fn strain_at(swatch: Swatch, cloth: Cloth, id: Size) -> F64 {
+  cloth.widening(swatch.fabric, id, reach: strained_stitches)
+}
+
+pub fn Runs.note_strains(edit self, swatch: Swatch, cloth: Cloth) {
+  @strains_before = List.filled_by(swatch.states.size, id => strain_at(swatch, cloth, id))
+}
+
+// Runs each ladder one stitch further if a stretch is straining the cloth at its foot.
 pub fn Runs.give_way(edit self, swatch: Swatch, cloth: Cloth) {
   for rung in ladder.lowest_rungs(swatch) {
     loop_below = swatch.fabric.stitches[rung].below else continue
-    stretch = cloth.widening(swatch.fabric, loop_below, reach: strained_stitches)
-    if stretch > slipping_stretch { @free(swatch, loop_below) }
+    limit = max(slipping_stretch, @strains_before[loop_below] + least_added_stretch)
+    if strain_at(swatch, cloth, loop_below) > limit { @free(swatch, loop_below) }
   }
 }
 

@@ -52,6 +52,7 @@ pub type Scene {
   pub readonly pops: List<Pop> = [],
   runs: Runs = Runs(),
   stretch_left: F64 = 0.0,  // How many more seconds the swatch is held wide with no hand on it.
+  is_gripped: Bool = false,
   clock: Pace = Pace.nearest(),
   calm_ticks: Int = ticks_to_rest,
 }
@@ -143,7 +144,12 @@ pub fn Scene.advance(edit self, seconds: F64, holds: Holds) -> ignorable List<Ch
 fn Scene.tick(edit self, holds: Holds) -> List<Change> {
   @stretch_left = max(@stretch_left - tick_seconds, 0.0)
   grips = holds.grips + @stretching_grips()
-  if holds.is_stretching or @stretch_reach() > firm_stretch { @runs.give_way(@swatch, @cloth) }
+  was_gripped = replace(edit @is_gripped, not grips.is_empty())
+  if @is_gripped {
+    if not was_gripped { @runs.note_strains(@swatch, @cloth) }
+    if holds.is_stretching or @stretch_reach() > firm_stretch { @runs.give_way(@swatch, @cloth) }
+  }
+
   changes = @work_stitches(holds)
 
   for edit pop in @pops { pop.age += tick_seconds }
