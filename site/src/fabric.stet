@@ -59,12 +59,81 @@ pub fn Fabric.is_at_edge(self, id: Size) -> Bool {
   @previous_in_row(id) is none or @next_in_row(id) is none
 }
 
+// The cast-on stitch that a stitch's links lead down to.
+pub spec fn Fabric.cast_on_under(self, id: Int) -> Int {
+  claim result <= id
+  decreases id
+
+  if 0 <= id < @stitches.size and @stitches[id].below is some(below) {
+    @cast_on_under(below)
+  } else {
+    id
+  }
+}
+
+// Whether links join two stitches, however many cables they go through on the way.
+pub spec fn Fabric.in_one_wale(self, one: Int, other: Int) -> Bool {
+  @cast_on_under(one) == @cast_on_under(other)
+}
+
+// A wale never forks, so going down its links misses none of its stitches.
+pub proof fn links_skip_nothing(fabric: Fabric, low: Size, high: Size) {
+  require low < high < fabric.stitches.size and fabric.in_one_wale(low, high)
+  claim fabric.stitches[high].below is some(below) and low <= below
+  decreases low + high
+
+  if fabric.stitches[high].below is some(below) and below < low {
+    links_skip_nothing(fabric, below, low)
+    if fabric.stitches[low].below is some(between) { links_skip_nothing(fabric, between, high) }
+  }
+}
+
 // The whole column of loops that a stitch belongs to, from the cast-on up. Knitters call it a wale.
 pub fn Fabric.wale(self, id: Size) -> List<Size> {
+  require id < @stitches.size
+  claim terminates
+  claim every other in result { other < @stitches.size }
+  claim every other in 0..@stitches.size { result.has(other) == @in_one_wale(other, id) }
+  claim result.size > 0 and @stitches[result[0]].below is none
+  claim every at in 1..result.size { @stitches[result[at]].below == result[at - 1] }
+  claim every later in 0..result.size {
+    every earlier in 0..later { result[earlier] < result[later] }
+  }
+
   var foot = id
-  while @stitches[foot].below is some(below) { foot = below }
+  while @stitches[foot].below is some(below) {
+    invariant foot < @stitches.size and @in_one_wale(foot, id)
+
+    foot = below
+  }
 
   var wale: List<Size> = [foot]
-  while @above[wale[wale.size - 1]] is some(above) { wale.push(above) }
+  while @above[wale[wale.size - 1]] is some(above) {
+    decreases @stitches.size - wale[wale.size - 1]
+
+    wale.push(above)
+  }
+
+  prove every other in 0..@stitches.size {
+    if @in_one_wale(other, id) { wale.has(other) }
+  } by {
+    chain_has_its_wale(self, wale, other)
+  }
+
   wale
+}
+
+// A chain of links from the cast-on to a free loop has every stitch of its wale.
+proof fn chain_has_its_wale(fabric: Fabric, chain: [Size], id: Size) {
+  require chain.size > 0 and every other in chain { other < fabric.stitches.size }
+  require every at in 1..chain.size { fabric.stitches[chain[at]].below == chain[at - 1] }
+  require fabric.above[chain[chain.size - 1]] is none
+  require id < fabric.stitches.size and fabric.cast_on_under(id) == chain[0]
+  claim chain.has(id)
+  decreases id
+
+  if fabric.stitches[id].below is some(below) {
+    chain_has_its_wale(fabric, chain, below)
+    if chain.find(below) is some(at) { prove at + 1 < chain.size and chain[at + 1] == id }
+  }
 }

@@ -1,5 +1,6 @@
 // A ladder is a run of dropped stitches in one wale. These functions find their way along it by the
 // links between loops, and never by rows and columns.
+import ./fabric
 import ./swatch { Swatch }
 
 // The stitches that have to be dropped to free `target`, in the order in which they'd go. It's
@@ -34,11 +35,42 @@ pub fn run_toward(edit swatch: Swatch, target: Size) -> Size? {
   if swatch.drop(id) { id } else { none }
 }
 
+// A rung with a knitted loop to draw it through, which is just what `Swatch.hook` accepts.
+pub spec fn is_foot(swatch: Swatch, id: Size) -> Bool {
+  id < swatch.states.size
+    and swatch.states[id] == :dropped
+    and swatch.fabric.stitches[id].below is some(below)
+    and swatch.states[below] == :knitted
+}
+
 // Where each ladder ends, which is where the hook has to start.
 pub fn lowest_rungs(swatch: Swatch) -> List<Size> {
+  claim every rung in result { is_foot(swatch, rung) }
+  claim every id in 0..swatch.states.size {
+    if is_foot(swatch, id) { result.has(id) }
+  }
+
+  // No ladder is left out, and none is counted twice.
+  claim every id, state in swatch.states {
+    if state == :dropped {
+      any rung in result { rung <= id and swatch.fabric.in_one_wale(rung, id) }
+    }
+  }
+
+  claim every later in 0..result.size {
+    every earlier in 0..later {
+      not swatch.fabric.in_one_wale(result[earlier], result[later])
+    }
+  }
+
   var rungs = List<Size>()
   for id in 0..swatch.attached {
-    if swatch.is_lowest_rung(id) { rungs.push(id) }
+    if not swatch.is_lowest_rung(id) { continue }
+    prove every rung in rungs { not swatch.fabric.in_one_wale(rung, id) } by {
+      if swatch.fabric.in_one_wale(rung, id) { foot_is_lowest(swatch, rung, id) }
+    }
+
+    rungs.push(id)
   }
 
   rungs
@@ -46,17 +78,70 @@ pub fn lowest_rungs(swatch: Swatch) -> List<Size> {
 
 // The rungs of the ladder in a stitch's wale, from the bottom up.
 pub fn rungs_with(swatch: Swatch, id: Size) -> List<Size> {
-  swatch.fabric.wale(id).filter(other => swatch.states[other] == :dropped)
+  require id < swatch.states.size
+  claim every rung in result { rung < swatch.states.size }
+  claim every other, state in swatch.states {
+    result.has(other) == (state == :dropped and swatch.fabric.in_one_wale(other, id))
+  }
+
+  // The hook accepts the first, and each of the rest goes through the one before.
+  claim if result.size > 0 { is_foot(swatch, result[0]) }
+  claim every at in 1..result.size { swatch.fabric.stitches[result[at]].below == result[at - 1] }
+
+  rungs = swatch.fabric.wale(id).filter(other => swatch.states[other] == :dropped)
+  prove every later in 0..rungs.size {
+    every earlier in 0..later { rungs[earlier] < rungs[later] }
+  }
+
+  prove every at in 1..rungs.size { swatch.fabric.stitches[rungs[at]].below == rungs[at - 1] } by {
+    prove swatch.fabric.in_one_wale(rungs[at - 1], rungs[at])
+    fabric.links_skip_nothing(swatch.fabric, rungs[at - 1], rungs[at])
+    if swatch.fabric.stitches[rungs[at]].below is some(below) {
+      if swatch.states[below] == :knitted { knitted_all_the_way_down(swatch, rungs[at - 1], below) }
+      prove rungs.has(below)
+    }
+  }
+
+  rungs
 }
 
-// The hook can always get started on a ladder, since every one has a lowest rung.
+// The hook can always get started on a ladder, since every one has a lowest rung of its own.
 pub proof fn ladder_has_a_foot(swatch: Swatch, id: Size) {
   require id < swatch.states.size and swatch.states[id] == :dropped
-  claim any foot in 0..id + 1 { swatch.is_lowest_rung(foot) }
+  claim any foot in 0..id + 1 {
+    is_foot(swatch, foot) and swatch.fabric.in_one_wale(foot, id)
+  }
+
   decreases id
 
   if swatch.fabric.stitches[id].below is some(below) and swatch.states[below] == :dropped {
     ladder_has_a_foot(swatch, below)
+  }
+}
+
+// Under a knitted stitch, its whole wale is knitted.
+pub proof fn knitted_all_the_way_down(swatch: Swatch, low: Size, high: Size) {
+  require low <= high < swatch.states.size and swatch.fabric.in_one_wale(low, high)
+  require swatch.states[high] == :knitted
+  claim swatch.states[low] == :knitted
+  decreases high
+
+  if low < high {
+    fabric.links_skip_nothing(swatch.fabric, low, high)
+    if swatch.fabric.stitches[high].below is some(below) {
+      knitted_all_the_way_down(swatch, low, below)
+    }
+  }
+}
+
+// A foot is its wale's lowest rung, so a wale has just one ladder.
+pub proof fn foot_is_lowest(swatch: Swatch, low: Size, foot: Size) {
+  require low < foot and is_foot(swatch, foot) and swatch.fabric.in_one_wale(low, foot)
+  claim swatch.states[low] == :knitted
+
+  fabric.links_skip_nothing(swatch.fabric, low, foot)
+  if swatch.fabric.stitches[foot].below is some(below) {
+    knitted_all_the_way_down(swatch, low, below)
   }
 }
 
