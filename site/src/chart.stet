@@ -14,7 +14,13 @@ pub type GroupSize = Int where 1 <= it <= 4
 // `column` are one group, and the next `right` are the other.
 pub data Crossing { row: Size, column: Size, left: GroupSize, right: GroupSize, in_front: Side }
 
-pub fn Crossing.covers(self, column: Int) -> Bool { @column <= column < @column + @left + @right }
+fn Crossing.end(self) -> Int { @column + @left + @right }
+
+pub fn Crossing.covers(self, column: Int) -> Bool { @column <= column < @end() }
+
+fn Crossing.overlaps(self, other: Crossing) -> Bool {
+  @row == other.row and @column < other.end() and other.column < @end()
+}
 
 // The column in the row below that the stitch in `column` is knitted from.
 fn Crossing.source(self, column: Int) -> Int {
@@ -65,14 +71,76 @@ pub fn Chart.id_at(self, row: Size, column: Size) -> Size {
   row * @width() + @column_at(row, column)
 }
 
+// It has a cast-on, and its crossings lie above that, within its edges and clear of each other.
+pub fn Chart.can_be_knitted(self) -> Bool {
+  if @rows == 0 { return false }
+  for at, crossing in @crossings {
+    if not (0 < crossing.row < @rows) or crossing.end() > @width() { return false }
+    if @crossings[..at].any(other => other.overlaps(crossing)) { return false }
+  }
+
+  true
+}
+
+// These three specs say what a chart means, and share nothing with the code that knits it.
+spec fn Chart.place_on_yarn(self, row: Int, column: Int) -> Int {
+  row * @faces.size + if row % 2 == 0 { column } else { @faces.size - 1 - column }
+}
+
+// Whether a stitch is knitted from the right column of the row below, and lies on the right side.
+// A crossing takes its left group to the right, and its right group to the left.
+spec fn Chart.is_followed(self, stitch: Stitch, from: Int) -> Bool {
+  is_crossed = any crossing in @crossings {
+    crossing.row == stitch.row
+      and 0 <= stitch.column - crossing.column < crossing.left + crossing.right
+  }
+
+  if not is_crossed { return from == stitch.column and stitch.lane == :straight }
+  every crossing in @crossings {
+    at = stitch.column - crossing.column
+    if crossing.row == stitch.row and 0 <= at < crossing.left + crossing.right {
+      is_from_left = 0 <= from - crossing.column < crossing.left
+      is_from_right = 0 <= from - crossing.column - crossing.left < crossing.right
+      moved = stitch.column - from
+      (is_from_left and moved == crossing.right or is_from_right and moved == -crossing.left)
+        and stitch.lane == if is_from_left == (crossing.in_front == :left) { :over } else { :under }
+    }
+  }
+}
+
+// Whether the stitch at `id` is where the chart puts it, and goes through the loop that it names.
+spec fn Chart.names(self, stitches: [Stitch], id: Int) -> Bool {
+  stitch = stitches[id]
+  stitch.row < @rows
+    and stitch.column < @faces.size
+    and id == @place_on_yarn(stitch.row, stitch.column)
+    and match stitch.below {
+      none => stitch.row == 0 and stitch.face == @faces[stitch.column]
+      some(below) => below < id
+        and stitches[below].row == stitch.row - 1
+        and stitch.face == stitches[below].face
+        and @is_followed(stitch, stitches[below].column)
+    }
+}
+
 pub fn Chart.knit(self) -> Fabric {
+  require @can_be_knitted()
+  claim result.stitches.size == @rows * @faces.size
+  claim every id in 0..result.stitches.size { @names(result.stitches, id) }
+
   var fabric = Fabric()
   for column, face in @faces {
     fabric.add(Stitch { row: 0, column, length: cast_on_length, face })
   }
 
   for row in 1..@rows {
+    invariant fabric.stitches.size == row * @faces.size
+    invariant every id in 0..fabric.stitches.size { @names(fabric.stitches, id) }
+
     for place in 0..@width() {
+      invariant fabric.stitches.size == row * @faces.size + place
+      invariant every id in 0..fabric.stitches.size { @names(fabric.stitches, id) }
+
       fabric.add(@next_stitch(fabric, row, @column_at(row, place)))
     }
   }

@@ -37,3 +37,15 @@ test "a mirror reverses a crossing" {
   expect zigzag.crossings[0].mirrored(4)
     == Crossing { row: 1, column: 1, left: 1, right: 2, in_front: :right }
 }
+
+test "a chart can't be knitted if a crossing is in the cast-on, sticks out or overlaps another" {
+  pair = Crossing { row: 1, column: 0, left: 1, right: 1, in_front: :left }
+  for (row, column, can_be_knitted) in [
+    (1, 2, true), (3, 1, true), (1, 1, false), (2, 3, false), (0, 2, false), (4, 2, false),
+  ] {
+    chart = Chart { ..zigzag, crossings: [pair, Crossing { ..pair, row, column }] }
+    expect chart.can_be_knitted() == can_be_knitted
+  }
+
+  expect not Chart { faces: zigzag.faces, rows: 0, crossings: [] }.can_be_knitted()
+}

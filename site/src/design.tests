@@ -22,6 +22,51 @@ test "in every design, each loop is held by one in the next row, and no purl cro
   }
 }
 
+// A plain model of knitting. The needle holds a loop for each column, and a crossing slips one
+// group of them past the other.
+test "in every design, each stitch goes through the loop that the chart brings to it" {
+  for design in every_design() {
+    chart = design.chart()
+    stitches = chart.knit().stitches
+    var needle: List<Size?> = List.filled(chart.faces.size, none)
+    var id = 0
+    for row in 0..chart.rows {
+      for crossing in chart.crossings.filter(it => it.row == row) {
+        (start, middle) = (crossing.column, crossing.column + crossing.left)
+        end = middle + crossing.right
+        needle = needle[..start] + needle[middle..end] + needle[start..middle] + needle[end..]
+      }
+
+      for along in 0..needle.size {
+        column = if row % 2 == 0 { along } else { needle.size - 1 - along }
+        expect (stitches[id].row, stitches[id].column) == (row, column)
+        expect stitches[id].below == needle[column]
+        needle[column] = id
+        id += 1
+      }
+    }
+
+    expect id == stitches.size
+  }
+}
+
+// People keep a swatch by its number. The fingerprint is of the cables as they were first
+// published.
+test "a number always gives the same cables" {
+  expect Design(6) == Design { side: :plait, centre: :net, is_flipped: false, rise: 0 }
+  var fingerprint = 0
+  for seed in 1..=last_seed {
+    for crossing in Design(seed).chart().crossings {
+      side = Int(crossing.in_front)
+      for part in [crossing.row, crossing.column, crossing.left, crossing.right, side] {
+        fingerprint = (fingerprint * 101 + part) % 1_000_000_007
+      }
+    }
+  }
+
+  expect fingerprint == 697_740_260
+}
+
 test "every design is the same on both sides" {
   for design in every_design() {
     chart = design.chart()
