@@ -2,7 +2,7 @@
 import ./cloth { Cloth }
 import ./ladder
 import ./pace { Pace }
-import ./swatch { Swatch }
+import ./swatch { Swatch, is_same_knitting }
 import ./vector { Vector, settling }
 
 pub const hook_length = 13.0
@@ -51,6 +51,8 @@ pub fn Hook.advance(
   hand: Vector?,
   rest: Vector,
 ) -> List<Size> {
+  claim is_same_knitting(old swatch, swatch)
+
   @choose_ladder(swatch, cloth, hand)
   var hooked = List<Size>()
   for _ in 0..@pace.steps(seconds, @speed()) {

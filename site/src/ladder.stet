@@ -1,22 +1,34 @@
 // A ladder is a run of dropped stitches in one wale. These functions find their way along it by the
 // links between loops, and never by rows and columns.
 import ./fabric
-import ./swatch { Swatch }
+import ./swatch { Swatch, is_same_knitting }
+
+// Whether a ladder to `target` would take in the stitch `id`.
+pub spec fn is_at_or_over(swatch: Swatch, id: Int, target: Int) -> Bool {
+  id >= target and swatch.fabric.in_one_wale(id, target)
+}
 
 // The stitches that have to be dropped to free `target`, in the order in which they'd go. It's
 // empty if `target` isn't knitted.
 pub fn path_to(swatch: Swatch, target: Size) -> List<Size> {
   require target < swatch.states.size
+  claim terminates
   claim result.is_empty() == (swatch.states[target] != :knitted)
   claim every id in result { id < swatch.states.size and swatch.states[id] == :knitted }
   claim if result.size > 0 { result.last() == target and swatch.holder(result[0]) is none }
 
   // Each loop passes through the next.
   claim every at in 1..result.size { swatch.fabric.stitches[result[at - 1]].below == result[at] }
+  claim every id in result { is_at_or_over(swatch, id, target) }
 
   if not swatch.is_knitted(target) { return [] }
   var path: List<Size> = [target]
-  while swatch.holder(path[0]) is some(above) { path.insert(0, above) }
+  while swatch.holder(path[0]) is some(above) {
+    decreases swatch.states.size - path[0]
+
+    path.insert(0, above)
+  }
+
   path
 }
 
@@ -24,6 +36,11 @@ pub fn path_to(swatch: Swatch, target: Size) -> List<Size> {
 // returns none once the ladder has reached `target` or the cast-on.
 pub fn run_toward(edit swatch: Swatch, target: Size) -> Size? {
   require target < swatch.states.size
+  claim is_same_knitting(old swatch, swatch) and swatch.attached == old swatch.attached
+  claim if result is some(id) {
+    is_at_or_over(swatch, id, target) and (old swatch).states[id] == :knitted
+  }
+
   spec next = path_to(old swatch, target).first()
   claim result
     == if next is some(id) and swatch.fabric.stitches[id].below is not none { next } else { none }

@@ -1,6 +1,6 @@
 // The loose end, which runs from the last stitch through a wooden ring to the heap.
 import ./pace { Pace }
-import ./swatch { Swatch }
+import ./swatch { Swatch, is_same_knitting }
 import ./vector { Vector, settling }
 
 // A hand takes up this much slack before anything gives.
@@ -59,6 +59,8 @@ pub fn LooseEnd.advance(
   pull: Pull?,
   rest: Vector,
 ) -> List<Size> {
+  claim is_same_knitting(old swatch, swatch)
+
   if pull is not none { @winding = :still }
   speed = if pull is some(hand) { speed_of(hand) } else { @speed_unheld(swatch) }
   var moved = List<Size>()

@@ -1,8 +1,8 @@
 // The ladders that are running just now. Each goes a stitch at a time, so that it can be watched.
 import ./cloth { Cloth }
-import ./ladder
+import ./ladder { is_at_or_over }
 import ./pace { Pace }
-import ./swatch { Swatch }
+import ./swatch { Swatch, is_same_knitting }
 
 const stitches_per_second = 22.0
 
@@ -52,6 +52,8 @@ pub fn Runs.give_way(edit self, swatch: Swatch, cloth: Cloth) {
 
 // Returns the stitches that it dropped.
 pub fn Runs.advance(edit self, seconds: F64, edit swatch: Swatch) -> List<Size> {
+  claim is_same_knitting(old swatch, swatch)
+
   var dropped = List<Size>()
   for _ in 0..@pace.steps(seconds, stitches_per_second) {
     for target in replace(edit @targets, []) {

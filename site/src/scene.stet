@@ -9,7 +9,7 @@ import ./loose_end { LooseEnd, Pull, Winding }
 import ./pace { Pace }
 import ./runs { Runs }
 import ./shape { Shape }
-import ./swatch { Swatch }
+import ./swatch { Swatch, is_same_knitting }
 import ./vector { Vector, eased }
 
 // How near a stitch's middle counts as being on it.
@@ -56,6 +56,8 @@ pub type Scene {
   clock: Pace = Pace.nearest(),
   calm_ticks: Int = ticks_to_rest,
 }
+  // Whatever is done to it, the swatch has the links and the yarn that its number's chart gave it.
+  claim identical(@swatch.fabric, Design(@seed).chart().knit())
 
 pub fn Scene.new(seed: Seed) -> Scene {
   fabric = Design(seed).chart().knit()
@@ -132,6 +134,8 @@ pub fn Scene.wind(edit self, winding: Winding) { @loose_end.wind(winding) }
 // Returns what happened to stitches, in order. Time passes in ticks of one length, and not at all
 // on a table at rest, so the frame rate decides how often it's seen and never what happens.
 pub fn Scene.advance(edit self, seconds: F64, holds: Holds) -> ignorable List<Change> {
+  claim is_same_knitting(old @swatch, @swatch)
+
   var changes = List<Change>()
   for _ in 0..@clock.steps(seconds, 1.0 / tick_seconds) {
     if holds == Holds {} and not @is_moving() { break }

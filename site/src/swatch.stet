@@ -53,6 +53,13 @@ spec fn differs_only_at(before: Swatch, after: Swatch, id: Int, state: State) ->
     }
 }
 
+// Whether it's the same piece of knitting, with the same links and the same yarn in each stitch.
+pub spec fn is_same_knitting(before: Swatch, after: Swatch) -> Bool {
+  identical(after.fabric, before.fabric)
+    and after.yarn.knitted + after.yarn.in_ladders + after.yarn.in_heap
+      == before.yarn.knitted + before.yarn.in_ladders + before.yarn.in_heap
+}
+
 // Whether a knitted loop passes through this stitch. It looks at every stitch, and not at `above`.
 spec fn has_loop_through(swatch: Swatch, id: Size) -> Bool {
   any other, stitch in swatch.fabric.stitches {
