@@ -63,13 +63,17 @@ pub fn Hands.lift(edit self, edit scene: Scene, pointer: Int) {
 pub fn Hands.cancel(edit self, pointer: Int) { _ = @down.swap_remove(pointer) }
 
 pub fn Hands.holds(self, layout: Layout) -> Holds {
+  claim result.is_stretching == any _, hand in @down {
+    hand.thing is :stitch(_) and hand.start.distance_to(hand.place) > firm_stretch
+  }
+
   var holds = Holds {}
   for _, hand in @down {
     moved = hand.place - hand.start
     match hand.thing {
       :stitch(id) => {
         holds.grips.push(Grip { id, offset: yielded(hand.offset + moved) })
-        if hand.has_moved and moved.length() > firm_stretch { holds.is_stretching = true }
+        if moved.length() > firm_stretch { holds.is_stretching = true }
       }
       :loose_end if hand.has_moved => holds.pull = hand.pull(layout.ring)
       :hook if hand.has_moved => holds.hook = hand.place

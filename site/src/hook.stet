@@ -51,7 +51,8 @@ pub fn Hook.advance(
   hand: Vector?,
   rest: Vector,
 ) -> List<Size> {
-  claim is_same_knitting(old swatch, swatch)
+  claim is_same_knitting(old swatch, swatch) and swatch.attached == old swatch.attached
+  claim every id, state in swatch.states { state == (old swatch).states[id] or state == :knitted }
 
   @choose_ladder(swatch, cloth, hand)
   var hooked = List<Size>()

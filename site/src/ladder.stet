@@ -8,6 +8,14 @@ pub spec fn is_at_or_over(swatch: Swatch, id: Int, target: Int) -> Bool {
   id >= target and swatch.fabric.in_one_wale(id, target)
 }
 
+// Whether a ladder has reached `target`, or else the cast-on, which holds.
+pub spec fn is_run_out(swatch: Swatch, target: Size) -> Bool {
+  target < swatch.states.size
+    and (swatch.states[target] != :knitted
+      or swatch.fabric.stitches[target].below is none
+        and not (swatch.fabric.above[target] is some(above) and swatch.states[above] == :knitted))
+}
+
 // The stitches that have to be dropped to free `target`, in the order in which they'd go. It's
 // empty if `target` isn't knitted.
 pub fn path_to(swatch: Swatch, target: Size) -> List<Size> {
@@ -41,6 +49,7 @@ pub fn run_toward(edit swatch: Swatch, target: Size) -> Size? {
     is_at_or_over(swatch, id, target) and (old swatch).states[id] == :knitted
   }
 
+  claim (result is none) == is_run_out(old swatch, target)
   spec next = path_to(old swatch, target).first()
   claim result
     == if next is some(id) and swatch.fabric.stitches[id].below is not none { next } else { none }

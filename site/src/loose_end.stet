@@ -60,6 +60,17 @@ pub fn LooseEnd.advance(
   rest: Vector,
 ) -> List<Size> {
   claim is_same_knitting(old swatch, swatch)
+  spec is_knitting_back = pull is none and old @winding == :back
+  claim if is_knitting_back {
+    swatch.attached >= old swatch.attached
+  } else {
+    @winding != :back and swatch.attached <= old swatch.attached
+  }
+
+  // It works only at the end of the yarn.
+  claim every id in 0..min(swatch.attached, old swatch.attached) {
+    swatch.states[id] == (old swatch).states[id]
+  }
 
   if pull is not none { @winding = :still }
   speed = if pull is some(hand) { speed_of(hand) } else { @speed_unheld(swatch) }

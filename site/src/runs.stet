@@ -1,6 +1,6 @@
 // The ladders that are running just now. Each goes a stitch at a time, so that it can be watched.
 import ./cloth { Cloth }
-import ./ladder { is_at_or_over }
+import ./ladder { is_at_or_over, is_run_out }
 import ./pace { Pace }
 import ./swatch { Swatch, is_same_knitting }
 
@@ -23,15 +23,30 @@ pub fn Runs.new() -> Runs { Runs {} }
 
 pub fn Runs.is_empty(self) -> Bool { @targets.is_empty() }
 
+// Whether a stitch is in the way of one of the runs.
+pub spec fn Runs.reach(self, swatch: Swatch, id: Int) -> Bool {
+  any target in @targets { is_at_or_over(swatch, id, target) }
+}
+
 // Starts a ladder from the top of this stitch's wale down to it.
 pub fn Runs.free(edit self, swatch: Swatch, id: Size) {
+  claim every other in 0..swatch.states.size {
+    @reach(swatch, other) == ((old self).reach(swatch, other) or is_at_or_over(swatch, other, id))
+  }
+
   wale = swatch.fabric.wale(id)
   if @targets.any(target => target <= id and wale.has(target)) { return }
   @stop(wale)
   @targets.push(id)
 }
 
-pub fn Runs.stop(edit self, wale: [Size]) { @targets.retain(target => not wale.has(target)) }
+pub fn Runs.stop(edit self, wale: [Size]) {
+  claim every target: Size {
+    @targets.has(target) == ((old @targets).has(target) and not wale.has(target))
+  }
+
+  @targets.retain(target => not wale.has(target))
+}
 
 fn strain_at(swatch: Swatch, cloth: Cloth, id: Size) -> F64 {
   cloth.widening(swatch.fabric, id, reach: strained_stitches)
@@ -50,17 +65,56 @@ pub fn Runs.give_way(edit self, swatch: Swatch, cloth: Cloth) {
   }
 }
 
+// What it is for runs to go on for a while, from `runs` and `before` to `later` and `after`.
+pub spec fn have_run(runs: Runs, before: Swatch, later: Runs, after: Swatch) -> Bool {
+  // They drop only what's in their way.
+  keep_to_their_ladders = every id, state in after.states {
+    state == before.states[id] or (state == :dropped and runs.reach(before, id))
+  }
+
+  // They take on no more, and don't end with any of it left to do.
+  keep_their_targets = every target in later.targets { runs.targets.has(target) }
+  go_all_the_way = every target in runs.targets {
+    later.targets.has(target) or is_run_out(after, target)
+  }
+
+  keep_to_their_ladders and keep_their_targets and go_all_the_way
+}
+
 // Returns the stitches that it dropped.
 pub fn Runs.advance(edit self, seconds: F64, edit swatch: Swatch) -> List<Size> {
-  claim is_same_knitting(old swatch, swatch)
+  claim is_same_knitting(old swatch, swatch) and swatch.attached == old swatch.attached
+  claim have_run(old self, old swatch, self, swatch)
 
   var dropped = List<Size>()
   for _ in 0..@pace.steps(seconds, stitches_per_second) {
-    for target in replace(edit @targets, []) {
-      id = ladder.run_toward(edit swatch, target) else continue
-      dropped.push(id)
-      if id != target { @targets.push(target) }
+    invariant is_same_knitting(old swatch, swatch) and swatch.attached == old swatch.attached
+    invariant have_run(old self, old swatch, self, swatch)
+
+    dropped.append(@step(edit swatch))
+  }
+
+  dropped
+}
+
+fn Runs.step(edit self, edit swatch: Swatch) -> List<Size> {
+  claim is_same_knitting(old swatch, swatch) and swatch.attached == old swatch.attached
+  claim have_run(old self, old swatch, self, swatch)
+
+  var dropped = List<Size>()
+  targets = replace(edit @targets, [])
+  for at, target in targets {
+    invariant is_same_knitting(old swatch, swatch) and swatch.attached == old swatch.attached
+    invariant every id, state in swatch.states {
+      state == (old swatch).states[id] or (state == :dropped and (old self).reach(old swatch, id))
     }
+
+    invariant every other in @targets { targets.has(other) }
+    invariant every other in targets[..at] { @targets.has(other) or is_run_out(swatch, other) }
+
+    id = ladder.run_toward(edit swatch, target) else continue
+    dropped.push(id)
+    if id != target { @targets.push(target) }
   }
 
   dropped

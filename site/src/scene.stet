@@ -3,7 +3,7 @@ import ./cloth { Cloth, Grip, tick_seconds }
 import ./design { Design, Seed }
 import ./heap { Heap }
 import ./hook { Hook }
-import ./ladder
+import ./ladder { is_at_or_over }
 import ./layout { Layout }
 import ./loose_end { LooseEnd, Pull, Winding }
 import ./pace { Pace }
@@ -105,8 +105,17 @@ pub fn Scene.stitch_at(self, place: Vector) -> Size? {
   found
 }
 
+// Whether a ladder has been set running that will take in this stitch.
+pub spec fn Scene.is_doomed(self, id: Int) -> Bool { @runs.reach(@swatch, id) }
+
 // A knitted stitch is dropped, after all those above it that hold it. A rung calls the hook.
 pub fn Scene.touch(edit self, id: Size) {
+  claim identical(@swatch, old @swatch)
+  claim every other in 0..@swatch.states.size {
+    is_in_the_way = @swatch.states[id] == :knitted and is_at_or_over(@swatch, other, id)
+    @is_doomed(other) == ((old self).is_doomed(other) or is_in_the_way)
+  }
+
   match @swatch.states[id] {
     :knitted => {
       @hook.leave(@swatch.fabric.wale(id))
@@ -131,13 +140,44 @@ pub fn Scene.pull_stitch(edit self) { @loose_end.pull_more(@swatch, 1) }
 pub fn Scene.pull_row(edit self) { @loose_end.pull_row(@swatch) }
 pub fn Scene.wind(edit self, winding: Winding) { @loose_end.wind(winding) }
 
+spec fn drops_only_the_doomed(before: Scene, after: Scene) -> Bool {
+  every id, state in after.swatch.states {
+    has_dropped = state == :dropped and before.swatch.states[id] == :knitted
+    if has_dropped or after.is_doomed(id) { before.is_doomed(id) }
+  }
+}
+
+spec fn Scene.is_knitting_back(self, holds: Holds) -> Bool {
+  holds.pull is none and @loose_end.winding == :back
+}
+
+// A pulled stitch comes back, perhaps as a rung, only while the yarn is knitted back.
+spec fn winds_one_way(before: Scene, after: Scene, holds: Holds) -> Bool {
+  if before.is_knitting_back(holds) {
+    after.swatch.attached >= before.swatch.attached
+  } else {
+    after.swatch.attached <= before.swatch.attached and not after.is_knitting_back(holds)
+  }
+}
+
 // Returns what happened to stitches, in order. Time passes in ticks of one length, and not at all
 // on a table at rest, so the frame rate decides how often it's seen and never what happens.
 pub fn Scene.advance(edit self, seconds: F64, holds: Holds) -> ignorable List<Change> {
   claim is_same_knitting(old @swatch, @swatch)
 
+  // Unless the wool is stretched, no stitch drops but on the way to one that was chosen.
+  spec is_left_slack = not holds.is_stretching and old @stretch_left == 0.0
+  claim if is_left_slack { drops_only_the_doomed(old self, self) }
+
   var changes = List<Change>()
   for _ in 0..@clock.steps(seconds, 1.0 / tick_seconds) {
+    invariant is_same_knitting(old @swatch, @swatch)
+    invariant if is_left_slack {
+      @stretch_left == 0.0 and drops_only_the_doomed(old self, self)
+    }
+
+    invariant if @is_knitting_back(holds) { @swatch.attached >= old @swatch.attached }
+
     if holds == Holds {} and not @is_moving() { break }
     changes.append(@tick(holds))
   }
@@ -146,6 +186,11 @@ pub fn Scene.advance(edit self, seconds: F64, holds: Holds) -> ignorable List<Ch
 }
 
 fn Scene.tick(edit self, holds: Holds) -> List<Change> {
+  claim is_same_knitting(old @swatch, @swatch) and winds_one_way(old self, self, holds)
+  claim if not holds.is_stretching and old @stretch_left == 0.0 {
+    @stretch_left == 0.0 and drops_only_the_doomed(old self, self)
+  }
+
   @stretch_left = max(@stretch_left - tick_seconds, 0.0)
   grips = holds.grips + @stretching_grips()
   was_gripped = replace(edit @is_gripped, not grips.is_empty())
@@ -165,11 +210,19 @@ fn Scene.tick(edit self, holds: Holds) -> List<Change> {
 }
 
 fn Scene.work_stitches(edit self, holds: Holds) -> List<Change> {
+  claim is_same_knitting(old @swatch, @swatch) and winds_one_way(old self, self, holds)
+  claim drops_only_the_doomed(old self, self)
+
   dropped = @runs.advance(tick_seconds, edit @swatch)
   hooked = @hook.advance(tick_seconds, edit @swatch, @cloth, holds.hook, @layout.hook)
 
   // The hook catches a ladder that's still running, or the two could undo each other for ever.
-  for id in hooked { @runs.stop(@swatch.fabric.wale(id)) }
+  for id in hooked {
+    invariant drops_only_the_doomed(old self, self)
+
+    @runs.stop(@swatch.fabric.wale(id))
+  }
+
   wound = @loose_end.advance(tick_seconds, edit @swatch, holds.pull, @layout.ring)
   dropped.map(id => @change(:dropped, id))
     + hooked.map(id => @change(:hooked, id))
