@@ -1,6 +1,6 @@
 // The crochet hook, which works a ladder back up from its lowest rung.
 import ./cloth { Cloth }
-import ./ladder
+import ./ladder { has_ladder, is_foot }
 import ./pace { Pace }
 import ./swatch { Swatch, is_same_knitting }
 import ./vector { Vector, settling }
@@ -25,6 +25,13 @@ pub type Hook {
 pub fn Hook.new(tip: Vector) -> Hook { Hook { tip } }
 
 pub fn Hook.put_down(edit self, place: Vector) { @tip = place }
+
+// Whether it has been sent to this stitch's wale.
+pub spec fn Hook.will_mend(self, swatch: Swatch, id: Int) -> Bool {
+  any errand in @errands { swatch.fabric.in_one_wale(errand, id) }
+}
+
+pub spec fn Hook.has_errand(self, id: Size) -> Bool { @errands.has(id) }
 
 pub fn Hook.send_to(edit self, id: Size) {
   if not @errands.has(id) { @errands.push(id) }
@@ -52,7 +59,19 @@ pub fn Hook.advance(
   rest: Vector,
 ) -> List<Size> {
   claim is_same_knitting(old swatch, swatch) and swatch.attached == old swatch.attached
-  claim every id, state in swatch.states { state == (old swatch).states[id] or state == :knitted }
+
+  // It only mends, and only the ladder that it's in.
+  claim every id, state in swatch.states {
+    is_in_its_ladder = @caught is some(caught) and swatch.fabric.in_one_wale(id, caught)
+    state == (old swatch).states[id] or (state == :knitted and is_in_its_ladder)
+  }
+
+  // Left to itself, it forgets no ladder that it was sent to, and takes on no other.
+  claim if hand is none {
+    every id, state in swatch.states {
+      if state == :dropped { @will_mend(swatch, id) == (old self).will_mend(swatch, id) }
+    }
+  }
 
   @choose_ladder(swatch, cloth, hand)
   var hooked = List<Size>()
@@ -86,7 +105,14 @@ fn Hook.choose_ladder(edit self, swatch: Swatch, cloth: Cloth, hand: Vector?) {
     .min_by(rung => cloth.place(rung).distance_to(place))
 }
 
-fn Hook.next_rung(self, swatch: Swatch) -> Size? { ladder.rungs_with(swatch, try @caught).first() }
+fn Hook.next_rung(self, swatch: Swatch) -> Size? {
+  claim (result is not none) == (@caught is some(id) and has_ladder(swatch, id))
+  claim if result is some(rung) and @caught is some(id) {
+    is_foot(swatch, rung) and swatch.fabric.in_one_wale(rung, id)
+  }
+
+  ladder.rungs_with(swatch, try @caught).first()
+}
 
 // It hurries when there's a lot to do.
 fn Hook.speed(self) -> F64 { rungs_per_second * (1.0 + F64(min(@errands.size, 8)) / 4.0) }

@@ -69,6 +69,11 @@ pub spec fn is_foot(swatch: Swatch, id: Size) -> Bool {
     and swatch.states[below] == :knitted
 }
 
+// Whether there's a rung anywhere in a stitch's wale.
+pub spec fn has_ladder(swatch: Swatch, id: Int) -> Bool {
+  any rung, state in swatch.states { state == :dropped and swatch.fabric.in_one_wale(rung, id) }
+}
+
 // Where each ladder ends, which is where the hook has to start.
 pub fn lowest_rungs(swatch: Swatch) -> List<Size> {
   claim every rung in result { is_foot(swatch, rung) }

@@ -1,6 +1,6 @@
 // The ladders that are running just now. Each goes a stitch at a time, so that it can be watched.
 import ./cloth { Cloth }
-import ./ladder { is_at_or_over, is_run_out }
+import ./ladder { has_ladder, is_at_or_over, is_run_out }
 import ./pace { Pace }
 import ./swatch { Swatch, is_same_knitting }
 
@@ -58,6 +58,11 @@ pub fn Runs.note_strains(edit self, swatch: Swatch, cloth: Cloth) {
 
 // Runs each ladder one stitch further if a stretch is straining the cloth at its foot.
 pub fn Runs.give_way(edit self, swatch: Swatch, cloth: Cloth) {
+  // No stretch can start a ladder where there's none.
+  claim every id in 0..swatch.states.size {
+    if @reach(swatch, id) { (old self).reach(swatch, id) or has_ladder(swatch, id) }
+  }
+
   for rung in ladder.lowest_rungs(swatch) {
     loop_below = swatch.fabric.stitches[rung].below else continue
     limit = max(slipping_stretch, @strains_before[loop_below] + least_added_stretch)

@@ -111,6 +111,7 @@ pub spec fn Scene.is_doomed(self, id: Int) -> Bool { @runs.reach(@swatch, id) }
 // A knitted stitch is dropped, after all those above it that hold it. A rung calls the hook.
 pub fn Scene.touch(edit self, id: Size) {
   claim identical(@swatch, old @swatch)
+  claim if @swatch.states[id] == :dropped { @hook.will_mend(@swatch, id) }
   claim every other in 0..@swatch.states.size {
     is_in_the_way = @swatch.states[id] == :knitted and is_at_or_over(@swatch, other, id)
     @is_doomed(other) == ((old self).is_doomed(other) or is_in_the_way)
@@ -127,7 +128,16 @@ pub fn Scene.touch(edit self, id: Size) {
 }
 
 pub fn Scene.mend_all(edit self) {
-  for rung in ladder.lowest_rungs(@swatch).sorted_by(id => @cloth.place(id).x) {
+  claim identical(@swatch, old @swatch)
+  claim every id, state in @swatch.states {
+    if state == :dropped { @hook.will_mend(@swatch, id) }
+  }
+
+  rungs = ladder.lowest_rungs(@swatch).sorted_by(id => @cloth.place(id).x)
+  for at, rung in rungs {
+    invariant identical(@swatch, old @swatch)
+    invariant every sent in rungs[..at] { @hook.has_errand(sent) }
+
     @hook.send_to(rung)
   }
 }
@@ -163,6 +173,7 @@ spec fn winds_one_way(before: Scene, after: Scene, holds: Holds) -> Bool {
 // Returns what happened to stitches, in order. Time passes in ticks of one length, and not at all
 // on a table at rest, so the frame rate decides how often it's seen and never what happens.
 pub fn Scene.advance(edit self, seconds: F64, holds: Holds) -> ignorable List<Change> {
+  claim terminates
   claim is_same_knitting(old @swatch, @swatch)
 
   // Unless the wool is stretched, no stitch drops but on the way to one that was chosen.
