@@ -215,7 +215,7 @@ test "changing the swatch in the middle of a stretch lets go of it" {
   expect figures(tab)[1] == "0 mm"
 }
 
-test "another wool dyes the swatch, keeps its ladders, and is remembered" {
+test "another wool dyes the swatch and keeps its ladders, and only the wool is remembered" {
   tab = open_table()
   click_at(tab, -14.5, 0.0)
   wait(3s)
@@ -224,7 +224,7 @@ test "another wool dyes the swatch, keeps its ladders, and is remembered" {
   dyed = color_at(tab, 15.4, 0.0)
   expect dyed.g > dyed.r + 15 and figures(tab)[1] == "442 mm"
   tab.reload()
-  expect tab.is_checked("Sea glass")
+  expect tab.is_checked("Sea glass") and figures(tab)[1] == "0 mm"
 }
 
 // The left plait's outer stitch in row 17 crosses in rows 20 and 24, and goes straight on in 28.

@@ -1,7 +1,9 @@
 import ./design { Design, Seed }
 
 fn wait(edit scene: Scene, hands: Hands, seconds: F64) {
-  for _ in 0..(seconds * 20.0).to_int_clamped() { scene.advance(0.05, hands.holds(scene.layout)) }
+  for _ in 0..(seconds * 60.0).round().to_int_clamped() {
+    scene.advance(1.0 / 60.0, hands.holds(scene.layout))
+  }
 }
 
 fn width(scene: Scene) -> F64 {

@@ -155,6 +155,39 @@ test "wool that was held quite still springs back, even if a frame is too short 
   expect scene.cloth.offset(500).length() < 0.02
 }
 
+// The claims would allow a table on which nothing ever happened, so this sees each job through.
+test "touching any stitch drops just the loops that hang on it, and touching a rung mends them" (
+  seed: Seed,
+  luck: u16,
+) {
+  set_time_limit(2m)
+  var scene = Scene(seed)
+  whole = scene.swatch
+  target = Int(luck) * 37 % whole.states.size
+  var is_freed = List<Bool>(), rungs = List<Size>()
+  for id, stitch in whole.fabric.stitches {
+    is_freed.push(id == target or stitch.below is some(below) and is_freed[below])
+    if is_freed[id] and stitch.row > 0 { rungs.push(id) }
+  }
+
+  scene.touch(target)
+  expect happenings(edit scene) == rungs.reversed().map(id => (ChangeKind.dropped, id))
+  scene.touch(rungs[Int(luck) % rungs.size])
+  expect happenings(edit scene) == rungs.map(id => (ChangeKind.hooked, id))
+  expect scene.swatch == whole
+}
+
+// What happens to stitches until the runs and the hook have finished, which takes under 4 s.
+fn happenings(edit scene: Scene) -> List<(ChangeKind, Size)> {
+  var changes = List<Change>()
+  for _ in 0..240 {
+    if scene.is_busy() { changes.append(scene.advance(1.0 / 60.0, Holds {})) }
+  }
+
+  expect not scene.is_busy()
+  changes.map(change => (change.kind, change.id))
+}
+
 test "the hook catches a ladder that's still running" {
   var scene = Scene(1)
   scene.touch(40)
