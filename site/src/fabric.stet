@@ -132,8 +132,5 @@ proof fn chain_has_its_wale(fabric: Fabric, chain: [Size], id: Size) {
   claim chain.has(id)
   decreases id
 
-  if fabric.stitches[id].below is some(below) {
-    chain_has_its_wale(fabric, chain, below)
-    if chain.find(below) is some(at) { prove at + 1 < chain.size and chain[at + 1] == id }
-  }
+  if fabric.stitches[id].below is some(below) { chain_has_its_wale(fabric, chain, below) }
 }

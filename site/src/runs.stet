@@ -107,16 +107,7 @@ fn Runs.step(edit self, edit swatch: Swatch) -> List<Size> {
   claim have_run(old self, old swatch, self, swatch)
 
   var dropped = List<Size>()
-  targets = replace(edit @targets, [])
-  for at, target in targets {
-    invariant is_same_knitting(old swatch, swatch) and swatch.attached == old swatch.attached
-    invariant every id, state in swatch.states {
-      state == (old swatch).states[id] or (state == :dropped and (old self).reach(old swatch, id))
-    }
-
-    invariant every other in @targets { targets.has(other) }
-    invariant every other in targets[..at] { @targets.has(other) or is_run_out(swatch, other) }
-
+  for target in replace(edit @targets, []) {
     id = ladder.run_toward(edit swatch, target) else continue
     dropped.push(id)
     if id != target { @targets.push(target) }

@@ -135,7 +135,6 @@ pub fn Scene.mend_all(edit self) {
 
   rungs = ladder.lowest_rungs(@swatch).sorted_by(id => @cloth.place(id).x)
   for at, rung in rungs {
-    invariant identical(@swatch, old @swatch)
     invariant every sent in rungs[..at] { @hook.has_errand(sent) }
 
     @hook.send_to(rung)
@@ -182,7 +181,6 @@ pub fn Scene.advance(edit self, seconds: F64, holds: Holds) -> ignorable List<Ch
 
   var changes = List<Change>()
   for _ in 0..@clock.steps(seconds, 1.0 / tick_seconds) {
-    invariant is_same_knitting(old @swatch, @swatch)
     invariant if is_left_slack {
       @stretch_left == 0.0 and drops_only_the_doomed(old self, self)
     }
