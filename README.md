@@ -18,18 +18,29 @@ It’s written in Stet, whose pages are experimental. It has been tried only in 
 
 ## The rules, and what’s proved
 
-Only `swatch.stet` can change a stitch, so these hold whatever the hands, buttons and keys do.
+Only `swatch.stet` can change a stitch, and it’s proved that the swatch on the table always has the links and the yarn that its number’s chart gave it. So the first three rules hold whatever the hands, buttons and keys do.
 
 1. **A stitch comes undone only when no other loop passes through it.** It’s proved that no knitted loop ever passes through an undone stitch. A stitch can be dropped exactly when it’s knitted, isn’t in the cast-on and has no loop through it. Pulling always undoes the last stitch or rung on the yarn, until there are none. Each move changes that one stitch and no other.
-2. **A ladder follows the actual links.** It’s proved that each stitch on a ladder’s path passes through the next, from a free loop down to the stitch that was chosen, and that a step of the ladder drops only the first of them. It’s also proved that a crossing’s arithmetic swaps its two groups and keeps each in order. Building the links from a chart is only tested, for all 120 designs. That no loop is knitted into twice is checked as each stitch is added.
-3. **Knitted and loose yarn add up to the same whole number of millimetres.** It’s proved that the lengths that are knitted, in ladders and on the table are each the sum of the stitches in that state, with the 200 mm tail on the table, and that the three always make the swatch’s whole length.
-4. **A ladder can be mended.** It’s proved that every ladder has a lowest rung that the hook accepts, and that hooking a stitch that was just dropped gives back the same swatch.
+2. **A ladder follows the actual links.** It’s proved that knitting a chart puts each stitch through the loop that the chart names, with each crossing’s two groups swapped, in order, and the right one in front. It’s also proved that each stitch on a ladder’s path passes through the next, from a free loop down to the stitch that was chosen, and that a step of the ladder drops only the first of them. Making a chart from a number is only tested.
+3. **Knitted and loose yarn add up to the same whole number of millimetres.** It’s proved that the lengths that are knitted, in ladders and on the table are each the sum of the stitches in that state, with the 200 mm tail on the table, and that the three always make the swatch’s whole length. No frame changes that length.
+4. **A ladder can be mended.** It’s proved that every ladder has just one lowest rung, in its own column of links, and that the hook finds that rung and accepts it. The hook changes only the ladder that it’s in. Mending them all sends it to every ladder, and left to itself it forgets none. Hooking a stitch that was just dropped gives back the same swatch.
+5. **Holding still doesn’t make a ladder run.** It’s proved that choosing a stitch sets just that stitch and those linked above it to drop, and that a frame drops no others unless the wool is being stretched. That takes “Stretch it”, or a hand on the swatch that’s over 1.5 stitches from where it pressed. It’s also proved that strain sets a stitch to drop only in a column of links that has a ladder already.
 
-The proofs are about calls that return. They don’t show that a loop ends.
+The proofs stop here:
+
+- They say what a frame may do, and not that it does anything. That ladders, the hook and the pulling really finish is only tested.
+- They’re about calls that return. It’s proved that moving the table on by a frame always ends, but not that it never panics.
+- They start from a stitch and a hand’s place on the table, and end at the swatch. The events that come before, and the drawing that comes after, are only tested.
+
+Two things are checked each time that a chart is knitted, and tested for all 120 designs: that its crossings fit and don’t overlap, and that no loop is knitted into twice.
 
 ## What’s only tested
 
-- Which stitch a tap lands on, the pace of ladders, the hook and the pulling, and when a stretch makes a ladder run.
+- **The frame rate doesn’t change what happens.** The table moves in ticks of 1/300 s. Random sessions give the same changes and the same table at 60 frames a second as at uneven rates from 10 to 400, and one page test runs at 10, 60 and 120. The other page tests run at 10. A hand is seen once a frame, and below 10 frames a second time slows down.
+- That each of the 9,999 numbers keeps its cables, and how much yarn each kind of stitch takes.
+- Which stitch a tap lands on, and the pace of ladders, the hook and the pulling.
+- That a chosen stitch’s ladder runs all the way down to it, and that the hook works it all the way back.
+- Which stretches make a ladder run, and that a squeeze or a small tug on the far side doesn’t, even with a whole cable laddered.
 - That the springs stay stable and come to rest, and that the heap stays in its room.
 - That after random sessions of three fingers and the buttons at once, knitting back and mending restores the swatch.
 - What the page shows. Page tests read back the figures, the bar, the captions and chosen pixels, and compare them with answers worked out by hand.
@@ -40,13 +51,14 @@ Nobody has listened to the sounds, and only their switch is tested. The drawn ya
 
 - A stitch in the middle is held by the one above it, and rule 1 forbids undoing it first. So freeing it drops its column from the top down to it, as a knitter would. The yarn is never cut.
 - A ladder stops above the cast-on, which only pulling can undo.
+- A stretch runs a ladder only if it adds to the strain that was at the ladder’s foot when the wool was taken hold of. A wide ladder strains its own foot, and that alone isn’t enough.
 - Knitting back over a ladder adds a rung, since there’s no loop to knit into.
 - The hook stops a ladder that’s still running. Dropping a stitch lower down calls the hook off.
 - The browser remembers the wool’s colour and the sound switch, but not the damage.
 
 ## The code
 
-It’s all in `site/src`.
+It’s all in `site/src`. `proofs/found` has the prover’s saved searches.
 
 | | |
 |-|-|
