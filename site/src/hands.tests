@@ -294,3 +294,21 @@ test "stretching the whole swatch runs a laddered cable down to the cast-on" {
   wait(edit scene, Hands(), 1.5)
   expect dropped_columns(scene).size == 4 * 32
 }
+
+test "a finger that was down before a cable was laddered can't run it with a tug from afar" {
+  var scene = Scene(6), hands = Hands()
+  corner = place_of(scene, 5, 32)
+  hands.press(scene, 1, corner)
+  for column in 3..=6 { scene.touch(Design(6).chart().id_at(12, column)) }
+  wait(edit scene, hands, 4.0)
+  hands.move(1, corner + Vector { x: 3.0 })
+  wait(edit scene, hands, 2.0)
+  expect dropped_columns(scene).size == 84
+}
+
+test "a tug from afar while a cable's ladders are still on their way takes them no further" {
+  var scene = Scene(6)
+  for column in 3..=6 { scene.touch(Design(6).chart().id_at(12, column)) }
+  wait(edit scene, Hands(), 0.5)
+  expect rungs_after_drag(scene, 5, 32, Vector { x: 2.0 }) == 84
+}
