@@ -1,3 +1,4 @@
+import math
 import ./design { Design, Seed }
 
 fn wait(edit scene: Scene, hands: Hands, seconds: F64) {
@@ -311,4 +312,50 @@ test "a tug from afar while a cable's ladders are still on their way takes them 
   for column in 3..=6 { scene.touch(Design(6).chart().id_at(12, column)) }
   wait(edit scene, Hands(), 0.5)
   expect rungs_after_drag(scene, 5, 32, Vector { x: 2.0 }) == 84
+}
+
+// What can be done to the left of any swatch, and so change the strain there with no stretch.
+type LeftColumn = Int where 0 <= it <= 4
+type UpperRow = Int where 10 <= it <= 32
+type Width = Int where 1 <= it <= 4
+type Deed = ladder(UpperRow, LeftColumn, Width) | mend | pull_row | pause
+type Deeds = List<Deed> where 1 <= it.size <= 4
+
+// Gives each deed half a second. A hand presses the bottom right corner just before the deed at
+// `pressed_at`, if there is one, and draws it out by `tug`.
+fn after_deeds(seed: Seed, deeds: [Deed], pressed_at: Int?, tug: Vector) -> Scene {
+  var scene = Scene(seed), hands = Hands()
+  chart = Design(seed).chart()
+  for at, deed in deeds + [Deed.pause, :pause] {
+    if pressed_at == at {
+      corner = scene.cloth.place(chart.id_at(2, chart.width() - 1))
+      hands.press(scene, 1, corner)
+      hands.move(1, corner + tug)
+    }
+
+    match deed {
+      :ladder(row, from, width) => for column in from..from + width {
+        scene.touch(chart.id_at(row, column))
+      }
+      :mend => scene.mend_all()
+      :pull_row => scene.pull_row()
+      :pause => {}
+    }
+
+    wait(edit scene, hands, 0.5)
+  }
+
+  scene
+}
+
+test "whenever it begins, a small tug at the far corner leaves just the stitches that no hand would" (
+  seed: Seed,
+  deeds: Deeds,
+  luck: u8,
+  degrees: u16,
+) {
+  set_time_limit(2m)
+  tug = Vector.at_angle(F64(degrees) * math.pi / 180.0) * 2.0
+  tugged = after_deeds(seed, deeds, Int(luck) % (deeds.size + 1), tug)
+  expect tugged.swatch.states == after_deeds(seed, deeds, none, tug).swatch.states
 }
