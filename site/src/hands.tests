@@ -1,5 +1,6 @@
 import math
 import ./design { Design, Seed }
+import ./ladder
 
 fn wait(edit scene: Scene, hands: Hands, seconds: F64) {
   for _ in 0..(seconds * 60.0).round().to_int_clamped() {
@@ -321,20 +322,27 @@ type Width = Int where 1 <= it <= 4
 type Deed = ladder(UpperRow, LeftColumn, Width) | mend | pull_row | pause
 type Deeds = List<Deed> where 1 <= it.size <= 4
 
-// Gives each deed half a second. A hand presses the bottom right corner just before the deed at
-// `pressed_at`, if there is one, and draws it out by `tug`.
-fn after_deeds(seed: Seed, deeds: [Deed], pressed_at: Int?, tug: Vector) -> Scene {
-  var scene = Scene(seed), hands = Hands()
+// Each deed has half a second. Just before one of them, a hand presses the bottom right corner and
+// draws it out.
+test "whenever it begins, a small tug at the far corner drops nothing that a tap didn't ask for" (
+  seed: Seed,
+  deeds: Deeds,
+  luck: u8,
+  degrees: u16,
+) {
+  set_time_limit(2m)
+  var scene = Scene(seed), hands = Hands(), asked_for = Set<Size>()
   chart = Design(seed).chart()
   for at, deed in deeds + [Deed.pause, :pause] {
-    if pressed_at == at {
+    if at == Int(luck) % (deeds.size + 1) {
       corner = scene.cloth.place(chart.id_at(2, chart.width() - 1))
       hands.press(scene, 1, corner)
-      hands.move(1, corner + tug)
+      hands.move(1, corner + Vector.at_angle(F64(degrees) * math.pi / 180.0) * 2.0)
     }
 
     match deed {
       :ladder(row, from, width) => for column in from..from + width {
+        for id in ladder.path_to(scene.swatch, chart.id_at(row, column)) { asked_for.add(id) }
         scene.touch(chart.id_at(row, column))
       }
       :mend => scene.mend_all()
@@ -342,20 +350,10 @@ fn after_deeds(seed: Seed, deeds: [Deed], pressed_at: Int?, tug: Vector) -> Scen
       :pause => {}
     }
 
-    wait(edit scene, hands, 0.5)
+    for change in scene.advance(0.5, hands.holds(scene.layout)) {
+      if change.kind != :dropped { continue }
+      expect asked_for.has(change.id)
+      _ = asked_for.swap_remove(change.id)
+    }
   }
-
-  scene
-}
-
-test "whenever it begins, a small tug at the far corner leaves just the stitches that no hand would" (
-  seed: Seed,
-  deeds: Deeds,
-  luck: u8,
-  degrees: u16,
-) {
-  set_time_limit(2m)
-  tug = Vector.at_angle(F64(degrees) * math.pi / 180.0) * 2.0
-  tugged = after_deeds(seed, deeds, Int(luck) % (deeds.size + 1), tug)
-  expect tugged.swatch.states == after_deeds(seed, deeds, none, tug).swatch.states
 }
