@@ -51,7 +51,7 @@ Nobody has listened to the sounds, and only their switch is tested. The drawn ya
 
 - A stitch in the middle is held by the one above it, and rule 1 forbids undoing it first. So freeing it drops its column from the top down to it, as a knitter would. The yarn is never cut.
 - A ladder stops above the cast-on, which only pulling can undo.
-- A stretch runs a ladder only if it adds to the strain that was at the ladder’s foot when the wool was taken hold of. A wide ladder strains its own foot, and that alone isn’t enough.
+- A stretch runs a ladder only if it adds to the strain that the ladder’s foot would have with no hand on the wool. A wide ladder strains its own foot, and that alone isn’t enough.
 - Knitting back over a ladder adds a rung, since there’s no loop to knit into.
 - The hook stops a ladder that’s still running. Dropping a stitch lower down calls the hook off.
 - The browser remembers the wool’s colour and the sound switch, but not the damage.

@@ -16,7 +16,6 @@ const least_added_stretch = 0.05
 pub type Runs {
   targets: List<Size> = [],  // Each run ends at one of these.
   pace: Pace = Pace(),
-  strains_before: List<F64> = [],  // The strain at each stitch when the wool was taken hold of.
 }
 
 pub fn Runs.new() -> Runs { Runs {} }
@@ -52,12 +51,9 @@ fn strain_at(swatch: Swatch, cloth: Cloth, id: Size) -> F64 {
   cloth.widening(swatch.fabric, id, reach: strained_stitches)
 }
 
-pub fn Runs.note_strains(edit self, swatch: Swatch, cloth: Cloth) {
-  @strains_before = List.filled_by(swatch.states.size, id => strain_at(swatch, cloth, id))
-}
-
-// Runs each ladder one stitch further if a stretch is straining the cloth at its foot.
-pub fn Runs.give_way(edit self, swatch: Swatch, cloth: Cloth) {
+// Runs each ladder one stitch further if a stretch is straining the cloth at its foot. `unheld`
+// is the same cloth as it would lie with no hand on it.
+pub fn Runs.give_way(edit self, swatch: Swatch, cloth: Cloth, unheld: Cloth) {
   // No stretch can start a ladder where there's none.
   claim every id in 0..swatch.states.size {
     if @reach(swatch, id) { (old self).reach(swatch, id) or has_ladder(swatch, id) }
@@ -65,7 +61,7 @@ pub fn Runs.give_way(edit self, swatch: Swatch, cloth: Cloth) {
 
   for rung in ladder.lowest_rungs(swatch) {
     loop_below = swatch.fabric.stitches[rung].below else continue
-    limit = max(slipping_stretch, @strains_before[loop_below] + least_added_stretch)
+    limit = max(slipping_stretch, strain_at(swatch, unheld, loop_below) + least_added_stretch)
     if strain_at(swatch, cloth, loop_below) > limit { @free(swatch, loop_below) }
   }
 }

@@ -52,7 +52,7 @@ pub type Scene {
   pub readonly pops: List<Pop> = [],
   runs: Runs = Runs(),
   stretch_left: F64 = 0.0,  // How many more seconds the swatch is held wide with no hand on it.
-  is_gripped: Bool = false,
+  unheld: Cloth? = none,    // While the wool is held, this is how it would lie if it weren't.
   clock: Pace = Pace.nearest(),
   calm_ticks: Int = ticks_to_rest,
 }
@@ -202,18 +202,22 @@ fn Scene.tick(edit self, holds: Holds) -> List<Change> {
 
   @stretch_left = max(@stretch_left - tick_seconds, 0.0)
   grips = holds.grips + @stretching_grips()
-  was_gripped = replace(edit @is_gripped, not grips.is_empty())
-  if @is_gripped {
-    if not was_gripped { @runs.note_strains(@swatch, @cloth) }
-    if holds.is_stretching or @stretch_reach() > firm_stretch { @runs.give_way(@swatch, @cloth) }
+  if grips.is_empty() { @unheld = none } else if @unheld is none { @unheld = @cloth }
+  if @unheld is some(unheld) and (holds.is_stretching or @stretch_reach() > firm_stretch) {
+    @runs.give_way(@swatch, @cloth, unheld)
   }
 
   changes = @work_stitches(holds)
 
   for edit pop in @pops { pop.age += tick_seconds }
   @pops.retain(pop => pop.age < pop_seconds)
-  for change in changes { @react_to(change) }
-  @cloth.tick(@swatch, grips + @tugs())
+  for change in changes {
+    if change.kind is :dropped | :pulled { @pops.push(Pop { place: @cloth.place(change.id) }) }
+  }
+
+  tugs = @tugs()
+  move_cloth(edit @cloth, @swatch, changes, grips + tugs)
+  if edit @unheld is some(unheld) { move_cloth(edit unheld, @swatch, changes, tugs) }
   @calm_ticks = if holds != Holds {} or @is_stirring() { 0 } else { @calm_ticks + 1 }
   changes
 }
@@ -243,14 +247,14 @@ fn Scene.change(self, kind: ChangeKind, id: Size) -> Change {
 }
 
 // The loop below a stitch jumps as that stitch leaves it or joins it.
-fn Scene.react_to(edit self, change: Change) {
-  below = @swatch.fabric.stitches[change.id].below else change.id
-  match change.kind {
-    :dropped | :pulled => @pops.push(Pop { place: @cloth.place(change.id) })
-    :hooked | :knitted_back => @cloth.move_beside(change.id, below)
+fn move_cloth(edit cloth: Cloth, swatch: Swatch, changes: [Change], grips: [Grip]) {
+  for change in changes {
+    below = swatch.fabric.stitches[change.id].below else change.id
+    if change.kind is :hooked | :knitted_back { cloth.move_beside(change.id, below) }
+    cloth.flick(below, Vector { y: -14.0 })
   }
 
-  @cloth.flick(below, Vector { y: -14.0 })
+  cloth.tick(swatch, grips)
 }
 
 // How far "Stretch it" has drawn each edge out.
