@@ -382,6 +382,20 @@ test "holding U down doesn't stop the unravelling that it started" {
   expect tab.is_visible("Stop pulling")
 }
 
+test "holding S down holds the swatch wide" {
+  tab = open_table()
+  tab.key_down("s")
+  for _ in 0..10 {
+    wait(100ms)
+    tab.key_repeat("s")
+  }
+
+  expect has_wool_at(tab, 18.0, 0.0)
+  tab.key_up("s")
+  wait(2s)
+  expect not has_wool_at(tab, 18.0, 0.0)
+}
+
 test "the red tag is where the guide says, and goes with the hand" {
   tab = open_table()
   tag = TestColor { r: 194, g: 69, b: 45, a: 255 }
