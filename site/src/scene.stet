@@ -22,7 +22,10 @@ pub const firm_stretch = 1.5
 // spring is still for a moment at each end of its swing.
 const ticks_to_rest = 30
 
+// "Stretch it" lasts this long, and spends the first part drawing the edges out.
 const stretch_seconds = 1.2
+const drawing_seconds = 0.4
+
 pub const pop_seconds = 0.5
 
 // A loop that sprang free `age` seconds ago.
@@ -141,7 +144,14 @@ pub fn Scene.mend_all(edit self) {
   }
 }
 
-pub fn Scene.stretch(edit self) { @stretch_left = stretch_seconds }
+// Asking again holds the swatch wide for longer, from wherever its edges have got to.
+pub fn Scene.stretch(edit self) {
+  @stretch_left = if @stretch_left == 0.0 {
+    stretch_seconds
+  } else {
+    max(@stretch_left, stretch_seconds - drawing_seconds)
+  }
+}
 
 pub fn Scene.stop_mending(edit self) { @hook.call_back() }
 
@@ -259,7 +269,8 @@ fn move_cloth(edit cloth: Cloth, swatch: Swatch, changes: [Change], grips: [Grip
 
 // How far "Stretch it" has drawn each edge out.
 fn Scene.stretch_reach(self) -> F64 {
-  if @stretch_left == 0.0 { 0.0 } else { 3.0 * eased((stretch_seconds - @stretch_left) * 2.5) }
+  if @stretch_left == 0.0 { return 0.0 }
+  3.0 * eased((stretch_seconds - @stretch_left) / drawing_seconds)
 }
 
 // Holds both edges at every fourth row, and draws them apart.
