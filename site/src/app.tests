@@ -103,6 +103,22 @@ test "dragging the ring pulls stitches until it's let go" {
   expect figures(tab) == pulled and pulled[0] != "28,904 mm" and pulled[3] == "29,104 mm"
 }
 
+// With three rows gone, the yarn runs from the swatch's top left corner across the bare table.
+test "the loose end can be pulled by the yarn that leaves the swatch" {
+  tab = open_table()
+  for _ in 0..3 { tab.click("Pull a row") }
+  wait(5s)
+  before = figures(tab)
+  heights = List.filled_by(15, step => -13.5 + 0.15 * F64(step))
+  y = heights.first_where(it => has_wool_at(tab, 0.0, it)) else panic("the yarn is painted there")
+  point_at(tab, 0.0, y)
+  expect caption(tab).starts_with("Drag it away.")
+  tab.pointer_down()
+  point_at(tab, 9.0, y)
+  wait(500ms)
+  expect figures(tab)[2] != before[2]
+}
+
 test "a row can be pulled and knitted back" {
   tab = open_table()
   expect tab.is_disabled("Knit it back")
