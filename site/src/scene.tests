@@ -1,6 +1,8 @@
 import ./commands { Command }
-import ./hands { Hands }
+import ./hands { Hands, thing_at }
+import ./heap { piece_count }
 import ./layout { heap_radius }
+import ./spans
 import ./swatch { State }
 
 type Finger = Int where 0 <= it < 3
@@ -218,5 +220,26 @@ test "the heap never lies on what's left of the swatch" {
     for spot in scene.shape.spots[..scene.swatch.attached] {
       expect spot.place.distance_to(scene.heap_middle()) > heap_radius + 1.0
     }
+  }
+}
+
+type Percent = Int where 0 <= it <= 100
+
+test "all the loose yarn can be taken hold of, wherever it doesn't lie on the swatch" (
+  seed: Seed,
+  pulled: Percent,
+  is_tall: Bool,
+) {
+  var scene = Scene(seed)
+  scene.fit(Vector { x: if is_tall { 400.0 } else { 1600.0 }, y: 800.0 })
+  for _ in 0..scene.swatch.states.size * pulled / 100 { _ = scene.swatch.pull() }
+
+  var places = spans.from_swatch(scene) + spans.to_heap(scene)
+  for piece in 0..piece_count(scene.swatch.pulled_count()) {
+    places.push(scene.heap_middle() + scene.heap.piece(piece)[0])
+  }
+
+  for place in places {
+    if scene.stitch_at(place) is none { expect thing_at(scene, place) == :loose_end }
   }
 }
