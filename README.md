@@ -5,7 +5,7 @@ A cable-knit swatch lies on a table, and you get to do the forbidden thing to it
 - **Stretch** it by dragging, with a mouse or several fingers.
 - **Drop** any stitch with a tap. A ladder runs down to it, following the twists. Stretch the ladder and it runs further.
 - **Mend** it by dragging the hook to the ladder’s foot and drawing it up. Or tap a rung, and the hook does it for you.
-- **Pull** the red tag. The further you pull, the faster the stitches pop into a heap. You can knit it all back.
+- **Pull** the red tag, or the loose yarn itself. The further you pull, the faster the stitches pop into a heap. You can knit it all back.
 
 Each of those has a button and a key, and the arrow keys move a cursor over the stitches. A swatch’s number is in the address, as in `/?swatch=8`, and always gives the same cables. The 9,999 numbers share 120 designs.
 

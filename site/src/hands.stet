@@ -4,6 +4,7 @@ import ./hook { hook_length }
 import ./layout { Layout, heap_radius }
 import ./loose_end { Pull }
 import ./scene { Holds, Scene, firm_stretch }
+import ./spans
 import ./vector { Vector }
 
 // However far a hand goes, the wool follows it no further than this.
@@ -11,6 +12,9 @@ const longest_stretch = 11.0
 
 // A hand that's lifted without ever going this far has tapped.
 const tap_reach = 0.6
+
+// How near the loose yarn counts as being on it.
+const yarn_reach = 1.2
 
 pub type Thing = stitch(Size) | loose_end | hook
 
@@ -20,8 +24,11 @@ pub fn thing_at(scene: Scene, place: Vector) -> Thing? {
   if place.is_near_line(hook, hook + Vector { x: hook_length }, 2.0) { return :hook }
   (ring, heap) = (scene.loose_end.ring, scene.heap_middle())
   is_on_tag = place.is_near_line(ring, ring + Vector { x: 4.5, y: -1.4 }, 2.2)
-  is_on_yarn = place.is_near_line(ring, heap, 2.5) or place.distance_to(heap) < heap_radius
-  if is_on_tag or is_on_yarn { :loose_end } else { none }
+  is_on_heap =
+    place.is_near_line(ring, heap, 2.5) or place.distance_to(heap) < heap_radius + yarn_reach
+  yarn = spans.from_swatch(scene) + spans.to_heap(scene)
+  is_on_yarn = yarn.any(point => point.distance_to(place) < yarn_reach)
+  if is_on_tag or is_on_heap or is_on_yarn { :loose_end } else { none }
 }
 
 // `offset` is how far a stitch had already been moved when it was picked up.
