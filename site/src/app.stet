@@ -2,8 +2,11 @@ import ./actions { Actions }
 import ./keys { KeysButton }
 import ./pattern { Pattern }
 import ./sound
+import ./speaker { BrowserSpeaker, Speaker }
 import ./stage { Stage }
 import ./tally { Tally }
+
+with Speaker = BrowserSpeaker {}
 
 view Page() {
   <main

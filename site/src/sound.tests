@@ -1,0 +1,37 @@
+import test_tabs { BrowserTab, open_blank_tab, wait }
+import ./scene { Change }
+
+type FakeSpeaker {}
+
+FakeSpeaker is Speaker {
+  fn wake(self) {}
+  fn sound(self, _change: Change) {}
+}
+
+with test_tabs, Speaker = FakeSpeaker {}
+
+// Opens the page with the switch as it was left last time.
+fn open_table(is_on: Bool) -> BrowserTab {
+  tab = open_blank_tab()
+  tab.store(:local, "sound", "{is_on}")
+  tab.resize(900, 480)
+  tab.visit("/")
+  tab.set_frame_rate(10)
+  tab
+}
+
+// Whether the next half second has a sound in it, from a speaker that's awake.
+fn is_heard() -> Bool {
+  before = Speaker.sound.calls.size
+  is_awake = Speaker.wake.calls.size > 0
+  wait(500ms)
+  is_awake and Speaker.sound.calls.size > before
+}
+
+test "sound that's switched on in the middle of unravelling is heard at once" {
+  tab = open_table(false)
+  tab.click("Unravel it all")
+  expect not tab.is_checked("Sound") and not is_heard()
+  tab.click("Sound")
+  expect is_heard()
+}
