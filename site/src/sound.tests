@@ -11,9 +11,9 @@ FakeSpeaker is Speaker {
 with test_tabs, Speaker = FakeSpeaker {}
 
 // Opens the page with the switch as it was left last time.
-fn open_table(is_on: Bool) -> BrowserTab {
+fn open_table(is_wanted: Bool) -> BrowserTab {
   tab = open_blank_tab()
-  tab.store(:local, "sound", "{is_on}")
+  tab.store(:local, "sound", "{is_wanted}")
   tab.resize(900, 480)
   tab.visit("/")
   tab.set_frame_rate(10)
@@ -34,4 +34,16 @@ test "sound that's switched on in the middle of unravelling is heard at once" {
   expect not tab.is_checked("Sound") and not is_heard()
   tab.click("Sound")
   expect is_heard()
+}
+
+test "stitches are heard just when the switch is on, however it was left and is flipped" {
+  var is_wanted = each(true, false)
+  by_key = each(true, false)
+  tab = open_table(is_wanted)
+  tab.press("u")
+  for _ in 0..3 {
+    expect tab.is_checked("Sound") == is_wanted and is_heard() == is_wanted
+    if by_key { tab.press_in("Sound", "space") } else { tab.click("Sound") }
+    is_wanted = not is_wanted
+  }
 }
