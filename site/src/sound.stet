@@ -6,7 +6,10 @@ import ./speaker { Speaker }
 live saved_choice = storage.slot("sound", true, shows_notice: false)
 pub live is_on = @saved_choice.value
 
-pub fn set_on(is_on: Bool) { @saved_choice.set(is_on) }
+pub fn set_on(is_on: Bool) {
+  @saved_choice.set(is_on)
+  wake()
+}
 
 // A browser allows sound only after a key, a mouse button or the end of a touch, so those call
 // this.
