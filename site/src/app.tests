@@ -355,6 +355,13 @@ test "one finger holds the swatch while another pulls, until the phone is turned
   expect figures(tab) == pulled
 }
 
+test "the swatch shows in a window of 1280 by 1024 that's zoomed to 400%" {
+  tab = open_table()
+  tab.resize(320, 256, pixel_ratio: 4.0)
+  wait(200ms)
+  expect tab.bounding_box(css("canvas")).width > 0.0 and has_wool_at(tab, 0.0, 0.0)
+}
+
 // Whether the table shows through anywhere down one row's height from a place.
 fn has_gap_at(tab: BrowserTab, x: F64, y: F64) -> Bool {
   [0.0, 0.15, 0.3, 0.45, 0.6].any(step => color_at(tab, x, y + step).a < 128)
