@@ -362,6 +362,17 @@ test "the swatch shows in a window of 1280 by 1024 that's zoomed to 400%" {
   expect tab.bounding_box(css("canvas")).width > 0.0 and has_wool_at(tab, 0.0, 0.0)
 }
 
+test "in a window of any shape, a stitch is at least 4 pixels wide and nothing sticks out" {
+  set_time_limit(2m)
+  tab = open_table()
+  for width in [320, 400, 480, 545, 600, 833, 1280] {
+    for height in [256, 400, 900] {
+      tab.resize(width, height)
+      expect camera(tab).scale >= 4.0 and not tab.overflows_horizontally(css("html"))
+    }
+  }
+}
+
 // Whether the table shows through anywhere down one row's height from a place.
 fn has_gap_at(tab: BrowserTab, x: F64, y: F64) -> Bool {
   [0.0, 0.15, 0.3, 0.45, 0.6].any(step => color_at(tab, x, y + step).a < 128)
