@@ -53,7 +53,8 @@ dialog { background: var(--paper) }
 .actions { display: grid; grid-template-columns: 1fr 1fr; gap: 0.4rem }
 .actions button { justify-content: start; padding-inline: 0.65rem; white-space: nowrap }
 
-@media (max-width: 52rem) and (orientation: portrait) {
+/* The table goes above the controls on an upright screen, or one too narrow for both. */
+@media (max-width: 52rem) and (orientation: portrait), (max-width: 34rem) {
   main {
     grid-template: "header" auto "table" min(72svh, 150vw) "controls" auto / minmax(0, 1fr);
     height: auto;
