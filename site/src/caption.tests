@@ -17,3 +17,9 @@ test "the swatch's caption counts ladders before pulled stitches" {
   expect about_swatch(swatch)
     == "3 stitches dropped, in 2 ladders. Stretch a ladder to make it run."
 }
+
+test "a ladder that has reached the cast-on isn't said to run any further" {
+  var swatch = Swatch(sampler())
+  for id in [9, 8, 3] { expect swatch.drop(id) }
+  expect about_swatch(swatch) == "3 stitches dropped, in 1 ladder. The cast-on holds."
+}
