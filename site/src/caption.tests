@@ -1,4 +1,6 @@
+import ./design { Design, Seed }
 import ./helpers { sampler }
+import ./scene { Holds }
 
 test "a stitch's caption counts what would drop" {
   var swatch = Swatch(sampler())
@@ -22,4 +24,21 @@ test "a ladder that has reached the cast-on isn't said to run any further" {
   var swatch = Swatch(sampler())
   for id in [9, 8, 3] { expect swatch.drop(id) }
   expect about_swatch(swatch) == "3 stitches dropped, in 1 ladder. The cast-on holds."
+}
+
+type LowRow = Int where 0 <= it <= 5
+type Ladders = List<(LowRow, u8)> where it.size <= 3
+
+test "the caption suggests a stretch just when one would make a ladder run" (
+  seed: Seed,
+  ladders: Ladders,
+) {
+  set_time_limit(2m)
+  var scene = Scene(seed)
+  chart = Design(seed).chart()
+  for (row, column) in ladders { scene.touch(chart.id_at(row, Int(column) % chart.width())) }
+  scene.advance(2.0, Holds {})
+  is_suggested = caption(scene, none).contains("Stretch a ladder")
+  scene.stretch()
+  expect is_suggested == scene.advance(1.5, Holds {}).any(change => change.kind == :dropped)
 }
