@@ -52,10 +52,12 @@ fn about_stitch(swatch: Swatch, id: Size) -> Text {
 }
 
 fn about_swatch(swatch: Swatch) -> Text {
-  ladders = ladder.lowest_rungs(swatch).size
-  if ladders > 0 {
+  feet = ladder.lowest_rungs(swatch)
+  if not feet.is_empty() {
     dropped = stitch_count(swatch.states.count(state => state == :dropped))
-    return "{dropped} dropped, in {ladders.with_noun("ladder", "ladders")}. Stretch a ladder to make it run."
+    can_run = feet.any(foot => swatch.fabric.stitches[foot].row > 1)
+    advice = if can_run { "Stretch a ladder to make it run." } else { "The cast-on holds." }
+    return "{dropped} dropped, in {feet.size.with_noun("ladder", "ladders")}. {advice}"
   }
 
   if swatch.pulled_count() == 0 {
