@@ -47,6 +47,11 @@ fn LooseEnd.left_after_winding(self, swatch: Swatch) -> Size {
   if @winding is :out(left) { min(left, swatch.attached) } else { swatch.attached }
 }
 
+// How many stitches will still be on the swatch, at the least, if no hand takes the yarn.
+pub spec fn LooseEnd.keeps(self, swatch: Swatch) -> Int {
+  if @winding is :out(left) and left < swatch.attached { left } else { swatch.attached }
+}
+
 pub fn LooseEnd.is_moving(self, rest: Vector) -> Bool {
   @winding != :still or @tension > 0.01 or @ring.distance_to(rest) > 0.01
 }
@@ -67,6 +72,8 @@ pub fn LooseEnd.advance(
     @winding != :back and swatch.attached <= old swatch.attached
   }
 
+  claim if pull is none { @keeps(swatch) >= (old self).keeps(old swatch) }
+
   // It works only at the end of the yarn.
   claim every id in 0..min(swatch.attached, old swatch.attached) {
     swatch.states[id] == (old swatch).states[id]
@@ -76,7 +83,7 @@ pub fn LooseEnd.advance(
   speed = if pull is some(hand) { speed_of(hand) } else { @speed_unheld(swatch) }
   var moved = List<Size>()
   for _ in 0..@pace.steps(seconds, speed) {
-    if @winding is :out(left) and swatch.attached <= left { break }
+    if pull is none and @is_wound(swatch) { break }
     moved.push((if @winding == :back { swatch.knit_back() } else { swatch.pull() }) else break)
   }
 

@@ -179,11 +179,19 @@ spec fn winds_one_way(before: Scene, after: Scene, holds: Holds) -> Bool {
   }
 }
 
+// With no hand on the loose end, no more is pulled than was asked for.
+spec fn pulls_only_as_asked(before: Scene, after: Scene, holds: Holds) -> Bool {
+  if holds.pull is none {
+    after.loose_end.keeps(after.swatch) >= before.loose_end.keeps(before.swatch)
+  }
+}
+
 // Returns what happened to stitches, in order. Time passes in ticks of one length, and not at all
 // on a table at rest, so the frame rate decides how often it's seen and never what happens.
 pub fn Scene.advance(edit self, seconds: F64, holds: Holds) -> ignorable List<Change> {
   claim terminates
   claim is_same_knitting(old @swatch, @swatch)
+  claim pulls_only_as_asked(old self, self, holds)
 
   // Unless the wool is stretched, no stitch drops but on the way to one that was chosen.
   spec is_left_slack = not holds.is_stretching and old @stretch_left == 0.0
@@ -195,6 +203,7 @@ pub fn Scene.advance(edit self, seconds: F64, holds: Holds) -> ignorable List<Ch
       @stretch_left == 0.0 and drops_only_the_doomed(old self, self)
     }
 
+    invariant pulls_only_as_asked(old self, self, holds)
     invariant if @is_knitting_back(holds) { @swatch.attached >= old @swatch.attached }
 
     if holds == Holds {} and not @is_moving() { break }
@@ -206,6 +215,7 @@ pub fn Scene.advance(edit self, seconds: F64, holds: Holds) -> ignorable List<Ch
 
 fn Scene.tick(edit self, holds: Holds) -> List<Change> {
   claim is_same_knitting(old @swatch, @swatch) and winds_one_way(old self, self, holds)
+  claim pulls_only_as_asked(old self, self, holds)
   claim if not holds.is_stretching and old @stretch_left == 0.0 {
     @stretch_left == 0.0 and drops_only_the_doomed(old self, self)
   }
@@ -234,6 +244,7 @@ fn Scene.tick(edit self, holds: Holds) -> List<Change> {
 
 fn Scene.work_stitches(edit self, holds: Holds) -> List<Change> {
   claim is_same_knitting(old @swatch, @swatch) and winds_one_way(old self, self, holds)
+  claim pulls_only_as_asked(old self, self, holds)
   claim drops_only_the_doomed(old self, self)
 
   dropped = @runs.advance(tick_seconds, edit @swatch)
