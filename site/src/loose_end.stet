@@ -1,4 +1,5 @@
 // The loose end, which runs from the last stitch through a wooden ring to the heap.
+import ./ladder { has_ladder }
 import ./pace { Pace }
 import ./swatch { Swatch, is_same_knitting }
 import ./vector { Vector, settling }
@@ -73,6 +74,11 @@ pub fn LooseEnd.advance(
   }
 
   claim if pull is none { @keeps(swatch) >= (old self).keeps(old swatch) }
+
+  // Knitting back makes a rung only over a ladder.
+  claim every id, state in swatch.states {
+    if state == :dropped { has_ladder(old swatch, id) }
+  }
 
   // It works only at the end of the yarn.
   claim every id in 0..min(swatch.attached, old swatch.attached) {

@@ -27,11 +27,17 @@ pub spec fn Runs.reach(self, swatch: Swatch, id: Int) -> Bool {
   any target in @targets { is_at_or_over(swatch, id, target) }
 }
 
+pub spec fn Runs.are_in_wale(self, swatch: Swatch, id: Int) -> Bool {
+  any target in @targets { swatch.fabric.in_one_wale(target, id) }
+}
+
 // Starts a ladder from the top of this stitch's wale down to it.
 pub fn Runs.free(edit self, swatch: Swatch, id: Size) {
   claim every other in 0..swatch.states.size {
     @reach(swatch, other) == ((old self).reach(swatch, other) or is_at_or_over(swatch, other, id))
   }
+
+  claim every target in @targets { target == id or (old @targets).has(target) }
 
   wale = swatch.fabric.wale(id)
   if @targets.any(target => target <= id and wale.has(target)) { return }
@@ -58,6 +64,8 @@ pub fn Runs.give_way(edit self, swatch: Swatch, cloth: Cloth, unheld: Cloth) {
   claim every id in 0..swatch.states.size {
     if @reach(swatch, id) { (old self).reach(swatch, id) or has_ladder(swatch, id) }
   }
+
+  claim every target in @targets { (old @targets).has(target) or has_ladder(swatch, target) }
 
   for rung in ladder.lowest_rungs(swatch) {
     loop_below = swatch.fabric.stitches[rung].below else continue

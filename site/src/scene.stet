@@ -3,7 +3,7 @@ import ./cloth { Cloth, Grip, tick_seconds }
 import ./design { Design, Seed }
 import ./heap { Heap }
 import ./hook { Hook }
-import ./ladder { is_at_or_over }
+import ./ladder { has_ladder, is_at_or_over }
 import ./layout { Layout }
 import ./loose_end { LooseEnd, Pull, Winding }
 import ./pace { Pace }
@@ -166,6 +166,17 @@ spec fn drops_only_the_doomed(before: Scene, after: Scene) -> Bool {
   }
 }
 
+// Whether a stitch's wale has a ladder, or one that's about to start.
+spec fn Scene.is_laddered(self, id: Int) -> Bool {
+  has_ladder(@swatch, id) or @runs.are_in_wale(@swatch, id)
+}
+
+spec fn starts_no_ladder(before: Scene, after: Scene) -> Bool {
+  every id: Int {
+    if after.is_laddered(id) { before.is_laddered(id) }
+  }
+}
+
 spec fn Scene.is_knitting_back(self, holds: Holds) -> Bool {
   holds.pull is none and @loose_end.winding == :back
 }
@@ -193,6 +204,9 @@ pub fn Scene.advance(edit self, seconds: F64, holds: Holds) -> ignorable List<Ch
   claim is_same_knitting(old @swatch, @swatch)
   claim pulls_only_as_asked(old self, self, holds)
 
+  // However hard it's stretched, a wale that was sound stays sound.
+  claim starts_no_ladder(old self, self)
+
   // Unless the wool is stretched, no stitch drops but on the way to one that was chosen.
   spec is_left_slack = not holds.is_stretching and old @stretch_left == 0.0
   claim if is_left_slack { drops_only_the_doomed(old self, self) }
@@ -203,7 +217,7 @@ pub fn Scene.advance(edit self, seconds: F64, holds: Holds) -> ignorable List<Ch
       @stretch_left == 0.0 and drops_only_the_doomed(old self, self)
     }
 
-    invariant pulls_only_as_asked(old self, self, holds)
+    invariant pulls_only_as_asked(old self, self, holds) and starts_no_ladder(old self, self)
     invariant if @is_knitting_back(holds) { @swatch.attached >= old @swatch.attached }
 
     if holds == Holds {} and not @is_moving() { break }
@@ -215,7 +229,7 @@ pub fn Scene.advance(edit self, seconds: F64, holds: Holds) -> ignorable List<Ch
 
 fn Scene.tick(edit self, holds: Holds) -> List<Change> {
   claim is_same_knitting(old @swatch, @swatch) and winds_one_way(old self, self, holds)
-  claim pulls_only_as_asked(old self, self, holds)
+  claim pulls_only_as_asked(old self, self, holds) and starts_no_ladder(old self, self)
   claim if not holds.is_stretching and old @stretch_left == 0.0 {
     @stretch_left == 0.0 and drops_only_the_doomed(old self, self)
   }
@@ -244,7 +258,7 @@ fn Scene.tick(edit self, holds: Holds) -> List<Change> {
 
 fn Scene.work_stitches(edit self, holds: Holds) -> List<Change> {
   claim is_same_knitting(old @swatch, @swatch) and winds_one_way(old self, self, holds)
-  claim pulls_only_as_asked(old self, self, holds)
+  claim pulls_only_as_asked(old self, self, holds) and starts_no_ladder(old self, self)
   claim drops_only_the_doomed(old self, self)
 
   dropped = @runs.advance(tick_seconds, edit @swatch)
@@ -252,7 +266,7 @@ fn Scene.work_stitches(edit self, holds: Holds) -> List<Change> {
 
   // The hook catches a ladder that's still running, or the two could undo each other for ever.
   for id in hooked {
-    invariant drops_only_the_doomed(old self, self)
+    invariant drops_only_the_doomed(old self, self) and starts_no_ladder(old self, self)
 
     @runs.stop(@swatch.fabric.wale(id))
   }
