@@ -73,6 +73,15 @@ pub fn Hook.advance(
     }
   }
 
+  // Nor does it mend any other.
+  claim if hand is none {
+    every id, state in swatch.states {
+      if state != (old swatch).states[id] or @will_mend(swatch, id) {
+        (old self).will_mend(swatch, id)
+      }
+    }
+  }
+
   @choose_ladder(swatch, cloth, hand)
   var hooked = List<Size>()
   for _ in 0..@pace.steps(seconds, @speed()) {

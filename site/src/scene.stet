@@ -197,12 +197,24 @@ spec fn pulls_only_as_asked(before: Scene, after: Scene, holds: Holds) -> Bool {
   }
 }
 
+// With no hand on the hook, only the ladders that it was sent to are mended.
+spec fn mends_only_as_asked(before: Scene, after: Scene, holds: Holds) -> Bool {
+  if holds.hook is none {
+    every id, state in after.swatch.states {
+      is_mended = state == :knitted and before.swatch.states[id] == :dropped
+      if is_mended or after.hook.will_mend(after.swatch, id) {
+        before.hook.will_mend(before.swatch, id)
+      }
+    }
+  }
+}
+
 // Returns what happened to stitches, in order. Time passes in ticks of one length, and not at all
 // on a table at rest, so the frame rate decides how often it's seen and never what happens.
 pub fn Scene.advance(edit self, seconds: F64, holds: Holds) -> ignorable List<Change> {
   claim terminates
   claim is_same_knitting(old @swatch, @swatch)
-  claim pulls_only_as_asked(old self, self, holds)
+  claim pulls_only_as_asked(old self, self, holds) and mends_only_as_asked(old self, self, holds)
 
   // However hard it's stretched, a wale that was sound stays sound.
   claim starts_no_ladder(old self, self)
@@ -218,6 +230,7 @@ pub fn Scene.advance(edit self, seconds: F64, holds: Holds) -> ignorable List<Ch
     }
 
     invariant pulls_only_as_asked(old self, self, holds) and starts_no_ladder(old self, self)
+    invariant mends_only_as_asked(old self, self, holds)
     invariant if @is_knitting_back(holds) { @swatch.attached >= old @swatch.attached }
 
     if holds == Holds {} and not @is_moving() { break }
@@ -230,6 +243,7 @@ pub fn Scene.advance(edit self, seconds: F64, holds: Holds) -> ignorable List<Ch
 fn Scene.tick(edit self, holds: Holds) -> List<Change> {
   claim is_same_knitting(old @swatch, @swatch) and winds_one_way(old self, self, holds)
   claim pulls_only_as_asked(old self, self, holds) and starts_no_ladder(old self, self)
+  claim mends_only_as_asked(old self, self, holds)
   claim if not holds.is_stretching and old @stretch_left == 0.0 {
     @stretch_left == 0.0 and drops_only_the_doomed(old self, self)
   }
@@ -259,6 +273,7 @@ fn Scene.tick(edit self, holds: Holds) -> List<Change> {
 fn Scene.work_stitches(edit self, holds: Holds) -> List<Change> {
   claim is_same_knitting(old @swatch, @swatch) and winds_one_way(old self, self, holds)
   claim pulls_only_as_asked(old self, self, holds) and starts_no_ladder(old self, self)
+  claim mends_only_as_asked(old self, self, holds)
   claim drops_only_the_doomed(old self, self)
 
   dropped = @runs.advance(tick_seconds, edit @swatch)
