@@ -68,7 +68,7 @@ pub fn Runs.give_way(edit self, swatch: Swatch, cloth: Cloth, unheld: Cloth) {
   claim every target in @targets { (old @targets).has(target) or has_ladder(swatch, target) }
 
   for rung in ladder.lowest_rungs(swatch) {
-    loop_below = swatch.fabric.stitches[rung].below else continue
+    loop_below = swatch.fabric.stitches[rung].below else panic("a foot has a loop below it")
     limit = max(slipping_stretch, strain_at(swatch, unheld, loop_below) + least_added_stretch)
     if strain_at(swatch, cloth, loop_below) > limit { @free(swatch, loop_below) }
   }
