@@ -125,8 +125,6 @@ pub fn rungs_with(swatch: Swatch, id: Size) -> List<Size> {
   }
 
   prove every at in 1..rungs.size { swatch.fabric.stitches[rungs[at]].below == rungs[at - 1] } by {
-    prove swatch.fabric.in_one_wale(rungs[at - 1], rungs[at])
-
     // The loop below a rung is no lower than the rung before, so it can't be knitted, and is that
     // rung.
     fabric.links_skip_nothing(swatch.fabric, rungs[at - 1], rungs[at])

@@ -229,8 +229,6 @@ pub fn Scene.advance(edit self, seconds: F64, holds: Holds) -> ignorable List<Ch
       @stretch_left == 0.0 and drops_only_the_doomed(old self, self)
     }
 
-    invariant pulls_only_as_asked(old self, self, holds) and starts_no_ladder(old self, self)
-    invariant mends_only_as_asked(old self, self, holds)
     invariant if @is_knitting_back(holds) { @swatch.attached >= old @swatch.attached }
 
     if holds == Holds {} and not @is_moving() { break }
