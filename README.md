@@ -16,21 +16,29 @@ It’s written in Stet, whose pages are experimental. It has been tried only in 
     stet test --thorough --scripts     # tests the rest, partly in Chromium
     stet release                       # writes the site to site/dist
 
+## Questions for the owner
+
+1. **Should the damage be remembered?** A reload, Back or another number gives a whole swatch, with no warning. Only the wool’s colour and the sound switch are kept. The browser could keep each number’s stitches too.
+2. **Should the hook be caught while it mends by itself?** A tap on it goes through and drops the stitch underneath, and it’s taken up only from its place on the table. The other way, it would hide some stitches from a tap as it passes.
+3. **Should pushing the loose end pull it?** The pace goes by how far the hand has moved, even toward the swatch. It could count only a move away.
+4. **Should “New swatch” always change the cables?** It always changes the number, but about 1 time in 120 that has the same design.
+
 ## The rules, and what’s proved
 
 Only `swatch.stet` can change a stitch, and it’s proved that the swatch on the table always has the links and the yarn that its number’s chart gave it. So the first three rules hold whatever the hands, buttons and keys do.
 
 1. **A stitch comes undone only when no other loop passes through it.** It’s proved that no knitted loop ever passes through an undone stitch. A stitch can be dropped exactly when it’s knitted, isn’t in the cast-on and has no loop through it. Pulling always undoes the last stitch or rung on the yarn, until there are none. Each move changes that one stitch and no other.
-2. **A ladder follows the actual links.** It’s proved that knitting a chart puts each stitch through the loop that the chart names, with each crossing’s two groups swapped, in order, and the right one in front. It’s also proved that each stitch on a ladder’s path passes through the next, from a free loop down to the stitch that was chosen, and that a step of the ladder drops only the first of them. Making a chart from a number is only tested.
+2. **A ladder follows the actual links.** It’s proved that knitting a chart puts each stitch through the loop that the chart names, with each crossing’s two groups swapped, in order, and the one that it names in front. It’s also proved that each stitch on a ladder’s path passes through the next, from a free loop down to the stitch that was chosen, and that a step of the ladder drops only the first of them. Making a chart from a number is only tested.
 3. **Knitted and loose yarn add up to the same whole number of millimetres.** It’s proved that the lengths that are knitted, in ladders and on the table are each the sum of the stitches in that state, with the 200 mm tail on the table, and that the three always make the swatch’s whole length. No frame changes that length.
-4. **A ladder can be mended.** It’s proved that every ladder has just one lowest rung, in its own column of links, and that the hook finds that rung and accepts it. The hook changes only the ladder that it’s in. Mending them all sends it to every ladder, and left to itself it forgets none. Hooking a stitch that was just dropped gives back the same swatch.
-5. **Holding still doesn’t make a ladder run.** It’s proved that choosing a stitch sets just that stitch and those linked above it to drop, and that a frame drops no others unless the wool is being stretched. That takes “Stretch it”, or a hand on the swatch that’s over 1.5 stitches from where it pressed. It’s also proved that strain sets a stitch to drop only in a column of links that has a ladder already.
+4. **A ladder can be mended.** It’s proved that every ladder has just one lowest rung, in its own column of links, and that the hook finds that rung and accepts it. The hook changes only the ladder that it’s in. Mending them all sends it to every ladder. Left to itself it forgets none, and a frame mends only those that it was sent to. Hooking a stitch that was just dropped gives back the same swatch.
+5. **Nothing comes undone by itself.** It’s proved that choosing a stitch sets just that stitch and those linked above it to drop, and that a frame drops no others unless the wool is being stretched. That takes “Stretch it”, or a hand on the swatch that’s over 1.5 stitches from where it pressed. It’s also proved that even then a frame starts no ladder in a column of links that had none and wasn’t chosen. And with no hand on the loose end, a frame pulls out no more stitches than were asked for.
 
 The proofs stop here:
 
 - They say what a frame may do, and not that it does anything. That ladders, the hook and the pulling really finish is only tested.
 - They’re about calls that return. It’s proved that moving the table on by a frame always ends, but not that it never panics.
-- They start from a stitch and a hand’s place on the table, and end at the swatch. The events that come before, and the drawing that comes after, are only tested.
+- They don’t say how far a stretch runs a ladder. Once any hand has moved that far, they allow every ladder to run to the cast-on.
+- They start from a stitch, a hand’s place on the table or a number of stitches to pull, and end at the swatch. The events that come before, and the drawing that comes after, are only tested.
 
 Two things are checked each time that a chart is knitted, and tested for all 120 designs: that its crossings fit and don’t overlap, and that no loop is knitted into twice.
 
@@ -38,14 +46,14 @@ Two things are checked each time that a chart is knitted, and tested for all 120
 
 - **The frame rate doesn’t change what happens.** The table moves in ticks of 1/300 s. Random sessions give the same changes and the same table at 60 frames a second as at uneven rates from 10 to 400, and one page test runs at 10, 60 and 120. The other page tests run at 10. A hand is seen once a frame, and below 10 frames a second time slows down.
 - That each of the 9,999 numbers keeps its cables, and how much yarn each kind of stitch takes.
-- Which stitch a tap lands on, and the pace of ladders, the hook and the pulling.
+- Which stitch a tap lands on, that all the loose yarn can be taken hold of, what each button asks for, and the pace of ladders, the hook and the pulling.
 - That a chosen stitch’s ladder runs all the way down to it, and that the hook works it all the way back.
-- Which stretches make a ladder run, and that a squeeze or a small tug on the far side doesn’t, even with a whole cable laddered.
+- Which stretches make a ladder run, and that a squeeze or a small tug on the far side doesn’t, even with a whole cable laddered. The tug is also tried while ladders run, the hook works and rows are pulled.
 - That the springs stay stable and come to rest, and that the heap stays in its room.
 - That after random sessions of three fingers and the buttons at once, knitting back and mending restores the swatch.
 - What the page shows. Page tests read back the figures, the bar, the captions and chosen pixels, and compare them with answers worked out by hand.
 
-Nobody has listened to the sounds, and only their switch is tested. The drawn yarn isn’t to scale: a stretch doesn’t change any length in the tally. Without a GPU, a large window paints about 15 frames a second while things move. Nothing is painted while the table is still.
+Nobody has listened to the sounds. The tests check only that a fake speaker is woken and given them just when the switch is on. The drawn yarn isn’t to scale: a stretch doesn’t change any length in the tally. Without a GPU, a large window paints about 15 frames a second while things move. Nothing is painted while the table is still.
 
 ## Where the brief was silent
 
@@ -54,7 +62,7 @@ Nobody has listened to the sounds, and only their switch is tested. The drawn ya
 - A stretch runs a ladder only if it adds to the strain that the ladder’s foot would have with no hand on the wool. A wide ladder strains its own foot, and that alone isn’t enough.
 - Knitting back over a ladder adds a rung, since there’s no loop to knit into.
 - The hook stops a ladder that’s still running. Dropping a stitch lower down calls the hook off.
-- The browser remembers the wool’s colour and the sound switch, but not the damage.
+- Holding S down, or pressing “Stretch it” again, keeps the swatch wide for longer.
 
 ## The code
 
@@ -64,8 +72,8 @@ It’s all in `site/src`. `proofs/found` has the prover’s saved searches.
 |-|-|
 | The rules | `fabric` (links), `swatch` (undoing), `ladder` |
 | The cables | `chart`, `motifs`, `design` |
-| The table, with no browser in it | `scene`, which has `shape`, `cloth`, `runs`, `hook`, `loose_end`, `heap` and `layout`. `hands`, `commands` and `cursor` act on it, and `caption` describes it |
+| The table, with no browser in it | `scene`, which has `shape`, `cloth`, `runs`, `hook`, `loose_end`, `heap` and `layout`. `hands`, `commands` and `cursor` act on it, and `caption` and `spans` describe it |
 | Painting | `paint/`, starting from `picture` |
-| The page | `play` and `choices` have the state. `app`, `stage`, `actions`, `tally`, `pattern`, `keys` and `sound` are the rest |
+| The page | `play` and `choices` have the state. `app`, `stage`, `actions`, `tally`, `pattern`, `keys`, `sound` and `speaker` are the rest |
 
 It uses Stet’s look, icons, dialog and shortcuts. It leaves out extra/gestures, which merges the pointers into one pan or pinch, where each finger here holds a thing of its own. It leaves out extra/zoomable too, since a drag has to stretch the swatch and not move the view.
