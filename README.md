@@ -37,7 +37,7 @@ The proofs stop here:
 
 - They say what a frame may do, and not that it does anything. That ladders, the hook and the pulling really finish is only tested.
 - They’re about calls that return. It’s proved that moving the table on by a frame always ends, but not that it never panics.
-- They don’t say how far a stretch runs a ladder. Once any hand has moved that far, they allow every ladder to run to the cast-on.
+- They don’t say how far a stretch runs a ladder. While the wool is being stretched anywhere, they allow every ladder to run to the cast-on.
 - They start from a stitch, a hand’s place on the table or a number of stitches to pull, and end at the swatch. The events that come before, and the drawing that comes after, are only tested.
 
 Two things are checked each time that a chart is knitted, and tested for all 120 designs: that its crossings fit and don’t overlap, and that no loop is knitted into twice.

@@ -221,7 +221,9 @@ pub fn Scene.advance(edit self, seconds: F64, holds: Holds) -> ignorable List<Ch
 
   // Unless the wool is stretched, no stitch drops but on the way to one that was chosen.
   spec is_left_slack = not holds.is_stretching and old @stretch_left == 0.0
-  claim if is_left_slack { drops_only_the_doomed(old self, self) }
+  claim if is_left_slack {
+    drops_only_the_doomed(old self, self) and @stretch_left == 0.0
+  }
 
   var changes = List<Change>()
   for _ in 0..@clock.steps(seconds, 1.0 / tick_seconds) {
