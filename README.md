@@ -16,12 +16,16 @@ It’s written in Stet, whose pages are experimental. It has been tried only in 
     stet test --thorough --scripts     # tests the rest, partly in Chromium
     stet release                       # writes the site to site/dist
 
-## Questions for the owner
+## Finding and fixing a mis-crossed cable
 
-1. **Should the damage be remembered?** A reload, Back or another number gives a whole swatch, with no warning. Only the wool’s colour and the sound switch are kept. The browser could keep each number’s stitches too.
-2. **Should the hook be caught while it mends by itself?** A tap on it goes through and drops the stitch underneath, and it’s taken up only from its place on the table. The other way, it would hide some stitches from a tap as it passes.
-3. **Should pushing the loose end pull it?** The pace goes by how far the hand has moved, even toward the swatch. It could count only a move away.
-4. **Should “New swatch” always change the cables?** It always changes the number, but about 1 time in 120 that has the same design.
+- **Mistakes.** “Knit it with mistakes” starts the swatch afresh with three crossings wrong, as in `/?swatch=6&mistakes=on`. They’re knits over knits in three different rows, a number always gives the same three, and only their twist marks them.
+- **The chart** shows the design and never the mistakes. It marks the stitch under the pointer or the cursor.
+- **The cable needle** chooses a crossing, which changes no stitch. “Drop this cable” ladders its knitted stitches. “Cross it again” swaps which group is in front, once none of its stitches is knitted and at least one is a rung.
+- **Ripping back** is the other cure. A crossing that’s pulled right out comes back as charted, and one that’s partly pulled out keeps its twist.
+- **A stitch counts as undone** each time that it goes from knitted to dropped or pulled.
+- **It’s finished** when the switch is on, no crossing is wrong and every stitch is knitted.
+
+Two rules must always hold. A crossing’s twist changes only while none of its stitches is knitted, and only by “Cross it again” or by being pulled right out. And mistakes and recrossing change no link and no length of yarn.
 
 ## The rules, and what’s proved
 
@@ -63,6 +67,13 @@ Nobody has listened to the sounds. The tests check only that a fake speaker is w
 - Knitting back over a ladder adds a rung, since there’s no loop to knit into.
 - The hook stops a ladder that’s still running. Dropping a stitch lower down calls the hook off.
 - Holding S down, or pressing “Stretch it” again, keeps the swatch wide for longer.
+
+The owner has settled these:
+
+- A reload, Back or another number forgets the damage and the repairs. Only the wool’s colour and the sound switch are kept.
+- The hook can’t be caught while it mends by itself. A tap on it goes through to the stitch underneath.
+- Any move of the loose end pulls it, even toward the swatch.
+- “New swatch” always changes the number, but may repeat a design.
 
 ## The code
 
