@@ -1,5 +1,5 @@
 // A knitting chart, and how to knit one.
-import ./fabric { Fabric, Face, Lane, Stitch }
+import ./fabric { Cable, Fabric, Face, Lane, Stitch }
 
 // The yarn in a stitch, in millimetres. One that crosses in a cable needs more to reach.
 const cast_on_length = 32
@@ -128,6 +128,16 @@ pub fn Chart.knit(self) -> Fabric {
   claim result.stitches.size == @rows * @faces.size
   claim every id in 0..result.stitches.size { @names(result.stitches, id) }
 
+  // Each crossing's cable has just the stitches that the chart draws in it.
+  claim result.cables.size == @crossings.size
+  claim every at, crossing in @crossings {
+    every id, stitch in result.stitches {
+      result.cables[at].has(id)
+        == (stitch.row == crossing.row
+          and 0 <= stitch.column - crossing.column < crossing.left + crossing.right)
+    }
+  }
+
   var fabric = Fabric()
   for column, face in @faces {
     fabric.add(Stitch { row: 0, column, length: cast_on_length, face })
@@ -145,7 +155,13 @@ pub fn Chart.knit(self) -> Fabric {
     }
   }
 
+  for crossing in @crossings { fabric.add_cable(@cable_of(crossing)) }
   fabric
+}
+
+fn Chart.cable_of(self, crossing: Crossing) -> Cable {
+  (one, other) = (@id_at(crossing.row, crossing.column), @id_at(crossing.row, crossing.end() - 1))
+  Cable { first: min(one, other), end: max(one, other) + 1 }
 }
 
 fn Chart.next_stitch(self, fabric: Fabric, row: Size, column: Size) -> Stitch {

@@ -1,10 +1,10 @@
 // How a piece of knitting is put together: which loop goes through which. This never changes once
-// it's knitted. What has come undone since is swatch.stet's business.
+// it's knitted. What has come undone since, or is twisted the wrong way, is swatch.stet's business.
 
 // The side of a loop that faces the knitter. A knit shows a V, and a purl shows a bump.
 pub type Face = knit | purl
 
-// Where a stitch lies as it crosses others in a cable.
+// Where the chart has a stitch lie as it crosses others in a cable.
 pub type Lane = straight | over | under
 
 pub data Stitch {
@@ -16,12 +16,21 @@ pub data Stitch {
   lane: Lane = :straight,
 }
 
-// A stitch is known by its place along the yarn, counting from the first that was cast on.
+// The stitches of one crossing, which lie side by side along the yarn.
+pub data Cable { first: Size, end: Size } where first < end
+
+pub fn Cable.has(self, id: Size) -> Bool { @first <= id < @end }
+pub fn Cable.ids(self) -> List<Size> { List.filled_by(@end - @first, at => Size(@first + at)) }
+
+// A stitch is known by its place along the yarn, counting from the first that was cast on. A
+// crossing is known by its place in `cables`, which is also its place in the chart's list.
 pub type Fabric {
   pub readonly stitches: List<Stitch> = [],
   pub readonly above: List<Size?> = [],  // For each stitch, the one that passes through it.
+  pub readonly cables: List<Cable> = [],
 }
   claim @above.size == @stitches.size
+  claim every cable in @cables { cable.end <= @stitches.size }
   // A loop passes through an older one, and both ends of that link agree.
   claim every id, stitch in @stitches {
     if stitch.below is some(below) { below < id and @above[below] == some(id) }
@@ -44,6 +53,12 @@ pub fn Fabric.add(edit self, stitch: Stitch) {
   if stitch.below is some(below) { @above[below] = @stitches.size }
   @stitches.push(stitch)
   @above.push(none)
+}
+
+pub fn Fabric.add_cable(edit self, cable: Cable) {
+  require cable.end <= @stitches.size
+
+  @cables.push(cable)
 }
 
 // A stitch's neighbours along the yarn, unless the row turns there.

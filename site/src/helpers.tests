@@ -1,4 +1,4 @@
-import ./fabric { Fabric, Stitch }
+import ./fabric { Cable, Fabric, Stitch }
 
 // Three stitches wide, with the left two crossed in row 2. Stitch n has 10 + n mm of yarn, so the
 // whole has 186 mm.
@@ -19,5 +19,6 @@ pub fn sampler() -> Fabric {
     fabric.add(Stitch { row, column, length: u8(10 + id), below })
   }
 
+  fabric.add_cable(Cable { first: 6, end: 8 })
   fabric
 }

@@ -1,4 +1,4 @@
-// The rules of undoing knitting. Nothing outside this file can change a stitch.
+// The rules of undoing knitting. Nothing outside this file can change a stitch or a twist.
 import ./fabric { Fabric }
 
 // The end that hangs from the last stitch before anything is pulled, in millimetres.
@@ -17,6 +17,7 @@ pub type Swatch {
   pub readonly states: List<State>,
   pub readonly attached: Size,  // How many stitches haven't been pulled.
   pub readonly yarn: Yarn,
+  pub readonly wrong: Set<Size>,  // The crossings whose front group isn't the chart's.
 }
   claim @states.size == @fabric.stitches.size and @attached <= @states.size
   // No loop is ever left passing through a stitch that has come undone.
@@ -34,6 +35,10 @@ pub type Swatch {
   claim @yarn.in_ladders == length_in(@fabric, @states, :dropped)
   claim @yarn.in_heap == length_in(@fabric, @states, :pulled) + tail_length
   claim @yarn.knitted + @yarn.in_ladders + @yarn.in_heap == whole_length(@fabric)
+  // A crossing that's been pulled right out has no twist of its own.
+  claim every crossing in @wrong {
+    crossing < @fabric.cables.size and @fabric.cables[crossing].first < @attached
+  }
 
 spec fn length_in(fabric: Fabric, states: [State], state: State) -> Int {
   range_list(0, min(states.size, fabric.stitches.size))
@@ -60,6 +65,13 @@ pub spec fn is_same_knitting(before: Swatch, after: Swatch) -> Bool {
       == before.yarn.knitted + before.yarn.in_ladders + before.yarn.in_heap
 }
 
+// Whether each crossing has the twist that it had, but for those that are now pulled right out.
+pub spec fn keeps_twists(before: Swatch, after: Swatch) -> Bool {
+  every crossing, cable in after.fabric.cables {
+    after.wrong.has(crossing) == (before.wrong.has(crossing) and cable.first < after.attached)
+  }
+}
+
 // Whether a knitted loop passes through this stitch. It looks at every stitch, and not at `above`.
 spec fn has_loop_through(swatch: Swatch, id: Size) -> Bool {
   any other, stitch in swatch.fabric.stitches {
@@ -67,13 +79,17 @@ spec fn has_loop_through(swatch: Swatch, id: Size) -> Bool {
   }
 }
 
-pub fn Swatch.new(take fabric: Fabric) -> Swatch {
+// `mistakes` are the crossings to knit with the wrong group in front.
+pub fn Swatch.new(take fabric: Fabric, mistakes: [Size] = []) -> Swatch {
+  require every crossing in mistakes { crossing < fabric.cables.size }
   claim identical(result.fabric, fabric) and result.states.all(state => state == :knitted)
+  claim every crossing: Size { result.wrong.has(crossing) == mistakes.has(crossing) }
 
   size = fabric.size()
   knitted = fabric.stitches.sum(stitch => Int(stitch.length))
   yarn = Yarn { knitted, in_ladders: 0, in_heap: tail_length }
-  Swatch { fabric, states: List.filled(size, State.knitted), attached: size, yarn }
+  states = List.filled(size, State.knitted)
+  Swatch { fabric, states, attached: size, yarn, wrong: Set.of(mistakes) }
 }
 
 pub fn Swatch.total_length(self) -> Int {
@@ -95,6 +111,7 @@ pub fn Swatch.holder(self, id: Size) -> Size? {
 // Slips a loop out of the one below, which leaves a rung. Returns false if it can't come out.
 pub fn Swatch.drop(edit self, id: Size) -> Bool {
   require id < @states.size
+  claim identical(@wrong, old @wrong)
   spec is_cast_on = (old @fabric).stitches[id].below is none
   claim result
     == ((old @states)[id] == :knitted and not has_loop_through(old self, id) and not is_cast_on)
@@ -115,6 +132,7 @@ pub fn Swatch.drop(edit self, id: Size) -> Bool {
 // Draws a rung back through the loop below. Returns false unless it's a ladder's lowest rung.
 pub fn Swatch.hook(edit self, id: Size) -> Bool {
   require id < @states.size
+  claim identical(@wrong, old @wrong)
   spec has_loop_below =
     old (@fabric.stitches[id].below is some(below) and @states[below] == :knitted)
   claim result == (old @states[id] == :dropped and has_loop_below)
@@ -139,6 +157,7 @@ pub fn Swatch.is_lowest_rung(self, id: Size) -> Bool {
 // Pulls the last stitch or rung out into the heap, and returns it, unless there are none left.
 pub fn Swatch.pull(edit self) -> Size? {
   claim (result is none) == (old @attached == 0)
+  claim keeps_twists(old self, self)
   claim if result is none { identical(self, old self) }
   claim if result is some(id) {
     id == old @attached - 1
@@ -154,6 +173,7 @@ pub fn Swatch.pull(edit self) -> Size? {
   @yarn.in_heap += length
   @states[id] = :pulled
   @attached = id
+  @wrong.retain(crossing => @fabric.cables[crossing].first < id)
   id
 }
 
@@ -161,6 +181,7 @@ pub fn Swatch.pull(edit self) -> Size? {
 // a ladder there's no loop to knit into, so it becomes one more rung.
 pub fn Swatch.knit_back(edit self) -> Size? {
   claim (result is none) == (old @attached == @states.size)
+  claim identical(@wrong, old @wrong)
   claim if result is none { identical(self, old self) }
   claim if result is some(id) {
     is_over_ladder = @fabric.stitches[id].below is some(below) and (old @states)[below] == :dropped
@@ -183,4 +204,35 @@ pub fn Swatch.knit_back(edit self) -> Size? {
   @yarn.in_heap -= stitch.length
   @attached = id + 1
   id
+}
+
+// How many of a crossing's stitches are in this state.
+pub fn Swatch.count_in(self, crossing: Size, state: State) -> Size {
+  cable = @fabric.cables[crossing]
+  @states[cable.first..cable.end].count(other => other == state)
+}
+
+pub fn Swatch.can_recross(self, crossing: Size) -> Bool {
+  @count_in(crossing, :knitted) == 0 and @count_in(crossing, :dropped) > 0
+}
+
+// Whether none of a crossing's stitches is knitted, and at least one is a rung.
+pub spec fn is_open(swatch: Swatch, crossing: Size) -> Bool {
+  cable = swatch.fabric.cables[crossing]
+  (every id in cable.first..cable.end { swatch.states[id] != :knitted })
+    and any id in cable.first..cable.end { swatch.states[id] == :dropped }
+}
+
+// Swaps which of a crossing's groups is in front. Returns false unless the crossing is open.
+pub fn Swatch.recross(edit self, crossing: Size) -> Bool {
+  require crossing < @fabric.cables.size
+  claim result == is_open(old self, crossing)
+  claim identical(self, Swatch { ..old self, wrong: @wrong })
+  claim every other: Size {
+    (@wrong.has(other) != (old @wrong).has(other)) == (result and other == crossing)
+  }
+
+  if not @can_recross(crossing) { return false }
+  if @wrong.has(crossing) { _ = @wrong.swap_remove(crossing) } else { @wrong.add(crossing) }
+  true
 }

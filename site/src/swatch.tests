@@ -44,3 +44,29 @@ test "knitting back over a ladder leaves a rung" {
   expect swatch.states[10] == :dropped and swatch.states[11] == :knitted
   expect swatch.knit_back() is none
 }
+
+test "a crossing can be crossed again only once none of its stitches is knitted" {
+  var swatch = Swatch(sampler())
+  for id in [11, 10, 6, 7] { expect not swatch.recross(0) and swatch.drop(id) }
+  expect swatch.recross(0) and swatch.wrong.has(0)
+  expect swatch.recross(0) and not swatch.wrong.has(0)
+  expect swatch.recross(0) and swatch.hook(7)
+  expect not swatch.recross(0) and swatch.wrong.has(0)
+}
+
+test "one rung is enough to cross again, if the rest are pulled out" {
+  var swatch = Swatch(sampler())
+  expect swatch.drop(11) and swatch.drop(6)
+  for id in reverse 7..12 { expect swatch.pull() == id }
+  expect swatch.recross(0) and swatch.wrong.has(0)
+  expect swatch.pull() == 6
+  expect not swatch.recross(0) and not swatch.wrong.has(0)
+}
+
+test "a crossing forgets its twist only once its last stitch is pulled out" {
+  var swatch = Swatch(sampler(), mistakes: [0])
+  pulled = each(0..=12)
+  for _ in 0..pulled { _ = swatch.pull() }
+  for _ in 0..pulled { _ = swatch.knit_back() }
+  expect swatch.wrong.has(0) == (pulled < 6)
+}
