@@ -1,5 +1,6 @@
 import math
 import ./design { Design, Seed }
+import ./helpers { look_alike }
 import ./ladder
 
 fn wait(edit scene: Scene, hands: Hands, seconds: F64) {
@@ -222,7 +223,8 @@ test "a tap on a rung mends that ladder alone, and a tap on the hook mends the r
   expect dropped_columns(scene) == [23, 23, 23, 23, 23]
   tap(edit scene, scene.layout.hook)
   wait(edit scene, Hands(), 4.0)
-  expect scene.swatch == Scene(6).swatch and not scene.is_moving()
+  expect look_alike(scene.swatch, Scene(6).swatch) and scene.swatch.undone == 20
+  expect not scene.is_moving()
 }
 
 test "by hand, the hook has to start at a ladder's foot, and climbs as far as the hand" {

@@ -1,4 +1,5 @@
 import ./fabric { Cable, Fabric, Stitch }
+import ./swatch { Swatch }
 
 // Three stitches wide, with the left two crossed in row 2. Stitch n has 10 + n mm of yarn, so the
 // whole has 186 mm.
@@ -21,4 +22,10 @@ pub fn sampler() -> Fabric {
 
   fabric.add_cable(Cable { first: 6, end: 8 })
   fabric
+}
+
+// Whether two swatches are alike in all but how many stitches have ever been undone.
+pub fn look_alike(one: Swatch, other: Swatch) -> Bool {
+  (one.fabric, one.states, one.attached, one.yarn, one.wrong)
+    == (other.fabric, other.states, other.attached, other.yarn, other.wrong)
 }

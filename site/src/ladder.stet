@@ -177,10 +177,14 @@ pub proof fn foot_is_lowest(swatch: Swatch, low: Size, foot: Size) {
   }
 }
 
-// No harm is for good: whatever has been dropped, the hook puts it back exactly as it was.
+// No harm is for good: whatever has been dropped, the hook puts it back exactly as it was. Only the
+// count of undone stitches remembers.
 pub proof fn hook_undoes_drop(swatch: Swatch, id: Size) {
   require id < swatch.states.size
-  claim drop_and_hook(swatch, id) == swatch
+  spec after = drop_and_hook(swatch, id)
+  claim after.fabric == swatch.fabric and after.states == swatch.states
+  claim after.attached == swatch.attached and after.yarn == swatch.yarn
+  claim after.wrong == swatch.wrong
 }
 
 fn drop_and_hook(take swatch: Swatch, id: Size) -> Swatch {

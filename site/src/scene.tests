@@ -1,6 +1,7 @@
 import ./commands { Command }
 import ./hands { Hands, thing_at }
 import ./heap { piece_count }
+import ./helpers { look_alike }
 import ./layout { heap_radius }
 import ./spans
 import ./swatch { State }
@@ -44,14 +45,18 @@ fn take_step(edit scene: Scene, edit hands: Hands, step: Step) {
   }
 }
 
+data Model { states: List<State>, undone: Int = 0 }
+
 // Replays changes on a plain list of states, and checks each against the brief's rule.
-fn replay(edit states: List<State>, swatch: Swatch, changes: [Change]) {
+fn replay(edit model: Model, swatch: Swatch, changes: [Change]) {
+  edit states = model.states
   stitches = swatch.fabric.stitches
   for change in changes {
     for other, stitch in stitches {
       if stitch.below == change.id { expect states[other] != :knitted }
     }
 
+    if states[change.id] == :knitted { model.undone += 1 }
     has_footing = stitches[change.id].below.map(below => states[below] == :knitted) else true
     states[change.id] = match change.kind {
       :dropped => :dropped
@@ -60,7 +65,7 @@ fn replay(edit states: List<State>, swatch: Swatch, changes: [Change]) {
     }
   }
 
-  expect states == swatch.states
+  expect states == swatch.states and model.undone == swatch.undone
 }
 
 // Lets time pass until nothing moves, which it has to do within a minute.
@@ -81,12 +86,12 @@ test "whatever three hands and the buttons do at once, the rules hold and it can
   set_time_limit(2m)
   var scene = Scene(seed), hands = Hands()
   whole = scene.swatch
-  var states = copy whole.states
+  var model = Model { states: whole.states }
   for step in steps {
     take_step(edit scene, edit hands, step)
     for _ in 0..3 * frames {
       changes = scene.advance(0.1 / F64(frames), hands.holds(scene.layout))
-      replay(edit states, scene.swatch, changes)
+      replay(edit model, scene.swatch, changes)
       expect scene.swatch.yarn.knitted + scene.swatch.yarn.loose() == whole.total_length()
     }
   }
@@ -95,7 +100,7 @@ test "whatever three hands and the buttons do at once, the rules hold and it can
   settle(edit scene)
   scene.mend_all()
   settle(edit scene)
-  expect scene.swatch == whole
+  expect look_alike(scene.swatch, whole)
 }
 
 // Gives each step 0.3 s, in frames of these lengths, and then lets go. Returns all that happened.
@@ -176,7 +181,7 @@ test "touching any stitch drops just the loops that hang on it, and touching a r
   expect happenings(edit scene) == rungs.reversed().map(id => (ChangeKind.dropped, id))
   scene.touch(rungs[Int(luck) % rungs.size])
   expect happenings(edit scene) == rungs.map(id => (ChangeKind.hooked, id))
-  expect scene.swatch == whole
+  expect look_alike(scene.swatch, whole) and scene.swatch.undone == rungs.size
 }
 
 // What happens to stitches until the runs and the hook have finished, which takes under 4 s.

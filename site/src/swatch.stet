@@ -18,6 +18,7 @@ pub type Swatch {
   pub readonly attached: Size,  // How many stitches haven't been pulled.
   pub readonly yarn: Yarn,
   pub readonly wrong: Set<Size>,  // The crossings whose front group isn't the chart's.
+  pub readonly undone: Int = 0,   // How many times a knitted stitch has been dropped or pulled.
 }
   claim @states.size == @fabric.stitches.size and @attached <= @states.size
   // No loop is ever left passing through a stitch that has come undone.
@@ -49,9 +50,12 @@ spec fn whole_length(fabric: Fabric) -> Int {
   fabric.stitches.sum(stitch => Int(stitch.length)) + tail_length
 }
 
-// Whether `after` is the same knitting as `before`, but for one stitch that's now in `state`.
+// Whether `after` is the same knitting as `before`, but for one stitch that's now in `state`. That
+// stitch is counted just if it has come undone.
 spec fn differs_only_at(before: Swatch, after: Swatch, id: Int, state: State) -> Bool {
   identical(after.fabric, before.fabric)
+    and after.undone
+      == before.undone + (if before.states[id] == :knitted and state != :knitted { 1 } else { 0 })
     and after.states.size == before.states.size
     and every other, now in after.states {
       now == if other == id { state } else { before.states[other] }
@@ -84,6 +88,7 @@ pub fn Swatch.new(take fabric: Fabric, mistakes: [Size] = []) -> Swatch {
   require every crossing in mistakes { crossing < fabric.cables.size }
   claim identical(result.fabric, fabric) and result.states.all(state => state == :knitted)
   claim every crossing: Size { result.wrong.has(crossing) == mistakes.has(crossing) }
+  claim result.undone == 0
 
   size = fabric.size()
   knitted = fabric.stitches.sum(stitch => Int(stitch.length))
@@ -124,6 +129,7 @@ pub fn Swatch.drop(edit self, id: Size) -> Bool {
   stitch = @fabric.stitches[id]
   if not @is_knitted(id) or @holder(id) is not none or stitch.below is none { return false }
   @states[id] = :dropped
+  @undone += 1
   @yarn.knitted -= stitch.length
   @yarn.in_ladders += stitch.length
   true
@@ -169,7 +175,13 @@ pub fn Swatch.pull(edit self) -> Size? {
   if @attached == 0 { return none }
   id = @attached - 1
   length = @fabric.stitches[id].length
-  if @is_knitted(id) { @yarn.knitted -= length } else { @yarn.in_ladders -= length }
+  if @is_knitted(id) {
+    @yarn.knitted -= length
+    @undone += 1
+  } else {
+    @yarn.in_ladders -= length
+  }
+
   @yarn.in_heap += length
   @states[id] = :pulled
   @attached = id

@@ -22,7 +22,7 @@ test "the hook takes a ladder's rungs from the bottom up" {
   expect swatch.drop(11) and swatch.drop(6)
   expect not swatch.hook(11)
   expect swatch.hook(6) and swatch.hook(11)
-  expect swatch == Swatch(sampler())
+  expect swatch == Swatch { ..Swatch(sampler()), undone: 2 }
 }
 
 test "pulling takes stitches and rungs alike, in the order of the yarn" {
@@ -69,4 +69,13 @@ test "a crossing forgets its twist only once its last stitch is pulled out" {
   for _ in 0..pulled { _ = swatch.pull() }
   for _ in 0..pulled { _ = swatch.knit_back() }
   expect swatch.wrong.has(0) == (pulled < 6)
+}
+
+test "a stitch counts each time that it stops being knitted, and nothing takes it off" {
+  var swatch = Swatch(sampler())
+  expect swatch.drop(10) and not swatch.drop(10) and swatch.undone == 1
+  expect swatch.pull() == 11 and swatch.undone == 2
+  expect swatch.pull() == 10 and swatch.undone == 2
+  expect swatch.drop(7) and swatch.knit_back() == 10 and swatch.undone == 3
+  expect swatch.hook(7) and swatch.hook(10) and swatch.drop(10) and swatch.undone == 4
 }
