@@ -61,6 +61,8 @@ pub fn Fabric.add_cable(edit self, cable: Cable) {
   @cables.push(cable)
 }
 
+pub fn Fabric.crossing_of(self, id: Size) -> Size? { @cables.find_where(cable => cable.has(id)) }
+
 // A stitch's neighbours along the yarn, unless the row turns there.
 pub fn Fabric.previous_in_row(self, id: Size) -> Size? {
   if id > 0 and @stitches[id - 1].row == @stitches[id].row { id - 1 } else { none }

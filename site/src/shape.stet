@@ -39,23 +39,24 @@ fn width_of(stitch: Stitch) -> F64 {
   if stitch.face == :knit { 1.0 } else { purl_width }
 }
 
-pub fn Shape.new(fabric: Fabric) -> Shape {
+// The crossings that are `wrong` have the other group in front. That changes no stitch's place.
+pub fn Shape.new(fabric: Fabric, wrong: Set<Size> = Set()) -> Shape {
   cast_on = fabric.stitches.filter(stitch => stitch.row == 0)
   top_row = fabric.stitches.last()?.row else 0
   size = Vector { x: cast_on.sum(width_of), y: F64(top_row) * row_height }
   charted = charted_xs(fabric, size.x)
 
   var spots = List.filled(fabric.size(), Spot { place: Vector {}, height: 0.0 })
-  var layers = List.filled(3, List<Size>())
+  var layers = List.filled(4, List<Size>())
   for foot in 0..cast_on.size {
     wale = fabric.wale(foot)
-    swerves = swerves_in(fabric, wale, charted)
+    swerves = swerves_in(fabric, wrong, wale, charted)
     for row, id in wale {
       var place = Vector { x: charted[foot], y: size.y / 2.0 - F64(row) * row_height }
       for swerve in swerves { place += swerve.movement(row) }
       spots[id] = Spot { place, height: swerves.sum(it => it.height(row)).clamp(-1.0, 1.0) }
       nearest = swerves.min_by(swerve => (2 * swerve.row - 1 - 2 * row).abs())
-      layers[layer_of(fabric.stitches[id], nearest?.is_over else true)].push(id)
+      layers[layer_of(fabric.stitches[id], nearest)].push(id)
     }
   }
 
@@ -64,8 +65,12 @@ pub fn Shape.new(fabric: Fabric) -> Shape {
 }
 
 // The purls are at the back, then the knits whose nearest crossing goes under, and then the rest.
-fn layer_of(stitch: Stitch, is_over: Bool) -> Size {
-  if stitch.face == :purl { 0 } else if is_over { 2 } else { 1 }
+// A purl that's been crossed over them comes last of all.
+fn layer_of(stitch: Stitch, nearest: Swerve?) -> Size {
+  match stitch.face {
+    :knit => if nearest?.is_over else true { 2 } else { 1 }
+    :purl => if nearest is some(swerve) and swerve.height(stitch.row) > 0.0 { 3 } else { 0 }
+  }
 }
 
 // Each stitch's x if its row were laid out straight.
@@ -81,14 +86,15 @@ fn charted_xs(fabric: Fabric, width: F64) -> List<F64> {
   xs
 }
 
-fn swerves_in(fabric: Fabric, wale: [Size], charted: [F64]) -> List<Swerve> {
+fn swerves_in(fabric: Fabric, wrong: Set<Size>, wale: [Size], charted: [F64]) -> List<Swerve> {
   var swerves = List<Swerve>()
   for row in 1..wale.size {
     lane = fabric.stitches[wale[row]].lane
     if lane == :straight { continue }
     shift = charted[wale[row]] - charted[wale[row - 1]]
     offset = charted[wale[row]] - middle_of_group(fabric, wale[row], charted)
-    swerves.push(Swerve { row, shift, offset, is_over: lane == :over })
+    is_wrong = fabric.crossing_of(wale[row]) is some(crossing) and wrong.has(crossing)
+    swerves.push(Swerve { row, shift, offset, is_over: (lane == :over) != is_wrong })
   }
 
   swerves

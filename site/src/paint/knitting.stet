@@ -78,7 +78,7 @@ fn paint_stitch(brush: Brush, swatch: Swatch, cloth: Cloth, id: Size, height: F6
   unevenness = F64(id * 7919 % 13 - 6) * 0.006
   light = unevenness + match stitch.face {
     :knit => 0.92 + height * if height > 0.0 { 0.08 } else { 0.24 }
-    :purl => 0.72 + height * 0.08
+    :purl => 0.72 + height * if height > 0.0 { 0.28 } else { 0.08 }
   }
 
   if swatch.holder(id) is none { brush.yarn(open_loop.map(((x, y)) => frame.at(x, y)), light) }
