@@ -10,6 +10,10 @@ const length_per_column_crossed = 3
 pub type Side = left | right
 pub type GroupSize = Int where 1 <= it <= 4
 
+pub fn Side.opposite(self) -> Side {
+  if self == :left { :right } else { :left }
+}
+
 // Two groups of stitches that swap places. In the row below, the first `left` stitches from
 // `column` are one group, and the next `right` are the other.
 pub data Crossing { row: Size, column: Size, left: GroupSize, right: GroupSize, in_front: Side }
@@ -17,6 +21,11 @@ pub data Crossing { row: Size, column: Size, left: GroupSize, right: GroupSize, 
 fn Crossing.end(self) -> Int { @column + @left + @right }
 
 pub fn Crossing.covers(self, column: Int) -> Bool { @column <= column < @end() }
+
+// Whether it comes first, reading down from the top and from left to right.
+pub fn Crossing.is_before(self, other: Crossing) -> Bool {
+  (-@row, @column) < (-other.row, other.column)
+}
 
 fn Crossing.overlaps(self, other: Crossing) -> Bool {
   @row == other.row and @column < other.end() and other.column < @end()
@@ -52,7 +61,7 @@ pub fn Crossing.mirrored(self, width: Size) -> Crossing {
     column: width - @column - @left - @right,
     left: @right,
     right: @left,
-    in_front: if @in_front == :left { :right } else { :left },
+    in_front: @in_front.opposite(),
   }
 }
 

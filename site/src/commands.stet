@@ -1,15 +1,22 @@
 // What the buttons and the keys can ask for.
+import ./repair
 import ./scene { Scene }
 
-// The long jobs have a second label, since asking again stops them.
-pub table Command | label: Str       | stop_label: Str | key: Literal {
-  stretch         | "Stretch it"     | ""              | "s"
-  drop            | "Drop a stitch"  | ""              | "d"
-  pull_stitch     | "Pull a stitch"  | ""              | "p"
-  pull_row        | "Pull a row"     | ""              | "r"
-  mend            | "Mend ladders"   | "Stop mending"  | "m"
-  unravel         | "Unravel it all" | "Stop pulling"  | "u"
-  knit_back       | "Knit it back"   | "Stop knitting" | "k"
+// The long jobs have a second label, since asking again stops them. A key that's held down asks
+// again only if it `repeats`, or it would start and stop a job, or twist a cable to and fro.
+pub table Command | label: Str                          | stop_label: Str | key: Literal | repeats: Bool {
+  stretch         | "Stretch it"                        | ""              | "s"          | true
+  drop            | "Drop a stitch"                     | ""              | "d"          | true
+  pull_stitch     | "Pull a stitch"                     | ""              | "p"          | true
+  pull_row        | "Pull a row"                        | ""              | "r"          | true
+  mend            | "Mend ladders"                      | "Stop mending"  | "m"          | false
+  unravel         | "Unravel it all"                    | "Stop pulling"  | "u"          | false
+  knit_back       | "Knit it back"                      | "Stop knitting" | "k"          | false
+  choose          | "Choose the crossing at the cursor" | ""              | "c"          | false
+  show_wrong      | "Show me one"                       | ""              | "w"          | false
+  drop_cable      | "Drop this cable"                   | ""              | "l"          | false
+  recross         | "Cross it again"                    | ""              | "x"          | false
+  put_back        | "Put the needle back"               | ""              | "b"          | false
 }
 
 pub fn Command.is_running(self, scene: Scene) -> Bool {
@@ -29,11 +36,19 @@ pub fn Command.is_possible(self, scene: Scene) -> Bool {
     :pull_stitch | :pull_row => swatch.attached > 0 and not Command.unravel.is_running(scene)
     :mend => swatch.yarn.in_ladders > 0
     :knit_back => swatch.pulled_count() > 0
+    :choose => true
+    :show_wrong => not swatch.wrong.is_empty()
+    :drop_cable => scene.needle.chosen is some(crossing) and swatch.count_in(crossing, :knitted) > 0
+    :recross => scene.needle.chosen is some(crossing) and swatch.can_recross(crossing)
+    :put_back => scene.needle.chosen is not none
   }
 }
 
-// `luck` is any number that isn't negative, and chooses the stitch to drop.
-pub fn Command.run(self, edit scene: Scene, luck: Size) {
+// `luck` is any number that isn't negative, and chooses the stitch to drop. `cursor` is the stitch
+// that the pointer or the keyboard is on.
+pub fn Command.run(self, edit scene: Scene, luck: Size, cursor: Size? = none) {
+  claim if self != :recross { identical(scene.swatch, old scene.swatch) }
+
   if not @is_possible(scene) { return }
   is_running = @is_running(scene)
   match self {
@@ -44,6 +59,13 @@ pub fn Command.run(self, edit scene: Scene, luck: Size) {
     :mend => if is_running { scene.stop_mending() } else { scene.mend_all() }
     :unravel => scene.wind(if is_running { :still } else { :out(0) })
     :knit_back => scene.wind(if is_running { :still } else { :back })
+    :choose => if cursor is some(id) and scene.swatch.fabric.crossing_of(id) is some(crossing) {
+      scene.choose(crossing)
+    }
+    :show_wrong => scene.choose(repair.highest_wrong(scene.chart, scene.swatch))
+    :drop_cable => scene.drop_cable()
+    :recross => scene.recross()
+    :put_back => scene.choose(none)
   }
 }
 

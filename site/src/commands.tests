@@ -12,9 +12,9 @@ fn progress(command: Command, scene: Scene) -> F64 {
   }
 }
 
-// A key that's held down asks over and over. The long jobs are left out, since asking stops them.
+// A key that's held down asks over and over, for the commands that repeat.
 test "asking again, however soon, never sets a job back" (gap: Gap) {
-  for command in Command.all.filter(it => it.stop_label.is_empty()) {
+  for command in Command.all.filter(it => it.repeats) {
     var once = Scene(6), often = Scene(6)
     command.run(edit once, 0)
     for frame in 0..66 {

@@ -12,9 +12,7 @@ var listener = shortcuts.Listener()
 // These keys work anywhere on the page.
 pub fn press(event: KeyEvent) {
   command = @listener.press(event, @shortcut_list) else return
-
-  // A held key would start and stop a long job over and over.
-  if not event.repeat or command.stop_label.is_empty() { play.run(command) }
+  if not event.repeat or command.repeats { play.run(command) }
 }
 
 // These work while the swatch has the focus.

@@ -19,6 +19,8 @@ pub live aim = if @pointed_at is some(:stitch(id)) and id >= @scene.swatch.attac
   @pointed_at
 }
 
+pub live aimed_stitch: Size? = if @aim is some(:stitch(id)) { id } else { none }
+
 // The canvas's size, in CSS pixels.
 pub var canvas_size = Vector { x: 1.0, y: 1.0 }
 
@@ -90,13 +92,12 @@ pub fn aim_at(thing: Thing?) {
 }
 
 pub fn run(command: Command) {
-  command.run(edit @scene, Random.below(1_000_000))
+  command.run(edit @scene, Random.below(1_000_000), cursor: @aimed_stitch)
   @needs_frame = true
 }
 
 pub fn move_cursor(direction: Direction) {
-  from: Size? = if @aim is some(:stitch(id)) { id } else { none }
-  aim_at(cursor.step(@scene.swatch, from, direction).map(id => Thing.stitch(id)))
+  aim_at(cursor.step(@scene.swatch, @aimed_stitch, direction).map(id => Thing.stitch(id)))
 }
 
 // With no stitch picked yet, this only shows the cursor.

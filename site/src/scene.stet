@@ -1,4 +1,5 @@
 // Everything on the table, and how it moves. It knows nothing about the browser.
+import ./chart { Chart }
 import ./cloth { Cloth, Grip, tick_seconds }
 import ./design { Design, Seed }
 import ./heap { Heap }
@@ -6,10 +7,11 @@ import ./hook { Hook }
 import ./ladder { has_ladder, is_at_or_over }
 import ./layout { Layout }
 import ./loose_end { LooseEnd, Pull, Winding }
+import ./needle { Needle }
 import ./pace { Pace }
 import ./runs { Runs }
 import ./shape { Shape }
-import ./swatch { Swatch, is_same_knitting }
+import ./swatch { Swatch, is_open, is_same_knitting, keeps_twists }
 import ./vector { Vector, eased }
 
 // How near a stitch's middle counts as being on it.
@@ -45,12 +47,14 @@ pub data Holds {
 
 pub type Scene {
   pub readonly seed: Seed,
+  pub readonly chart: Chart,
   pub readonly swatch: Swatch,
   pub readonly shape: Shape,
   pub readonly cloth: Cloth,
   pub readonly layout: Layout,
   pub readonly loose_end: LooseEnd,
   pub readonly hook: Hook,
+  pub readonly needle: Needle,
   pub readonly heap: Heap,
   pub readonly pops: List<Pop> = [],
   runs: Runs = Runs(),
@@ -61,22 +65,30 @@ pub type Scene {
 }
   // Whatever is done to it, the swatch has the links and the yarn that its number's chart gave it.
   claim identical(@swatch.fabric, Design(@seed).chart().knit())
+  claim identical(@chart, Design(@seed).chart())
+  // The shape that's painted has the twists that the swatch has now.
+  claim identical(@shape, Shape(@swatch.fabric, wrong: @swatch.wrong))
+  claim if @needle.chosen is some(crossing) { crossing < @swatch.fabric.cables.size }
 
 pub fn Scene.new(seed: Seed) -> Scene {
-  fabric = Design(seed).chart().knit()
-  shape = Shape(fabric)
+  chart = Design(seed).chart()
+  fabric = chart.knit()
+  swatch = Swatch(fabric)
+  shape = Shape(fabric, wrong: swatch.wrong)
   cloth = Cloth(fabric, shape)
   layout = Layout(shape.size, is_tall: false)
   heap = Heap(fabric, seed)
   Scene {
     seed,
-    swatch: Swatch(fabric),
+    chart,
+    swatch,
     shape,
     cloth,
     layout,
     heap,
     loose_end: LooseEnd(layout.ring),
     hook: Hook(layout.hook),
+    needle: Needle(),
   }
 }
 
@@ -142,6 +154,43 @@ pub fn Scene.mend_all(edit self) {
 
     @hook.send_to(rung)
   }
+}
+
+// Moves the needle to a crossing, or with none puts it back.
+pub fn Scene.choose(edit self, crossing: Size?) {
+  require if crossing is some(it) { it < @swatch.fabric.cables.size }
+  claim @needle.chosen == crossing and identical(self, Scene { ..old self, needle: @needle })
+
+  @needle.choose(crossing)
+}
+
+// Touches each knitted stitch of the chosen crossing. Touching a rung would mend it.
+pub fn Scene.drop_cable(edit self) {
+  claim identical(@swatch, old @swatch)
+  claim every other in 0..@swatch.states.size {
+    is_in_the_way = old @needle.chosen is some(crossing)
+      and any id in @swatch.fabric.cables[crossing].first..@swatch.fabric.cables[crossing].end {
+        @swatch.states[id] == :knitted and is_at_or_over(@swatch, other, id)
+      }
+    @is_doomed(other) == ((old self).is_doomed(other) or is_in_the_way)
+  }
+
+  cable = @swatch.fabric.cables[@needle.chosen else return]
+  for id in cable.first..cable.end {
+    if @swatch.is_knitted(id) { @touch(id) }
+  }
+}
+
+// Swaps which of the chosen crossing's groups is in front, if it's open.
+pub fn Scene.recross(edit self) {
+  claim is_same_knitting(old @swatch, @swatch) and @swatch.states == old @swatch.states
+  claim every crossing in 0..@swatch.fabric.cables.size {
+    (@swatch.wrong.has(crossing) != (old @swatch).wrong.has(crossing))
+      == (old @needle.chosen == crossing and is_open(old @swatch, crossing))
+  }
+
+  if not @swatch.recross(@needle.chosen else return) { return }
+  @shape = Shape(@swatch.fabric, wrong: @swatch.wrong)
 }
 
 // Asking again holds the swatch wide for longer, from wherever its edges have got to.
@@ -216,6 +265,9 @@ pub fn Scene.advance(edit self, seconds: F64, holds: Holds) -> ignorable List<Ch
   claim is_same_knitting(old @swatch, @swatch)
   claim pulls_only_as_asked(old self, self, holds) and mends_only_as_asked(old self, self, holds)
 
+  // No frame changes a twist, but by pulling its crossing right out.
+  claim keeps_twists(old @swatch, @swatch)
+
   // However hard it's stretched, a wale that was sound stays sound.
   claim starts_no_ladder(old self, self)
 
@@ -243,7 +295,7 @@ pub fn Scene.advance(edit self, seconds: F64, holds: Holds) -> ignorable List<Ch
 fn Scene.tick(edit self, holds: Holds) -> List<Change> {
   claim is_same_knitting(old @swatch, @swatch) and winds_one_way(old self, self, holds)
   claim pulls_only_as_asked(old self, self, holds) and starts_no_ladder(old self, self)
-  claim mends_only_as_asked(old self, self, holds)
+  claim mends_only_as_asked(old self, self, holds) and keeps_twists(old @swatch, @swatch)
   claim if not holds.is_stretching and old @stretch_left == 0.0 {
     @stretch_left == 0.0 and drops_only_the_doomed(old self, self)
   }
@@ -273,7 +325,7 @@ fn Scene.tick(edit self, holds: Holds) -> List<Change> {
 fn Scene.work_stitches(edit self, holds: Holds) -> List<Change> {
   claim is_same_knitting(old @swatch, @swatch) and winds_one_way(old self, self, holds)
   claim pulls_only_as_asked(old self, self, holds) and starts_no_ladder(old self, self)
-  claim mends_only_as_asked(old self, self, holds)
+  claim mends_only_as_asked(old self, self, holds) and keeps_twists(old @swatch, @swatch)
   claim drops_only_the_doomed(old self, self)
 
   dropped = @runs.advance(tick_seconds, edit @swatch)
@@ -286,7 +338,9 @@ fn Scene.work_stitches(edit self, holds: Holds) -> List<Change> {
     @runs.stop(@swatch.fabric.wale(id))
   }
 
+  was_wrong = @swatch.wrong
   wound = @loose_end.advance(tick_seconds, edit @swatch, holds.pull, @layout.ring)
+  if @swatch.wrong != was_wrong { @shape = Shape(@swatch.fabric, wrong: @swatch.wrong) }
   dropped.map(id => @change(:dropped, id))
     + hooked.map(id => @change(:hooked, id))
     + wound.map(id => @change(if id < @swatch.attached { :knitted_back } else { :pulled }, id))

@@ -1,0 +1,146 @@
+// The ticket's cases. It counts columns from 1, and these count them from 0.
+import ./commands { Command }
+import ./scene { Holds, Scene }
+
+fn settle(edit scene: Scene) {
+  for _ in 0..600 {
+    scene.advance(0.1, Holds {})
+    if not scene.is_moving() { return }
+  }
+
+  panic("the table never came to rest")
+}
+
+fn press(edit scene: Scene, command: Command, times: Int = 1) {
+  expect command.is_possible(scene)
+  for _ in 0..times { command.run(edit scene, 0) }
+  settle(edit scene)
+}
+
+fn choose(edit scene: Scene, row: Size, column: Size) -> ignorable Size {
+  before = scene.swatch
+  Command.choose.run(edit scene, 0, cursor: scene.chart.id_at(row, column))
+  settle(edit scene)
+  expect scene.swatch == before
+  crossing = scene.needle.chosen else panic("there's a crossing there")
+  expect scene.chart.crossings[crossing].row == row
+  crossing
+}
+
+// The millimetres that are knitted, in ladders and on the table.
+fn tally(scene: Scene) -> (Int, Int, Int) {
+  (scene.swatch.yarn.knitted, scene.swatch.yarn.in_ladders, scene.swatch.yarn.in_heap)
+}
+
+// The stitches undone, and the crossings that are wrong.
+fn counts(scene: Scene) -> (Int, Int) { (scene.swatch.undone, scene.swatch.wrong.size) }
+
+fn is_refused(scene: Scene) -> Bool {
+  var tried = copy scene
+  Command.recross.run(edit tried, 0)
+  tried.recross()
+  not Command.recross.is_possible(scene) and tried == scene
+}
+
+fn height_at(scene: Scene, row: Size, column: Size) -> F64 {
+  scene.shape.spots[scene.chart.id_at(row, column)].height
+}
+
+test "cases 1 and 2: a right crossing is made wrong, and ripping back to its last stitch cures it" {
+  var scene = Scene(6)
+  a = choose(edit scene, 20, 3)
+  expect in_front(scene.chart, scene.swatch, a) == :left
+  expect in_the_way(scene.swatch, [a]).size == 52 and is_refused(scene)
+  press(edit scene, :drop_cable)
+  expect [4, 5, 6, 7, 8, 9].map(column => scene.swatch.is_knitted(scene.chart.id_at(32, column)))
+    == [true, false, false, false, false, true]
+  expect tally(scene) == (27_608, 1_296, 200) and counts(scene) == (52, 0)
+  press(edit scene, :recross)
+  expect tally(scene) == (27_608, 1_296, 200) and counts(scene) == (52, 1)
+  press(edit scene, :mend)
+  expect tally(scene) == (28_904, 0, 200) and counts(scene) == (52, 1)
+  expect in_front(scene.chart, scene.swatch, a) == :right and scene.chart == Scene(6).chart
+  expect height_at(scene, 20, 3) > 0.5 and height_at(scene, 20, 6) < -0.5
+
+  press(edit scene, :pull_row, times: 12)
+  press(edit scene, :pull_stitch, times: 30)
+  expect scene.swatch.count_in(a, :knitted) == 1 and counts(scene) == (490, 1) and is_refused(scene)
+  var too_soon = copy scene
+  press(edit too_soon, :knit_back)
+  expect counts(too_soon) == (490, 1)
+  press(edit scene, :pull_stitch)
+  expect counts(scene) == (491, 0) and is_refused(scene)
+  press(edit scene, :knit_back)
+  expect counts(scene) == (491, 0) and scene.shape == Scene(6).shape
+}
+
+test "cases 3 and 4: two crossings share some of their ladders" {
+  var scene = Scene(6)
+  choose(edit scene, 12, 3)
+  press(edit scene, :drop_cable)
+  expect tally(scene) == (26_804, 2_100, 200) and counts(scene) == (84, 0)
+  a = choose(edit scene, 20, 6)
+  expect scene.swatch.count_in(a, :dropped) == 2 and scene.swatch.count_in(a, :knitted) == 2
+  expect is_refused(scene) and in_the_way(scene.swatch, [a]).size == 26
+  press(edit scene, :drop_cable)
+  expect tally(scene) == (26_156, 2_748, 200) and counts(scene) == (110, 0)
+  press(edit scene, :recross)
+  b = choose(edit scene, 12, 3)
+  press(edit scene, :recross)
+  press(edit scene, :show_wrong)
+  expect counts(scene) == (110, 2) and scene.needle.chosen == a
+  expect in_the_way(Scene(6).swatch, [a, b]).size == 110
+
+  scene.touch(scene.chart.id_at(20, 3))
+  settle(edit scene)
+  expect is_refused(scene)
+  choose(edit scene, 12, 3)
+  press(edit scene, :recross)
+  expect counts(scene) == (110, 1) and scene.swatch.wrong.has(a)
+}
+
+test "case 5: pulling out a rung adds nothing, and the new twist is knitted back" {
+  var scene = Scene(6)
+  press(edit scene, :pull_row, times: 5)
+  a = choose(edit scene, 20, 3)
+  expect counts(scene) == (170, 0) and in_the_way(scene.swatch, [a]).size == 32
+  press(edit scene, :drop_cable)
+  expect counts(scene) == (202, 0)
+  press(edit scene, :pull_row)
+  expect counts(scene) == (232, 0)
+  press(edit scene, :recross)
+  press(edit scene, :knit_back)
+  expect tally(scene) == (27_608, 1_296, 200) and counts(scene) == (232, 1)
+}
+
+test "case 6: a purl can be crossed in front of two knits, and back again" {
+  var scene = Scene(6)
+  choose(edit scene, 25, 11)
+  press(edit scene, :drop_cable)
+  expect tally(scene) == (28_276, 628, 200) and counts(scene) == (24, 0)
+  for command in [Command.recross, :mend] { press(edit scene, command) }
+  expect counts(scene) == (24, 1) and scene.shape.layers[3].has(scene.chart.id_at(25, 11))
+  for command in [Command.drop_cable, :recross, :mend] { press(edit scene, command) }
+  expect counts(scene) == (48, 0) and scene.shape == Scene(6).shape
+}
+
+test "the crossing that's shown is the highest wrong one, and then the leftmost" {
+  chart = Scene(6).chart
+  wrong = [(12, 3), (25, 20), (25, 14), (25, 17), (24, 5)].map(
+    ((row, column)) => Size(
+      chart.crossings.find_where(it => it.row == row and it.column == column) else panic("charted")
+    )
+  )
+  expect highest_wrong(chart, Swatch(chart.knit(), mistakes: wrong)) == wrong[2]
+  expect not Command.show_wrong.is_possible(Scene(6))
+}
+
+test "a cursor that's on no crossing leaves the needle where it is, and it can be put back" {
+  var scene = Scene(6)
+  a = choose(edit scene, 20, 3)
+  Command.choose.run(edit scene, 0, cursor: scene.chart.id_at(20, 2))
+  Command.choose.run(edit scene, 0)
+  expect scene.needle.chosen == a
+  press(edit scene, :put_back)
+  expect [Command.put_back, :drop_cable, :recross].all(command => not command.is_possible(scene))
+}
