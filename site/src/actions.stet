@@ -14,7 +14,7 @@ pub view Actions() {
   </div>
 }
 
-view Action(command: Command, children: view()) {
+pub view Action(command: Command, children: view()) {
   live is_running = command.is_running(play.scene)
 
   <button

@@ -5,6 +5,7 @@ import ./sound
 import ./speaker { BrowserSpeaker, Speaker }
 import ./stage { Stage }
 import ./tally { Tally }
+import ./workbench { Workbench }
 
 with Speaker = BrowserSpeaker {}
 
@@ -26,6 +27,7 @@ view Page() {
     <div class="controls">
       <Guide/>
       <Actions/>
+      <Workbench/>
       <Tally/>
       <Pattern/>
       <footer>

@@ -440,3 +440,60 @@ test "the red tag is where the guide says, and goes with the hand" {
   wait(500ms)
   expect color_at(tab, 22.4, -6.1) == tag and color_at(tab, 22.4, -11.1) != tag
 }
+
+// The crossings that are wrong, and the stitches undone.
+fn counts(tab: BrowserTab) -> List<Text> { tab.texts(css(".workbench dd")) }
+
+fn needle_message(tab: BrowserTab) -> Text { tab.texts(css(".workbench p")).join("") }
+
+test "the switch starts afresh with three mistakes, and the address and another number keep it" {
+  set_time_limit(2m)
+  tab = open_table("/?swatch=6&mistakes=banana")
+  expect not tab.is_checked("Knit it with mistakes") and tab.is_disabled("Show me one")
+  whole = figures(tab)
+  tab.click("Pull a row")
+  wait(2s)
+  expect counts(tab) == ["0", "34"]
+  tab.click("Knit it with mistakes")
+  expect tab.address() == "/?swatch=6&mistakes=on"
+  expect counts(tab) == ["3", "0"] and figures(tab) == whole
+
+  tab.click("Show me one")
+  shown = needle_message(tab)
+  tab.reload()
+  expect tab.is_checked("Knit it with mistakes") and needle_message(tab) != shown
+  tab.click("Show me one")
+  expect needle_message(tab) == shown
+
+  tab.type("Swatch number", "2")
+  tab.press("enter")
+  expect tab.address() == "/?swatch=2&mistakes=on" and tab.is_disabled("Put needle back")
+  tab.click("Knit it with mistakes")
+  expect tab.address() == "/?swatch=2" and counts(tab) == ["0", "0"]
+  tab.back()
+  expect tab.is_checked("Knit it with mistakes") and counts(tab) == ["3", "0"]
+}
+
+// The cursor starts in row 32, and one step left and five down is a crossing of the net in row 27.
+test "the keyboard chooses a crossing, drops it and crosses it again, once for each press" {
+  set_time_limit(2m)
+  tab = open_table()
+  for key in ["down", "left", "down", "down", "down", "down", "down", "c", "x"] {
+    tab.press_in(css("canvas"), key)
+  }
+
+  expect needle_message(tab).starts_with("Row 27, left group in front. 24 stitches must drop")
+  expect counts(tab) == ["0", "0"] and tab.is_disabled("Cross it again")
+  tab.press("l")
+  wait(1s)
+  tab.key_down("x")
+  tab.key_repeat("x")
+  tab.key_up("x")
+  expect counts(tab) == ["1", "24"] and tab.is_disabled("Drop this cable")
+  tab.press("b")
+  expect needle_message(tab).starts_with("Drag the cable needle")
+  tab.press("w")
+  expect needle_message(tab)
+    == "Row 27, right group in front. It’s free, with 0 stitches to drop. "
+      + "You can cross it again, or hook it up as it lies."
+}

@@ -1,6 +1,7 @@
 // The line under the swatch, which says what has happened or what can be done next.
 import ./hands { Thing }
 import ./ladder
+import ./repair
 import ./scene { Scene }
 import ./swatch { Swatch }
 
@@ -65,6 +66,41 @@ fn about_swatch(swatch: Swatch) -> Text {
   }
 
   "{stitch_count(swatch.pulled_count())} pulled out, and {swatch.attached.with_commas()} to go."
+}
+
+// What the needle is on, and what stands in the way of crossing that again.
+pub fn about_needle(scene: Scene) -> Text {
+  crossing = scene.needle.chosen
+    else return "Drag the cable needle to a crossing, tap one on the chart, "
+      + "or press C with the cursor on one."
+
+  swatch = scene.swatch
+  knitted = swatch.count_in(crossing, :knitted)
+  advice = if knitted > 0 {
+    "It can’t be crossed again while {knitted} of its stitches {if knitted == 1 { "is" } else { "are" }} knitted."
+  } else if swatch.can_recross(crossing) {
+    "You can cross it again, or hook it up as it lies."
+  } else {
+    "With no rung to cross, it will come back as charted."
+  }
+
+  "{about_crossing(scene, crossing)} {advice}"
+}
+
+fn about_crossing(scene: Scene, crossing: Size) -> Text {
+  swatch = scene.swatch
+  row = scene.chart.crossings[crossing].row
+  front = repair.in_front(scene.chart, swatch, crossing)
+  to_drop = repair.in_the_way(swatch, [crossing]).size
+  state = if to_drop > 0 {
+    "{stitch_count(to_drop)} must drop to free it."
+  } else if swatch.can_recross(crossing) {
+    "It’s free, with 0 stitches to drop."
+  } else {
+    "It’s pulled right out."
+  }
+
+  "Row {row}, {front.name} group in front. {state}"
 }
 
 fn stitch_count(count: Int) -> Text { count.with_noun("stitch", "stitches") }

@@ -42,3 +42,24 @@ test "the caption suggests a stretch just when one would make a ladder run" (
   scene.stretch()
   expect is_suggested == scene.advance(1.5, Holds {}).any(change => change.kind == :dropped)
 }
+
+test "the needle's message says what's in the way of crossing again" {
+  var scene = Scene(6)
+  expect about_needle(scene).starts_with("Drag the cable needle")
+  scene.choose(scene.swatch.fabric.crossing_of(scene.chart.id_at(20, 3)))
+  expect about_needle(scene)
+    == "Row 20, left group in front. 52 stitches must drop to free it. "
+      + "It can’t be crossed again while 4 of its stitches are knitted."
+
+  for (left, message) in [
+    (
+      20 * 34 + 4,
+      "1 stitch must drop to free it. It can’t be crossed again while 1 of its stitches is knitted.",
+    ),
+    (20 * 34 + 3, "It’s pulled right out. With no rung to cross, it will come back as charted."),
+  ] {
+    scene.wind(:out(left))
+    while scene.is_moving() { scene.advance(1.0, Holds {}) }
+    expect about_needle(scene) == "Row 20, left group in front. {message}"
+  }
+}

@@ -7,7 +7,7 @@ import ./scene { Scene }
 import ./sound
 import ./vector { Vector }
 
-pub var scene = Scene(choices.seed)
+pub var scene = Scene(choices.seed, has_mistakes: choices.has_mistakes)
 pub var hands = Hands()
 
 // What a click would act on. A stitch may be pulled out while the pointer rests on it.
@@ -30,10 +30,10 @@ pub var needs_frame = true
 pub live camera = @scene.layout.camera(@canvas_size)
 
 task follow_choices {
-  restart on choices.seed, choices.wool
+  restart on choices.seed, choices.has_mistakes, choices.wool
 
-  if choices.seed != @scene.seed {
-    @scene = Scene(choices.seed)
+  if choices.seed != @scene.seed or choices.has_mistakes != @scene.has_mistakes {
+    @scene = Scene(choices.seed, has_mistakes: choices.has_mistakes)
     @scene.fit(@canvas_size)
     @hands = Hands()
     @pointed_at = none

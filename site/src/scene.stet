@@ -7,6 +7,7 @@ import ./hook { Hook }
 import ./ladder { has_ladder, is_at_or_over }
 import ./layout { Layout }
 import ./loose_end { LooseEnd, Pull, Winding }
+import ./mistakes { mistakes_in }
 import ./needle { Needle }
 import ./pace { Pace }
 import ./runs { Runs }
@@ -47,6 +48,7 @@ pub data Holds {
 
 pub type Scene {
   pub readonly seed: Seed,
+  pub readonly has_mistakes: Bool,  // Whether it was knitted with some, even if they're now fixed.
   pub readonly chart: Chart,
   pub readonly swatch: Swatch,
   pub readonly shape: Shape,
@@ -70,16 +72,18 @@ pub type Scene {
   claim identical(@shape, Shape(@swatch.fabric, wrong: @swatch.wrong))
   claim if @needle.chosen is some(crossing) { crossing < @swatch.fabric.cables.size }
 
-pub fn Scene.new(seed: Seed) -> Scene {
+pub fn Scene.new(seed: Seed, has_mistakes: Bool = false) -> Scene {
   chart = Design(seed).chart()
   fabric = chart.knit()
-  swatch = Swatch(fabric)
+  mistakes = if has_mistakes { mistakes_in(fabric, seed) } else { [] }
+  swatch = Swatch(fabric, mistakes: mistakes)
   shape = Shape(fabric, wrong: swatch.wrong)
   cloth = Cloth(fabric, shape)
   layout = Layout(shape.size, is_tall: false)
   heap = Heap(fabric, seed)
   Scene {
     seed,
+    has_mistakes,
     chart,
     swatch,
     shape,
