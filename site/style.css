@@ -14,6 +14,7 @@ html, body { margin: 0; background: var(--paper) }
 
 /* A paper pattern lies beside a painted table. */
 main {
+  --chart-height: calc(100dvh - 4rem);
   display: grid;
   grid-template: "header table" auto "controls table" minmax(0, 1fr) / 20rem minmax(0, 1fr);
   height: 100dvh;
@@ -26,24 +27,25 @@ h1 { margin: 0; font: 700 1.65rem/1.15 var(--font-heading); letter-spacing: -0.0
 h1 span { display: block; color: var(--primary-text); font-style: italic; font-weight: 400 }
 main > header p { margin: 0.4rem 0 0; color: var(--faded-ink); font-size: 0.85rem }
 
+.papers { grid-area: controls; overflow-y: auto; font-size: 0.875rem }
+.fixing { display: grid; grid-template-columns: minmax(0, 1fr); gap: 0.5rem; padding-bottom: 0.8rem }
+
 .controls {
   grid-area: controls;
   display: flex;
   flex-direction: column;
   gap: 1rem;
   padding: 0.2rem 1.4rem 1.2rem;
-  overflow-y: auto;
-  font-size: 0.875rem;
 }
 
 .controls > section { padding-top: 1rem; border-top: 1px dashed var(--rule) }
 .controls > footer { display: flex; justify-content: space-between; align-items: center; margin: auto -0.5rem 0 0 }
-.controls button:not(.primary, .ghost), .controls input[inputmode] {
+.papers button:not(.primary, .ghost), .controls input[inputmode] {
   border: 1px solid var(--rule);
   background: #fffaf0;
 }
 
-.controls button:not(.primary, :disabled):hover { background: #eadfc6 }
+.papers button:not(.primary, :disabled):hover { background: #eadfc6 }
 
 dialog { background: var(--paper) }
 
@@ -53,21 +55,43 @@ dialog { background: var(--paper) }
 .actions { display: grid; grid-template-columns: 1fr 1fr; gap: 0.4rem }
 .actions button { justify-content: start; padding-inline: 0.65rem; white-space: nowrap }
 
-/* The table goes above the controls on an upright screen, or one too narrow for both. */
+/* A wide window has the chart on the table's other side. */
+@media (min-width: 72rem) {
+  main {
+    --chart-height: max(100dvh - 20rem, min(16rem, 100dvh - 3rem));
+    grid-template:
+      "header table fixing" auto "controls table fixing" minmax(0, 1fr)
+      / 20rem minmax(0, 1fr) clamp(21rem, 31vw, 38rem);
+  }
+
+  .papers { display: contents }
+  .controls, .fixing { overflow-y: auto }
+  .fixing { grid-area: fixing; align-content: safe center; padding-top: 0.8rem }
+}
+
+/* Until then it's under the title, which makes room for it. */
+@media (max-width: 71.99rem) {
+  main > header { padding: 0.45rem 1rem; white-space: nowrap }
+  main > header p { display: none }
+  h1 { font-size: 1.1rem }
+  h1 span { display: inline }
+  .controls { padding: 0.8rem 1rem 1rem; border-top: 1px dashed var(--rule) }
+}
+
+/* The table goes above the rest on an upright screen, or one too narrow for both. It leaves room on
+   the first screen for the title, the chart and its key. */
 @media (max-width: 52rem) and (orientation: portrait), (max-width: 34rem) {
   main {
-    grid-template: "header" auto "table" min(72svh, 150vw) "controls" auto / minmax(0, 1fr);
+    --chart-height: min(36svh, 67vw);
+    --table-height: clamp(11.6rem, 100svh - var(--chart-height) - 4rem, 150vw);
+    grid-template: "header" auto "table" var(--table-height) "controls" auto / minmax(0, 1fr);
     height: auto;
   }
 
-  main > header { padding: 0.7rem 1rem }
-  main > header p { display: none }
-  h1 { font-size: 1.2rem }
-  h1 span { display: inline }
-  .controls { padding: 0.8rem 1rem 1rem }
+  .fixing { padding-top: 0.25rem }
 }
 
 /* Where there's little room, the buttons come before the words. */
 @media (max-width: 52rem), (max-height: 32rem) {
-  .actions { order: -1 }
+  .controls .actions { order: -1 }
 }

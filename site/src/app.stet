@@ -1,4 +1,5 @@
 import ./actions { Actions }
+import ./chart_sheet { ChartSheet }
 import ./keys { KeysButton }
 import ./pattern { Pattern }
 import ./sound
@@ -24,24 +25,26 @@ view Page() {
       <p>"Go on. You know you’ve always wanted to."</p>
     </header>
     <Stage/>
-    <div class="controls">
-      <Guide/>
-      <Actions/>
-      <Workbench/>
-      <Tally/>
-      <Pattern/>
-      <footer>
-        <label>
-          <input
-            type="checkbox"
-            role="switch"
-            checked={sound.is_on}
-            on.change={sound.set_on(checked)}
-          />
-          "Sound"
-        </label>
-        <KeysButton/>
-      </footer>
+    <div class="papers">
+      <div class="fixing"><ChartSheet/><Workbench/></div>
+      <div class="controls">
+        <Guide/>
+        <Actions/>
+        <Tally/>
+        <Pattern/>
+        <footer>
+          <label>
+            <input
+              type="checkbox"
+              role="switch"
+              checked={sound.is_on}
+              on.change={sound.set_on(checked)}
+            />
+            "Sound"
+          </label>
+          <KeysButton/>
+        </footer>
+      </div>
     </div>
   </main>
 }

@@ -497,3 +497,86 @@ test "the keyboard chooses a crossing, drops it and crosses it again, once for e
     == "Row 27, right group in front. It’s free, with 0 stitches to drop. "
       + "You can cross it again, or hook it up as it lies."
 }
+
+// The pixel in the middle of one of swatch 6's cells. The sheet is 376 by 252, with margins of 18
+// and 5.
+fn chart_pixel(tab: BrowserTab, row: Int, column: Int) -> Vector {
+  scale = tab.bounding_box(css(".sheet")).width / 376.0
+  Vector { x: 23.0 + 10.0 * F64(column), y: 5.0 + (32.5 - F64(row)) * 242.0 / 33.0 } * scale
+}
+
+fn point_on_chart(tab: BrowserTab, row: Int, column: Int) {
+  pixel = chart_pixel(tab, row, column)
+  tab.point_at(css(".sheet"), pixel.x, pixel.y)
+}
+
+fn click_on_chart(tab: BrowserTab, row: Int, column: Int) {
+  point_on_chart(tab, row, column)
+  tab.pointer_down()
+  tab.pointer_up()
+}
+
+// Whether a mark's middle is `right` columns past the middle of this cell.
+fn is_on_chart_at(tab: BrowserTab, mark: Str, row: Int, column: Int, right: F64 = 0.0) -> Bool {
+  (sheet, box) = (tab.bounding_box(css(".sheet")), tab.bounding_box(css(".sheet {mark}")))
+  middle = Vector { x: box.x - sheet.x + box.width / 2.0, y: box.y - sheet.y + box.height / 2.0 }
+  middle.distance_to(chart_pixel(tab, row, column) + Vector { x: right * sheet.width / 37.6 }) < 1.0
+}
+
+// How many crossings the chart shows with the left group in front, and with the right.
+fn charted_twists(tab: BrowserTab) -> (Int, Int) {
+  (tab.count(css(".sheet .from-left")), tab.count(css(".sheet .from-right")))
+}
+
+test "the chart has every crossing, the row numbers and a key, and never the mistakes" {
+  tab = open_table(each("/?swatch=6", "/?swatch=6&mistakes=on"))
+  expect charted_twists(tab) == (29, 24) and tab.count(css(".sheet .behind.purl")) == 28
+  expect tab.texts(css(".sheet text")) == List.filled_by(33, row => "{row}")
+  expect tab.texts(css("figcaption span")) == ["Knit", "Purl", "Left in front", "Right in front"]
+}
+
+test "the chart marks the stitch under the pointer or the cursor" {
+  tab = open_table()
+  expect tab.count(css(".marked")) == 0
+  point_at(tab, -12.8, -0.7)
+  expect is_on_chart_at(tab, ".marked", 17, 3)
+  point_on_chart(tab, 5, 32)
+  expect is_on_chart_at(tab, ".marked", 5, 32) and caption(tab).starts_with("A purl in row 5.")
+  tab.hover(css("h1"))
+  expect tab.count(css(".marked")) == 0
+  for key in ["down", "down", "right"] { tab.press_in(css("canvas"), key) }
+  expect is_on_chart_at(tab, ".marked", 31, 17)
+
+  tab.press("r")
+  wait(2s)
+  point_on_chart(tab, 32, 0)
+  expect is_on_chart_at(tab, ".marked", 32, 0)
+}
+
+test "a click on the chart chooses a crossing, and changes no stitch" {
+  tab = open_table()
+  click_on_chart(tab, 20, 6)
+  wait(500ms)
+  expect needle_message(tab).starts_with("Row 20, left group in front. 52 stitches must drop")
+  expect is_on_chart_at(tab, ".chosen", 20, 3, right: 1.5) and counts(tab) == ["0", "0"]
+  tab.click("Put needle back")
+  expect tab.count(css(".chosen")) == 0
+}
+
+test "the swatch and the whole chart are on the first screen, of a phone either way up too" {
+  set_time_limit(2m)
+  tab = open_table()
+  for (width, height) in [
+    (320, 568), (360, 640), (390, 750), (568, 320), (740, 360), (768, 1024), (1024, 700),
+    (1280, 600), (1920, 1080),
+  ] {
+    tab.resize(width, height)
+    (table, chart) = (tab.bounding_box(css("canvas")), tab.bounding_box(css(".chart")))
+    for box in [table, chart] {
+      expect box.x >= 0.0 and box.x + box.width <= F64(width)
+      expect box.y >= 0.0 and box.y + box.height <= F64(height)
+    }
+
+    expect tab.bounding_box(css(".sheet")).width > 290.0 and camera(tab).scale > 5.9
+  }
+}

@@ -96,6 +96,11 @@ pub fn run(command: Command) {
   @needs_frame = true
 }
 
+pub fn choose(crossing: Size) {
+  @scene.choose(crossing)
+  @needs_frame = true
+}
+
 pub fn move_cursor(direction: Direction) {
   aim_at(cursor.step(@scene.swatch, @aimed_stitch, direction).map(id => Thing.stitch(id)))
 }

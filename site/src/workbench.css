@@ -1,4 +1,4 @@
-section { display: grid; gap: 0.6rem }
+section { display: grid; gap: 0.6rem; padding-inline: 1rem }
 
 /* There's room for the longest message, so the buttons stay put under a finger. */
 p { min-height: 3lh; margin: 0; line-height: 1.35 }
