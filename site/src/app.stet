@@ -55,5 +55,6 @@ view Guide() {
     <li><b>"Drop"</b> " any stitch with a tap. A ladder runs down to it, following the twists."</li>
     <li><b>"Mend"</b> " it by drawing the hook up from the ladder’s foot."</li>
     <li><b>"Pull"</b> " the red tag, and keep pulling."</li>
+    <li><b>"Cross"</b> " a cable again with the purple needle, if it doesn’t match the chart."</li>
   </ul>
 }

@@ -580,3 +580,44 @@ test "the swatch and the whole chart are on the first screen, of a phone either 
     expect tab.bounding_box(css(".sheet")).width > 290.0 and camera(tab).scale > 5.9
   }
 }
+
+fn is_purple(color: TestColor) -> Bool { color.a == 255 and color.b > color.g + 60 }
+
+// Whether there's anything purple across the top of the left plait's crossing in row 20.
+fn is_outlined(tab: BrowserTab) -> Bool {
+  List.filled_by(8, step => -4.7 + 0.1 * F64(step)).any(y => is_purple(color_at(tab, -11.3, y)))
+}
+
+test "the needle is dragged to a crossing, which is outlined on the swatch and the chart" {
+  tab = open_table()
+  tab.resize(1280, 800)
+  wait(200ms)
+  expect is_purple(color_at(tab, -12.5, 15.05)) and not is_outlined(tab)
+  point_at(tab, -12.5, 15.0)
+  tab.pointer_down()
+  point_at(tab, -11.3, -2.7)
+  wait(300ms)
+  expect caption(tab) == "Let go to choose this crossing, in row 20."
+  tab.pointer_up()
+  wait(1s)
+  expect caption(tab) == "Row 20, left group in front. 52 stitches must drop to free it."
+  expect is_outlined(tab) and is_on_chart_at(tab, ".chosen", 20, 3, right: 1.5)
+  expect color_at(tab, -12.5, 15.05).a == 0 and counts(tab) == ["0", "0"]
+  tab.click("Put needle back")
+  wait(1s)
+  expect is_purple(color_at(tab, -12.5, 15.05)) and not is_outlined(tab)
+}
+
+test "on a phone a finger drags the needle to a crossing, or taps one on the chart" {
+  tab = open_on_phone()
+  finger_down(tab, -10.8, 15.0)
+  pixel = camera(tab).pixel_at(Vector { x: -11.3, y: -2.7 })
+  tab.finger_move(css("canvas"), pixel.x, pixel.y)
+  tab.finger_up()
+  expect caption(tab).starts_with("Row 20, left group in front.")
+  cell = chart_pixel(tab, 13, 4)
+  tab.finger_down(css(".sheet"), cell.x, cell.y)
+  tab.finger_up()
+  wait(500ms)
+  expect caption(tab) == "Row 12, left group in front. 84 stitches must drop to free it."
+}

@@ -1,6 +1,7 @@
 // The line under the swatch, which says what has happened or what can be done next.
 import ./hands { Thing }
 import ./ladder
+import ./needle
 import ./repair
 import ./scene { Scene }
 import ./swatch { Swatch }
@@ -19,11 +20,20 @@ pub fn caption(scene: Scene, aim: Thing?) -> Text {
 
   if scene.hook.is_seeking() { return "Catch the ringed loop at the foot of a ladder." }
   if scene.hook.is_held { return "Got it. Now draw the hook up." }
+  if scene.needle.hand is some(place) {
+    crossing = needle.crossing_near(swatch, scene.cloth, place) else {
+      return "Take the needle to a crossing, or let go to put it back."
+    }
+
+    return "Let go to choose this crossing, in row {scene.chart.crossings[crossing].row}."
+  }
+
   match aim {
     some(:stitch(id)) => about_stitch(swatch, id)
     some(:hook) => "Drag the hook to the foot of a ladder, or click it to mend them all."
     some(:loose_end) => "Drag it away. The further you go, the faster the stitches pop."
-    none => about_swatch(swatch)
+    some(:needle) => "Drag the cable needle to a crossing that you’d like to cross again."
+    none => scene.needle.chosen.map(it => about_crossing(scene, it)) else about_swatch(swatch)
   }
 }
 

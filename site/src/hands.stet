@@ -3,6 +3,7 @@ import ./cloth { Grip }
 import ./hook { hook_length }
 import ./layout { Layout, heap_radius }
 import ./loose_end { Pull }
+import ./needle
 import ./scene { Holds, Scene, firm_stretch }
 import ./spans
 import ./vector { Vector }
@@ -16,7 +17,11 @@ const tap_reach = 0.6
 // How near the loose yarn counts as being on it.
 const yarn_reach = 1.2
 
-pub type Thing = stitch(Size) | loose_end | hook
+// How near the needle counts as being on it, on the bare table and where it lies over the wool.
+const bare_needle_reach = 2.0
+const needle_width = 0.8
+
+pub type Thing = stitch(Size) | loose_end | hook | needle
 
 pub fn thing_at(scene: Scene, place: Vector) -> Thing? {
   if scene.stitch_at(place) is some(id) { return :stitch(id) }
@@ -28,11 +33,13 @@ pub fn thing_at(scene: Scene, place: Vector) -> Thing? {
     place.is_near_line(ring, heap, 2.5) or place.distance_to(heap) < heap_radius + yarn_reach
   yarn = spans.from_swatch(scene) + spans.to_heap(scene)
   is_on_yarn = yarn.any(point => point.distance_to(place) < yarn_reach)
-  if is_on_tag or is_on_heap or is_on_yarn { :loose_end } else { none }
+  if is_on_tag or is_on_heap or is_on_yarn { return :loose_end }
+  if scene.needle.is_near(place, bare_needle_reach) { :needle } else { none }
 }
 
-// `offset` is how far a stitch had already been moved when it was picked up.
-data Hand { thing: Thing, offset: Vector, start: Vector, place: Vector, has_moved: Bool = false }
+// `offset` is how far a stitch had already been moved when it was picked up. The needle may lie
+// over something else, and then a drag moves the needle but a tap goes through to `tapped`.
+data Hand { thing: Thing, tapped: Thing, offset: Vector, start: Vector, place: Vector, has_moved: Bool = false }
 
 pub type Hands { down: Map<Int, Hand> = Map() }
 
@@ -41,12 +48,13 @@ pub fn Hands.new() -> Hands { Hands {} }
 pub fn Hands.is_empty(self) -> Bool { @down.size == 0 }
 
 pub fn Hands.press(edit self, scene: Scene, pointer: Int, place: Vector) {
-  thing = thing_at(scene, place) else return
+  tapped = thing_at(scene, place) else return
+  thing: Thing = if scene.needle.is_near(place, needle_width) { :needle } else { tapped }
 
   // Only the swatch has room for more than one hand.
   if thing is not :stitch(_) and @down.any((_, hand) => hand.thing == thing) { return }
   offset = if thing is :stitch(id) { scene.cloth.offset(id) } else { Vector {} }
-  @down[pointer] = Hand { thing, offset, start: place, place }
+  @down[pointer] = Hand { thing, tapped, offset, start: place, place }
 }
 
 pub fn Hands.move(edit self, pointer: Int, place: Vector) {
@@ -58,11 +66,19 @@ pub fn Hands.move(edit self, pointer: Int, place: Vector) {
 
 pub fn Hands.lift(edit self, edit scene: Scene, pointer: Int) {
   hand = @down.swap_remove(pointer) else return
-  if hand.has_moved { return }
-  match hand.thing {
+  if hand.has_moved {
+    if hand.thing == :needle {
+      scene.choose(needle.crossing_near(scene.swatch, scene.cloth, hand.place))
+    }
+
+    return
+  }
+
+  match hand.tapped {
     :stitch(id) => scene.touch(id)
     :loose_end => scene.pull_stitch()
     :hook => scene.mend_all()
+    :needle => {}
   }
 }
 
@@ -84,6 +100,7 @@ pub fn Hands.holds(self, layout: Layout) -> Holds {
       }
       :loose_end if hand.has_moved => holds.pull = hand.pull(layout.ring)
       :hook if hand.has_moved => holds.hook = hand.place
+      :needle if hand.has_moved => holds.needle = hand.place
       else => {}
     }
   }

@@ -8,8 +8,9 @@ const caption_room = 52.0
 
 pub data Layout {
   is_tall: Bool,
-  ring: Vector,  // Where the ring and the hook's tip rest.
+  ring: Vector,  // Where the ring, the hook's tip and the needle's middle rest.
   hook: Vector,
+  needle: Vector,
   heap: Vector,  // The heap's middle as it begins, and once it has all the yarn.
   whole_heap: Vector,
   top_left: Vector,  // The view has to show everything between these.
@@ -21,6 +22,7 @@ pub fn Layout.new(swatch_size: Vector, is_tall: Bool) -> Layout {
   right = swatch_size.x / 2.0
   bottom = swatch_size.y / 2.0
   hook = Vector { x: -6.0, y: bottom + 3.2 }
+  needle = Vector { x: -10.8, y: bottom + 2.8 }
   if is_tall {
     return Layout {
       is_tall,
@@ -28,6 +30,7 @@ pub fn Layout.new(swatch_size: Vector, is_tall: Bool) -> Layout {
       heap: Vector { x: -5.0, y: -bottom - 7.8 },
       whole_heap: Vector { y: -4.0 },
       hook,
+      needle,
       top_left: Vector { x: -right - 1.5, y: -bottom - 15.0 },
       bottom_right: Vector { x: right + 1.5, y: bottom + 5.0 },
     }
@@ -39,6 +42,7 @@ pub fn Layout.new(swatch_size: Vector, is_tall: Bool) -> Layout {
     heap: Vector { x: right + 8.3, y: 5.0 },
     whole_heap: Vector { x: 6.5, y: -2.0 },
     hook,
+    needle,
     top_left: Vector { x: -right - 3.2, y: -bottom - 3.5 },
     bottom_right: Vector { x: right + 15.5, y: bottom + 5.0 },
   }

@@ -44,6 +44,7 @@ pub data Holds {
   is_stretching: Bool = false,
   pull: Pull? = none,
   hook: Vector? = none,
+  needle: Vector? = none,
 }
 
 pub type Scene {
@@ -92,7 +93,7 @@ pub fn Scene.new(seed: Seed, has_mistakes: Bool = false) -> Scene {
     heap,
     loose_end: LooseEnd(layout.ring),
     hook: Hook(layout.hook),
-    needle: Needle(),
+    needle: Needle(layout.needle),
   }
 }
 
@@ -104,6 +105,7 @@ pub fn Scene.fit(edit self, canvas_size: Vector) {
   @heap = Heap(@swatch.fabric, @seed, is_turned: layout.is_tall)
   @loose_end.put_down(layout.ring)
   @hook.put_down(layout.hook)
+  @needle.put_down(layout.needle)
 }
 
 // The heap is dragged into the room that the last rows leave.
@@ -322,6 +324,7 @@ fn Scene.tick(edit self, holds: Holds) -> List<Change> {
   tugs = @tugs()
   move_cloth(edit @cloth, @swatch, changes, grips + tugs)
   if edit @unheld is some(unheld) { move_cloth(edit unheld, @swatch, changes, tugs) }
+  @needle.advance(tick_seconds, @swatch.fabric, @cloth, holds.needle, @layout.needle)
   @calm_ticks = if holds != Holds {} or @is_stirring() { 0 } else { @calm_ticks + 1 }
   changes
 }
@@ -404,5 +407,6 @@ fn Scene.is_stirring(self) -> Bool {
     or @stretch_left > 0.0
     or @loose_end.is_moving(@layout.ring)
     or @hook.is_moving(@layout.hook)
+    or @needle.is_moving()
     or @cloth.is_moving()
 }

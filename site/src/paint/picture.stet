@@ -5,6 +5,7 @@ import ../hands { Thing }
 import ../layout { Camera }
 import ../scene { Scene }
 import ./brush { Brush }
+import ./cable_needle
 import ./crochet_hook
 import ./knitting
 import ./marks
@@ -30,6 +31,7 @@ pub fn Painter.paint(edit self, scene: Scene, aim: Thing?) {
   @pile.paint(@brush, scene.heap, scene.swatch.pulled_count(), scene.heap_middle())
   strand.paint(@brush, scene)
   pops.paint(@brush, scene.pops)
+  cable_needle.paint(@brush, scene)
   if aim is some(:stitch(id)) { marks.paint_aim(@brush, scene, id) }
   if scene.hook.is_seeking() { marks.paint_feet(@brush, scene) }
   crochet_hook.paint(@brush, scene.hook)
