@@ -621,3 +621,35 @@ test "on a phone a finger drags the needle to a crossing, or taps one on the cha
   wait(500ms)
   expect caption(tab) == "Row 12, left group in front. 84 stitches must drop to free it."
 }
+
+// The crossing's middle is at (-11.3, -2.7), where only its front group shows.
+test "crossing again is seen to swap the groups, and leaves the yarn and the chart alone" {
+  set_time_limit(2m)
+  tab = open_table()
+  (left, right) =
+    (TestColor { r: 184, g: 73, b: 47, a: 255 }, TestColor { r: 44, g: 88, b: 112, a: 255 })
+  click_on_chart(tab, 20, 3)
+  expect tab.is_disabled("Cross it again")
+  tab.click("Drop this cable")
+  wait(2s)
+  expect figures(tab) == ["27,608 mm", "1,296 mm", "200 mm", "29,104 mm"]
+  expect counts(tab) == ["0", "52"] and shows_near_crossing(tab, left)
+  expect not shows_near_crossing(tab, right)
+
+  tab.click("Cross it again")
+  wait(1s)
+  expect figures(tab) == ["27,608 mm", "1,296 mm", "200 mm", "29,104 mm"]
+  expect counts(tab) == ["1", "52"] and shows_near_crossing(tab, right)
+  expect not shows_near_crossing(tab, left)
+
+  tab.click("Mend ladders")
+  wait(4s)
+  expect figures(tab) == ["28,904 mm", "0 mm", "200 mm", "29,104 mm"]
+  expect counts(tab) == ["1", "52"] and not shows_near_crossing(tab, right)
+  expect needle_message(tab).starts_with("Row 20, right group") and charted_twists(tab) == (29, 24)
+}
+
+// The ladders push the crossing a little to one side.
+fn shows_near_crossing(tab: BrowserTab, color: TestColor) -> Bool {
+  [-12.3, -11.8, -11.3, -10.8].any(x => color_at(tab, x, -2.7) == color)
+}

@@ -10,27 +10,33 @@ pub const needle_reach = 2.6
 // It chooses a crossing from this far off one of its stitches.
 const choosing_reach = 1.8
 
-// `place` is its middle.
+const swing_seconds = 0.8
+
+// `place` is its middle. `swing` falls from 1 to 0 as its crossing's groups are seen to change over.
 pub type Needle {
   pub readonly place: Vector,
   pub readonly chosen: Size? = none,
   pub readonly hand: Vector? = none,
+  pub readonly swing: F64 = 0.0,
   is_settled: Bool = true,
 }
 
 pub fn Needle.new(place: Vector) -> Needle { Needle { place } }
 
 pub fn Needle.choose(edit self, crossing: Size?) {
+  if crossing != @chosen { @swing = 0.0 }
   @chosen = crossing
   @is_settled = false
 }
+
+pub fn Needle.start_swing(edit self) { @swing = 1.0 }
 
 // The table has been laid out afresh. A crossing is still where it was.
 pub fn Needle.put_down(edit self, place: Vector) {
   if @chosen is none { @place = place }
 }
 
-pub fn Needle.is_moving(self) -> Bool { not @is_settled }
+pub fn Needle.is_moving(self) -> Bool { not @is_settled or @swing > 0.0 }
 
 pub fn Needle.is_near(self, place: Vector, reach: F64) -> Bool {
   half = Vector { x: needle_reach }
@@ -47,6 +53,7 @@ pub fn Needle.advance(
   rest: Vector,
 ) {
   @hand = hand
+  @swing = max(@swing - seconds / swing_seconds, 0.0)
   home = @chosen.map(crossing => outline_of(fabric, cloth, crossing).foot()) else rest
   @place = @place.toward(hand else home, settling(seconds, if hand is none { 12.0 } else { 40.0 }))
   @is_settled = hand is none and @place.distance_to(home) < 0.01

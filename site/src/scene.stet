@@ -197,6 +197,7 @@ pub fn Scene.recross(edit self) {
 
   if not @swatch.recross(@needle.chosen else return) { return }
   @shape = Shape(@swatch.fabric, wrong: @swatch.wrong)
+  @needle.start_swing()
 }
 
 // Asking again holds the swatch wide for longer, from wherever its edges have got to.
