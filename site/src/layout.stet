@@ -31,8 +31,8 @@ pub fn Layout.new(swatch_size: Vector, is_tall: Bool) -> Layout {
       whole_heap: Vector { y: -4.0 },
       hook,
       needle,
-      top_left: Vector { x: -right - 1.5, y: -bottom - 15.0 },
-      bottom_right: Vector { x: right + 1.5, y: bottom + 5.0 },
+      top_left: Vector { x: -right - 3.2, y: -bottom - 15.0 },
+      bottom_right: Vector { x: right + 3.2, y: bottom + 5.0 },
     }
   }
 

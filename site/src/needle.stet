@@ -12,7 +12,8 @@ const choosing_reach = 1.8
 
 const swing_seconds = 0.8
 
-// `place` is its middle. `swing` falls from 1 to 0 as its crossing's groups are seen to change over.
+// `place` is its middle. `swing` falls from 1 to 0 as its crossing's groups are seen to change
+// over.
 pub type Needle {
   pub readonly place: Vector,
   pub readonly chosen: Size? = none,

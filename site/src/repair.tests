@@ -1,6 +1,7 @@
 // The ticket's cases. It counts columns from 1, and these count them from 0.
 import ./commands { Command }
 import ./scene { Holds, Scene }
+import ./vector { Vector }
 
 fn settle(edit scene: Scene) {
   for _ in 0..600 {
@@ -143,4 +144,16 @@ test "a cursor that's on no crossing leaves the needle where it is, and it can b
   expect scene.needle.chosen == a
   press(edit scene, :put_back)
   expect [Command.put_back, :drop_cable, :recross].all(command => not command.is_possible(scene))
+}
+
+test "a dropped cable doesn't spread the swatch out of view, however the table is laid out" {
+  var scene = Scene(6)
+  scene.fit(Vector { x: each(400.0, 1600.0), y: 800.0 })
+  choose(edit scene, each(4, 20), each(3, 27))
+  press(edit scene, :drop_cable)
+  for id in 0..scene.swatch.attached {
+    expect scene.layout.top_left.x + 0.5
+      < scene.cloth.place(id).x
+      < scene.layout.bottom_right.x - 0.5
+  }
 }

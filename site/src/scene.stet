@@ -178,6 +178,7 @@ pub fn Scene.drop_cable(edit self) {
       and any id in @swatch.fabric.cables[crossing].first..@swatch.fabric.cables[crossing].end {
         @swatch.states[id] == :knitted and is_at_or_over(@swatch, other, id)
       }
+
     @is_doomed(other) == ((old self).is_doomed(other) or is_in_the_way)
   }
 
