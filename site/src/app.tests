@@ -1,4 +1,4 @@
-import test_tabs { BrowserTab, TestColor, css, open_blank_tab, open_tab, wait }
+import test_tabs { BrowserTab, TestColor, becomes_true, css, open_blank_tab, open_tab, wait }
 import ./layout { Camera, Layout }
 import ./vector { Vector }
 
@@ -151,6 +151,7 @@ test "unravelling can be stopped, goes on to the last stitch, and can all be kni
   wait(13s)
   expect figures(tab) == ["28,904 mm", "0 mm", "200 mm", "29,104 mm"]
   expect has_wool_at(tab, -8.0, 0.0) and wool_around(tab, 24.0, 5.0) < 4
+  expect counts(tab) == ["0", "1,122"] and celebration(tab).is_empty()
 }
 
 // How many of nine points round a place have wool on them.
@@ -312,11 +313,11 @@ test "sound is on until it's switched off, which is remembered" {
   expect not tab.is_checked("Sound")
 }
 
-fn open_on_phone() -> BrowserTab {
+fn open_on_phone(address: Str = "/") -> BrowserTab {
   tab = open_blank_tab()
   tab.add_touch_screen()
   tab.resize(360, 740)
-  tab.visit("/")
+  tab.visit(address)
   tab.set_frame_rate(10)
   wait(300ms)
   tab
@@ -652,4 +653,44 @@ test "crossing again is seen to swap the groups, and leaves the yarn and the cha
 // The ladders push the crossing a little to one side.
 fn shows_near_crossing(tab: BrowserTab, color: TestColor) -> Bool {
   [-12.3, -11.8, -11.3, -10.8].any(x => color_at(tab, x, -2.7) == color)
+}
+
+fn celebration(tab: BrowserTab) -> List<Text> { tab.texts(css(".finish span")) }
+
+test "fixing the three mistakes is celebrated once it's all mended, and it can still be played with" {
+  set_time_limit(2m)
+  tab = open_table("/?swatch=6&mistakes=on")
+  for _ in 0..3 {
+    for label in ["Show me one", "Drop this cable"] { tab.click(label) }
+    wait(1.5s)
+    tab.click("Cross it again")
+  }
+
+  expect counts(tab) == ["0", "176"] and celebration(tab).is_empty()
+  expect tab.is_disabled("Show me one")
+  tab.click("Mend ladders")
+  expect becomes_true(10s, () => tab.is_visible("Every cable is right!"))
+  expect celebration(tab) == ["176 stitches undone. Fewest possible: 176."]
+
+  click_at(tab, -14.5, -10.6)
+  wait(500ms)
+  expect celebration(tab).is_empty()
+  tab.press("m")
+  wait(1.5s)
+  expect celebration(tab) == ["179 stitches undone. Fewest possible: 176."]
+  tab.click("Another swatch")
+  expect tab.value("Swatch number") != "6" and tab.address().ends_with("&mistakes=on")
+  expect counts(tab) == ["3", "0"] and celebration(tab).is_empty()
+}
+
+test "ripping it all back finishes too, and a phone shows that however it's scrolled" {
+  set_time_limit(2m)
+  tab = open_on_phone(address: "/?swatch=6&mistakes=on")
+  tab.click("Unravel it all")
+  wait(16s)
+  expect counts(tab) == ["0", "1,122"] and celebration(tab).is_empty()
+  tab.click("Knit it back")
+  wait(13s)
+  expect celebration(tab) == ["1,122 stitches undone. Fewest possible: 176."]
+  expect tab.bounding_box(css("canvas")).y < 0.0 and tab.bounding_box(css(".note")).y >= 0.0
 }

@@ -21,9 +21,8 @@ pub fn caption(scene: Scene, aim: Thing?) -> Text {
   if scene.hook.is_seeking() { return "Catch the ringed loop at the foot of a ladder." }
   if scene.hook.is_held { return "Got it. Now draw the hook up." }
   if scene.needle.hand is some(place) {
-    crossing = needle.crossing_near(swatch, scene.cloth, place) else {
-      return "Take the needle to a crossing, or let go to put it back."
-    }
+    crossing = needle.crossing_near(swatch, scene.cloth, place)
+      else return "Take the needle to a crossing, or let go to put it back."
 
     return "Let go to choose this crossing, in row {scene.chart.crossings[crossing].row}."
   }
@@ -33,6 +32,7 @@ pub fn caption(scene: Scene, aim: Thing?) -> Text {
     some(:hook) => "Drag the hook to the foot of a ladder, or click it to mend them all."
     some(:loose_end) => "Drag it away. The further you go, the faster the stitches pop."
     some(:needle) => "Drag the cable needle to a crossing that you’d like to cross again."
+    none if scene.is_finished() => "It matches the chart. You can still pull it to pieces."
     none => scene.needle.chosen.map(it => about_crossing(scene, it)) else about_swatch(swatch)
   }
 }

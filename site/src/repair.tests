@@ -1,5 +1,6 @@
 // The ticket's cases. It counts columns from 1, and these count them from 0.
 import ./commands { Command }
+import ./design { Seed }
 import ./scene { Holds, Scene }
 import ./vector { Vector }
 
@@ -156,4 +157,35 @@ test "a dropped cable doesn't spread the swatch out of view, however the table i
       < scene.cloth.place(id).x
       < scene.layout.bottom_right.x - 0.5
   }
+}
+
+// This leaves the cloth to settle or not, which keeps a test of many swatches quick.
+fn work(edit scene: Scene, command: Command) {
+  expect command.is_possible(scene) and not scene.is_finished()
+  command.run(edit scene, 0)
+  while scene.is_busy() { scene.advance(0.1, Holds {}) }
+}
+
+test "case 7: fixing the three from the top down finishes, with the fewest undone" (seed: Seed) {
+  set_time_limit(2m)
+  var scene = Scene(seed, has_mistakes: true)
+  expect counts(scene) == (0, 3) and tally(scene) == tally(Scene(seed))
+  expect scene.swatch.fabric == Scene(seed).swatch.fabric and not Scene(seed).is_finished()
+  for _ in 0..3 {
+    for command in [Command.show_wrong, :drop_cable, :recross] { work(edit scene, command) }
+  }
+
+  expect counts(scene) == (scene.fewest, 0)
+  work(edit scene, :mend)
+  expect scene.is_finished() and counts(scene) == (scene.fewest, 0)
+  expect scene.shape == Scene(seed).shape
+}
+
+test "case 8: unravelling it all and knitting it back finishes too" {
+  var scene = Scene(6, has_mistakes: true)
+  press(edit scene, :unravel)
+  expect counts(scene) == (1_122, 0) and not scene.is_finished()
+  press(edit scene, :knit_back)
+  expect counts(scene) == (1_122, 0) and scene.is_finished()
+  expect scene.fewest == Scene(6, has_mistakes: true).fewest
 }

@@ -10,6 +10,7 @@ import ./loose_end { LooseEnd, Pull, Winding }
 import ./mistakes { mistakes_in }
 import ./needle { Needle }
 import ./pace { Pace }
+import ./repair
 import ./runs { Runs }
 import ./shape { Shape }
 import ./swatch { Swatch, is_open, is_same_knitting, keeps_twists }
@@ -50,6 +51,7 @@ pub data Holds {
 pub type Scene {
   pub readonly seed: Seed,
   pub readonly has_mistakes: Bool,  // Whether it was knitted with some, even if they're now fixed.
+  pub readonly fewest: Size,  // No way of fixing those mistakes undoes fewer stitches than this.
   pub readonly chart: Chart,
   pub readonly swatch: Swatch,
   pub readonly shape: Shape,
@@ -74,6 +76,9 @@ pub type Scene {
   claim if @needle.chosen is some(crossing) { crossing < @swatch.fabric.cables.size }
 
 pub fn Scene.new(seed: Seed, has_mistakes: Bool = false) -> Scene {
+  claim result.swatch.undone == 0 and result.swatch.states.all(state => state == :knitted)
+  claim if not has_mistakes { result.swatch.wrong.is_empty() }
+
   chart = Design(seed).chart()
   fabric = chart.knit()
   mistakes = if has_mistakes { mistakes_in(fabric, seed) } else { [] }
@@ -85,6 +90,7 @@ pub fn Scene.new(seed: Seed, has_mistakes: Bool = false) -> Scene {
   Scene {
     seed,
     has_mistakes,
+    fewest: repair.in_the_way(swatch, mistakes).size,
     chart,
     swatch,
     shape,
@@ -394,6 +400,13 @@ fn Scene.tugs(self) -> List<Grip> {
   if @swatch.attached == 0 or @loose_end.tension < 0.2 { return [] }
   id = @swatch.attached - 1
   [Grip { id, offset: (@loose_end.ring - @cloth.place(id)).with_length(0.6 * @loose_end.tension) }]
+}
+
+pub fn Scene.is_finished(self) -> Bool {
+  claim result
+    == (@has_mistakes and @swatch.wrong.size == 0 and every state in @swatch.states { state == :knitted })
+
+  @has_mistakes and @swatch.wrong.is_empty() and @swatch.states.all(state => state == :knitted)
 }
 
 // Whether stitches are coming and going.

@@ -2,6 +2,7 @@
 import browser
 import ./caption { caption }
 import ./choices
+import ./finish { Finish }
 import ./keys
 import ./layout { Camera }
 import ./paint/picture { Painter, Setup }
@@ -17,6 +18,7 @@ pub view Stage() {
   <div class="table-top">
     <Canvas/>
     <p role="status" aria-busy={play.scene.is_busy()}>{caption(play.scene, play.aim)}</p>
+    <Finish/>
   </div>
 }
 
