@@ -189,3 +189,37 @@ test "case 8: unravelling it all and knitting it back finishes too" {
   expect counts(scene) == (1_122, 0) and scene.is_finished()
   expect scene.fewest == Scene(6, has_mistakes: true).fewest
 }
+
+type Move = drop(crossing: u8) | recross(crossing: u8) | mend | pull(stitches: u8) | knit_back
+type Moves = List<Move> where it.size <= 12
+
+fn free(edit swatch: Swatch, crossing: Size) {
+  for id in swatch.fabric.cables[crossing].ids() {
+    while ladder.run_toward(edit swatch, id) is not none {}
+  }
+}
+
+test "however the mistakes come to be fixed, no fewer than the fewest are undone" (
+  seed: Seed,
+  moves: Moves,
+) {
+  scene = Scene(seed, has_mistakes: true)
+  var swatch = scene.swatch
+  for move in moves {
+    match move {
+      :drop(luck) => free(edit swatch, Int(luck) % swatch.fabric.cables.size)
+      :recross(luck) => _ = swatch.recross(Int(luck) % swatch.fabric.cables.size)
+      :mend => for id in 0..swatch.attached { _ = swatch.hook(id) }
+      :pull(stitches) => for _ in 0..Int(stitches) * 4 { _ = swatch.pull() }
+      :knit_back => while swatch.knit_back() is not none {}
+    }
+  }
+
+  while highest_wrong(scene.chart, swatch) is some(crossing) {
+    (undone, to_drop) = (swatch.undone, in_the_way(swatch, [crossing]).size)
+    free(edit swatch, crossing)
+    expect swatch.undone == undone + to_drop and swatch.recross(crossing)
+  }
+
+  expect swatch.undone >= scene.fewest
+}

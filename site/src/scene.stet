@@ -404,7 +404,9 @@ fn Scene.tugs(self) -> List<Grip> {
 
 pub fn Scene.is_finished(self) -> Bool {
   claim result
-    == (@has_mistakes and @swatch.wrong.size == 0 and every state in @swatch.states { state == :knitted })
+    == (@has_mistakes
+      and @swatch.wrong.size == 0
+      and every state in @swatch.states { state == :knitted })
 
   @has_mistakes and @swatch.wrong.is_empty() and @swatch.states.all(state => state == :knitted)
 }

@@ -19,6 +19,9 @@ type Step =
   | tap(Across, Down)
   | take_hook(Finger)
   | take_ring(Finger)
+  | take_needle(Finger)
+  | drop_cable(luck: u8)
+  | recross
   | run(Command, luck: u16)
   | turn_screen(is_tall: Bool)
 
@@ -40,15 +43,23 @@ fn take_step(edit scene: Scene, edit hands: Hands, step: Step) {
     }
     :take_hook(finger) => hands.press(scene, finger, scene.layout.hook)
     :take_ring(finger) => hands.press(scene, finger, scene.loose_end.ring)
+    :take_needle(finger) => hands.press(scene, finger, scene.needle.place)
+    // The top crossings come free within a step or two, so later steps can cross them again.
+    :drop_cable(luck) => {
+      cables = scene.swatch.fabric.cables.sorted_by(cable => -cable.first)
+      scene.choose(scene.swatch.fabric.cables.find(cables[Int(luck) % 6]))
+      scene.drop_cable()
+    }
+    :recross => Command.recross.run(edit scene, 0)
     :run(command, luck) => command.run(edit scene, luck)
     :turn_screen(is_tall) => scene.fit(Vector { x: if is_tall { 400.0 } else { 1600.0 }, y: 800.0 })
   }
 }
 
-data Model { states: List<State>, undone: Int = 0 }
+data Model { states: List<State>, wrong: Set<Size>, undone: Int = 0 }
 
 // Replays changes on a plain list of states, and checks each against the brief's rule.
-fn replay(edit model: Model, swatch: Swatch, changes: [Change]) {
+fn replay(edit model: Model, chart: Chart, swatch: Swatch, changes: [Change]) {
   edit states = model.states
   stitches = swatch.fabric.stitches
   for change in changes {
@@ -63,9 +74,27 @@ fn replay(edit model: Model, swatch: Swatch, changes: [Change]) {
       :pulled => :pulled
       :hooked | :knitted_back => if has_footing { :knitted } else { :dropped }
     }
+
+    if change.kind == :pulled {
+      model.wrong.retain(crossing => states_of(states, chart, crossing).any(it => it != :pulled))
+    }
   }
 
-  expect states == swatch.states and model.undone == swatch.undone
+  expect states == swatch.states and model.undone == swatch.undone and model.wrong == swatch.wrong
+}
+
+fn states_of(states: [State], chart: Chart, at: Size) -> List<State> {
+  crossing = chart.crossings[at]
+  List.filled_by(
+    crossing.left + crossing.right,
+    step => states[chart.id_at(crossing.row, crossing.column + step)],
+  )
+}
+
+fn recross(edit model: Model, chart: Chart, crossing: Size) {
+  states = states_of(model.states, chart, crossing)
+  if states.has(:knitted) or not states.has(:dropped) { return }
+  if not model.wrong.swap_remove(crossing) { model.wrong.add(crossing) }
 }
 
 // Lets time pass until nothing moves, which it has to do within a minute.
@@ -80,18 +109,23 @@ fn settle(edit scene: Scene, frames_a_second: Int = 60) {
 
 test "whatever three hands and the buttons do at once, the rules hold and it can all be put right" (
   seed: Seed,
+  has_mistakes: Bool,
   steps: Session,
   frames: Frames,
 ) {
   set_time_limit(2m)
-  var scene = Scene(seed), hands = Hands()
+  var scene = Scene(seed, has_mistakes: has_mistakes), hands = Hands()
   whole = scene.swatch
-  var model = Model { states: whole.states }
+  var model = Model { states: whole.states, wrong: whole.wrong }
   for step in steps {
+    if step is :recross | :run(:recross, _) and scene.needle.chosen is some(crossing) {
+      recross(edit model, scene.chart, crossing)
+    }
+
     take_step(edit scene, edit hands, step)
     for _ in 0..3 * frames {
       changes = scene.advance(0.1 / F64(frames), hands.holds(scene.layout))
-      replay(edit model, scene.swatch, changes)
+      replay(edit model, scene.chart, scene.swatch, changes)
       expect scene.swatch.yarn.knitted + scene.swatch.yarn.loose() == whole.total_length()
     }
   }
@@ -100,7 +134,10 @@ test "whatever three hands and the buttons do at once, the rules hold and it can
   settle(edit scene)
   scene.mend_all()
   settle(edit scene)
-  expect look_alike(scene.swatch, whole)
+  var still_wrong = List<Size>()
+  for crossing in model.wrong { still_wrong.push(crossing) }
+  expect look_alike(scene.swatch, Swatch(whole.fabric, mistakes: still_wrong))
+  expect scene.is_finished() == (has_mistakes and still_wrong.is_empty())
 }
 
 // Gives each step 0.3 s, in frames of these lengths, and then lets go. Returns all that happened.
