@@ -88,7 +88,10 @@ view Cross(symbol: Symbol) {
 
   <g class="crossing">
     <path class="knit" d={area.path()}/>
-    <path class="behind {symbol.behind.name}" d={area.band(symbol.in_front.opposite(), 1.0 - symbol.share)}/>
+    <path
+      class="behind {symbol.behind.name}"
+      d={area.band(symbol.in_front.opposite(), 1.0 - symbol.share)}
+    />
     <path class="front from-{symbol.in_front.name}" d={area.band(symbol.in_front, symbol.share)}/>
   </g>
 }

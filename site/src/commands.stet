@@ -16,7 +16,7 @@ pub table Command | label: Str                          | stop_label: Str | key:
   show_wrong      | "Show me one"                       | ""              | "w"          | false
   drop_cable      | "Drop this cable"                   | ""              | "l"          | false
   recross         | "Cross it again"                    | ""              | "x"          | false
-  put_back        | "Put needle back"               | ""              | "b"          | false
+  put_back        | "Put needle back"                   | ""              | "b"          | false
 }
 
 pub fn Command.is_running(self, scene: Scene) -> Bool {

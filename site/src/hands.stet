@@ -39,7 +39,14 @@ pub fn thing_at(scene: Scene, place: Vector) -> Thing? {
 
 // `offset` is how far a stitch had already been moved when it was picked up. The needle may lie
 // over something else, and then a drag moves the needle but a tap goes through to `tapped`.
-data Hand { thing: Thing, tapped: Thing, offset: Vector, start: Vector, place: Vector, has_moved: Bool = false }
+data Hand {
+  thing: Thing,
+  tapped: Thing,
+  offset: Vector,
+  start: Vector,
+  place: Vector,
+  has_moved: Bool = false,
+}
 
 pub type Hands { down: Map<Int, Hand> = Map() }
 
@@ -65,6 +72,8 @@ pub fn Hands.move(edit self, pointer: Int, place: Vector) {
 }
 
 pub fn Hands.lift(edit self, edit scene: Scene, pointer: Int) {
+  claim identical(scene.swatch, old scene.swatch)
+
   hand = @down.swap_remove(pointer) else return
   if hand.has_moved {
     if hand.thing == :needle {

@@ -2,7 +2,7 @@
 import ./cloth { Cloth }
 import ./ladder { has_ladder, is_foot }
 import ./pace { Pace }
-import ./swatch { Swatch, is_same_knitting }
+import ./swatch { Swatch, is_only_laddered }
 import ./vector { Vector, settling }
 
 pub const hook_length = 13.0
@@ -58,7 +58,7 @@ pub fn Hook.advance(
   hand: Vector?,
   rest: Vector,
 ) -> List<Size> {
-  claim is_same_knitting(old swatch, swatch) and swatch.attached == old swatch.attached
+  claim is_only_laddered(old swatch, swatch)
 
   // It only mends, and only the ladder that it's in.
   claim every id, state in swatch.states {

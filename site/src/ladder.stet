@@ -1,7 +1,7 @@
 // A ladder is a run of dropped stitches in one wale. These functions find their way along it by the
 // links between loops, and never by rows and columns.
 import ./fabric
-import ./swatch { Swatch, is_same_knitting }
+import ./swatch { Swatch, is_only_laddered }
 
 // Whether a ladder to `target` would take in the stitch `id`.
 pub spec fn is_at_or_over(swatch: Swatch, id: Int, target: Int) -> Bool {
@@ -44,7 +44,7 @@ pub fn path_to(swatch: Swatch, target: Size) -> List<Size> {
 // returns none once the ladder has reached `target` or the cast-on.
 pub fn run_toward(edit swatch: Swatch, target: Size) -> Size? {
   require target < swatch.states.size
-  claim is_same_knitting(old swatch, swatch) and swatch.attached == old swatch.attached
+  claim is_only_laddered(old swatch, swatch)
   claim if result is some(id) {
     is_at_or_over(swatch, id, target) and (old swatch).states[id] == :knitted
   }
@@ -180,7 +180,8 @@ pub proof fn foot_is_lowest(swatch: Swatch, low: Size, foot: Size) {
 // No harm is for good: whatever has been dropped, the hook puts it back exactly as it was. Only the
 // count of undone stitches remembers.
 pub proof fn hook_undoes_drop(swatch: Swatch, id: Size) {
-  require id < swatch.states.size
+  require id < swatch.states.size and swatch.undone < Int.max_value()
+
   spec after = drop_and_hook(swatch, id)
   claim after.fabric == swatch.fabric and after.states == swatch.states
   claim after.attached == swatch.attached and after.yarn == swatch.yarn

@@ -1,7 +1,7 @@
 // The loose end, which runs from the last stitch through a wooden ring to the heap.
 import ./ladder { has_ladder }
 import ./pace { Pace }
-import ./swatch { Swatch, is_same_knitting }
+import ./swatch { Swatch, is_same_knitting, keeps_twists }
 import ./vector { Vector, settling }
 
 // A hand takes up this much slack before anything gives.
@@ -65,7 +65,8 @@ pub fn LooseEnd.advance(
   pull: Pull?,
   rest: Vector,
 ) -> List<Size> {
-  claim is_same_knitting(old swatch, swatch)
+  claim is_same_knitting(old swatch, swatch) and keeps_twists(old swatch, swatch)
+  claim swatch.wrong.size < old swatch.wrong.size or identical(swatch.wrong, old swatch.wrong)
   spec is_knitting_back = pull is none and old @winding == :back
   claim if is_knitting_back {
     swatch.attached >= old swatch.attached

@@ -51,12 +51,53 @@ pub fn in_the_way(swatch: Swatch, crossings: [Size]) -> Set<Size> {
   }
 
   var found = Set<Size>()
-  for crossing in crossings {
-    cable = swatch.fabric.cables[crossing]
-    for own in cable.first..cable.end {
-      found.extend(swatch.fabric.wale(own).filter(id => id >= own and swatch.is_knitted(id)))
+  for at, crossing in crossings {
+    invariant every id in found { id < swatch.states.size }
+    invariant every id, state in swatch.states {
+      found.has(id)
+        == (state == :knitted and any done in crossings[..at] { hangs_on(swatch, id, done) })
     }
+
+    found.add_all(knitted_over(swatch, crossing))
   }
 
   found
+}
+
+fn knitted_over(swatch: Swatch, crossing: Size) -> Set<Size> {
+  require crossing < swatch.fabric.cables.size
+  claim every id in result { id < swatch.states.size }
+  claim every id, state in swatch.states {
+    result.has(id) == (state == :knitted and hangs_on(swatch, id, crossing))
+  }
+
+  cable = swatch.fabric.cables[crossing]
+  var found = Set<Size>()
+  for own in cable.first..cable.end {
+    invariant every id in found { id < swatch.states.size }
+    invariant every id, state in swatch.states {
+      found.has(id)
+        == (state == :knitted and any done in cable.first..own { is_at_or_over(swatch, id, done) })
+    }
+
+    found.extend(swatch.fabric.wale(own).filter(id => id >= own and swatch.is_knitted(id)))
+  }
+
+  found
+}
+
+// There's no short cut. While a stitch that hangs on a crossing is knitted, so is one of the
+// crossing's own, and its twist can't change.
+pub proof fn all_in_the_way_must_go(swatch: Swatch, crossing: Size, id: Size) {
+  require crossing < swatch.fabric.cables.size and id < swatch.states.size
+  require swatch.states[id] == :knitted and hangs_on(swatch, id, crossing)
+
+  spec cable = swatch.fabric.cables[crossing]
+  claim any own in cable.first..cable.end { swatch.states[own] == :knitted }
+
+  prove every own in cable.first..cable.end {
+    if is_at_or_over(swatch, id, own) { swatch.states[own] == :knitted }
+  } by {
+    if is_at_or_over(swatch, id, own) { ladder.knitted_all_the_way_down(swatch, own, id) }
+  }
 }

@@ -2,7 +2,7 @@
 import ./cloth { Cloth }
 import ./ladder { has_ladder, is_at_or_over, is_run_out }
 import ./pace { Pace }
-import ./swatch { Swatch, is_same_knitting }
+import ./swatch { Swatch, is_only_laddered }
 
 const stitches_per_second = 22.0
 
@@ -45,7 +45,14 @@ pub fn Runs.free(edit self, swatch: Swatch, id: Size) {
   @targets.push(id)
 }
 
-pub fn Runs.stop(edit self, wale: [Size]) {
+// Stops any run in these stitches' wales.
+pub fn Runs.stop_at(edit self, swatch: Swatch, ids: [Size]) {
+  claim every target in @targets { (old @targets).has(target) }
+
+  for id in ids { @stop(swatch.fabric.wale(id)) }
+}
+
+fn Runs.stop(edit self, wale: [Size]) {
   claim every target: Size {
     @targets.has(target) == ((old @targets).has(target) and not wale.has(target))
   }
@@ -92,12 +99,12 @@ pub spec fn have_run(runs: Runs, before: Swatch, later: Runs, after: Swatch) -> 
 
 // Returns the stitches that it dropped.
 pub fn Runs.advance(edit self, seconds: F64, edit swatch: Swatch) -> List<Size> {
-  claim is_same_knitting(old swatch, swatch) and swatch.attached == old swatch.attached
+  claim is_only_laddered(old swatch, swatch)
   claim have_run(old self, old swatch, self, swatch)
 
   var dropped = List<Size>()
   for _ in 0..@pace.steps(seconds, stitches_per_second) {
-    invariant is_same_knitting(old swatch, swatch) and swatch.attached == old swatch.attached
+    invariant is_only_laddered(old swatch, swatch)
     invariant have_run(old self, old swatch, self, swatch)
 
     dropped.append(@step(edit swatch))
@@ -107,7 +114,7 @@ pub fn Runs.advance(edit self, seconds: F64, edit swatch: Swatch) -> List<Size> 
 }
 
 fn Runs.step(edit self, edit swatch: Swatch) -> List<Size> {
-  claim is_same_knitting(old swatch, swatch) and swatch.attached == old swatch.attached
+  claim is_only_laddered(old swatch, swatch)
   claim have_run(old self, old swatch, self, swatch)
 
   var dropped = List<Size>()

@@ -105,6 +105,8 @@ pub fn Scene.new(seed: Seed, has_mistakes: Bool = false) -> Scene {
 
 // Lays the table out for a canvas of this size.
 pub fn Scene.fit(edit self, canvas_size: Vector) {
+  claim identical(@swatch, old @swatch)
+
   layout = Layout.best(@shape.size, canvas_size)
   if layout == @layout { return }
   @layout = layout
@@ -347,15 +349,11 @@ fn Scene.work_stitches(edit self, holds: Holds) -> List<Change> {
   hooked = @hook.advance(tick_seconds, edit @swatch, @cloth, holds.hook, @layout.hook)
 
   // The hook catches a ladder that's still running, or the two could undo each other for ever.
-  for id in hooked {
-    invariant drops_only_the_doomed(old self, self) and starts_no_ladder(old self, self)
+  @runs.stop_at(@swatch, hooked)
 
-    @runs.stop(@swatch.fabric.wale(id))
-  }
-
-  was_wrong = @swatch.wrong
+  wrong_count = @swatch.wrong.size
   wound = @loose_end.advance(tick_seconds, edit @swatch, holds.pull, @layout.ring)
-  if @swatch.wrong != was_wrong { @shape = Shape(@swatch.fabric, wrong: @swatch.wrong) }
+  if @swatch.wrong.size < wrong_count { @shape = Shape(@swatch.fabric, wrong: @swatch.wrong) }
   dropped.map(id => @change(:dropped, id))
     + hooked.map(id => @change(:hooked, id))
     + wound.map(id => @change(if id < @swatch.attached { :knitted_back } else { :pulled }, id))

@@ -69,6 +69,13 @@ pub spec fn is_same_knitting(before: Swatch, after: Swatch) -> Bool {
       == before.yarn.knitted + before.yarn.in_ladders + before.yarn.in_heap
 }
 
+// Whether nothing has been pulled, knitted back or crossed again, though ladders may have changed.
+pub spec fn is_only_laddered(before: Swatch, after: Swatch) -> Bool {
+  is_same_knitting(before, after)
+    and after.attached == before.attached
+    and identical(after.wrong, before.wrong)
+}
+
 // Whether each crossing has the twist that it had, but for those that are now pulled right out.
 pub spec fn keeps_twists(before: Swatch, after: Swatch) -> Bool {
   every crossing, cable in after.fabric.cables {
@@ -164,6 +171,7 @@ pub fn Swatch.is_lowest_rung(self, id: Size) -> Bool {
 pub fn Swatch.pull(edit self) -> Size? {
   claim (result is none) == (old @attached == 0)
   claim keeps_twists(old self, self)
+  claim @wrong.size < old @wrong.size or identical(@wrong, old @wrong)
   claim if result is none { identical(self, old self) }
   claim if result is some(id) {
     id == old @attached - 1

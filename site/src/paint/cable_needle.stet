@@ -34,8 +34,8 @@ pub fn paint(brush: Brush, scene: Scene) {
   }
 }
 
-// Rungs hardly show a twist, so an open crossing has a band for each group, coloured as on the chart.
-// In a swing they part, and cross again the other way.
+// Rungs hardly show a twist, so an open crossing has a band for each group, coloured as on the
+// chart. In a swing they part, and cross again the other way.
 fn paint_groups(brush: Brush, scene: Scene, crossing: Size, outline: Outline) {
   (pen, swing, charted) = (brush.pen, scene.needle.swing, scene.chart.crossings[crossing])
   now = repair.in_front(scene.chart, scene.swatch, crossing)
@@ -59,7 +59,7 @@ fn paint_groups(brush: Brush, scene: Scene, crossing: Size, outline: Outline) {
 }
 
 table front_color(side: Side) -> Str {
-  :left => "#b8492f"
+  :left  => "#b8492f"
   :right => "#2c5870"
 }
 
