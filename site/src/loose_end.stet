@@ -90,6 +90,9 @@ pub fn LooseEnd.advance(
   speed = if pull is some(hand) { speed_of(hand) } else { @speed_unheld(swatch) }
   var moved = List<Size>()
   for _ in 0..@pace.steps(seconds, speed) {
+    invariant keeps_twists(old swatch, swatch)
+    invariant if @winding == :back { swatch.attached >= old swatch.attached }
+
     if pull is none and @is_wound(swatch) { break }
     moved.push((if @winding == :back { swatch.knit_back() } else { swatch.pull() }) else break)
   }
