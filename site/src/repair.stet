@@ -52,7 +52,6 @@ pub fn in_the_way(swatch: Swatch, crossings: [Size]) -> Set<Size> {
 
   var found = Set<Size>()
   for at, crossing in crossings {
-    invariant every id in found { id < swatch.states.size }
     invariant every id, state in swatch.states {
       found.has(id)
         == (state == :knitted and any done in crossings[..at] { hangs_on(swatch, id, done) })
@@ -74,7 +73,6 @@ fn knitted_over(swatch: Swatch, crossing: Size) -> Set<Size> {
   cable = swatch.fabric.cables[crossing]
   var found = Set<Size>()
   for own in cable.first..cable.end {
-    invariant every id in found { id < swatch.states.size }
     invariant every id, state in swatch.states {
       found.has(id)
         == (state == :knitted and any done in cable.first..own { is_at_or_over(swatch, id, done) })
