@@ -694,3 +694,15 @@ test "ripping it all back finishes too, and a phone shows that however it's scro
   expect celebration(tab) == ["1,122 stitches undone. Fewest possible: 176."]
   expect tab.bounding_box(css("canvas")).y < 0.0 and tab.bounding_box(css(".note")).y >= 0.0
 }
+
+test "the chart marks the stitch under a finger, or under the needle that it's dragging" {
+  tab = open_on_phone()
+  finger_down(tab, -12.8, -0.7)
+  expect is_on_chart_at(tab, ".marked", 17, 3)
+  tab.cancel_touch()
+  finger_down(tab, -10.8, 15.0)
+  expect tab.count(css(".marked")) == 0
+  pixel = camera(tab).pixel_at(Vector { x: -14.5 })
+  tab.finger_move(css("canvas"), pixel.x, pixel.y)
+  expect is_on_chart_at(tab, ".marked", 16, 1)
+}

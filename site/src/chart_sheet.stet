@@ -37,7 +37,8 @@ view Sheet(seed: Seed) {
 
   // The chart has cells for stitches that are pulled out, which the swatch can't point at.
   var hovered: (Size, Size)? = none
-  live aimed = play.aimed_stitch.map(id => play.scene.swatch.fabric.stitches[id])
+  live pointed_at = play.aimed_stitch else play.hands.stitch_under(play.scene)
+  live aimed = @pointed_at.map(id => play.scene.swatch.fabric.stitches[id])
   live marked = @aimed.map(stitch => (stitch.row, stitch.column)) else @hovered
 
   fn hover(point: Vector?) {

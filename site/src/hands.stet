@@ -54,6 +54,16 @@ pub fn Hands.new() -> Hands { Hands {} }
 
 pub fn Hands.is_empty(self) -> Bool { @down.size == 0 }
 
+// The stitch under the first hand that's on one. A finger can't point without pressing.
+pub fn Hands.stitch_under(self, scene: Scene) -> Size? {
+  for _, hand in @down {
+    if hand.thing is :stitch(id) and id < scene.swatch.attached { return id }
+    if scene.stitch_at(hand.place) is some(id) { return id }
+  }
+
+  none
+}
+
 pub fn Hands.press(edit self, scene: Scene, pointer: Int, place: Vector) {
   tapped = thing_at(scene, place) else return
   thing: Thing = if scene.needle.is_near(place, needle_width) { :needle } else { tapped }
