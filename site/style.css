@@ -92,6 +92,6 @@ dialog { background: var(--paper) }
 }
 
 /* Where there's little room, the buttons come before the words. */
-@media (max-width: 52rem), (max-height: 32rem) {
+@media (max-width: 71.99rem), (max-height: 32rem) {
   .controls .actions { order: -1 }
 }
