@@ -706,3 +706,20 @@ test "the chart marks the stitch under a finger, or under the needle that it's d
   tab.finger_move(css("canvas"), pixel.x, pixel.y)
   expect is_on_chart_at(tab, ".marked", 16, 1)
 }
+
+// The colours of a patch of wool, three points by three.
+fn patch_at(tab: BrowserTab, x: F64, y: F64) -> List<TestColor> {
+  steps = [-0.5, 0.0, 0.5]
+  steps.flat_map(right => steps.map(down => color_at(tab, x + right, y + down)))
+}
+
+// Swatch 6 has a mistake in the middle of row 23, and none in the middle of row 15 or in the
+// plaits.
+test "a mistake is painted differently, and the crossings that are right aren't" {
+  tab = open_table()
+  places = [(0.0, -4.9), (0.0, 1.1), (-11.3, -2.7)]
+  charted = places.map(((x, y)) => patch_at(tab, x, y))
+  tab.click("Knit it with mistakes")
+  wait(300ms)
+  for at, (x, y) in places { expect (patch_at(tab, x, y) != charted[at]) == (at == 0) }
+}
