@@ -6,6 +6,7 @@ A cable-knit swatch lies on a table, and you get to do the forbidden thing to it
 - **Drop** any stitch with a tap. A ladder runs down to it, following the twists. Stretch the ladder and it runs further.
 - **Mend** it by dragging the hook to the ladder’s foot and drawing it up. Or tap a rung, and the hook does it for you.
 - **Pull** the red tag, or the loose yarn itself. The further you pull, the faster the stitches pop into a heap. You can knit it all back.
+- **Cross** a cable again if it doesn’t match the chart. Choose it with the purple needle, drop it, cross it and mend it.
 
 Each of those has a button and a key, and the arrow keys move a cursor over the stitches. A swatch’s number is in the address, as in `/?swatch=8`, and always gives the same cables. The 9,999 numbers share 120 designs.
 
@@ -25,17 +26,21 @@ It’s written in Stet, whose pages are experimental. It has been tried only in 
 - **A stitch counts as undone** each time that it goes from knitted to dropped or pulled.
 - **It’s finished** when the switch is on, no crossing is wrong and every stitch is knitted.
 
-Two rules must always hold. A crossing’s twist changes only while none of its stitches is knitted, and only by “Cross it again” or by being pulled right out. And mistakes and recrossing change no link and no length of yarn.
+The keys are C to choose the crossing at the cursor, W for “Show me one”, L to drop it, X to cross it again and B to put the needle back.
 
 ## The rules, and what’s proved
 
-Only `swatch.stet` can change a stitch, and it’s proved that the swatch on the table always has the links and the yarn that its number’s chart gave it. So the first three rules hold whatever the hands, buttons and keys do.
+Only `swatch.stet` can change a stitch or a twist, and it’s proved that the swatch on the table always has the links and the yarn that its number’s chart gave it. So the first three rules hold whatever the hands, buttons and keys do.
 
 1. **A stitch comes undone only when no other loop passes through it.** It’s proved that no knitted loop ever passes through an undone stitch. A stitch can be dropped exactly when it’s knitted, isn’t in the cast-on and has no loop through it. Pulling always undoes the last stitch or rung on the yarn, until there are none. Each move changes that one stitch and no other.
 2. **A ladder follows the actual links.** It’s proved that knitting a chart puts each stitch through the loop that the chart names, with each crossing’s two groups swapped, in order, and the one that it names in front. It’s also proved that each stitch on a ladder’s path passes through the next, from a free loop down to the stitch that was chosen, and that a step of the ladder drops only the first of them. Making a chart from a number is only tested.
 3. **Knitted and loose yarn add up to the same whole number of millimetres.** It’s proved that the lengths that are knitted, in ladders and on the table are each the sum of the stitches in that state, with the 200 mm tail on the table, and that the three always make the swatch’s whole length. No frame changes that length.
-4. **A ladder can be mended.** It’s proved that every ladder has just one lowest rung, in its own column of links, and that the hook finds that rung and accepts it. The hook changes only the ladder that it’s in. Mending them all sends it to every ladder. Left to itself it forgets none, and a frame mends only those that it was sent to. Hooking a stitch that was just dropped gives back the same swatch.
+4. **A ladder can be mended.** It’s proved that every ladder has just one lowest rung, in its own column of links, and that the hook finds that rung and accepts it. The hook changes only the ladder that it’s in. Mending them all sends it to every ladder. Left to itself it forgets none, and a frame mends only those that it was sent to. Hooking a stitch that was just dropped gives back the same swatch, but for its count of stitches undone.
 5. **Nothing comes undone by itself.** It’s proved that choosing a stitch sets just that stitch and those linked above it to drop, and that a frame drops no others unless the wool is being stretched. That takes “Stretch it”, or a hand on the swatch that’s over 1.5 stitches from where it pressed. It’s also proved that even then a frame starts no ladder in a column of links that had none and wasn’t chosen. And with no hand on the loose end, a frame pulls out no more stitches than were asked for.
+6. **A twist changes only while none of its stitches is knitted, and only by “Cross it again” or by being pulled right out.** It’s proved that crossing again changes the chosen crossing and no other, exactly when none of its stitches is knitted and one is a rung. A frame leaves every twist alone, but for those that are now pulled right out, which are as charted. No other command, no tap and no drop of the needle changes the swatch at all until a frame comes. It’s also proved that a crossing’s stitches are the ones that the chart draws in it.
+7. **Mistakes and recrossing change nothing but which group is in front.** The twists are kept apart from the links and the lengths, which are proved to be the chart’s with or without mistakes. Crossing again is proved to change nothing else in the swatch. The shape that’s painted is proved to be worked out from the present twists, and that it puts the right group on top is only tested.
+8. **The counts are true.** It’s proved that a new swatch has 0 undone, and that each move adds 1 just if it takes a stitch from knitted to dropped or pulled. The stitches that “must drop” are just the knitted ones in a crossing or linked above it, and while any of those is knitted, so is one of the crossing’s own. “Drop this cable” sets just its knitted stitches and those linked above them to drop. The crossing that’s found for “Show me one” is the highest wrong one, and then the leftmost. A swatch counts as finished just when it was knitted with mistakes, none is wrong and every stitch is knitted.
+9. **Mistakes are knits over knits, in different rows.** That’s proved, and so is that there are at most three. That there are just three, and always the same, is tested for all 9,999 numbers.
 
 The proofs stop here:
 
@@ -53,8 +58,11 @@ Two things are checked each time that a chart is knitted, and tested for all 120
 - Which stitch a tap lands on, that all the loose yarn can be taken hold of, what each button asks for, and the pace of ladders, the hook and the pulling.
 - That a chosen stitch’s ladder runs all the way down to it, and that the hook works it all the way back.
 - Which stretches make a ladder run, and that a squeeze or a small tug on the far side doesn’t, even with a whole cable laddered. The tug is also tried while ladders run, the hook works and rows are pulled.
+- That “fewest possible” can be reached, and that random ways of fixing the mistakes never beat it. It counts the stitches that must drop to free all three, each once.
+- Which crossing the needle, the cursor or a tap on the chart chooses, and what the chart shows.
+- That the swatch and the chart are both on the first screen, in nine windows from 320 by 568 and 568 by 320 up. In a smaller one, as at 400% zoom, the chart has to be scrolled to.
 - That the springs stay stable and come to rest, and that the heap stays in its room.
-- That after random sessions of three fingers and the buttons at once, knitting back and mending restores the swatch.
+- That after random sessions of three fingers and the buttons at once, knitting back and mending restores the swatch, with the twists and the count that a plain model gives.
 - What the page shows. Page tests read back the figures, the bar, the captions and chosen pixels, and compare them with answers worked out by hand.
 
 Nobody has listened to the sounds. The tests check only that a fake speaker is woken and given them just when the switch is on. The drawn yarn isn’t to scale: a stretch doesn’t change any length in the tally. Without a GPU, a large window paints about 15 frames a second while things move. Nothing is painted while the table is still.
@@ -67,6 +75,14 @@ Nobody has listened to the sounds. The tests check only that a fake speaker is w
 - Knitting back over a ladder adds a rung, since there’s no loop to knit into.
 - The hook stops a ladder that’s still running. Dropping a stitch lower down calls the hook off.
 - Holding S down, or pressing “Stretch it” again, keeps the swatch wide for longer.
+- A crossing’s left group is the one that starts on the left, so with that in front it leans right.
+- The needle lies just below its crossing. A drag there moves it, and a tap goes through to the stitch. Letting it go away from any crossing puts it back.
+- A tap on the chart chooses the nearest crossing within about a row and a half. C chooses one only with the cursor on one of its own stitches.
+- Pointing at the chart also points at that stitch on the swatch.
+- A crossing that’s pulled right out can still be chosen on the chart, but can’t be crossed again.
+- While the chosen crossing can be crossed again, it shows a band for each group, since rungs hardly show a twist.
+- Turning the mistakes off starts afresh too.
+- The celebration shows whenever the swatch is finished. More play hides it, and mending brings it back with the higher count.
 
 The owner has settled these:
 
@@ -81,10 +97,11 @@ It’s all in `site/src`. `proofs/found` has the prover’s saved searches.
 
 | | |
 |-|-|
-| The rules | `fabric` (links), `swatch` (undoing), `ladder` |
-| The cables | `chart`, `motifs`, `design` |
-| The table, with no browser in it | `scene`, which has `shape`, `cloth`, `runs`, `hook`, `loose_end`, `heap` and `layout`. `hands`, `commands` and `cursor` act on it, and `caption` and `spans` describe it |
+| The rules | `fabric` (links), `swatch` (undoing and twists), `ladder`, `repair` |
+| The cables | `chart`, `motifs`, `design`, `mistakes` |
+| The table, with no browser in it | `scene`, which has `shape`, `cloth`, `runs`, `hook`, `needle`, `loose_end`, `heap` and `layout`. `hands`, `commands` and `cursor` act on it, and `caption` and `spans` describe it |
 | Painting | `paint/`, starting from `picture` |
-| The page | `play` and `choices` have the state. `app`, `stage`, `actions`, `tally`, `pattern`, `keys`, `sound` and `speaker` are the rest |
+| The printed chart | `grid` says where things go, and `chart_sheet` draws them |
+| The page | `play` and `choices` have the state. `app`, `stage`, `actions`, `workbench`, `finish`, `tally`, `pattern`, `keys`, `sound` and `speaker` are the rest |
 
-It uses Stet’s look, icons, dialog and shortcuts. It leaves out extra/gestures, which merges the pointers into one pan or pinch, where each finger here holds a thing of its own. It leaves out extra/zoomable too, since a drag has to stretch the swatch and not move the view.
+It uses Stet’s look, icons, dialog and shortcuts. It leaves out extra/gestures, which merges the pointers into one pan or pinch, where each finger here holds a thing of its own. It leaves out extra/zoomable too, since a drag has to stretch the swatch and not move the view, and the chart has to show whole beside it. The celebration isn’t a dialog, which would stop the play, or a toast, since it lasts just as long as the swatch is finished. The chart isn’t in extra/panes, since the window’s shape decides where it goes.
