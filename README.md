@@ -28,6 +28,23 @@ It’s written in Stet, whose pages are experimental. It has been tried only in 
 
 The keys are C to choose the crossing at the cursor, W for “Show me one”, L to drop it, X to cross it again and B to put the needle back.
 
+## Cancelling a drop
+
+- **A drop** is a tap on a knitted stitch, or a press of “Drop a stitch” or “Drop this cable”. One that has no stitch to drop doesn’t count.
+- **“Cancel last drop”,** or Z, stops the latest drop’s ladders, knits its stitches again at once and takes them off the count. Earlier rungs, the needle and any work elsewhere stay as they are.
+- **It goes back one drop only,** and it’s too late once the hook has mended any of that drop’s stitches.
+- **On an upright phone or tablet,** the table stays on the screen while the chart and the buttons scroll under it.
+
+Two rules must hold. A drop that’s cancelled straight away leaves every stitch, the tally and both counts as they were. And cancelling never undoes a stitch, or takes more off the count than that drop put on.
+
+The ticket left these open, and the owner may want them otherwise:
+
+- **A drop can’t be cancelled while a crossing that it helped to free has another twist.** Cancelling mustn’t change a twist (rule 6), and keeping the new one would fix a mistake for less than the fewest possible. Crossing it back lets the drop be cancelled again.
+- **Nor while a stretch has run its ladder further.** A stretch isn’t a drop, so its rungs stay, and the drop’s stitches have no loop to go through (rule 1).
+- **Rungs that have been pulled out stay out, and stay counted.** The rest come back, with any that have been knitted back as rungs. Other rungs that “Knit it back” laid over the ladder are left for the hook.
+- **A stitch that a running ladder is already going to take belongs to that ladder.** So a double tap is one drop, and cancelling a tap lower down lets the earlier ladder finish.
+- Cancelling doesn’t send the hook back to a ladder that the drop called it off.
+
 ## The rules, and what’s proved
 
 Only `swatch.stet` can change a stitch or a twist, and it’s proved that the swatch on the table always has the links and the yarn that its number’s chart gave it. So the first three rules hold whatever the hands, buttons and keys do.
