@@ -69,13 +69,9 @@ pub fn Command.run(self, edit scene: Scene, luck: Size, cursor: Size? = none) {
   }
 }
 
-fn can_drop(scene: Scene, id: Size) -> Bool {
-  scene.swatch.is_knitted(id) and scene.swatch.fabric.stitches[id].below is not none
-}
-
 fn any_can_drop(scene: Scene) -> Bool {
   for id in 0..scene.swatch.attached {
-    if can_drop(scene, id) { return true }
+    if scene.swatch.can_ladder(id) { return true }
   }
 
   false
@@ -83,7 +79,7 @@ fn any_can_drop(scene: Scene) -> Bool {
 
 // The best ladders start from a cable's top, well down the swatch.
 fn stitch_to_drop(scene: Scene, luck: Size) -> Size {
-  all = List.filled_by(scene.swatch.attached, id => Size(id)).filter(id => can_drop(scene, id))
+  all = List.filled_by(scene.swatch.attached, id => Size(id)).filter(id => scene.swatch.can_ladder(id))
   best = all.filter(id => id < scene.swatch.attached / 2 and scene.shape.spots[id].height > 0.5)
   choices = if best.is_empty() { all } else { best }
   choices[luck % choices.size]

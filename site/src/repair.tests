@@ -1,41 +1,9 @@
 // The ticket's cases. It counts columns from 1, and these count them from 0.
 import ./commands { Command }
 import ./design { Seed }
+import ./helpers { choose, counts, press, settle, tally }
 import ./scene { Holds, Scene }
 import ./vector { Vector }
-
-fn settle(edit scene: Scene) {
-  for _ in 0..600 {
-    scene.advance(0.1, Holds {})
-    if not scene.is_moving() { return }
-  }
-
-  panic("the table never came to rest")
-}
-
-fn press(edit scene: Scene, command: Command, times: Int = 1) {
-  expect command.is_possible(scene)
-  for _ in 0..times { command.run(edit scene, 0) }
-  settle(edit scene)
-}
-
-fn choose(edit scene: Scene, row: Size, column: Size) -> ignorable Size {
-  before = scene.swatch
-  Command.choose.run(edit scene, 0, cursor: scene.chart.id_at(row, column))
-  settle(edit scene)
-  expect scene.swatch == before
-  crossing = scene.needle.chosen else panic("there's a crossing there")
-  expect scene.chart.crossings[crossing].row == row
-  crossing
-}
-
-// The millimetres that are knitted, in ladders and on the table.
-fn tally(scene: Scene) -> (Int, Int, Int) {
-  (scene.swatch.yarn.knitted, scene.swatch.yarn.in_ladders, scene.swatch.yarn.in_heap)
-}
-
-// The stitches undone, and the crossings that are wrong.
-fn counts(scene: Scene) -> (Int, Int) { (scene.swatch.undone, scene.swatch.wrong.size) }
 
 fn is_refused(scene: Scene) -> Bool {
   var tried = copy scene

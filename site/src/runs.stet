@@ -31,6 +31,11 @@ pub spec fn Runs.are_in_wale(self, swatch: Swatch, id: Int) -> Bool {
   any target in @targets { swatch.fabric.in_one_wale(target, id) }
 }
 
+// Where the run in this stitch's wale will end, if there is one.
+pub fn Runs.end_in_wale(self, swatch: Swatch, id: Size) -> Size? {
+  swatch.fabric.wale(id).first_where(other => @targets.has(other))
+}
+
 // Starts a ladder from the top of this stitch's wale down to it.
 pub fn Runs.free(edit self, swatch: Swatch, id: Size) {
   claim every other in 0..swatch.states.size {

@@ -5,6 +5,7 @@ import ./design { Design, Seed }
 import ./heap { Heap }
 import ./hook { Hook }
 import ./ladder { has_ladder, is_at_or_over }
+import ./last_drop { LastDrop }
 import ./layout { Layout }
 import ./loose_end { LooseEnd, Pull, Winding }
 import ./mistakes { mistakes_in }
@@ -63,6 +64,7 @@ pub type Scene {
   pub readonly heap: Heap,
   pub readonly pops: List<Pop> = [],
   runs: Runs = Runs(),
+  last_drop: LastDrop = LastDrop(),
   stretch_left: F64 = 0.0,  // How many more seconds the swatch is held wide with no hand on it.
   unheld: Cloth? = none,    // While the wool is held, this is how it would lie if it weren't.
   clock: Pace = Pace.nearest(),
@@ -147,13 +149,29 @@ pub fn Scene.touch(edit self, id: Size) {
   }
 
   match @swatch.states[id] {
-    :knitted => {
-      @hook.leave(@swatch.fabric.wale(id))
-      @runs.free(@swatch, id)
-    }
+    :knitted => @drop([id])
     :dropped => @hook.send_to(id)
     :pulled => {}
   }
+}
+
+// Sets a ladder running to each of these knitted stitches, as one drop.
+fn Scene.drop(edit self, targets: [Size]) {
+  @last_drop.start(@swatch, @runs, targets)
+  for id in targets {
+    @hook.leave(@swatch.fabric.wale(id))
+    @runs.free(@swatch, id)
+  }
+}
+
+pub fn Scene.can_cancel_drop(self) -> Bool { @last_drop.can_cancel(@swatch) }
+
+pub fn Scene.cancel_drop(edit self) {
+  if not @can_cancel_drop() { return }
+  @last_drop.cancel(edit @swatch, edit @runs)
+
+  // The wool may have come to rest round the ladder, and now has to close up.
+  @calm_ticks = 0
 }
 
 pub fn Scene.mend_all(edit self) {
@@ -178,7 +196,7 @@ pub fn Scene.choose(edit self, crossing: Size?) {
   @needle.choose(crossing)
 }
 
-// Touches each knitted stitch of the chosen crossing. Touching a rung would mend it.
+// Drops each knitted stitch of the chosen crossing.
 pub fn Scene.drop_cable(edit self) {
   claim identical(@swatch, old @swatch)
   claim every other in 0..@swatch.states.size {
@@ -191,9 +209,7 @@ pub fn Scene.drop_cable(edit self) {
   }
 
   cable = @swatch.fabric.cables[@needle.chosen else return]
-  for id in cable.first..cable.end {
-    if @swatch.is_knitted(id) { @touch(id) }
-  }
+  @drop(cable.ids().filter(id => @swatch.is_knitted(id)))
 }
 
 // Swaps which of the chosen crossing's groups is in front, if it's open.
@@ -350,6 +366,7 @@ fn Scene.work_stitches(edit self, holds: Holds) -> List<Change> {
 
   // The hook catches a ladder that's still running, or the two could undo each other for ever.
   @runs.stop_at(@swatch, hooked)
+  @last_drop.follow(@swatch, @runs, dropped, hooked)
 
   wrong_count = @swatch.wrong.size
   wound = @loose_end.advance(tick_seconds, edit @swatch, holds.pull, @layout.ring)

@@ -18,7 +18,7 @@ pub type Swatch {
   pub readonly attached: Size,  // How many stitches haven't been pulled.
   pub readonly yarn: Yarn,
   pub readonly wrong: Set<Size>,  // The crossings whose front group isn't the chart's.
-  pub readonly undone: Int = 0,   // How many times a knitted stitch has been dropped or pulled.
+  pub readonly undone: Int = 0,   // Knitted stitches dropped or pulled, less cancelled drops.
 }
   claim @states.size == @fabric.stitches.size and @attached <= @states.size
   // No loop is ever left passing through a stitch that has come undone.
@@ -114,6 +114,11 @@ pub fn Swatch.pulled_count(self) -> Size { @states.size - @attached }
 
 pub fn Swatch.is_knitted(self, id: Size) -> Bool { @states[id] == :knitted }
 
+// Whether a ladder that got as far as this stitch would drop it.
+pub fn Swatch.can_ladder(self, id: Size) -> Bool {
+  @is_knitted(id) and @fabric.stitches[id].below is not none
+}
+
 // The knitted loop that passes through this stitch, and so holds it.
 pub fn Swatch.holder(self, id: Size) -> Size? {
   above = try @fabric.above[id]
@@ -161,6 +166,11 @@ pub fn Swatch.hook(edit self, id: Size) -> Bool {
   @yarn.in_ladders -= length
   @yarn.knitted += length
   true
+}
+
+// Knits a ladder's lowest rung as if it had never dropped, and leaves any other stitch alone.
+pub fn Swatch.undrop(edit self, id: Size) {
+  if @hook(id) { @undone -= 1 }
 }
 
 pub fn Swatch.is_lowest_rung(self, id: Size) -> Bool {

@@ -1,0 +1,67 @@
+// What the latest drop has done, so that it can be cancelled.
+import ./runs { Runs }
+import ./swatch { Swatch }
+
+// One of a drop's ladders. If it took over from a run in the same wale, `earlier` is where that one
+// would have ended.
+data Ladder { target: Size, earlier: Size? }
+
+// Whether this ladder is the reason for a stitch to drop.
+fn Ladder.takes(self, swatch: Swatch, id: Size) -> Bool {
+  if @earlier is some(earlier) and id >= earlier { return false }
+  id >= @target and swatch.fabric.wale(@target).has(id)
+}
+
+fn Ladder.has_stitch_to_drop(self, swatch: Swatch) -> Bool {
+  swatch.fabric.wale(@target).any(id => swatch.can_ladder(id) and @takes(swatch, id))
+}
+
+pub type LastDrop {
+  running: List<Ladder> = [],
+  stitches: List<Size> = [],  // What its ladders have dropped so far.
+}
+
+// With no drop to remember, there's nothing to cancel.
+pub fn LastDrop.new() -> LastDrop { LastDrop {} }
+
+// Ladders to `targets` are about to join `runs`. That's a new drop if it has a stitch to drop.
+pub fn LastDrop.start(edit self, swatch: Swatch, runs: Runs, targets: [Size]) {
+  running = targets
+    .map(target => Ladder { target, earlier: runs.end_in_wale(swatch, target) })
+    .filter(it => it.has_stitch_to_drop(swatch))
+  if not running.is_empty() { self = LastDrop { running } }
+}
+
+// Keeps up with what all the runs and the hook have just done.
+pub fn LastDrop.follow(edit self, swatch: Swatch, runs: Runs, dropped: [Size], hooked: [Size]) {
+  for id in dropped {
+    if @running.any(it => it.takes(swatch, id)) { @stitches.push(id) }
+  }
+
+  @running.retain(it => runs.end_in_wale(swatch, it.target) is not none)
+  if hooked.any(id => @stitches.has(id)) { self = LastDrop() }
+}
+
+pub fn LastDrop.can_cancel(self, swatch: Swatch) -> Bool {
+  rungs = @stitches.filter(id => swatch.states[id] == :dropped)
+  if rungs.is_empty() { return not @running.is_empty() }
+
+  // A stretch may have run a ladder further, and left them no loop to go through.
+  rungs.all(
+    id => swatch.fabric.stitches[id].below is some(below)
+      and (swatch.is_knitted(below) or @stitches.has(below))
+  )
+}
+
+pub fn LastDrop.cancel(edit self, edit swatch: Swatch, edit runs: Runs) {
+  require @can_cancel(swatch)
+
+  for it in @running {
+    runs.stop_at(swatch, [it.target])
+    if it.earlier is some(earlier) { runs.free(swatch, earlier) }
+  }
+
+  // This goes from the bottom up, and passes over any that have been pulled out since.
+  for id in @stitches.sorted() { swatch.undrop(id) }
+  self = LastDrop()
+}
