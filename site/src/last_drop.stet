@@ -19,6 +19,7 @@ fn Ladder.has_stitch_to_drop(self, swatch: Swatch) -> Bool {
 pub type LastDrop {
   running: List<Ladder> = [],
   stitches: List<Size> = [],  // What its ladders have dropped so far.
+  wrong: Set<Size> = Set(),   // The crossings that were wrong when it began.
 }
 
 // With no drop to remember, there's nothing to cancel.
@@ -29,7 +30,7 @@ pub fn LastDrop.start(edit self, swatch: Swatch, runs: Runs, targets: [Size]) {
   running = targets
     .map(target => Ladder { target, earlier: runs.end_in_wale(swatch, target) })
     .filter(it => it.has_stitch_to_drop(swatch))
-  if not running.is_empty() { self = LastDrop { running } }
+  if not running.is_empty() { self = LastDrop { running, wrong: swatch.wrong } }
 }
 
 // Keeps up with what all the runs and the hook have just done.
@@ -45,12 +46,25 @@ pub fn LastDrop.follow(edit self, swatch: Swatch, runs: Runs, dropped: [Size], h
 pub fn LastDrop.can_cancel(self, swatch: Swatch) -> Bool {
   rungs = @stitches.filter(id => swatch.states[id] == :dropped)
   if rungs.is_empty() { return not @running.is_empty() }
+  rungs.all(id => @has_footing(swatch, id)) and not @have_freed_a_twist(swatch, rungs)
+}
 
-  // A stretch may have run a ladder further, and left them no loop to go through.
-  rungs.all(
-    id => swatch.fabric.stitches[id].below is some(below)
-      and (swatch.is_knitted(below) or @stitches.has(below))
-  )
+// A stretch may have run a ladder further, and left the drop's rung no loop to go through.
+fn LastDrop.has_footing(self, swatch: Swatch, rung: Size) -> Bool {
+  swatch.fabric.stitches[rung].below is some(below)
+    and (swatch.is_knitted(below) or @stitches.has(below))
+}
+
+// Taking back rungs that a new twist needed would fix a mistake for nothing.
+fn LastDrop.have_freed_a_twist(self, swatch: Swatch, rungs: [Size]) -> Bool {
+  for crossing, cable in swatch.fabric.cables {
+    if swatch.wrong.has(crossing) == @wrong.has(crossing) { continue }
+    for own in cable.first..cable.end {
+      if swatch.fabric.wale(own).any(id => id >= own and rungs.has(id)) { return true }
+    }
+  }
+
+  false
 }
 
 pub fn LastDrop.cancel(edit self, edit swatch: Swatch, edit runs: Runs) {

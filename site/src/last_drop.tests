@@ -1,4 +1,5 @@
 // The ticket for "Cancel last drop" counts columns from 1, and these count them from 0.
+import ./commands { Command }
 import ./helpers { choose, counts, press, settle, tally }
 import ./ladder
 import ./repair
@@ -172,4 +173,34 @@ test "a rung that was only knitted back over the ladder is left for the hook" {
   press(edit scene, :knit_back)
   cancel(edit scene)
   expect counts(scene) == (34, 0) and tally(scene) == (28_878, 26, 200)
+}
+
+test "a drop that let a mistake be fixed can't be cancelled, until that's crossed back" {
+  var scene = Scene(6, has_mistakes: true)
+  for command in [Command.show_wrong, :drop_cable, :recross] { press(edit scene, command) }
+  expect scene.swatch.wrong.size == 2 and is_refused(scene)
+  press(edit scene, :recross)
+  cancel(edit scene)
+  expect scene.swatch == Scene(6, has_mistakes: true).swatch
+}
+
+test "nor can the last of the four taps that freed a crossing" {
+  var scene = Scene(6)
+  for column in 3..7 { tap(edit scene, 20, column) }
+  choose(edit scene, 20, 3)
+  press(edit scene, :recross)
+  expect counts(scene) == (52, 1) and is_refused(scene)
+}
+
+test "a crossing that an earlier drop freed keeps its new twist, even over the same ladders" {
+  var scene = Scene(6)
+  for row in [20, 12] {
+    choose(edit scene, row, 3)
+    press(edit scene, :drop_cable)
+  }
+
+  choose(edit scene, 20, 3)
+  press(edit scene, :recross)
+  cancel(edit scene)
+  expect counts(scene) == (52, 1) and tally(scene) == (27_608, 1_296, 200)
 }
