@@ -54,11 +54,12 @@ dialog { background: var(--paper) }
 
 .actions { display: grid; grid-template-columns: 1fr 1fr; gap: 0.4rem }
 .actions button { justify-content: start; padding-inline: 0.65rem; white-space: nowrap }
+.actions button:last-child:nth-child(odd) { grid-column: span 2; justify-content: center }
 
 /* A wide window has the chart on the table's other side. */
 @media (min-width: 72rem) {
   main {
-    --chart-height: max(100dvh - 20rem, min(16rem, 100dvh - 3rem));
+    --chart-height: max(100dvh - 22.5rem, min(16rem, 100dvh - 3rem));
     grid-template:
       "header table fixing" auto "controls table fixing" minmax(0, 1fr)
       / 20rem minmax(0, 1fr) clamp(21rem, 31vw, 38rem);

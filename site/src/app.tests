@@ -723,3 +723,66 @@ test "a mistake is painted differently, and the crossings that are right aren't"
   wait(300ms)
   for at, (x, y) in places { expect (patch_at(tab, x, y) != charted[at]) == (at == 0) }
 }
+
+// The purl at (-14.5, -6.1) is in row 24.
+test "a stray tap is cancelled by the button or its key, which do nothing before or after" {
+  tab = open_on_phone()
+  whole: List<Text> = ["28,904 mm", "0 mm", "200 mm", "29,104 mm"]
+  tab.press("z")
+  expect tab.is_disabled("Cancel last drop") and figures(tab) == whole
+  finger_down(tab, -14.5, -6.1)
+  tab.finger_up()
+  wait(1s)
+  expect figures(tab) == ["28,670 mm", "234 mm", "200 mm", "29,104 mm"]
+  expect counts(tab) == ["0", "9"] and has_gap_at(tab, -14.9, -10.0)
+
+  if each(true, false) { tab.tap("Cancel last drop") } else { tab.press("z") }
+  expect figures(tab) == whole and counts(tab) == ["0", "0"] and tab.is_disabled("Cancel last drop")
+  tab.press("z")
+  wait(1s)
+  expect counts(tab) == ["0", "0"] and not has_gap_at(tab, -14.9, -10.0)
+}
+
+test "cancelling the second of two cables leaves it chosen, and goes back no further" {
+  set_time_limit(2m)
+  tab = open_table()
+  for row in [20, 12] {
+    click_on_chart(tab, row, 3)
+    tab.click("Drop this cable")
+    wait(1.5s)
+  }
+
+  expect counts(tab) == ["0", "110"]
+  for _ in 0..2 {
+    tab.press("z")
+    expect counts(tab) == ["0", "52"]
+    expect figures(tab) == ["27,608 mm", "1,296 mm", "200 mm", "29,104 mm"]
+    expect needle_message(tab).starts_with("Row 12, left group in front. 58 stitches must drop")
+  }
+}
+
+// The purl at (-14.5, 11.4) is in row 1.
+test "cancelled taps don't spoil the fewest possible, before the celebration or after it" {
+  set_time_limit(2m)
+  tab = open_table("/?swatch=6&mistakes=on")
+  click_at(tab, -14.5, 11.4)
+  wait(2s)
+  expect counts(tab) == ["3", "32"]
+  tab.click("Cancel last drop")
+  expect counts(tab) == ["3", "0"]
+  for _ in 0..3 {
+    for label in ["Show me one", "Drop this cable"] { tab.click(label) }
+    wait(1.5s)
+    tab.click("Cross it again")
+    expect tab.is_disabled("Cancel last drop")
+  }
+
+  tab.click("Mend ladders")
+  best: List<Text> = ["176 stitches undone. Fewest possible: 176."]
+  expect becomes_true(10s, () => celebration(tab) == best)
+  click_at(tab, -14.5, -6.1)
+  wait(1s)
+  expect celebration(tab).is_empty()
+  tab.click("Cancel last drop")
+  expect celebration(tab) == best
+}

@@ -7,6 +7,7 @@ import ./scene { Scene }
 pub table Command | label: Str                          | stop_label: Str | key: Literal | repeats: Bool {
   stretch         | "Stretch it"                        | ""              | "s"          | true
   drop            | "Drop a stitch"                     | ""              | "d"          | true
+  cancel_drop     | "Cancel last drop"                  | ""              | "z"          | false
   pull_stitch     | "Pull a stitch"                     | ""              | "p"          | true
   pull_row        | "Pull a row"                        | ""              | "r"          | true
   mend            | "Mend ladders"                      | "Stop mending"  | "m"          | false
@@ -33,6 +34,7 @@ pub fn Command.is_possible(self, scene: Scene) -> Bool {
   match self {
     :stretch | :unravel => swatch.attached > 0
     :drop => any_can_drop(scene)
+    :cancel_drop => scene.can_cancel_drop()
     :pull_stitch | :pull_row => swatch.attached > 0 and not Command.unravel.is_running(scene)
     :mend => swatch.yarn.in_ladders > 0
     :knit_back => swatch.pulled_count() > 0
@@ -47,13 +49,15 @@ pub fn Command.is_possible(self, scene: Scene) -> Bool {
 // `luck` is any number that isn't negative, and chooses the stitch to drop. `cursor` is the stitch
 // that the pointer or the keyboard is on.
 pub fn Command.run(self, edit scene: Scene, luck: Size, cursor: Size? = none) {
-  claim if self != :recross { identical(scene.swatch, old scene.swatch) }
+  claim if self is not :recross | :cancel_drop { identical(scene.swatch, old scene.swatch) }
+  claim if self != :recross { identical(scene.swatch.wrong, old scene.swatch.wrong) }
 
   if not @is_possible(scene) { return }
   is_running = @is_running(scene)
   match self {
     :stretch => scene.stretch()
     :drop => scene.touch(stitch_to_drop(scene, luck))
+    :cancel_drop => scene.cancel_drop()
     :pull_stitch => scene.pull_stitch()
     :pull_row => scene.pull_row()
     :mend => if is_running { scene.stop_mending() } else { scene.mend_all() }
@@ -79,7 +83,9 @@ fn any_can_drop(scene: Scene) -> Bool {
 
 // The best ladders start from a cable's top, well down the swatch.
 fn stitch_to_drop(scene: Scene, luck: Size) -> Size {
-  all = List.filled_by(scene.swatch.attached, id => Size(id)).filter(id => scene.swatch.can_ladder(id))
+  all = List
+    .filled_by(scene.swatch.attached, id => Size(id))
+    .filter(id => scene.swatch.can_ladder(id))
   best = all.filter(id => id < scene.swatch.attached / 2 and scene.shape.spots[id].height > 0.5)
   choices = if best.is_empty() { all } else { best }
   choices[luck % choices.size]

@@ -22,6 +22,7 @@ type Step =
   | take_needle(Finger)
   | drop_cable(luck: u8)
   | recross
+  | cancel_drop
   | run(Command, luck: u16)
   | turn_screen(is_tall: Bool)
 
@@ -51,12 +52,20 @@ fn take_step(edit scene: Scene, edit hands: Hands, step: Step) {
       scene.drop_cable()
     }
     :recross => Command.recross.run(edit scene, 0)
+    :cancel_drop => Command.cancel_drop.run(edit scene, 0)
     :run(command, luck) => command.run(edit scene, luck)
     :turn_screen(is_tall) => scene.fit(Vector { x: if is_tall { 400.0 } else { 1600.0 }, y: 800.0 })
   }
 }
 
-data Model { states: List<State>, wrong: Set<Size>, undone: Int = 0 }
+// The latest drop has still to take the stitches `ahead`, and has counted those that have `fallen`.
+data Model {
+  states: List<State>,
+  wrong: Set<Size>,
+  undone: Int = 0,
+  ahead: List<Size> = [],
+  fallen: List<Size> = [],
+}
 
 // Replays changes on a plain list of states, and checks each against the brief's rule.
 fn replay(edit model: Model, chart: Chart, swatch: Swatch, changes: [Change]) {
@@ -68,6 +77,12 @@ fn replay(edit model: Model, chart: Chart, swatch: Swatch, changes: [Change]) {
     }
 
     if states[change.id] == :knitted { model.undone += 1 }
+    if change.kind == :dropped and model.ahead.has(change.id) { model.fallen.push(change.id) }
+    if change.kind == :hooked {
+      model.ahead.retain(id => not swatch.fabric.wale(change.id).has(id))
+      if model.fallen.has(change.id) { (model.ahead, model.fallen) = ([], []) }
+    }
+
     has_footing = stitches[change.id].below.map(below => states[below] == :knitted) else true
     states[change.id] = match change.kind {
       :dropped => :dropped
@@ -97,6 +112,23 @@ fn recross(edit model: Model, chart: Chart, crossing: Size) {
   if not model.wrong.swap_remove(crossing) { model.wrong.add(crossing) }
 }
 
+// The stitches that the running ladders would drop, if every stitch were knitted.
+fn doomed(scene: Scene) -> List<Size> {
+  var runs = copy scene.runs, swatch = Swatch(scene.swatch.fabric)
+  runs.advance(2.0, edit swatch)
+}
+
+fn cancel_drop(edit model: Model) {
+  expect model.ahead.size + model.fallen.size > 0
+  for id in model.fallen {
+    if model.states[id] != :dropped { continue }
+    model.states[id] = :knitted
+    model.undone -= 1
+  }
+
+  (model.ahead, model.fallen) = ([], [])
+}
+
 // Lets time pass until nothing moves, which it has to do within a minute.
 fn settle(edit scene: Scene, frames_a_second: Int = 60) {
   for _ in 0..60 * frames_a_second {
@@ -122,7 +154,14 @@ test "whatever three hands and the buttons do at once, the rules hold and it can
       recross(edit model, scene.chart, crossing)
     }
 
+    if step is :cancel_drop | :run(:cancel_drop, _) and scene.can_cancel_drop() {
+      cancel_drop(edit model)
+    }
+
+    already_doomed = doomed(scene)
     take_step(edit scene, edit hands, step)
+    ahead = doomed(scene).filter(id => not already_doomed.has(id))
+    if ahead.any(id => model.states[id] == :knitted) { (model.ahead, model.fallen) = (ahead, []) }
     for _ in 0..3 * frames {
       changes = scene.advance(0.1 / F64(frames), hands.holds(scene.layout))
       replay(edit model, scene.chart, scene.swatch, changes)
@@ -138,6 +177,44 @@ test "whatever three hands and the buttons do at once, the rules hold and it can
   for crossing in model.wrong { still_wrong.push(crossing) }
   expect look_alike(scene.swatch, Swatch(whole.fabric, mistakes: still_wrong))
   expect scene.is_finished() == (has_mistakes and still_wrong.is_empty())
+}
+
+type Tenths = Int where 0 <= it <= 20
+
+test "whatever went before, a drop that's cancelled straight away might never have been made" (
+  seed: Seed,
+  steps: ShortSession,
+  is_cable: Bool,
+  luck: u8,
+  delay: Tenths,
+) {
+  set_time_limit(2m)
+  var scene = Scene(seed, has_mistakes: true), hands = Hands()
+  for step in steps {
+    take_step(edit scene, edit hands, step)
+    scene.advance(0.3, hands.holds(scene.layout))
+  }
+
+  // Earlier ladders may still be running, but all other work stops.
+  scene.stop_mending()
+  scene.wind(:still)
+  scene.stretch_left = 0.0
+
+  var dropped = copy scene
+  dropped.choose(Int(luck) % scene.swatch.fabric.cables.size)
+  (if is_cable { Command.drop_cable } else { :drop }).run(edit dropped, luck)
+  expected = after_running(scene)
+
+  // With no stitch of its own to drop, it wasn't a drop.
+  if after_running(dropped) == expected { return }
+  dropped.advance(0.1 * F64(delay), Holds {})
+  dropped.cancel_drop()
+  expect after_running(dropped) == expected
+}
+
+fn after_running(take scene: Scene) -> Swatch {
+  while scene.is_busy() { scene.advance(0.1, Holds {}) }
+  scene.swatch
 }
 
 // Gives each step 0.3 s, in frames of these lengths, and then lets go. Returns all that happened.

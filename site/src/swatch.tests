@@ -71,7 +71,7 @@ test "a crossing forgets its twist only once its last stitch is pulled out" {
   expect swatch.wrong.has(0) == (pulled < 6)
 }
 
-test "a stitch counts each time that it stops being knitted, and nothing takes it off" {
+test "a stitch counts each time that it stops being knitted, and mending takes nothing off" {
   var swatch = Swatch(sampler())
   expect swatch.drop(10) and not swatch.drop(10) and swatch.undone == 1
   expect swatch.pull() == 11 and swatch.undone == 2

@@ -13,6 +13,7 @@ pub view Workbench() {
       <Action command={:recross}><Icon name={icons.arrow_left_right}/></Action>
       <Action command={:show_wrong}><Icon name={icons.search}/></Action>
       <Action command={:put_back}><Icon name={icons.undo_2}/></Action>
+      <Action command={:cancel_drop}><Icon name={icons.rotate_ccw}/></Action>
     </div>
     <dl>
       <div><dt>"Crossings wrong"</dt><dd>{play.scene.swatch.wrong.size}</dd></div>
