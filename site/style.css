@@ -85,11 +85,19 @@ dialog { background: var(--paper) }
   main {
     --chart-height: min(36svh, 67vw);
     --table-height: clamp(11.6rem, 100svh - var(--chart-height) - 4rem, 150vw);
-    grid-template: "header" auto "table" var(--table-height) "controls" auto / minmax(0, 1fr);
+    display: block;
     height: auto;
   }
 
+  main > div.table-top { height: var(--table-height) }
   .fixing { padding-top: 0.25rem }
+
+  /* The rest scrolls under the table, so that a button is seen to work, unless that would leave no
+     room for the buttons. The margin keeps the focus from going under it too. */
+  @media (min-height: 20rem) {
+    main > div.table-top { position: sticky; top: 0; z-index: 1 }
+    .papers * { scroll-margin-top: calc(var(--table-height) + 0.25rem) }
+  }
 }
 
 /* Where there's little room, the buttons come before the words. */

@@ -692,7 +692,7 @@ test "ripping it all back finishes too, and a phone shows that however it's scro
   tab.click("Knit it back")
   wait(13s)
   expect celebration(tab) == ["1,122 stitches undone. Fewest possible: 176."]
-  expect tab.bounding_box(css("canvas")).y < 0.0 and tab.bounding_box(css(".note")).y >= 0.0
+  expect tab.bounding_box(css("h1")).y < 0.0 and tab.bounding_box(css(".note")).y >= 0.0
 }
 
 test "the chart marks the stitch under a finger, or under the needle that it's dragging" {
@@ -785,4 +785,43 @@ test "cancelled taps don't spoil the fewest possible, before the celebration or 
   expect celebration(tab).is_empty()
   tab.click("Cancel last drop")
   expect celebration(tab) == best
+}
+
+// Whether all the table is on the screen, with all of a button below it.
+fn shows_table_and(tab: BrowserTab, label: Str, height: Int) -> Bool {
+  (table, button) = (tab.bounding_box(css("canvas")), tab.bounding_box(label))
+  table.y >= 0.0 and table.y + table.height <= button.y and button.y + button.height <= F64(height)
+}
+
+fn scroll_just_to(tab: BrowserTab, label: Str, height: Int) {
+  button = tab.bounding_box(label)
+  tab.scroll_by(css("canvas"), 0.0, (button.y + button.height - F64(height)).ceil())
+}
+
+test "on an upright screen, the whole swatch shows while any of its buttons is pressed" {
+  set_time_limit(4m)
+  (width, height) = each((320, 568), (360, 740), (390, 664), (820, 1100))
+  tab = open_on_phone(address: "/?swatch=6&mistakes=on")
+  tab.resize(width, height)
+  for label in [
+    "Show me one", "Drop this cable", "Cancel last drop", "Drop this cable", "Cross it again",
+    "Put needle back", "Drop a stitch", "Mend ladders", "Stretch it", "Pull a row", "Knit it back",
+    "Unravel it all", "New swatch",
+  ] {
+    scroll_just_to(tab, label, height)
+    expect shows_table_and(tab, label, height)
+    tab.tap(label)
+    wait(1s)
+    expect tab.bounding_box(css("canvas")).y >= 0.0
+  }
+}
+
+test "on a phone, the focus doesn't go under the table" {
+  tab = open_on_phone()
+  scroll_just_to(tab, "Keys", 740)
+  tab.focus("Swatch number")
+  for label in ["Unravel it all", "Drop a stitch", "Pull a row"] {
+    tab.press("shift+tab")
+    expect tab.is_focused(label) and shows_table_and(tab, label, 740)
+  }
 }

@@ -1,6 +1,6 @@
 .finish { position: absolute; inset: 0; overflow: hidden; pointer-events: none }
 
-/* Here the page scrolls, and the button that finished the job may be well below the table. */
+/* Here the page scrolls, and in a very short window it takes the table with it. */
 @media (max-width: 52rem) and (orientation: portrait), (max-width: 34rem) {
   .finish { position: fixed; z-index: 1 }
 }
