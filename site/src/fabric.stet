@@ -20,7 +20,14 @@ pub data Stitch {
 pub data Cable { first: Size, end: Size } where first < end
 
 pub fn Cable.has(self, id: Size) -> Bool { @first <= id < @end }
-pub fn Cable.ids(self) -> List<Size> { List.filled_by(@end - @first, at => Size(@first + at)) }
+
+pub fn Cable.ids(self) -> List<Size> {
+  claim every id: Size { result.has(id) == @has(id) }
+
+  ids = List.filled_by(@end - @first, at => Size(@first + at))
+  prove every id in @first..@end { ids[id - @first] == id }
+  ids
+}
 
 // A stitch is known by its place along the yarn, counting from the first that was cast on. A
 // crossing is known by its place in `cables`, which is also its place in the chart's list.

@@ -58,7 +58,7 @@ pub fn Hook.advance(
   hand: Vector?,
   rest: Vector,
 ) -> List<Size> {
-  claim is_only_laddered(old swatch, swatch)
+  claim is_only_laddered(old swatch, swatch) and swatch.undone == old swatch.undone
 
   // It only mends, and only the ladder that it's in.
   claim every id, state in swatch.states {

@@ -49,6 +49,7 @@ pub fn run_toward(edit swatch: Swatch, target: Size) -> Size? {
     is_at_or_over(swatch, id, target) and (old swatch).states[id] == :knitted
   }
 
+  claim swatch.undone == old swatch.undone + (if result is none { 0 } else { 1 })
   claim (result is none) == is_run_out(old swatch, target)
   spec next = path_to(old swatch, target).first()
   claim result

@@ -1,6 +1,6 @@
 // What the latest drop has done, so that it can be cancelled.
 import ./runs { Runs }
-import ./swatch { Swatch }
+import ./swatch { Swatch, is_only_laddered }
 
 // One of a drop's ladders. If it took over from a run in the same wale, `earlier` is where that one
 // would have ended.
@@ -18,8 +18,8 @@ fn Ladder.has_stitch_to_drop(self, swatch: Swatch) -> Bool {
 
 pub type LastDrop {
   running: List<Ladder> = [],
-  stitches: List<Size> = [],  // What its ladders have dropped so far.
-  wrong: Set<Size> = Set(),   // The crossings that were wrong when it began.
+  pub readonly stitches: List<Size> = [],  // What its ladders have dropped so far.
+  wrong: Set<Size> = Set(),                // The crossings that were wrong when it began.
 }
 
 // With no drop to remember, there's nothing to cancel.
@@ -35,6 +35,10 @@ pub fn LastDrop.start(edit self, swatch: Swatch, runs: Runs, targets: [Size]) {
 
 // Keeps up with what all the runs and the hook have just done.
 pub fn LastDrop.follow(edit self, swatch: Swatch, runs: Runs, dropped: [Size], hooked: [Size]) {
+  claim @stitches.size <= old @stitches.size + dropped.size
+  claim every id in @stitches { (old @stitches).has(id) or dropped.has(id) }
+  claim if any id in hooked { (old @stitches).has(id) } { identical(self, LastDrop()) }
+
   for id in dropped {
     if @running.any(it => it.takes(swatch, id)) { @stitches.push(id) }
   }
@@ -67,8 +71,19 @@ fn LastDrop.have_freed_a_twist(self, swatch: Swatch, rungs: [Size]) -> Bool {
   false
 }
 
+// Whether just the rungs among `stitches` have been knitted, and each has come off the count.
+pub spec fn are_taken_back(stitches: [Size], before: Swatch, after: Swatch) -> Bool {
+  is_only_laddered(before, after)
+    and after.knitted_or_counted() == before.knitted_or_counted()
+    and every id, state in before.states {
+      after.states[id] == if state == :dropped and stitches.has(id) { :knitted } else { state }
+    }
+}
+
 pub fn LastDrop.cancel(edit self, edit swatch: Swatch, edit runs: Runs) {
   require @can_cancel(swatch)
+  claim are_taken_back(old @stitches, old swatch, swatch)
+  claim 0 <= old swatch.undone - swatch.undone <= old @stitches.size
 
   for it in @running {
     runs.stop_at(swatch, [it.target])
@@ -76,6 +91,20 @@ pub fn LastDrop.cancel(edit self, edit swatch: Swatch, edit runs: Runs) {
   }
 
   // This goes from the bottom up, and passes over any that have been pulled out since.
-  for id in @stitches.sorted() { swatch.undrop(id) }
+  upward = @stitches.sorted()
+  for at, id in upward {
+    invariant are_taken_back(upward[..at], old swatch, swatch)
+    invariant 0 <= old swatch.undone - swatch.undone <= at
+
+    // The loop below it was never dropped, or else has already been knitted again.
+    prove if (old swatch).states[id] == :dropped { @has_footing(old swatch, id) }
+    prove every lower in @stitches {
+      if lower < id { upward[..at].has(lower) }
+    }
+
+    prove if swatch.states[id] == :dropped { swatch.is_lowest_rung(id) }
+    swatch.undrop(id)
+  }
+
   self = LastDrop()
 }

@@ -67,6 +67,7 @@ pub fn LooseEnd.advance(
 ) -> List<Size> {
   claim is_same_knitting(old swatch, swatch) and keeps_twists(old swatch, swatch)
   claim swatch.wrong.size < old swatch.wrong.size or identical(swatch.wrong, old swatch.wrong)
+  claim swatch.undone >= old swatch.undone
   spec is_knitting_back = pull is none and old @winding == :back
   claim if is_knitting_back {
     swatch.attached >= old swatch.attached

@@ -102,10 +102,19 @@ pub spec fn have_run(runs: Runs, before: Swatch, later: Runs, after: Swatch) -> 
   keep_to_their_ladders and keep_their_targets and go_all_the_way
 }
 
+// Whether `dropped` are just the stitches that have changed, and each has been dropped and counted.
+pub spec fn are_the_fallen(dropped: [Size], before: Swatch, after: Swatch) -> Bool {
+  after.undone == before.undone + dropped.size
+    and (every id in dropped { id < before.states.size and before.states[id] == :knitted })
+    and every id, state in after.states {
+      state == if dropped.has(id) { :dropped } else { before.states[id] }
+    }
+}
+
 // Returns the stitches that it dropped.
 pub fn Runs.advance(edit self, seconds: F64, edit swatch: Swatch) -> List<Size> {
   claim is_only_laddered(old swatch, swatch)
-  claim have_run(old self, old swatch, self, swatch)
+  claim have_run(old self, old swatch, self, swatch) and are_the_fallen(result, old swatch, swatch)
 
   var dropped = List<Size>()
   for _ in 0..@pace.steps(seconds, stitches_per_second) {
@@ -120,7 +129,7 @@ pub fn Runs.advance(edit self, seconds: F64, edit swatch: Swatch) -> List<Size> 
 
 fn Runs.step(edit self, edit swatch: Swatch) -> List<Size> {
   claim is_only_laddered(old swatch, swatch)
-  claim have_run(old self, old swatch, self, swatch)
+  claim have_run(old self, old swatch, self, swatch) and are_the_fallen(result, old swatch, swatch)
 
   var dropped = List<Size>()
   for target in replace(edit @targets, []) {

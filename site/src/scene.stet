@@ -5,7 +5,7 @@ import ./design { Design, Seed }
 import ./heap { Heap }
 import ./hook { Hook }
 import ./ladder { has_ladder, is_at_or_over }
-import ./last_drop { LastDrop }
+import ./last_drop { LastDrop, are_taken_back }
 import ./layout { Layout }
 import ./loose_end { LooseEnd, Pull, Winding }
 import ./mistakes { mistakes_in }
@@ -80,6 +80,7 @@ pub type Scene {
 pub fn Scene.new(seed: Seed, has_mistakes: Bool = false) -> Scene {
   claim result.swatch.undone == 0 and result.swatch.states.all(state => state == :knitted)
   claim if not has_mistakes { result.swatch.wrong.is_empty() }
+  claim not result.can_cancel_drop()
 
   chart = Design(seed).chart()
   fabric = chart.knit()
@@ -157,6 +158,12 @@ pub fn Scene.touch(edit self, id: Size) {
 
 // Sets a ladder running to each of these knitted stitches, as one drop.
 fn Scene.drop(edit self, targets: [Size]) {
+  claim identical(@last_drop, old @last_drop) or @undone_for_good() == @swatch.undone
+  claim every other in 0..@swatch.states.size {
+    is_in_the_way = any id in targets { is_at_or_over(@swatch, other, id) }
+    @is_doomed(other) == ((old self).is_doomed(other) or is_in_the_way)
+  }
+
   @last_drop.start(@swatch, @runs, targets)
   for id in targets {
     @hook.leave(@swatch.fabric.wale(id))
@@ -164,9 +171,24 @@ fn Scene.drop(edit self, targets: [Size]) {
   }
 }
 
+// The part of the count that the latest drop didn't put on.
+spec fn Scene.undone_for_good(self) -> Int { @swatch.undone - @last_drop.stitches.size }
+
 pub fn Scene.can_cancel_drop(self) -> Bool { @last_drop.can_cancel(@swatch) }
 
 pub fn Scene.cancel_drop(edit self) {
+  claim if (old self).can_cancel_drop() {
+    are_taken_back(old @last_drop.stitches, old @swatch, @swatch)
+  } else {
+    identical(self, old self)
+  }
+
+  claim not @can_cancel_drop() and identical(@needle, old @needle)
+
+  // It never undoes a stitch, and never takes more off the count than the drop put on.
+  claim every id, state in @swatch.states { state == :knitted or state == (old @swatch).states[id] }
+  claim (old self).undone_for_good() <= @swatch.undone <= old @swatch.undone
+
   if not @can_cancel_drop() { return }
   @last_drop.cancel(edit @swatch, edit @runs)
 
@@ -300,6 +322,9 @@ pub fn Scene.advance(edit self, seconds: F64, holds: Holds) -> ignorable List<Ch
   // No frame changes a twist, but by pulling its crossing right out.
   claim keeps_twists(old @swatch, @swatch)
 
+  // A drop is credited with no more than the frame has put on the count.
+  claim @undone_for_good() >= (old self).undone_for_good()
+
   // However hard it's stretched, a wale that was sound stays sound.
   claim starts_no_ladder(old self, self)
 
@@ -328,6 +353,7 @@ fn Scene.tick(edit self, holds: Holds) -> List<Change> {
   claim is_same_knitting(old @swatch, @swatch) and winds_one_way(old self, self, holds)
   claim pulls_only_as_asked(old self, self, holds) and starts_no_ladder(old self, self)
   claim mends_only_as_asked(old self, self, holds) and keeps_twists(old @swatch, @swatch)
+  claim @undone_for_good() >= (old self).undone_for_good()
   claim if not holds.is_stretching and old @stretch_left == 0.0 {
     @stretch_left == 0.0 and drops_only_the_doomed(old self, self)
   }
@@ -359,6 +385,7 @@ fn Scene.work_stitches(edit self, holds: Holds) -> List<Change> {
   claim is_same_knitting(old @swatch, @swatch) and winds_one_way(old self, self, holds)
   claim pulls_only_as_asked(old self, self, holds) and starts_no_ladder(old self, self)
   claim mends_only_as_asked(old self, self, holds) and keeps_twists(old @swatch, @swatch)
+  claim @undone_for_good() >= (old self).undone_for_good()
   claim drops_only_the_doomed(old self, self)
 
   dropped = @runs.advance(tick_seconds, edit @swatch)

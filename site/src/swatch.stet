@@ -83,6 +83,12 @@ pub spec fn keeps_twists(before: Swatch, after: Swatch) -> Bool {
   }
 }
 
+// This stays the same just if the count goes up by one for each stitch that stops being knitted,
+// and down by one for each that's knitted again.
+pub spec fn Swatch.knitted_or_counted(self) -> Int {
+  @states.count(state => state == :knitted) + @undone
+}
+
 // Whether a knitted loop passes through this stitch. It looks at every stitch, and not at `above`.
 spec fn has_loop_through(swatch: Swatch, id: Size) -> Bool {
   any other, stitch in swatch.fabric.stitches {
@@ -170,6 +176,15 @@ pub fn Swatch.hook(edit self, id: Size) -> Bool {
 
 // Knits a ladder's lowest rung as if it had never dropped, and leaves any other stitch alone.
 pub fn Swatch.undrop(edit self, id: Size) {
+  require id < @states.size
+  claim is_only_laddered(old self, self)
+    and @knitted_or_counted() == (old self).knitted_or_counted()
+  claim old @undone - 1 <= @undone <= old @undone
+  claim every other, state in @states {
+    state
+      == if other == id and (old self).is_lowest_rung(id) { :knitted } else { (old @states)[other] }
+  }
+
   if @hook(id) { @undone -= 1 }
 }
 
