@@ -38,6 +38,10 @@ pub type Fabric {
 }
   claim @above.size == @stitches.size
   claim every cable in @cables { cable.end <= @stitches.size }
+  // No crossing is in the cast-on.
+  claim every cable in @cables {
+    every id in cable.first..cable.end { @stitches[id].below is not none }
+  }
   // A loop passes through an older one, and both ends of that link agree.
   claim every id, stitch in @stitches {
     if stitch.below is some(below) { below < id and @above[below] == some(id) }
@@ -64,6 +68,7 @@ pub fn Fabric.add(edit self, stitch: Stitch) {
 
 pub fn Fabric.add_cable(edit self, cable: Cable) {
   require cable.end <= @stitches.size
+  require every id in cable.first..cable.end { @stitches[id].below is not none }
 
   @cables.push(cable)
 }

@@ -82,6 +82,10 @@ pub fn Hook.advance(
     }
   }
 
+  claim if hand is none and not (old self).has_errands() {
+    result.is_empty() and identical(swatch, old swatch) and not @has_errands()
+  }
+
   @choose_ladder(swatch, cloth, hand)
   var hooked = List<Size>()
   for _ in 0..@pace.steps(seconds, @speed()) {

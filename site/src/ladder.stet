@@ -8,6 +8,13 @@ pub spec fn is_at_or_over(swatch: Swatch, id: Int, target: Int) -> Bool {
   id >= target and swatch.fabric.in_one_wale(id, target)
 }
 
+// Whether a ladder to `target` would have any stitch to drop.
+pub spec fn can_drop_to(swatch: Swatch, target: Size) -> Bool {
+  target < swatch.states.size and any id in 0..swatch.states.size {
+    swatch.can_ladder(id) and is_at_or_over(swatch, id, target)
+  }
+}
+
 // Whether a ladder has reached `target`, or else the cast-on, which holds.
 pub spec fn is_run_out(swatch: Swatch, target: Size) -> Bool {
   target < swatch.states.size
@@ -50,6 +57,7 @@ pub fn run_toward(edit swatch: Swatch, target: Size) -> Size? {
   }
 
   claim swatch.undone == old swatch.undone + (if result is none { 0 } else { 1 })
+  claim swatch.knitted_or_counted() == (old swatch).knitted_or_counted()
   claim (result is none) == is_run_out(old swatch, target)
   spec next = path_to(old swatch, target).first()
   claim result

@@ -1,5 +1,6 @@
 // What the latest drop has done, so that it can be cancelled.
-import ./runs { Runs }
+import ./ladder { can_drop_to, is_at_or_over }
+import ./runs { Runs, are_the_fallen }
 import ./swatch { Swatch, is_only_laddered }
 
 // One of a drop's ladders. If it took over from a run in the same wale, `earlier` is where that one
@@ -25,12 +26,43 @@ pub type LastDrop {
 // With no drop to remember, there's nothing to cancel.
 pub fn LastDrop.new() -> LastDrop { LastDrop {} }
 
+// Whether this drop is all that has happened to the swatch since `before`, and all that's running.
+pub spec fn LastDrop.is_all_since(self, before: Swatch, swatch: Swatch, runs: Runs) -> Bool {
+  is_only_laddered(before, swatch)
+    and identical(@wrong, before.wrong)
+    and are_the_fallen(@stitches, before, swatch)
+    and @owns(runs, before)
+}
+
+pub spec fn LastDrop.owns(self, runs: Runs, swatch: Swatch) -> Bool {
+  (every it in @running { it.earlier is none }) and every target: Size {
+    if runs.has_target(target) {
+      target < swatch.states.size and any it in @running { it.target == target }
+    }
+  }
+}
+
 // Ladders to `targets` are about to join `runs`. That's a new drop if it has a stitch to drop.
 pub fn LastDrop.start(edit self, swatch: Swatch, runs: Runs, targets: [Size]) {
+  claim if runs.is_empty()
+      and targets.size > 0
+      and every target in targets { can_drop_to(swatch, target) } {
+    @is_all_since(swatch, swatch, runs) and every target in targets {
+      any it in @running { it.target == target }
+    }
+  }
+
   running = targets
     .map(target => Ladder { target, earlier: runs.end_in_wale(swatch, target) })
     .filter(it => it.has_stitch_to_drop(swatch))
   if not running.is_empty() { self = LastDrop { running, wrong: swatch.wrong } }
+}
+
+pub spec fn LastDrop.accounts_for(self, swatch: Swatch, dropped: [Size]) -> Bool {
+  every id in dropped {
+    id < swatch.states.size
+      and any it in @running { it.earlier is none and is_at_or_over(swatch, id, it.target) }
+  }
 }
 
 // Keeps up with what all the runs and the hook have just done.
@@ -38,6 +70,13 @@ pub fn LastDrop.follow(edit self, swatch: Swatch, runs: Runs, dropped: [Size], h
   claim @stitches.size <= old @stitches.size + dropped.size
   claim every id in @stitches { (old @stitches).has(id) or dropped.has(id) }
   claim if any id in hooked { (old @stitches).has(id) } { identical(self, LastDrop()) }
+  claim if hooked.is_empty() and (old self).accounts_for(swatch, dropped) {
+    @stitches == old @stitches + dropped
+  }
+
+  claim if hooked.is_empty() {
+    identical(@wrong, old @wrong) and if (old self).owns(runs, swatch) { @owns(runs, swatch) }
+  }
 
   for id in dropped {
     if @running.any(it => it.takes(swatch, id)) { @stitches.push(id) }
@@ -48,6 +87,15 @@ pub fn LastDrop.follow(edit self, swatch: Swatch, runs: Runs, dropped: [Size], h
 }
 
 pub fn LastDrop.can_cancel(self, swatch: Swatch) -> Bool {
+  // A drop that's left to itself can be cancelled, for as long as there's any sign of it.
+  claim every before: Swatch {
+    every runs: Runs {
+      if @is_all_since(before, swatch, runs) {
+        result or (@stitches.is_empty() and runs.is_empty())
+      }
+    }
+  }
+
   rungs = @stitches.filter(id => swatch.states[id] == :dropped)
   if rungs.is_empty() { return not @running.is_empty() }
   rungs.all(id => @has_footing(swatch, id)) and not @have_freed_a_twist(swatch, rungs)
@@ -61,6 +109,8 @@ fn LastDrop.has_footing(self, swatch: Swatch, rung: Size) -> Bool {
 
 // Taking back rungs that a new twist needed would fix a mistake for nothing.
 fn LastDrop.have_freed_a_twist(self, swatch: Swatch, rungs: [Size]) -> Bool {
+  claim if identical(@wrong, swatch.wrong) { not result }
+
   for crossing, cable in swatch.fabric.cables {
     if swatch.wrong.has(crossing) == @wrong.has(crossing) { continue }
     for own in cable.first..cable.end {
@@ -84,8 +134,17 @@ pub fn LastDrop.cancel(edit self, edit swatch: Swatch, edit runs: Runs) {
   require @can_cancel(swatch)
   claim are_taken_back(old @stitches, old swatch, swatch)
   claim 0 <= old swatch.undone - swatch.undone <= old @stitches.size
+  claim if (old self).owns(old runs, old swatch) { runs.is_empty() }
 
-  for it in @running {
+  for at, it in @running {
+    invariant if @owns(old runs, swatch) {
+      every target: Size {
+        if runs.has_target(target) {
+          (old runs).has_target(target) and every done in @running[..at] { done.target != target }
+        }
+      }
+    }
+
     runs.stop_at(swatch, [it.target])
     if it.earlier is some(earlier) { runs.free(swatch, earlier) }
   }
@@ -107,4 +166,18 @@ pub fn LastDrop.cancel(edit self, edit swatch: Swatch, edit runs: Runs) {
   }
 
   self = LastDrop()
+}
+
+// Taking back all that fell gives the same stitches, the same tally and the same counts.
+pub proof fn taking_back_restores(
+  stitches: [Size],
+  before: Swatch,
+  dropped: Swatch,
+  after: Swatch,
+) {
+  require is_only_laddered(before, dropped) and are_the_fallen(stitches, before, dropped)
+  require are_taken_back(stitches, dropped, after)
+  claim after == before
+
+  prove after.states == before.states
 }

@@ -76,6 +76,9 @@ pub fn LooseEnd.advance(
   }
 
   claim if pull is none { @keeps(swatch) >= (old self).keeps(old swatch) }
+  claim if pull is none and old @winding == :still {
+    @winding == :still and identical(swatch, old swatch)
+  }
 
   // Knitting back makes a rung only over a ladder.
   claim every id, state in swatch.states {

@@ -22,6 +22,8 @@ pub fn Runs.new() -> Runs { Runs {} }
 
 pub fn Runs.is_empty(self) -> Bool { @targets.is_empty() }
 
+pub spec fn Runs.has_target(self, id: Size) -> Bool { @targets.has(id) }
+
 // Whether a stitch is in the way of one of the runs.
 pub spec fn Runs.reach(self, swatch: Swatch, id: Int) -> Bool {
   any target in @targets { is_at_or_over(swatch, id, target) }
@@ -33,6 +35,11 @@ pub spec fn Runs.are_in_wale(self, swatch: Swatch, id: Int) -> Bool {
 
 // Where the run in this stitch's wale will end, if there is one.
 pub fn Runs.end_in_wale(self, swatch: Swatch, id: Size) -> Size? {
+  require id < swatch.states.size
+  claim (result is none) == every target in @targets {
+    not (target < swatch.states.size and swatch.fabric.in_one_wale(target, id))
+  }
+
   swatch.fabric.wale(id).first_where(other => @targets.has(other))
 }
 
@@ -53,6 +60,7 @@ pub fn Runs.free(edit self, swatch: Swatch, id: Size) {
 // Stops any run in these stitches' wales.
 pub fn Runs.stop_at(edit self, swatch: Swatch, ids: [Size]) {
   claim every target in @targets { (old @targets).has(target) }
+  claim every id in ids { not @targets.has(id) }
 
   for id in ids { @stop(swatch.fabric.wale(id)) }
 }
@@ -105,10 +113,23 @@ pub spec fn have_run(runs: Runs, before: Swatch, later: Runs, after: Swatch) -> 
 // Whether `dropped` are just the stitches that have changed, and each has been dropped and counted.
 pub spec fn are_the_fallen(dropped: [Size], before: Swatch, after: Swatch) -> Bool {
   after.undone == before.undone + dropped.size
+    and after.knitted_or_counted() == before.knitted_or_counted()
     and (every id in dropped { id < before.states.size and before.states[id] == :knitted })
     and every id, state in after.states {
       state == if dropped.has(id) { :dropped } else { before.states[id] }
     }
+}
+
+pub proof fn falls_add_up(
+  first: [Size],
+  more: [Size],
+  start: Swatch,
+  between: Swatch,
+  end: Swatch,
+) {
+  require is_only_laddered(start, between) and are_the_fallen(first, start, between)
+  require is_only_laddered(between, end) and are_the_fallen(more, between, end)
+  claim are_the_fallen(first + more, start, end)
 }
 
 // Returns the stitches that it dropped.

@@ -4,7 +4,7 @@ import ./cloth { Cloth, Grip, tick_seconds }
 import ./design { Design, Seed }
 import ./heap { Heap }
 import ./hook { Hook }
-import ./ladder { has_ladder, is_at_or_over }
+import ./ladder { can_drop_to, has_ladder, is_at_or_over }
 import ./last_drop { LastDrop, are_taken_back }
 import ./layout { Layout }
 import ./loose_end { LooseEnd, Pull, Winding }
@@ -144,6 +144,10 @@ pub spec fn Scene.is_doomed(self, id: Int) -> Bool { @runs.reach(@swatch, id) }
 pub fn Scene.touch(edit self, id: Size) {
   claim identical(@swatch, old @swatch)
   claim if @swatch.states[id] == :dropped { @hook.will_mend(@swatch, id) }
+  claim if old @runs.is_empty() and @swatch.is_knitted(id) and can_drop_to(@swatch, id) {
+    @has_only_dropped(old @swatch)
+  }
+
   claim every other in 0..@swatch.states.size {
     is_in_the_way = @swatch.states[id] == :knitted and is_at_or_over(@swatch, other, id)
     @is_doomed(other) == ((old self).is_doomed(other) or is_in_the_way)
@@ -158,6 +162,12 @@ pub fn Scene.touch(edit self, id: Size) {
 
 // Sets a ladder running to each of these knitted stitches, as one drop.
 fn Scene.drop(edit self, targets: [Size]) {
+  claim if old @runs.is_empty()
+      and targets.size > 0
+      and every id in targets { can_drop_to(@swatch, id) } {
+    @has_only_dropped(old @swatch)
+  }
+
   claim identical(@last_drop, old @last_drop) or @undone_for_good() == @swatch.undone
   claim every other in 0..@swatch.states.size {
     is_in_the_way = any id in targets { is_at_or_over(@swatch, other, id) }
@@ -174,6 +184,21 @@ fn Scene.drop(edit self, targets: [Size]) {
 // The part of the count that the latest drop didn't put on.
 spec fn Scene.undone_for_good(self) -> Int { @swatch.undone - @last_drop.stitches.size }
 
+// Whether the latest drop is all that has happened to the swatch since `before`.
+spec fn Scene.has_only_dropped(self, before: Swatch) -> Bool {
+  @last_drop.is_all_since(before, @swatch, @runs)
+}
+
+// Whether nothing is stretching the wool, mending it, pulling it or knitting it back.
+spec fn Scene.is_left_alone(self, holds: Holds) -> Bool {
+  not holds.is_stretching
+    and @stretch_left == 0.0
+    and holds.hook is none
+    and not @hook.has_errands()
+    and holds.pull is none
+    and @loose_end.winding == :still
+}
+
 pub fn Scene.can_cancel_drop(self) -> Bool { @last_drop.can_cancel(@swatch) }
 
 pub fn Scene.cancel_drop(edit self) {
@@ -189,11 +214,25 @@ pub fn Scene.cancel_drop(edit self) {
   claim every id, state in @swatch.states { state == :knitted or state == (old @swatch).states[id] }
   claim (old self).undone_for_good() <= @swatch.undone <= old @swatch.undone
 
-  if not @can_cancel_drop() { return }
-  @last_drop.cancel(edit @swatch, edit @runs)
+  // Straight away, it leaves everything just as it was before the drop.
+  claim every before: Swatch {
+    if (old self).has_only_dropped(before) { @swatch == before and @runs.is_empty() }
+  }
 
-  // The wool may have come to rest round the ladder, and now has to close up.
-  @calm_ticks = 0
+  if @can_cancel_drop() {
+    @last_drop.cancel(edit @swatch, edit @runs)
+
+    // The wool may have come to rest round the ladder, and now has to close up.
+    @calm_ticks = 0
+  }
+
+  prove every before: Swatch {
+    if (old self).has_only_dropped(before) { @swatch == before and @runs.is_empty() }
+  } by {
+    if (old self).has_only_dropped(before) {
+      last_drop.taking_back_restores(old @last_drop.stitches, before, old @swatch, @swatch)
+    }
+  }
 }
 
 pub fn Scene.mend_all(edit self) {
@@ -230,7 +269,13 @@ pub fn Scene.drop_cable(edit self) {
     @is_doomed(other) == ((old self).is_doomed(other) or is_in_the_way)
   }
 
+  claim if old @runs.is_empty() and not @runs.is_empty() { @has_only_dropped(old @swatch) }
+
   cable = @swatch.fabric.cables[@needle.chosen else return]
+  prove every id in cable.first..cable.end {
+    if @swatch.is_knitted(id) { can_drop_to(@swatch, id) }
+  }
+
   @drop(cable.ids().filter(id => @swatch.is_knitted(id)))
 }
 
@@ -312,6 +357,15 @@ spec fn mends_only_as_asked(before: Scene, after: Scene, holds: Holds) -> Bool {
   }
 }
 
+// However far a drop's ladders run by themselves, cancelling it is still straight away.
+spec fn only_goes_on_dropping(before: Scene, after: Scene, holds: Holds) -> Bool {
+  if before.is_left_alone(holds) {
+    after.is_left_alone(holds) and every start: Swatch {
+      if before.has_only_dropped(start) { after.has_only_dropped(start) }
+    }
+  }
+}
+
 // Returns what happened to stitches, in order. Time passes in ticks of one length, and not at all
 // on a table at rest, so the frame rate decides how often it's seen and never what happens.
 pub fn Scene.advance(edit self, seconds: F64, holds: Holds) -> ignorable List<Change> {
@@ -324,6 +378,7 @@ pub fn Scene.advance(edit self, seconds: F64, holds: Holds) -> ignorable List<Ch
 
   // A drop is credited with no more than the frame has put on the count.
   claim @undone_for_good() >= (old self).undone_for_good()
+  claim only_goes_on_dropping(old self, self, holds)
 
   // However hard it's stretched, a wale that was sound stays sound.
   claim starts_no_ladder(old self, self)
@@ -354,6 +409,7 @@ fn Scene.tick(edit self, holds: Holds) -> List<Change> {
   claim pulls_only_as_asked(old self, self, holds) and starts_no_ladder(old self, self)
   claim mends_only_as_asked(old self, self, holds) and keeps_twists(old @swatch, @swatch)
   claim @undone_for_good() >= (old self).undone_for_good()
+  claim only_goes_on_dropping(old self, self, holds)
   claim if not holds.is_stretching and old @stretch_left == 0.0 {
     @stretch_left == 0.0 and drops_only_the_doomed(old self, self)
   }
@@ -386,6 +442,7 @@ fn Scene.work_stitches(edit self, holds: Holds) -> List<Change> {
   claim pulls_only_as_asked(old self, self, holds) and starts_no_ladder(old self, self)
   claim mends_only_as_asked(old self, self, holds) and keeps_twists(old @swatch, @swatch)
   claim @undone_for_good() >= (old self).undone_for_good()
+  claim only_goes_on_dropping(old self, self, holds)
   claim drops_only_the_doomed(old self, self)
 
   dropped = @runs.advance(tick_seconds, edit @swatch)
@@ -394,6 +451,19 @@ fn Scene.work_stitches(edit self, holds: Holds) -> List<Change> {
   // The hook catches a ladder that's still running, or the two could undo each other for ever.
   @runs.stop_at(@swatch, hooked)
   @last_drop.follow(@swatch, @runs, dropped, hooked)
+  prove every start: Swatch {
+    if (old self).is_left_alone(holds) and (old self).has_only_dropped(start) {
+      @last_drop.is_all_since(start, @swatch, @runs)
+    }
+  } by {
+    if (old self).is_left_alone(holds) and (old self).has_only_dropped(start) {
+      prove every id in dropped { (old self).is_doomed(id) }
+      prove (old @last_drop).accounts_for(old @swatch, dropped)
+      prove (old @last_drop).accounts_for(@swatch, dropped) and hooked.is_empty()
+      prove @last_drop.stitches == old @last_drop.stitches + dropped
+      runs.falls_add_up(old @last_drop.stitches, dropped, start, old @swatch, @swatch)
+    }
+  }
 
   wrong_count = @swatch.wrong.size
   wound = @loose_end.advance(tick_seconds, edit @swatch, holds.pull, @layout.ring)
