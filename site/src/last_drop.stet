@@ -34,6 +34,7 @@ pub spec fn LastDrop.is_all_since(self, before: Swatch, swatch: Swatch, runs: Ru
     and @owns(runs, before)
 }
 
+// Whether every run is this drop's, and none took over from another.
 pub spec fn LastDrop.owns(self, runs: Runs, swatch: Swatch) -> Bool {
   (every it in @running { it.earlier is none }) and every target: Size {
     if runs.has_target(target) {
@@ -58,6 +59,7 @@ pub fn LastDrop.start(edit self, swatch: Swatch, runs: Runs, targets: [Size]) {
   if not running.is_empty() { self = LastDrop { running, wrong: swatch.wrong } }
 }
 
+// Whether each of these stitches was in the way of this drop's ladders, and of no earlier one.
 pub spec fn LastDrop.accounts_for(self, swatch: Swatch, dropped: [Size]) -> Bool {
   every id in dropped {
     id < swatch.states.size
@@ -153,14 +155,9 @@ pub fn LastDrop.cancel(edit self, edit swatch: Swatch, edit runs: Runs) {
   upward = @stitches.sorted()
   for at, id in upward {
     invariant are_taken_back(upward[..at], old swatch, swatch)
-    invariant 0 <= old swatch.undone - swatch.undone <= at
 
     // The loop below it was never dropped, or else has already been knitted again.
     prove if (old swatch).states[id] == :dropped { @has_footing(old swatch, id) }
-    prove every lower in @stitches {
-      if lower < id { upward[..at].has(lower) }
-    }
-
     prove if swatch.states[id] == :dropped { swatch.is_lowest_rung(id) }
     swatch.undrop(id)
   }

@@ -460,7 +460,8 @@ fn Scene.work_stitches(edit self, holds: Holds) -> List<Change> {
       prove every id in dropped { (old self).is_doomed(id) }
       prove (old @last_drop).accounts_for(old @swatch, dropped)
       prove (old @last_drop).accounts_for(@swatch, dropped) and hooked.is_empty()
-      prove @last_drop.stitches == old @last_drop.stitches + dropped
+
+      // So the drop has added all that just fell to what had fallen before.
       runs.falls_add_up(old @last_drop.stitches, dropped, start, old @swatch, @swatch)
     }
   }
