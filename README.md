@@ -3,7 +3,7 @@
 A cable-knit swatch lies on a table, and you get to do the forbidden thing to it.
 
 - **Stretch** it by dragging, with a mouse or several fingers.
-- **Drop** any stitch with a tap. A ladder runs down to it, following the twists. Stretch the ladder and it runs further.
+- **Drop** any stitch with a tap. A ladder runs down to it, following the twists. Stretch the ladder and it runs further. A drop that you didn’t mean can be cancelled.
 - **Mend** it by dragging the hook to the ladder’s foot and drawing it up. Or tap a rung, and the hook does it for you.
 - **Pull** the red tag, or the loose yarn itself. The further you pull, the faster the stitches pop into a heap. You can knit it all back.
 - **Cross** a cable again if it doesn’t match the chart. Choose it with the purple needle, drop it, cross it and mend it.
@@ -23,7 +23,7 @@ It’s written in Stet, whose pages are experimental. It has been tried only in 
 - **The chart** shows the design and never the mistakes. It marks the stitch under the pointer or the cursor.
 - **The cable needle** chooses a crossing, which changes no stitch. “Drop this cable” ladders its knitted stitches. “Cross it again” swaps which group is in front, once none of its stitches is knitted and at least one is a rung.
 - **Ripping back** is the other cure. A crossing that’s pulled right out comes back as charted, and one that’s partly pulled out keeps its twist.
-- **A stitch counts as undone** each time that it goes from knitted to dropped or pulled.
+- **A stitch counts as undone** each time that it goes from knitted to dropped or pulled. Only cancelling a drop takes any off.
 - **It’s finished** when the switch is on, no crossing is wrong and every stitch is knitted.
 
 The keys are C to choose the crossing at the cursor, W for “Show me one”, L to drop it, X to cross it again and B to put the needle back.
@@ -33,11 +33,9 @@ The keys are C to choose the crossing at the cursor, W for “Show me one”, L 
 - **A drop** is a tap on a knitted stitch, or a press of “Drop a stitch” or “Drop this cable”. One that has no stitch to drop doesn’t count.
 - **“Cancel last drop”,** or Z, stops the latest drop’s ladders, knits its stitches again at once and takes them off the count. Earlier rungs, the needle and any work elsewhere stay as they are.
 - **It goes back one drop only,** and it’s too late once the hook has mended any of that drop’s stitches.
-- **On an upright phone or tablet,** the table stays on the screen while the chart and the buttons scroll under it.
+- **On an upright phone or tablet,** the table stays on the screen while the chart and the buttons scroll under it. A window under 320 pixels high has no room for that, and scrolls as a whole.
 
-Two rules must hold. A drop that’s cancelled straight away leaves every stitch, the tally and both counts as they were. And cancelling never undoes a stitch, or takes more off the count than that drop put on.
-
-The ticket left these open, and the owner may want them otherwise:
+Rules 10 and 11 below must hold. The ticket left these open, and the owner may want them otherwise:
 
 - **A drop can’t be cancelled while a crossing that it helped to free has another twist.** Cancelling mustn’t change a twist (rule 6), and keeping the new one would fix a mistake for less than the fewest possible. Crossing it back lets the drop be cancelled again.
 - **Nor while a stretch has run its ladder further.** A stretch isn’t a drop, so its rungs stay, and the drop’s stitches have no loop to go through (rule 1).
@@ -54,10 +52,12 @@ Only `swatch.stet` can change a stitch or a twist, and it’s proved that the sw
 3. **Knitted and loose yarn add up to the same whole number of millimetres.** It’s proved that the lengths that are knitted, in ladders and on the table are each the sum of the stitches in that state, with the 200 mm tail on the table, and that the three always make the swatch’s whole length. No frame changes that length.
 4. **A ladder can be mended.** It’s proved that every ladder has just one lowest rung, in its own column of links, and that the hook finds that rung and accepts it. The hook changes only the ladder that it’s in. Mending them all sends it to every ladder. Left to itself it forgets none, and a frame mends only those that it was sent to. Hooking a stitch that was just dropped gives back the same swatch, but for its count of stitches undone.
 5. **Nothing comes undone by itself.** It’s proved that choosing a stitch sets just that stitch and those linked above it to drop, and that a frame drops no others unless the wool is being stretched. That takes “Stretch it”, or a hand on the swatch that’s over 1.5 stitches from where it pressed. It’s also proved that even then a frame starts no ladder in a column of links that had none and wasn’t chosen. And with no hand on the loose end, a frame pulls out no more stitches than were asked for.
-6. **A twist changes only while none of its stitches is knitted, and only by “Cross it again” or by being pulled right out.** It’s proved that crossing again changes the chosen crossing and no other, exactly when none of its stitches is knitted and one is a rung. A frame leaves every twist alone, but for those that are now pulled right out, which are as charted. No other command, no tap and no drop of the needle changes the swatch at all until a frame comes. It’s also proved that a crossing’s stitches are the ones that the chart draws in it.
+6. **A twist changes only while none of its stitches is knitted, and only by “Cross it again” or by being pulled right out.** It’s proved that crossing again changes the chosen crossing and no other, exactly when none of its stitches is knitted and one is a rung. A frame leaves every twist alone, but for those that are now pulled right out, which are as charted. Cancelling a drop changes no twist. No other command, no tap and no drop of the needle changes the swatch at all until a frame comes. It’s also proved that a crossing’s stitches are the ones that the chart draws in it.
 7. **Mistakes and recrossing change nothing but which group is in front.** The twists are kept apart from the links and the lengths, which are proved to be the chart’s with or without mistakes. Crossing again is proved to change nothing else in the swatch. The shape that’s painted is proved to be worked out from the present twists, and that it puts the right group on top is only tested.
-8. **The counts are true.** It’s proved that a new swatch has 0 undone, and that each move adds 1 just if it takes a stitch from knitted to dropped or pulled. The stitches that “must drop” are just the knitted ones in a crossing or linked above it, and while any of those is knitted, so is one of the crossing’s own. “Drop this cable” sets just its knitted stitches and those linked above them to drop. The crossing that’s found for “Show me one” is the highest wrong one, and then the leftmost. A swatch counts as finished just when it was knitted with mistakes, none is wrong and every stitch is knitted.
+8. **The counts are true.** It’s proved that a new swatch has 0 undone, and that each move adds 1 just if it takes a stitch from knitted to dropped or pulled. Cancelling takes off 1 for each stitch that it knits. The stitches that “must drop” are just the knitted ones in a crossing or linked above it, and while any of those is knitted, so is one of the crossing’s own. “Drop this cable” sets just its knitted stitches and those linked above them to drop. The crossing that’s found for “Show me one” is the highest wrong one, and then the leftmost. A swatch counts as finished just when it was knitted with mistakes, none is wrong and every stitch is knitted.
 9. **Mistakes are knits over knits, in different rows.** That’s proved, and so is that there are at most three. That there are just three, and always the same, is tested for all 9,999 numbers.
+10. **A drop that’s cancelled straight away leaves every stitch, the tally and both counts as they were.** That’s proved for a drop made while no other ladder is running, however far its own have run, so long as nothing stretches, mends, pulls or knits back in between. No ladder is left running. With an earlier ladder still running, it’s only tested that the swatch ends up as if the drop hadn’t been made.
+11. **Cancelling never undoes a stitch, and never takes more off the count than that drop put on.** It’s proved, whatever has happened since, that it knits just the rungs among the stitches noted for the drop, changes no other stitch and leaves the needle alone. It takes off no more than were noted, a new drop starts with none, and no frame notes more than it adds to the count. There’s nothing to cancel on a fresh swatch or just after a cancel. Telling the drop’s stitches from those of another ladder or a stretch is only tested.
 
 The proofs stop here:
 
@@ -66,7 +66,7 @@ The proofs stop here:
 - They don’t say how far a stretch runs a ladder. While the wool is being stretched anywhere, they allow every ladder to run to the cast-on.
 - They start from a stitch, a hand’s place on the table or a number of stitches to pull, and end at the swatch. The events that come before, and the drawing that comes after, are only tested.
 
-Two things are checked each time that a chart is knitted, and tested for all 120 designs: that its crossings fit and don’t overlap, and that no loop is knitted into twice.
+Two things are checked each time that a chart is knitted, and tested for all 120 designs: that its crossings fit above the cast-on and don’t overlap, and that no loop is knitted into twice.
 
 ## What’s only tested
 
@@ -76,6 +76,8 @@ Two things are checked each time that a chart is knitted, and tested for all 120
 - That a chosen stitch’s ladder runs all the way down to it, and that the hook works it all the way back.
 - Which stretches make a ladder run, and that a squeeze or a small tug on the far side doesn’t, even with a whole cable laddered. The tug is also tried while ladders run, the hook works and rows are pulled.
 - That “fewest possible” can be reached, and that random ways of fixing the mistakes never beat it. It counts the stitches that must drop to free all three, each once.
+- Which taps count as a drop, and when the hook, a stretch, pulling or a new twist makes it too late to cancel.
+- That the whole table shows while each button is pressed, in four upright windows from 320 by 568 to 820 by 1,100, and that the focus doesn’t go under it.
 - Which crossing the needle, the cursor or a tap on the chart chooses, and what the chart shows.
 - That the swatch and the chart are both on the first screen, in nine windows from 320 by 568 and 568 by 320 up. In a smaller one, as at 400% zoom, the chart has to be scrolled to.
 - That the springs stay stable and come to rest, and that the heap stays in its room.
@@ -116,7 +118,7 @@ It’s all in `site/src`. `proofs/found` has the prover’s saved searches.
 |-|-|
 | The rules | `fabric` (links), `swatch` (undoing and twists), `ladder`, `repair` |
 | The cables | `chart`, `motifs`, `design`, `mistakes` |
-| The table, with no browser in it | `scene`, which has `shape`, `cloth`, `runs`, `hook`, `needle`, `loose_end`, `heap` and `layout`. `hands`, `commands` and `cursor` act on it, and `caption` and `spans` describe it |
+| The table, with no browser in it | `scene`, which has `shape`, `cloth`, `runs`, `last_drop`, `hook`, `needle`, `loose_end`, `heap` and `layout`. `hands`, `commands` and `cursor` act on it, and `caption` and `spans` describe it |
 | Painting | `paint/`, starting from `picture` |
 | The printed chart | `grid` says where things go, and `chart_sheet` draws them |
 | The page | `play` and `choices` have the state. `app`, `stage`, `actions`, `workbench`, `finish`, `tally`, `pattern`, `keys`, `sound` and `speaker` are the rest |
