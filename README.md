@@ -45,26 +45,37 @@ Rules 10 and 11 below must hold. The ticket left these open, and the owner may w
 
 ## The rules, and what’s proved
 
-Only `swatch.stet` can change a stitch or a twist, and it’s proved that the swatch on the table always has the links and the yarn that its number’s chart gave it. So the first three rules hold whatever the hands, buttons and keys do.
+A stitch’s *column* here is the line of loops that it’s linked to, wherever the cables take it. A *frame* is one step of the animation.
 
-1. **A stitch comes undone only when no other loop passes through it.** It’s proved that no knitted loop ever passes through an undone stitch. A stitch can be dropped exactly when it’s knitted, isn’t in the cast-on and has no loop through it. Pulling always undoes the last stitch or rung on the yarn, until there are none. Each move changes that one stitch and no other.
-2. **A ladder follows the actual links.** It’s proved that knitting a chart puts each stitch through the loop that the chart names, with each crossing’s two groups swapped, in order, and the one that it names in front. It’s also proved that each stitch on a ladder’s path passes through the next, from a free loop down to the stitch that was chosen, and that a step of the ladder drops only the first of them. Making a chart from a number is only tested.
-3. **Knitted and loose yarn add up to the same whole number of millimetres.** It’s proved that the lengths that are knitted, in ladders and on the table are each the sum of the stitches in that state, with the 200 mm tail on the table, and that the three always make the swatch’s whole length. No frame changes that length.
-4. **A ladder can be mended.** It’s proved that every ladder has just one lowest rung, in its own column of links, and that the hook finds that rung and accepts it. The hook changes only the ladder that it’s in. Mending them all sends it to every ladder. Left to itself it forgets none, and a frame mends only those that it was sent to. Hooking a stitch that was just dropped gives back the same swatch, but for its count of stitches undone.
-5. **Nothing comes undone by itself.** It’s proved that choosing a stitch sets just that stitch and those linked above it to drop, and that a frame drops no others unless the wool is being stretched. That takes “Stretch it”, or a hand on the swatch that’s over 1.5 stitches from where it pressed. It’s also proved that even then a frame starts no ladder in a column of links that had none and wasn’t chosen. And with no hand on the loose end, a frame pulls out no more stitches than were asked for.
-6. **A twist changes only while none of its stitches is knitted, and only by “Cross it again” or by being pulled right out.** It’s proved that crossing again changes the chosen crossing and no other, exactly when none of its stitches is knitted and one is a rung. A frame leaves every twist alone, but for those that are now pulled right out, which are as charted. Cancelling a drop changes no twist. No other command, no tap and no drop of the needle changes the swatch at all until a frame comes. It’s also proved that a crossing’s stitches are the ones that the chart draws in it.
-7. **Mistakes and recrossing change nothing but which group is in front.** The twists are kept apart from the links and the lengths, which are proved to be the chart’s with or without mistakes. Crossing again is proved to change nothing else in the swatch. The shape that’s painted is proved to be worked out from the present twists, and that it puts the right group on top is only tested.
-8. **The counts are true.** It’s proved that a new swatch has 0 undone, and that each move adds 1 just if it takes a stitch from knitted to dropped or pulled. Cancelling takes off 1 for each stitch that it knits. The stitches that “must drop” are just the knitted ones in a crossing or linked above it, and while any of those is knitted, so is one of the crossing’s own. “Drop this cable” sets just its knitted stitches and those linked above them to drop. The crossing that’s found for “Show me one” is the highest wrong one, and then the leftmost. A swatch counts as finished just when it was knitted with mistakes, none is wrong and every stitch is knitted.
+Only `swatch.stet` can change a stitch or a twist, and it’s proved that the swatch always has the links and the yarn that its chart gave it. So the first three rules hold whatever the hands, buttons and keys do.
+
+1. **A stitch comes undone only when no other loop passes through it.** That’s proved. A stitch can drop exactly when it’s knitted, isn’t in the cast-on and has no loop through it. Pulling always takes the last stitch or rung on the yarn. Neither changes any other stitch.
+2. **A ladder follows the actual links.** It’s proved that each stitch goes through the loop that the chart names, crossings included, and that a ladder goes down those links one stitch at a time. Making a chart from a number is only tested.
+3. **Knitted and loose yarn add up to the same whole number of millimetres.** That’s proved, and so is that each figure in the tally is the yarn that’s really there, with the 200 mm tail on the table.
+4. **A ladder can be mended.** It’s proved that the hook can always start at a ladder’s lowest rung, and changes only the ladder that it’s in. “Mend ladders” sends it to every ladder. Left to itself, it mends only those that it was sent to, and forgets none. Mending a stitch that was just dropped restores all but the count.
+5. **Nothing comes undone by itself.** It’s proved that:
+   - A tap sets only that stitch and those above it in its column to drop.
+   - A frame drops only stitches that were set to drop, unless the wool is being stretched. That takes “Stretch it”, or a drag of over 1.5 stitches.
+   - A stretch starts no ladder in a sound column, unless one was already set to run there.
+   - With no hand on the loose end, no more is pulled out than was asked for.
+6. **A twist changes only while none of its stitches is knitted, and only by “Cross it again” or by being pulled right out.** That’s proved. Crossing again changes just the chosen crossing, and works exactly when none of its stitches is knitted and one is a rung. A crossing that’s pulled right out comes back as charted.
+7. **Mistakes and recrossing change nothing but which group is in front.** That’s proved. That the right group is painted on top is only tested.
+8. **The counts are true.** It’s proved that:
+   - “Stitches undone” starts at 0, gains 1 for each knitted stitch that’s dropped or pulled, and loses 1 for each that a cancel knits again.
+   - The stitches that “must drop” are the knitted ones in a crossing or above it in its columns. It can’t be freed with fewer, and “Drop this cable” sets just those to drop.
+   - “Show me one” finds the highest wrong crossing, and then the leftmost.
+   - A swatch is finished just when it was knitted with mistakes, none is left and every stitch is knitted.
 9. **Mistakes are knits over knits, in different rows.** That’s proved, and so is that there are at most three. That there are just three, and always the same, is tested for all 9,999 numbers.
-10. **A drop that’s cancelled straight away leaves every stitch, the tally and both counts as they were.** That’s proved for a drop made while no other ladder is running, however far its own have run, so long as nothing stretches, mends, pulls or knits back in between. No ladder is left running. With an earlier ladder still running, it’s only tested that the swatch ends up as if the drop hadn’t been made.
-11. **Cancelling never undoes a stitch, and never takes more off the count than that drop put on.** It’s proved, whatever has happened since, that it knits just the rungs among the stitches noted for the drop, changes no other stitch and leaves the needle alone. It takes off no more than were noted, a new drop starts with none, and no frame notes more than it adds to the count. There’s nothing to cancel on a fresh swatch or just after a cancel. Telling the drop’s stitches from those of another ladder or a stretch is only tested.
+10. **A drop that’s cancelled straight away leaves every stitch, the tally and both counts as they were.** That’s proved when the drop is all that happens: nothing else is under way when it’s made, and nothing else is done before the cancel, not even a tap that drops nothing. It doesn’t matter how far its ladders have run, and they all stop. With an earlier ladder still running, it’s only tested. While the wool is being stretched or knitted back, it may not hold.
+11. **Cancelling never undoes a stitch, and never takes more off the count than that drop put on.** That’s proved of the moment of cancelling, whatever went before. It knits just the rungs that were recorded as the drop’s, and leaves the other stitches, the twists and the needle alone. There’s nothing to cancel on a fresh swatch or just after a cancel. Recording the right rungs is only tested.
 
 The proofs stop here:
 
+- **They don’t say that a cancelled ladder stays mended,** except in rule 10’s proved case, and it doesn’t always. One that’s cancelled during a stretch can run again by itself, which breaks rules 5 and 11. See bug 1 in [REVIEWS.md](REVIEWS.md).
 - They say what a frame may do, and not that it does anything. That ladders, the hook and the pulling really finish is only tested.
-- They’re about calls that return. It’s proved that moving the table on by a frame always ends, but not that it never panics.
+- They don’t rule out a panic, though a frame is proved never to hang.
 - They don’t say how far a stretch runs a ladder. While the wool is being stretched anywhere, they allow every ladder to run to the cast-on.
-- They start from a stitch, a hand’s place on the table or a number of stitches to pull, and end at the swatch. The events that come before, and the drawing that comes after, are only tested.
+- They start from a stitch, a hand’s place on the table or a number of stitches to pull, and end at the swatch. Turning taps, buttons and keys into those is only tested, and so is all the drawing.
 
 Two things are checked each time that a chart is knitted, and tested for all 120 designs: that its crossings fit above the cast-on and don’t overlap, and that no loop is knitted into twice.
 
