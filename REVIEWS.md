@@ -40,3 +40,48 @@ The README owns up to the first four, and each could cost a player something.
 - Playing to the celebration in six windows from 320 by 568 to 834 by 1,194.
 
 Sound, a real phone and other browsers weren't tried.
+
+## 2027-01-09, second review, at 488bb87
+
+This one looked where the first didn't: several fingers, the bare table, the other designs and the browser's settings. Rows, columns and tallies are as above. The first review's bugs haven't been fixed. Both of these were seen on the released page in Chromium, with emulated touch.
+
+### Bugs
+
+**3. A finger that holds the swatch still, while another stretches it, drops a stitch when it's lifted.**
+
+- Input: on a fresh swatch 6 at 360 by 740, put one finger on row 10, column 2, and keep it there. Put another on the right-hand plait, drag it six stitches to the right, hold for a second, and lift both.
+- Right answer: the swatch springs back, with 0 undone and the tally at 28,904 / 0 / 200. The README offers stretching with "several fingers", and rule 5 says that a stretch starts no ladder in a sound column. A drop is a tap, and nobody tapped.
+- What it did: 0 were undone while the fingers were down. When they lifted, column 2 laddered: 23 undone, and 28,306 / 598 / 200. It's the same at 820 by 1,100, and when the second finger is drawing the hook up another ladder.
+- That drop can usually be cancelled, but not always. Hold row 20, column 2, stretch from the left-hand plait, and lift the holding finger 0.8 s before the other. 18 were undone, and "Cancel last drop" was disabled.
+- How easily: the holding finger has to stay within 0.6 of a stitch, which is 5 pixels on that phone and 10 on that tablet. It had been down for about two seconds.
+
+**4. A tap on the cast-on that drops nothing makes "Mend ladders" skip that ladder.** This one is minor.
+
+- Input: on a fresh swatch 6, tap row 1 in columns 2 and 33, and let them run: 64 are undone. Press "Mend ladders". Half a second later, while the hook is in column 2, tap the cast-on under column 33.
+- Right answer: both are mended, and the tally is 28,904 / 0 / 200, as it is without that tap. The README says that dropping a stitch calls the hook off, but the ticket says that a tap with no stitch to drop doesn't count as a drop.
+- What it did: the hook mended column 2 and went home. Column 33 kept its 32 rungs, at 28,072 / 832 / 200.
+
+### For the owner to decide
+
+- **A stray touch on bare table pulls stitches, and that can't be cancelled.** The heap can be taken hold of at its full size before there is one. On a fresh swatch 6 at 360 by 740, that's a patch about 120 pixels across, just above the top row. A tap at (160, 60), some 40 pixels from any yarn, puts 1 on the count for good. A short upward swipe from (140, 70), as if to scroll to the buttons, pulled 19.
+- **On that phone, a tap that slips 6 pixels does nothing,** though one that slips 5 drops its stitch.
+- **On an upright phone, "New swatch" and "Knit it with mistakes" scroll the page back to the top.** Each further swatch takes 882 pixels of scrolling, and a second tap in the same place lands on the chart.
+- **With the browser's text at 24 pixels, at 360 by 740,** the figure for "Stitches undone" and the right-hand buttons run off the side, and the caption covers the hook and the needle.
+- **In a dark high-contrast theme,** the chart's row numbers are nearly invisible, and the five wools are blank circles with none marked as chosen.
+
+### What else was tried, and held
+
+These were played without the page:
+
+- 300 random sessions on random numbers, with three fingers, the hook, the needle, stretching and every key, and 124 cancels. Nothing panicked, no knitted stitch lost the loop below it, the yarn always added up, and each swatch could be knitted back and mended.
+- Fixing the mistakes of swatches 1 to 150. Each finished on its "fewest possible", and stayed in view on a phone with all three cables dropped.
+- On all 20 pairs of motifs: laddering and mending every column, tapping each rung that isn't buried, and letting the needle go on each crossing.
+- "Stretch it" on a ladder in every column of four swatches, at five depths. Each ran further.
+
+And these on the page:
+
+- All 1,088 stitches dropped, stretched and mended, which took 24 s at about 15 frames a second with no GPU. Nothing is painted once a table is still.
+- Damaged saved settings, changing the wool in a second tab, and dark mode.
+- Keys with the Keys sheet open, in the number field, on a wool and in capitals. A half-typed number followed by a button or the switch. Letting go of the tag outside the table.
+
+Sound, a real phone and other browsers still weren't tried.
