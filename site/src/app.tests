@@ -825,3 +825,16 @@ test "on a phone, the focus doesn't go under the table" {
     expect tab.is_focused(label) and shows_table_and(tab, label, 740)
   }
 }
+
+test "a drop that's cancelled during a stretch doesn't run again" {
+  set_time_limit(2m)
+  tab = open_table()
+  click_at(tab, -14.5, 11.4)
+  wait(2s)
+  expect counts(tab) == ["0", "32"]
+  tab.click("Stretch it")
+  wait(500ms)
+  tab.click("Cancel last drop")
+  wait(3s)
+  expect counts(tab) == ["0", "0"] and figures(tab) == ["28,904 mm", "0 mm", "200 mm", "29,104 mm"]
+}

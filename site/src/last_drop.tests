@@ -1,9 +1,11 @@
 // The ticket for "Cancel last drop" counts columns from 1, and these count them from 0.
 import ./commands { Command }
+import ./hands { Hands }
 import ./helpers { choose, counts, press, settle, tally }
 import ./ladder
 import ./repair
 import ./scene { Holds, Scene }
+import ./vector { Vector }
 
 fn touch(edit scene: Scene, row: Size, column: Size) { scene.touch(scene.chart.id_at(row, column)) }
 
@@ -203,4 +205,71 @@ test "a crossing that an earlier drop freed keeps its new twist, even over the s
   press(edit scene, :recross)
   cancel(edit scene)
   expect counts(scene) == (52, 1) and tally(scene) == (27_608, 1_296, 200)
+}
+
+// Tries to cancel in each frame of a stretch. Returns whether each try was accepted, with the count
+// three seconds later.
+fn endings_of_cancels(take scene: Scene, holds: Holds) -> Set<(Bool, Int)> {
+  var endings = Set<(Bool, Int)>()
+  for _ in 0..75 {
+    var tried = copy scene
+    is_accepted = tried.can_cancel_drop()
+    tried.cancel_drop()
+    tried.advance(3.0, holds)
+    expect (tried.swatch == Scene(6).swatch) == is_accepted and not tried.is_busy()
+    endings.add((is_accepted, tried.swatch.undone))
+    scene.advance(1.0 / 60.0, holds)
+  }
+
+  endings
+}
+
+test "a ladder to the cast-on stays cancelled, at any moment of a stretch" {
+  set_time_limit(2m)
+  var scene = Scene(6)
+  tap(edit scene, 1, 1)
+  expect counts(scene) == (32, 0)
+  scene.stretch()
+  expect endings_of_cancels(scene, Holds {}) == Set.of([(true, 0)])
+}
+
+test "and while a hand stretches the wool by its foot" {
+  set_time_limit(2m)
+  var scene = Scene(6), hands = Hands()
+  tap(edit scene, 1, 1)
+  place = scene.cloth.place(scene.chart.id_at(2, 0))
+  hands.press(scene, 1, place)
+  hands.move(1, place - Vector { x: 4.0 })
+  expect endings_of_cancels(scene, hands.holds(scene.layout)) == Set.of([(true, 0)])
+}
+
+test "and straight after a tap on the cast-on under it" {
+  var scene = Scene(6)
+  tap(edit scene, 1, 1)
+  touch(edit scene, 0, 1)
+  cancel(edit scene)
+  settle(edit scene)
+  expect counts(scene) == (0, 0) and tally(scene) == (28_904, 0, 200)
+}
+
+test "a shorter ladder is either cancelled for good, or has been run further and is refused" {
+  set_time_limit(2m)
+  var scene = Scene(6)
+  tap(edit scene, 24, 1)
+  expect counts(scene) == (9, 0)
+  scene.stretch()
+  expect endings_of_cancels(scene, Holds {}) == Set.of([(true, 0), (false, 32)])
+}
+
+test "the stretch carries on after a cancel, and runs another ladder" {
+  var scene = Scene(6)
+  tap(edit scene, 24, 32)
+  tap(edit scene, 1, 1)
+  expect counts(scene) == (41, 0)
+  scene.stretch()
+  scene.advance(0.5, Holds {})
+  cancel(edit scene)
+  settle(edit scene)
+  expect counts(scene) == (32, 0) and tally(scene) == (28_072, 832, 200)
+  expect ladder.lowest_rungs(scene.swatch) == [scene.chart.id_at(1, 32)]
 }
