@@ -214,6 +214,12 @@ pub fn Scene.cancel_drop(edit self) {
   claim every id, state in @swatch.states { state == :knitted or state == (old @swatch).states[id] }
   claim (old self).undone_for_good() <= @swatch.undone <= old @swatch.undone
 
+  // It lasts. Nothing is left running in a wale where it has knitted a stitch, so by the claims of
+  // `advance`, no frame drops that stitch unless it stretches a ladder that's still there.
+  claim every id, state in @swatch.states {
+    if state != (old @swatch).states[id] { not @runs.are_in_wale(@swatch, id) }
+  }
+
   // Straight away, it leaves everything just as it was before the drop.
   claim every before: Swatch {
     if (old self).has_only_dropped(before) { @swatch == before and @runs.is_empty() }
