@@ -98,9 +98,14 @@ pub fn LastDrop.can_cancel(self, swatch: Swatch) -> Bool {
     }
   }
 
-  rungs = @stitches.filter(id => swatch.states[id] == :dropped)
+  rungs = @rungs(swatch)
   if rungs.is_empty() { return not @running.is_empty() }
   rungs.all(id => @has_footing(swatch, id)) and not @have_freed_a_twist(swatch, rungs)
+}
+
+// Its stitches, but for those that have been pulled out or knitted since.
+fn LastDrop.rungs(self, swatch: Swatch) -> List<Size> {
+  @stitches.filter(id => swatch.states[id] == :dropped)
 }
 
 // A stretch may have run a ladder further, and left the drop's rung no loop to go through.
@@ -137,6 +142,9 @@ pub fn LastDrop.cancel(edit self, edit swatch: Swatch, edit runs: Runs) {
   claim are_taken_back(old @stitches, old swatch, swatch)
   claim 0 <= old swatch.undone - swatch.undone <= old @stitches.size
   claim if (old self).owns(old runs, old swatch) { runs.is_empty() }
+  claim every id, state in swatch.states {
+    if state != (old swatch).states[id] { not runs.are_in_wale(swatch, id) }
+  }
 
   for at, it in @running {
     invariant if @owns(old runs, swatch) {
@@ -150,6 +158,9 @@ pub fn LastDrop.cancel(edit self, edit swatch: Swatch, edit runs: Runs) {
     runs.stop_at(swatch, [it.target])
     if it.earlier is some(earlier) { runs.free(swatch, earlier) }
   }
+
+  // A stretch may have set a finished ladder running again, and that run isn't in `running`.
+  runs.stop_at(swatch, @rungs(swatch))
 
   // This goes from the bottom up, and passes over any that have been pulled out since.
   upward = @stitches.sorted()

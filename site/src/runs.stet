@@ -60,7 +60,7 @@ pub fn Runs.free(edit self, swatch: Swatch, id: Size) {
 // Stops any run in these stitches' wales.
 pub fn Runs.stop_at(edit self, swatch: Swatch, ids: [Size]) {
   claim every target in @targets { (old @targets).has(target) }
-  claim every id in ids { not @targets.has(id) }
+  claim every id in ids { not @are_in_wale(swatch, id) }
 
   for id in ids { @stop(swatch.fabric.wale(id)) }
 }
