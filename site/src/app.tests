@@ -838,3 +838,22 @@ test "a drop that's cancelled during a stretch doesn't run again" {
   wait(3s)
   expect counts(tab) == ["0", "0"] and figures(tab) == ["28,904 mm", "0 mm", "200 mm", "29,104 mm"]
 }
+
+test "on a phone, a finger that holds the swatch while another stretches it hasn't tapped" {
+  set_time_limit(2m)
+  tab = open_on_phone()
+  finger_down(tab, -14.5, 4.6)
+  finger_down(tab, 11.0, 0.0, finger: 2)
+  pixel = camera(tab).pixel_at(Vector { x: 17.0 })
+  tab.finger_move(css("canvas"), pixel.x, pixel.y, finger: 2)
+  wait(1s)
+  for finger in each([1, 2], [2, 1]) { tab.finger_up(finger: finger) }
+  wait(2s)
+  expect counts(tab) == ["0", "0"] and figures(tab) == ["28,904 mm", "0 mm", "200 mm", "29,104 mm"]
+
+  finger_down(tab, -14.5, -6.1)
+  finger_down(tab, 14.5, -3.0, finger: 2)
+  for finger in [1, 2] { tab.finger_up(finger: finger) }
+  wait(1s)
+  expect counts(tab) == ["0", "22"] and figures(tab)[..3] == ["28,332 mm", "572 mm", "200 mm"]
+}

@@ -1,6 +1,6 @@
 import math
 import ./design { Design, Seed }
-import ./helpers { look_alike }
+import ./helpers { look_alike, tally }
 import ./ladder
 
 fn wait(edit scene: Scene, hands: Hands, seconds: F64) {
@@ -358,4 +358,44 @@ test "whenever it begins, a small tug at the far corner drops nothing that a tap
       _ = asked_for.swap_remove(change.id)
     }
   }
+}
+
+test "a finger that holds the swatch while another stretches it drops nothing" {
+  var scene = Scene(6), hands = Hands()
+  plait = place_of(scene, 16, 28)
+  hands.press(scene, 1, place_of(scene, 10, 1))
+  hands.press(scene, 2, plait)
+  hands.move(2, plait + Vector { x: 6.0 })
+  wait(edit scene, hands, 1.0)
+  for finger in each([1, 2], [2, 1]) {
+    hands.lift(edit scene, finger)
+    wait(edit scene, hands, 0.8)
+  }
+
+  wait(edit scene, hands, 3.0)
+  expect scene.swatch == Scene(6).swatch
+
+  // Two fingers that both keep still have both tapped.
+  hands.press(scene, 1, place_of(scene, 24, 1))
+  hands.press(scene, 2, place_of(scene, 20, 32))
+  for finger in [1, 2] { hands.lift(edit scene, finger) }
+  wait(edit scene, hands, 2.0)
+  expect scene.swatch.undone == 22 and tally(scene) == (28_332, 572, 200)
+}
+
+test "nor does one that holds it while another draws the hook" {
+  var scene = Scene(6), hands = Hands()
+  tap(edit scene, place_of(scene, 24, 32))
+  wait(edit scene, hands, 2.0)
+  expect scene.swatch.undone == 9
+  hands.press(scene, 1, place_of(scene, 10, 1))
+  hands.press(scene, 2, scene.layout.hook)
+  for row in [24, 32] {
+    hands.move(2, place_of(scene, row, 32) - Vector { y: 0.5 })
+    wait(edit scene, hands, 1.0)
+  }
+
+  for finger in each([1, 2], [2, 1]) { hands.lift(edit scene, finger) }
+  wait(edit scene, hands, 2.0)
+  expect scene.swatch.undone == 9 and tally(scene) == (28_904, 0, 200)
 }
