@@ -1,4 +1,5 @@
 import math
+import random
 import ./design { Design, Seed }
 import ./helpers { look_alike, tally }
 import ./ladder
@@ -398,4 +399,59 @@ test "nor does one that holds it while another draws the hook" {
   for finger in each([1, 2], [2, 1]) { hands.lift(edit scene, finger) }
   wait(edit scene, hands, 2.0)
   expect scene.swatch.undone == 9 and tally(scene) == (28_904, 0, 200)
+}
+
+type Finger = Int where 0 <= it < 3
+type Motion = tremble | drag | lift | interruption
+
+// Each finger comes down on a thing of its own, or on the bare table, whenever it isn't down.
+test "a still finger taps as it would alone, unless another dragged something while it was down" (
+  motions: List<(Finger, Motion)>,
+  luck: u16,
+) {
+  set_time_limit(2m)
+  var scene = laddered(), hands = Hands()
+  bare = Vector { x: -19.0 }
+  var places = [
+    place_of(scene, 10, 1), place_of(scene, 10, 32), place_of(scene, 30, 23), scene.layout.ring,
+    scene.layout.hook, scene.layout.needle, bare,
+  ]
+  var rng = random.new(luck)
+  rng.shuffle(edit places)
+  crossing = place_of(scene, 12, 28)
+
+  // These say when each finger came down, and the last moment at which each was dragging.
+  var down_since = Map<Finger, Int>(), dragged_until = [-1; 3], dragging = Set<Finger>()
+  for now, (finger, motion) in motions {
+    place = places[finger]
+    if not down_since.has(finger) {
+      hands.press(scene, finger, place)
+      down_since[finger] = now
+    }
+
+    if motion == :drag and place != bare { dragging.add(finger) }
+    for other in dragging { dragged_until[other] = now }
+    match motion {
+      :tremble => if not dragging.has(finger) { hands.move(finger, place + Vector { x: 0.5 }) }
+      :drag => hands.move(finger, crossing)
+      :interruption => hands.cancel(finger)
+      :lift => {
+        var lifted = copy scene, expected = copy scene
+        hands.lift(edit lifted, finger)
+        if dragging.has(finger) and place == scene.layout.needle {
+          expected.choose(scene.swatch.fabric.crossing_of(scene.chart.id_at(12, 28)))
+        } else if dragged_until.all(moment => moment < down_since[finger]) {
+          tap(edit expected, place)
+        }
+
+        is_as_expected = lifted == expected
+        expect is_as_expected
+      }
+    }
+
+    if motion is :lift | :interruption {
+      _ = down_since.swap_remove(finger)
+      _ = dragging.swap_remove(finger)
+    }
+  }
 }
