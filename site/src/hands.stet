@@ -46,9 +46,14 @@ data Hand {
   start: Vector,
   place: Vector,
   has_moved: Bool = false,
+  is_holding: Bool = false,  // Whether it has been down while another hand dragged something.
 }
 
 pub type Hands { down: Map<Int, Hand> = Map() }
+  // While one hand drags something, every other is holding.
+  claim every pointer, hand in @down {
+    every other, dragger in @down { other == pointer or not dragger.has_moved or hand.is_holding }
+  }
 
 pub fn Hands.new() -> Hands { Hands {} }
 
@@ -71,18 +76,32 @@ pub fn Hands.press(edit self, scene: Scene, pointer: Int, place: Vector) {
   // Only the swatch has room for more than one hand.
   if thing is not :stitch(_) and @down.any((_, hand) => hand.thing == thing) { return }
   offset = if thing is :stitch(id) { scene.cloth.offset(id) } else { Vector {} }
-  @down[pointer] = Hand { thing, tapped, offset, start: place, place }
+  is_holding = @down.any((_, hand) => hand.has_moved)
+  @down[pointer] = Hand { thing, tapped, offset, start: place, place, is_holding }
 }
 
 pub fn Hands.move(edit self, pointer: Int, place: Vector) {
-  if edit @down.get(pointer) is some(hand) {
-    hand.place = place
-    if place.distance_to(hand.start) > tap_reach { hand.has_moved = true }
+  claim every other, hand in old @down {
+    if hand.is_holding { @down.get(other)?.is_holding == true }
+  }
+
+  edit hand = @down.get(pointer) else return
+  hand.place = place
+  if place.distance_to(hand.start) > tap_reach {
+    hand.has_moved = true
+    for other, edit holder in @down {
+      if other != pointer { holder.is_holding = true }
+    }
   }
 }
 
 pub fn Hands.lift(edit self, edit scene: Scene, pointer: Int) {
   claim identical(scene.swatch, old scene.swatch)
+
+  // A hand that was holding does nothing, except to let go of the needle if it was dragging that.
+  claim if old @down.get(pointer) is some(hand) and hand.is_holding {
+    identical(scene, old scene) or (hand.thing == :needle and hand.has_moved)
+  }
 
   hand = @down.swap_remove(pointer) else return
   if hand.has_moved {
@@ -93,6 +112,7 @@ pub fn Hands.lift(edit self, edit scene: Scene, pointer: Int) {
     return
   }
 
+  if hand.is_holding { return }
   match hand.tapped {
     :stitch(id) => scene.touch(id)
     :loose_end => scene.pull_stitch()
