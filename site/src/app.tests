@@ -857,3 +857,28 @@ test "on a phone, a finger that holds the swatch while another stretches it hasn
   wait(1s)
   expect counts(tab) == ["0", "22"] and figures(tab)[..3] == ["28,332 mm", "572 mm", "200 mm"]
 }
+
+// This is measured from the window's top left corner.
+fn on_canvas(tab: BrowserTab, x: F64, y: F64) -> Vector {
+  box = tab.bounding_box(css("canvas"))
+  Vector { x: x - box.x, y: y - box.y }
+}
+
+test "on a phone, a tap or a swipe on the bare table pulls nothing, and a tap on the tail pulls one" {
+  tab = open_on_phone()
+  (wood, tail) = (on_canvas(tab, 160.0, 60.0), on_canvas(tab, 160.0, 101.0))
+  tab.finger_down(css("canvas"), wood.x, wood.y)
+  tab.finger_up()
+  (from, to) = (on_canvas(tab, 140.0, 60.0), on_canvas(tab, 140.0, 10.0))
+  tab.finger_down(css("canvas"), from.x, from.y)
+  tab.finger_move(css("canvas"), to.x, to.y)
+  wait(500ms)
+  tab.finger_up()
+  wait(500ms)
+  expect counts(tab) == ["0", "0"] and figures(tab) == ["28,904 mm", "0 mm", "200 mm", "29,104 mm"]
+
+  tab.finger_down(css("canvas"), tail.x, tail.y)
+  tab.finger_up()
+  wait(500ms)
+  expect counts(tab) == ["0", "1"] and figures(tab) == ["28,880 mm", "0 mm", "224 mm", "29,104 mm"]
+}
