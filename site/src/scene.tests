@@ -362,3 +362,48 @@ test "all the loose yarn can be taken hold of, wherever it doesn't lie on the sw
     if scene.stitch_at(place) is none { expect thing_at(scene, place) == :loose_end }
   }
 }
+
+// How far a place is from the tag, the ring and all the loose yarn, as `paint/` draws them.
+fn distance_to_loose_end(scene: Scene, place: Vector) -> F64 {
+  from_ring = place - scene.loose_end.ring
+  along_tag = Vector.at_angle(-0.3)
+  on_tag = along_tag * from_ring.dot(along_tag).clamp(0.9, 6.0)
+  var nearest = min(from_ring.length() - 1.0, from_ring.distance_to(on_tag))
+  for point in spans.from_swatch(scene) + spans.to_heap(scene) {
+    nearest = min(nearest, point.distance_to(place))
+  }
+
+  from_heap = place - scene.heap_middle()
+  for piece in 0..piece_count(scene.swatch.pulled_count()) {
+    for point in scene.heap.piece(piece) { nearest = min(nearest, point.distance_to(from_heap)) }
+  }
+
+  nearest
+}
+
+// A hand may have carried the ring off, and let go of it just before the touch.
+test "no touch that starts over three stitches from the tag, the ring and the loose yarn pulls" (
+  seed: Seed,
+  pulled: Percent,
+  is_tall: Bool,
+  carried_to: (Across, Down)?,
+) {
+  set_time_limit(2m)
+  var scene = Scene(seed)
+  scene.fit(Vector { x: if is_tall { 400.0 } else { 1600.0 }, y: 800.0 })
+  for _ in 0..scene.swatch.states.size * pulled / 100 { _ = scene.swatch.pull() }
+  if carried_to is some((x, y)) { scene.loose_end.put_down(Vector { x: F64(x), y: F64(y) }) }
+
+  for x in -22..=36 by 2 {
+    for y in -30..=18 by 2 {
+      place = Vector { x: F64(x), y: F64(y) }
+      var tap = Hands()
+      tap.press(scene, 1, place)
+      if tap.is_empty() or distance_to_loose_end(scene, place) <= 3.0 { continue }
+      var swipe = copy tap, tapped = copy scene
+      swipe.move(1, place - Vector { y: 6.0 })
+      tap.lift(edit tapped, 1)
+      expect swipe.holds(scene.layout).pull is none and tapped.loose_end == scene.loose_end
+    }
+  }
+}
