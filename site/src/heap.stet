@@ -71,6 +71,11 @@ pub fn Heap.piece(self, index: Size) -> [Vector] {
   @points[index * points_per_piece..(index + 1) * points_per_piece + 1]
 }
 
+// Whether any of the yarn that has fallen so far is within `reach` of a place.
+pub fn Heap.is_near(self, pulled: Size, place: Vector, reach: F64) -> Bool {
+  @points[..piece_count(pulled) * points_per_piece + 1].any(it => it.distance_to(place) < reach)
+}
+
 // Where the yarn leaves the heap.
 pub fn Heap.top(self, pulled: Size) -> Vector { @points[piece_count(pulled) * points_per_piece] }
 
