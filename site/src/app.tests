@@ -882,3 +882,19 @@ test "on a phone, a tap or a swipe on the bare table pulls nothing, and a tap on
   wait(500ms)
   expect counts(tab) == ["0", "1"] and figures(tab) == ["28,880 mm", "0 mm", "224 mm", "29,104 mm"]
 }
+
+// The cast-on is at y = 12.2, and two ladders push the right-hand one's foot a little to the right.
+test "the hook mends both ladders, though the cast-on under the second is tapped meanwhile" {
+  set_time_limit(2m)
+  tab = open_table()
+  for x in [-14.5, 14.5] { click_at(tab, x, 11.4) }
+  wait(2s)
+  expect counts(tab) == ["0", "64"]
+  tab.click("Mend ladders")
+  wait(500ms)
+  point_at(tab, 14.7, 12.3)
+  expect caption(tab).starts_with("The cast-on holds.")
+  click_at(tab, 14.7, 12.3)
+  wait(4s)
+  expect counts(tab) == ["0", "64"] and figures(tab) == ["28,904 mm", "0 mm", "200 mm", "29,104 mm"]
+}

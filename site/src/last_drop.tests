@@ -273,3 +273,25 @@ test "the stretch carries on after a cancel, and runs another ladder" {
   expect counts(scene) == (32, 0) and tally(scene) == (28_072, 832, 200)
   expect ladder.lowest_rungs(scene.swatch) == [scene.chart.id_at(1, 32)]
 }
+
+test "a tap that drops nothing doesn't make the hook skip a ladder" {
+  var scene = Scene(6)
+  for column in [1, 32] { tap(edit scene, 1, column) }
+  expect counts(scene) == (64, 0)
+  scene.mend_all()
+  scene.advance(0.5, Holds {})
+  touch(edit scene, 0, 32)
+  settle(edit scene)
+  expect counts(scene) == (64, 0) and tally(scene) == (28_904, 0, 200)
+}
+
+test "nor does one in the way of a ladder that's still running" {
+  var scene = Scene(6)
+  tap(edit scene, 1, 1)
+  touch(edit scene, 1, 32)
+  scene.advance(0.2, Holds {})
+  scene.mend_all()
+  touch(edit scene, each(0, 1, 10), 32)
+  settle(edit scene)
+  expect counts(scene) == (64, 0) and tally(scene) == (28_904, 0, 200)
+}
