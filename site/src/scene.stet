@@ -140,12 +140,24 @@ pub fn Scene.stitch_at(self, place: Vector) -> Size? {
 // Whether a ladder has been set running that will take in this stitch.
 pub spec fn Scene.is_doomed(self, id: Int) -> Bool { @runs.reach(@swatch, id) }
 
+// Whether a ladder to this stitch would drop any that isn't going to drop anyway.
+spec fn Scene.has_stitch_to_drop(self, target: Size) -> Bool {
+  any id in 0..@swatch.states.size {
+    @swatch.can_ladder(id) and is_at_or_over(@swatch, id, target) and not @is_doomed(id)
+  }
+}
+
 // A knitted stitch is dropped, after all those above it that hold it. A rung calls the hook.
 pub fn Scene.touch(edit self, id: Size) {
   claim identical(@swatch, old @swatch)
   claim if @swatch.states[id] == :dropped { @hook.will_mend(@swatch, id) }
   claim if old @runs.is_empty() and @swatch.is_knitted(id) and can_drop_to(@swatch, id) {
     @has_only_dropped(old @swatch)
+  }
+
+  // With nothing to drop, it leaves no trace that could matter later.
+  claim if @swatch.is_knitted(id) and not (old self).has_stitch_to_drop(id) {
+    identical(self, old self)
   }
 
   claim every other in 0..@swatch.states.size {
