@@ -43,8 +43,11 @@ pub spec fn LastDrop.owns(self, runs: Runs, swatch: Swatch) -> Bool {
   }
 }
 
-// Ladders to `targets` are about to join `runs`. That's a new drop if it has a stitch to drop.
-pub fn LastDrop.start(edit self, swatch: Swatch, runs: Runs, targets: [Size]) {
+// Ladders to `targets` are about to join `runs`. Returns false unless they have a stitch to drop,
+// which makes them a new drop.
+pub fn LastDrop.start(edit self, swatch: Swatch, runs: Runs, targets: [Size]) -> Bool {
+  claim result == any target in targets { runs.stop_short(swatch, target) }
+  claim if not result { identical(self, old self) }
   claim if runs.is_empty()
       and targets.size > 0
       and every target in targets { can_drop_to(swatch, target) } {
@@ -56,7 +59,9 @@ pub fn LastDrop.start(edit self, swatch: Swatch, runs: Runs, targets: [Size]) {
   running = targets
     .map(target => Ladder { target, earlier: runs.end_in_wale(swatch, target) })
     .filter(it => it.has_stitch_to_drop(swatch))
-  if not running.is_empty() { self = LastDrop { running, wrong: swatch.wrong } }
+  if running.is_empty() { return false }
+  self = LastDrop { running, wrong: swatch.wrong }
+  true
 }
 
 // Whether each of these stitches was in the way of this drop's ladders, and of no earlier one.

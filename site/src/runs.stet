@@ -29,6 +29,13 @@ pub spec fn Runs.reach(self, swatch: Swatch, id: Int) -> Bool {
   any target in @targets { is_at_or_over(swatch, id, target) }
 }
 
+// Whether a ladder to `target` would drop some stitch that the runs won't.
+pub spec fn Runs.stop_short(self, swatch: Swatch, target: Size) -> Bool {
+  any id in 0..swatch.states.size {
+    swatch.can_ladder(id) and is_at_or_over(swatch, id, target) and not @reach(swatch, id)
+  }
+}
+
 pub spec fn Runs.are_in_wale(self, swatch: Swatch, id: Int) -> Bool {
   any target in @targets { swatch.fabric.in_one_wale(target, id) }
 }
@@ -38,6 +45,12 @@ pub fn Runs.end_in_wale(self, swatch: Swatch, id: Size) -> Size? {
   require id < swatch.states.size
   claim (result is none) == every target in @targets {
     not (target < swatch.states.size and swatch.fabric.in_one_wale(target, id))
+  }
+
+  claim every other in 0..swatch.states.size {
+    if swatch.fabric.in_one_wale(other, id) {
+      @reach(swatch, other) == (result is some(end) and other >= end)
+    }
   }
 
   swatch.fabric.wale(id).first_where(other => @targets.has(other))

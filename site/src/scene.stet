@@ -140,12 +140,7 @@ pub fn Scene.stitch_at(self, place: Vector) -> Size? {
 // Whether a ladder has been set running that will take in this stitch.
 pub spec fn Scene.is_doomed(self, id: Int) -> Bool { @runs.reach(@swatch, id) }
 
-// Whether a ladder to this stitch would drop any that isn't going to drop anyway.
-spec fn Scene.has_stitch_to_drop(self, target: Size) -> Bool {
-  any id in 0..@swatch.states.size {
-    @swatch.can_ladder(id) and is_at_or_over(@swatch, id, target) and not @is_doomed(id)
-  }
-}
+spec fn Scene.has_stitch_to_drop(self, target: Size) -> Bool { @runs.stop_short(@swatch, target) }
 
 // A knitted stitch is dropped, after all those above it that hold it. A rung calls the hook.
 pub fn Scene.touch(edit self, id: Size) {
@@ -156,12 +151,10 @@ pub fn Scene.touch(edit self, id: Size) {
   }
 
   // With nothing to drop, it leaves no trace that could matter later.
-  claim if @swatch.is_knitted(id) and not (old self).has_stitch_to_drop(id) {
-    identical(self, old self)
-  }
-
+  spec is_a_drop = (old @swatch).is_knitted(id) and (old self).has_stitch_to_drop(id)
+  claim if @swatch.is_knitted(id) and not is_a_drop { identical(self, old self) }
   claim every other in 0..@swatch.states.size {
-    is_in_the_way = @swatch.states[id] == :knitted and is_at_or_over(@swatch, other, id)
+    is_in_the_way = is_a_drop and is_at_or_over(@swatch, other, id)
     @is_doomed(other) == ((old self).is_doomed(other) or is_in_the_way)
   }
 
@@ -172,7 +165,7 @@ pub fn Scene.touch(edit self, id: Size) {
   }
 }
 
-// Sets a ladder running to each of these knitted stitches, as one drop.
+// Sets a ladder running to each of these knitted stitches, as one drop, if it has any to drop.
 fn Scene.drop(edit self, targets: [Size]) {
   claim if old @runs.is_empty()
       and targets.size > 0
@@ -181,12 +174,14 @@ fn Scene.drop(edit self, targets: [Size]) {
   }
 
   claim identical(@last_drop, old @last_drop) or @undone_for_good() == @swatch.undone
+  spec is_a_drop = any id in targets { (old self).has_stitch_to_drop(id) }
+  claim if not is_a_drop { identical(self, old self) }
   claim every other in 0..@swatch.states.size {
-    is_in_the_way = any id in targets { is_at_or_over(@swatch, other, id) }
+    is_in_the_way = is_a_drop and any id in targets { is_at_or_over(@swatch, other, id) }
     @is_doomed(other) == ((old self).is_doomed(other) or is_in_the_way)
   }
 
-  @last_drop.start(@swatch, @runs, targets)
+  if not @last_drop.start(@swatch, @runs, targets) { return }
   for id in targets {
     @hook.leave(@swatch.fabric.wale(id))
     @runs.free(@swatch, id)
