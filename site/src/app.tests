@@ -898,3 +898,22 @@ test "the hook mends both ladders, though the cast-on under the second is tapped
   wait(4s)
   expect counts(tab) == ["0", "64"] and figures(tab) == ["28,904 mm", "0 mm", "200 mm", "29,104 mm"]
 }
+
+// The purl at (-14.5, -10.6) is in row 30.
+test "a double tap near the top can be cancelled, by pointer or cursor, and a slow one mends" {
+  set_time_limit(2m)
+  tab = open_table()
+  is_by_cursor = each(false, true)
+  for (gap, in_ladders) in [(200ms, "78 mm"), (1s, "0 mm")] {
+    point_at(tab, -14.5, -10.6)
+    for pause in [gap, 3s] {
+      if is_by_cursor { tab.press_in(css("canvas"), "enter") } else { click_at(tab, -14.5, -10.6) }
+      wait(pause)
+    }
+
+    expect counts(tab) == ["0", "3"] and figures(tab)[1] == in_ladders
+    expect tab.is_disabled("Cancel last drop") == (gap == 1s)
+    tab.press("z")
+    expect counts(tab) == ["0", if gap == 1s { "3" } else { "0" }] and figures(tab)[1] == "0 mm"
+  }
+}

@@ -455,3 +455,24 @@ test "a still finger taps as it would alone, unless another dragged something wh
     }
   }
 }
+
+test "a double tap near the top is one drop, and a later tap calls the hook" {
+  var scene = Scene(6)
+  place = place_of(scene, 30, 1)
+  for seconds in [each(0.2, 0.05, 0.1, 0.15, 0.3, 0.4, 0.48), 3.0] {
+    tap(edit scene, place)
+    wait(edit scene, Hands(), seconds)
+  }
+
+  expect scene.swatch.undone == 3 and tally(scene) == (28_826, 78, 200)
+  scene.cancel_drop()
+  expect scene.swatch == Scene(6).swatch
+
+  for seconds in [each(1.0, 0.5), 3.0] {
+    tap(edit scene, place)
+    wait(edit scene, Hands(), seconds)
+  }
+
+  expect scene.swatch.undone == 3 and tally(scene) == (28_904, 0, 200)
+  expect not scene.can_cancel_drop()
+}
