@@ -295,3 +295,60 @@ test "nor does one in the way of a ladder that's still running" {
   settle(edit scene)
   expect counts(scene) == (64, 0) and tally(scene) == (28_904, 0, 200)
 }
+
+type TopRow = Int where 26 <= it <= 32
+type Deed = tap(TopRow, is_left: Bool) | drop_cable | cancel
+
+// How many sixtieths of a second pass after a deed.
+type Pause = Int where 0 <= it <= 31
+type Deeds = List<(Deed, Pause)> where it.size <= 8
+
+test "a tap on a rung calls the hook, just if the drop that made it is half a second old" (
+  deeds: Deeds,
+) {
+  set_time_limit(2m)
+  var scene = Scene(6), now = 0
+  chart = scene.chart
+  scene.choose(scene.swatch.fabric.crossing_of(chart.id_at(28, 3)))
+
+  // `ahead` has the stitches that are still to fall, and `latest` has those of the latest drop.
+  var made_at = Map<Size, Int>(), ahead = List<Size>(), latest = List<Size>()
+  for (deed, pause) in deeds {
+    var targets = List<Size>()
+    match deed {
+      :tap(row, is_left) => {
+        targets = [chart.id_at(row, if is_left { 1 } else { 32 })]
+        scene.touch(targets[0])
+      }
+      :drop_cable => {
+        targets = [3, 4, 5, 6].map(column => chart.id_at(28, column))
+        scene.drop_cable()
+      }
+      :cancel => {
+        if scene.can_cancel_drop() { ahead.retain(id => not latest.has(id)) }
+        scene.cancel_drop()
+      }
+    }
+
+    own = targets.flat_map(id => ladder.path_to(scene.swatch, id)).filter(id => not ahead.has(id))
+    if not own.is_empty() { latest = own }
+    for id in own { made_at[id] = now }
+    ahead.extend(own)
+
+    now += pause
+    for change in scene.advance(F64(pause) / 60.0, Holds {}) {
+      wale = scene.swatch.fabric.wale(change.id)
+      ahead.retain(id => if change.kind == :hooked { not wale.has(id) } else { id != change.id })
+    }
+
+    var idle = copy scene
+    idle.stop_mending()
+    for id, moment in made_at {
+      if scene.swatch.states[id] != :dropped { continue }
+      var tapped = copy idle
+      tapped.touch(id)
+      expect tapped.hook.has_errands() == (now - moment >= 30)
+      if now - moment < 30 { expect tapped == idle }
+    }
+  }
+}
