@@ -13,8 +13,12 @@ fn Ladder.takes(self, swatch: Swatch, id: Size) -> Bool {
   id >= @target and swatch.fabric.wale(@target).has(id)
 }
 
-fn Ladder.has_stitch_to_drop(self, swatch: Swatch) -> Bool {
-  swatch.fabric.wale(@target).any(id => swatch.can_ladder(id) and @takes(swatch, id))
+fn Ladder.stitches_to_drop(self, swatch: Swatch) -> List<Size> {
+  require @target < swatch.states.size
+  claim result.is_empty()
+    == every id in 0..swatch.states.size { not (swatch.can_ladder(id) and @takes(swatch, id)) }
+
+  swatch.fabric.wale(@target).filter(id => swatch.can_ladder(id) and @takes(swatch, id))
 }
 
 pub type LastDrop {
@@ -58,10 +62,15 @@ pub fn LastDrop.start(edit self, swatch: Swatch, runs: Runs, targets: [Size]) ->
 
   running = targets
     .map(target => Ladder { target, earlier: runs.end_in_wale(swatch, target) })
-    .filter(it => it.has_stitch_to_drop(swatch))
+    .filter(it => not it.stitches_to_drop(swatch).is_empty())
   if running.is_empty() { return false }
   self = LastDrop { running, wrong: swatch.wrong }
   true
+}
+
+// What its ladders have still to take.
+pub fn LastDrop.stitches_to_drop(self, swatch: Swatch) -> List<Size> {
+  @running.flat_map(it => it.stitches_to_drop(swatch))
 }
 
 // Whether each of these stitches was in the way of this drop's ladders, and of no earlier one.

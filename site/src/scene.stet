@@ -2,6 +2,7 @@
 import ./chart { Chart }
 import ./cloth { Cloth, Grip, tick_seconds }
 import ./design { Design, Seed }
+import ./fresh_drops { FreshDrops }
 import ./heap { Heap }
 import ./hook { Hook }
 import ./ladder { can_drop_to, has_ladder, is_at_or_over }
@@ -65,6 +66,7 @@ pub type Scene {
   pub readonly pops: List<Pop> = [],
   runs: Runs = Runs(),
   last_drop: LastDrop = LastDrop(),
+  fresh_drops: FreshDrops = FreshDrops(),
   stretch_left: F64 = 0.0,  // How many more seconds the swatch is held wide with no hand on it.
   unheld: Cloth? = none,    // While the wool is held, this is how it would lie if it weren't.
   clock: Pace = Pace.nearest(),
@@ -142,10 +144,14 @@ pub spec fn Scene.is_doomed(self, id: Int) -> Bool { @runs.reach(@swatch, id) }
 
 spec fn Scene.has_stitch_to_drop(self, target: Size) -> Bool { @runs.stop_short(@swatch, target) }
 
-// A knitted stitch is dropped, after all those above it that hold it. A rung calls the hook.
+// A knitted stitch is dropped, after all those above it that hold it. A rung calls the hook,
+// unless its drop has only just been made.
 pub fn Scene.touch(edit self, id: Size) {
   claim identical(@swatch, old @swatch)
-  claim if @swatch.states[id] == :dropped { @hook.will_mend(@swatch, id) }
+  claim if @swatch.states[id] == :dropped {
+    if old @fresh_drops.has(id) { identical(self, old self) } else { @hook.will_mend(@swatch, id) }
+  }
+
   claim if old @runs.is_empty() and @swatch.is_knitted(id) and can_drop_to(@swatch, id) {
     @has_only_dropped(old @swatch)
   }
@@ -160,7 +166,7 @@ pub fn Scene.touch(edit self, id: Size) {
 
   match @swatch.states[id] {
     :knitted => @drop([id])
-    :dropped => @hook.send_to(id)
+    :dropped => if not @fresh_drops.has(id) { @hook.send_to(id) }
     :pulled => {}
   }
 }
@@ -182,6 +188,7 @@ fn Scene.drop(edit self, targets: [Size]) {
   }
 
   if not @last_drop.start(@swatch, @runs, targets) { return }
+  @fresh_drops.add(@last_drop.stitches_to_drop(@swatch))
   for id in targets {
     @hook.leave(@swatch.fabric.wale(id))
     @runs.free(@swatch, id)
@@ -234,6 +241,7 @@ pub fn Scene.cancel_drop(edit self) {
 
   if @can_cancel_drop() {
     @last_drop.cancel(edit @swatch, edit @runs)
+    @fresh_drops.forget_latest()
 
     // The wool may have come to rest round the ladder, and now has to close up.
     @calm_ticks = 0
@@ -436,6 +444,7 @@ fn Scene.tick(edit self, holds: Holds) -> List<Change> {
 
   changes = @work_stitches(holds)
 
+  @fresh_drops.tick()
   for edit pop in @pops { pop.age += tick_seconds }
   @pops.retain(pop => pop.age < pop_seconds)
   for change in changes {
@@ -546,6 +555,7 @@ pub fn Scene.is_moving(self) -> Bool { @calm_ticks < ticks_to_rest or @is_stirri
 
 fn Scene.is_stirring(self) -> Bool {
   not @runs.is_empty()
+    or not @fresh_drops.is_empty()
     or not @pops.is_empty()
     or @stretch_left > 0.0
     or @loose_end.is_moving(@layout.ring)
