@@ -20,7 +20,7 @@ It’s written in Stet, whose pages are experimental. It has been tried only in 
 ## Taps and fingers
 
 - **A finger that’s down at any moment while another drags something is holding,** and lifting it does nothing. A lone finger taps, and so do several of which none drags. One that’s itself dragging the needle still lets it go on a crossing.
-- **Bare table does nothing.** A touch pulls only if it starts within three stitch widths of the tag, the ring or the loose yarn that’s drawn just then.
+- **A touch on bare table pulls nothing.** It has to start within three stitch widths of the tag, the ring or the loose yarn that’s drawn just then.
 - **For half a second after a drop is made, a tap on one of its own rungs does nothing,** by pointer or cursor, even if another drop has been made since. After that it calls the hook. “Mend ladders” and dragging the hook work at any time.
 - **A tap on a knitted stitch that has nothing to drop changes nothing.** That’s the cast-on under a whole ladder, or a stitch that a running ladder is already going to take.
 
