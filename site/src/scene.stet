@@ -297,6 +297,15 @@ pub fn Scene.drop_cable(edit self) {
     if @swatch.is_knitted(id) { can_drop_to(@swatch, id) }
   }
 
+  // So if this turns out to be no drop, they were all going to drop anyway.
+  prove every id in cable.first..cable.end {
+    if @swatch.is_knitted(id) and not @has_stitch_to_drop(id) {
+      every other in 0..@swatch.states.size {
+        if is_at_or_over(@swatch, other, id) { @is_doomed(other) }
+      }
+    }
+  }
+
   @drop(cable.ids().filter(id => @swatch.is_knitted(id)))
 }
 
