@@ -293,6 +293,9 @@ test "touching any stitch drops just the loops that hang on it, and touching a r
 
   scene.touch(target)
   expect happenings(edit scene) == rungs.reversed().map(id => (ChangeKind.dropped, id))
+
+  // A short ladder has run out before a tap on it can call the hook.
+  expect scene.advance(0.5, Holds {}).is_empty()
   scene.touch(rungs[Int(luck) % rungs.size])
   expect happenings(edit scene) == rungs.map(id => (ChangeKind.hooked, id))
   expect look_alike(scene.swatch, whole) and scene.swatch.undone == rungs.size
