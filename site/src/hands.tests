@@ -1,14 +1,8 @@
 import math
 import random
 import ./design { Design, Seed }
-import ./helpers { look_alike, tally }
+import ./helpers { Finger, look_alike, place_of, run_for, tally, tap, touch, whole_tally }
 import ./ladder
-
-fn wait(edit scene: Scene, hands: Hands, seconds: F64) {
-  for _ in 0..(seconds * 60.0).round().to_int_clamped() {
-    scene.advance(1.0 / 60.0, hands.holds(scene.layout))
-  }
-}
 
 fn width(scene: Scene) -> F64 {
   xs = List.filled_by(scene.swatch.attached, id => scene.cloth.place(id).x)
@@ -20,18 +14,18 @@ test "two hands stretch the swatch further than one, and it springs back unharme
   at_rest = width(scene)
   hands.press(scene, 1, Vector { x: 14.0 })
   hands.move(1, Vector { x: 20.0 })
-  wait(edit scene, hands, 1.5)
+  run_for(edit scene, hands, 1.5)
   with_one = width(scene)
   expect with_one > at_rest + 3.0
 
   hands.press(scene, 2, Vector { x: -13.0 })
   hands.move(2, Vector { x: -20.0 })
-  wait(edit scene, hands, 1.5)
+  run_for(edit scene, hands, 1.5)
   expect width(scene) > with_one + 3.0
 
   hands.lift(edit scene, 1)
   hands.lift(edit scene, 2)
-  wait(edit scene, hands, 3.0)
+  run_for(edit scene, hands, 3.0)
   expect width(scene).is_near(at_rest, 0.02) and not scene.is_moving()
   expect scene.swatch.yarn.loose() == 200
 }
@@ -45,24 +39,14 @@ fn dropped_columns(scene: Scene) -> List<Size> {
   columns
 }
 
-fn place_of(scene: Scene, row: Size, column: Size) -> Vector {
-  scene.cloth.place(Design(6).chart().id_at(row, column))
-}
-
-fn tap(edit scene: Scene, place: Vector) {
-  var hands = Hands()
-  hands.press(scene, 1, place)
-  hands.lift(edit scene, 1)
-}
-
 // In swatch 6, the left plait crosses columns 3 and 4 over 5 and 6 in rows 20 and 28, and columns
 // 7 and 8 over 5 and 6 in row 24.
 test "a tap runs a ladder from the top down to that stitch, through the plait's crossings" {
   var scene = Scene(6)
   tap(edit scene, place_of(scene, 18, 3))
-  wait(edit scene, Hands(), 0.2)
+  run_for(edit scene, Hands(), 0.2)
   expect 0 < dropped_columns(scene).size < 8
-  wait(edit scene, Hands(), 3.0)
+  run_for(edit scene, Hands(), 3.0)
   expect dropped_columns(scene) == [7, 7, 7, 7, 7, 7, 7, 7, 7, 5, 5, 5, 5, 3, 3]
   expect not scene.is_moving()
 }
@@ -78,8 +62,8 @@ test "tapping twice, or higher up a running ladder, changes nothing" {
   tap(edit once, place_of(once, 10, 1))
   for row in [10, 10, 20] { tap(edit thrice, place_of(thrice, row, 1)) }
   for seconds in [0.3, 2.0] {
-    wait(edit once, Hands(), seconds)
-    wait(edit thrice, Hands(), seconds)
+    run_for(edit once, Hands(), seconds)
+    run_for(edit thrice, Hands(), seconds)
     expect once.swatch == thrice.swatch
   }
 }
@@ -93,21 +77,21 @@ test "a drag that comes back to its start isn't a tap, and nor is a canceled pre
   hands.press(scene, 2, Vector {})
   hands.cancel(2)
   hands.lift(edit scene, 2)
-  wait(edit scene, hands, 1.0)
+  run_for(edit scene, hands, 1.0)
   expect dropped_columns(scene).is_empty()
 }
 
 test "stretching across a ladder makes it run, and holding still doesn't" {
   var scene = Scene(6), hands = Hands()
   tap(edit scene, place_of(scene, 28, 23))
-  wait(edit scene, hands, 1.0)
+  run_for(edit scene, hands, 1.0)
   edge = place_of(scene, 22, 32)
   hands.press(scene, 1, edge)
-  wait(edit scene, hands, 1.0)
+  run_for(edit scene, hands, 1.0)
   expect dropped_columns(scene).size == 5
 
   hands.move(1, edge + Vector { x: 8.0 })
-  wait(edit scene, hands, 3.0)
+  run_for(edit scene, hands, 3.0)
   expect dropped_columns(scene).size > 12 and dropped_columns(scene).all(column => column == 23)
 }
 
@@ -115,8 +99,8 @@ test "stretching across a ladder makes it run, and holding still doesn't" {
 // They gape so wide that the wool round them lies well away from where it was knitted.
 fn laddered_cable() -> Scene {
   var scene = Scene(6)
-  for column in 3..=6 { scene.touch(Design(6).chart().id_at(12, column)) }
-  wait(edit scene, Hands(), 4.0)
+  for column in 3..=6 { touch(edit scene, 12, column) }
+  run_for(edit scene, Hands(), 4.0)
   expect dropped_columns(scene).size == 84 and not scene.is_moving()
   scene
 }
@@ -124,9 +108,9 @@ fn laddered_cable() -> Scene {
 test "a slow tap beside a laddered cable drops its own 5 stitches and no others" {
   var scene = laddered_cable(), hands = Hands()
   hands.press(scene, 1, place_of(scene, 28, 0))
-  wait(edit scene, hands, 0.1)
+  run_for(edit scene, hands, 0.1)
   hands.lift(edit scene, 1)
-  wait(edit scene, hands, 3.0)
+  run_for(edit scene, hands, 3.0)
   expect dropped_columns(scene).size == 89
 }
 
@@ -140,7 +124,7 @@ test "fingers that rest or tremble anywhere on a laddered cable don't make it ru
         hands.move(row, place_of(scene, row, column) + Vector { x: tremble })
       }
 
-      wait(edit scene, hands, 0.5)
+      run_for(edit scene, hands, 0.5)
       expect hands.down.size == 3 and scene.swatch == at_rest.swatch
     }
   }
@@ -168,7 +152,7 @@ test "ten fingers shaking the swatch can't blow its springs up" {
 test "a tap on the ring pulls one stitch, and a second tap pulls another" {
   var scene = Scene(6)
   for _ in 0..2 { tap(edit scene, scene.layout.ring) }
-  wait(edit scene, Hands(), 1.0)
+  run_for(edit scene, Hands(), 1.0)
   expect scene.swatch.attached == 34 * 33 - 2
   expect scene.swatch.yarn.in_heap == 200 + 24 + 26
 }
@@ -177,7 +161,7 @@ fn pulled_in_a_second(distance: F64) -> Int {
   var scene = Scene(6), hands = Hands()
   hands.press(scene, 1, scene.layout.ring)
   hands.move(1, scene.layout.ring + Vector { x: distance })
-  wait(edit scene, hands, 1.0)
+  run_for(edit scene, hands, 1.0)
   34 * 33 - scene.swatch.attached
 }
 
@@ -188,14 +172,14 @@ test "the further the end is pulled, the faster the stitches go" {
 test "taking hold of the end stops the knitting, and letting go stops the pulling" {
   var scene = Scene(6), hands = Hands()
   scene.wind(:out(900))
-  wait(edit scene, hands, 6.0)
+  run_for(edit scene, hands, 6.0)
   scene.wind(:back)
   hands.press(scene, 1, scene.layout.heap)
   hands.move(1, scene.layout.heap + Vector { x: 3.0 })
-  wait(edit scene, hands, 1.0)
+  run_for(edit scene, hands, 1.0)
   hands.lift(edit scene, 1)
   left = scene.swatch.attached
-  wait(edit scene, hands, 3.0)
+  run_for(edit scene, hands, 3.0)
   expect left < 900 and scene.swatch.attached == left and not scene.is_moving()
 }
 
@@ -204,7 +188,7 @@ test "asking for a row twice pulls two, and finishes one that was begun" {
   scene.pull_stitch()
   scene.pull_row()
   scene.pull_row()
-  wait(edit scene, Hands(), 3.0)
+  run_for(edit scene, Hands(), 3.0)
   expect scene.swatch.attached == 34 * 31
 }
 
@@ -213,17 +197,17 @@ fn laddered() -> Scene {
   var scene = Scene(6)
   tap(edit scene, place_of(scene, 18, 3))
   tap(edit scene, place_of(scene, 28, 23))
-  wait(edit scene, Hands(), 2.0)
+  run_for(edit scene, Hands(), 2.0)
   scene
 }
 
 test "a tap on a rung mends that ladder alone, and a tap on the hook mends the rest" {
   var scene = laddered()
   tap(edit scene, place_of(scene, 31, 7))
-  wait(edit scene, Hands(), 2.0)
+  run_for(edit scene, Hands(), 2.0)
   expect dropped_columns(scene) == [23, 23, 23, 23, 23]
   tap(edit scene, scene.layout.hook)
-  wait(edit scene, Hands(), 4.0)
+  run_for(edit scene, Hands(), 4.0)
   expect look_alike(scene.swatch, Scene(6).swatch) and scene.swatch.undone == 20
   expect not scene.is_moving()
 }
@@ -232,17 +216,17 @@ test "by hand, the hook has to start at a ladder's foot, and climbs as far as th
   var scene = laddered(), hands = Hands()
   hands.press(scene, 1, scene.layout.hook)
   hands.move(1, place_of(scene, 26, 7))
-  wait(edit scene, hands, 1.0)
+  run_for(edit scene, hands, 1.0)
   expect dropped_columns(scene).size == 20 and scene.hook.is_seeking()
 
   hands.move(1, place_of(scene, 18, 3))
-  wait(edit scene, hands, 0.2)
+  run_for(edit scene, hands, 0.2)
   hands.move(1, place_of(scene, 26, 1) - Vector { y: 0.38 })
-  wait(edit scene, hands, 2.0)
+  run_for(edit scene, hands, 2.0)
   expect dropped_columns(scene).filter(column => column != 23) == [7, 7, 7, 7, 7, 7]
 
   hands.lift(edit scene, 1)
-  wait(edit scene, hands, 3.0)
+  run_for(edit scene, hands, 3.0)
   expect dropped_columns(scene).size == 11 and not scene.is_moving()
 }
 
@@ -250,7 +234,7 @@ test "the hook gives up on a ladder that's pulled out from under it" {
   var scene = laddered()
   scene.mend_all()
   scene.wind(:out(34 * 10))
-  wait(edit scene, Hands(), 15.0)
+  run_for(edit scene, Hands(), 15.0)
   expect scene.swatch.yarn.in_ladders == 0 and not scene.is_moving()
 }
 
@@ -258,21 +242,21 @@ test "stretching the whole swatch runs any ladder further" {
   seed: Seed = each(2, 4, 6, 7, 11)
   column: Size = each(0, 2, 5, 11, 13)
   var scene = Scene(seed)
-  scene.touch(Design(seed).chart().id_at(20, column))
-  wait(edit scene, Hands(), 1.0)
+  touch(edit scene, 20, column)
+  run_for(edit scene, Hands(), 1.0)
   expect dropped_columns(scene).size == 13
   scene.stretch()
-  wait(edit scene, Hands(), 1.5)
+  run_for(edit scene, Hands(), 1.5)
   expect dropped_columns(scene).size > 15
 }
 
 test "a stretch on the far side leaves a ladder alone" {
   var scene = Scene(6), hands = Hands()
   tap(edit scene, place_of(scene, 20, 1))
-  wait(edit scene, hands, 1.0)
+  run_for(edit scene, hands, 1.0)
   hands.press(scene, 1, place_of(scene, 5, 32))
   hands.move(1, place_of(scene, 5, 32) + Vector { x: 3.0 })
-  wait(edit scene, hands, 2.0)
+  run_for(edit scene, hands, 2.0)
   expect dropped_columns(scene).size == 13
 }
 
@@ -280,7 +264,7 @@ fn rungs_after_drag(take scene: Scene, row: Size, column: Size, by: Vector) -> I
   var hands = Hands()
   hands.press(scene, 1, place_of(scene, row, column))
   hands.move(1, place_of(scene, row, column) + by)
-  wait(edit scene, hands, 1.0)
+  run_for(edit scene, hands, 1.0)
   dropped_columns(scene).size
 }
 
@@ -296,7 +280,7 @@ test "a laddered cable runs when it's stretched, but not when it's squeezed or t
 test "stretching the whole swatch runs a laddered cable down to the cast-on" {
   var scene = laddered_cable()
   scene.stretch()
-  wait(edit scene, Hands(), 1.5)
+  run_for(edit scene, Hands(), 1.5)
   expect dropped_columns(scene).size == 4 * 32
 }
 
@@ -304,17 +288,17 @@ test "a finger that was down before a cable was laddered can't run it with a tug
   var scene = Scene(6), hands = Hands()
   corner = place_of(scene, 5, 32)
   hands.press(scene, 1, corner)
-  for column in 3..=6 { scene.touch(Design(6).chart().id_at(12, column)) }
-  wait(edit scene, hands, 4.0)
+  for column in 3..=6 { touch(edit scene, 12, column) }
+  run_for(edit scene, hands, 4.0)
   hands.move(1, corner + Vector { x: 3.0 })
-  wait(edit scene, hands, 2.0)
+  run_for(edit scene, hands, 2.0)
   expect dropped_columns(scene).size == 84
 }
 
 test "a tug from afar while a cable's ladders are still on their way takes them no further" {
   var scene = Scene(6)
-  for column in 3..=6 { scene.touch(Design(6).chart().id_at(12, column)) }
-  wait(edit scene, Hands(), 0.5)
+  for column in 3..=6 { touch(edit scene, 12, column) }
+  run_for(edit scene, Hands(), 0.5)
   expect rungs_after_drag(scene, 5, 32, Vector { x: 2.0 }) == 84
 }
 
@@ -346,7 +330,7 @@ test "whenever it begins, a small tug at the far corner drops nothing that a tap
     match deed {
       :ladder(row, from, width) => for column in from..from + width {
         for id in ladder.path_to(scene.swatch, chart.id_at(row, column)) { asked_for.add(id) }
-        scene.touch(chart.id_at(row, column))
+        touch(edit scene, row, column)
       }
       :mend => scene.mend_all()
       :pull_row => scene.pull_row()
@@ -367,41 +351,40 @@ test "a finger that holds the swatch while another stretches it drops nothing" {
   hands.press(scene, 1, place_of(scene, 10, 1))
   hands.press(scene, 2, plait)
   hands.move(2, plait + Vector { x: 6.0 })
-  wait(edit scene, hands, 1.0)
+  run_for(edit scene, hands, 1.0)
   for finger in each([1, 2], [2, 1]) {
     hands.lift(edit scene, finger)
-    wait(edit scene, hands, 0.8)
+    run_for(edit scene, hands, 0.8)
   }
 
-  wait(edit scene, hands, 3.0)
+  run_for(edit scene, hands, 3.0)
   expect scene.swatch == Scene(6).swatch
 
   // Two fingers that both keep still have both tapped.
   hands.press(scene, 1, place_of(scene, 24, 1))
   hands.press(scene, 2, place_of(scene, 20, 32))
   for finger in [1, 2] { hands.lift(edit scene, finger) }
-  wait(edit scene, hands, 2.0)
+  run_for(edit scene, hands, 2.0)
   expect scene.swatch.undone == 22 and tally(scene) == (28_332, 572, 200)
 }
 
 test "nor does one that holds it while another draws the hook" {
   var scene = Scene(6), hands = Hands()
   tap(edit scene, place_of(scene, 24, 32))
-  wait(edit scene, hands, 2.0)
+  run_for(edit scene, hands, 2.0)
   expect scene.swatch.undone == 9
   hands.press(scene, 1, place_of(scene, 10, 1))
   hands.press(scene, 2, scene.layout.hook)
   for row in [24, 32] {
     hands.move(2, place_of(scene, row, 32) - Vector { y: 0.5 })
-    wait(edit scene, hands, 1.0)
+    run_for(edit scene, hands, 1.0)
   }
 
   for finger in each([1, 2], [2, 1]) { hands.lift(edit scene, finger) }
-  wait(edit scene, hands, 2.0)
-  expect scene.swatch.undone == 9 and tally(scene) == (28_904, 0, 200)
+  run_for(edit scene, hands, 2.0)
+  expect scene.swatch.undone == 9 and tally(scene) == whole_tally
 }
 
-type Finger = Int where 0 <= it < 3
 type Motion = tremble | drag | lift | interruption
 
 // Each finger comes down on a thing of its own, or on the bare table, whenever it isn't down.
@@ -461,7 +444,7 @@ test "a double tap near the top is one drop, and a later tap calls the hook" {
   place = place_of(scene, 30, 1)
   for seconds in [each(0.2, 0.05, 0.1, 0.15, 0.3, 0.4, 0.48), 3.0] {
     tap(edit scene, place)
-    wait(edit scene, Hands(), seconds)
+    run_for(edit scene, Hands(), seconds)
   }
 
   expect scene.swatch.undone == 3 and tally(scene) == (28_826, 78, 200)
@@ -470,9 +453,9 @@ test "a double tap near the top is one drop, and a later tap calls the hook" {
 
   for seconds in [each(1.0, 0.5), 3.0] {
     tap(edit scene, place)
-    wait(edit scene, Hands(), seconds)
+    run_for(edit scene, Hands(), seconds)
   }
 
-  expect scene.swatch.undone == 3 and tally(scene) == (28_904, 0, 200)
+  expect scene.swatch.undone == 3 and tally(scene) == whole_tally
   expect not scene.can_cancel_drop()
 }

@@ -1,26 +1,21 @@
 // The ticket for "Cancel last drop" counts columns from 1, and these count them from 0.
 import ./commands { Command }
 import ./hands { Hands }
-import ./helpers { choose, counts, press, settle, tally }
+import ./helpers {
+  choose, counts, place_of, press, settle, tally, tap, touch, touch_and_settle, whole_tally,
+}
 import ./ladder
 import ./repair
 import ./scene { Holds, Scene }
 import ./vector { Vector }
 
-fn touch(edit scene: Scene, row: Size, column: Size) { scene.touch(scene.chart.id_at(row, column)) }
-
-fn tap(edit scene: Scene, row: Size, column: Size) {
-  touch(edit scene, row, column)
-  settle(edit scene)
-}
-
 fn cancel(edit scene: Scene) {
   expect scene.can_cancel_drop()
   scene.cancel_drop()
-  expect is_refused(scene)
+  expect refuses_to_cancel(scene)
 }
 
-fn is_refused(scene: Scene) -> Bool {
+fn refuses_to_cancel(scene: Scene) -> Bool {
   var tried = copy scene
   tried.cancel_drop()
   not scene.can_cancel_drop() and tried == scene
@@ -28,20 +23,20 @@ fn is_refused(scene: Scene) -> Bool {
 
 test "case 1: a tap is cancelled at once, and the wool closes up again" {
   var scene = Scene(6)
-  expect is_refused(scene)
-  tap(edit scene, 24, 1)
+  expect refuses_to_cancel(scene)
+  touch_and_settle(edit scene, 24, 1)
   expect counts(scene) == (9, 0) and tally(scene) == (28_670, 234, 200)
   corner = scene.chart.id_at(32, 0)
   expect scene.cloth.offset(corner).length() > 0.2
   cancel(edit scene)
-  expect counts(scene) == (0, 0) and tally(scene) == (28_904, 0, 200)
+  expect counts(scene) == (0, 0) and tally(scene) == whole_tally
   settle(edit scene)
   expect scene.swatch == Scene(6).swatch and scene.cloth.offset(corner).length() < 0.02
 }
 
 test "case 2: an earlier drop's rungs stay, and stay counted" {
   var scene = Scene(6)
-  for row in [24, 10] { tap(edit scene, row, 1) }
+  for row in [24, 10] { touch_and_settle(edit scene, row, 1) }
   expect counts(scene) == (23, 0) and tally(scene) == (28_306, 598, 200)
   cancel(edit scene)
   expect counts(scene) == (9, 0) and tally(scene) == (28_670, 234, 200)
@@ -62,7 +57,7 @@ test "case 3: a cable's ladders are one drop, and the needle stays" {
 
 test "case 4: stitches that were pulled elsewhere stay pulled" {
   var scene = Scene(6)
-  tap(edit scene, 24, 1)
+  touch_and_settle(edit scene, 24, 1)
   press(edit scene, :pull_stitch, times: 5)
   expect counts(scene) == (14, 0)
   cancel(edit scene)
@@ -71,15 +66,15 @@ test "case 4: stitches that were pulled elsewhere stay pulled" {
 
 test "case 5: the hook may mend another ladder, but not the drop's own" {
   var scene = Scene(6)
-  tap(edit scene, 24, 1)
-  tap(edit scene, 20, 32)
+  touch_and_settle(edit scene, 24, 1)
+  touch_and_settle(edit scene, 20, 32)
   expect counts(scene) == (22, 0)
-  tap(edit scene, 28, 1)
+  touch_and_settle(edit scene, 28, 1)
   cancel(edit scene)
-  expect counts(scene) == (9, 0) and tally(scene) == (28_904, 0, 200)
-  tap(edit scene, 24, 1)
+  expect counts(scene) == (9, 0) and tally(scene) == whole_tally
+  touch_and_settle(edit scene, 24, 1)
   press(edit scene, :mend)
-  expect counts(scene) == (18, 0) and is_refused(scene)
+  expect counts(scene) == (18, 0) and refuses_to_cancel(scene)
 }
 
 test "case 6: a running ladder stops, and a tap with nothing to drop isn't a drop" {
@@ -89,10 +84,10 @@ test "case 6: a running ladder stops, and a tap with nothing to drop isn't a dro
   expect 0 < scene.swatch.undone < 32
   cancel(edit scene)
   scene.advance(3.0, Holds {})
-  expect counts(scene) == (0, 0) and tally(scene) == (28_904, 0, 200)
-  tap(edit scene, 1, 1)
+  expect counts(scene) == (0, 0) and tally(scene) == whole_tally
+  touch_and_settle(edit scene, 1, 1)
   expect counts(scene) == (32, 0)
-  tap(edit scene, 0, 1)
+  touch_and_settle(edit scene, 0, 1)
   cancel(edit scene)
   expect counts(scene) == (0, 0)
 }
@@ -107,7 +102,7 @@ test "it's too late from the first stitch that the hook mends, in any of a cable
     scene.advance(0.01, Holds {})
   }
 
-  expect is_refused(scene)
+  expect refuses_to_cancel(scene)
 }
 
 test "a second tap in the way of a running ladder, or on its cast-on, is no new drop" {
@@ -137,10 +132,10 @@ test "an earlier ladder that was still running goes on to its own end" {
 
 test "a ladder that a stretch has run further can't be cancelled, but one that held can" {
   var scene = Scene(6)
-  tap(edit scene, 24, 1)
+  touch_and_settle(edit scene, 24, 1)
   press(edit scene, :stretch)
-  expect counts(scene) == (32, 0) and is_refused(scene)
-  tap(edit scene, 1, 32)
+  expect counts(scene) == (32, 0) and refuses_to_cancel(scene)
+  touch_and_settle(edit scene, 1, 32)
   press(edit scene, :stretch)
   cancel(edit scene)
   expect counts(scene) == (32, 0) and tally(scene) == (28_072, 832, 200)
@@ -148,7 +143,7 @@ test "a ladder that a stretch has run further can't be cancelled, but one that h
 
 test "a rung that's been pulled out stays out and counted, unless it's knitted back first" {
   var scene = Scene(6)
-  tap(edit scene, 24, 1)
+  touch_and_settle(edit scene, 24, 1)
   press(edit scene, :pull_row)
   var knitted_back = copy scene
   cancel(edit scene)
@@ -156,22 +151,22 @@ test "a rung that's been pulled out stays out and counted, unless it's knitted b
 
   press(edit knitted_back, :knit_back)
   cancel(edit knitted_back)
-  expect counts(knitted_back) == (33, 0) and tally(knitted_back) == (28_904, 0, 200)
+  expect counts(knitted_back) == (33, 0) and tally(knitted_back) == whole_tally
 }
 
 test "a drop that's been pulled right out leaves nothing to cancel" {
   var scene = Scene(6)
-  tap(edit scene, 31, 1)
+  touch_and_settle(edit scene, 31, 1)
   press(edit scene, :pull_row, times: 2)
-  expect is_refused(scene)
+  expect refuses_to_cancel(scene)
   press(edit scene, :knit_back)
-  expect counts(scene) == (68, 0) and is_refused(scene)
+  expect counts(scene) == (68, 0) and refuses_to_cancel(scene)
 }
 
 test "a rung that was only knitted back over the ladder is left for the hook" {
   var scene = Scene(6)
   press(edit scene, :pull_row)
-  tap(edit scene, 24, 1)
+  touch_and_settle(edit scene, 24, 1)
   press(edit scene, :knit_back)
   cancel(edit scene)
   expect counts(scene) == (34, 0) and tally(scene) == (28_878, 26, 200)
@@ -180,7 +175,7 @@ test "a rung that was only knitted back over the ladder is left for the hook" {
 test "a drop that let a mistake be fixed can't be cancelled, until that's crossed back" {
   var scene = Scene(6, has_mistakes: true)
   for command in [Command.show_wrong, :drop_cable, :recross] { press(edit scene, command) }
-  expect scene.swatch.wrong.size == 2 and is_refused(scene)
+  expect scene.swatch.wrong.size == 2 and refuses_to_cancel(scene)
   press(edit scene, :recross)
   cancel(edit scene)
   expect scene.swatch == Scene(6, has_mistakes: true).swatch
@@ -188,10 +183,10 @@ test "a drop that let a mistake be fixed can't be cancelled, until that's crosse
 
 test "nor can the last of the four taps that freed a crossing" {
   var scene = Scene(6)
-  for column in 3..7 { tap(edit scene, 20, column) }
+  for column in 3..7 { touch_and_settle(edit scene, 20, column) }
   choose(edit scene, 20, 3)
   press(edit scene, :recross)
-  expect counts(scene) == (52, 1) and is_refused(scene)
+  expect counts(scene) == (52, 1) and refuses_to_cancel(scene)
 }
 
 test "a crossing that an earlier drop freed keeps its new twist, even over the same ladders" {
@@ -227,7 +222,7 @@ fn endings_of_cancels(take scene: Scene, holds: Holds) -> Set<(Bool, Int)> {
 test "a ladder to the cast-on stays cancelled, at any moment of a stretch" {
   set_time_limit(2m)
   var scene = Scene(6)
-  tap(edit scene, 1, 1)
+  touch_and_settle(edit scene, 1, 1)
   expect counts(scene) == (32, 0)
   scene.stretch()
   expect endings_of_cancels(scene, Holds {}) == Set.of([(true, 0)])
@@ -236,8 +231,8 @@ test "a ladder to the cast-on stays cancelled, at any moment of a stretch" {
 test "and while a hand stretches the wool by its foot" {
   set_time_limit(2m)
   var scene = Scene(6), hands = Hands()
-  tap(edit scene, 1, 1)
-  place = scene.cloth.place(scene.chart.id_at(2, 0))
+  touch_and_settle(edit scene, 1, 1)
+  place = place_of(scene, 2, 0)
   hands.press(scene, 1, place)
   hands.move(1, place - Vector { x: 4.0 })
   expect endings_of_cancels(scene, hands.holds(scene.layout)) == Set.of([(true, 0)])
@@ -245,17 +240,17 @@ test "and while a hand stretches the wool by its foot" {
 
 test "and straight after a tap on the cast-on under it" {
   var scene = Scene(6)
-  tap(edit scene, 1, 1)
+  touch_and_settle(edit scene, 1, 1)
   touch(edit scene, 0, 1)
   cancel(edit scene)
   settle(edit scene)
-  expect counts(scene) == (0, 0) and tally(scene) == (28_904, 0, 200)
+  expect counts(scene) == (0, 0) and tally(scene) == whole_tally
 }
 
 test "a shorter ladder is either cancelled for good, or has been run further and is refused" {
   set_time_limit(2m)
   var scene = Scene(6)
-  tap(edit scene, 24, 1)
+  touch_and_settle(edit scene, 24, 1)
   expect counts(scene) == (9, 0)
   scene.stretch()
   expect endings_of_cancels(scene, Holds {}) == Set.of([(true, 0), (false, 32)])
@@ -263,8 +258,8 @@ test "a shorter ladder is either cancelled for good, or has been run further and
 
 test "the stretch carries on after a cancel, and runs another ladder" {
   var scene = Scene(6)
-  tap(edit scene, 24, 32)
-  tap(edit scene, 1, 1)
+  touch_and_settle(edit scene, 24, 32)
+  touch_and_settle(edit scene, 1, 1)
   expect counts(scene) == (41, 0)
   scene.stretch()
   scene.advance(0.5, Holds {})
@@ -276,24 +271,24 @@ test "the stretch carries on after a cancel, and runs another ladder" {
 
 test "a tap that drops nothing doesn't make the hook skip a ladder" {
   var scene = Scene(6)
-  for column in [1, 32] { tap(edit scene, 1, column) }
+  for column in [1, 32] { touch_and_settle(edit scene, 1, column) }
   expect counts(scene) == (64, 0)
   scene.mend_all()
   scene.advance(0.5, Holds {})
   touch(edit scene, 0, 32)
   settle(edit scene)
-  expect counts(scene) == (64, 0) and tally(scene) == (28_904, 0, 200)
+  expect counts(scene) == (64, 0) and tally(scene) == whole_tally
 }
 
 test "nor does one in the way of a ladder that's still running" {
   var scene = Scene(6)
-  tap(edit scene, 1, 1)
+  touch_and_settle(edit scene, 1, 1)
   touch(edit scene, 1, 32)
   scene.advance(0.2, Holds {})
   scene.mend_all()
   touch(edit scene, each(0, 1, 10), 32)
   settle(edit scene)
-  expect counts(scene) == (64, 0) and tally(scene) == (28_904, 0, 200)
+  expect counts(scene) == (64, 0) and tally(scene) == whole_tally
 }
 
 type TopRow = Int where 26 <= it <= 32

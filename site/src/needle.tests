@@ -1,5 +1,6 @@
 import ./design { Seed }
 import ./hands { Hands, thing_at }
+import ./helpers { lay_out, place_of, tap }
 import ./scene { Holds, Scene }
 import ./swatch { State }
 
@@ -15,7 +16,7 @@ test "the needle finds a crossing from its middle, and from each of its stitches
 
 test "the needle lies in view, and can be taken from either end" (seed: Seed, is_tall: Bool) {
   var scene = Scene(seed)
-  scene.fit(Vector { x: if is_tall { 400.0 } else { 1600.0 }, y: 800.0 })
+  lay_out(edit scene, is_tall)
   for x in [-needle_reach, needle_reach] {
     place = scene.needle.place + Vector { x }
     expect thing_at(scene, place) == :needle and place.x > scene.layout.top_left.x
@@ -43,10 +44,6 @@ fn chosen_row(scene: Scene) -> Size? {
   scene.needle.chosen.map(crossing => scene.chart.crossings[crossing].row)
 }
 
-fn place_of(scene: Scene, row: Size, column: Size) -> Vector {
-  scene.cloth.place(scene.chart.id_at(row, column))
-}
-
 test "the needle is dragged to a crossing, on to another and back, and changes no stitch" {
   var scene = Scene(6)
   for row in [20, 12] {
@@ -72,10 +69,8 @@ test "a tap goes through the needle, to drop or mend the stitch under it" {
   drag_to(edit scene, place_of(scene, 20, 4))
   id = scene.stitch_at(scene.needle.place) else panic("the needle lies on the wool")
   for state in [State.dropped, :knitted] {
-    var hand = Hands()
     expect scene.needle.is_near(scene.cloth.place(id), 0.8)
-    hand.press(scene, 1, scene.cloth.place(id))
-    hand.lift(edit scene, 1)
+    tap(edit scene, scene.cloth.place(id))
     scene.advance(3.0, Holds {})
     expect scene.swatch.states[id] == state and chosen_row(scene) == 20
   }

@@ -1,11 +1,12 @@
 // The ticket's cases. It counts columns from 1, and these count them from 0.
 import ./commands { Command }
 import ./design { Seed }
-import ./helpers { choose, counts, press, settle, tally }
+import ./helpers {
+  choose, counts, finish_jobs, lay_out, press, tally, touch_and_settle, whole_tally,
+}
 import ./scene { Holds, Scene }
-import ./vector { Vector }
 
-fn is_refused(scene: Scene) -> Bool {
+fn refuses_to_recross(scene: Scene) -> Bool {
   var tried = copy scene
   Command.recross.run(edit tried, 0)
   tried.recross()
@@ -20,7 +21,7 @@ test "cases 1 and 2: a right crossing is made wrong, and ripping back to its las
   var scene = Scene(6)
   a = choose(edit scene, 20, 3)
   expect in_front(scene.chart, scene.swatch, a) == :left
-  expect in_the_way(scene.swatch, [a]).size == 52 and is_refused(scene)
+  expect in_the_way(scene.swatch, [a]).size == 52 and refuses_to_recross(scene)
   press(edit scene, :drop_cable)
   expect [4, 5, 6, 7, 8, 9].map(column => scene.swatch.is_knitted(scene.chart.id_at(32, column)))
     == [true, false, false, false, false, true]
@@ -28,18 +29,20 @@ test "cases 1 and 2: a right crossing is made wrong, and ripping back to its las
   press(edit scene, :recross)
   expect tally(scene) == (27_608, 1_296, 200) and counts(scene) == (52, 1)
   press(edit scene, :mend)
-  expect tally(scene) == (28_904, 0, 200) and counts(scene) == (52, 1)
+  expect tally(scene) == whole_tally and counts(scene) == (52, 1)
   expect in_front(scene.chart, scene.swatch, a) == :right and scene.chart == Scene(6).chart
   expect height_at(scene, 20, 3) > 0.5 and height_at(scene, 20, 6) < -0.5
 
   press(edit scene, :pull_row, times: 12)
   press(edit scene, :pull_stitch, times: 30)
-  expect scene.swatch.count_in(a, :knitted) == 1 and counts(scene) == (490, 1) and is_refused(scene)
+  expect scene.swatch.count_in(a, :knitted) == 1
+    and counts(scene) == (490, 1)
+    and refuses_to_recross(scene)
   var too_soon = copy scene
   press(edit too_soon, :knit_back)
   expect counts(too_soon) == (490, 1)
   press(edit scene, :pull_stitch)
-  expect counts(scene) == (491, 0) and is_refused(scene)
+  expect counts(scene) == (491, 0) and refuses_to_recross(scene)
   press(edit scene, :knit_back)
   expect counts(scene) == (491, 0) and scene.shape == Scene(6).shape
 }
@@ -51,7 +54,7 @@ test "cases 3 and 4: two crossings share some of their ladders" {
   expect tally(scene) == (26_804, 2_100, 200) and counts(scene) == (84, 0)
   a = choose(edit scene, 20, 6)
   expect scene.swatch.count_in(a, :dropped) == 2 and scene.swatch.count_in(a, :knitted) == 2
-  expect is_refused(scene) and in_the_way(scene.swatch, [a]).size == 26
+  expect refuses_to_recross(scene) and in_the_way(scene.swatch, [a]).size == 26
   press(edit scene, :drop_cable)
   expect tally(scene) == (26_156, 2_748, 200) and counts(scene) == (110, 0)
   press(edit scene, :recross)
@@ -61,9 +64,8 @@ test "cases 3 and 4: two crossings share some of their ladders" {
   expect counts(scene) == (110, 2) and scene.needle.chosen == a
   expect in_the_way(Scene(6).swatch, [a, b]).size == 110
 
-  scene.touch(scene.chart.id_at(20, 3))
-  settle(edit scene)
-  expect is_refused(scene)
+  touch_and_settle(edit scene, 20, 3)
+  expect refuses_to_recross(scene)
   choose(edit scene, 12, 3)
   press(edit scene, :recross)
   expect counts(scene) == (110, 1) and scene.swatch.wrong.has(a)
@@ -117,7 +119,7 @@ test "a cursor that's on no crossing leaves the needle where it is, and it can b
 
 test "a dropped cable doesn't spread the swatch out of view, however the table is laid out" {
   var scene = Scene(6)
-  scene.fit(Vector { x: each(400.0, 1600.0), y: 800.0 })
+  lay_out(edit scene, each(true, false))
   choose(edit scene, each(4, 20), each(3, 27))
   press(edit scene, :drop_cable)
   for id in 0..scene.swatch.attached {
@@ -127,11 +129,11 @@ test "a dropped cable doesn't spread the swatch out of view, however the table i
   }
 }
 
-// This leaves the cloth to settle or not, which keeps a test of many swatches quick.
-fn work(edit scene: Scene, command: Command) {
+// Unlike `press`, this doesn't wait for the cloth, which keeps a test of many swatches quick.
+fn press_while_unfinished(edit scene: Scene, command: Command) {
   expect command.is_possible(scene) and not scene.is_finished()
   command.run(edit scene, 0)
-  while scene.is_busy() { scene.advance(0.1, Holds {}) }
+  finish_jobs(edit scene)
 }
 
 test "case 7: fixing the three from the top down finishes, with the fewest undone" (seed: Seed) {
@@ -140,11 +142,13 @@ test "case 7: fixing the three from the top down finishes, with the fewest undon
   expect counts(scene) == (0, 3) and tally(scene) == tally(Scene(seed))
   expect scene.swatch.fabric == Scene(seed).swatch.fabric and not Scene(seed).is_finished()
   for _ in 0..3 {
-    for command in [Command.show_wrong, :drop_cable, :recross] { work(edit scene, command) }
+    for command in [Command.show_wrong, :drop_cable, :recross] {
+      press_while_unfinished(edit scene, command)
+    }
   }
 
   expect counts(scene) == (scene.fewest, 0)
-  work(edit scene, :mend)
+  press_while_unfinished(edit scene, :mend)
   expect scene.is_finished() and counts(scene) == (scene.fewest, 0)
   expect scene.shape == Scene(seed).shape
 }

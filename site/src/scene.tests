@@ -1,12 +1,12 @@
 import ./commands { Command }
 import ./hands { Hands, thing_at }
 import ./heap { piece_count }
-import ./helpers { look_alike }
+import ./helpers {
+  Finger, finish_jobs, lay_out, look_alike, press, settle, tap, touch, touch_and_settle,
+}
 import ./layout { heap_radius }
 import ./spans
 import ./swatch { State }
-
-type Finger = Int where 0 <= it < 3
 
 // A place on the table or near it, in stitch widths.
 type Across = Int where -22 <= it <= 32
@@ -54,7 +54,7 @@ fn take_step(edit scene: Scene, edit hands: Hands, step: Step) {
     :recross => Command.recross.run(edit scene, 0)
     :cancel_drop => Command.cancel_drop.run(edit scene, 0)
     :run(command, luck) => command.run(edit scene, luck)
-    :turn_screen(is_tall) => scene.fit(Vector { x: if is_tall { 400.0 } else { 1600.0 }, y: 800.0 })
+    :turn_screen(is_tall) => lay_out(edit scene, is_tall)
   }
 }
 
@@ -129,16 +129,6 @@ fn cancel_drop(edit model: Model) {
   (model.ahead, model.fallen) = ([], [])
 }
 
-// Lets time pass until nothing moves, which it has to do within a minute.
-fn settle(edit scene: Scene, frames_a_second: Int = 60) {
-  for _ in 0..60 * frames_a_second {
-    scene.advance(1.0 / F64(frames_a_second), Holds {})
-    if not scene.is_moving() { return }
-  }
-
-  panic("the table never came to rest")
-}
-
 test "whatever three hands and the buttons do at once, the rules hold and it can all be put right" (
   seed: Seed,
   has_mistakes: Bool,
@@ -203,18 +193,16 @@ test "whatever went before, a drop that's cancelled straight away might never ha
   var dropped = copy scene
   dropped.choose(Int(luck) % scene.swatch.fabric.cables.size)
   (if is_cable { Command.drop_cable } else { :drop }).run(edit dropped, luck)
-  expected = after_running(scene)
+  var uncancelled = copy dropped
+  finish_jobs(edit scene)
+  finish_jobs(edit uncancelled)
 
   // With no stitch of its own to drop, it wasn't a drop.
-  if after_running(dropped) == expected { return }
+  if uncancelled.swatch == scene.swatch { return }
   dropped.advance(0.1 * F64(delay), Holds {})
   dropped.cancel_drop()
-  expect after_running(dropped) == expected
-}
-
-fn after_running(take scene: Scene) -> Swatch {
-  while scene.is_busy() { scene.advance(0.1, Holds {}) }
-  scene.swatch
+  finish_jobs(edit dropped)
+  expect dropped.swatch == scene.swatch
 }
 
 // Gives each step 0.3 s, in frames of these lengths, and then lets go. Returns all that happened.
@@ -250,7 +238,7 @@ test "a session goes just the same way at 60 frames a second as at any other rat
 test "one stretch runs a ladder equally far at every frame rate" {
   frames_a_second = each(10, 15, 60, 144, 500)
   var scene = Scene(6)
-  scene.touch(Design(6).chart().id_at(24, 1))
+  touch(edit scene, 24, 1)
   settle(edit scene, frames_a_second: frames_a_second)
   expect scene.swatch.yarn.in_ladders == 9 * 26
   scene.stretch()
@@ -292,24 +280,15 @@ test "touching any stitch drops just the loops that hang on it, and touching a r
   }
 
   scene.touch(target)
-  expect happenings(edit scene) == rungs.reversed().map(id => (ChangeKind.dropped, id))
+  dropped = finish_jobs(edit scene, most_seconds: 4)
+  expect dropped.map(it => it.id) == rungs.reversed() and dropped.all(it => it.kind == :dropped)
 
   // A short ladder has run out before a tap on it can call the hook.
   expect scene.advance(0.5, Holds {}).is_empty()
   scene.touch(rungs[Int(luck) % rungs.size])
-  expect happenings(edit scene) == rungs.map(id => (ChangeKind.hooked, id))
+  hooked = finish_jobs(edit scene, most_seconds: 4)
+  expect hooked.map(it => it.id) == rungs and hooked.all(it => it.kind == :hooked)
   expect look_alike(scene.swatch, whole) and scene.swatch.undone == rungs.size
-}
-
-// What happens to stitches until the runs and the hook have finished, which takes under 4 s.
-fn happenings(edit scene: Scene) -> List<(ChangeKind, Size)> {
-  var changes = List<Change>()
-  for _ in 0..240 {
-    if scene.is_busy() { changes.append(scene.advance(1.0 / 60.0, Holds {})) }
-  }
-
-  expect not scene.is_busy()
-  changes.map(change => (change.kind, change.id))
 }
 
 test "the hook catches a ladder that's still running" {
@@ -323,19 +302,16 @@ test "the hook catches a ladder that's still running" {
 
 test "dropping a stitch under the hook calls it off that ladder" {
   var scene = Scene(6)
-  chart = Design(6).chart()
-  scene.touch(chart.id_at(10, 1))
-  settle(edit scene)
+  touch_and_settle(edit scene, 10, 1)
   scene.mend_all()
   for _ in 0..5 { scene.advance(0.1, Holds {}) }
-  scene.touch(chart.id_at(3, 1))
-  settle(edit scene)
+  touch_and_settle(edit scene, 3, 1)
   expect scene.swatch.yarn.in_ladders == 30 * 26
 }
 
 test "the heap never lies on what's left of the swatch" {
   var scene = Scene(each(2, 4, 11))
-  scene.fit(Vector { x: each(400.0, 1600.0), y: 800.0 })
+  lay_out(edit scene, each(true, false))
   scene.wind(:out(0))
   while scene.swatch.attached > 0 {
     scene.advance(0.1, Holds {})
@@ -353,7 +329,7 @@ test "all the loose yarn can be taken hold of, wherever it doesn't lie on the sw
   is_tall: Bool,
 ) {
   var scene = Scene(seed)
-  scene.fit(Vector { x: if is_tall { 400.0 } else { 1600.0 }, y: 800.0 })
+  lay_out(edit scene, is_tall)
   for _ in 0..scene.swatch.states.size * pulled / 100 { _ = scene.swatch.pull() }
 
   var places = spans.from_swatch(scene) + spans.to_heap(scene)
@@ -393,7 +369,7 @@ test "no touch that starts over three stitches from the tag, the ring and the lo
 ) {
   set_time_limit(2m)
   var scene = Scene(seed)
-  scene.fit(Vector { x: if is_tall { 400.0 } else { 1600.0 }, y: 800.0 })
+  lay_out(edit scene, is_tall)
   for _ in 0..scene.swatch.states.size * pulled / 100 { _ = scene.swatch.pull() }
   if carried_to is some((x, y)) { scene.loose_end.put_down(Vector { x: F64(x), y: F64(y) }) }
 
