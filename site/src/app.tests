@@ -1,65 +1,17 @@
 import test_tabs { BrowserTab, TestColor, becomes_true, css, open_blank_tab, open_tab, wait }
-import ./layout { Camera, Layout }
+import ./page_helpers {
+  camera, caption_on, celebration, chart_pixel, charted_twists, click_at, click_on_chart, color_at,
+  counts_on, figures, finger_down, has_gap_at, has_wool_at, is_on_chart_at, needle_message,
+  open_on_phone, open_table, point_at, point_on_chart, whole_figures,
+}
 import ./vector { Vector }
 
 with test_tabs
 
-const swatch_size = Vector { x: 22.0 + 12.0 * 0.82, y: 32.0 * 0.76 }
-
-// The page opens on swatch 6, which is 34 stitches wide and 33 rows tall. Its yarn, in mm, is:
-//
-//     the cast-on                        34 × 32                     1,088
-//     32 rows of 22 knits and 12 purls   32 × (22 × 24 + 12 × 26)   26,880
-//     25 crossings of two over two       25 × 8 columns × 3            600
-//     28 crossings of two over one       28 × 4 columns × 3            336
-//                                                                   28,904
-//
-// Few frames keep these tests quick, and scene.tests shows that the rate changes nothing.
-fn open_table(address: Str = "/", frames_a_second: Int = 10) -> BrowserTab {
-  tab = open_tab(address)
-  tab.set_frame_rate(frames_a_second)
-  tab.resize(900, 480)
-  wait(300ms)
-  tab
-}
-
-fn camera(tab: BrowserTab) -> Camera {
-  box = tab.bounding_box(css("canvas"))
-  size = Vector { x: box.width, y: box.height }
-  Layout.best(swatch_size, size).camera(size)
-}
-
-// Places are in stitch widths from the swatch's middle.
-fn point_at(tab: BrowserTab, x: F64, y: F64) {
-  pixel = camera(tab).pixel_at(Vector { x, y })
-  tab.point_at(css("canvas"), pixel.x, pixel.y)
-}
-
-fn color_at(tab: BrowserTab, x: F64, y: F64) -> TestColor {
-  pixel = camera(tab).pixel_at(Vector { x, y })
-  tab.color_at(css("canvas"), pixel.x, pixel.y)
-}
-
-fn has_wool_at(tab: BrowserTab, x: F64, y: F64) -> Bool {
-  color = color_at(tab, x, y)
-  color.a > 200 and color.r > color.b
-}
-
-fn click_at(tab: BrowserTab, x: F64, y: F64) {
-  point_at(tab, x, y)
-  tab.pointer_down()
-  tab.pointer_up()
-}
-
-fn caption(tab: BrowserTab) -> Text { tab.texts(css(".table-top p")).join("") }
-
-// The lengths that are knitted, in ladders, on the table, and in all.
-fn figures(tab: BrowserTab) -> List<Text> { tab.texts(css(".tally dd")) }
-
 test "a new swatch is all knitted but for its tail" {
   tab = open_table()
   expect has_wool_at(tab, 0.0, 0.0) and not has_wool_at(tab, -17.5, 0.0)
-  expect figures(tab) == ["28,904 mm", "0 mm", "200 mm", "29,104 mm"]
+  expect figures(tab) == whole_figures
 }
 
 test "the swatch stretches, and springs back" {
@@ -112,7 +64,7 @@ test "the loose end can be pulled by the yarn that leaves the swatch" {
   heights = List.filled_by(15, step => -13.5 + 0.15 * F64(step))
   y = heights.first_where(it => has_wool_at(tab, 0.0, it)) else panic("the yarn is painted there")
   point_at(tab, 0.0, y)
-  expect caption(tab).starts_with("Drag it away.")
+  expect caption_on(tab).starts_with("Drag it away.")
   tab.pointer_down()
   point_at(tab, 9.0, y)
   wait(500ms)
@@ -127,7 +79,7 @@ test "a row can be pulled and knitted back" {
   expect figures(tab) == ["28,064 mm", "0 mm", "1,040 mm", "29,104 mm"]
   tab.click("Knit it back")
   wait(1s)
-  expect figures(tab) == ["28,904 mm", "0 mm", "200 mm", "29,104 mm"]
+  expect figures(tab) == whole_figures
   expect tab.is_disabled("Knit it back")
 }
 
@@ -144,14 +96,14 @@ test "unravelling can be stopped, goes on to the last stitch, and can all be kni
   wait(15s)
   expect figures(tab) == ["0 mm", "0 mm", "29,104 mm", "29,104 mm"]
   expect not has_wool_at(tab, -8.0, 0.0) and wool_around(tab, 6.5, -2.0) == 9
-  expect caption(tab) == "Nothing left but 29.1 metres of very kinked wool."
+  expect caption_on(tab) == "Nothing left but 29.1 metres of very kinked wool."
   expect tab.is_disabled("Unravel it all") and tab.is_disabled("Pull a row")
 
   tab.click("Knit it back")
   wait(13s)
-  expect figures(tab) == ["28,904 mm", "0 mm", "200 mm", "29,104 mm"]
+  expect figures(tab) == whole_figures
   expect has_wool_at(tab, -8.0, 0.0) and wool_around(tab, 24.0, 5.0) < 4
-  expect counts(tab) == ["0", "1,122"] and celebration(tab).is_empty()
+  expect counts_on(tab) == ["0", "1,122"] and celebration(tab).is_empty()
 }
 
 // How many of nine points round a place have wool on them.
@@ -171,7 +123,7 @@ test "the hook is dragged to a ladder's foot and up it" {
   point_at(tab, 0.0, -5.0)
   wait(500ms)
   expect color_at(tab, 5.0, 15.8).a == 0
-  expect caption(tab) == "Catch the ringed loop at the foot of a ladder."
+  expect caption_on(tab) == "Catch the ringed loop at the foot of a ladder."
   ring = color_at(tab, -14.7, 1.0)
   expect ring.g > ring.r + 40
 
@@ -186,7 +138,7 @@ test "the hook is dragged to a ladder's foot and up it" {
   tab.click("Mend ladders")
   expect tab.is_visible("Stop mending")
   wait(1.5s)
-  expect figures(tab) == ["28,904 mm", "0 mm", "200 mm", "29,104 mm"]
+  expect figures(tab) == whole_figures
   expect tab.is_disabled("Mend ladders")
 }
 
@@ -249,21 +201,21 @@ test "pointing at a stitch traces its ladder through the cable, and says what wo
   tab = open_table()
   point_at(tab, -12.8, -0.7)
   wait(200ms)
-  expect caption(tab)
+  expect caption_on(tab)
     == "A knit in row 17. A ladder to here drops 16 stitches, through 2 crossings."
   expect color_at(tab, -8.78, -11.0).g < 110 and color_at(tab, -12.78, -11.0).g > 110
 
   point_at(tab, 2.0, 15.4)
-  expect caption(tab) == "There’s no ladder to mend. Drop a stitch first."
+  expect caption_on(tab) == "There’s no ladder to mend. Drop a stitch first."
   tab.hover("Pull a row")
   wait(200ms)
-  expect caption(tab).starts_with("Drag the swatch") and color_at(tab, -8.78, -11.0).g > 110
+  expect caption_on(tab).starts_with("Drag the swatch") and color_at(tab, -8.78, -11.0).g > 110
 }
 
 test "the keyboard can drop a stitch, mend it and pull" {
   tab = open_table()
   for key in ["down", "down", "down"] { tab.press_in(css("canvas"), key) }
-  expect caption(tab) == "A knit in row 30. A ladder to here drops 3 stitches."
+  expect caption_on(tab) == "A knit in row 30. A ladder to here drops 3 stitches."
   tab.press("enter")
   wait(500ms)
   expect figures(tab)[1] == "72 mm"
@@ -286,7 +238,7 @@ test "the buttons drop a stitch, and stretch its ladder further" {
   tab = open_table()
   tab.click("Drop a stitch")
   wait(1.5s)
-  expect caption(tab).ends_with("in 1 ladder. Stretch a ladder to make it run.")
+  expect caption_on(tab).ends_with("in 1 ladder. Stretch a ladder to make it run.")
   before = tab.texts(css(".in-ladders dd"))
   tab.click("Stretch it")
   wait(1s)
@@ -311,21 +263,6 @@ test "sound is on until it's switched off, which is remembered" {
   tab.click("Sound")
   tab.reload()
   expect not tab.is_checked("Sound")
-}
-
-fn open_on_phone(address: Str = "/") -> BrowserTab {
-  tab = open_blank_tab()
-  tab.add_touch_screen()
-  tab.resize(360, 740)
-  tab.visit(address)
-  tab.set_frame_rate(10)
-  wait(300ms)
-  tab
-}
-
-fn finger_down(tab: BrowserTab, x: F64, y: F64, finger: Int = 1) {
-  pixel = camera(tab).pixel_at(Vector { x, y })
-  tab.finger_down(css("canvas"), pixel.x, pixel.y, finger: finger)
 }
 
 test "on a phone it fits, a tap drops a stitch, and an interrupted touch doesn't" {
@@ -372,11 +309,6 @@ test "in a window of any shape, a stitch is at least 4 pixels wide and nothing s
       expect camera(tab).scale >= 4.0 and not tab.overflows_horizontally(css("html"))
     }
   }
-}
-
-// Whether the table shows through anywhere down one row's height from a place.
-fn has_gap_at(tab: BrowserTab, x: F64, y: F64) -> Bool {
-  [0.0, 0.15, 0.3, 0.45, 0.6].any(step => color_at(tab, x, y + step).a < 128)
 }
 
 // It starts in column 3 of row 17, and two crossings carry it to column 7 by the top.
@@ -442,22 +374,16 @@ test "the red tag is where the guide says, and goes with the hand" {
   expect color_at(tab, 22.4, -6.1) == tag and color_at(tab, 22.4, -11.1) != tag
 }
 
-// The crossings that are wrong, and the stitches undone.
-fn counts(tab: BrowserTab) -> List<Text> { tab.texts(css(".workbench dd")) }
-
-fn needle_message(tab: BrowserTab) -> Text { tab.texts(css(".workbench p")).join("") }
-
 test "the switch starts afresh with three mistakes, and the address and another number keep it" {
   set_time_limit(2m)
   tab = open_table("/?swatch=6&mistakes=banana")
   expect not tab.is_checked("Knit it with mistakes") and tab.is_disabled("Show me one")
-  whole = figures(tab)
   tab.click("Pull a row")
   wait(2s)
-  expect counts(tab) == ["0", "34"]
+  expect counts_on(tab) == ["0", "34"]
   tab.click("Knit it with mistakes")
   expect tab.address() == "/?swatch=6&mistakes=on"
-  expect counts(tab) == ["3", "0"] and figures(tab) == whole
+  expect counts_on(tab) == ["3", "0"] and figures(tab) == whole_figures
 
   tab.click("Show me one")
   shown = needle_message(tab)
@@ -470,9 +396,9 @@ test "the switch starts afresh with three mistakes, and the address and another 
   tab.press("enter")
   expect tab.address() == "/?swatch=2&mistakes=on" and tab.is_disabled("Put needle back")
   tab.click("Knit it with mistakes")
-  expect tab.address() == "/?swatch=2" and counts(tab) == ["0", "0"]
+  expect tab.address() == "/?swatch=2" and counts_on(tab) == ["0", "0"]
   tab.back()
-  expect tab.is_checked("Knit it with mistakes") and counts(tab) == ["3", "0"]
+  expect tab.is_checked("Knit it with mistakes") and counts_on(tab) == ["3", "0"]
 }
 
 // The cursor starts in row 32, and one step left and five down is a crossing of the net in row 27.
@@ -484,49 +410,19 @@ test "the keyboard chooses a crossing, drops it and crosses it again, once for e
   }
 
   expect needle_message(tab).starts_with("Row 27, left group in front. 24 stitches must drop")
-  expect counts(tab) == ["0", "0"] and tab.is_disabled("Cross it again")
+  expect counts_on(tab) == ["0", "0"] and tab.is_disabled("Cross it again")
   tab.press("l")
   wait(1s)
   tab.key_down("x")
   tab.key_repeat("x")
   tab.key_up("x")
-  expect counts(tab) == ["1", "24"] and tab.is_disabled("Drop this cable")
+  expect counts_on(tab) == ["1", "24"] and tab.is_disabled("Drop this cable")
   tab.press("b")
   expect needle_message(tab).starts_with("Drag the cable needle")
   tab.press("w")
   expect needle_message(tab)
     == "Row 27, right group in front. It’s free, with 0 stitches to drop. "
       + "You can cross it again, or hook it up as it lies."
-}
-
-// The pixel in the middle of one of swatch 6's cells. The sheet is 376 by 252, with margins of 18
-// and 5.
-fn chart_pixel(tab: BrowserTab, row: Int, column: Int) -> Vector {
-  scale = tab.bounding_box(css(".sheet")).width / 376.0
-  Vector { x: 23.0 + 10.0 * F64(column), y: 5.0 + (32.5 - F64(row)) * 242.0 / 33.0 } * scale
-}
-
-fn point_on_chart(tab: BrowserTab, row: Int, column: Int) {
-  pixel = chart_pixel(tab, row, column)
-  tab.point_at(css(".sheet"), pixel.x, pixel.y)
-}
-
-fn click_on_chart(tab: BrowserTab, row: Int, column: Int) {
-  point_on_chart(tab, row, column)
-  tab.pointer_down()
-  tab.pointer_up()
-}
-
-// Whether a mark's middle is `right` columns past the middle of this cell.
-fn is_on_chart_at(tab: BrowserTab, mark: Str, row: Int, column: Int, right: F64 = 0.0) -> Bool {
-  (sheet, box) = (tab.bounding_box(css(".sheet")), tab.bounding_box(css(".sheet {mark}")))
-  middle = Vector { x: box.x - sheet.x + box.width / 2.0, y: box.y - sheet.y + box.height / 2.0 }
-  middle.distance_to(chart_pixel(tab, row, column) + Vector { x: right * sheet.width / 37.6 }) < 1.0
-}
-
-// How many crossings the chart shows with the left group in front, and with the right.
-fn charted_twists(tab: BrowserTab) -> (Int, Int) {
-  (tab.count(css(".sheet .from-left")), tab.count(css(".sheet .from-right")))
 }
 
 test "the chart has every crossing, the row numbers and a key, and never the mistakes" {
@@ -542,7 +438,7 @@ test "the chart marks the stitch under the pointer or the cursor" {
   point_at(tab, -12.8, -0.7)
   expect is_on_chart_at(tab, ".marked", 17, 3)
   point_on_chart(tab, 5, 32)
-  expect is_on_chart_at(tab, ".marked", 5, 32) and caption(tab).starts_with("A purl in row 5.")
+  expect is_on_chart_at(tab, ".marked", 5, 32) and caption_on(tab).starts_with("A purl in row 5.")
   tab.hover(css("h1"))
   expect tab.count(css(".marked")) == 0
   for key in ["down", "down", "right"] { tab.press_in(css("canvas"), key) }
@@ -559,7 +455,7 @@ test "a click on the chart chooses a crossing, and changes no stitch" {
   click_on_chart(tab, 20, 6)
   wait(500ms)
   expect needle_message(tab).starts_with("Row 20, left group in front. 52 stitches must drop")
-  expect is_on_chart_at(tab, ".chosen", 20, 3, right: 1.5) and counts(tab) == ["0", "0"]
+  expect is_on_chart_at(tab, ".chosen", 20, 3, right: 1.5) and counts_on(tab) == ["0", "0"]
   tab.click("Put needle back")
   expect tab.count(css(".chosen")) == 0
 }
@@ -598,12 +494,12 @@ test "the needle is dragged to a crossing, which is outlined on the swatch and t
   tab.pointer_down()
   point_at(tab, -11.3, -2.7)
   wait(300ms)
-  expect caption(tab) == "Let go to choose this crossing, in row 20."
+  expect caption_on(tab) == "Let go to choose this crossing, in row 20."
   tab.pointer_up()
   wait(1s)
-  expect caption(tab) == "Row 20, left group in front. 52 stitches must drop to free it."
+  expect caption_on(tab) == "Row 20, left group in front. 52 stitches must drop to free it."
   expect is_outlined(tab) and is_on_chart_at(tab, ".chosen", 20, 3, right: 1.5)
-  expect color_at(tab, -12.5, 15.05).a == 0 and counts(tab) == ["0", "0"]
+  expect color_at(tab, -12.5, 15.05).a == 0 and counts_on(tab) == ["0", "0"]
   tab.click("Put needle back")
   wait(1s)
   expect is_purple(color_at(tab, -12.5, 15.05)) and not is_outlined(tab)
@@ -615,12 +511,12 @@ test "on a phone a finger drags the needle to a crossing, or taps one on the cha
   pixel = camera(tab).pixel_at(Vector { x: -11.3, y: -2.7 })
   tab.finger_move(css("canvas"), pixel.x, pixel.y)
   tab.finger_up()
-  expect caption(tab).starts_with("Row 20, left group in front.")
+  expect caption_on(tab).starts_with("Row 20, left group in front.")
   cell = chart_pixel(tab, 13, 4)
   tab.finger_down(css(".sheet"), cell.x, cell.y)
   tab.finger_up()
   wait(500ms)
-  expect caption(tab) == "Row 12, left group in front. 84 stitches must drop to free it."
+  expect caption_on(tab) == "Row 12, left group in front. 84 stitches must drop to free it."
 }
 
 // The crossing's middle is at (-11.3, -2.7), where only its front group shows.
@@ -634,19 +530,19 @@ test "crossing again is seen to swap the groups, and leaves the yarn and the cha
   tab.click("Drop this cable")
   wait(2s)
   expect figures(tab) == ["27,608 mm", "1,296 mm", "200 mm", "29,104 mm"]
-  expect counts(tab) == ["0", "52"] and shows_near_crossing(tab, left)
+  expect counts_on(tab) == ["0", "52"] and shows_near_crossing(tab, left)
   expect not shows_near_crossing(tab, right)
 
   tab.click("Cross it again")
   wait(1s)
   expect figures(tab) == ["27,608 mm", "1,296 mm", "200 mm", "29,104 mm"]
-  expect counts(tab) == ["1", "52"] and shows_near_crossing(tab, right)
+  expect counts_on(tab) == ["1", "52"] and shows_near_crossing(tab, right)
   expect not shows_near_crossing(tab, left)
 
   tab.click("Mend ladders")
   wait(4s)
-  expect figures(tab) == ["28,904 mm", "0 mm", "200 mm", "29,104 mm"]
-  expect counts(tab) == ["1", "52"] and not shows_near_crossing(tab, right)
+  expect figures(tab) == whole_figures
+  expect counts_on(tab) == ["1", "52"] and not shows_near_crossing(tab, right)
   expect needle_message(tab).starts_with("Row 20, right group") and charted_twists(tab) == (29, 24)
 }
 
@@ -654,8 +550,6 @@ test "crossing again is seen to swap the groups, and leaves the yarn and the cha
 fn shows_near_crossing(tab: BrowserTab, color: TestColor) -> Bool {
   [-12.3, -11.8, -11.3, -10.8].any(x => color_at(tab, x, -2.7) == color)
 }
-
-fn celebration(tab: BrowserTab) -> List<Text> { tab.texts(css(".finish span")) }
 
 test "fixing the three mistakes is celebrated once it's all mended, and it can still be played with" {
   set_time_limit(2m)
@@ -666,7 +560,7 @@ test "fixing the three mistakes is celebrated once it's all mended, and it can s
     tab.click("Cross it again")
   }
 
-  expect counts(tab) == ["0", "176"] and celebration(tab).is_empty()
+  expect counts_on(tab) == ["0", "176"] and celebration(tab).is_empty()
   expect tab.is_disabled("Show me one")
   tab.click("Mend ladders")
   expect becomes_true(10s, () => tab.is_visible("Every cable is right!"))
@@ -680,7 +574,7 @@ test "fixing the three mistakes is celebrated once it's all mended, and it can s
   expect celebration(tab) == ["179 stitches undone. Fewest possible: 176."]
   tab.click("Another swatch")
   expect tab.value("Swatch number") != "6" and tab.address().ends_with("&mistakes=on")
-  expect counts(tab) == ["3", "0"] and celebration(tab).is_empty()
+  expect counts_on(tab) == ["3", "0"] and celebration(tab).is_empty()
 }
 
 test "ripping it all back finishes too, and a phone shows that however it's scrolled" {
@@ -688,7 +582,7 @@ test "ripping it all back finishes too, and a phone shows that however it's scro
   tab = open_on_phone(address: "/?swatch=6&mistakes=on")
   tab.click("Unravel it all")
   wait(16s)
-  expect counts(tab) == ["0", "1,122"] and celebration(tab).is_empty()
+  expect counts_on(tab) == ["0", "1,122"] and celebration(tab).is_empty()
   tab.click("Knit it back")
   wait(13s)
   expect celebration(tab) == ["1,122 stitches undone. Fewest possible: 176."]
@@ -727,20 +621,21 @@ test "a mistake is painted differently, and the crossings that are right aren't"
 // The purl at (-14.5, -6.1) is in row 24.
 test "a stray tap is cancelled by the button or its key, which do nothing before or after" {
   tab = open_on_phone()
-  whole: List<Text> = ["28,904 mm", "0 mm", "200 mm", "29,104 mm"]
   tab.press("z")
-  expect tab.is_disabled("Cancel last drop") and figures(tab) == whole
+  expect tab.is_disabled("Cancel last drop") and figures(tab) == whole_figures
   finger_down(tab, -14.5, -6.1)
   tab.finger_up()
   wait(1s)
   expect figures(tab) == ["28,670 mm", "234 mm", "200 mm", "29,104 mm"]
-  expect counts(tab) == ["0", "9"] and has_gap_at(tab, -14.9, -10.0)
+  expect counts_on(tab) == ["0", "9"] and has_gap_at(tab, -14.9, -10.0)
 
   if each(true, false) { tab.tap("Cancel last drop") } else { tab.press("z") }
-  expect figures(tab) == whole and counts(tab) == ["0", "0"] and tab.is_disabled("Cancel last drop")
+  expect figures(tab) == whole_figures
+    and counts_on(tab) == ["0", "0"]
+    and tab.is_disabled("Cancel last drop")
   tab.press("z")
   wait(1s)
-  expect counts(tab) == ["0", "0"] and not has_gap_at(tab, -14.9, -10.0)
+  expect counts_on(tab) == ["0", "0"] and not has_gap_at(tab, -14.9, -10.0)
 }
 
 test "cancelling the second of two cables leaves it chosen, and goes back no further" {
@@ -752,10 +647,10 @@ test "cancelling the second of two cables leaves it chosen, and goes back no fur
     wait(1.5s)
   }
 
-  expect counts(tab) == ["0", "110"]
+  expect counts_on(tab) == ["0", "110"]
   for _ in 0..2 {
     tab.press("z")
-    expect counts(tab) == ["0", "52"]
+    expect counts_on(tab) == ["0", "52"]
     expect figures(tab) == ["27,608 mm", "1,296 mm", "200 mm", "29,104 mm"]
     expect needle_message(tab).starts_with("Row 12, left group in front. 58 stitches must drop")
   }
@@ -767,9 +662,9 @@ test "cancelled taps don't spoil the fewest possible, before the celebration or 
   tab = open_table("/?swatch=6&mistakes=on")
   click_at(tab, -14.5, 11.4)
   wait(2s)
-  expect counts(tab) == ["3", "32"]
+  expect counts_on(tab) == ["3", "32"]
   tab.click("Cancel last drop")
-  expect counts(tab) == ["3", "0"]
+  expect counts_on(tab) == ["3", "0"]
   for _ in 0..3 {
     for label in ["Show me one", "Drop this cable"] { tab.click(label) }
     wait(1.5s)
@@ -831,12 +726,12 @@ test "a drop that's cancelled during a stretch doesn't run again" {
   tab = open_table()
   click_at(tab, -14.5, 11.4)
   wait(2s)
-  expect counts(tab) == ["0", "32"]
+  expect counts_on(tab) == ["0", "32"]
   tab.click("Stretch it")
   wait(500ms)
   tab.click("Cancel last drop")
   wait(3s)
-  expect counts(tab) == ["0", "0"] and figures(tab) == ["28,904 mm", "0 mm", "200 mm", "29,104 mm"]
+  expect counts_on(tab) == ["0", "0"] and figures(tab) == whole_figures
 }
 
 test "on a phone, a finger that holds the swatch while another stretches it hasn't tapped" {
@@ -849,13 +744,13 @@ test "on a phone, a finger that holds the swatch while another stretches it hasn
   wait(1s)
   for finger in each([1, 2], [2, 1]) { tab.finger_up(finger: finger) }
   wait(2s)
-  expect counts(tab) == ["0", "0"] and figures(tab) == ["28,904 mm", "0 mm", "200 mm", "29,104 mm"]
+  expect counts_on(tab) == ["0", "0"] and figures(tab) == whole_figures
 
   finger_down(tab, -14.5, -6.1)
   finger_down(tab, 14.5, -3.0, finger: 2)
   for finger in [1, 2] { tab.finger_up(finger: finger) }
   wait(1s)
-  expect counts(tab) == ["0", "22"] and figures(tab)[..3] == ["28,332 mm", "572 mm", "200 mm"]
+  expect counts_on(tab) == ["0", "22"] and figures(tab)[..3] == ["28,332 mm", "572 mm", "200 mm"]
 }
 
 // This is measured from the window's top left corner.
@@ -875,12 +770,13 @@ test "on a phone, a tap or a swipe on the bare table pulls nothing, and a tap on
   wait(500ms)
   tab.finger_up()
   wait(500ms)
-  expect counts(tab) == ["0", "0"] and figures(tab) == ["28,904 mm", "0 mm", "200 mm", "29,104 mm"]
+  expect counts_on(tab) == ["0", "0"] and figures(tab) == whole_figures
 
   tab.finger_down(css("canvas"), tail.x, tail.y)
   tab.finger_up()
   wait(500ms)
-  expect counts(tab) == ["0", "1"] and figures(tab) == ["28,880 mm", "0 mm", "224 mm", "29,104 mm"]
+  expect counts_on(tab) == ["0", "1"]
+    and figures(tab) == ["28,880 mm", "0 mm", "224 mm", "29,104 mm"]
 }
 
 // The cast-on is at y = 12.2, and two ladders push the right-hand one's foot a little to the right.
@@ -889,14 +785,14 @@ test "the hook mends both ladders, though the cast-on under the second is tapped
   tab = open_table()
   for x in [-14.5, 14.5] { click_at(tab, x, 11.4) }
   wait(2s)
-  expect counts(tab) == ["0", "64"]
+  expect counts_on(tab) == ["0", "64"]
   tab.click("Mend ladders")
   wait(500ms)
   point_at(tab, 14.7, 12.3)
-  expect caption(tab).starts_with("The cast-on holds.")
+  expect caption_on(tab).starts_with("The cast-on holds.")
   click_at(tab, 14.7, 12.3)
   wait(4s)
-  expect counts(tab) == ["0", "64"] and figures(tab) == ["28,904 mm", "0 mm", "200 mm", "29,104 mm"]
+  expect counts_on(tab) == ["0", "64"] and figures(tab) == whole_figures
 }
 
 // The purl at (-14.5, -10.6) is in row 30.
@@ -911,9 +807,9 @@ test "a double tap near the top can be cancelled, by pointer or cursor, and a sl
       wait(pause)
     }
 
-    expect counts(tab) == ["0", "3"] and figures(tab)[1] == in_ladders
+    expect counts_on(tab) == ["0", "3"] and figures(tab)[1] == in_ladders
     expect tab.is_disabled("Cancel last drop") == (gap == 1s)
     tab.press("z")
-    expect counts(tab) == ["0", if gap == 1s { "3" } else { "0" }] and figures(tab)[1] == "0 mm"
+    expect counts_on(tab) == ["0", if gap == 1s { "3" } else { "0" }] and figures(tab)[1] == "0 mm"
   }
 }

@@ -11,7 +11,7 @@ FakeSpeaker is Speaker {
 with test_tabs, Speaker = FakeSpeaker {}
 
 // Opens the page with the switch as it was left last time.
-fn open_table(is_wanted: Bool) -> BrowserTab {
+fn open_with_sound(is_wanted: Bool) -> BrowserTab {
   tab = open_blank_tab()
   tab.store(:local, "sound", "{is_wanted}")
   tab.resize(900, 480)
@@ -29,7 +29,7 @@ fn is_heard() -> Bool {
 }
 
 test "sound that's switched on in the middle of unravelling is heard at once" {
-  tab = open_table(false)
+  tab = open_with_sound(false)
   tab.click("Unravel it all")
   expect not tab.is_checked("Sound") and not is_heard()
   tab.click("Sound")
@@ -39,7 +39,7 @@ test "sound that's switched on in the middle of unravelling is heard at once" {
 test "stitches are heard just when the switch is on, however it was left and is flipped" {
   var is_wanted = each(true, false)
   by_key = each(true, false)
-  tab = open_table(is_wanted)
+  tab = open_with_sound(is_wanted)
   tab.press("u")
   for _ in 0..3 {
     expect tab.is_checked("Sound") == is_wanted and is_heard() == is_wanted
