@@ -1,37 +1,55 @@
 import test_tabs { BrowserTab, TestColor, becomes_true, css, open_blank_tab, open_tab, wait }
 import ./page_helpers {
-  camera, caption_on, celebration, chart_pixel, charted_twists, click_at, click_on_chart, color_at,
-  counts_on, figures, finger_down, has_gap_at, has_wool_at, is_on_chart_at, needle_message,
-  open_on_phone, open_table, point_at, point_on_chart, whole_figures,
+  at_stitch, camera, caption_on, celebration, chart_pixel, charted_twists, click_at, click_on_chart,
+  color_at, counts_on, figures, finger_down, finger_move, has_gap_at, has_wool_at, is_on_chart_at,
+  needle_message, on_hook, on_needle, open_on_phone, open_table, plait_crossing, point_at,
+  point_on_chart, swatch_middle, whole_figures,
 }
 import ./vector { Vector }
 
 with test_tabs
 
+// The bare table beside row 16.
+const past_left_edge = Vector { x: -17.5 }
+const past_right_edge = Vector { x: 18.0 }
+
+// Where the loose end's parts lie beside the swatch, and where the ring is on an upright screen.
+const on_ring = Vector { x: 21.0, y: -10.5 }
+const on_tag = Vector { x: 22.4, y: -11.1 }
+const first_heap = Vector { x: 24.0, y: 5.0 }
+const whole_heap = Vector { x: 6.5, y: -2.0 }
+const on_upright_ring = Vector { x: 9.0, y: -18.0 }
+
+// The far end of the hook's handle, while it lies below the swatch.
+const on_hook_end = Vector { x: 5.0, y: 15.8 }
+
+// The straight part of the needle, left of its dip, while it lies below the swatch.
+const on_needle_arm = Vector { x: -12.5, y: 15.05 }
+
 test "a new swatch is all knitted but for its tail" {
   tab = open_table()
-  expect has_wool_at(tab, 0.0, 0.0) and not has_wool_at(tab, -17.5, 0.0)
+  expect has_wool_at(tab, swatch_middle) and not has_wool_at(tab, past_left_edge)
   expect figures(tab) == whole_figures
 }
 
 test "the swatch stretches, and springs back" {
   tab = open_table()
-  expect not has_wool_at(tab, 18.0, 0.0)
-  point_at(tab, 14.0, 0.0)
+  expect not has_wool_at(tab, past_right_edge)
+  point_at(tab, at_stitch(16, 31))
   tab.pointer_down()
-  point_at(tab, 24.0, 0.0)
+  point_at(tab, at_stitch(16, 31, right: 10.0))
   wait(1s)
-  expect has_wool_at(tab, 18.0, 0.0)
+  expect has_wool_at(tab, past_right_edge)
   tab.pointer_up()
   wait(2s)
-  expect not has_wool_at(tab, 18.0, 0.0)
+  expect not has_wool_at(tab, past_right_edge)
 }
 
-// The purl at x = -14.5 is in column 1, and y = 0 is row 16, so 17 purls of 26 mm have to go.
+// Down to row 16, column 1 has 17 purls of 26 mm.
 test "a click opens a ladder, whose yarn moves from one figure to the other" {
   tab = open_table()
   expect wool_between_rows(tab) == 6
-  click_at(tab, -14.5, 0.0)
+  click_at(tab, at_stitch(16, 1))
   wait(2s)
   expect figures(tab) == ["28,462 mm", "442 mm", "200 mm", "29,104 mm"]
   expect 0 < wool_between_rows(tab) < 5
@@ -39,17 +57,18 @@ test "a click opens a ladder, whose yarn moves from one figure to the other" {
 
 // How many of six points down one row's height of column 1 have wool on them.
 fn wool_between_rows(tab: BrowserTab) -> Int {
-  [0.0, 0.13, 0.26, 0.39, 0.52, 0.65].count(step => has_wool_at(tab, -14.9, step - 6.0))
+  top = at_stitch(24, 1, right: -0.39, down: 0.08)
+  [0.0, 0.13, 0.26, 0.39, 0.52, 0.65].count(y => has_wool_at(tab, top + Vector { y }))
 }
 
 test "dragging the ring pulls stitches until it's let go" {
   tab = open_table()
-  point_at(tab, 21.0, -10.5)
+  point_at(tab, on_ring)
   tab.pointer_down()
-  point_at(tab, 30.0, -10.5)
+  point_at(tab, on_ring + Vector { x: 9.0 })
   wait(2s)
   tab.pointer_up()
-  expect not has_wool_at(tab, -15.4, -11.5) and has_wool_at(tab, -15.4, -6.0)
+  expect not has_wool_at(tab, at_stitch(31, 0)) and has_wool_at(tab, at_stitch(24, 0))
   pulled = figures(tab)
   wait(1s)
   expect figures(tab) == pulled and pulled[0] != "28,904 mm" and pulled[3] == "29,104 mm"
@@ -61,12 +80,12 @@ test "the loose end can be pulled by the yarn that leaves the swatch" {
   for _ in 0..3 { tab.click("Pull a row") }
   wait(5s)
   before = figures(tab)
-  heights = List.filled_by(15, step => -13.5 + 0.15 * F64(step))
-  y = heights.first_where(it => has_wool_at(tab, 0.0, it)) else panic("the yarn is painted there")
-  point_at(tab, 0.0, y)
+  above_swatch = List.filled_by(15, step => Vector { y: -13.5 + 0.15 * F64(step) })
+  on_yarn = above_swatch.first_where(it => has_wool_at(tab, it)) else panic("it's painted there")
+  point_at(tab, on_yarn)
   expect caption_on(tab).starts_with("Drag it away.")
   tab.pointer_down()
-  point_at(tab, 9.0, y)
+  point_at(tab, on_yarn + Vector { x: 9.0 })
   wait(500ms)
   expect figures(tab)[2] != before[2]
 }
@@ -95,41 +114,44 @@ test "unravelling can be stopped, goes on to the last stitch, and can all be kni
   tab.click("Unravel it all")
   wait(15s)
   expect figures(tab) == ["0 mm", "0 mm", "29,104 mm", "29,104 mm"]
-  expect not has_wool_at(tab, -8.0, 0.0) and wool_around(tab, 6.5, -2.0) == 9
+  expect not has_wool_at(tab, at_stitch(16, 8)) and wool_around(tab, whole_heap) == 9
   expect caption_on(tab) == "Nothing left but 29.1 metres of very kinked wool."
   expect tab.is_disabled("Unravel it all") and tab.is_disabled("Pull a row")
 
   tab.click("Knit it back")
   wait(13s)
   expect figures(tab) == whole_figures
-  expect has_wool_at(tab, -8.0, 0.0) and wool_around(tab, 24.0, 5.0) < 4
+  expect has_wool_at(tab, at_stitch(16, 8)) and wool_around(tab, first_heap) < 4
   expect counts_on(tab) == ["0", "1,122"] and celebration(tab).is_empty()
 }
 
 // How many of nine points round a place have wool on them.
-fn wool_around(tab: BrowserTab, x: F64, y: F64) -> Int {
+fn wool_around(tab: BrowserTab, place: Vector) -> Int {
   steps = [-2.0, 0.0, 2.0]
-  steps.sum(right => steps.count(down => has_wool_at(tab, x + right, y + down)))
+  steps.sum(x => steps.count(y => has_wool_at(tab, place + Vector { x, y })))
 }
 
 test "the hook is dragged to a ladder's foot and up it" {
   set_time_limit(2m)
   tab = open_table()
-  click_at(tab, -14.5, 0.0)
+  click_at(tab, at_stitch(16, 1))
   wait(1.5s)
-  expect color_at(tab, 5.0, 15.8).a == 255
-  point_at(tab, 2.0, 15.4)
+  expect color_at(tab, on_hook_end).a == 255
+  point_at(tab, on_hook)
   tab.pointer_down()
-  point_at(tab, 0.0, -5.0)
+  point_at(tab, at_stitch(23, 16))
   wait(500ms)
-  expect color_at(tab, 5.0, 15.8).a == 0
+  expect color_at(tab, on_hook_end).a == 0
   expect caption_on(tab) == "Catch the ringed loop at the foot of a ladder."
-  ring = color_at(tab, -14.7, 1.0)
+
+  // The ladder has pushed its own foot a little to the left.
+  foot = at_stitch(16, 1, right: -0.2)
+  ring = color_at(tab, foot + Vector { y: 1.0 })
   expect ring.g > ring.r + 40
 
-  point_at(tab, -14.7, 0.3)
+  point_at(tab, foot + Vector { y: 0.3 })
   wait(300ms)
-  point_at(tab, -14.7, -4.2)
+  point_at(tab, at_stitch(21, 1, right: -0.2, down: -0.4))
   wait(1s)
   tab.pointer_up()
 
@@ -175,7 +197,7 @@ test "changing the swatch in the middle of a stretch lets go of it" {
   tab = open_table("/?swatch=2")
   tab.type("Swatch number", "6")
   tab.press("enter")
-  point_at(tab, 15.4, -12.0)
+  point_at(tab, at_stitch(32, 33))
   tab.pointer_down()
   tab.back()
   wait(300ms)
@@ -186,11 +208,11 @@ test "changing the swatch in the middle of a stretch lets go of it" {
 
 test "another wool dyes the swatch and keeps its ladders, and only the wool is remembered" {
   tab = open_table()
-  click_at(tab, -14.5, 0.0)
+  click_at(tab, at_stitch(16, 1))
   wait(3s)
   tab.click("Sea glass")
   wait(200ms)
-  dyed = color_at(tab, 15.4, 0.0)
+  dyed = color_at(tab, at_stitch(16, 33))
   expect dyed.g > dyed.r + 15 and figures(tab)[1] == "442 mm"
   tab.reload()
   expect tab.is_checked("Sea glass") and figures(tab)[1] == "0 mm"
@@ -199,17 +221,18 @@ test "another wool dyes the swatch and keeps its ladders, and only the wool is r
 // The left plait's outer stitch in row 17 crosses in rows 20 and 24, and goes straight on in 28.
 test "pointing at a stitch traces its ladder through the cable, and says what would drop" {
   tab = open_table()
-  point_at(tab, -12.8, -0.7)
+  (on_its_way, straight_up) = (at_stitch(31, 7, down: 0.4), at_stitch(31, 3, down: 0.4))
+  point_at(tab, at_stitch(17, 3))
   wait(200ms)
   expect caption_on(tab)
     == "A knit in row 17. A ladder to here drops 16 stitches, through 2 crossings."
-  expect color_at(tab, -8.78, -11.0).g < 110 and color_at(tab, -12.78, -11.0).g > 110
+  expect color_at(tab, on_its_way).g < 110 and color_at(tab, straight_up).g > 110
 
-  point_at(tab, 2.0, 15.4)
+  point_at(tab, on_hook)
   expect caption_on(tab) == "There’s no ladder to mend. Drop a stitch first."
   tab.hover("Pull a row")
   wait(200ms)
-  expect caption_on(tab).starts_with("Drag the swatch") and color_at(tab, -8.78, -11.0).g > 110
+  expect caption_on(tab).starts_with("Drag the swatch") and color_at(tab, on_its_way).g > 110
 }
 
 test "the keyboard can drop a stitch, mend it and pull" {
@@ -242,14 +265,15 @@ test "the buttons drop a stitch, and stretch its ladder further" {
   before = tab.texts(css(".in-ladders dd"))
   tab.click("Stretch it")
   wait(1s)
-  expect has_wool_at(tab, 18.5, 0.0) and tab.texts(css(".in-ladders dd")) != before
+  expect has_wool_at(tab, past_right_edge + Vector { x: 0.5 })
+    and tab.texts(css(".in-ladders dd")) != before
 }
 
 // Column 1 of row 24 has 9 purls down to it, and 32 down to the cast-on.
 test "a stretch runs a ladder as far on a slow screen as on a fast one" {
   set_time_limit(2m)
   tab = open_table(frames_a_second: each(10, 60, 120))
-  click_at(tab, -14.5, -6.1)
+  click_at(tab, at_stitch(24, 1))
   wait(1s)
   expect figures(tab)[1] == "{9 * 26} mm"
   tab.click("Stretch it")
@@ -268,9 +292,9 @@ test "sound is on until it's switched off, which is remembered" {
 test "on a phone it fits, a tap drops a stitch, and an interrupted touch doesn't" {
   tab = open_on_phone()
   expect not tab.overflows_horizontally(css("html"))
-  finger_down(tab, 0.0, 0.0)
+  finger_down(tab, swatch_middle)
   tab.cancel_touch()
-  finger_down(tab, -14.5, 0.0)
+  finger_down(tab, at_stitch(16, 1))
   tab.finger_up()
   wait(1.5s)
   expect figures(tab)[1] == "442 mm"
@@ -278,8 +302,8 @@ test "on a phone it fits, a tap drops a stitch, and an interrupted touch doesn't
 
 test "one finger holds the swatch while another pulls, until the phone is turned" {
   tab = open_on_phone()
-  finger_down(tab, 0.0, 5.0)
-  finger_down(tab, 9.0, -18.0, finger: 2)
+  finger_down(tab, at_stitch(9, 16))
+  finger_down(tab, on_upright_ring, finger: 2)
   tab.finger_move(css("canvas"), 180.0, 40.0, finger: 2)
   wait(1s)
   tab.resize(740, 360)
@@ -297,7 +321,7 @@ test "the swatch shows in a window of 1280 by 1024 that's zoomed to 400%" {
   tab = open_table()
   tab.resize(320, 256, pixel_ratio: 4.0)
   wait(200ms)
-  expect tab.bounding_box(css("canvas")).width > 0.0 and has_wool_at(tab, 0.0, 0.0)
+  expect tab.bounding_box(css("canvas")).width > 0.0 and has_wool_at(tab, swatch_middle)
 }
 
 test "in a window of any shape, a stitch is at least 4 pixels wide and nothing sticks out" {
@@ -316,11 +340,12 @@ test "a ladder is drawn where the cable's loops go, and not straight up" {
   tab = open_table()
   tab.resize(1280, 800)
   wait(200ms)
-  expect not has_gap_at(tab, -8.8, -11.3)
-  click_at(tab, -12.8, -0.7)
+  expect not has_gap_at(tab, at_stitch(31, 7, down: 0.1))
+  click_at(tab, at_stitch(17, 3))
   wait(1.5s)
   expect figures(tab)[1] == "{16 * 24 + 2 * 6} mm"
-  expect has_gap_at(tab, -8.8, -11.3) and not has_gap_at(tab, -12.8, -11.3)
+  expect has_gap_at(tab, at_stitch(31, 7, down: 0.1))
+    and not has_gap_at(tab, at_stitch(31, 3, down: 0.1))
 }
 
 test "nothing that someone does at random breaks the page" {
@@ -330,7 +355,7 @@ test "nothing that someone does at random breaks the page" {
 
 test "the bar is divided as the figures are" {
   tab = open_table()
-  click_at(tab, -14.5, 0.0)
+  click_at(tab, at_stitch(16, 1))
   wait(1s)
   tab.click("Pull a row")
   wait(1.5s)
@@ -357,21 +382,22 @@ test "holding S down holds the swatch wide" {
     tab.key_repeat("s")
   }
 
-  expect has_wool_at(tab, 18.0, 0.0)
+  expect has_wool_at(tab, past_right_edge)
   tab.key_up("s")
   wait(2s)
-  expect not has_wool_at(tab, 18.0, 0.0)
+  expect not has_wool_at(tab, past_right_edge)
 }
 
 test "the red tag is where the guide says, and goes with the hand" {
   tab = open_table()
   tag = TestColor { r: 194, g: 69, b: 45, a: 255 }
-  expect color_at(tab, 22.4, -11.1) == tag
-  point_at(tab, 22.4, -11.1)
+  lower = on_tag + Vector { y: 5.0 }
+  expect color_at(tab, on_tag) == tag
+  point_at(tab, on_tag)
   tab.pointer_down()
-  point_at(tab, 22.4, -6.1)
+  point_at(tab, lower)
   wait(500ms)
-  expect color_at(tab, 22.4, -6.1) == tag and color_at(tab, 22.4, -11.1) != tag
+  expect color_at(tab, lower) == tag and color_at(tab, on_tag) != tag
 }
 
 test "the switch starts afresh with three mistakes, and the address and another number keep it" {
@@ -435,7 +461,7 @@ test "the chart has every crossing, the row numbers and a key, and never the mis
 test "the chart marks the stitch under the pointer or the cursor" {
   tab = open_table()
   expect tab.count(css(".marked")) == 0
-  point_at(tab, -12.8, -0.7)
+  point_at(tab, at_stitch(17, 3))
   expect is_on_chart_at(tab, ".marked", 17, 3)
   point_on_chart(tab, 5, 32)
   expect is_on_chart_at(tab, ".marked", 5, 32) and caption_on(tab).starts_with("A purl in row 5.")
@@ -482,34 +508,34 @@ fn is_purple(color: TestColor) -> Bool { color.a == 255 and color.b > color.g + 
 
 // Whether there's anything purple across the top of the left plait's crossing in row 20.
 fn is_outlined(tab: BrowserTab) -> Bool {
-  List.filled_by(8, step => -4.7 + 0.1 * F64(step)).any(y => is_purple(color_at(tab, -11.3, y)))
+  places = List.filled_by(8, step => plait_crossing + Vector { y: -2.0 + 0.1 * F64(step) })
+  places.any(place => is_purple(color_at(tab, place)))
 }
 
 test "the needle is dragged to a crossing, which is outlined on the swatch and the chart" {
   tab = open_table()
   tab.resize(1280, 800)
   wait(200ms)
-  expect is_purple(color_at(tab, -12.5, 15.05)) and not is_outlined(tab)
-  point_at(tab, -12.5, 15.0)
+  expect is_purple(color_at(tab, on_needle_arm)) and not is_outlined(tab)
+  point_at(tab, on_needle_arm)
   tab.pointer_down()
-  point_at(tab, -11.3, -2.7)
+  point_at(tab, plait_crossing)
   wait(300ms)
   expect caption_on(tab) == "Let go to choose this crossing, in row 20."
   tab.pointer_up()
   wait(1s)
   expect caption_on(tab) == "Row 20, left group in front. 52 stitches must drop to free it."
   expect is_outlined(tab) and is_on_chart_at(tab, ".chosen", 20, 3, right: 1.5)
-  expect color_at(tab, -12.5, 15.05).a == 0 and counts_on(tab) == ["0", "0"]
+  expect color_at(tab, on_needle_arm).a == 0 and counts_on(tab) == ["0", "0"]
   tab.click("Put needle back")
   wait(1s)
-  expect is_purple(color_at(tab, -12.5, 15.05)) and not is_outlined(tab)
+  expect is_purple(color_at(tab, on_needle_arm)) and not is_outlined(tab)
 }
 
 test "on a phone a finger drags the needle to a crossing, or taps one on the chart" {
   tab = open_on_phone()
-  finger_down(tab, -10.8, 15.0)
-  pixel = camera(tab).pixel_at(Vector { x: -11.3, y: -2.7 })
-  tab.finger_move(css("canvas"), pixel.x, pixel.y)
+  finger_down(tab, on_needle)
+  finger_move(tab, plait_crossing)
   tab.finger_up()
   expect caption_on(tab).starts_with("Row 20, left group in front.")
   cell = chart_pixel(tab, 13, 4)
@@ -519,7 +545,7 @@ test "on a phone a finger drags the needle to a crossing, or taps one on the cha
   expect caption_on(tab) == "Row 12, left group in front. 84 stitches must drop to free it."
 }
 
-// The crossing's middle is at (-11.3, -2.7), where only its front group shows.
+// At a crossing's middle, only its front group shows.
 test "crossing again is seen to swap the groups, and leaves the yarn and the chart alone" {
   set_time_limit(2m)
   tab = open_table()
@@ -548,7 +574,7 @@ test "crossing again is seen to swap the groups, and leaves the yarn and the cha
 
 // The ladders push the crossing a little to one side.
 fn shows_near_crossing(tab: BrowserTab, color: TestColor) -> Bool {
-  [-12.3, -11.8, -11.3, -10.8].any(x => color_at(tab, x, -2.7) == color)
+  [-1.0, -0.5, 0.0, 0.5].any(x => color_at(tab, plait_crossing + Vector { x }) == color)
 }
 
 test "fixing the three mistakes is celebrated once it's all mended, and it can still be played with" {
@@ -566,7 +592,7 @@ test "fixing the three mistakes is celebrated once it's all mended, and it can s
   expect becomes_true(10s, () => tab.is_visible("Every cable is right!"))
   expect celebration(tab) == ["176 stitches undone. Fewest possible: 176."]
 
-  click_at(tab, -14.5, -10.6)
+  click_at(tab, at_stitch(30, 1))
   wait(500ms)
   expect celebration(tab).is_empty()
   tab.press("m")
@@ -591,43 +617,45 @@ test "ripping it all back finishes too, and a phone shows that however it's scro
 
 test "the chart marks the stitch under a finger, or under the needle that it's dragging" {
   tab = open_on_phone()
-  finger_down(tab, -12.8, -0.7)
+  finger_down(tab, at_stitch(17, 3))
   expect is_on_chart_at(tab, ".marked", 17, 3)
   tab.cancel_touch()
-  finger_down(tab, -10.8, 15.0)
+  finger_down(tab, on_needle)
   expect tab.count(css(".marked")) == 0
-  pixel = camera(tab).pixel_at(Vector { x: -14.5 })
-  tab.finger_move(css("canvas"), pixel.x, pixel.y)
+  finger_move(tab, at_stitch(16, 1))
   expect is_on_chart_at(tab, ".marked", 16, 1)
 }
 
 // The colours of a patch of wool, three points by three.
-fn patch_at(tab: BrowserTab, x: F64, y: F64) -> List<TestColor> {
+fn patch_at(tab: BrowserTab, place: Vector) -> List<TestColor> {
   steps = [-0.5, 0.0, 0.5]
-  steps.flat_map(right => steps.map(down => color_at(tab, x + right, y + down)))
+  steps.flat_map(x => steps.map(y => color_at(tab, place + Vector { x, y })))
 }
 
 // Swatch 6 has a mistake in the middle of row 23, and none in the middle of row 15 or in the
 // plaits.
 test "a mistake is painted differently, and the crossings that are right aren't" {
   tab = open_table()
-  places = [(0.0, -4.9), (0.0, 1.1), (-11.3, -2.7)]
-  charted = places.map(((x, y)) => patch_at(tab, x, y))
+  (mistake, right_one) = (Vector { y: -4.9 }, Vector { y: 1.1 })
+  places = [mistake, right_one, plait_crossing]
+  charted = places.map(place => patch_at(tab, place))
   tab.click("Knit it with mistakes")
   wait(300ms)
-  for at, (x, y) in places { expect (patch_at(tab, x, y) != charted[at]) == (at == 0) }
+  for at, place in places {
+    expect (patch_at(tab, place) != charted[at]) == (place == mistake)
+  }
 }
 
-// The purl at (-14.5, -6.1) is in row 24.
 test "a stray tap is cancelled by the button or its key, which do nothing before or after" {
   tab = open_on_phone()
+  in_ladder = at_stitch(29, 1, right: -0.39, down: -0.12)
   tab.press("z")
   expect tab.is_disabled("Cancel last drop") and figures(tab) == whole_figures
-  finger_down(tab, -14.5, -6.1)
+  finger_down(tab, at_stitch(24, 1))
   tab.finger_up()
   wait(1s)
   expect figures(tab) == ["28,670 mm", "234 mm", "200 mm", "29,104 mm"]
-  expect counts_on(tab) == ["0", "9"] and has_gap_at(tab, -14.9, -10.0)
+  expect counts_on(tab) == ["0", "9"] and has_gap_at(tab, in_ladder)
 
   if each(true, false) { tab.tap("Cancel last drop") } else { tab.press("z") }
   expect figures(tab) == whole_figures
@@ -635,7 +663,7 @@ test "a stray tap is cancelled by the button or its key, which do nothing before
     and tab.is_disabled("Cancel last drop")
   tab.press("z")
   wait(1s)
-  expect counts_on(tab) == ["0", "0"] and not has_gap_at(tab, -14.9, -10.0)
+  expect counts_on(tab) == ["0", "0"] and not has_gap_at(tab, in_ladder)
 }
 
 test "cancelling the second of two cables leaves it chosen, and goes back no further" {
@@ -656,11 +684,10 @@ test "cancelling the second of two cables leaves it chosen, and goes back no fur
   }
 }
 
-// The purl at (-14.5, 11.4) is in row 1.
 test "cancelled taps don't spoil the fewest possible, before the celebration or after it" {
   set_time_limit(2m)
   tab = open_table("/?swatch=6&mistakes=on")
-  click_at(tab, -14.5, 11.4)
+  click_at(tab, at_stitch(1, 1))
   wait(2s)
   expect counts_on(tab) == ["3", "32"]
   tab.click("Cancel last drop")
@@ -675,7 +702,7 @@ test "cancelled taps don't spoil the fewest possible, before the celebration or 
   tab.click("Mend ladders")
   best: List<Text> = ["176 stitches undone. Fewest possible: 176."]
   expect becomes_true(10s, () => celebration(tab) == best)
-  click_at(tab, -14.5, -6.1)
+  click_at(tab, at_stitch(24, 1))
   wait(1s)
   expect celebration(tab).is_empty()
   tab.click("Cancel last drop")
@@ -724,7 +751,7 @@ test "on a phone, the focus doesn't go under the table" {
 test "a drop that's cancelled during a stretch doesn't run again" {
   set_time_limit(2m)
   tab = open_table()
-  click_at(tab, -14.5, 11.4)
+  click_at(tab, at_stitch(1, 1))
   wait(2s)
   expect counts_on(tab) == ["0", "32"]
   tab.click("Stretch it")
@@ -737,17 +764,16 @@ test "a drop that's cancelled during a stretch doesn't run again" {
 test "on a phone, a finger that holds the swatch while another stretches it hasn't tapped" {
   set_time_limit(2m)
   tab = open_on_phone()
-  finger_down(tab, -14.5, 4.6)
-  finger_down(tab, 11.0, 0.0, finger: 2)
-  pixel = camera(tab).pixel_at(Vector { x: 17.0 })
-  tab.finger_move(css("canvas"), pixel.x, pixel.y, finger: 2)
+  finger_down(tab, at_stitch(10, 1))
+  finger_down(tab, at_stitch(16, 28), finger: 2)
+  finger_move(tab, at_stitch(16, 28, right: 6.0), finger: 2)
   wait(1s)
   for finger in each([1, 2], [2, 1]) { tab.finger_up(finger: finger) }
   wait(2s)
   expect counts_on(tab) == ["0", "0"] and figures(tab) == whole_figures
 
-  finger_down(tab, -14.5, -6.1)
-  finger_down(tab, 14.5, -3.0, finger: 2)
+  finger_down(tab, at_stitch(24, 1))
+  finger_down(tab, at_stitch(20, 32), finger: 2)
   for finger in [1, 2] { tab.finger_up(finger: finger) }
   wait(1s)
   expect counts_on(tab) == ["0", "22"] and figures(tab)[..3] == ["28,332 mm", "572 mm", "200 mm"]
@@ -779,31 +805,37 @@ test "on a phone, a tap or a swipe on the bare table pulls nothing, and a tap on
     and figures(tab) == ["28,880 mm", "0 mm", "224 mm", "29,104 mm"]
 }
 
-// The cast-on is at y = 12.2, and two ladders push the right-hand one's foot a little to the right.
 test "the hook mends both ladders, though the cast-on under the second is tapped meanwhile" {
   set_time_limit(2m)
   tab = open_table()
-  for x in [-14.5, 14.5] { click_at(tab, x, 11.4) }
+  for column in [1, 32] { click_at(tab, at_stitch(1, column)) }
   wait(2s)
   expect counts_on(tab) == ["0", "64"]
   tab.click("Mend ladders")
   wait(500ms)
-  point_at(tab, 14.7, 12.3)
+
+  // Two ladders push the right-hand one's foot a little to the right.
+  under_second = at_stitch(0, 32, right: 0.2, down: 0.15)
+  point_at(tab, under_second)
   expect caption_on(tab).starts_with("The cast-on holds.")
-  click_at(tab, 14.7, 12.3)
+  click_at(tab, under_second)
   wait(4s)
   expect counts_on(tab) == ["0", "64"] and figures(tab) == whole_figures
 }
 
-// The purl at (-14.5, -10.6) is in row 30.
 test "a double tap near the top can be cancelled, by pointer or cursor, and a slow one mends" {
   set_time_limit(2m)
   tab = open_table()
   is_by_cursor = each(false, true)
   for (gap, in_ladders) in [(200ms, "78 mm"), (1s, "0 mm")] {
-    point_at(tab, -14.5, -10.6)
+    point_at(tab, at_stitch(30, 1))
     for pause in [gap, 3s] {
-      if is_by_cursor { tab.press_in(css("canvas"), "enter") } else { click_at(tab, -14.5, -10.6) }
+      if is_by_cursor {
+        tab.press_in(css("canvas"), "enter")
+      } else {
+        click_at(tab, at_stitch(30, 1))
+      }
+
       wait(pause)
     }
 

@@ -3,7 +3,26 @@ import test_tabs { BrowserTab, TestColor, css, open_blank_tab, open_tab, wait }
 import ./layout { Camera, Layout }
 import ./vector { Vector }
 
+// Swatch 6's layout, worked out by hand. Places are in stitch widths from the swatch's middle.
+const cast_on = "kppkkkkkkpppkkkkppkkkkpppkkkkkkppk"
 const swatch_size = Vector { x: 22.0 + 12.0 * 0.82, y: 32.0 * 0.76 }
+
+pub const swatch_middle = Vector {}
+
+// The middle of the left plait's crossing in row 20.
+pub const plait_crossing = Vector { x: -11.3, y: -2.7 }
+
+// The needle's middle, and the hook's handle, while they lie below the swatch.
+pub const on_needle = Vector { x: -10.8, y: 15.0 }
+pub const on_hook = Vector { x: 2.0, y: 15.4 }
+
+// Where a stitch rests if no cable draws it aside, or a place just by that. As in the code, rows
+// and columns both count from 0.
+pub fn at_stitch(row: Size, column: Size, right: F64 = 0.0, down: F64 = 0.0) -> Vector {
+  widths = cast_on.bytes.map(letter => if letter == 'k' { 1.0 } else { 0.82 })
+  x = widths[..column].sum() + (widths[column] - swatch_size.x) / 2.0
+  Vector { x: x + right, y: F64(16 - row) * 0.76 + down }
+}
 
 // The page opens on swatch 6, which is 34 stitches wide and 33 rows tall. Its yarn, in mm, is:
 //
@@ -39,36 +58,40 @@ pub fn camera(tab: BrowserTab) -> Camera {
   Layout.best(swatch_size, size).camera(size)
 }
 
-// Places are in stitch widths from the swatch's middle.
-pub fn point_at(tab: BrowserTab, x: F64, y: F64) {
-  pixel = camera(tab).pixel_at(Vector { x, y })
+pub fn point_at(tab: BrowserTab, place: Vector) {
+  pixel = camera(tab).pixel_at(place)
   tab.point_at(css("canvas"), pixel.x, pixel.y)
 }
 
-pub fn click_at(tab: BrowserTab, x: F64, y: F64) {
-  point_at(tab, x, y)
+pub fn click_at(tab: BrowserTab, place: Vector) {
+  point_at(tab, place)
   tab.pointer_down()
   tab.pointer_up()
 }
 
-pub fn finger_down(tab: BrowserTab, x: F64, y: F64, finger: Int = 1) {
-  pixel = camera(tab).pixel_at(Vector { x, y })
+pub fn finger_down(tab: BrowserTab, place: Vector, finger: Int = 1) {
+  pixel = camera(tab).pixel_at(place)
   tab.finger_down(css("canvas"), pixel.x, pixel.y, finger: finger)
 }
 
-pub fn color_at(tab: BrowserTab, x: F64, y: F64) -> TestColor {
-  pixel = camera(tab).pixel_at(Vector { x, y })
+pub fn finger_move(tab: BrowserTab, place: Vector, finger: Int = 1) {
+  pixel = camera(tab).pixel_at(place)
+  tab.finger_move(css("canvas"), pixel.x, pixel.y, finger: finger)
+}
+
+pub fn color_at(tab: BrowserTab, place: Vector) -> TestColor {
+  pixel = camera(tab).pixel_at(place)
   tab.color_at(css("canvas"), pixel.x, pixel.y)
 }
 
-pub fn has_wool_at(tab: BrowserTab, x: F64, y: F64) -> Bool {
-  color = color_at(tab, x, y)
+pub fn has_wool_at(tab: BrowserTab, place: Vector) -> Bool {
+  color = color_at(tab, place)
   color.a > 200 and color.r > color.b
 }
 
 // Whether the table shows through anywhere down one row's height from a place.
-pub fn has_gap_at(tab: BrowserTab, x: F64, y: F64) -> Bool {
-  [0.0, 0.15, 0.3, 0.45, 0.6].any(step => color_at(tab, x, y + step).a < 128)
+pub fn has_gap_at(tab: BrowserTab, place: Vector) -> Bool {
+  [0.0, 0.15, 0.3, 0.45, 0.6].any(step => color_at(tab, place + Vector { y: step }).a < 128)
 }
 
 pub fn caption_on(tab: BrowserTab) -> Text { tab.texts(css(".table-top p")).join("") }
