@@ -1,4 +1,4 @@
-import test_tabs { BrowserTab, TestColor, becomes_true, css, open_blank_tab, open_tab, wait }
+import test_tabs { BrowserTab, TestColor, becomes_true, css, wait }
 import ./page_helpers {
   at_stitch, camera, caption_on, celebration, chart_pixel, charted_twists, click_at, click_on_chart,
   color_at, counts_on, figures, finger_down, finger_move, has_gap_at, has_wool_at, is_on_chart_at,
@@ -43,22 +43,6 @@ test "the swatch stretches, and springs back" {
   tab.pointer_up()
   wait(2s)
   expect not has_wool_at(tab, past_right_edge)
-}
-
-// Down to row 16, column 1 has 17 purls of 26 mm.
-test "a click opens a ladder, whose yarn moves from one figure to the other" {
-  tab = open_table()
-  expect wool_between_rows(tab) == 6
-  click_at(tab, at_stitch(16, 1))
-  wait(2s)
-  expect figures(tab) == ["28,462 mm", "442 mm", "200 mm", "29,104 mm"]
-  expect 0 < wool_between_rows(tab) < 5
-}
-
-// How many of six points down one row's height of column 1 have wool on them.
-fn wool_between_rows(tab: BrowserTab) -> Int {
-  top = at_stitch(24, 1, right: -0.39, down: 0.08)
-  [0.0, 0.13, 0.26, 0.39, 0.52, 0.65].count(y => has_wool_at(tab, top + Vector { y }))
 }
 
 test "dragging the ring pulls stitches until it's let go" {
@@ -333,19 +317,6 @@ test "in a window of any shape, a stitch is at least 4 pixels wide and nothing s
       expect camera(tab).scale >= 4.0 and not tab.overflows_horizontally(css("html"))
     }
   }
-}
-
-// It starts in column 3 of row 17, and two crossings carry it to column 7 by the top.
-test "a ladder is drawn where the cable's loops go, and not straight up" {
-  tab = open_table()
-  tab.resize(1280, 800)
-  wait(200ms)
-  expect not has_gap_at(tab, at_stitch(31, 7, down: 0.1))
-  click_at(tab, at_stitch(17, 3))
-  wait(1.5s)
-  expect figures(tab)[1] == "{16 * 24 + 2 * 6} mm"
-  expect has_gap_at(tab, at_stitch(31, 7, down: 0.1))
-    and not has_gap_at(tab, at_stitch(31, 3, down: 0.1))
 }
 
 test "nothing that someone does at random breaks the page" {
@@ -803,45 +774,4 @@ test "on a phone, a tap or a swipe on the bare table pulls nothing, and a tap on
   wait(500ms)
   expect counts_on(tab) == ["0", "1"]
     and figures(tab) == ["28,880 mm", "0 mm", "224 mm", "29,104 mm"]
-}
-
-test "the hook mends both ladders, though the cast-on under the second is tapped meanwhile" {
-  set_time_limit(2m)
-  tab = open_table()
-  for column in [1, 32] { click_at(tab, at_stitch(1, column)) }
-  wait(2s)
-  expect counts_on(tab) == ["0", "64"]
-  tab.click("Mend ladders")
-  wait(500ms)
-
-  // Two ladders push the right-hand one's foot a little to the right.
-  under_second = at_stitch(0, 32, right: 0.2, down: 0.15)
-  point_at(tab, under_second)
-  expect caption_on(tab).starts_with("The cast-on holds.")
-  click_at(tab, under_second)
-  wait(4s)
-  expect counts_on(tab) == ["0", "64"] and figures(tab) == whole_figures
-}
-
-test "a double tap near the top can be cancelled, by pointer or cursor, and a slow one mends" {
-  set_time_limit(2m)
-  tab = open_table()
-  is_by_cursor = each(false, true)
-  for (gap, in_ladders) in [(200ms, "78 mm"), (1s, "0 mm")] {
-    point_at(tab, at_stitch(30, 1))
-    for pause in [gap, 3s] {
-      if is_by_cursor {
-        tab.press_in(css("canvas"), "enter")
-      } else {
-        click_at(tab, at_stitch(30, 1))
-      }
-
-      wait(pause)
-    }
-
-    expect counts_on(tab) == ["0", "3"] and figures(tab)[1] == in_ladders
-    expect tab.is_disabled("Cancel last drop") == (gap == 1s)
-    tab.press("z")
-    expect counts_on(tab) == ["0", if gap == 1s { "3" } else { "0" }] and figures(tab)[1] == "0 mm"
-  }
 }

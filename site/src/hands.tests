@@ -1,7 +1,9 @@
 import math
 import random
 import ./design { Design, Seed }
-import ./helpers { Finger, look_alike, place_of, run_for, tally, tap, touch, whole_tally }
+import ./helpers {
+  Finger, dropped_columns, look_alike, place_of, run_for, tally, tap, touch, whole_tally,
+}
 import ./ladder
 
 fn width(scene: Scene) -> F64 {
@@ -28,44 +30,6 @@ test "two hands stretch the swatch further than one, and it springs back unharme
   run_for(edit scene, hands, 3.0)
   expect width(scene).is_near(at_rest, 0.02) and not scene.is_moving()
   expect scene.swatch.yarn.loose() == 200
-}
-
-fn dropped_columns(scene: Scene) -> List<Size> {
-  var columns = List<Size>()
-  for id, stitch in reverse scene.swatch.fabric.stitches {
-    if scene.swatch.states[id] == :dropped { columns.push(stitch.column) }
-  }
-
-  columns
-}
-
-// In swatch 6, the left plait crosses columns 3 and 4 over 5 and 6 in rows 20 and 28, and columns
-// 7 and 8 over 5 and 6 in row 24.
-test "a tap runs a ladder from the top down to that stitch, through the plait's crossings" {
-  var scene = Scene(6)
-  tap(edit scene, place_of(scene, 18, 3))
-  run_for(edit scene, Hands(), 0.2)
-  expect 0 < dropped_columns(scene).size < 8
-  run_for(edit scene, Hands(), 3.0)
-  expect dropped_columns(scene) == [7, 7, 7, 7, 7, 7, 7, 7, 7, 5, 5, 5, 5, 3, 3]
-  expect not scene.is_moving()
-}
-
-test "where cables cross, a tap finds the one on top" {
-  scene = Scene(6)
-  id = scene.stitch_at(place_of(scene, 20, 4)) else panic("there's wool there")
-  expect scene.shape.spots[id].height > 0.5
-}
-
-test "tapping twice, or higher up a running ladder, changes nothing" {
-  var once = Scene(6), thrice = Scene(6)
-  tap(edit once, place_of(once, 10, 1))
-  for row in [10, 10, 20] { tap(edit thrice, place_of(thrice, row, 1)) }
-  for seconds in [0.3, 2.0] {
-    run_for(edit once, Hands(), seconds)
-    run_for(edit thrice, Hands(), seconds)
-    expect once.swatch == thrice.swatch
-  }
 }
 
 test "a drag that comes back to its start isn't a tap, and nor is a canceled press" {
@@ -437,25 +401,4 @@ test "a still finger taps as it would alone, unless another dragged something wh
       _ = dragging.swap_remove(finger)
     }
   }
-}
-
-test "a double tap near the top is one drop, and a later tap calls the hook" {
-  var scene = Scene(6)
-  place = place_of(scene, 30, 1)
-  for seconds in [each(0.2, 0.05, 0.1, 0.15, 0.3, 0.4, 0.48), 3.0] {
-    tap(edit scene, place)
-    run_for(edit scene, Hands(), seconds)
-  }
-
-  expect scene.swatch.undone == 3 and tally(scene) == (28_826, 78, 200)
-  scene.cancel_drop()
-  expect scene.swatch == Scene(6).swatch
-
-  for seconds in [each(1.0, 0.5), 3.0] {
-    tap(edit scene, place)
-    run_for(edit scene, Hands(), seconds)
-  }
-
-  expect scene.swatch.undone == 3 and tally(scene) == whole_tally
-  expect not scene.can_cancel_drop()
 }

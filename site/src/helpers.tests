@@ -126,3 +126,13 @@ pub fn tally(scene: Scene) -> (Int, Int, Int) {
 
 // The stitches undone, and the crossings that are wrong.
 pub fn counts(scene: Scene) -> (Int, Int) { (scene.swatch.undone, scene.swatch.wrong.size) }
+
+// The column of each rung, from the top down.
+pub fn dropped_columns(scene: Scene) -> List<Size> {
+  var columns = List<Size>()
+  for id, stitch in reverse scene.swatch.fabric.stitches {
+    if scene.swatch.states[id] == :dropped { columns.push(stitch.column) }
+  }
+
+  columns
+}

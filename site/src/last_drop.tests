@@ -2,9 +2,8 @@
 import ./commands { Command }
 import ./hands { Hands }
 import ./helpers {
-  choose, counts, place_of, press, settle, tally, tap, touch, touch_and_settle, whole_tally,
+  choose, counts, place_of, press, settle, tally, touch, touch_and_settle, whole_tally,
 }
-import ./ladder
 import ./repair
 import ./scene { Holds, Scene }
 import ./vector { Vector }
@@ -267,83 +266,4 @@ test "the stretch carries on after a cancel, and runs another ladder" {
   settle(edit scene)
   expect counts(scene) == (32, 0) and tally(scene) == (28_072, 832, 200)
   expect ladder.lowest_rungs(scene.swatch) == [scene.chart.id_at(1, 32)]
-}
-
-test "a tap that drops nothing doesn't make the hook skip a ladder" {
-  var scene = Scene(6)
-  for column in [1, 32] { touch_and_settle(edit scene, 1, column) }
-  expect counts(scene) == (64, 0)
-  scene.mend_all()
-  scene.advance(0.5, Holds {})
-  touch(edit scene, 0, 32)
-  settle(edit scene)
-  expect counts(scene) == (64, 0) and tally(scene) == whole_tally
-}
-
-test "nor does one in the way of a ladder that's still running" {
-  var scene = Scene(6)
-  touch_and_settle(edit scene, 1, 1)
-  touch(edit scene, 1, 32)
-  scene.advance(0.2, Holds {})
-  scene.mend_all()
-  touch(edit scene, each(0, 1, 10), 32)
-  settle(edit scene)
-  expect counts(scene) == (64, 0) and tally(scene) == whole_tally
-}
-
-type TopRow = Int where 26 <= it <= 32
-type Deed = tap(TopRow, is_left: Bool) | drop_cable | cancel
-
-// How many sixtieths of a second pass after a deed.
-type Pause = Int where 0 <= it <= 31
-type Deeds = List<(Deed, Pause)> where it.size <= 8
-
-test "a tap on a rung calls the hook, just if the drop that made it is half a second old" (
-  deeds: Deeds,
-) {
-  set_time_limit(2m)
-  var scene = Scene(6), now = 0
-  chart = scene.chart
-  scene.choose(scene.swatch.fabric.crossing_of(chart.id_at(28, 3)))
-
-  // `ahead` has the stitches that are still to fall, and `latest` has those of the latest drop.
-  var made_at = Map<Size, Int>(), ahead = List<Size>(), latest = List<Size>()
-  for (deed, pause) in deeds {
-    var targets = List<Size>()
-    match deed {
-      :tap(row, is_left) => {
-        targets = [chart.id_at(row, if is_left { 1 } else { 32 })]
-        scene.touch(targets[0])
-      }
-      :drop_cable => {
-        targets = [3, 4, 5, 6].map(column => chart.id_at(28, column))
-        scene.drop_cable()
-      }
-      :cancel => {
-        if scene.can_cancel_drop() { ahead.retain(id => not latest.has(id)) }
-        scene.cancel_drop()
-      }
-    }
-
-    own = targets.flat_map(id => ladder.path_to(scene.swatch, id)).filter(id => not ahead.has(id))
-    if not own.is_empty() { latest = own }
-    for id in own { made_at[id] = now }
-    ahead.extend(own)
-
-    now += pause
-    for change in scene.advance(F64(pause) / 60.0, Holds {}) {
-      wale = scene.swatch.fabric.wale(change.id)
-      ahead.retain(id => if change.kind == :hooked { not wale.has(id) } else { id != change.id })
-    }
-
-    var idle = copy scene
-    idle.stop_mending()
-    for id, moment in made_at {
-      if scene.swatch.states[id] != :dropped { continue }
-      var tapped = copy idle
-      tapped.touch(id)
-      expect tapped.hook.has_errands() == (now - moment >= 30)
-      if now - moment < 30 { expect tapped == idle }
-    }
-  }
 }

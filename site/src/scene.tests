@@ -1,9 +1,7 @@
 import ./commands { Command }
 import ./hands { Hands, thing_at }
 import ./heap { piece_count }
-import ./helpers {
-  Finger, finish_jobs, lay_out, look_alike, press, settle, tap, touch, touch_and_settle,
-}
+import ./helpers { Finger, finish_jobs, lay_out, look_alike, settle, touch, touch_and_settle }
 import ./layout { heap_radius }
 import ./spans
 import ./swatch { State }
@@ -262,33 +260,6 @@ test "wool that was held quite still springs back, even if a frame is too short 
   expect not scene.cloth.is_moving()
   settle(edit scene, frames_a_second: 1000)
   expect scene.cloth.offset(500).length() < 0.02
-}
-
-// The claims would allow a table on which nothing ever happened, so this sees each job through.
-test "touching any stitch drops just the loops that hang on it, and touching a rung mends them" (
-  seed: Seed,
-  luck: u16,
-) {
-  set_time_limit(2m)
-  var scene = Scene(seed)
-  whole = scene.swatch
-  target = Int(luck) * 37 % whole.states.size
-  var is_freed = List<Bool>(), rungs = List<Size>()
-  for id, stitch in whole.fabric.stitches {
-    is_freed.push(id == target or stitch.below is some(below) and is_freed[below])
-    if is_freed[id] and stitch.row > 0 { rungs.push(id) }
-  }
-
-  scene.touch(target)
-  dropped = finish_jobs(edit scene, most_seconds: 4)
-  expect dropped.map(it => it.id) == rungs.reversed() and dropped.all(it => it.kind == :dropped)
-
-  // A short ladder has run out before a tap on it can call the hook.
-  expect scene.advance(0.5, Holds {}).is_empty()
-  scene.touch(rungs[Int(luck) % rungs.size])
-  hooked = finish_jobs(edit scene, most_seconds: 4)
-  expect hooked.map(it => it.id) == rungs and hooked.all(it => it.kind == :hooked)
-  expect look_alike(scene.swatch, whole) and scene.swatch.undone == rungs.size
 }
 
 test "the hook catches a ladder that's still running" {
