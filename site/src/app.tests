@@ -1,7 +1,7 @@
 import test_tabs { BrowserTab, TestColor, becomes_true, css, wait }
 import ./page_helpers {
   at_stitch, camera, caption_on, celebration, chart_pixel, charted_twists, click_at, click_on_chart,
-  color_at, counts_on, figures, finger_down, finger_move, has_gap_at, has_wool_at, is_on_chart_at,
+  color_at, counts_on, figures, finger_down, finger_move, has_wool_at, is_on_chart_at,
   needle_message, on_hook, on_needle, open_on_phone, open_table, plait_crossing, point_at,
   point_on_chart, swatch_middle, whole_figures,
 }
@@ -617,69 +617,6 @@ test "a mistake is painted differently, and the crossings that are right aren't"
   }
 }
 
-test "a stray tap is cancelled by the button or its key, which do nothing before or after" {
-  tab = open_on_phone()
-  in_ladder = at_stitch(29, 1, right: -0.39, down: -0.12)
-  tab.press("z")
-  expect tab.is_disabled("Cancel last drop") and figures(tab) == whole_figures
-  finger_down(tab, at_stitch(24, 1))
-  tab.finger_up()
-  wait(1s)
-  expect figures(tab) == ["28,670 mm", "234 mm", "200 mm", "29,104 mm"]
-  expect counts_on(tab) == ["0", "9"] and has_gap_at(tab, in_ladder)
-
-  if each(true, false) { tab.tap("Cancel last drop") } else { tab.press("z") }
-  expect figures(tab) == whole_figures
-    and counts_on(tab) == ["0", "0"]
-    and tab.is_disabled("Cancel last drop")
-  tab.press("z")
-  wait(1s)
-  expect counts_on(tab) == ["0", "0"] and not has_gap_at(tab, in_ladder)
-}
-
-test "cancelling the second of two cables leaves it chosen, and goes back no further" {
-  set_time_limit(2m)
-  tab = open_table()
-  for row in [20, 12] {
-    click_on_chart(tab, row, 3)
-    tab.click("Drop this cable")
-    wait(1.5s)
-  }
-
-  expect counts_on(tab) == ["0", "110"]
-  for _ in 0..2 {
-    tab.press("z")
-    expect counts_on(tab) == ["0", "52"]
-    expect figures(tab) == ["27,608 mm", "1,296 mm", "200 mm", "29,104 mm"]
-    expect needle_message(tab).starts_with("Row 12, left group in front. 58 stitches must drop")
-  }
-}
-
-test "cancelled taps don't spoil the fewest possible, before the celebration or after it" {
-  set_time_limit(2m)
-  tab = open_table("/?swatch=6&mistakes=on")
-  click_at(tab, at_stitch(1, 1))
-  wait(2s)
-  expect counts_on(tab) == ["3", "32"]
-  tab.click("Cancel last drop")
-  expect counts_on(tab) == ["3", "0"]
-  for _ in 0..3 {
-    for label in ["Show me one", "Drop this cable"] { tab.click(label) }
-    wait(1.5s)
-    tab.click("Cross it again")
-    expect tab.is_disabled("Cancel last drop")
-  }
-
-  tab.click("Mend ladders")
-  best: List<Text> = ["176 stitches undone. Fewest possible: 176."]
-  expect becomes_true(10s, () => celebration(tab) == best)
-  click_at(tab, at_stitch(24, 1))
-  wait(1s)
-  expect celebration(tab).is_empty()
-  tab.click("Cancel last drop")
-  expect celebration(tab) == best
-}
-
 // Whether all the table is on the screen, with all of a button below it.
 fn shows_table_and(tab: BrowserTab, label: Str, height: Int) -> Bool {
   (table, button) = (tab.bounding_box(css("canvas")), tab.bounding_box(label))
@@ -717,19 +654,6 @@ test "on a phone, the focus doesn't go under the table" {
     tab.press("shift+tab")
     expect tab.is_focused(label) and shows_table_and(tab, label, 740)
   }
-}
-
-test "a drop that's cancelled during a stretch doesn't run again" {
-  set_time_limit(2m)
-  tab = open_table()
-  click_at(tab, at_stitch(1, 1))
-  wait(2s)
-  expect counts_on(tab) == ["0", "32"]
-  tab.click("Stretch it")
-  wait(500ms)
-  tab.click("Cancel last drop")
-  wait(3s)
-  expect counts_on(tab) == ["0", "0"] and figures(tab) == whole_figures
 }
 
 test "on a phone, a finger that holds the swatch while another stretches it hasn't tapped" {

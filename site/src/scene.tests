@@ -1,7 +1,7 @@
 import ./commands { Command }
 import ./hands { Hands, thing_at }
 import ./heap { piece_count }
-import ./helpers { Finger, finish_jobs, lay_out, look_alike, settle, touch, touch_and_settle }
+import ./helpers { Finger, lay_out, look_alike, settle, touch, touch_and_settle }
 import ./layout { heap_radius }
 import ./spans
 import ./swatch { State }
@@ -26,12 +26,12 @@ type Step =
 
 // Every step runs the springs for a while, so a longer session would make the test slow.
 type Session = List<Step> where it.size <= 24
-type ShortSession = List<Step> where it.size <= 10
+pub type ShortSession = List<Step> where it.size <= 10
 
 // How many frames each tenth of a second has, so from 10 to 400 a second.
 type Frames = Int where 1 <= it <= 40
 
-fn take_step(edit scene: Scene, edit hands: Hands, step: Step) {
+pub fn take_step(edit scene: Scene, edit hands: Hands, step: Step) {
   match step {
     :press(finger, x, y) => hands.press(scene, finger, Vector { x: F64(x), y: F64(y) })
     :drag(finger, x, y) => hands.move(finger, Vector { x: F64(x), y: F64(y) })
@@ -54,6 +54,13 @@ fn take_step(edit scene: Scene, edit hands: Hands, step: Step) {
     :run(command, luck) => command.run(edit scene, luck)
     :turn_screen(is_tall) => lay_out(edit scene, is_tall)
   }
+}
+
+// No button can end a stretch early, so this reaches inside the scene.
+pub fn stop_all_but_ladders(edit scene: Scene) {
+  scene.stop_mending()
+  scene.wind(:still)
+  scene.stretch_left = 0.0
 }
 
 // The latest drop has still to take the stitches `ahead`, and has counted those that have `fallen`.
@@ -165,42 +172,6 @@ test "whatever three hands and the buttons do at once, the rules hold and it can
   for crossing in model.wrong { still_wrong.push(crossing) }
   expect look_alike(scene.swatch, Swatch(whole.fabric, mistakes: still_wrong))
   expect scene.is_finished() == (has_mistakes and still_wrong.is_empty())
-}
-
-type Tenths = Int where 0 <= it <= 20
-
-test "whatever went before, a drop that's cancelled straight away might never have been made" (
-  seed: Seed,
-  steps: ShortSession,
-  is_cable: Bool,
-  luck: u8,
-  delay: Tenths,
-) {
-  set_time_limit(2m)
-  var scene = Scene(seed, has_mistakes: true), hands = Hands()
-  for step in steps {
-    take_step(edit scene, edit hands, step)
-    scene.advance(0.3, hands.holds(scene.layout))
-  }
-
-  // Earlier ladders may still be running, but all other work stops.
-  scene.stop_mending()
-  scene.wind(:still)
-  scene.stretch_left = 0.0
-
-  var dropped = copy scene
-  dropped.choose(Int(luck) % scene.swatch.fabric.cables.size)
-  (if is_cable { Command.drop_cable } else { :drop }).run(edit dropped, luck)
-  var uncancelled = copy dropped
-  finish_jobs(edit scene)
-  finish_jobs(edit uncancelled)
-
-  // With no stitch of its own to drop, it wasn't a drop.
-  if uncancelled.swatch == scene.swatch { return }
-  dropped.advance(0.1 * F64(delay), Holds {})
-  dropped.cancel_drop()
-  finish_jobs(edit dropped)
-  expect dropped.swatch == scene.swatch
 }
 
 // Gives each step 0.3 s, in frames of these lengths, and then lets go. Returns all that happened.
