@@ -2,16 +2,12 @@ import test_tabs { BrowserTab, TestColor, becomes_true, css, wait }
 import ./page_helpers {
   at_stitch, camera, caption_on, celebration, chart_pixel, charted_twists, click_at, click_on_chart,
   color_at, counts_on, figures, finger_down, finger_move, has_wool_at, is_on_chart_at,
-  needle_message, on_hook, on_needle, open_on_phone, open_table, plait_crossing, point_at,
-  point_on_chart, swatch_middle, whole_figures,
+  needle_message, on_hook, on_needle, open_on_phone, open_table, past_left_edge, past_right_edge,
+  plait_crossing, point_at, point_on_chart, swatch_middle, whole_figures,
 }
 import ./vector { Vector }
 
 with test_tabs
-
-// The bare table beside row 16.
-const past_left_edge = Vector { x: -17.5 }
-const past_right_edge = Vector { x: 18.0 }
 
 // Where the loose end's parts lie beside the swatch, and where the ring is on an upright screen.
 const on_ring = Vector { x: 21.0, y: -10.5 }
@@ -30,19 +26,6 @@ test "a new swatch is all knitted but for its tail" {
   tab = open_table()
   expect has_wool_at(tab, swatch_middle) and not has_wool_at(tab, past_left_edge)
   expect figures(tab) == whole_figures
-}
-
-test "the swatch stretches, and springs back" {
-  tab = open_table()
-  expect not has_wool_at(tab, past_right_edge)
-  point_at(tab, at_stitch(16, 31))
-  tab.pointer_down()
-  point_at(tab, at_stitch(16, 31, right: 10.0))
-  wait(1s)
-  expect has_wool_at(tab, past_right_edge)
-  tab.pointer_up()
-  wait(2s)
-  expect not has_wool_at(tab, past_right_edge)
 }
 
 test "dragging the ring pulls stitches until it's let go" {
@@ -239,30 +222,6 @@ test "the keyboard can drop a stitch, mend it and pull" {
   expect figures(tab)[2] == "224 mm"
   tab.click("Keys")
   expect tab.has_text(css("dialog"), "Pull a stitch")
-}
-
-test "the buttons drop a stitch, and stretch its ladder further" {
-  tab = open_table()
-  tab.click("Drop a stitch")
-  wait(1.5s)
-  expect caption_on(tab).ends_with("in 1 ladder. Stretch a ladder to make it run.")
-  before = tab.texts(css(".in-ladders dd"))
-  tab.click("Stretch it")
-  wait(1s)
-  expect has_wool_at(tab, past_right_edge + Vector { x: 0.5 })
-    and tab.texts(css(".in-ladders dd")) != before
-}
-
-// Column 1 of row 24 has 9 purls down to it, and 32 down to the cast-on.
-test "a stretch runs a ladder as far on a slow screen as on a fast one" {
-  set_time_limit(2m)
-  tab = open_table(frames_a_second: each(10, 60, 120))
-  click_at(tab, at_stitch(24, 1))
-  wait(1s)
-  expect figures(tab)[1] == "{9 * 26} mm"
-  tab.click("Stretch it")
-  wait(1.5s)
-  expect figures(tab)[1] == "{32 * 26} mm"
 }
 
 test "sound is on until it's switched off, which is remembered" {

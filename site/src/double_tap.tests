@@ -52,14 +52,14 @@ test "a double tap near the top can be cancelled, by pointer or cursor, and a sl
 }
 
 type TopRow = Int where 26 <= it <= 32
-type Deed = tap(TopRow, is_left: Bool) | drop_cable | cancel
+type DropOrCancel = tap(TopRow, is_left: Bool) | drop_cable | cancel
 
 // How many sixtieths of a second pass after a deed.
 type Pause = Int where 0 <= it <= 31
-type Deeds = List<(Deed, Pause)> where it.size <= 8
+type QuickDeeds = List<(DropOrCancel, Pause)> where it.size <= 8
 
 test "a tap on a rung calls the hook, just if the drop that made it is half a second old" (
-  deeds: Deeds,
+  deeds: QuickDeeds,
 ) {
   set_time_limit(2m)
   var scene = Scene(6), now = 0

@@ -9,6 +9,10 @@ const swatch_size = Vector { x: 22.0 + 12.0 * 0.82, y: 32.0 * 0.76 }
 
 pub const swatch_middle = Vector {}
 
+// The bare table beside row 16.
+pub const past_left_edge = Vector { x: -17.5 }
+pub const past_right_edge = Vector { x: 18.0 }
+
 // The middle of the left plait's crossing in row 20.
 pub const plait_crossing = Vector { x: -11.3, y: -2.7 }
 
@@ -33,7 +37,7 @@ pub fn at_stitch(row: Size, column: Size, right: F64 = 0.0, down: F64 = 0.0) -> 
 //                                                                   28,904
 pub const whole_figures: List<Text> = ["28,904 mm", "0 mm", "200 mm", "29,104 mm"]
 
-// Few frames keep these tests quick, and scene.tests shows that the rate changes nothing.
+// Few frames keep these tests quick, and frame_rate.tests shows that the rate changes nothing.
 pub fn open_table(address: Str = "/", frames_a_second: Int = 10) -> BrowserTab {
   tab = open_tab(address)
   tab.set_frame_rate(frames_a_second)

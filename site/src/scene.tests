@@ -1,7 +1,7 @@
 import ./commands { Command }
 import ./hands { Hands, thing_at }
 import ./heap { piece_count }
-import ./helpers { Finger, lay_out, look_alike, settle, touch, touch_and_settle }
+import ./helpers { Finger, lay_out, look_alike, settle, touch_and_settle }
 import ./layout { heap_radius }
 import ./spans
 import ./swatch { State }
@@ -10,7 +10,7 @@ import ./swatch { State }
 type Across = Int where -22 <= it <= 32
 type Down = Int where -20 <= it <= 18
 
-type Step =
+pub type Step =
   | press(Finger, Across, Down)
   | drag(Finger, Across, Down)
   | lift(Finger)
@@ -29,7 +29,7 @@ type Session = List<Step> where it.size <= 24
 pub type ShortSession = List<Step> where it.size <= 10
 
 // How many frames each tenth of a second has, so from 10 to 400 a second.
-type Frames = Int where 1 <= it <= 40
+pub type Frames = Int where 1 <= it <= 40
 
 pub fn take_step(edit scene: Scene, edit hands: Hands, step: Step) {
   match step {
@@ -62,6 +62,9 @@ pub fn stop_all_but_ladders(edit scene: Scene) {
   scene.wind(:still)
   scene.stretch_left = 0.0
 }
+
+// Frames of different lengths leave different parts of a tick over, which nobody can see.
+pub fn without_clock(scene: Scene) -> Scene { Scene { ..scene, clock: Pace() } }
 
 // The latest drop has still to take the stitches `ahead`, and has counted those that have `fallen`.
 data Model {
@@ -172,65 +175,6 @@ test "whatever three hands and the buttons do at once, the rules hold and it can
   for crossing in model.wrong { still_wrong.push(crossing) }
   expect look_alike(scene.swatch, Swatch(whole.fabric, mistakes: still_wrong))
   expect scene.is_finished() == (has_mistakes and still_wrong.is_empty())
-}
-
-// Gives each step 0.3 s, in frames of these lengths, and then lets go. Returns all that happened.
-fn play(seed: Seed, steps: [Step], frames: [F64]) -> (List<Change>, Scene) {
-  var scene = Scene(seed), hands = Hands(), changes = List<Change>()
-
-  // A ladder's running is what depends most on timing, so every session has one.
-  Command.drop.run(edit scene, 0)
-  for step in steps {
-    take_step(edit scene, edit hands, step)
-    for seconds in frames {
-      changes.append(scene.advance(seconds, hands.holds(scene.layout)))
-    }
-  }
-
-  for seconds in frames { changes.append(scene.advance(seconds, Holds {})) }
-  (changes, Scene { ..scene, clock: Pace() })
-}
-
-test "a session goes just the same way at 60 frames a second as at any other rate, even or not" (
-  seed: Seed,
-  steps: ShortSession,
-  rates: (Frames, Frames, Frames),
-) {
-  set_time_limit(2m)
-  uneven = [rates.0, rates.1, rates.2].flat_map(frames => List.filled(frames, 0.1 / F64(frames)))
-  (changes, scene) = play(seed, steps, uneven)
-  (changes_at_60, scene_at_60) = play(seed, steps, List.filled(18, 1.0 / 60.0))
-  expect changes == changes_at_60
-  expect scene == scene_at_60
-}
-
-test "one stretch runs a ladder equally far at every frame rate" {
-  frames_a_second = each(10, 15, 60, 144, 500)
-  var scene = Scene(6)
-  touch(edit scene, 24, 1)
-  settle(edit scene, frames_a_second: frames_a_second)
-  expect scene.swatch.yarn.in_ladders == 9 * 26
-  scene.stretch()
-  settle(edit scene, frames_a_second: frames_a_second)
-  expect scene.swatch.yarn.in_ladders == 32 * 26
-}
-
-test "a table at rest is left just as it is, however many more frames come" {
-  var scene = Scene(6)
-  Command.drop.run(edit scene, 0)
-  settle(edit scene)
-  at_rest = Scene { ..scene, clock: Pace() }
-  scene.advance(0.1, Holds {})
-  expect Scene { ..scene, clock: Pace() } == at_rest
-}
-
-test "wool that was held quite still springs back, even if a frame is too short for a tick" {
-  var scene = Scene(6)
-  holds = Holds { grips: [Grip { id: 500, offset: Vector { x: 4.0 } }] }
-  for _ in 0..40 { scene.advance(0.1, holds) }
-  expect not scene.cloth.is_moving()
-  settle(edit scene, frames_a_second: 1000)
-  expect scene.cloth.offset(500).length() < 0.02
 }
 
 test "the hook catches a ladder that's still running" {
