@@ -9,16 +9,6 @@ import ./vector { Vector }
 
 with test_tabs
 
-// Where the loose end's parts lie beside the swatch, and where the ring is on an upright screen.
-const on_ring = Vector { x: 21.0, y: -10.5 }
-const on_tag = Vector { x: 22.4, y: -11.1 }
-const first_heap = Vector { x: 24.0, y: 5.0 }
-const whole_heap = Vector { x: 6.5, y: -2.0 }
-const on_upright_ring = Vector { x: 9.0, y: -18.0 }
-
-// The far end of the hook's handle, while it lies below the swatch.
-const on_hook_end = Vector { x: 5.0, y: 15.8 }
-
 // The straight part of the needle, left of its dip, while it lies below the swatch.
 const on_needle_arm = Vector { x: -12.5, y: 15.05 }
 
@@ -26,109 +16,6 @@ test "a new swatch is all knitted but for its tail" {
   tab = open_table()
   expect has_wool_at(tab, swatch_middle) and not has_wool_at(tab, past_left_edge)
   expect figures(tab) == whole_figures
-}
-
-test "dragging the ring pulls stitches until it's let go" {
-  tab = open_table()
-  point_at(tab, on_ring)
-  tab.pointer_down()
-  point_at(tab, on_ring + Vector { x: 9.0 })
-  wait(2s)
-  tab.pointer_up()
-  expect not has_wool_at(tab, at_stitch(31, 0)) and has_wool_at(tab, at_stitch(24, 0))
-  pulled = figures(tab)
-  wait(1s)
-  expect figures(tab) == pulled and pulled[0] != "28,904 mm" and pulled[3] == "29,104 mm"
-}
-
-// With three rows gone, the yarn runs from the swatch's top left corner across the bare table.
-test "the loose end can be pulled by the yarn that leaves the swatch" {
-  tab = open_table()
-  for _ in 0..3 { tab.click("Pull a row") }
-  wait(5s)
-  before = figures(tab)
-  above_swatch = List.filled_by(15, step => Vector { y: -13.5 + 0.15 * F64(step) })
-  on_yarn = above_swatch.first_where(it => has_wool_at(tab, it)) else panic("it's painted there")
-  point_at(tab, on_yarn)
-  expect caption_on(tab).starts_with("Drag it away.")
-  tab.pointer_down()
-  point_at(tab, on_yarn + Vector { x: 9.0 })
-  wait(500ms)
-  expect figures(tab)[2] != before[2]
-}
-
-test "a row can be pulled and knitted back" {
-  tab = open_table()
-  expect tab.is_disabled("Knit it back")
-  tab.click("Pull a row")
-  wait(2s)
-  expect figures(tab) == ["28,064 mm", "0 mm", "1,040 mm", "29,104 mm"]
-  tab.click("Knit it back")
-  wait(1s)
-  expect figures(tab) == whole_figures
-  expect tab.is_disabled("Knit it back")
-}
-
-test "unravelling can be stopped, goes on to the last stitch, and can all be knitted back" {
-  set_time_limit(2m)
-  tab = open_table()
-  tab.click("Unravel it all")
-  wait(1s)
-  tab.click("Stop pulling")
-  stopped = figures(tab)
-  wait(1s)
-  expect figures(tab) == stopped
-  tab.click("Unravel it all")
-  wait(15s)
-  expect figures(tab) == ["0 mm", "0 mm", "29,104 mm", "29,104 mm"]
-  expect not has_wool_at(tab, at_stitch(16, 8)) and wool_around(tab, whole_heap) == 9
-  expect caption_on(tab) == "Nothing left but 29.1 metres of very kinked wool."
-  expect tab.is_disabled("Unravel it all") and tab.is_disabled("Pull a row")
-
-  tab.click("Knit it back")
-  wait(13s)
-  expect figures(tab) == whole_figures
-  expect has_wool_at(tab, at_stitch(16, 8)) and wool_around(tab, first_heap) < 4
-  expect counts_on(tab) == ["0", "1,122"] and celebration(tab).is_empty()
-}
-
-// How many of nine points round a place have wool on them.
-fn wool_around(tab: BrowserTab, place: Vector) -> Int {
-  steps = [-2.0, 0.0, 2.0]
-  steps.sum(x => steps.count(y => has_wool_at(tab, place + Vector { x, y })))
-}
-
-test "the hook is dragged to a ladder's foot and up it" {
-  set_time_limit(2m)
-  tab = open_table()
-  click_at(tab, at_stitch(16, 1))
-  wait(1.5s)
-  expect color_at(tab, on_hook_end).a == 255
-  point_at(tab, on_hook)
-  tab.pointer_down()
-  point_at(tab, at_stitch(23, 16))
-  wait(500ms)
-  expect color_at(tab, on_hook_end).a == 0
-  expect caption_on(tab) == "Catch the ringed loop at the foot of a ladder."
-
-  // The ladder has pushed its own foot a little to the left.
-  foot = at_stitch(16, 1, right: -0.2)
-  ring = color_at(tab, foot + Vector { y: 1.0 })
-  expect ring.g > ring.r + 40
-
-  point_at(tab, foot + Vector { y: 0.3 })
-  wait(300ms)
-  point_at(tab, at_stitch(21, 1, right: -0.2, down: -0.4))
-  wait(1s)
-  tab.pointer_up()
-
-  // Rows 16 to 21 are below the hand, which leaves 11 of the 17 rungs.
-  expect figures(tab) == ["28,618 mm", "286 mm", "200 mm", "29,104 mm"]
-  tab.click("Mend ladders")
-  expect tab.is_visible("Stop mending")
-  wait(1.5s)
-  expect figures(tab) == whole_figures
-  expect tab.is_disabled("Mend ladders")
 }
 
 test "a swatch's number is in the address, and always gives the same swatch" {
@@ -244,6 +131,7 @@ test "on a phone it fits, a tap drops a stitch, and an interrupted touch doesn't
 }
 
 test "one finger holds the swatch while another pulls, until the phone is turned" {
+  on_upright_ring = Vector { x: 9.0, y: -18.0 }
   tab = open_on_phone()
   finger_down(tab, at_stitch(9, 16))
   finger_down(tab, on_upright_ring, finger: 2)
@@ -316,18 +204,6 @@ test "holding S down holds the swatch wide" {
   tab.key_up("s")
   wait(2s)
   expect not has_wool_at(tab, past_right_edge)
-}
-
-test "the red tag is where the guide says, and goes with the hand" {
-  tab = open_table()
-  tag = TestColor { r: 194, g: 69, b: 45, a: 255 }
-  lower = on_tag + Vector { y: 5.0 }
-  expect color_at(tab, on_tag) == tag
-  point_at(tab, on_tag)
-  tab.pointer_down()
-  point_at(tab, lower)
-  wait(500ms)
-  expect color_at(tab, lower) == tag and color_at(tab, on_tag) != tag
 }
 
 test "the switch starts afresh with three mistakes, and the address and another number keep it" {
@@ -631,30 +507,4 @@ test "on a phone, a finger that holds the swatch while another stretches it hasn
   for finger in [1, 2] { tab.finger_up(finger: finger) }
   wait(1s)
   expect counts_on(tab) == ["0", "22"] and figures(tab)[..3] == ["28,332 mm", "572 mm", "200 mm"]
-}
-
-// This is measured from the window's top left corner.
-fn on_canvas(tab: BrowserTab, x: F64, y: F64) -> Vector {
-  box = tab.bounding_box(css("canvas"))
-  Vector { x: x - box.x, y: y - box.y }
-}
-
-test "on a phone, a tap or a swipe on the bare table pulls nothing, and a tap on the tail pulls one" {
-  tab = open_on_phone()
-  (wood, tail) = (on_canvas(tab, 160.0, 60.0), on_canvas(tab, 160.0, 101.0))
-  tab.finger_down(css("canvas"), wood.x, wood.y)
-  tab.finger_up()
-  (from, to) = (on_canvas(tab, 140.0, 60.0), on_canvas(tab, 140.0, 10.0))
-  tab.finger_down(css("canvas"), from.x, from.y)
-  tab.finger_move(css("canvas"), to.x, to.y)
-  wait(500ms)
-  tab.finger_up()
-  wait(500ms)
-  expect counts_on(tab) == ["0", "0"] and figures(tab) == whole_figures
-
-  tab.finger_down(css("canvas"), tail.x, tail.y)
-  tab.finger_up()
-  wait(500ms)
-  expect counts_on(tab) == ["0", "1"]
-    and figures(tab) == ["28,880 mm", "0 mm", "224 mm", "29,104 mm"]
 }

@@ -136,3 +136,12 @@ pub fn dropped_columns(scene: Scene) -> List<Size> {
 
   columns
 }
+
+// Swatch 6 with a ladder of 15 rungs down the left plait, and one of 5 down a purl.
+pub fn two_ladders() -> Scene {
+  var scene = Scene(6)
+  tap(edit scene, place_of(scene, 18, 3))
+  tap(edit scene, place_of(scene, 28, 23))
+  run_for(edit scene, Hands(), 2.0)
+  scene
+}

@@ -1,14 +1,11 @@
 import ./commands { Command }
-import ./hands { Hands, thing_at }
-import ./heap { piece_count }
-import ./helpers { Finger, lay_out, look_alike, settle, touch_and_settle }
-import ./layout { heap_radius }
-import ./spans
+import ./hands { Hands }
+import ./helpers { Finger, lay_out, look_alike, settle }
 import ./swatch { State }
 
 // A place on the table or near it, in stitch widths.
-type Across = Int where -22 <= it <= 32
-type Down = Int where -20 <= it <= 18
+pub type Across = Int where -22 <= it <= 32
+pub type Down = Int where -20 <= it <= 18
 
 pub type Step =
   | press(Finger, Across, Down)
@@ -56,7 +53,13 @@ pub fn take_step(edit scene: Scene, edit hands: Hands, step: Step) {
   }
 }
 
-// No button can end a stretch early, so this reaches inside the scene.
+// These four reach inside a scene, which only this file may do.
+pub fn pull_at_once(edit scene: Scene, stitches: Int) {
+  for _ in 0..stitches { _ = scene.swatch.pull() }
+}
+
+pub fn carry_ring_to(edit scene: Scene, place: Vector) { scene.loose_end.put_down(place) }
+
 pub fn stop_all_but_ladders(edit scene: Scene) {
   scene.stop_mending()
   scene.wind(:still)
@@ -175,100 +178,4 @@ test "whatever three hands and the buttons do at once, the rules hold and it can
   for crossing in model.wrong { still_wrong.push(crossing) }
   expect look_alike(scene.swatch, Swatch(whole.fabric, mistakes: still_wrong))
   expect scene.is_finished() == (has_mistakes and still_wrong.is_empty())
-}
-
-test "the hook catches a ladder that's still running" {
-  var scene = Scene(1)
-  scene.touch(40)
-  scene.advance(0.1, Holds {})
-  scene.mend_all()
-  settle(edit scene)
-  expect scene.swatch.yarn.in_ladders == 0
-}
-
-test "dropping a stitch under the hook calls it off that ladder" {
-  var scene = Scene(6)
-  touch_and_settle(edit scene, 10, 1)
-  scene.mend_all()
-  for _ in 0..5 { scene.advance(0.1, Holds {}) }
-  touch_and_settle(edit scene, 3, 1)
-  expect scene.swatch.yarn.in_ladders == 30 * 26
-}
-
-test "the heap never lies on what's left of the swatch" {
-  var scene = Scene(each(2, 4, 11))
-  lay_out(edit scene, each(true, false))
-  scene.wind(:out(0))
-  while scene.swatch.attached > 0 {
-    scene.advance(0.1, Holds {})
-    for spot in scene.shape.spots[..scene.swatch.attached] {
-      expect spot.place.distance_to(scene.heap_middle()) > heap_radius + 1.0
-    }
-  }
-}
-
-type Percent = Int where 0 <= it <= 100
-
-test "all the loose yarn can be taken hold of, wherever it doesn't lie on the swatch" (
-  seed: Seed,
-  pulled: Percent,
-  is_tall: Bool,
-) {
-  var scene = Scene(seed)
-  lay_out(edit scene, is_tall)
-  for _ in 0..scene.swatch.states.size * pulled / 100 { _ = scene.swatch.pull() }
-
-  var places = spans.from_swatch(scene) + spans.to_heap(scene)
-  for piece in 0..piece_count(scene.swatch.pulled_count()) {
-    places.push(scene.heap_middle() + scene.heap.piece(piece)[0])
-  }
-
-  for place in places {
-    if scene.stitch_at(place) is none { expect thing_at(scene, place) == :loose_end }
-  }
-}
-
-// How far a place is from the tag, the ring and all the loose yarn, as `paint/` draws them.
-fn distance_to_loose_end(scene: Scene, place: Vector) -> F64 {
-  from_ring = place - scene.loose_end.ring
-  along_tag = Vector.at_angle(-0.3)
-  on_tag = along_tag * from_ring.dot(along_tag).clamp(0.9, 6.0)
-  var nearest = min(from_ring.length() - 1.0, from_ring.distance_to(on_tag))
-  for point in spans.from_swatch(scene) + spans.to_heap(scene) {
-    nearest = min(nearest, point.distance_to(place))
-  }
-
-  from_heap = place - scene.heap_middle()
-  for piece in 0..piece_count(scene.swatch.pulled_count()) {
-    for point in scene.heap.piece(piece) { nearest = min(nearest, point.distance_to(from_heap)) }
-  }
-
-  nearest
-}
-
-// A hand may have carried the ring off, and let go of it just before the touch.
-test "no touch that starts over three stitches from the tag, the ring and the loose yarn pulls" (
-  seed: Seed,
-  pulled: Percent,
-  is_tall: Bool,
-  carried_to: (Across, Down)?,
-) {
-  set_time_limit(2m)
-  var scene = Scene(seed)
-  lay_out(edit scene, is_tall)
-  for _ in 0..scene.swatch.states.size * pulled / 100 { _ = scene.swatch.pull() }
-  if carried_to is some((x, y)) { scene.loose_end.put_down(Vector { x: F64(x), y: F64(y) }) }
-
-  for x in -22..=36 by 2 {
-    for y in -30..=18 by 2 {
-      place = Vector { x: F64(x), y: F64(y) }
-      var tap = Hands()
-      tap.press(scene, 1, place)
-      if tap.is_empty() or distance_to_loose_end(scene, place) <= 3.0 { continue }
-      var swipe = copy tap, tapped = copy scene
-      swipe.move(1, place - Vector { y: 6.0 })
-      tap.lift(edit tapped, 1)
-      expect swipe.holds(scene.layout).pull is none and tapped.loose_end == scene.loose_end
-    }
-  }
 }
