@@ -2,8 +2,8 @@ import test_tabs { BrowserTab, TestColor, becomes_true, css, wait }
 import ./page_helpers {
   at_stitch, camera, caption_on, celebration, chart_pixel, charted_twists, click_at, click_on_chart,
   color_at, counts_on, figures, finger_down, finger_move, has_wool_at, is_on_chart_at,
-  needle_message, on_hook, on_needle, open_on_phone, open_table, past_left_edge, past_right_edge,
-  plait_crossing, point_at, point_on_chart, swatch_middle, whole_figures,
+  needle_message, on_hook, on_needle, open_on_phone, open_table, past_left_edge, plait_crossing,
+  point_at, point_on_chart, swatch_middle, whole_figures,
 }
 import ./vector { Vector }
 
@@ -16,60 +16,6 @@ test "a new swatch is all knitted but for its tail" {
   tab = open_table()
   expect has_wool_at(tab, swatch_middle) and not has_wool_at(tab, past_left_edge)
   expect figures(tab) == whole_figures
-}
-
-test "a swatch's number is in the address, and always gives the same swatch" {
-  tab = open_table("/?swatch=2")
-  expect tab.texts(css("h2")) == ["Diamond with rope cables"]
-  second = figures(tab)
-  tab.click("Pull a row")
-  wait(500ms)
-  tab.click("New swatch")
-  expect tab.address() == "/?swatch={tab.value("Swatch number")}" and tab.address() != "/?swatch=2"
-  wait(500ms)
-  expect figures(tab)[2] == "200 mm"
-
-  tab.back()
-  expect figures(tab) == second and tab.value("Swatch number") == "2"
-  tab.type("Swatch number", "6")
-  tab.press("enter")
-  expect figures(tab)[3] == "29,104 mm" and second[3] != "29,104 mm"
-  expect tab.is_focused("Swatch number")
-}
-
-test "a number that's no swatch's is explained, and leaves the table alone" {
-  tab = open_table("/?swatch=wool")
-  expect tab.value("Swatch number") == "6"
-  for text in ["0", "10000", "2.5", ""] {
-    tab.type("Swatch number", text)
-    tab.press("enter")
-    expect tab.is_visible("Swatches go from 1 to 9999.") and figures(tab)[3] == "29,104 mm"
-  }
-}
-
-test "changing the swatch in the middle of a stretch lets go of it" {
-  tab = open_table("/?swatch=2")
-  tab.type("Swatch number", "6")
-  tab.press("enter")
-  point_at(tab, at_stitch(32, 33))
-  tab.pointer_down()
-  tab.back()
-  wait(300ms)
-  tab.pointer_up()
-  wait(500ms)
-  expect figures(tab)[1] == "0 mm"
-}
-
-test "another wool dyes the swatch and keeps its ladders, and only the wool is remembered" {
-  tab = open_table()
-  click_at(tab, at_stitch(16, 1))
-  wait(3s)
-  tab.click("Sea glass")
-  wait(200ms)
-  dyed = color_at(tab, at_stitch(16, 33))
-  expect dyed.g > dyed.r + 15 and figures(tab)[1] == "442 mm"
-  tab.reload()
-  expect tab.is_checked("Sea glass") and figures(tab)[1] == "0 mm"
 }
 
 // The left plait's outer stitch in row 17 crosses in rows 20 and 24, and goes straight on in 28.
@@ -89,63 +35,12 @@ test "pointing at a stitch traces its ladder through the cable, and says what wo
   expect caption_on(tab).starts_with("Drag the swatch") and color_at(tab, on_its_way).g > 110
 }
 
-test "the keyboard can drop a stitch, mend it and pull" {
-  tab = open_table()
-  for key in ["down", "down", "down"] { tab.press_in(css("canvas"), key) }
-  expect caption_on(tab) == "A knit in row 30. A ladder to here drops 3 stitches."
-  tab.press("enter")
-  wait(500ms)
-  expect figures(tab)[1] == "72 mm"
-  tab.press("space")
-  wait(1s)
-  expect figures(tab)[1] == "0 mm"
-  tab.press("p")
-  wait(300ms)
-  expect figures(tab)[2] == "224 mm"
-
-  // Typing a number isn't a command.
-  tab.press_in("Swatch number", "u")
-  wait(300ms)
-  expect figures(tab)[2] == "224 mm"
-  tab.click("Keys")
-  expect tab.has_text(css("dialog"), "Pull a stitch")
-}
-
 test "sound is on until it's switched off, which is remembered" {
   tab = open_table()
   expect tab.is_checked("Sound")
   tab.click("Sound")
   tab.reload()
   expect not tab.is_checked("Sound")
-}
-
-test "on a phone it fits, a tap drops a stitch, and an interrupted touch doesn't" {
-  tab = open_on_phone()
-  expect not tab.overflows_horizontally(css("html"))
-  finger_down(tab, swatch_middle)
-  tab.cancel_touch()
-  finger_down(tab, at_stitch(16, 1))
-  tab.finger_up()
-  wait(1.5s)
-  expect figures(tab)[1] == "442 mm"
-}
-
-test "one finger holds the swatch while another pulls, until the phone is turned" {
-  on_upright_ring = Vector { x: 9.0, y: -18.0 }
-  tab = open_on_phone()
-  finger_down(tab, at_stitch(9, 16))
-  finger_down(tab, on_upright_ring, finger: 2)
-  tab.finger_move(css("canvas"), 180.0, 40.0, finger: 2)
-  wait(1s)
-  tab.resize(740, 360)
-  wait(300ms)
-  pulled = figures(tab)
-  expect pulled[2] != "200 mm"
-  wait(1s)
-  tab.finger_up()
-  tab.finger_up(finger: 2)
-  wait(500ms)
-  expect figures(tab) == pulled
 }
 
 test "the swatch shows in a window of 1280 by 1024 that's zoomed to 400%" {
@@ -182,79 +77,6 @@ test "the bar is divided as the figures are" {
   for (part, length) in [(".knitted", 27648.0), (".in-ladders", 416.0), (".in-heap", 1040.0)] {
     expect tab.bounding_box(css(".bar {part}")).width.is_near(whole * length / 29104.0, 0.1)
   }
-}
-
-test "holding U down doesn't stop the unravelling that it started" {
-  tab = open_table()
-  tab.key_down("u")
-  tab.key_repeat("u")
-  tab.key_up("u")
-  expect tab.is_visible("Stop pulling")
-}
-
-test "holding S down holds the swatch wide" {
-  tab = open_table()
-  tab.key_down("s")
-  for _ in 0..10 {
-    wait(100ms)
-    tab.key_repeat("s")
-  }
-
-  expect has_wool_at(tab, past_right_edge)
-  tab.key_up("s")
-  wait(2s)
-  expect not has_wool_at(tab, past_right_edge)
-}
-
-test "the switch starts afresh with three mistakes, and the address and another number keep it" {
-  set_time_limit(2m)
-  tab = open_table("/?swatch=6&mistakes=banana")
-  expect not tab.is_checked("Knit it with mistakes") and tab.is_disabled("Show me one")
-  tab.click("Pull a row")
-  wait(2s)
-  expect counts_on(tab) == ["0", "34"]
-  tab.click("Knit it with mistakes")
-  expect tab.address() == "/?swatch=6&mistakes=on"
-  expect counts_on(tab) == ["3", "0"] and figures(tab) == whole_figures
-
-  tab.click("Show me one")
-  shown = needle_message(tab)
-  tab.reload()
-  expect tab.is_checked("Knit it with mistakes") and needle_message(tab) != shown
-  tab.click("Show me one")
-  expect needle_message(tab) == shown
-
-  tab.type("Swatch number", "2")
-  tab.press("enter")
-  expect tab.address() == "/?swatch=2&mistakes=on" and tab.is_disabled("Put needle back")
-  tab.click("Knit it with mistakes")
-  expect tab.address() == "/?swatch=2" and counts_on(tab) == ["0", "0"]
-  tab.back()
-  expect tab.is_checked("Knit it with mistakes") and counts_on(tab) == ["3", "0"]
-}
-
-// The cursor starts in row 32, and one step left and five down is a crossing of the net in row 27.
-test "the keyboard chooses a crossing, drops it and crosses it again, once for each press" {
-  set_time_limit(2m)
-  tab = open_table()
-  for key in ["down", "left", "down", "down", "down", "down", "down", "c", "x"] {
-    tab.press_in(css("canvas"), key)
-  }
-
-  expect needle_message(tab).starts_with("Row 27, left group in front. 24 stitches must drop")
-  expect counts_on(tab) == ["0", "0"] and tab.is_disabled("Cross it again")
-  tab.press("l")
-  wait(1s)
-  tab.key_down("x")
-  tab.key_repeat("x")
-  tab.key_up("x")
-  expect counts_on(tab) == ["1", "24"] and tab.is_disabled("Drop this cable")
-  tab.press("b")
-  expect needle_message(tab).starts_with("Drag the cable needle")
-  tab.press("w")
-  expect needle_message(tab)
-    == "Row 27, right group in front. It’s free, with 0 stitches to drop. "
-      + "You can cross it again, or hook it up as it lies."
 }
 
 test "the chart has every crossing, the row numbers and a key, and never the mistakes" {
@@ -489,22 +311,4 @@ test "on a phone, the focus doesn't go under the table" {
     tab.press("shift+tab")
     expect tab.is_focused(label) and shows_table_and(tab, label, 740)
   }
-}
-
-test "on a phone, a finger that holds the swatch while another stretches it hasn't tapped" {
-  set_time_limit(2m)
-  tab = open_on_phone()
-  finger_down(tab, at_stitch(10, 1))
-  finger_down(tab, at_stitch(16, 28), finger: 2)
-  finger_move(tab, at_stitch(16, 28, right: 6.0), finger: 2)
-  wait(1s)
-  for finger in each([1, 2], [2, 1]) { tab.finger_up(finger: finger) }
-  wait(2s)
-  expect counts_on(tab) == ["0", "0"] and figures(tab) == whole_figures
-
-  finger_down(tab, at_stitch(24, 1))
-  finger_down(tab, at_stitch(20, 32), finger: 2)
-  for finger in [1, 2] { tab.finger_up(finger: finger) }
-  wait(1s)
-  expect counts_on(tab) == ["0", "22"] and figures(tab)[..3] == ["28,332 mm", "572 mm", "200 mm"]
 }

@@ -1,9 +1,17 @@
+// Which presses are taps, with one finger or several.
 import random
+import test_tabs { css, wait }
 import ./helpers {
   Finger, dropped_columns, place_of, run_for, tally, tap, two_ladders, whole_tally,
 }
+import ./page_helpers {
+  at_stitch, counts_on, figures, finger_down, finger_move, open_on_phone, swatch_middle,
+  whole_figures,
+}
 
-test "a drag that comes back to its start isn't a tap, and nor is a canceled press" {
+// --- One finger ---
+
+test "a drag that comes back to its start isn't a tap, and nor is an interrupted press" {
   var scene = Scene(6), hands = Hands()
   hands.press(scene, 1, Vector {})
   hands.move(1, Vector { x: 2.0 })
@@ -21,6 +29,19 @@ test "a press on the bare table holds nothing" {
   hands.press(Scene(6), 1, Vector { x: -17.5 })
   expect hands.is_empty()
 }
+
+test "on a phone it fits, a tap drops a stitch, and an interrupted touch doesn't" with test_tabs {
+  tab = open_on_phone()
+  expect not tab.overflows_horizontally(css("html"))
+  finger_down(tab, swatch_middle)
+  tab.cancel_touch()
+  finger_down(tab, at_stitch(16, 1))
+  tab.finger_up()
+  wait(1.5s)
+  expect figures(tab)[1] == "442 mm"
+}
+
+// --- Several fingers ---
 
 test "a finger that holds the swatch while another stretches it drops nothing" {
   var scene = Scene(6), hands = Hands()
@@ -45,7 +66,7 @@ test "a finger that holds the swatch while another stretches it drops nothing" {
   expect scene.swatch.undone == 22 and tally(scene) == (28_332, 572, 200)
 }
 
-test "nor does one that holds it while another draws the hook" {
+test "a finger that holds the swatch while another draws the hook drops nothing" {
   var scene = Scene(6), hands = Hands()
   tap(edit scene, place_of(scene, 24, 32))
   run_for(edit scene, hands, 2.0)
@@ -60,6 +81,43 @@ test "nor does one that holds it while another draws the hook" {
   for finger in each([1, 2], [2, 1]) { hands.lift(edit scene, finger) }
   run_for(edit scene, hands, 2.0)
   expect scene.swatch.undone == 9 and tally(scene) == whole_tally
+}
+
+test "on a phone, a finger that holds the swatch while another stretches it hasn't tapped"
+    with test_tabs {
+  set_time_limit(2m)
+  tab = open_on_phone()
+  finger_down(tab, at_stitch(10, 1))
+  finger_down(tab, at_stitch(16, 28), finger: 2)
+  finger_move(tab, at_stitch(16, 28, right: 6.0), finger: 2)
+  wait(1s)
+  for finger in each([1, 2], [2, 1]) { tab.finger_up(finger: finger) }
+  wait(2s)
+  expect counts_on(tab) == ["0", "0"] and figures(tab) == whole_figures
+
+  finger_down(tab, at_stitch(24, 1))
+  finger_down(tab, at_stitch(20, 32), finger: 2)
+  for finger in [1, 2] { tab.finger_up(finger: finger) }
+  wait(1s)
+  expect counts_on(tab) == ["0", "22"] and figures(tab)[..3] == ["28,332 mm", "572 mm", "200 mm"]
+}
+
+test "one finger holds the swatch while another pulls, until the phone is turned" with test_tabs {
+  on_upright_ring = Vector { x: 9.0, y: -18.0 }
+  tab = open_on_phone()
+  finger_down(tab, at_stitch(9, 16))
+  finger_down(tab, on_upright_ring, finger: 2)
+  tab.finger_move(css("canvas"), 180.0, 40.0, finger: 2)
+  wait(1s)
+  tab.resize(740, 360)
+  wait(300ms)
+  pulled = figures(tab)
+  expect pulled[2] != "200 mm"
+  wait(1s)
+  tab.finger_up()
+  tab.finger_up(finger: 2)
+  wait(500ms)
+  expect figures(tab) == pulled
 }
 
 type Motion = tremble | drag | lift | interruption
