@@ -1,5 +1,7 @@
+import test_tabs { wait }
 import ./design { Design, Seed }
 import ./helpers { sampler }
+import ./page_helpers { at_stitch, caption_on, color_at, on_hook, open_table, point_at }
 import ./scene { Holds }
 
 test "a stitch's caption counts what would drop" {
@@ -62,4 +64,22 @@ test "the needle's message says what's in the way of crossing again" {
     while scene.is_moving() { scene.advance(1.0, Holds {}) }
     expect about_needle(scene) == "Row 20, left group in front. {message}"
   }
+}
+
+// The left plait's outer stitch in row 17 crosses in rows 20 and 24, and goes straight on in 28.
+test "pointing at a stitch traces its ladder through the cable, and says what would drop"
+    with test_tabs {
+  tab = open_table()
+  (on_its_way, straight_up) = (at_stitch(31, 7, down: 0.4), at_stitch(31, 3, down: 0.4))
+  point_at(tab, at_stitch(17, 3))
+  wait(200ms)
+  expect caption_on(tab)
+    == "A knit in row 17. A ladder to here drops 16 stitches, through 2 crossings."
+  expect color_at(tab, on_its_way).g < 110 and color_at(tab, straight_up).g > 110
+
+  point_at(tab, on_hook)
+  expect caption_on(tab) == "There’s no ladder to mend. Drop a stitch first."
+  tab.hover("Pull a row")
+  wait(200ms)
+  expect caption_on(tab).starts_with("Drag the swatch") and color_at(tab, on_its_way).g > 110
 }

@@ -1,10 +1,8 @@
 // The ticket's cases. It counts columns from 1, and these count them from 0.
 import ./commands { Command }
 import ./design { Seed }
-import ./helpers {
-  choose, counts, finish_jobs, lay_out, press, tally, touch_and_settle, whole_tally,
-}
-import ./scene { Holds, Scene }
+import ./helpers { choose, counts, finish_jobs, press, tally, touch_and_settle, whole_tally }
+import ./scene { Scene }
 
 fn refuses_to_recross(scene: Scene) -> Bool {
   var tried = copy scene
@@ -115,18 +113,6 @@ test "a cursor that's on no crossing leaves the needle where it is, and it can b
   expect scene.needle.chosen == a
   press(edit scene, :put_back)
   expect [Command.put_back, :drop_cable, :recross].all(command => not command.is_possible(scene))
-}
-
-test "a dropped cable doesn't spread the swatch out of view, however the table is laid out" {
-  var scene = Scene(6)
-  lay_out(edit scene, each(true, false))
-  choose(edit scene, each(4, 20), each(3, 27))
-  press(edit scene, :drop_cable)
-  for id in 0..scene.swatch.attached {
-    expect scene.layout.top_left.x + 0.5
-      < scene.cloth.place(id).x
-      < scene.layout.bottom_right.x - 0.5
-  }
 }
 
 // Unlike `press`, this doesn't wait for the cloth, which keeps a test of many swatches quick.

@@ -1,5 +1,5 @@
 import test_tabs { BrowserTab, open_blank_tab, wait }
-import ./scene { Change }
+import ./page_helpers { open_table }
 
 type FakeSpeaker {}
 
@@ -46,4 +46,12 @@ test "stitches are heard just when the switch is on, however it was left and is 
     if by_key { tab.press_in("Sound", "space") } else { tab.click("Sound") }
     is_wanted = not is_wanted
   }
+}
+
+test "sound is on until it's switched off, which is remembered" {
+  tab = open_table()
+  expect tab.is_checked("Sound")
+  tab.click("Sound")
+  tab.reload()
+  expect not tab.is_checked("Sound")
 }
