@@ -1,3 +1,5 @@
+// Random sessions on the whole table, checked against a plain model. Other subjects' tests borrow
+// the sessions.
 import ./commands { Command }
 import ./hands { Hands }
 import ./helpers { Finger, lay_out, look_alike, settle }
