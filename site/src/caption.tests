@@ -1,7 +1,10 @@
-import test_tabs { wait }
+import test_tabs { becomes_true, css, wait }
 import ./design { Design, Seed }
 import ./helpers { sampler }
-import ./page_helpers { at_stitch, caption_on, color_at, on_hook, open_table, point_at }
+import ./page_helpers {
+  at_stitch, caption_on, celebration, click_at, color_at, on_hook, on_needle, open_table,
+  past_left_edge, point_at,
+}
 import ./scene { Holds }
 
 test "a stitch's caption counts what would drop" {
@@ -82,4 +85,40 @@ test "pointing at a stitch traces its ladder through the cable, and says what wo
   tab.hover("Pull a row")
   wait(200ms)
   expect caption_on(tab).starts_with("Drag the swatch") and color_at(tab, on_its_way).g > 110
+}
+
+test "the caption says how to use the hook and the needle, at each step" with test_tabs {
+  tab = open_table()
+  click_at(tab, at_stitch(24, 1))
+  wait(1s)
+  point_at(tab, on_hook)
+  expect caption_on(tab) == "Drag the hook to the foot of a ladder, or click it to mend them all."
+  tab.pointer_down()
+  point_at(tab, at_stitch(24, 1, down: 0.3))
+  wait(300ms)
+  expect caption_on(tab) == "Got it. Now draw the hook up."
+  tab.pointer_up()
+  wait(1s)
+
+  point_at(tab, on_needle)
+  expect caption_on(tab) == "Drag the cable needle to a crossing that you’d like to cross again."
+  tab.pointer_down()
+  point_at(tab, past_left_edge)
+  wait(300ms)
+  expect caption_on(tab) == "Take the needle to a crossing, or let go to put it back."
+}
+
+test "the caption says that a finished swatch matches the chart" with test_tabs {
+  set_time_limit(2m)
+  tab = open_table("/?swatch=6&mistakes=on")
+  tab.focus(css("canvas"))
+  for _ in 0..3 {
+    for key in ["w", "l"] { tab.press(key) }
+    wait(1.5s)
+    tab.press("x")
+  }
+
+  tab.press("m")
+  expect becomes_true(10s, () => not celebration(tab).is_empty())
+  expect caption_on(tab) == "It matches the chart. You can still pull it to pieces."
 }

@@ -142,3 +142,23 @@ test "the hook mends both ladders, though the cast-on under the second is tapped
   wait(4s)
   expect counts_on(tab) == ["0", "64"] and figures(tab) == whole_figures
 }
+
+test "with only the cast-on left, no button, key or tap has a stitch to drop" with test_tabs {
+  set_time_limit(2m)
+  tab = open_table()
+  for _ in 0..32 { tab.click("Pull a row") }
+  wait(16s)
+  cast_on_alone: List<Text> = ["1,088 mm", "0 mm", "28,016 mm", "29,104 mm"]
+  expect counts_on(tab) == ["0", "1,088"] and figures(tab) == cast_on_alone
+  expect caption_on(tab) == "1,088 stitches pulled out, and 34 to go."
+  expect tab.is_disabled("Drop a stitch") and tab.is_enabled("Pull a row")
+
+  tab.press("d")
+  point_at(tab, at_stitch(0, 1))
+  expect caption_on(tab).starts_with("The cast-on holds.")
+  click_at(tab, at_stitch(0, 1))
+  expect tab.is_disabled("Cancel last drop")
+  wait(1s)
+  expect counts_on(tab) == ["0", "1,088"] and figures(tab) == cast_on_alone
+  expect tab.is_disabled("Cancel last drop")
+}

@@ -5,8 +5,8 @@ import ./helpers {
   Finger, dropped_columns, place_of, run_for, tally, tap, two_ladders, whole_tally,
 }
 import ./page_helpers {
-  at_stitch, counts_on, figures, finger_down, finger_move, open_on_phone, swatch_middle,
-  whole_figures,
+  at_stitch, click_at, counts_on, figures, finger_down, finger_move, open_on_phone, open_table,
+  point_at, swatch_middle, whole_figures,
 }
 
 // --- One finger ---
@@ -28,6 +28,18 @@ test "a press on the bare table holds nothing" {
   var hands = Hands()
   hands.press(Scene(6), 1, Vector { x: -17.5 })
   expect hands.is_empty()
+}
+
+test "only the mouse's left button drops a stitch" with test_tabs {
+  tab = open_table()
+  point_at(tab, at_stitch(24, 1))
+  tab.right_click(css("canvas"))
+  wait(1s)
+  expect counts_on(tab) == ["0", "0"] and figures(tab) == whole_figures
+  click_at(tab, at_stitch(24, 1))
+  wait(1s)
+  expect counts_on(tab) == ["0", "9"]
+  expect figures(tab) == ["28,670 mm", "234 mm", "200 mm", "29,104 mm"]
 }
 
 test "on a phone it fits, a tap drops a stitch, and an interrupted touch doesn't" with test_tabs {

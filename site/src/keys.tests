@@ -74,3 +74,23 @@ test "holding S down holds the swatch wide" with test_tabs {
   wait(2s)
   expect not has_wool_at(tab, past_right_edge)
 }
+
+test "holding Enter down is one drop, and Ctrl+Enter is none" with test_tabs {
+  tab = open_table()
+  for _ in 0..3 { tab.press_in(css("canvas"), "down") }
+  expect caption_on(tab).starts_with("A knit in row 30.")
+  tab.press("ctrl+enter")
+  wait(500ms)
+  expect counts_on(tab) == ["0", "0"]
+
+  tab.key_down("enter")
+  for _ in 0..20 {
+    wait(100ms)
+    tab.key_repeat("enter")
+  }
+
+  tab.key_up("enter")
+  wait(1s)
+  expect counts_on(tab) == ["0", "3"] and tab.is_enabled("Cancel last drop")
+  expect figures(tab) == ["28,832 mm", "72 mm", "200 mm", "29,104 mm"]
+}

@@ -6,7 +6,8 @@ import ./helpers {
 }
 import ./ladder
 import ./page_helpers {
-  at_stitch, caption_on, click_at, color_at, figures, on_hook, open_table, point_at, whole_figures,
+  at_stitch, caption_on, click_at, color_at, counts_on, figures, on_hook, open_table, point_at,
+  whole_figures,
 }
 import ./scene { Holds, Scene }
 import ./vector { Vector }
@@ -78,6 +79,26 @@ test "a tap on a rung mends that ladder alone, and a tap on the hook mends the r
   run_for(edit scene, Hands(), 4.0)
   expect look_alike(scene.swatch, Scene(6).swatch) and scene.swatch.undone == 20
   expect not scene.is_moving()
+}
+
+test "mending can be stopped part way, too late to cancel, and then finished" with test_tabs {
+  set_time_limit(2m)
+  tab = open_table()
+  click_at(tab, at_stitch(1, 1))
+  wait(2s)
+  laddered = figures(tab)
+  expect counts_on(tab) == ["0", "32"]
+  tab.click("Mend ladders")
+  wait(1s)
+  tab.click("Stop mending")
+  stopped = figures(tab)
+  expect stopped != laddered and stopped != whole_figures
+  wait(2s)
+  expect figures(tab) == stopped and tab.is_disabled("Cancel last drop")
+
+  tab.click("Mend ladders")
+  wait(2s)
+  expect counts_on(tab) == ["0", "32"] and figures(tab) == whole_figures
 }
 
 test "the hook catches a ladder that's still running" {

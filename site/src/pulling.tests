@@ -214,6 +214,26 @@ test "a row can be pulled and knitted back" with test_tabs {
   expect tab.is_disabled("Knit it back")
 }
 
+test "knitting back can be stopped part way, and then finished" with test_tabs {
+  set_time_limit(2m)
+  tab = open_table()
+  for _ in 0..10 { tab.click("Pull a row") }
+  wait(9s)
+  pulled: List<Text> = ["20,240 mm", "0 mm", "8,864 mm", "29,104 mm"]
+  expect counts_on(tab) == ["0", "340"] and figures(tab) == pulled
+  tab.click("Knit it back")
+  wait(1s)
+  tab.click("Stop knitting")
+  stopped = figures(tab)
+  expect stopped != pulled and stopped != whole_figures
+  wait(2s)
+  expect figures(tab) == stopped
+
+  tab.click("Knit it back")
+  wait(4s)
+  expect counts_on(tab) == ["0", "340"] and figures(tab) == whole_figures
+}
+
 test "unravelling can be stopped, goes on to the last stitch, and can all be knitted back"
     with test_tabs {
   set_time_limit(2m)
@@ -242,6 +262,18 @@ test "unravelling can be stopped, goes on to the last stitch, and can all be kni
 fn wool_around(tab: BrowserTab, place: Vector) -> Int {
   steps = [-2.0, 0.0, 2.0]
   steps.sum(x => steps.count(y => has_wool_at(tab, place + Vector { x, y })))
+}
+
+test "asking for a row or a stitch doesn't cut an unravelling short" with test_tabs {
+  set_time_limit(2m)
+  tab = open_table()
+  tab.click("Unravel it all")
+  wait(500ms)
+  expect tab.is_disabled("Pull a row")
+  for key in ["r", "p"] { tab.press(key) }
+  wait(16s)
+  expect counts_on(tab) == ["0", "1,122"]
+  expect figures(tab) == ["0 mm", "0 mm", "29,104 mm", "29,104 mm"]
 }
 
 // --- The heap ---
