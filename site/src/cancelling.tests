@@ -75,7 +75,7 @@ type Tenths = Int where 0 <= it <= 20
 test "whatever went before, a drop that's cancelled straight away might never have been made" (
   seed: Seed,
   steps: ShortSession,
-  is_cable: Bool,
+  is_crossing: Bool,
   luck: u8,
   delay: Tenths,
 ) {
@@ -88,8 +88,8 @@ test "whatever went before, a drop that's cancelled straight away might never ha
 
   stop_all_but_ladders(edit scene)
   var dropped = copy scene
-  dropped.choose(Int(luck) % scene.swatch.fabric.cables.size)
-  (if is_cable { Command.drop_cable } else { :drop }).run(edit dropped, luck)
+  dropped.choose(Int(luck) % scene.swatch.fabric.crossings.size)
+  (if is_crossing { Command.drop_crossing } else { :drop }).run(edit dropped, luck)
   var uncancelled = copy dropped
   finish_jobs(edit scene)
   finish_jobs(edit uncancelled)
@@ -175,9 +175,9 @@ test "an earlier ladder that was still running goes on to its own end" {
 test "a cable's ladders are cancelled as one drop, and the needle stays" {
   var scene = Scene(6)
   choose(edit scene, 20, 3)
-  press(edit scene, :drop_cable)
+  press(edit scene, :drop_crossing)
   b = choose(edit scene, 12, 3)
-  press(edit scene, :drop_cable)
+  press(edit scene, :drop_crossing)
   expect counts(scene) == (110, 0)
   cancel(edit scene)
   expect counts(scene) == (52, 0) and tally(scene) == (27_608, 1_296, 200)
@@ -263,7 +263,7 @@ test "a drop can be cancelled after the hook has mended another ladder, but not 
 test "it's too late to cancel once the hook mends one stitch, in any of a cable's ladders" {
   var scene = Scene(6)
   choose(edit scene, 20, 3)
-  press(edit scene, :drop_cable)
+  press(edit scene, :drop_crossing)
   touch(edit scene, 20, 3)
   while scene.swatch.yarn.in_ladders == 1_296 {
     expect scene.can_cancel_drop()
@@ -277,7 +277,7 @@ test "it's too late to cancel once the hook mends one stitch, in any of a cable'
 
 test "a drop that let a mistake be fixed can't be cancelled, until that's crossed back" {
   var scene = Scene(6, has_mistakes: true)
-  for command in [Command.show_wrong, :drop_cable, :recross] { press(edit scene, command) }
+  for command in [Command.show_wrong, :drop_crossing, :recross] { press(edit scene, command) }
   expect scene.swatch.wrong.size == 2 and refuses_to_cancel(scene)
   press(edit scene, :recross)
   cancel(edit scene)
@@ -296,7 +296,7 @@ test "a crossing that an earlier drop freed keeps its new twist, even over the s
   var scene = Scene(6)
   for row in [20, 12] {
     choose(edit scene, row, 3)
-    press(edit scene, :drop_cable)
+    press(edit scene, :drop_crossing)
   }
 
   choose(edit scene, 20, 3)

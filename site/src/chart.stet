@@ -1,5 +1,5 @@
 // A knitting chart, and how to knit one.
-import ./fabric { Cable, Fabric, Face, Lane, Stitch }
+import ./fabric { CrossedStitches, Fabric, Face, Lane, Stitch }
 
 // The yarn in a stitch, in millimetres. One that crosses in a cable needs more to reach.
 const cast_on_length = 32
@@ -137,11 +137,11 @@ pub fn Chart.knit(self) -> Fabric {
   claim result.stitches.size == @rows * @faces.size
   claim every id in 0..result.stitches.size { @names(result.stitches, id) }
 
-  // Each crossing's cable has just the stitches that the chart draws in it.
-  claim result.cables.size == @crossings.size
+  // Each crossing has just the stitches that the chart draws in it.
+  claim result.crossings.size == @crossings.size
   claim every at, crossing in @crossings {
     every id, stitch in result.stitches {
-      result.cables[at].has(id)
+      result.crossings[at].has(id)
         == (stitch.row == crossing.row
           and 0 <= stitch.column - crossing.column < crossing.left + crossing.right)
     }
@@ -164,13 +164,13 @@ pub fn Chart.knit(self) -> Fabric {
     }
   }
 
-  for crossing in @crossings { fabric.add_cable(@cable_of(crossing)) }
+  for crossing in @crossings { fabric.add_crossing(@stitches_of(crossing)) }
   fabric
 }
 
-fn Chart.cable_of(self, crossing: Crossing) -> Cable {
+fn Chart.stitches_of(self, crossing: Crossing) -> CrossedStitches {
   (one, other) = (@id_at(crossing.row, crossing.column), @id_at(crossing.row, crossing.end() - 1))
-  Cable { first: min(one, other), end: max(one, other) + 1 }
+  CrossedStitches { first: min(one, other), end: max(one, other) + 1 }
 }
 
 fn Chart.next_stitch(self, fabric: Fabric, row: Size, column: Size) -> Stitch {

@@ -53,5 +53,5 @@ test "a chart can't be knitted if a crossing is in the cast-on, sticks out or ov
 test "a crossing's stitches are found whichever way its row runs" {
   even = Crossing { row: 2, column: 0, left: 1, right: 2, in_front: :right }
   chart = Chart { ..zigzag, crossings: [zigzag.crossings[0], even] }
-  expect chart.knit().cables.map(cable => cable.ids()) == [[5, 6, 7], [8, 9, 10]]
+  expect chart.knit().crossings.map(crossed => crossed.ids()) == [[5, 6, 7], [8, 9, 10]]
 }

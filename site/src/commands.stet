@@ -15,7 +15,7 @@ pub table Command | label: Str                          | stop_label: Str | key:
   knit_back       | "Knit it back"                      | "Stop knitting" | "k"          | false
   choose          | "Choose the crossing at the cursor" | ""              | "c"          | false
   show_wrong      | "Show me one"                       | ""              | "w"          | false
-  drop_cable      | "Drop this cable"                   | ""              | "l"          | false
+  drop_crossing   | "Drop this cable"                   | ""              | "l"          | false
   recross         | "Cross it again"                    | ""              | "x"          | false
   put_back        | "Put needle back"                   | ""              | "b"          | false
 }
@@ -40,7 +40,8 @@ pub fn Command.is_possible(self, scene: Scene) -> Bool {
     :knit_back => swatch.pulled_count() > 0
     :choose => true
     :show_wrong => not swatch.wrong.is_empty()
-    :drop_cable => scene.needle.chosen is some(crossing) and swatch.count_in(crossing, :knitted) > 0
+    :drop_crossing =>
+      scene.needle.chosen is some(crossing) and swatch.count_in(crossing, :knitted) > 0
     :recross => scene.needle.chosen is some(crossing) and swatch.can_recross(crossing)
     :put_back => scene.needle.chosen is not none
   }
@@ -67,7 +68,7 @@ pub fn Command.run(self, edit scene: Scene, luck: Size, cursor: Size? = none) {
       scene.choose(crossing)
     }
     :show_wrong => scene.choose(repair.highest_wrong(scene.chart, scene.swatch))
-    :drop_cable => scene.drop_cable()
+    :drop_crossing => scene.drop_crossing()
     :recross => scene.recross()
     :put_back => scene.choose(none)
   }

@@ -52,7 +52,7 @@ test "a double tap near the top can be cancelled, by pointer or cursor, and a sl
 }
 
 type TopRow = Int where 26 <= it <= 32
-type DropOrCancel = tap(TopRow, is_left: Bool) | drop_cable | cancel
+type DropOrCancel = tap(TopRow, is_left: Bool) | drop_crossing | cancel
 
 // How many sixtieths of a second pass after a deed.
 type Pause = Int where 0 <= it <= 31
@@ -75,9 +75,9 @@ test "a tap on a rung calls the hook, just if the drop that made it is half a se
         targets = [chart.id_at(row, if is_left { 1 } else { 32 })]
         scene.touch(targets[0])
       }
-      :drop_cable => {
+      :drop_crossing => {
         targets = [3, 4, 5, 6].map(column => chart.id_at(28, column))
-        scene.drop_cable()
+        scene.drop_crossing()
       }
       :cancel => {
         if scene.can_cancel_drop() { ahead.retain(id => not latest.has(id)) }

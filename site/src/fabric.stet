@@ -16,12 +16,12 @@ pub data Stitch {
   lane: Lane = :straight,
 }
 
-// The stitches of one crossing, which lie side by side along the yarn.
-pub data Cable { first: Size, end: Size } where first < end
+// The stitches of one crossing, which lie side by side along the yarn. A cable has many crossings.
+pub data CrossedStitches { first: Size, end: Size } where first < end
 
-pub fn Cable.has(self, id: Size) -> Bool { @first <= id < @end }
+pub fn CrossedStitches.has(self, id: Size) -> Bool { @first <= id < @end }
 
-pub fn Cable.ids(self) -> List<Size> {
+pub fn CrossedStitches.ids(self) -> List<Size> {
   claim every id: Size { result.has(id) == @has(id) }
 
   ids = List.filled_by(@end - @first, at => Size(@first + at))
@@ -30,17 +30,17 @@ pub fn Cable.ids(self) -> List<Size> {
 }
 
 // A stitch is known by its place along the yarn, counting from the first that was cast on. A
-// crossing is known by its place in `cables`, which is also its place in the chart's list.
+// crossing is known by its place in `crossings`, which is also its place in the chart's list.
 pub type Fabric {
   pub readonly stitches: List<Stitch> = [],
   pub readonly above: List<Size?> = [],  // For each stitch, the one that passes through it.
-  pub readonly cables: List<Cable> = [],
+  pub readonly crossings: List<CrossedStitches> = [],
 }
   claim @above.size == @stitches.size
-  claim every cable in @cables { cable.end <= @stitches.size }
+  claim every crossed in @crossings { crossed.end <= @stitches.size }
   // No crossing is in the cast-on.
-  claim every cable in @cables {
-    every id in cable.first..cable.end { @stitches[id].below is not none }
+  claim every crossed in @crossings {
+    every id in crossed.first..crossed.end { @stitches[id].below is not none }
   }
   // A loop passes through an older one, and both ends of that link agree.
   claim every id, stitch in @stitches {
@@ -66,14 +66,16 @@ pub fn Fabric.add(edit self, stitch: Stitch) {
   @above.push(none)
 }
 
-pub fn Fabric.add_cable(edit self, cable: Cable) {
-  require cable.end <= @stitches.size
-  require every id in cable.first..cable.end { @stitches[id].below is not none }
+pub fn Fabric.add_crossing(edit self, crossed: CrossedStitches) {
+  require crossed.end <= @stitches.size
+  require every id in crossed.first..crossed.end { @stitches[id].below is not none }
 
-  @cables.push(cable)
+  @crossings.push(crossed)
 }
 
-pub fn Fabric.crossing_of(self, id: Size) -> Size? { @cables.find_where(cable => cable.has(id)) }
+pub fn Fabric.crossing_of(self, id: Size) -> Size? {
+  @crossings.find_where(crossed => crossed.has(id))
+}
 
 // A stitch's neighbours along the yarn, unless the row turns there.
 pub fn Fabric.previous_in_row(self, id: Size) -> Size? {
@@ -100,7 +102,7 @@ pub spec fn Fabric.cast_on_under(self, id: Int) -> Int {
   }
 }
 
-// Whether links join two stitches, however many cables they go through on the way.
+// Whether links join two stitches, however many crossings they go through on the way.
 pub spec fn Fabric.in_one_wale(self, one: Int, other: Int) -> Bool {
   @cast_on_under(one) == @cast_on_under(other)
 }

@@ -1,7 +1,7 @@
 // What the tests share when they play on a table with no page round it. As in the code, rows and
 // columns both count from 0, so a test's column 1 is the README's column 2.
 import ./commands { Command }
-import ./fabric { Cable, Fabric, Stitch }
+import ./fabric { CrossedStitches, Fabric, Stitch }
 import ./hands { Hands }
 import ./scene { Change, Holds, Scene }
 import ./swatch { Swatch }
@@ -31,7 +31,7 @@ pub fn sampler() -> Fabric {
     fabric.add(Stitch { row, column, length: u8(10 + id), below })
   }
 
-  fabric.add_cable(Cable { first: 6, end: 8 })
+  fabric.add_crossing(CrossedStitches { first: 6, end: 8 })
   fabric
 }
 

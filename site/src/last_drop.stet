@@ -132,9 +132,9 @@ fn LastDrop.has_footing(self, swatch: Swatch, rung: Size) -> Bool {
 fn LastDrop.have_freed_a_twist(self, swatch: Swatch, rungs: [Size]) -> Bool {
   claim if identical(@wrong, swatch.wrong) { not result }
 
-  for crossing, cable in swatch.fabric.cables {
+  for crossing, crossed in swatch.fabric.crossings {
     if swatch.wrong.has(crossing) == @wrong.has(crossing) { continue }
-    for own in cable.first..cable.end {
+    for own in crossed.first..crossed.end {
       if swatch.fabric.wale(own).any(id => id >= own and rungs.has(id)) { return true }
     }
   }

@@ -46,7 +46,7 @@ test "a dropped cable doesn't spread the swatch out of view, however the table i
   var scene = Scene(6)
   lay_out(edit scene, each(true, false))
   choose(edit scene, each(4, 20), each(3, 27))
-  press(edit scene, :drop_cable)
+  press(edit scene, :drop_crossing)
   for id in 0..scene.swatch.attached {
     expect scene.layout.top_left.x + 0.5
       < scene.cloth.place(id).x

@@ -1,7 +1,7 @@
 // Which crossings a swatch gets wrong when it's knitted with mistakes.
 import random
 import ./design { Seed }
-import ./fabric { Cable, Fabric }
+import ./fabric { CrossedStitches, Fabric }
 
 const mistake_count = 3
 
@@ -9,38 +9,38 @@ const mistake_count = 3
 pub fn mistakes_in(fabric: Fabric, seed: Seed) -> List<Size> {
   claim result.size <= 3
   claim every crossing in result {
-    crossing < fabric.cables.size
-      and every id in fabric.cables[crossing].first..fabric.cables[crossing].end {
+    crossing < fabric.crossings.size
+      and every id in fabric.crossings[crossing].first..fabric.crossings[crossing].end {
         fabric.stitches[id].face == :knit
       }
   }
 
   claim every later in 0..result.size {
     every earlier in 0..later {
-      fabric.stitches[fabric.cables[result[earlier]].first].row
-        != fabric.stitches[fabric.cables[result[later]].first].row
+      fabric.stitches[fabric.crossings[result[earlier]].first].row
+        != fabric.stitches[fabric.crossings[result[later]].first].row
     }
   }
 
   // These numbers aren't the ones that chose the design, so one design has many sets of mistakes.
   var rng = random.stream(seed, 1)
-  var crossings = List.filled_by(fabric.cables.size, at => Size(at))
+  var crossings = List.filled_by(fabric.crossings.size, at => Size(at))
   rng.shuffle(edit crossings)
 
   var mistakes = List<Size>()
   for crossing in crossings {
     if mistakes.size == mistake_count { break }
-    cable = fabric.cables[crossing]
+    crossed = fabric.crossings[crossing]
     shares_a_row =
-      mistakes.any(other => row_of(fabric, fabric.cables[other]) == row_of(fabric, cable))
-    if is_all_knits(fabric, cable) and not shares_a_row { mistakes.push(crossing) }
+      mistakes.any(other => row_of(fabric, fabric.crossings[other]) == row_of(fabric, crossed))
+    if is_all_knits(fabric, crossed) and not shares_a_row { mistakes.push(crossing) }
   }
 
   mistakes
 }
 
-fn row_of(fabric: Fabric, cable: Cable) -> Size { fabric.stitches[cable.first].row }
+fn row_of(fabric: Fabric, crossed: CrossedStitches) -> Size { fabric.stitches[crossed.first].row }
 
-fn is_all_knits(fabric: Fabric, cable: Cable) -> Bool {
-  fabric.stitches[cable.first..cable.end].all(stitch => stitch.face == :knit)
+fn is_all_knits(fabric: Fabric, crossed: CrossedStitches) -> Bool {
+  fabric.stitches[crossed.first..crossed.end].all(stitch => stitch.face == :knit)
 }

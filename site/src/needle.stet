@@ -67,9 +67,9 @@ fn Outline.foot(self) -> Vector { @middle + Vector { y: @reach.y } }
 
 // A crossing shows between its own stitches and the loops that they go through.
 pub fn outline_of(fabric: Fabric, cloth: Cloth, crossing: Size) -> Outline {
-  cable = fabric.cables[crossing]
-  var low = cloth.place(cable.first), high = cloth.place(cable.first)
-  for id in cable.ids().flat_map(own => [own, fabric.stitches[own].below else own]) {
+  crossed = fabric.crossings[crossing]
+  var low = cloth.place(crossed.first), high = cloth.place(crossed.first)
+  for id in crossed.ids().flat_map(own => [own, fabric.stitches[own].below else own]) {
     place = cloth.place(id)
     low = Vector { x: min(low.x, place.x), y: min(low.y, place.y) }
     high = Vector { x: max(high.x, place.x), y: max(high.y, place.y) }
@@ -81,8 +81,8 @@ pub fn outline_of(fabric: Fabric, cloth: Cloth, crossing: Size) -> Outline {
 // The crossing that the needle would choose if it were let go here.
 pub fn crossing_near(swatch: Swatch, cloth: Cloth, place: Vector) -> Size? {
   var found: Size? = none, best = choosing_reach
-  for crossing, cable in swatch.fabric.cables {
-    for id in cable.first..min(cable.end, swatch.attached) {
+  for crossing, crossed in swatch.fabric.crossings {
+    for id in crossed.first..min(crossed.end, swatch.attached) {
       distance = cloth.place(id).distance_to(place)
       if distance < best { (found, best) = (crossing, distance) }
     }

@@ -13,9 +13,9 @@ import ./swatch { State }
 
 test "the needle finds a crossing from its middle, and from each of its stitches" (seed: Seed) {
   scene = Scene(seed)
-  for crossing, cable in scene.swatch.fabric.cables {
+  for crossing, crossed in scene.swatch.fabric.crossings {
     middle = outline_of(scene.swatch.fabric, scene.cloth, crossing).middle
-    for place in [middle] + cable.ids().map(id => scene.cloth.place(id)) {
+    for place in [middle] + crossed.ids().map(id => scene.cloth.place(id)) {
       expect crossing_near(scene.swatch, scene.cloth, place) == crossing
     }
   }
@@ -98,7 +98,7 @@ test "a cursor that's on no crossing leaves the needle where it is, and it can b
   Command.choose.run(edit scene, 0)
   expect scene.needle.chosen == a
   press(edit scene, :put_back)
-  expect [Command.put_back, :drop_cable, :recross].all(command => not command.is_possible(scene))
+  expect [Command.put_back, :drop_crossing, :recross].all(command => not command.is_possible(scene))
 }
 
 // --- On the page ---

@@ -13,7 +13,7 @@ pub fn in_front(chart: Chart, swatch: Swatch, crossing: Size) -> Side {
 
 // Of the highest wrong crossings, this is the one furthest left.
 pub fn highest_wrong(chart: Chart, swatch: Swatch) -> Size? {
-  require chart.crossings.size == swatch.fabric.cables.size
+  require chart.crossings.size == swatch.fabric.crossings.size
   claim (result is none) == swatch.wrong.is_empty()
   claim if result is some(found) {
     best = chart.crossings[found]
@@ -37,13 +37,13 @@ pub fn highest_wrong(chart: Chart, swatch: Swatch) -> Size? {
 
 // Whether a stitch is one of a crossing's own, or is linked above one.
 pub spec fn hangs_on(swatch: Swatch, id: Int, crossing: Size) -> Bool {
-  cable = swatch.fabric.cables[crossing]
-  any own in cable.first..cable.end { is_at_or_over(swatch, id, own) }
+  crossed = swatch.fabric.crossings[crossing]
+  any own in crossed.first..crossed.end { is_at_or_over(swatch, id, own) }
 }
 
 // The stitches that must drop to free all these crossings. One that's over two is there once.
 pub fn in_the_way(swatch: Swatch, crossings: [Size]) -> Set<Size> {
-  require every crossing in crossings { crossing < swatch.fabric.cables.size }
+  require every crossing in crossings { crossing < swatch.fabric.crossings.size }
   claim every id in result { id < swatch.states.size }
   claim every id, state in swatch.states {
     result.has(id)
@@ -64,18 +64,19 @@ pub fn in_the_way(swatch: Swatch, crossings: [Size]) -> Set<Size> {
 }
 
 fn knitted_over(swatch: Swatch, crossing: Size) -> Set<Size> {
-  require crossing < swatch.fabric.cables.size
+  require crossing < swatch.fabric.crossings.size
   claim every id in result { id < swatch.states.size }
   claim every id, state in swatch.states {
     result.has(id) == (state == :knitted and hangs_on(swatch, id, crossing))
   }
 
-  cable = swatch.fabric.cables[crossing]
+  crossed = swatch.fabric.crossings[crossing]
   var found = Set<Size>()
-  for own in cable.first..cable.end {
+  for own in crossed.first..crossed.end {
     invariant every id, state in swatch.states {
       found.has(id)
-        == (state == :knitted and any done in cable.first..own { is_at_or_over(swatch, id, done) })
+        == (state == :knitted
+          and any done in crossed.first..own { is_at_or_over(swatch, id, done) })
     }
 
     found.extend(swatch.fabric.wale(own).filter(id => id >= own and swatch.is_knitted(id)))
@@ -87,13 +88,13 @@ fn knitted_over(swatch: Swatch, crossing: Size) -> Set<Size> {
 // There's no short cut. While a stitch that hangs on a crossing is knitted, so is one of the
 // crossing's own, and its twist can't change.
 pub proof fn all_in_the_way_must_go(swatch: Swatch, crossing: Size, id: Size) {
-  require crossing < swatch.fabric.cables.size and id < swatch.states.size
+  require crossing < swatch.fabric.crossings.size and id < swatch.states.size
   require swatch.states[id] == :knitted and hangs_on(swatch, id, crossing)
 
-  spec cable = swatch.fabric.cables[crossing]
-  claim any own in cable.first..cable.end { swatch.states[own] == :knitted }
+  spec crossed = swatch.fabric.crossings[crossing]
+  claim any own in crossed.first..crossed.end { swatch.states[own] == :knitted }
 
-  prove every own in cable.first..cable.end {
+  prove every own in crossed.first..crossed.end {
     if is_at_or_over(swatch, id, own) { swatch.states[own] == :knitted }
   } by {
     if is_at_or_over(swatch, id, own) { ladder.knitted_all_the_way_down(swatch, own, id) }

@@ -28,7 +28,7 @@ test "a right crossing is made wrong, and ripping back to its last stitch cures 
   a = choose(edit scene, 20, 3)
   expect in_front(scene.chart, scene.swatch, a) == :left
   expect in_the_way(scene.swatch, [a]).size == 52 and refuses_to_recross(scene)
-  press(edit scene, :drop_cable)
+  press(edit scene, :drop_crossing)
   expect [4, 5, 6, 7, 8, 9].map(column => scene.swatch.is_knitted(scene.chart.id_at(32, column)))
     == [true, false, false, false, false, true]
   expect tally(scene) == (27_608, 1_296, 200) and counts(scene) == (52, 0)
@@ -56,12 +56,12 @@ test "a right crossing is made wrong, and ripping back to its last stitch cures 
 test "two crossings that share some ladders count those once, and each has its own twist" {
   var scene = Scene(6)
   choose(edit scene, 12, 3)
-  press(edit scene, :drop_cable)
+  press(edit scene, :drop_crossing)
   expect tally(scene) == (26_804, 2_100, 200) and counts(scene) == (84, 0)
   a = choose(edit scene, 20, 6)
   expect scene.swatch.count_in(a, :dropped) == 2 and scene.swatch.count_in(a, :knitted) == 2
   expect refuses_to_recross(scene) and in_the_way(scene.swatch, [a]).size == 26
-  press(edit scene, :drop_cable)
+  press(edit scene, :drop_crossing)
   expect tally(scene) == (26_156, 2_748, 200) and counts(scene) == (110, 0)
   press(edit scene, :recross)
   b = choose(edit scene, 12, 3)
@@ -82,7 +82,7 @@ test "pulling out a rung adds nothing to the count, and a new twist is knitted b
   press(edit scene, :pull_row, times: 5)
   a = choose(edit scene, 20, 3)
   expect counts(scene) == (170, 0) and in_the_way(scene.swatch, [a]).size == 32
-  press(edit scene, :drop_cable)
+  press(edit scene, :drop_crossing)
   expect counts(scene) == (202, 0)
   press(edit scene, :pull_row)
   expect counts(scene) == (232, 0)
@@ -94,11 +94,11 @@ test "pulling out a rung adds nothing to the count, and a new twist is knitted b
 test "a purl can be crossed in front of two knits, and back again" {
   var scene = Scene(6)
   choose(edit scene, 25, 11)
-  press(edit scene, :drop_cable)
+  press(edit scene, :drop_crossing)
   expect tally(scene) == (28_276, 628, 200) and counts(scene) == (24, 0)
   for command in [Command.recross, :mend] { press(edit scene, command) }
   expect counts(scene) == (24, 1) and scene.shape.layers[3].has(scene.chart.id_at(25, 11))
-  for command in [Command.drop_cable, :recross, :mend] { press(edit scene, command) }
+  for command in [Command.drop_crossing, :recross, :mend] { press(edit scene, command) }
   expect counts(scene) == (48, 0) and scene.shape == Scene(6).shape
 }
 
@@ -163,7 +163,7 @@ test "fixing the three mistakes from the top down finishes, with the fewest undo
   expect counts(scene) == (0, 3) and tally(scene) == tally(Scene(seed))
   expect scene.swatch.fabric == Scene(seed).swatch.fabric and not Scene(seed).is_finished()
   for _ in 0..3 {
-    for command in [Command.show_wrong, :drop_cable, :recross] {
+    for command in [Command.show_wrong, :drop_crossing, :recross] {
       press_while_unfinished(edit scene, command)
     }
   }
@@ -187,7 +187,7 @@ type Move = drop(crossing: u8) | recross(crossing: u8) | mend | pull(stitches: u
 type Moves = List<Move> where it.size <= 12
 
 fn drop_all_over(edit swatch: Swatch, crossing: Size) {
-  for id in swatch.fabric.cables[crossing].ids() {
+  for id in swatch.fabric.crossings[crossing].ids() {
     while ladder.run_toward(edit swatch, id) is not none {}
   }
 }
@@ -200,8 +200,8 @@ test "however the mistakes come to be fixed, no fewer than the fewest are undone
   var swatch = scene.swatch
   for move in moves {
     match move {
-      :drop(luck) => drop_all_over(edit swatch, Int(luck) % swatch.fabric.cables.size)
-      :recross(luck) => _ = swatch.recross(Int(luck) % swatch.fabric.cables.size)
+      :drop(luck) => drop_all_over(edit swatch, Int(luck) % swatch.fabric.crossings.size)
+      :recross(luck) => _ = swatch.recross(Int(luck) % swatch.fabric.crossings.size)
       :mend => for id in 0..swatch.attached { _ = swatch.hook(id) }
       :pull(stitches) => for _ in 0..Int(stitches) * 4 { _ = swatch.pull() }
       :knit_back => while swatch.knit_back() is not none {}

@@ -77,7 +77,7 @@ pub type Scene {
   claim identical(@chart, Design(@seed).chart())
   // The shape that's painted has the twists that the swatch has now.
   claim identical(@shape, Shape(@swatch.fabric, wrong: @swatch.wrong))
-  claim if @needle.chosen is some(crossing) { crossing < @swatch.fabric.cables.size }
+  claim if @needle.chosen is some(crossing) { crossing < @swatch.fabric.crossings.size }
 
 pub fn Scene.new(seed: Seed, has_mistakes: Bool = false) -> Scene {
   claim result.swatch.undone == 0 and result.swatch.states.all(state => state == :knitted)
@@ -272,18 +272,18 @@ pub fn Scene.mend_all(edit self) {
 
 // Moves the needle to a crossing, or with none puts it back.
 pub fn Scene.choose(edit self, crossing: Size?) {
-  require if crossing is some(it) { it < @swatch.fabric.cables.size }
+  require if crossing is some(it) { it < @swatch.fabric.crossings.size }
   claim @needle.chosen == crossing and identical(self, Scene { ..old self, needle: @needle })
 
   @needle.choose(crossing)
 }
 
-// Drops each knitted stitch of the chosen crossing.
-pub fn Scene.drop_cable(edit self) {
+// "Drop this cable" drops each knitted stitch of the chosen crossing.
+pub fn Scene.drop_crossing(edit self) {
   claim identical(@swatch, old @swatch)
   claim every other in 0..@swatch.states.size {
     is_in_the_way = old @needle.chosen is some(crossing)
-      and any id in @swatch.fabric.cables[crossing].first..@swatch.fabric.cables[crossing].end {
+      and any id in @swatch.fabric.crossings[crossing].first..@swatch.fabric.crossings[crossing].end {
         @swatch.states[id] == :knitted and is_at_or_over(@swatch, other, id)
       }
 
@@ -292,13 +292,13 @@ pub fn Scene.drop_cable(edit self) {
 
   claim if old @runs.is_empty() and not @runs.is_empty() { @has_only_dropped(old @swatch) }
 
-  cable = @swatch.fabric.cables[@needle.chosen else return]
-  prove every id in cable.first..cable.end {
+  crossed = @swatch.fabric.crossings[@needle.chosen else return]
+  prove every id in crossed.first..crossed.end {
     if @swatch.is_knitted(id) { can_drop_to(@swatch, id) }
   }
 
   // So if this turns out to be no drop, they were all going to drop anyway.
-  prove every id in cable.first..cable.end {
+  prove every id in crossed.first..crossed.end {
     if @swatch.is_knitted(id) and not @has_stitch_to_drop(id) {
       every other in 0..@swatch.states.size {
         if is_at_or_over(@swatch, other, id) { @is_doomed(other) }
@@ -306,13 +306,13 @@ pub fn Scene.drop_cable(edit self) {
     }
   }
 
-  @drop(cable.ids().filter(id => @swatch.is_knitted(id)))
+  @drop(crossed.ids().filter(id => @swatch.is_knitted(id)))
 }
 
 // Swaps which of the chosen crossing's groups is in front, if it's open.
 pub fn Scene.recross(edit self) {
   claim is_same_knitting(old @swatch, @swatch) and @swatch.states == old @swatch.states
-  claim every crossing in 0..@swatch.fabric.cables.size {
+  claim every crossing in 0..@swatch.fabric.crossings.size {
     (@swatch.wrong.has(crossing) != (old @swatch).wrong.has(crossing))
       == (old @needle.chosen == crossing and is_open(old @swatch, crossing))
   }

@@ -17,7 +17,7 @@ pub type Step =
   | take_hook(Finger)
   | take_ring(Finger)
   | take_needle(Finger)
-  | drop_cable(luck: u8)
+  | drop_crossing(luck: u8)
   | recross
   | cancel_drop
   | run(Command, luck: u16)
@@ -43,10 +43,10 @@ pub fn take_step(edit scene: Scene, edit hands: Hands, step: Step) {
     :take_ring(finger) => hands.press(scene, finger, scene.loose_end.ring)
     :take_needle(finger) => hands.press(scene, finger, scene.needle.place)
     // The top crossings come free within a step or two, so later steps can cross them again.
-    :drop_cable(luck) => {
-      cables = scene.swatch.fabric.cables.sorted_by(cable => -cable.first)
-      scene.choose(scene.swatch.fabric.cables.find(cables[Int(luck) % 6]))
-      scene.drop_cable()
+    :drop_crossing(luck) => {
+      from_top = scene.swatch.fabric.crossings.sorted_by(crossed => -crossed.first)
+      scene.choose(scene.swatch.fabric.crossings.find(from_top[Int(luck) % 6]))
+      scene.drop_crossing()
     }
     :recross => Command.recross.run(edit scene, 0)
     :cancel_drop => Command.cancel_drop.run(edit scene, 0)

@@ -31,16 +31,16 @@ test "whichever crossings are wrong, each one's front group is higher and is pai
 ) {
   fabric = Design(seed).chart().knit()
   var rng = random.new(luck), wrong = Set<Size>()
-  for crossing in 0..fabric.cables.size {
+  for crossing in 0..fabric.crossings.size {
     if rng.chance(0.5) { wrong.add(crossing) }
   }
 
   shape = Shape(fabric, wrong: wrong)
   expect shape.spots.map(spot => spot.place) == Shape(fabric).spots.map(spot => spot.place)
-  for crossing, cable in fabric.cables {
+  for crossing, crossed in fabric.crossings {
     on_top: Lane = if wrong.has(crossing) { :under } else { :over }
-    for front in cable.ids().filter(id => fabric.stitches[id].lane == on_top) {
-      for back in cable.ids().filter(id => fabric.stitches[id].lane != on_top) {
+    for front in crossed.ids().filter(id => fabric.stitches[id].lane == on_top) {
+      for back in crossed.ids().filter(id => fabric.stitches[id].lane != on_top) {
         expect shape.spots[front].height > shape.spots[back].height
         expect layer_with(shape, front) > layer_with(shape, back)
       }

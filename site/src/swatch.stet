@@ -38,7 +38,7 @@ pub type Swatch {
   claim @yarn.knitted + @yarn.in_ladders + @yarn.in_heap == whole_length(@fabric)
   // A crossing that's been pulled right out has no twist of its own.
   claim every crossing in @wrong {
-    crossing < @fabric.cables.size and @fabric.cables[crossing].first < @attached
+    crossing < @fabric.crossings.size and @fabric.crossings[crossing].first < @attached
   }
 
 spec fn length_in(fabric: Fabric, states: [State], state: State) -> Int {
@@ -78,8 +78,8 @@ pub spec fn is_only_laddered(before: Swatch, after: Swatch) -> Bool {
 
 // Whether each crossing has the twist that it had, but for those that are now pulled right out.
 pub spec fn keeps_twists(before: Swatch, after: Swatch) -> Bool {
-  every crossing, cable in after.fabric.cables {
-    after.wrong.has(crossing) == (before.wrong.has(crossing) and cable.first < after.attached)
+  every crossing, crossed in after.fabric.crossings {
+    after.wrong.has(crossing) == (before.wrong.has(crossing) and crossed.first < after.attached)
   }
 }
 
@@ -98,7 +98,7 @@ spec fn has_loop_through(swatch: Swatch, id: Size) -> Bool {
 
 // `mistakes` are the crossings to knit with the wrong group in front.
 pub fn Swatch.new(take fabric: Fabric, mistakes: [Size] = []) -> Swatch {
-  require every crossing in mistakes { crossing < fabric.cables.size }
+  require every crossing in mistakes { crossing < fabric.crossings.size }
   claim identical(result.fabric, fabric) and result.states.all(state => state == :knitted)
   claim every crossing: Size { result.wrong.has(crossing) == mistakes.has(crossing) }
   claim result.undone == 0
@@ -218,7 +218,7 @@ pub fn Swatch.pull(edit self) -> Size? {
   @yarn.in_heap += length
   @states[id] = :pulled
   @attached = id
-  @wrong.retain(crossing => @fabric.cables[crossing].first < id)
+  @wrong.retain(crossing => @fabric.crossings[crossing].first < id)
   id
 }
 
@@ -253,8 +253,8 @@ pub fn Swatch.knit_back(edit self) -> Size? {
 
 // How many of a crossing's stitches are in this state.
 pub fn Swatch.count_in(self, crossing: Size, state: State) -> Size {
-  cable = @fabric.cables[crossing]
-  @states[cable.first..cable.end].count(other => other == state)
+  crossed = @fabric.crossings[crossing]
+  @states[crossed.first..crossed.end].count(other => other == state)
 }
 
 pub fn Swatch.can_recross(self, crossing: Size) -> Bool {
@@ -263,14 +263,14 @@ pub fn Swatch.can_recross(self, crossing: Size) -> Bool {
 
 // Whether none of a crossing's stitches is knitted, and at least one is a rung.
 pub spec fn is_open(swatch: Swatch, crossing: Size) -> Bool {
-  cable = swatch.fabric.cables[crossing]
-  (every id in cable.first..cable.end { swatch.states[id] != :knitted })
-    and any id in cable.first..cable.end { swatch.states[id] == :dropped }
+  crossed = swatch.fabric.crossings[crossing]
+  (every id in crossed.first..crossed.end { swatch.states[id] != :knitted })
+    and any id in crossed.first..crossed.end { swatch.states[id] == :dropped }
 }
 
 // Swaps which of a crossing's groups is in front. Returns false unless the crossing is open.
 pub fn Swatch.recross(edit self, crossing: Size) -> Bool {
-  require crossing < @fabric.cables.size
+  require crossing < @fabric.crossings.size
   claim result == is_open(old self, crossing)
   claim identical(self, Swatch { ..old self, wrong: @wrong })
   claim every other: Size {

@@ -9,7 +9,7 @@ pub view Workbench() {
   <section class="workbench" aria-label="Fixing cables">
     <p role="status" aria-busy={play.scene.is_busy()}>{about_needle(play.scene)}</p>
     <div class="actions">
-      <Action command={:drop_cable}><Icon name={icons.chevrons_down}/></Action>
+      <Action command={:drop_crossing}><Icon name={icons.chevrons_down}/></Action>
       <Action command={:recross}><Icon name={icons.arrow_left_right}/></Action>
       <Action command={:show_wrong}><Icon name={icons.search}/></Action>
       <Action command={:put_back}><Icon name={icons.undo_2}/></Action>
