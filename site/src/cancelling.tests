@@ -12,7 +12,7 @@ import ./page_helpers {
   needle_message, open_on_phone, open_table, whole_figures,
 }
 import ./repair
-import ./scene { Holds, Scene, ShortSession, stop_all_but_ladders, take_step }
+import ./scene { Handling, Scene, ShortSession, stop_all_but_ladders, take_step }
 import ./vector { Vector }
 
 fn cancel(edit scene: Scene) {
@@ -45,10 +45,10 @@ test "a tap is cancelled at once, and the wool closes up again" {
 test "cancelling stops a running ladder, and passes over a tap that had nothing to drop" {
   var scene = Scene(6)
   touch(edit scene, 1, 1)
-  scene.advance(0.5, Holds {})
+  scene.advance(0.5, Handling {})
   expect 0 < scene.swatch.undone < 32
   cancel(edit scene)
-  scene.advance(3.0, Holds {})
+  scene.advance(3.0, Handling {})
   expect counts(scene) == (0, 0) and tally(scene) == whole_tally
   touch_and_settle(edit scene, 1, 1)
   expect counts(scene) == (32, 0)
@@ -61,12 +61,12 @@ test "a second tap in the way of a running ladder, or on its cast-on, is no new 
   var scene = Scene(6)
   for row in [1, each(0, 1, 10)] {
     touch(edit scene, row, 1)
-    scene.advance(0.3, Holds {})
+    scene.advance(0.3, Handling {})
   }
 
-  scene.advance(each(0.0, 2.0), Holds {})
+  scene.advance(each(0.0, 2.0), Handling {})
   cancel(edit scene)
-  scene.advance(2.0, Holds {})
+  scene.advance(2.0, Handling {})
   expect scene.swatch == Scene(6).swatch
 }
 
@@ -83,7 +83,7 @@ test "whatever went before, a drop that's cancelled straight away might never ha
   var scene = Scene(seed, has_mistakes: true), hands = Hands()
   for step in steps {
     take_step(edit scene, edit hands, step)
-    scene.advance(0.3, hands.holds(scene.layout))
+    scene.advance(0.3, hands.handling(scene.layout))
   }
 
   stop_all_but_ladders(edit scene)
@@ -96,7 +96,7 @@ test "whatever went before, a drop that's cancelled straight away might never ha
 
   // With no stitch of its own to drop, it wasn't a drop.
   if uncancelled.swatch == scene.swatch { return }
-  dropped.advance(0.1 * F64(delay), Holds {})
+  dropped.advance(0.1 * F64(delay), Handling {})
   dropped.cancel_drop()
   finish_jobs(edit dropped)
   expect dropped.swatch == scene.swatch
@@ -163,11 +163,11 @@ test "cancelling leaves an earlier drop's rungs, which stay counted" {
 test "an earlier ladder that was still running goes on to its own end" {
   var scene = Scene(6)
   touch(edit scene, 16, 1)
-  scene.advance(0.2, Holds {})
+  scene.advance(0.2, Handling {})
   touch(edit scene, 4, each(1, 32))
-  scene.advance(each(0.0, 0.2, 0.8, 2.0), Holds {})
+  scene.advance(each(0.0, 0.2, 0.8, 2.0), Handling {})
   cancel(edit scene)
-  scene.advance(2.0, Holds {})
+  scene.advance(2.0, Handling {})
   expect counts(scene) == (17, 0)
   expect ladder.lowest_rungs(scene.swatch) == [scene.chart.id_at(16, 1)]
 }
@@ -267,7 +267,7 @@ test "it's too late to cancel once the hook mends one stitch, in any of a cable'
   touch(edit scene, 20, 3)
   while scene.swatch.yarn.in_ladders == 1_296 {
     expect scene.can_cancel_drop()
-    scene.advance(0.01, Holds {})
+    scene.advance(0.01, Handling {})
   }
 
   expect refuses_to_cancel(scene)
@@ -324,7 +324,7 @@ test "the stretch carries on after a cancel, and runs another ladder" {
   touch_and_settle(edit scene, 1, 1)
   expect counts(scene) == (41, 0)
   scene.stretch()
-  scene.advance(0.5, Holds {})
+  scene.advance(0.5, Handling {})
   cancel(edit scene)
   settle(edit scene)
   expect counts(scene) == (32, 0) and tally(scene) == (28_072, 832, 200)
@@ -335,16 +335,16 @@ test "the stretch carries on after a cancel, and runs another ladder" {
 
 // Tries to cancel in each frame of a stretch. Returns whether each try was accepted, with the count
 // three seconds later.
-fn endings_of_cancels(take scene: Scene, holds: Holds) -> Set<(Bool, Int)> {
+fn endings_of_cancels(take scene: Scene, handling: Handling) -> Set<(Bool, Int)> {
   var endings = Set<(Bool, Int)>()
   for _ in 0..75 {
     var tried = copy scene
     is_accepted = tried.can_cancel_drop()
     tried.cancel_drop()
-    tried.advance(3.0, holds)
+    tried.advance(3.0, handling)
     expect (tried.swatch == Scene(6).swatch) == is_accepted and not tried.is_busy()
     endings.add((is_accepted, tried.swatch.undone))
-    scene.advance(1.0 / 60.0, holds)
+    scene.advance(1.0 / 60.0, handling)
   }
 
   endings
@@ -356,7 +356,7 @@ test "a ladder to the cast-on stays cancelled, at any moment of a stretch" {
   touch_and_settle(edit scene, 1, 1)
   expect counts(scene) == (32, 0)
   scene.stretch()
-  expect endings_of_cancels(scene, Holds {}) == Set.of([(true, 0)])
+  expect endings_of_cancels(scene, Handling {}) == Set.of([(true, 0)])
 }
 
 test "a ladder to the cast-on stays cancelled while a hand stretches the wool by its foot" {
@@ -366,7 +366,7 @@ test "a ladder to the cast-on stays cancelled while a hand stretches the wool by
   place = place_of(scene, 2, 0)
   hands.press(scene, 1, place)
   hands.move(1, place - Vector { x: 4.0 })
-  expect endings_of_cancels(scene, hands.holds(scene.layout)) == Set.of([(true, 0)])
+  expect endings_of_cancels(scene, hands.handling(scene.layout)) == Set.of([(true, 0)])
 }
 
 test "a ladder to the cast-on stays cancelled straight after a tap on the cast-on under it" {
@@ -384,7 +384,7 @@ test "a shorter ladder is either cancelled for good, or has been run further and
   touch_and_settle(edit scene, 24, 1)
   expect counts(scene) == (9, 0)
   scene.stretch()
-  expect endings_of_cancels(scene, Holds {}) == Set.of([(true, 0), (false, 32)])
+  expect endings_of_cancels(scene, Handling {}) == Set.of([(true, 0), (false, 32)])
 }
 
 test "a drop that's cancelled during a stretch doesn't run again" with test_tabs {

@@ -5,7 +5,7 @@ import ./page_helpers {
   at_stitch, caption_on, celebration, click_at, color_at, on_hook, on_needle, open_table,
   past_left_edge, point_at,
 }
-import ./scene { Holds }
+import ./scene { Handling }
 
 test "a stitch's caption counts what would drop" {
   var swatch = Swatch(sampler())
@@ -42,10 +42,10 @@ test "the caption suggests a stretch just when one would make a ladder run" (
   var scene = Scene(seed)
   chart = Design(seed).chart()
   for (row, column) in ladders { scene.touch(chart.id_at(row, Int(column) % chart.width())) }
-  scene.advance(2.0, Holds {})
+  scene.advance(2.0, Handling {})
   is_suggested = caption(scene, none).contains("Stretch a ladder")
   scene.stretch()
-  expect is_suggested == scene.advance(1.5, Holds {}).any(change => change.kind == :dropped)
+  expect is_suggested == scene.advance(1.5, Handling {}).any(change => change.kind == :dropped)
 }
 
 test "the needle's message says what's in the way of crossing again" {
@@ -64,7 +64,7 @@ test "the needle's message says what's in the way of crossing again" {
     (20 * 34 + 3, "It’s pulled right out. With no rung to cross, it will come back as charted."),
   ] {
     scene.wind(:out(left))
-    while scene.is_moving() { scene.advance(1.0, Holds {}) }
+    while scene.is_moving() { scene.advance(1.0, Handling {}) }
     expect about_needle(scene) == "Row 20, left group in front. {message}"
   }
 }

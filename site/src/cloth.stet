@@ -40,14 +40,15 @@ data Node { offset: Vector = Vector {}, speed: Vector = Vector {}, looseness: F6
 // A hand that holds the stitches round `id`, and has moved them by `offset`.
 pub data Grip { id: Size, offset: Vector }
 
-// A grip's pull on one stitch.
-data Hold { id: Size, stiffness: F64 }
+// What draws one stitch along with a grip.
+data GripSpring { id: Size, stiffness: F64 }
 
 pub type Cloth {
   rests: List<Vector>,
   nodes: List<Node>,
   springs: List<Spring>,
-  holds: Map<Size, List<Hold>> = Map(),  // For each stitch that has been gripped, to save a search.
+  // For each stitch that has been gripped, to save a search.
+  grip_springs: Map<Size, List<GripSpring>> = Map(),
 }
 
 pub fn Cloth.new(fabric: Fabric, shape: Shape) -> Cloth {
@@ -139,23 +140,23 @@ fn is_joined(spring: Spring, swatch: Swatch) -> Bool {
 }
 
 fn Cloth.pull(edit self, grip: Grip) {
-  if not @holds.has(grip.id) { @holds[grip.id] = @holds_around(grip.id) }
-  for hold in @holds[grip.id] {
-    edit node = @nodes[hold.id]
-    node.speed += ((grip.offset - node.offset) * hold.stiffness - node.speed * 8.0) * tick_seconds
+  if not @grip_springs.has(grip.id) { @grip_springs[grip.id] = @grip_springs_around(grip.id) }
+  for spring in @grip_springs[grip.id] {
+    edit node = @nodes[spring.id]
+    node.speed += ((grip.offset - node.offset) * spring.stiffness - node.speed * 8.0) * tick_seconds
   }
 }
 
-fn Cloth.holds_around(self, gripped: Size) -> List<Hold> {
-  var holds = List<Hold>()
+fn Cloth.grip_springs_around(self, gripped: Size) -> List<GripSpring> {
+  var springs = List<GripSpring>()
   for id, rest in @rests {
     nearness = eased(1.0 - rest.distance_to(@rests[gripped]) / grip_radius)
     if nearness > 0.0 {
-      holds.push(Hold { id, stiffness: grip_stiffness * nearness })
+      springs.push(GripSpring { id, stiffness: grip_stiffness * nearness })
     }
   }
 
-  holds
+  springs
 }
 
 // The spring's pull on its `from` end.

@@ -1,4 +1,4 @@
-import ./scene { Holds }
+import ./scene { Handling }
 
 // How many frames pass between one press and the next.
 type Gap = Int where 1 <= it <= 40
@@ -19,8 +19,8 @@ test "asking again, however soon, never sets a job back" (gap: Gap) {
     command.run(edit once, 0)
     for frame in 0..66 {
       if frame % gap == 0 { command.run(edit often, 0) }
-      once.advance(1.0 / 60.0, Holds {})
-      often.advance(1.0 / 60.0, Holds {})
+      once.advance(1.0 / 60.0, Handling {})
+      often.advance(1.0 / 60.0, Handling {})
       expect progress(command, often) >= progress(command, once)
     }
 

@@ -4,7 +4,7 @@ import ./hands { Hands }
 import ./helpers { place_of, run_for, tally, tap, whole_tally }
 import ./ladder
 import ./page_helpers { at_stitch, click_at, counts_on, figures, open_table, point_at }
-import ./scene { Holds, Scene }
+import ./scene { Handling, Scene }
 
 test "a double tap near the top is one drop, and a later tap calls the hook" {
   var scene = Scene(6)
@@ -91,7 +91,7 @@ test "a tap on a rung calls the hook, just if the drop that made it is half a se
     ahead.extend(own)
 
     now += pause
-    for change in scene.advance(F64(pause) / 60.0, Holds {}) {
+    for change in scene.advance(F64(pause) / 60.0, Handling {}) {
       wale = scene.swatch.fabric.wale(change.id)
       ahead.retain(id => if change.kind == :hooked { not wale.has(id) } else { id != change.id })
     }

@@ -10,7 +10,7 @@ import ./page_helpers {
   at_stitch, caption_on, click_at, counts_on, figures, has_gap_at, has_wool_at, open_table,
   point_at, whole_figures,
 }
-import ./scene { Holds, Scene }
+import ./scene { Handling, Scene }
 import ./vector { Vector }
 
 // --- The ladder that a tap starts ---
@@ -35,7 +35,7 @@ test "touching any stitch drops just the loops that hang on it, and touching a r
   expect dropped.map(it => it.id) == rungs.reversed() and dropped.all(it => it.kind == :dropped)
 
   // A short ladder has run out before a tap on it can call the hook.
-  expect scene.advance(0.5, Holds {}).is_empty()
+  expect scene.advance(0.5, Handling {}).is_empty()
   scene.touch(rungs[Int(luck) % rungs.size])
   hooked = finish_jobs(edit scene, most_seconds: 4)
   expect hooked.map(it => it.id) == rungs and hooked.all(it => it.kind == :hooked)
@@ -107,7 +107,7 @@ test "a tap on the cast-on under a whole ladder doesn't make the hook skip that 
   for column in [1, 32] { touch_and_settle(edit scene, 1, column) }
   expect counts(scene) == (64, 0)
   scene.mend_all()
-  scene.advance(0.5, Holds {})
+  scene.advance(0.5, Handling {})
   touch(edit scene, 0, 32)
   settle(edit scene)
   expect counts(scene) == (64, 0) and tally(scene) == whole_tally
@@ -117,7 +117,7 @@ test "a tap in the way of a running ladder doesn't make the hook skip that ladde
   var scene = Scene(6)
   touch_and_settle(edit scene, 1, 1)
   touch(edit scene, 1, 32)
-  scene.advance(0.2, Holds {})
+  scene.advance(0.2, Handling {})
   scene.mend_all()
   touch(edit scene, each(0, 1, 10), 32)
   settle(edit scene)

@@ -6,7 +6,7 @@ import ./design { Seed }
 import ./hands { Hands }
 import ./helpers { settle, touch }
 import ./page_helpers { at_stitch, click_at, figures, open_table }
-import ./scene { Change, Frames, Holds, Scene, ShortSession, Step, take_step, without_clock }
+import ./scene { Change, Frames, Handling, Scene, ShortSession, Step, take_step, without_clock }
 import ./vector { Vector }
 
 // Gives each step 0.3 s, in frames of these lengths, and then lets go. Returns all that happened.
@@ -18,11 +18,11 @@ fn play_session(seed: Seed, steps: [Step], frames: [F64]) -> (List<Change>, Scen
   for step in steps {
     take_step(edit scene, edit hands, step)
     for seconds in frames {
-      changes.append(scene.advance(seconds, hands.holds(scene.layout)))
+      changes.append(scene.advance(seconds, hands.handling(scene.layout)))
     }
   }
 
-  for seconds in frames { changes.append(scene.advance(seconds, Holds {})) }
+  for seconds in frames { changes.append(scene.advance(seconds, Handling {})) }
   (changes, without_clock(scene))
 }
 
@@ -67,14 +67,14 @@ test "a table at rest is left just as it is, however many more frames come" {
   Command.drop.run(edit scene, 0)
   settle(edit scene)
   at_rest = without_clock(scene)
-  scene.advance(0.1, Holds {})
+  scene.advance(0.1, Handling {})
   expect without_clock(scene) == at_rest
 }
 
 test "wool that was held quite still springs back, even if a frame is too short for a tick" {
   var scene = Scene(6)
-  holds = Holds { grips: [Grip { id: 500, offset: Vector { x: 4.0 } }] }
-  for _ in 0..40 { scene.advance(0.1, holds) }
+  handling = Handling { grips: [Grip { id: 500, offset: Vector { x: 4.0 } }] }
+  for _ in 0..40 { scene.advance(0.1, handling) }
   expect not scene.cloth.is_moving()
   settle(edit scene, frames_a_second: 1000)
   expect scene.cloth.offset(500).length() < 0.02

@@ -1,10 +1,10 @@
-// What the pointers are holding. A mouse is one hand, and so is each finger.
+// What the pointers are doing. A mouse is one hand, and so is each finger.
 import ./cloth { Grip }
 import ./hook { hook_length }
 import ./layout { Layout, heap_radius }
 import ./loose_end { Pull }
 import ./needle
-import ./scene { Holds, Scene, firm_stretch }
+import ./scene { Handling, Scene, firm_stretch }
 import ./spans
 import ./vector { Vector }
 
@@ -54,13 +54,15 @@ data Hand {
   start: Vector,
   place: Vector,
   has_moved: Bool = false,
-  is_holding: Bool = false,  // Whether it has been down while another hand dragged something.
+  is_steadying: Bool = false,  // Whether it has been down while another hand dragged something.
 }
 
 pub type Hands { down: Map<Int, Hand> = Map() }
-  // While one hand drags something, every other is holding.
+  // While one hand drags something, every other is steadying.
   claim every pointer, hand in @down {
-    every other, dragger in @down { other == pointer or not dragger.has_moved or hand.is_holding }
+    every other, dragger in @down {
+      other == pointer or not dragger.has_moved or hand.is_steadying
+    }
   }
 
 pub fn Hands.new() -> Hands { Hands {} }
@@ -84,21 +86,21 @@ pub fn Hands.press(edit self, scene: Scene, pointer: Int, place: Vector) {
   // Only the swatch has room for more than one hand.
   if thing is not :stitch(_) and @down.any((_, hand) => hand.thing == thing) { return }
   offset = if thing is :stitch(id) { scene.cloth.offset(id) } else { Vector {} }
-  is_holding = @down.any((_, hand) => hand.has_moved)
-  @down[pointer] = Hand { thing, tapped, offset, start: place, place, is_holding }
+  is_steadying = @down.any((_, hand) => hand.has_moved)
+  @down[pointer] = Hand { thing, tapped, offset, start: place, place, is_steadying }
 }
 
 pub fn Hands.move(edit self, pointer: Int, place: Vector) {
   claim every other, hand in old @down {
-    if hand.is_holding { @down.get(other)?.is_holding == true }
+    if hand.is_steadying { @down.get(other)?.is_steadying == true }
   }
 
   edit hand = @down.get(pointer) else return
   hand.place = place
   if place.distance_to(hand.start) > tap_reach {
     hand.has_moved = true
-    for other, edit holder in @down {
-      if other != pointer { holder.is_holding = true }
+    for other, edit other_hand in @down {
+      if other != pointer { other_hand.is_steadying = true }
     }
   }
 }
@@ -106,8 +108,8 @@ pub fn Hands.move(edit self, pointer: Int, place: Vector) {
 pub fn Hands.lift(edit self, edit scene: Scene, pointer: Int) {
   claim identical(scene.swatch, old scene.swatch)
 
-  // A hand that was holding does nothing, except to let go of the needle if it was dragging that.
-  claim if old @down.get(pointer) is some(hand) and hand.is_holding {
+  // A hand that was steadying does nothing, except to let go of the needle if it was dragging that.
+  claim if old @down.get(pointer) is some(hand) and hand.is_steadying {
     identical(scene, old scene) or (hand.thing == :needle and hand.has_moved)
   }
 
@@ -120,7 +122,7 @@ pub fn Hands.lift(edit self, edit scene: Scene, pointer: Int) {
     return
   }
 
-  if hand.is_holding { return }
+  if hand.is_steadying { return }
   match hand.tapped {
     :stitch(id) => scene.touch(id)
     :loose_end => scene.pull_stitch()
@@ -130,32 +132,32 @@ pub fn Hands.lift(edit self, edit scene: Scene, pointer: Int) {
 }
 
 // Lets go without a tap, as when the browser takes a touch for itself.
-pub fn Hands.cancel(edit self, pointer: Int) { _ = @down.swap_remove(pointer) }
+pub fn Hands.interrupt(edit self, pointer: Int) { _ = @down.swap_remove(pointer) }
 
-pub fn Hands.holds(self, layout: Layout) -> Holds {
+pub fn Hands.handling(self, layout: Layout) -> Handling {
   claim result.is_stretching == any _, hand in @down {
     hand.thing is :stitch(_) and hand.start.distance_to(hand.place) > firm_stretch
   }
 
-  var holds = Holds {}
+  var handling = Handling {}
   for _, hand in @down {
     moved = hand.place - hand.start
     match hand.thing {
       :stitch(id) => {
-        holds.grips.push(Grip { id, offset: yielded(hand.offset + moved) })
-        if moved.length() > firm_stretch { holds.is_stretching = true }
+        handling.grips.push(Grip { id, offset: yielded(hand.offset + moved) })
+        if moved.length() > firm_stretch { handling.is_stretching = true }
       }
-      :loose_end if hand.has_moved => holds.pull = hand.pull(layout.ring)
-      :hook if hand.has_moved => holds.hook = hand.place
-      :needle if hand.has_moved => holds.needle = hand.place
+      :loose_end if hand.has_moved => handling.pull = hand.pull(layout.ring)
+      :hook if hand.has_moved => handling.hook = hand.place
+      :needle if hand.has_moved => handling.needle = hand.place
       else => {}
     }
   }
 
-  holds
+  handling
 }
 
-// A hand that took the ring or its tag keeps that hold. The ring slides to one that took the yarn.
+// A hand that took the ring or its tag carries it along. The ring slides to one that took the yarn.
 fn Hand.pull(self, ring: Vector) -> Pull {
   moved = @place - @start
   place = if @start.distance_to(ring) < 6.5 { ring + moved } else { @place }

@@ -18,7 +18,7 @@ test "a drag that comes back to its start isn't a tap, and nor is an interrupted
   hands.move(1, Vector {})
   hands.lift(edit scene, 1)
   hands.press(scene, 2, Vector {})
-  hands.cancel(2)
+  hands.interrupt(2)
   hands.lift(edit scene, 2)
   run_for(edit scene, hands, 1.0)
   expect dropped_columns(scene).is_empty()
@@ -55,7 +55,7 @@ test "on a phone it fits, a tap drops a stitch, and an interrupted touch doesn't
 
 // --- Several fingers ---
 
-test "a finger that holds the swatch while another stretches it drops nothing" {
+test "a finger that steadies the swatch while another stretches it drops nothing" {
   var scene = Scene(6), hands = Hands()
   plait = place_of(scene, 16, 28)
   hands.press(scene, 1, place_of(scene, 10, 1))
@@ -78,7 +78,7 @@ test "a finger that holds the swatch while another stretches it drops nothing" {
   expect scene.swatch.undone == 22 and tally(scene) == (28_332, 572, 200)
 }
 
-test "a finger that holds the swatch while another draws the hook drops nothing" {
+test "a finger that steadies the swatch while another draws the hook drops nothing" {
   var scene = Scene(6), hands = Hands()
   tap(edit scene, place_of(scene, 24, 32))
   run_for(edit scene, hands, 2.0)
@@ -95,7 +95,7 @@ test "a finger that holds the swatch while another draws the hook drops nothing"
   expect scene.swatch.undone == 9 and tally(scene) == whole_tally
 }
 
-test "on a phone, a finger that holds the swatch while another stretches it hasn't tapped"
+test "on a phone, a finger that steadies the swatch while another stretches it hasn't tapped"
     with test_tabs {
   set_time_limit(2m)
   tab = open_on_phone()
@@ -114,7 +114,8 @@ test "on a phone, a finger that holds the swatch while another stretches it hasn
   expect counts_on(tab) == ["0", "22"] and figures(tab)[..3] == ["28,332 mm", "572 mm", "200 mm"]
 }
 
-test "one finger holds the swatch while another pulls, until the phone is turned" with test_tabs {
+test "one finger steadies the swatch while another pulls, until the phone is turned"
+    with test_tabs {
   on_upright_ring = Vector { x: 9.0, y: -18.0 }
   tab = open_on_phone()
   finger_down(tab, at_stitch(9, 16))
@@ -164,7 +165,7 @@ test "a still finger taps as it would alone, unless another dragged something wh
     match motion {
       :tremble => if not dragging.has(finger) { hands.move(finger, place + Vector { x: 0.5 }) }
       :drag => hands.move(finger, crossing)
-      :interruption => hands.cancel(finger)
+      :interruption => hands.interrupt(finger)
       :lift => {
         var lifted = copy scene, expected = copy scene
         hands.lift(edit lifted, finger)

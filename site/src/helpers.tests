@@ -3,7 +3,7 @@
 import ./commands { Command }
 import ./fabric { CrossedStitches, Fabric, Stitch }
 import ./hands { Hands }
-import ./scene { Change, Holds, Scene }
+import ./scene { Change, Handling, Scene }
 import ./swatch { Swatch }
 import ./vector { Vector }
 
@@ -49,7 +49,7 @@ pub fn lay_out(edit scene: Scene, is_tall: Bool) {
 // Lets time pass, at 60 frames a second, while the hands stay where they are.
 pub fn run_for(edit scene: Scene, hands: Hands, seconds: F64) {
   for _ in 0..(seconds * 60.0).round().to_int_clamped() {
-    scene.advance(1.0 / 60.0, hands.holds(scene.layout))
+    scene.advance(1.0 / 60.0, hands.handling(scene.layout))
   }
 }
 
@@ -72,7 +72,7 @@ fn run_while(
   var changes = List<Change>()
   for _ in 0..most_seconds * frames_a_second {
     if not goes_on(scene) { break }
-    changes.append(scene.advance(1.0 / F64(frames_a_second), Holds {}))
+    changes.append(scene.advance(1.0 / F64(frames_a_second), Handling {}))
   }
 
   expect not goes_on(scene)

@@ -30,7 +30,9 @@ pub fn path_to(swatch: Swatch, target: Size) -> List<Size> {
   claim terminates
   claim result.is_empty() == (swatch.states[target] != :knitted)
   claim every id in result { id < swatch.states.size and swatch.states[id] == :knitted }
-  claim if result.size > 0 { result.last() == target and swatch.holder(result[0]) is none }
+  claim if result.size > 0 {
+    result.last() == target and swatch.loop_through(result[0]) is none
+  }
 
   // Each loop passes through the next.
   claim every at in 1..result.size { swatch.fabric.stitches[result[at - 1]].below == result[at] }
@@ -38,7 +40,7 @@ pub fn path_to(swatch: Swatch, target: Size) -> List<Size> {
 
   if not swatch.is_knitted(target) { return [] }
   var path: List<Size> = [target]
-  while swatch.holder(path[0]) is some(above) {
+  while swatch.loop_through(path[0]) is some(above) {
     decreases swatch.states.size - path[0]
 
     path.insert(0, above)

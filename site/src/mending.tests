@@ -9,7 +9,7 @@ import ./page_helpers {
   at_stitch, caption_on, click_at, color_at, counts_on, figures, on_hook, open_table, point_at,
   whole_figures,
 }
-import ./scene { Holds, Scene }
+import ./scene { Handling, Scene }
 import ./vector { Vector }
 
 // --- In the hand ---
@@ -104,7 +104,7 @@ test "mending can be stopped part way, too late to cancel, and then finished" wi
 test "the hook catches a ladder that's still running" {
   var scene = Scene(1)
   scene.touch(40)
-  scene.advance(0.1, Holds {})
+  scene.advance(0.1, Handling {})
   scene.mend_all()
   settle(edit scene)
   expect scene.swatch.yarn.in_ladders == 0
@@ -114,7 +114,7 @@ test "dropping a stitch under the hook calls it off that ladder" {
   var scene = Scene(6)
   touch_and_settle(edit scene, 10, 1)
   scene.mend_all()
-  for _ in 0..5 { scene.advance(0.1, Holds {}) }
+  for _ in 0..5 { scene.advance(0.1, Handling {}) }
   touch_and_settle(edit scene, 3, 1)
   expect scene.swatch.yarn.in_ladders == 30 * 26
 }

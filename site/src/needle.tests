@@ -8,7 +8,7 @@ import ./page_helpers {
   caption_on, chart_pixel, color_at, counts_on, finger_down, finger_move, is_on_chart_at, on_needle,
   open_on_phone, open_table, plait_crossing, point_at,
 }
-import ./scene { Holds, Scene }
+import ./scene { Handling, Scene }
 import ./swatch { State }
 
 test "the needle finds a crossing from its middle, and from each of its stitches" (seed: Seed) {
@@ -35,7 +35,7 @@ fn carry(edit scene: Scene, to: Vector) -> Hands {
   var hand = Hands()
   hand.press(scene, 1, scene.needle.place)
   hand.move(1, to)
-  scene.advance(0.5, hand.holds(scene.layout))
+  scene.advance(0.5, hand.handling(scene.layout))
   expect scene.needle.place.distance_to(to) < 0.1
   hand
 }
@@ -43,7 +43,7 @@ fn carry(edit scene: Scene, to: Vector) -> Hands {
 fn drag_to(edit scene: Scene, place: Vector) {
   var hand = carry(edit scene, place)
   hand.lift(edit scene, 1)
-  scene.advance(2.0, Holds {})
+  scene.advance(2.0, Handling {})
   expect not scene.is_moving()
 }
 
@@ -61,9 +61,9 @@ test "the needle is dragged to a crossing, on to another and back, and changes n
 
   // A drag that's interrupted chooses nothing new.
   var hand = carry(edit scene, place_of(scene, 4, 4))
-  hand.cancel(1)
+  hand.interrupt(1)
   hand.lift(edit scene, 1)
-  scene.advance(2.0, Holds {})
+  scene.advance(2.0, Handling {})
   expect chosen_row(scene) == 12
 
   drag_to(edit scene, Vector { x: -18.0 })
@@ -78,7 +78,7 @@ test "a tap goes through the needle, to drop or mend the stitch under it" {
   for state in [State.dropped, :knitted] {
     expect scene.needle.is_near(scene.cloth.place(id), 0.8)
     tap(edit scene, scene.cloth.place(id))
-    scene.advance(3.0, Holds {})
+    scene.advance(3.0, Handling {})
     expect scene.swatch.states[id] == state and chosen_row(scene) == 20
   }
 }
@@ -86,7 +86,7 @@ test "a tap goes through the needle, to drop or mend the stitch under it" {
 test "a crossing that's pulled right out isn't there for the needle" {
   var scene = Scene(6)
   scene.wind(:out(34 * 26))
-  for _ in 0..4 { scene.advance(3.0, Holds {}) }
+  for _ in 0..4 { scene.advance(3.0, Handling {}) }
   drag_to(edit scene, place_of(scene, 28, 4))
   expect chosen_row(scene) is none
 }

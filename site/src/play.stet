@@ -59,7 +59,7 @@ pub fn resize(size: Vector) {
 }
 
 pub fn advance(seconds: F64) {
-  sound.play(@scene.advance(seconds, @hands.holds(@scene.layout)))
+  sound.play(@scene.advance(seconds, @hands.handling(@scene.layout)))
   @needs_frame = @scene.is_moving() or not @hands.is_empty()
 }
 
@@ -84,7 +84,7 @@ pub fn lift(event: PointerEvent) {
   aim_at(none)
 }
 
-pub fn cancel(event: PointerEvent) { @hands.cancel(event.id) }
+pub fn interrupt(event: PointerEvent) { @hands.interrupt(event.id) }
 
 pub fn aim_at(thing: Thing?) {
   if thing != @pointed_at { @needs_frame = true }

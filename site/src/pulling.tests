@@ -9,7 +9,7 @@ import ./page_helpers {
   at_stitch, caption_on, celebration, color_at, counts_on, figures, has_wool_at, open_on_phone,
   open_table, point_at, whole_figures,
 }
-import ./scene { Across, Down, Holds, Scene, carry_ring_to, pull_at_once }
+import ./scene { Across, Down, Handling, Scene, carry_ring_to, pull_at_once }
 import ./spans
 import ./vector { Vector }
 
@@ -82,7 +82,7 @@ test "no touch that starts over three stitches from the tag, the ring and the lo
       var swipe = copy tap, tapped = copy scene
       swipe.move(1, place - Vector { y: 6.0 })
       tap.lift(edit tapped, 1)
-      expect swipe.holds(scene.layout).pull is none and tapped.loose_end == scene.loose_end
+      expect swipe.handling(scene.layout).pull is none and tapped.loose_end == scene.loose_end
     }
   }
 }
@@ -283,7 +283,7 @@ test "the heap never lies on what's left of the swatch" {
   lay_out(edit scene, each(true, false))
   scene.wind(:out(0))
   while scene.swatch.attached > 0 {
-    scene.advance(0.1, Holds {})
+    scene.advance(0.1, Handling {})
     for spot in scene.shape.spots[..scene.swatch.attached] {
       expect spot.place.distance_to(scene.heap_middle()) > heap_radius + 1.0
     }

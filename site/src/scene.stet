@@ -42,7 +42,7 @@ pub data Change { kind: ChangeKind, id: Size, row: Size }
 
 // What the hands are doing. The grips alone don't say whether a hand `is_stretching` the wool,
 // since a ladder moves the wool too.
-pub data Holds {
+pub data Handling {
   grips: List<Grip> = [],
   is_stretching: Bool = false,
   pull: Pull? = none,
@@ -204,12 +204,12 @@ spec fn Scene.has_only_dropped(self, before: Swatch) -> Bool {
 }
 
 // Whether nothing is stretching the wool, mending it, pulling it or knitting it back.
-spec fn Scene.is_left_alone(self, holds: Holds) -> Bool {
-  not holds.is_stretching
+spec fn Scene.is_left_alone(self, handling: Handling) -> Bool {
+  not handling.is_stretching
     and @stretch_left == 0.0
-    and holds.hook is none
+    and handling.hook is none
     and not @hook.has_errands()
-    and holds.pull is none
+    and handling.pull is none
     and @loose_end.winding == :still
 }
 
@@ -355,29 +355,29 @@ spec fn starts_no_ladder(before: Scene, after: Scene) -> Bool {
   }
 }
 
-spec fn Scene.is_knitting_back(self, holds: Holds) -> Bool {
-  holds.pull is none and @loose_end.winding == :back
+spec fn Scene.is_knitting_back(self, handling: Handling) -> Bool {
+  handling.pull is none and @loose_end.winding == :back
 }
 
 // A pulled stitch comes back, perhaps as a rung, only while the yarn is knitted back.
-spec fn winds_one_way(before: Scene, after: Scene, holds: Holds) -> Bool {
-  if before.is_knitting_back(holds) {
+spec fn winds_one_way(before: Scene, after: Scene, handling: Handling) -> Bool {
+  if before.is_knitting_back(handling) {
     after.swatch.attached >= before.swatch.attached
   } else {
-    after.swatch.attached <= before.swatch.attached and not after.is_knitting_back(holds)
+    after.swatch.attached <= before.swatch.attached and not after.is_knitting_back(handling)
   }
 }
 
 // With no hand on the loose end, no more is pulled than was asked for.
-spec fn pulls_only_as_asked(before: Scene, after: Scene, holds: Holds) -> Bool {
-  if holds.pull is none {
+spec fn pulls_only_as_asked(before: Scene, after: Scene, handling: Handling) -> Bool {
+  if handling.pull is none {
     after.loose_end.keeps(after.swatch) >= before.loose_end.keeps(before.swatch)
   }
 }
 
 // With no hand on the hook, only the ladders that it was sent to are mended.
-spec fn mends_only_as_asked(before: Scene, after: Scene, holds: Holds) -> Bool {
-  if holds.hook is none {
+spec fn mends_only_as_asked(before: Scene, after: Scene, handling: Handling) -> Bool {
+  if handling.hook is none {
     every id, state in after.swatch.states {
       is_mended = state == :knitted and before.swatch.states[id] == :dropped
       if is_mended or after.hook.will_mend(after.swatch, id) {
@@ -388,9 +388,9 @@ spec fn mends_only_as_asked(before: Scene, after: Scene, holds: Holds) -> Bool {
 }
 
 // However far a drop's ladders run by themselves, cancelling it is still straight away.
-spec fn only_goes_on_dropping(before: Scene, after: Scene, holds: Holds) -> Bool {
-  if before.is_left_alone(holds) {
-    after.is_left_alone(holds) and every start: Swatch {
+spec fn only_goes_on_dropping(before: Scene, after: Scene, handling: Handling) -> Bool {
+  if before.is_left_alone(handling) {
+    after.is_left_alone(handling) and every start: Swatch {
       if before.has_only_dropped(start) { after.has_only_dropped(start) }
     }
   }
@@ -398,23 +398,24 @@ spec fn only_goes_on_dropping(before: Scene, after: Scene, holds: Holds) -> Bool
 
 // Returns what happened to stitches, in order. Time passes in ticks of one length, and not at all
 // on a table at rest, so the frame rate decides how often it's seen and never what happens.
-pub fn Scene.advance(edit self, seconds: F64, holds: Holds) -> ignorable List<Change> {
+pub fn Scene.advance(edit self, seconds: F64, handling: Handling) -> ignorable List<Change> {
   claim terminates
   claim is_same_knitting(old @swatch, @swatch)
-  claim pulls_only_as_asked(old self, self, holds) and mends_only_as_asked(old self, self, holds)
+  claim pulls_only_as_asked(old self, self, handling)
+    and mends_only_as_asked(old self, self, handling)
 
   // No frame changes a twist, but by pulling its crossing right out.
   claim keeps_twists(old @swatch, @swatch)
 
   // A drop is credited with no more than the frame has put on the count.
   claim @undone_for_good() >= (old self).undone_for_good()
-  claim only_goes_on_dropping(old self, self, holds)
+  claim only_goes_on_dropping(old self, self, handling)
 
   // However hard it's stretched, a wale that was sound stays sound.
   claim starts_no_ladder(old self, self)
 
   // Unless the wool is stretched, no stitch drops but on the way to one that was chosen.
-  spec is_left_slack = not holds.is_stretching and old @stretch_left == 0.0
+  spec is_left_slack = not handling.is_stretching and old @stretch_left == 0.0
   claim if is_left_slack {
     drops_only_the_doomed(old self, self) and @stretch_left == 0.0
   }
@@ -425,33 +426,33 @@ pub fn Scene.advance(edit self, seconds: F64, holds: Holds) -> ignorable List<Ch
       @stretch_left == 0.0 and drops_only_the_doomed(old self, self)
     }
 
-    invariant if @is_knitting_back(holds) { @swatch.attached >= old @swatch.attached }
+    invariant if @is_knitting_back(handling) { @swatch.attached >= old @swatch.attached }
 
-    if holds == Holds {} and not @is_moving() { break }
-    changes.append(@tick(holds))
+    if handling == Handling {} and not @is_moving() { break }
+    changes.append(@tick(handling))
   }
 
   changes
 }
 
-fn Scene.tick(edit self, holds: Holds) -> List<Change> {
-  claim is_same_knitting(old @swatch, @swatch) and winds_one_way(old self, self, holds)
-  claim pulls_only_as_asked(old self, self, holds) and starts_no_ladder(old self, self)
-  claim mends_only_as_asked(old self, self, holds) and keeps_twists(old @swatch, @swatch)
+fn Scene.tick(edit self, handling: Handling) -> List<Change> {
+  claim is_same_knitting(old @swatch, @swatch) and winds_one_way(old self, self, handling)
+  claim pulls_only_as_asked(old self, self, handling) and starts_no_ladder(old self, self)
+  claim mends_only_as_asked(old self, self, handling) and keeps_twists(old @swatch, @swatch)
   claim @undone_for_good() >= (old self).undone_for_good()
-  claim only_goes_on_dropping(old self, self, holds)
-  claim if not holds.is_stretching and old @stretch_left == 0.0 {
+  claim only_goes_on_dropping(old self, self, handling)
+  claim if not handling.is_stretching and old @stretch_left == 0.0 {
     @stretch_left == 0.0 and drops_only_the_doomed(old self, self)
   }
 
   @stretch_left = max(@stretch_left - tick_seconds, 0.0)
-  grips = holds.grips + @stretching_grips()
+  grips = handling.grips + @stretching_grips()
   if grips.is_empty() { @unheld = none } else if @unheld is none { @unheld = @cloth }
-  if @unheld is some(unheld) and (holds.is_stretching or @stretch_reach() > firm_stretch) {
+  if @unheld is some(unheld) and (handling.is_stretching or @stretch_reach() > firm_stretch) {
     @runs.give_way(@swatch, @cloth, unheld)
   }
 
-  changes = @work_stitches(holds)
+  changes = @work_stitches(handling)
 
   @fresh_drops.tick()
   for edit pop in @pops { pop.age += tick_seconds }
@@ -463,31 +464,31 @@ fn Scene.tick(edit self, holds: Holds) -> List<Change> {
   tugs = @tugs()
   move_cloth(edit @cloth, @swatch, changes, grips + tugs)
   if edit @unheld is some(unheld) { move_cloth(edit unheld, @swatch, changes, tugs) }
-  @needle.advance(tick_seconds, @swatch.fabric, @cloth, holds.needle, @layout.needle)
-  @calm_ticks = if holds != Holds {} or @is_stirring() { 0 } else { @calm_ticks + 1 }
+  @needle.advance(tick_seconds, @swatch.fabric, @cloth, handling.needle, @layout.needle)
+  @calm_ticks = if handling != Handling {} or @is_stirring() { 0 } else { @calm_ticks + 1 }
   changes
 }
 
-fn Scene.work_stitches(edit self, holds: Holds) -> List<Change> {
-  claim is_same_knitting(old @swatch, @swatch) and winds_one_way(old self, self, holds)
-  claim pulls_only_as_asked(old self, self, holds) and starts_no_ladder(old self, self)
-  claim mends_only_as_asked(old self, self, holds) and keeps_twists(old @swatch, @swatch)
+fn Scene.work_stitches(edit self, handling: Handling) -> List<Change> {
+  claim is_same_knitting(old @swatch, @swatch) and winds_one_way(old self, self, handling)
+  claim pulls_only_as_asked(old self, self, handling) and starts_no_ladder(old self, self)
+  claim mends_only_as_asked(old self, self, handling) and keeps_twists(old @swatch, @swatch)
   claim @undone_for_good() >= (old self).undone_for_good()
-  claim only_goes_on_dropping(old self, self, holds)
+  claim only_goes_on_dropping(old self, self, handling)
   claim drops_only_the_doomed(old self, self)
 
   dropped = @runs.advance(tick_seconds, edit @swatch)
-  hooked = @hook.advance(tick_seconds, edit @swatch, @cloth, holds.hook, @layout.hook)
+  hooked = @hook.advance(tick_seconds, edit @swatch, @cloth, handling.hook, @layout.hook)
 
   // The hook catches a ladder that's still running, or the two could undo each other for ever.
   @runs.stop_at(@swatch, hooked)
   @last_drop.follow(@swatch, @runs, dropped, hooked)
   prove every start: Swatch {
-    if (old self).is_left_alone(holds) and (old self).has_only_dropped(start) {
+    if (old self).is_left_alone(handling) and (old self).has_only_dropped(start) {
       @last_drop.is_all_since(start, @swatch, @runs)
     }
   } by {
-    if (old self).is_left_alone(holds) and (old self).has_only_dropped(start) {
+    if (old self).is_left_alone(handling) and (old self).has_only_dropped(start) {
       prove every id in dropped { (old self).is_doomed(id) }
       prove (old @last_drop).accounts_for(old @swatch, dropped)
       prove (old @last_drop).accounts_for(@swatch, dropped) and hooked.is_empty()
@@ -498,7 +499,7 @@ fn Scene.work_stitches(edit self, holds: Holds) -> List<Change> {
   }
 
   wrong_count = @swatch.wrong.size
-  wound = @loose_end.advance(tick_seconds, edit @swatch, holds.pull, @layout.ring)
+  wound = @loose_end.advance(tick_seconds, edit @swatch, handling.pull, @layout.ring)
   if @swatch.wrong.size < wrong_count { @shape = Shape(@swatch.fabric, wrong: @swatch.wrong) }
   dropped.map(id => @change(:dropped, id))
     + hooked.map(id => @change(:hooked, id))

@@ -166,7 +166,7 @@ test "whatever three hands and the buttons do at once, the rules hold and it can
     ahead = doomed(scene).filter(id => not already_doomed.has(id))
     if ahead.any(id => model.states[id] == :knitted) { (model.ahead, model.fallen) = (ahead, []) }
     for _ in 0..3 * frames {
-      changes = scene.advance(0.1 / F64(frames), hands.holds(scene.layout))
+      changes = scene.advance(0.1 / F64(frames), hands.handling(scene.layout))
       replay(edit model, scene.chart, scene.swatch, changes)
       expect scene.swatch.yarn.knitted + scene.swatch.yarn.loose() == whole.total_length()
     }

@@ -41,8 +41,8 @@ view Canvas() {
     on.pointerdown={play.press(event)}
     on.pointermove={play.move(event)}
     on.pointerup={play.lift(event)}
-    on.pointercancel={play.cancel(event)}
-    on.lostpointercapture={play.cancel(event)}
+    on.pointercancel={play.interrupt(event)}
+    on.lostpointercapture={play.interrupt(event)}
     on.pointerleave={play.aim_at(none)}
   ></canvas>
 }

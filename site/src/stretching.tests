@@ -45,7 +45,7 @@ test "ten fingers shaking the swatch can't blow its springs up" {
       hands.move(finger, Vector.at_angle(F64(shake * 3 + finger / 8)) * 5000.0)
     }
 
-    scene.advance(0.1, hands.holds(scene.layout))
+    scene.advance(0.1, hands.handling(scene.layout))
     for id in 0..scene.swatch.attached { expect scene.cloth.offset(id).length() < 40.0 }
   }
 }
@@ -159,7 +159,7 @@ test "fingers that rest or tremble anywhere on a laddered cable don't make it ru
       }
 
       run_for(edit scene, hands, 0.5)
-      expect hands.holds(scene.layout).grips.size == 3 and scene.swatch == at_rest.swatch
+      expect hands.handling(scene.layout).grips.size == 3 and scene.swatch == at_rest.swatch
     }
   }
 }
@@ -228,7 +228,7 @@ test "whenever it begins, a small tug at the far corner drops nothing that a tap
       :pause => {}
     }
 
-    for change in scene.advance(0.5, hands.holds(scene.layout)) {
+    for change in scene.advance(0.5, hands.handling(scene.layout)) {
       if change.kind != :dropped { continue }
       expect asked_for.has(change.id)
       _ = asked_for.swap_remove(change.id)

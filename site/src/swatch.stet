@@ -125,8 +125,8 @@ pub fn Swatch.can_ladder(self, id: Size) -> Bool {
   @is_knitted(id) and @fabric.stitches[id].below is not none
 }
 
-// The knitted loop that passes through this stitch, and so holds it.
-pub fn Swatch.holder(self, id: Size) -> Size? {
+// The knitted loop that passes through this stitch, and so keeps it from dropping.
+pub fn Swatch.loop_through(self, id: Size) -> Size? {
   above = try @fabric.above[id]
   if @is_knitted(above) { above } else { none }
 }
@@ -145,7 +145,7 @@ pub fn Swatch.drop(edit self, id: Size) -> Bool {
   }
 
   stitch = @fabric.stitches[id]
-  if not @is_knitted(id) or @holder(id) is not none or stitch.below is none { return false }
+  if not @is_knitted(id) or @loop_through(id) is not none or stitch.below is none { return false }
   @states[id] = :dropped
   @undone += 1
   @yarn.knitted -= stitch.length

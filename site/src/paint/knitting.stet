@@ -81,7 +81,10 @@ fn paint_stitch(brush: Brush, swatch: Swatch, cloth: Cloth, id: Size, height: F6
     :purl => 0.72 + height * if height > 0.0 { 0.28 } else { 0.08 }
   }
 
-  if swatch.holder(id) is none { brush.yarn(open_loop.map(((x, y)) => frame.at(x, y)), light) }
+  if swatch.loop_through(id) is none {
+    brush.yarn(open_loop.map(((x, y)) => frame.at(x, y)), light)
+  }
+
   match stitch.face {
     :knit => paint_knit(brush, frame, light)
     :purl => paint_purl(brush, frame, light)
@@ -92,7 +95,7 @@ fn paint_stitch(brush: Brush, swatch: Swatch, cloth: Cloth, id: Size, height: F6
 
 fn frame_of(swatch: Swatch, cloth: Cloth, id: Size) -> Frame {
   below = swatch.fabric.stitches[id].below
-  above = swatch.holder(id)
+  above = swatch.loop_through(id)
   rise = cloth.place(above else id) - cloth.place(below else id)
   up = match (below, above) {
     (none, none) => Vector { y: -row_height }
