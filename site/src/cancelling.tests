@@ -323,7 +323,7 @@ test "the stretch carries on after a cancel, and runs another ladder" {
   touch_and_settle(edit scene, 24, 32)
   touch_and_settle(edit scene, 1, 1)
   expect counts(scene) == (41, 0)
-  scene.stretch()
+  scene.start_stretch()
   scene.advance(0.5, Handling {})
   cancel(edit scene)
   settle(edit scene)
@@ -355,7 +355,7 @@ test "a ladder to the cast-on stays cancelled, at any moment of a stretch" {
   var scene = Scene(6)
   touch_and_settle(edit scene, 1, 1)
   expect counts(scene) == (32, 0)
-  scene.stretch()
+  scene.start_stretch()
   expect endings_of_cancels(scene, Handling {}) == Set.of([(true, 0)])
 }
 
@@ -383,7 +383,7 @@ test "a shorter ladder is either cancelled for good, or has been run further and
   var scene = Scene(6)
   touch_and_settle(edit scene, 24, 1)
   expect counts(scene) == (9, 0)
-  scene.stretch()
+  scene.start_stretch()
   expect endings_of_cancels(scene, Handling {}) == Set.of([(true, 0), (false, 32)])
 }
 

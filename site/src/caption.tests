@@ -44,7 +44,7 @@ test "the caption suggests a stretch just when one would make a ladder run" (
   for (row, column) in ladders { scene.touch(chart.id_at(row, Int(column) % chart.width())) }
   scene.advance(2.0, Handling {})
   is_suggested = caption(scene, none).contains("Stretch a ladder")
-  scene.stretch()
+  scene.start_stretch()
   expect is_suggested == scene.advance(1.5, Handling {}).any(change => change.kind == :dropped)
 }
 

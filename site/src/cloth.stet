@@ -2,10 +2,8 @@
 import ./fabric { Fabric }
 import ./shape { Shape }
 import ./swatch { Swatch }
+import ./ticks { tick_seconds }
 import ./vector { Vector, eased }
-
-// The cloth moves a tick at a time. Its springs would blow up if a tick were much longer.
-pub const tick_seconds = 1.0 / 300.0
 
 const knit_stiffness = 1500.0
 const purl_stiffness = 600.0

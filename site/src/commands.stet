@@ -56,7 +56,7 @@ pub fn Command.run(self, edit scene: Scene, luck: Size, cursor: Size? = none) {
   if not @is_possible(scene) { return }
   is_running = @is_running(scene)
   match self {
-    :stretch => scene.stretch()
+    :stretch => scene.start_stretch()
     :drop => scene.touch(stitch_to_drop(scene, luck))
     :cancel_drop => scene.cancel_drop()
     :pull_stitch => scene.pull_stitch()

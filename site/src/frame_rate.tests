@@ -45,7 +45,7 @@ test "one stretch runs a ladder equally far at every frame rate" {
   touch(edit scene, 24, 1)
   settle(edit scene, frames_a_second: frames_a_second)
   expect scene.swatch.yarn.in_ladders == 9 * 26
-  scene.stretch()
+  scene.start_stretch()
   settle(edit scene, frames_a_second: frames_a_second)
   expect scene.swatch.yarn.in_ladders == 32 * 26
 }

@@ -1,6 +1,6 @@
 // The drops of the last half second. A tap on one of their rungs is taken for the second half of a
 // double tap.
-import ./cloth { tick_seconds }
+import ./ticks { tick_seconds }
 
 const fresh_ticks = (0.5 / tick_seconds).round().to_int_clamped()
 

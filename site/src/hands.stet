@@ -4,8 +4,9 @@ import ./hook { hook_length }
 import ./layout { Layout, heap_radius }
 import ./loose_end { Pull }
 import ./needle
-import ./scene { Handling, Scene, firm_stretch }
+import ./scene { Handling, Scene }
 import ./spans
+import ./stretch { firm_stretch }
 import ./vector { Vector }
 
 // However far a hand goes, the wool follows it no further than this.

@@ -1,6 +1,6 @@
 // Everything on the table, and how it moves. It knows nothing about the browser.
 import ./chart { Chart }
-import ./cloth { Cloth, Grip, tick_seconds }
+import ./cloth { Cloth, Grip }
 import ./design { Design, Seed }
 import ./fresh_drops { FreshDrops }
 import ./heap { Heap }
@@ -15,22 +15,17 @@ import ./pace { Pace }
 import ./repair
 import ./runs { Runs }
 import ./shape { Shape }
+import ./stretch { Stretch }
 import ./swatch { Swatch, is_open, is_same_knitting, keeps_twists }
+import ./ticks { tick_seconds }
 import ./vector { Vector, eased }
 
 // How near a stitch's middle counts as being on it.
 const stitch_reach = 1.1
 
-// A hand that has moved less than this is only resting on the wool, and can't make a ladder run.
-pub const firm_stretch = 1.5
-
 // The table is at rest once nothing has stirred for this many ticks. One wouldn't do, since a
 // spring is still for a moment at each end of its swing.
 const ticks_to_rest = 30
-
-// "Stretch it" lasts this long, and spends the first part drawing the edges out.
-const stretch_seconds = 1.2
-const drawing_seconds = 0.4
 
 pub const pop_seconds = 0.5
 
@@ -67,8 +62,8 @@ pub type Scene {
   runs: Runs = Runs(),
   last_drop: LastDrop = LastDrop(),
   fresh_drops: FreshDrops = FreshDrops(),
-  stretch_left: F64 = 0.0,  // How many more seconds the swatch is held wide with no hand on it.
-  unheld: Cloth? = none,    // While the wool is held, this is how it would lie if it weren't.
+  stretch: Stretch = Stretch(),
+  unheld: Cloth? = none,  // While the wool is held, this is how it would lie if it weren't.
   clock: Pace = Pace.nearest(),
   calm_ticks: Int = ticks_to_rest,
 }
@@ -206,7 +201,7 @@ spec fn Scene.has_only_dropped(self, before: Swatch) -> Bool {
 // Whether nothing is stretching the wool, mending it, pulling it or knitting it back.
 spec fn Scene.is_left_alone(self, handling: Handling) -> Bool {
   not handling.is_stretching
-    and @stretch_left == 0.0
+    and @stretch.is_over()
     and handling.hook is none
     and not @hook.has_errands()
     and handling.pull is none
@@ -322,14 +317,7 @@ pub fn Scene.recross(edit self) {
   @needle.start_swing()
 }
 
-// Asking again holds the swatch wide for longer, from wherever its edges have got to.
-pub fn Scene.stretch(edit self) {
-  @stretch_left = if @stretch_left == 0.0 {
-    stretch_seconds
-  } else {
-    max(@stretch_left, stretch_seconds - drawing_seconds)
-  }
-}
+pub fn Scene.start_stretch(edit self) { @stretch.start() }
 
 pub fn Scene.stop_mending(edit self) { @hook.call_back() }
 
@@ -415,16 +403,12 @@ pub fn Scene.advance(edit self, seconds: F64, handling: Handling) -> ignorable L
   claim starts_no_ladder(old self, self)
 
   // Unless the wool is stretched, no stitch drops but on the way to one that was chosen.
-  spec is_left_slack = not handling.is_stretching and old @stretch_left == 0.0
-  claim if is_left_slack {
-    drops_only_the_doomed(old self, self) and @stretch_left == 0.0
-  }
+  spec is_left_slack = not handling.is_stretching and old @stretch.is_over()
+  claim if is_left_slack { drops_only_the_doomed(old self, self) and @stretch.is_over() }
 
   var changes = List<Change>()
   for _ in 0..@clock.steps(seconds, 1.0 / tick_seconds) {
-    invariant if is_left_slack {
-      @stretch_left == 0.0 and drops_only_the_doomed(old self, self)
-    }
+    invariant if is_left_slack { @stretch.is_over() and drops_only_the_doomed(old self, self) }
 
     invariant if @is_knitting_back(handling) { @swatch.attached >= old @swatch.attached }
 
@@ -441,14 +425,14 @@ fn Scene.tick(edit self, handling: Handling) -> List<Change> {
   claim mends_only_as_asked(old self, self, handling) and keeps_twists(old @swatch, @swatch)
   claim @undone_for_good() >= (old self).undone_for_good()
   claim only_goes_on_dropping(old self, self, handling)
-  claim if not handling.is_stretching and old @stretch_left == 0.0 {
-    @stretch_left == 0.0 and drops_only_the_doomed(old self, self)
+  claim if not handling.is_stretching and old @stretch.is_over() {
+    @stretch.is_over() and drops_only_the_doomed(old self, self)
   }
 
-  @stretch_left = max(@stretch_left - tick_seconds, 0.0)
-  grips = handling.grips + @stretching_grips()
+  @stretch.tick()
+  grips = handling.grips + @stretch.grips(@swatch)
   if grips.is_empty() { @unheld = none } else if @unheld is none { @unheld = @cloth }
-  if @unheld is some(unheld) and (handling.is_stretching or @stretch_reach() > firm_stretch) {
+  if @unheld is some(unheld) and (handling.is_stretching or @stretch.is_firm()) {
     @runs.give_way(@swatch, @cloth, unheld)
   }
 
@@ -521,25 +505,6 @@ fn move_cloth(edit cloth: Cloth, swatch: Swatch, changes: [Change], grips: [Grip
   cloth.tick(swatch, grips)
 }
 
-// How far "Stretch it" has drawn each edge out.
-fn Scene.stretch_reach(self) -> F64 {
-  if @stretch_left == 0.0 { return 0.0 }
-  3.0 * eased((stretch_seconds - @stretch_left) / drawing_seconds)
-}
-
-// Holds both edges at every fourth row, and draws them apart.
-fn Scene.stretching_grips(self) -> List<Grip> {
-  if @stretch_left == 0.0 { return [] }
-  reach = @stretch_reach()
-  var grips = List<Grip>()
-  for id, stitch in @swatch.fabric.stitches[..@swatch.attached] {
-    if stitch.row % 4 != 0 or not @swatch.fabric.is_at_edge(id) { continue }
-    grips.push(Grip { id, offset: Vector { x: if stitch.column == 0 { -reach } else { reach } } })
-  }
-
-  grips
-}
-
 // Taut yarn drags its stitch toward the ring.
 fn Scene.tugs(self) -> List<Grip> {
   if @swatch.attached == 0 or @loose_end.tension < 0.2 { return [] }
@@ -567,7 +532,7 @@ fn Scene.is_stirring(self) -> Bool {
   not @runs.is_empty()
     or not @fresh_drops.is_empty()
     or not @pops.is_empty()
-    or @stretch_left > 0.0
+    or not @stretch.is_over()
     or @loose_end.is_moving(@layout.ring)
     or @hook.is_moving(@layout.hook)
     or @needle.is_moving()

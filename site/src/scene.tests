@@ -65,7 +65,7 @@ pub fn carry_ring_to(edit scene: Scene, place: Vector) { scene.loose_end.put_dow
 pub fn stop_all_but_ladders(edit scene: Scene) {
   scene.stop_mending()
   scene.wind(:still)
-  scene.stretch_left = 0.0
+  scene.stretch = Stretch()
 }
 
 // Frames of different lengths leave different parts of a tick over, which nobody can see.

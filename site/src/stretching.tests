@@ -86,7 +86,7 @@ test "stretching the whole swatch runs any ladder further" {
   touch(edit scene, 20, column)
   run_for(edit scene, Hands(), 1.0)
   expect dropped_columns(scene).size == 13
-  scene.stretch()
+  scene.start_stretch()
   run_for(edit scene, Hands(), 1.5)
   expect dropped_columns(scene).size > 15
 }
@@ -103,7 +103,7 @@ fn laddered_cable() -> Scene {
 
 test "stretching the whole swatch runs a laddered cable down to the cast-on" {
   var scene = laddered_cable()
-  scene.stretch()
+  scene.start_stretch()
   run_for(edit scene, Hands(), 1.5)
   expect dropped_columns(scene).size == 4 * 32
 }
