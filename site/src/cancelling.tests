@@ -2,6 +2,7 @@
 import test_tabs { becomes_true, wait }
 import ./commands { Command }
 import ./design { Seed }
+import ./handling { Handling }
 import ./hands { Hands }
 import ./helpers {
   choose, counts, finish_jobs, place_of, press, settle, tally, touch, touch_and_settle, whole_tally,
@@ -12,7 +13,7 @@ import ./page_helpers {
   needle_message, open_on_phone, open_table, whole_figures,
 }
 import ./repair
-import ./scene { Handling, Scene, ShortSession, stop_all_but_ladders, take_step }
+import ./scene { Scene, ShortSession, stop_all_but_ladders, take_step }
 import ./vector { Vector }
 
 fn cancel(edit scene: Scene) {

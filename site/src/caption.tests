@@ -1,11 +1,11 @@
 import test_tabs { becomes_true, css, wait }
 import ./design { Design, Seed }
+import ./handling { Handling }
 import ./helpers { sampler }
 import ./page_helpers {
   at_stitch, caption_on, celebration, click_at, color_at, on_hook, on_needle, open_table,
   past_left_edge, point_at,
 }
-import ./scene { Handling }
 
 test "a stitch's caption counts what would drop" {
   var swatch = Swatch(sampler())

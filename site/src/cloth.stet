@@ -1,4 +1,5 @@
 // The swatch as a mesh of springs. It moves stitches about, and never undoes one.
+import ./change { Change }
 import ./fabric { Fabric }
 import ./shape { Shape }
 import ./swatch { Swatch }
@@ -99,16 +100,13 @@ pub fn Cloth.widening(self, fabric: Fabric, id: Size, reach: Size = 1) -> F64 {
   if columns == 0 { 0.0 } else { (@offset(after).x - @offset(before).x) / F64(columns) }
 }
 
-pub fn Cloth.flick(edit self, id: Size, speed: Vector) { @nodes[id].speed += speed }
-
-// Moves a stitch as far as another has moved, so that joining them doesn't jerk the cloth.
-pub fn Cloth.move_beside(edit self, id: Size, other: Size) { @nodes[id].offset = @offset(other) }
-
 pub fn Cloth.is_moving(self) -> Bool {
   @nodes.any(node => node.speed.length() > 0.03 or 0.0 < node.looseness < 1.0)
 }
 
-pub fn Cloth.tick(edit self, swatch: Swatch, grips: [Grip]) {
+pub fn Cloth.tick(edit self, swatch: Swatch, changes: [Change], grips: [Grip]) {
+  for change in changes { @jolt(swatch.fabric, change) }
+
   // The more ladders there are, the less each one gapes, or the swatch would spread off the table.
   laddered_share =
     F64(swatch.yarn.in_ladders) / F64(swatch.yarn.in_ladders + swatch.yarn.knitted + 1)
@@ -127,6 +125,15 @@ pub fn Cloth.tick(edit self, swatch: Swatch, grips: [Grip]) {
     change = if swatch.states[id] == :dropped { opening_speed } else { -opening_speed }
     node.looseness = (node.looseness + change * tick_seconds).clamp(0.0, 1.0)
   }
+}
+
+// The loop below a stitch jumps as that stitch leaves it or joins it.
+fn Cloth.jolt(edit self, fabric: Fabric, change: Change) {
+  below = fabric.stitches[change.id].below else change.id
+
+  // A stitch first moves as far as that loop has, so that joining them doesn't jerk the cloth.
+  if change.kind is :hooked | :knitted_back { @nodes[change.id].offset = @offset(below) }
+  @nodes[below].speed += Vector { y: -14.0 }
 }
 
 fn is_joined(spring: Spring, swatch: Swatch) -> Bool {

@@ -1,4 +1,4 @@
-import ./scene { Handling }
+import ./handling { Handling }
 
 // How many frames pass between one press and the next.
 type Gap = Int where 1 <= it <= 40

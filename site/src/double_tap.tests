@@ -1,10 +1,11 @@
 // For half a second after a drop, a tap on one of its rungs does nothing.
 import test_tabs { css, wait }
+import ./handling { Handling }
 import ./hands { Hands }
 import ./helpers { place_of, run_for, tally, tap, whole_tally }
 import ./ladder
 import ./page_helpers { at_stitch, click_at, counts_on, figures, open_table, point_at }
-import ./scene { Handling, Scene }
+import ./scene { Scene }
 
 test "a double tap near the top is one drop, and a later tap calls the hook" {
   var scene = Scene(6)

@@ -1,6 +1,7 @@
 // What a tap on a knitted stitch drops. ladder.tests has the way that a ladder follows its links.
 import test_tabs { BrowserTab, wait }
 import ./design { Seed }
+import ./handling { Handling }
 import ./hands { Hands }
 import ./helpers {
   counts, dropped_columns, finish_jobs, look_alike, place_of, run_for, settle, tally, tap, touch,
@@ -10,7 +11,7 @@ import ./page_helpers {
   at_stitch, caption_on, click_at, counts_on, figures, has_gap_at, has_wool_at, open_table,
   point_at, whole_figures,
 }
-import ./scene { Handling, Scene }
+import ./scene { Scene }
 import ./vector { Vector }
 
 // --- The ladder that a tap starts ---

@@ -1,12 +1,14 @@
 // The frame rate decides how often the table is seen, and never what happens on it.
 import test_tabs { wait }
+import ./change { Change }
 import ./cloth { Grip }
 import ./commands { Command }
 import ./design { Seed }
+import ./handling { Handling }
 import ./hands { Hands }
 import ./helpers { settle, touch }
 import ./page_helpers { at_stitch, click_at, figures, open_table }
-import ./scene { Change, Frames, Handling, Scene, ShortSession, Step, take_step, without_clock }
+import ./scene { Frames, Scene, ShortSession, Step, take_step, without_clock }
 import ./vector { Vector }
 
 // Gives each step 0.3 s, in frames of these lengths, and then lets go. Returns all that happened.

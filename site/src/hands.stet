@@ -1,10 +1,11 @@
 // What the pointers are doing. A mouse is one hand, and so is each finger.
 import ./cloth { Grip }
+import ./handling { Handling }
 import ./hook { hook_length }
 import ./layout { Layout, heap_radius }
 import ./loose_end { Pull }
 import ./needle
-import ./scene { Handling, Scene }
+import ./scene { Scene }
 import ./spans
 import ./stretch { firm_stretch }
 import ./vector { Vector }

@@ -1,4 +1,5 @@
 // The loose end, which runs from the last stitch through a wooden ring to the heap.
+import ./cloth { Cloth, Grip }
 import ./ladder { has_ladder }
 import ./pace { Pace }
 import ./swatch { Swatch, is_same_knitting, keeps_twists }
@@ -55,6 +56,13 @@ pub spec fn LooseEnd.keeps(self, swatch: Swatch) -> Int {
 
 pub fn LooseEnd.is_moving(self, rest: Vector) -> Bool {
   @winding != :still or @tension > 0.01 or @ring.distance_to(rest) > 0.01
+}
+
+// Taut yarn drags its stitch toward the ring.
+pub fn LooseEnd.tugs(self, swatch: Swatch, cloth: Cloth) -> List<Grip> {
+  if swatch.attached == 0 or @tension < 0.2 { return [] }
+  id = swatch.attached - 1
+  [Grip { id, offset: (@ring - cloth.place(id)).with_length(0.6 * @tension) }]
 }
 
 // Returns the stitches that it pulled out or knitted back. A hand takes over from any winding.

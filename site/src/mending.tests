@@ -1,5 +1,6 @@
 // How the hook works a ladder back up, in the hand and by itself.
 import test_tabs { wait }
+import ./handling { Handling }
 import ./hands { Hands }
 import ./helpers {
   dropped_columns, look_alike, place_of, run_for, settle, tap, touch_and_settle, two_ladders,
@@ -9,7 +10,7 @@ import ./page_helpers {
   at_stitch, caption_on, click_at, color_at, counts_on, figures, on_hook, open_table, point_at,
   whole_figures,
 }
-import ./scene { Handling, Scene }
+import ./scene { Scene }
 import ./vector { Vector }
 
 // --- In the hand ---

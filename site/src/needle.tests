@@ -2,13 +2,14 @@
 import test_tabs { BrowserTab, TestColor, css, wait }
 import ./commands { Command }
 import ./design { Seed }
+import ./handling { Handling }
 import ./hands { Hands, thing_at }
 import ./helpers { choose, lay_out, place_of, press, tap }
 import ./page_helpers {
   caption_on, chart_pixel, color_at, counts_on, finger_down, finger_move, is_on_chart_at, on_needle,
   open_on_phone, open_table, plait_crossing, point_at,
 }
-import ./scene { Handling, Scene }
+import ./scene { Scene }
 import ./swatch { State }
 
 test "the needle finds a crossing from its middle, and from each of its stitches" (seed: Seed) {

@@ -1,6 +1,7 @@
 // The loose end: where it can be taken hold of, and how it's pulled out and knitted back.
 import test_tabs { BrowserTab, TestColor, css, wait }
 import ./design { Seed }
+import ./handling { Handling }
 import ./hands { Hands, thing_at }
 import ./heap { piece_count }
 import ./helpers { lay_out, run_for, tap }
@@ -9,7 +10,7 @@ import ./page_helpers {
   at_stitch, caption_on, celebration, color_at, counts_on, figures, has_wool_at, open_on_phone,
   open_table, point_at, whole_figures,
 }
-import ./scene { Across, Down, Handling, Scene, carry_ring_to, pull_at_once }
+import ./scene { Across, Down, Scene, carry_ring_to, pull_at_once }
 import ./spans
 import ./vector { Vector }
 

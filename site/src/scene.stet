@@ -1,23 +1,27 @@
 // Everything on the table, and how it moves. It knows nothing about the browser.
+import ./change { Change }
 import ./chart { Chart }
-import ./cloth { Cloth, Grip }
+import ./cloth { Cloth }
 import ./design { Design, Seed }
 import ./fresh_drops { FreshDrops }
+import ./handling { Handling }
 import ./heap { Heap }
 import ./hook { Hook }
 import ./ladder { can_drop_to, has_ladder, is_at_or_over }
 import ./last_drop { LastDrop, are_taken_back }
 import ./layout { Layout }
-import ./loose_end { LooseEnd, Pull, Winding }
+import ./loose_end { LooseEnd, Winding }
 import ./mistakes { mistakes_in }
 import ./needle { Needle }
 import ./pace { Pace }
+import ./pop { Pop, tick_pops }
 import ./repair
 import ./runs { Runs }
 import ./shape { Shape }
 import ./stretch { Stretch }
 import ./swatch { Swatch, is_open, is_same_knitting, keeps_twists }
 import ./ticks { tick_seconds }
+import ./unheld { Unheld }
 import ./vector { Vector, eased }
 
 // How near a stitch's middle counts as being on it.
@@ -26,24 +30,6 @@ const stitch_reach = 1.1
 // The table is at rest once nothing has stirred for this many ticks. One wouldn't do, since a
 // spring is still for a moment at each end of its swing.
 const ticks_to_rest = 30
-
-pub const pop_seconds = 0.5
-
-// A loop that sprang free `age` seconds ago.
-pub data Pop { place: Vector, age: F64 = 0.0 }
-
-pub type ChangeKind = dropped | hooked | pulled | knitted_back
-pub data Change { kind: ChangeKind, id: Size, row: Size }
-
-// What the hands are doing. The grips alone don't say whether a hand `is_stretching` the wool,
-// since a ladder moves the wool too.
-pub data Handling {
-  grips: List<Grip> = [],
-  is_stretching: Bool = false,
-  pull: Pull? = none,
-  hook: Vector? = none,
-  needle: Vector? = none,
-}
 
 pub type Scene {
   pub readonly seed: Seed,
@@ -63,7 +49,7 @@ pub type Scene {
   last_drop: LastDrop = LastDrop(),
   fresh_drops: FreshDrops = FreshDrops(),
   stretch: Stretch = Stretch(),
-  unheld: Cloth? = none,  // While the wool is held, this is how it would lie if it weren't.
+  unheld: Unheld = Unheld(),
   clock: Pace = Pace.nearest(),
   calm_ticks: Int = ticks_to_rest,
 }
@@ -431,23 +417,19 @@ fn Scene.tick(edit self, handling: Handling) -> List<Change> {
 
   @stretch.tick()
   grips = handling.grips + @stretch.grips(@swatch)
-  if grips.is_empty() { @unheld = none } else if @unheld is none { @unheld = @cloth }
-  if @unheld is some(unheld) and (handling.is_stretching or @stretch.is_firm()) {
+  @unheld.keep_while_gripped(@cloth, grips)
+  if @unheld.cloth is some(unheld) and (handling.is_stretching or @stretch.is_firm()) {
     @runs.give_way(@swatch, @cloth, unheld)
   }
 
   changes = @work_stitches(handling)
 
   @fresh_drops.tick()
-  for edit pop in @pops { pop.age += tick_seconds }
-  @pops.retain(pop => pop.age < pop_seconds)
-  for change in changes {
-    if change.kind is :dropped | :pulled { @pops.push(Pop { place: @cloth.place(change.id) }) }
-  }
+  tick_pops(edit @pops, changes, @cloth)
 
-  tugs = @tugs()
-  move_cloth(edit @cloth, @swatch, changes, grips + tugs)
-  if edit @unheld is some(unheld) { move_cloth(edit unheld, @swatch, changes, tugs) }
+  tugs = @loose_end.tugs(@swatch, @cloth)
+  @cloth.tick(@swatch, changes, grips + tugs)
+  @unheld.tick(@swatch, changes, tugs)
   @needle.advance(tick_seconds, @swatch.fabric, @cloth, handling.needle, @layout.needle)
   @calm_ticks = if handling != Handling {} or @is_stirring() { 0 } else { @calm_ticks + 1 }
   changes
@@ -485,31 +467,11 @@ fn Scene.work_stitches(edit self, handling: Handling) -> List<Change> {
   wrong_count = @swatch.wrong.size
   wound = @loose_end.advance(tick_seconds, edit @swatch, handling.pull, @layout.ring)
   if @swatch.wrong.size < wrong_count { @shape = Shape(@swatch.fabric, wrong: @swatch.wrong) }
-  dropped.map(id => @change(:dropped, id))
-    + hooked.map(id => @change(:hooked, id))
-    + wound.map(id => @change(if id < @swatch.attached { :knitted_back } else { :pulled }, id))
-}
-
-fn Scene.change(self, kind: ChangeKind, id: Size) -> Change {
-  Change { kind, id, row: @swatch.fabric.stitches[id].row }
-}
-
-// The loop below a stitch jumps as that stitch leaves it or joins it.
-fn move_cloth(edit cloth: Cloth, swatch: Swatch, changes: [Change], grips: [Grip]) {
-  for change in changes {
-    below = swatch.fabric.stitches[change.id].below else change.id
-    if change.kind is :hooked | :knitted_back { cloth.move_beside(change.id, below) }
-    cloth.flick(below, Vector { y: -14.0 })
-  }
-
-  cloth.tick(swatch, grips)
-}
-
-// Taut yarn drags its stitch toward the ring.
-fn Scene.tugs(self) -> List<Grip> {
-  if @swatch.attached == 0 or @loose_end.tension < 0.2 { return [] }
-  id = @swatch.attached - 1
-  [Grip { id, offset: (@loose_end.ring - @cloth.place(id)).with_length(0.6 * @loose_end.tension) }]
+  dropped.map(id => Change(:dropped, @swatch.fabric, id))
+    + hooked.map(id => Change(:hooked, @swatch.fabric, id))
+    + wound.map(
+      id => Change(if id < @swatch.attached { :knitted_back } else { :pulled }, @swatch.fabric, id)
+    )
 }
 
 pub fn Scene.is_finished(self) -> Bool {

@@ -1,6 +1,6 @@
 // When the page makes a sound, and the switch that the browser remembers.
 import storage
-import ./scene { Change }
+import ./change { Change }
 import ./speaker { Speaker }
 
 live saved_choice = storage.slot("sound", true, shows_notice: false)

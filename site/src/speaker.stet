@@ -1,6 +1,6 @@
 // Small sounds. A ladder runs down a scale and the hook climbs it, and pulled stitches pop.
 import browser
-import ./scene { Change }
+import ./change { Change }
 
 const pentatonic = [0, 2, 4, 7, 9]
 

@@ -1,7 +1,7 @@
 // Paints the loops that have just sprung free, each with a little fluff.
 import browser
 import math { pi }
-import ../scene { Pop, pop_seconds }
+import ../pop { Pop, pop_seconds }
 import ../vector { Vector }
 import ./brush { Brush }
 
