@@ -8,13 +8,6 @@ pub spec fn is_at_or_over(swatch: Swatch, id: Int, target: Int) -> Bool {
   id >= target and swatch.fabric.in_one_wale(id, target)
 }
 
-// Whether a ladder to `target` would have any stitch to drop.
-pub spec fn can_drop_to(swatch: Swatch, target: Size) -> Bool {
-  target < swatch.states.size and any id in 0..swatch.states.size {
-    swatch.can_ladder(id) and is_at_or_over(swatch, id, target)
-  }
-}
-
 // Whether a ladder has reached `target`, or else the cast-on, which holds.
 pub spec fn is_run_out(swatch: Swatch, target: Size) -> Bool {
   target < swatch.states.size

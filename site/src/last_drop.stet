@@ -1,6 +1,6 @@
 // What the latest drop has done, so that it can be cancelled.
-import ./ladder { can_drop_to, is_at_or_over }
-import ./runs { Runs, are_the_fallen }
+import ./ladder { is_at_or_over }
+import ./runs { Runs, are_the_fallen, has_stitch_to_drop }
 import ./swatch { Swatch, is_only_laddered }
 
 // One of a drop's ladders. If it took over from a run in the same wale, `earlier` is where that one
@@ -50,11 +50,11 @@ pub spec fn LastDrop.owns(self, runs: Runs, swatch: Swatch) -> Bool {
 // Ladders to `targets` are about to join `runs`. Returns false unless they have a stitch to drop,
 // which makes them a new drop.
 pub fn LastDrop.start(edit self, swatch: Swatch, runs: Runs, targets: [Size]) -> Bool {
-  claim result == any target in targets { runs.stop_short(swatch, target) }
+  claim result == any target in targets { has_stitch_to_drop(swatch, runs, target) }
   claim if not result { identical(self, old self) }
   claim if runs.is_empty()
       and targets.size > 0
-      and every target in targets { can_drop_to(swatch, target) } {
+      and every target in targets { has_stitch_to_drop(swatch, runs, target) } {
     @is_all_since(swatch, swatch, runs) and every target in targets {
       any it in @running { it.target == target }
     }
@@ -169,12 +169,12 @@ pub fn LastDrop.cancel(edit self, edit swatch: Swatch, edit runs: Runs) {
       }
     }
 
-    runs.stop_at(swatch, [it.target])
-    if it.earlier is some(earlier) { runs.free(swatch, earlier) }
+    runs.stop_in_wales(swatch, [it.target])
+    if it.earlier is some(earlier) { runs.start(swatch, earlier) }
   }
 
   // A stretch may have set a finished ladder running again, and that run isn't in `running`.
-  runs.stop_at(swatch, @rungs(swatch))
+  runs.stop_in_wales(swatch, @rungs(swatch))
 
   // This goes from the bottom up, and passes over any that have been pulled out since.
   upward = @stitches.sorted()

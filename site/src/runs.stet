@@ -29,10 +29,10 @@ pub spec fn Runs.reach(self, swatch: Swatch, id: Int) -> Bool {
   any target in @targets { is_at_or_over(swatch, id, target) }
 }
 
-// Whether a ladder to `target` would drop some stitch that the runs won't.
-pub spec fn Runs.stop_short(self, swatch: Swatch, target: Size) -> Bool {
+// Whether a ladder to `target` would drop some stitch that the runs aren't going to.
+pub spec fn has_stitch_to_drop(swatch: Swatch, runs: Runs, target: Size) -> Bool {
   any id in 0..swatch.states.size {
-    swatch.can_ladder(id) and is_at_or_over(swatch, id, target) and not @reach(swatch, id)
+    swatch.can_ladder(id) and is_at_or_over(swatch, id, target) and not runs.reach(swatch, id)
   }
 }
 
@@ -56,8 +56,9 @@ pub fn Runs.end_in_wale(self, swatch: Swatch, id: Size) -> Size? {
   swatch.fabric.wale(id).first_where(other => @targets.has(other))
 }
 
-// Starts a ladder from the top of this stitch's wale down to it.
-pub fn Runs.free(edit self, swatch: Swatch, id: Size) {
+// Starts a run from the top of this stitch's wale down to it. A wale has one run, so this takes
+// over from any that would end higher up.
+pub fn Runs.start(edit self, swatch: Swatch, id: Size) {
   claim every other in 0..swatch.states.size {
     @reach(swatch, other) == ((old self).reach(swatch, other) or is_at_or_over(swatch, other, id))
   }
@@ -66,19 +67,19 @@ pub fn Runs.free(edit self, swatch: Swatch, id: Size) {
 
   wale = swatch.fabric.wale(id)
   if @targets.any(target => target <= id and wale.has(target)) { return }
-  @stop(wale)
+  @stop_in_wale(wale)
   @targets.push(id)
 }
 
 // Stops any run in these stitches' wales.
-pub fn Runs.stop_at(edit self, swatch: Swatch, ids: [Size]) {
+pub fn Runs.stop_in_wales(edit self, swatch: Swatch, ids: [Size]) {
   claim every target in @targets { (old @targets).has(target) }
   claim every id in ids { not @are_in_wale(swatch, id) }
 
-  for id in ids { @stop(swatch.fabric.wale(id)) }
+  for id in ids { @stop_in_wale(swatch.fabric.wale(id)) }
 }
 
-fn Runs.stop(edit self, wale: [Size]) {
+fn Runs.stop_in_wale(edit self, wale: [Size]) {
   claim every target: Size {
     @targets.has(target) == ((old @targets).has(target) and not wale.has(target))
   }
@@ -103,7 +104,7 @@ pub fn Runs.give_way(edit self, swatch: Swatch, cloth: Cloth, unheld: Cloth) {
   for rung in ladder.lowest_rungs(swatch) {
     loop_below = swatch.fabric.stitches[rung].below else panic("a foot has a loop below it")
     limit = max(slipping_stretch, strain_at(swatch, unheld, loop_below) + least_added_stretch)
-    if strain_at(swatch, cloth, loop_below) > limit { @free(swatch, loop_below) }
+    if strain_at(swatch, cloth, loop_below) > limit { @start(swatch, loop_below) }
   }
 }
 

@@ -7,7 +7,7 @@ import ./fresh_drops { FreshDrops }
 import ./handling { Handling }
 import ./heap { Heap }
 import ./hook { Hook }
-import ./ladder { can_drop_to, has_ladder, is_at_or_over }
+import ./ladder { has_ladder, is_at_or_over }
 import ./last_drop { LastDrop, are_taken_back }
 import ./layout { Layout }
 import ./loose_end { LooseEnd, Winding }
@@ -16,7 +16,7 @@ import ./needle { Needle }
 import ./pace { Pace }
 import ./pop { Pop, tick_pops }
 import ./repair
-import ./runs { Runs }
+import ./runs { Runs, has_stitch_to_drop }
 import ./shape { Shape }
 import ./stretch { Stretch }
 import ./swatch { Swatch, is_open, is_same_knitting, keeps_twists }
@@ -123,8 +123,6 @@ pub fn Scene.stitch_at(self, place: Vector) -> Size? {
 // Whether a ladder has been set running that will take in this stitch.
 pub spec fn Scene.is_doomed(self, id: Int) -> Bool { @runs.reach(@swatch, id) }
 
-spec fn Scene.has_stitch_to_drop(self, target: Size) -> Bool { @runs.stop_short(@swatch, target) }
-
 // A knitted stitch is dropped, after all those above it that hold it. A rung calls the hook,
 // unless its drop has only just been made.
 pub fn Scene.touch(edit self, id: Size) {
@@ -133,12 +131,10 @@ pub fn Scene.touch(edit self, id: Size) {
     if old @fresh_drops.has(id) { identical(self, old self) } else { @hook.will_mend(@swatch, id) }
   }
 
-  claim if old @runs.is_empty() and @swatch.is_knitted(id) and can_drop_to(@swatch, id) {
-    @has_only_dropped(old @swatch)
-  }
+  spec is_a_drop = (old @swatch).is_knitted(id) and has_stitch_to_drop(old @swatch, old @runs, id)
+  claim if old @runs.is_empty() and is_a_drop { @has_only_dropped(old @swatch) }
 
   // With nothing to drop, it leaves no trace that could matter later.
-  spec is_a_drop = (old @swatch).is_knitted(id) and (old self).has_stitch_to_drop(id)
   claim if @swatch.is_knitted(id) and not is_a_drop { identical(self, old self) }
   claim every other in 0..@swatch.states.size {
     is_in_the_way = is_a_drop and is_at_or_over(@swatch, other, id)
@@ -156,12 +152,12 @@ pub fn Scene.touch(edit self, id: Size) {
 fn Scene.drop(edit self, targets: [Size]) {
   claim if old @runs.is_empty()
       and targets.size > 0
-      and every id in targets { can_drop_to(@swatch, id) } {
+      and every id in targets { has_stitch_to_drop(@swatch, old @runs, id) } {
     @has_only_dropped(old @swatch)
   }
 
   claim identical(@last_drop, old @last_drop) or @undone_for_good() == @swatch.undone
-  spec is_a_drop = any id in targets { (old self).has_stitch_to_drop(id) }
+  spec is_a_drop = any id in targets { has_stitch_to_drop(old @swatch, old @runs, id) }
   claim if not is_a_drop { identical(self, old self) }
   claim every other in 0..@swatch.states.size {
     is_in_the_way = is_a_drop and any id in targets { is_at_or_over(@swatch, other, id) }
@@ -172,7 +168,7 @@ fn Scene.drop(edit self, targets: [Size]) {
   @fresh_drops.add(@last_drop.stitches_to_drop(@swatch))
   for id in targets {
     @hook.leave(@swatch.fabric.wale(id))
-    @runs.free(@swatch, id)
+    @runs.start(@swatch, id)
   }
 }
 
@@ -275,12 +271,12 @@ pub fn Scene.drop_crossing(edit self) {
 
   crossed = @swatch.fabric.crossings[@needle.chosen else return]
   prove every id in crossed.first..crossed.end {
-    if @swatch.is_knitted(id) { can_drop_to(@swatch, id) }
+    if @swatch.is_knitted(id) and @runs.is_empty() { has_stitch_to_drop(@swatch, @runs, id) }
   }
 
   // So if this turns out to be no drop, they were all going to drop anyway.
   prove every id in crossed.first..crossed.end {
-    if @swatch.is_knitted(id) and not @has_stitch_to_drop(id) {
+    if @swatch.is_knitted(id) and not has_stitch_to_drop(@swatch, @runs, id) {
       every other in 0..@swatch.states.size {
         if is_at_or_over(@swatch, other, id) { @is_doomed(other) }
       }
@@ -447,7 +443,7 @@ fn Scene.work_stitches(edit self, handling: Handling) -> List<Change> {
   hooked = @hook.advance(tick_seconds, edit @swatch, @cloth, handling.hook, @layout.hook)
 
   // The hook catches a ladder that's still running, or the two could undo each other for ever.
-  @runs.stop_at(@swatch, hooked)
+  @runs.stop_in_wales(@swatch, hooked)
   @last_drop.follow(@swatch, @runs, dropped, hooked)
   prove every start: Swatch {
     if (old self).is_left_alone(handling) and (old self).has_only_dropped(start) {
