@@ -3,12 +3,12 @@ import ./change { Change }
 import ./chart { Chart }
 import ./cloth { Cloth }
 import ./design { Design, Seed }
-import ./fresh_drops { FreshDrops }
+import ./drop { Drop, are_taken_back, taking_back_restores }
+import ./drops { Drops }
 import ./handling { Handling }
 import ./heap { Heap }
 import ./hook { Hook }
 import ./ladder { has_ladder, is_at_or_over }
-import ./last_drop { LastDrop, are_taken_back }
 import ./layout { Layout }
 import ./loose_end { LooseEnd, Winding }
 import ./mistakes { mistakes_in }
@@ -46,8 +46,7 @@ pub type Scene {
   pub readonly heap: Heap,
   pub readonly pops: List<Pop> = [],
   runs: Runs = Runs(),
-  last_drop: LastDrop = LastDrop(),
-  fresh_drops: FreshDrops = FreshDrops(),
+  drops: Drops = Drops(),
   stretch: Stretch = Stretch(),
   unheld: Unheld = Unheld(),
   clock: Pace = Pace.nearest(),
@@ -128,7 +127,11 @@ pub spec fn Scene.is_doomed(self, id: Int) -> Bool { @runs.reach(@swatch, id) }
 pub fn Scene.touch(edit self, id: Size) {
   claim identical(@swatch, old @swatch)
   claim if @swatch.states[id] == :dropped {
-    if old @fresh_drops.has(id) { identical(self, old self) } else { @hook.will_mend(@swatch, id) }
+    if old @drops.is_fresh_at(id) {
+      identical(self, old self)
+    } else {
+      @hook.will_mend(@swatch, id)
+    }
   }
 
   spec is_a_drop = (old @swatch).is_knitted(id) and has_stitch_to_drop(old @swatch, old @runs, id)
@@ -143,7 +146,7 @@ pub fn Scene.touch(edit self, id: Size) {
 
   match @swatch.states[id] {
     :knitted => @drop([id])
-    :dropped => if not @fresh_drops.has(id) { @hook.send_to(id) }
+    :dropped => if not @drops.is_fresh_at(id) { @hook.send_to(id) }
     :pulled => {}
   }
 }
@@ -156,7 +159,7 @@ fn Scene.drop(edit self, targets: [Size]) {
     @has_only_dropped(old @swatch)
   }
 
-  claim identical(@last_drop, old @last_drop) or @undone_for_good() == @swatch.undone
+  claim identical(@drops, old @drops) or @undone_for_good() == @swatch.undone
   spec is_a_drop = any id in targets { has_stitch_to_drop(old @swatch, old @runs, id) }
   claim if not is_a_drop { identical(self, old self) }
   claim every other in 0..@swatch.states.size {
@@ -164,8 +167,8 @@ fn Scene.drop(edit self, targets: [Size]) {
     @is_doomed(other) == ((old self).is_doomed(other) or is_in_the_way)
   }
 
-  if not @last_drop.start(@swatch, @runs, targets) { return }
-  @fresh_drops.add(@last_drop.stitches_to_drop(@swatch))
+  drop = Drop.plan(@swatch, @runs, targets) else return
+  @drops.add(drop)
   for id in targets {
     @hook.leave(@swatch.fabric.wale(id))
     @runs.start(@swatch, id)
@@ -173,11 +176,11 @@ fn Scene.drop(edit self, targets: [Size]) {
 }
 
 // The part of the count that the latest drop didn't put on.
-spec fn Scene.undone_for_good(self) -> Int { @swatch.undone - @last_drop.stitches.size }
+spec fn Scene.undone_for_good(self) -> Int { @swatch.undone - @drops.fallen().size }
 
 // Whether the latest drop is all that has happened to the swatch since `before`.
 spec fn Scene.has_only_dropped(self, before: Swatch) -> Bool {
-  @last_drop.is_all_since(before, @swatch, @runs)
+  @drops.is_all_since(before, @swatch, @runs)
 }
 
 // Whether nothing is stretching the wool, mending it, pulling it or knitting it back.
@@ -190,11 +193,11 @@ spec fn Scene.is_left_alone(self, handling: Handling) -> Bool {
     and @loose_end.winding == :still
 }
 
-pub fn Scene.can_cancel_drop(self) -> Bool { @last_drop.can_cancel(@swatch) }
+pub fn Scene.can_cancel_drop(self) -> Bool { @drops.can_cancel(@swatch) }
 
 pub fn Scene.cancel_drop(edit self) {
   claim if (old self).can_cancel_drop() {
-    are_taken_back(old @last_drop.stitches, old @swatch, @swatch)
+    are_taken_back((old @drops).fallen(), old @swatch, @swatch)
   } else {
     identical(self, old self)
   }
@@ -217,8 +220,7 @@ pub fn Scene.cancel_drop(edit self) {
   }
 
   if @can_cancel_drop() {
-    @last_drop.cancel(edit @swatch, edit @runs)
-    @fresh_drops.forget_latest()
+    @drops.cancel(edit @swatch, edit @runs)
 
     // The wool may have come to rest round the ladder, and now has to close up.
     @calm_ticks = 0
@@ -228,7 +230,7 @@ pub fn Scene.cancel_drop(edit self) {
     if (old self).has_only_dropped(before) { @swatch == before and @runs.is_empty() }
   } by {
     if (old self).has_only_dropped(before) {
-      last_drop.taking_back_restores(old @last_drop.stitches, before, old @swatch, @swatch)
+      taking_back_restores((old @drops).fallen(), before, old @swatch, @swatch)
     }
   }
 }
@@ -420,7 +422,7 @@ fn Scene.tick(edit self, handling: Handling) -> List<Change> {
 
   changes = @work_stitches(handling)
 
-  @fresh_drops.tick()
+  @drops.tick()
   tick_pops(edit @pops, changes, @cloth)
 
   tugs = @loose_end.tugs(@swatch, @cloth)
@@ -444,19 +446,24 @@ fn Scene.work_stitches(edit self, handling: Handling) -> List<Change> {
 
   // The hook catches a ladder that's still running, or the two could undo each other for ever.
   @runs.stop_in_wales(@swatch, hooked)
-  @last_drop.follow(@swatch, @runs, dropped, hooked)
+  @drops.follow(@swatch, @runs, dropped, hooked)
   prove every start: Swatch {
     if (old self).is_left_alone(handling) and (old self).has_only_dropped(start) {
-      @last_drop.is_all_since(start, @swatch, @runs)
+      @drops.is_all_since(start, @swatch, @runs)
     }
   } by {
     if (old self).is_left_alone(handling) and (old self).has_only_dropped(start) {
       prove every id in dropped { (old self).is_doomed(id) }
-      prove (old @last_drop).accounts_for(old @swatch, dropped)
-      prove (old @last_drop).accounts_for(@swatch, dropped) and hooked.is_empty()
+      if old @drops.latest is some(drop) {
+        prove drop.accounts_for(old @swatch, dropped)
+        prove drop.accounts_for(@swatch, dropped) and hooked.is_empty()
 
-      // So the drop has added all that just fell to what had fallen before.
-      runs.falls_add_up(old @last_drop.stitches, dropped, start, old @swatch, @swatch)
+        // So the drop has added all that just fell to what had fallen before.
+        runs.falls_add_up(drop.fallen, dropped, start, old @swatch, @swatch)
+      } else {
+        prove dropped.is_empty() and hooked.is_empty() and @runs.is_empty()
+        prove @swatch.states == start.states
+      }
     }
   }
 
@@ -488,7 +495,7 @@ pub fn Scene.is_moving(self) -> Bool { @calm_ticks < ticks_to_rest or @is_stirri
 
 fn Scene.is_stirring(self) -> Bool {
   not @runs.is_empty()
-    or not @fresh_drops.is_empty()
+    or @drops.any_is_fresh()
     or not @pops.is_empty()
     or not @stretch.is_over()
     or @loose_end.is_moving(@layout.ring)
