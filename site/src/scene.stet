@@ -8,7 +8,7 @@ import ./drops { Drops }
 import ./handling { Handling }
 import ./heap { Heap }
 import ./hook { Hook }
-import ./ladder { has_ladder, is_at_or_over }
+import ./ladder { is_at_or_over }
 import ./layout { Layout }
 import ./loose_end { LooseEnd, Winding }
 import ./mistakes { mistakes_in }
@@ -16,7 +16,13 @@ import ./needle { Needle }
 import ./pace { Pace }
 import ./pop { Pop, tick_pops }
 import ./repair
+import ./rest { Rest, is_stirring }
 import ./runs { Runs, has_stitch_to_drop }
+import ./scene_specs {
+  drops_only_the_doomed, has_only_dropped, is_doomed, is_knitting_back, is_left_alone,
+  keeps_the_rules, mends_only_as_asked, only_goes_on_dropping, pulls_only_as_asked,
+  starts_no_ladder, undone_for_good, winds_one_way,
+}
 import ./shape { Shape }
 import ./stretch { Stretch }
 import ./swatch { Swatch, is_open, is_same_knitting, keeps_twists }
@@ -26,10 +32,6 @@ import ./vector { Vector, eased }
 
 // How near a stitch's middle counts as being on it.
 const stitch_reach = 1.1
-
-// The table is at rest once nothing has stirred for this many ticks. One wouldn't do, since a
-// spring is still for a moment at each end of its swing.
-const ticks_to_rest = 30
 
 pub type Scene {
   pub readonly seed: Seed,
@@ -45,12 +47,12 @@ pub type Scene {
   pub readonly needle: Needle,
   pub readonly heap: Heap,
   pub readonly pops: List<Pop> = [],
-  runs: Runs = Runs(),
-  drops: Drops = Drops(),
-  stretch: Stretch = Stretch(),
+  pub readonly runs: Runs = Runs(),
+  pub readonly drops: Drops = Drops(),
+  pub readonly stretch: Stretch = Stretch(),
   unheld: Unheld = Unheld(),
   clock: Pace = Pace.nearest(),
-  calm_ticks: Int = ticks_to_rest,
+  rest: Rest = Rest(),
 }
   // Whatever is done to it, the swatch has the links and the yarn that its number's chart gave it.
   claim identical(@swatch.fabric, Design(@seed).chart().knit())
@@ -88,6 +90,130 @@ pub fn Scene.new(seed: Seed, has_mistakes: Bool = false) -> Scene {
   }
 }
 
+// --- Time passing ---
+
+// Returns what happened to stitches, in order. Time passes in ticks of one length, and not at all
+// on a table at rest, so the frame rate decides how often it's seen and never what happens.
+pub fn Scene.advance(edit self, seconds: F64, handling: Handling) -> ignorable List<Change> {
+  claim terminates
+  claim is_same_knitting(old @swatch, @swatch)
+  claim pulls_only_as_asked(old self, self, handling)
+    and mends_only_as_asked(old self, self, handling)
+
+  // No frame changes a twist, but by pulling its crossing right out.
+  claim keeps_twists(old @swatch, @swatch)
+
+  // A drop is credited with no more than the frame has put on the count.
+  claim undone_for_good(self) >= undone_for_good(old self)
+  claim only_goes_on_dropping(old self, self, handling)
+
+  // However hard it's stretched, a wale that was sound stays sound.
+  claim starts_no_ladder(old self, self)
+
+  // Unless the wool is stretched, no stitch drops but on the way to one that was chosen.
+  spec is_left_slack = not handling.is_stretching and old @stretch.is_over()
+  claim if is_left_slack { drops_only_the_doomed(old self, self) and @stretch.is_over() }
+
+  var changes = List<Change>()
+  for _ in 0..@clock.steps(seconds, 1.0 / tick_seconds) {
+    invariant if is_left_slack { @stretch.is_over() and drops_only_the_doomed(old self, self) }
+    invariant if is_knitting_back(self, handling) { @swatch.attached >= old @swatch.attached }
+
+    if handling == Handling {} and not @is_moving() { break }
+    changes.append(@tick(handling))
+  }
+
+  changes
+}
+
+fn Scene.tick(edit self, handling: Handling) -> List<Change> {
+  claim keeps_the_rules(old self, self, handling)
+  claim if not handling.is_stretching and old @stretch.is_over() {
+    @stretch.is_over() and drops_only_the_doomed(old self, self)
+  }
+
+  // A stretch may set ladders running.
+  @stretch.tick()
+  grips = handling.grips + @stretch.grips(@swatch)
+  @unheld.keep_while_gripped(@cloth, grips)
+  if @unheld.cloth is some(unheld) and (handling.is_stretching or @stretch.is_firm()) {
+    @runs.give_way(@swatch, @cloth, unheld)
+  }
+
+  // Stitches come and go.
+  changes = @work_ladders(handling) + @work_loose_end(handling)
+  @drops.tick()
+  tick_pops(edit @pops, changes, @cloth)
+
+  // The wool and the needle move.
+  tugs = @loose_end.tugs(@swatch, @cloth)
+  @cloth.tick(@swatch, changes, grips + tugs)
+  @unheld.tick(@swatch, changes, tugs)
+  @needle.advance(tick_seconds, @swatch.fabric, @cloth, handling.needle, @layout.needle)
+
+  is_calm = handling == Handling {} and not is_stirring(self)
+  @rest.tick(is_calm)
+  changes
+}
+
+// The ladders run, and the hook mends.
+fn Scene.work_ladders(edit self, handling: Handling) -> List<Change> {
+  // The first five are `keeps_the_rules`, which is too slow to prove here all at once.
+  claim is_same_knitting(old @swatch, @swatch) and winds_one_way(old self, self, handling)
+  claim pulls_only_as_asked(old self, self, handling) and starts_no_ladder(old self, self)
+  claim mends_only_as_asked(old self, self, handling) and keeps_twists(old @swatch, @swatch)
+  claim undone_for_good(self) >= undone_for_good(old self)
+  claim only_goes_on_dropping(old self, self, handling)
+  claim drops_only_the_doomed(old self, self)
+
+  dropped = @runs.advance(tick_seconds, edit @swatch)
+  hooked = @hook.advance(tick_seconds, edit @swatch, @cloth, handling.hook, @layout.hook)
+
+  // The hook catches a ladder that's still running, or the two could undo each other for ever.
+  @runs.stop_in_wales(@swatch, hooked)
+  @drops.follow(@swatch, @runs, dropped, hooked)
+
+  // If the latest drop was all that had happened, then all that just fell is its own too.
+  prove every start: Swatch {
+    if is_left_alone(old self, handling) and has_only_dropped(old self, start) {
+      @drops.is_all_since(start, @swatch, @runs)
+    }
+  } by {
+    if is_left_alone(old self, handling) and has_only_dropped(old self, start) {
+      prove every id in dropped { is_doomed(old self, id) }
+      if old @drops.latest is some(drop) {
+        prove drop.accounts_for(old @swatch, dropped)
+        prove drop.accounts_for(@swatch, dropped) and hooked.is_empty()
+        runs.falls_add_up(drop.fallen, dropped, start, old @swatch, @swatch)
+      } else {
+        prove dropped.is_empty() and hooked.is_empty() and @runs.is_empty()
+        prove @swatch.states == start.states
+      }
+    }
+  }
+
+  dropped.map(id => Change(:dropped, @swatch.fabric, id))
+    + hooked.map(id => Change(:hooked, @swatch.fabric, id))
+}
+
+// The yarn is pulled out or knitted back.
+fn Scene.work_loose_end(edit self, handling: Handling) -> List<Change> {
+  claim keeps_the_rules(old self, self, handling)
+  claim drops_only_the_doomed(old self, self)
+
+  wrong_count = @swatch.wrong.size
+  wound = @loose_end.advance(tick_seconds, edit @swatch, handling.pull, @layout.ring)
+
+  // Here a twist changes only when a wrong crossing is pulled right out, and none can turn wrong.
+  // So while as many are wrong, they're the same ones, as `LooseEnd.advance` claims.
+  if @swatch.wrong.size < wrong_count { @shape = Shape(@swatch.fabric, wrong: @swatch.wrong) }
+  wound.map(id => {
+    Change(if id < @swatch.attached { :knitted_back } else { :pulled }, @swatch.fabric, id)
+  })
+}
+
+// --- What the hands, the buttons and the window can ask for ---
+
 // Lays the table out for a canvas of this size.
 pub fn Scene.fit(edit self, canvas_size: Vector) {
   claim identical(@swatch, old @swatch)
@@ -100,27 +226,6 @@ pub fn Scene.fit(edit self, canvas_size: Vector) {
   @hook.put_down(layout.hook)
   @needle.put_down(layout.needle)
 }
-
-// The heap is dragged into the room that the last rows leave.
-pub fn Scene.heap_middle(self) -> Vector {
-  share = F64(@swatch.pulled_count()) / F64(@swatch.states.size)
-  @layout.heap.toward(@layout.whole_heap, eased((share - 0.8) / 0.2))
-}
-
-// The stitch or rung that shows at a place. Where cables cross, that's the one on top.
-pub fn Scene.stitch_at(self, place: Vector) -> Size? {
-  var found: Size? = none, best = F64.infinity()
-  for id in 0..@swatch.attached {
-    distance = @cloth.place(id).distance_to(place)
-    score = distance - 0.35 * @shape.spots[id].height
-    if distance < stitch_reach and score < best { (found, best) = (id, score) }
-  }
-
-  found
-}
-
-// Whether a ladder has been set running that will take in this stitch.
-pub spec fn Scene.is_doomed(self, id: Int) -> Bool { @runs.reach(@swatch, id) }
 
 // A knitted stitch is dropped, after all those above it that hold it. A rung calls the hook,
 // unless its drop has only just been made.
@@ -135,13 +240,13 @@ pub fn Scene.touch(edit self, id: Size) {
   }
 
   spec is_a_drop = (old @swatch).is_knitted(id) and has_stitch_to_drop(old @swatch, old @runs, id)
-  claim if old @runs.is_empty() and is_a_drop { @has_only_dropped(old @swatch) }
+  claim if old @runs.is_empty() and is_a_drop { has_only_dropped(self, old @swatch) }
 
   // With nothing to drop, it leaves no trace that could matter later.
   claim if @swatch.is_knitted(id) and not is_a_drop { identical(self, old self) }
   claim every other in 0..@swatch.states.size {
     is_in_the_way = is_a_drop and is_at_or_over(@swatch, other, id)
-    @is_doomed(other) == ((old self).is_doomed(other) or is_in_the_way)
+    is_doomed(self, other) == (is_doomed(old self, other) or is_in_the_way)
   }
 
   match @swatch.states[id] {
@@ -156,15 +261,15 @@ fn Scene.drop(edit self, targets: [Size]) {
   claim if old @runs.is_empty()
       and targets.size > 0
       and every id in targets { has_stitch_to_drop(@swatch, old @runs, id) } {
-    @has_only_dropped(old @swatch)
+    has_only_dropped(self, old @swatch)
   }
 
-  claim identical(@drops, old @drops) or @undone_for_good() == @swatch.undone
+  claim identical(@drops, old @drops) or undone_for_good(self) == @swatch.undone
   spec is_a_drop = any id in targets { has_stitch_to_drop(old @swatch, old @runs, id) }
   claim if not is_a_drop { identical(self, old self) }
   claim every other in 0..@swatch.states.size {
     is_in_the_way = is_a_drop and any id in targets { is_at_or_over(@swatch, other, id) }
-    @is_doomed(other) == ((old self).is_doomed(other) or is_in_the_way)
+    is_doomed(self, other) == (is_doomed(old self, other) or is_in_the_way)
   }
 
   drop = Drop.plan(@swatch, @runs, targets) else return
@@ -174,26 +279,6 @@ fn Scene.drop(edit self, targets: [Size]) {
     @runs.start(@swatch, id)
   }
 }
-
-// The part of the count that the latest drop didn't put on.
-spec fn Scene.undone_for_good(self) -> Int { @swatch.undone - @drops.fallen().size }
-
-// Whether the latest drop is all that has happened to the swatch since `before`.
-spec fn Scene.has_only_dropped(self, before: Swatch) -> Bool {
-  @drops.is_all_since(before, @swatch, @runs)
-}
-
-// Whether nothing is stretching the wool, mending it, pulling it or knitting it back.
-spec fn Scene.is_left_alone(self, handling: Handling) -> Bool {
-  not handling.is_stretching
-    and @stretch.is_over()
-    and handling.hook is none
-    and not @hook.has_errands()
-    and handling.pull is none
-    and @loose_end.winding == :still
-}
-
-pub fn Scene.can_cancel_drop(self) -> Bool { @drops.can_cancel(@swatch) }
 
 pub fn Scene.cancel_drop(edit self) {
   claim if (old self).can_cancel_drop() {
@@ -206,7 +291,7 @@ pub fn Scene.cancel_drop(edit self) {
 
   // It never undoes a stitch, and never takes more off the count than the drop put on.
   claim every id, state in @swatch.states { state == :knitted or state == (old @swatch).states[id] }
-  claim (old self).undone_for_good() <= @swatch.undone <= old @swatch.undone
+  claim undone_for_good(old self) <= @swatch.undone <= old @swatch.undone
 
   // It lasts. Nothing is left running in a wale where it has knitted a stitch, so by the claims of
   // `advance`, no frame drops that stitch unless it stretches a ladder that's still there.
@@ -216,20 +301,20 @@ pub fn Scene.cancel_drop(edit self) {
 
   // Straight away, it leaves everything just as it was before the drop.
   claim every before: Swatch {
-    if (old self).has_only_dropped(before) { @swatch == before and @runs.is_empty() }
+    if has_only_dropped(old self, before) { @swatch == before and @runs.is_empty() }
   }
 
   if @can_cancel_drop() {
     @drops.cancel(edit @swatch, edit @runs)
 
     // The wool may have come to rest round the ladder, and now has to close up.
-    @calm_ticks = 0
+    @rest.disturb()
   }
 
   prove every before: Swatch {
-    if (old self).has_only_dropped(before) { @swatch == before and @runs.is_empty() }
+    if has_only_dropped(old self, before) { @swatch == before and @runs.is_empty() }
   } by {
-    if (old self).has_only_dropped(before) {
+    if has_only_dropped(old self, before) {
       taking_back_restores((old @drops).fallen(), before, old @swatch, @swatch)
     }
   }
@@ -266,10 +351,10 @@ pub fn Scene.drop_crossing(edit self) {
         @swatch.states[id] == :knitted and is_at_or_over(@swatch, other, id)
       }
 
-    @is_doomed(other) == ((old self).is_doomed(other) or is_in_the_way)
+    is_doomed(self, other) == (is_doomed(old self, other) or is_in_the_way)
   }
 
-  claim if old @runs.is_empty() and not @runs.is_empty() { @has_only_dropped(old @swatch) }
+  claim if old @runs.is_empty() and not @runs.is_empty() { has_only_dropped(self, old @swatch) }
 
   crossed = @swatch.fabric.crossings[@needle.chosen else return]
   prove every id in crossed.first..crossed.end {
@@ -280,7 +365,7 @@ pub fn Scene.drop_crossing(edit self) {
   prove every id in crossed.first..crossed.end {
     if @swatch.is_knitted(id) and not has_stitch_to_drop(@swatch, @runs, id) {
       every other in 0..@swatch.states.size {
-        if is_at_or_over(@swatch, other, id) { @is_doomed(other) }
+        if is_at_or_over(@swatch, other, id) { is_doomed(self, other) }
       }
     }
   }
@@ -309,173 +394,27 @@ pub fn Scene.pull_stitch(edit self) { @loose_end.pull_more(@swatch, 1) }
 pub fn Scene.pull_row(edit self) { @loose_end.pull_row(@swatch) }
 pub fn Scene.wind(edit self, winding: Winding) { @loose_end.wind(winding) }
 
-spec fn drops_only_the_doomed(before: Scene, after: Scene) -> Bool {
-  every id, state in after.swatch.states {
-    has_dropped = state == :dropped and before.swatch.states[id] == :knitted
-    if has_dropped or after.is_doomed(id) { before.is_doomed(id) }
-  }
+// --- How things stand ---
+
+// The heap is dragged into the room that the last rows leave.
+pub fn Scene.heap_middle(self) -> Vector {
+  share = F64(@swatch.pulled_count()) / F64(@swatch.states.size)
+  @layout.heap.toward(@layout.whole_heap, eased((share - 0.8) / 0.2))
 }
 
-// Whether a stitch's wale has a ladder, or one that's about to start.
-spec fn Scene.is_laddered(self, id: Int) -> Bool {
-  has_ladder(@swatch, id) or @runs.are_in_wale(@swatch, id)
-}
-
-spec fn starts_no_ladder(before: Scene, after: Scene) -> Bool {
-  every id: Int {
-    if after.is_laddered(id) { before.is_laddered(id) }
-  }
-}
-
-spec fn Scene.is_knitting_back(self, handling: Handling) -> Bool {
-  handling.pull is none and @loose_end.winding == :back
-}
-
-// A pulled stitch comes back, perhaps as a rung, only while the yarn is knitted back.
-spec fn winds_one_way(before: Scene, after: Scene, handling: Handling) -> Bool {
-  if before.is_knitting_back(handling) {
-    after.swatch.attached >= before.swatch.attached
-  } else {
-    after.swatch.attached <= before.swatch.attached and not after.is_knitting_back(handling)
-  }
-}
-
-// With no hand on the loose end, no more is pulled than was asked for.
-spec fn pulls_only_as_asked(before: Scene, after: Scene, handling: Handling) -> Bool {
-  if handling.pull is none {
-    after.loose_end.keeps(after.swatch) >= before.loose_end.keeps(before.swatch)
-  }
-}
-
-// With no hand on the hook, only the ladders that it was sent to are mended.
-spec fn mends_only_as_asked(before: Scene, after: Scene, handling: Handling) -> Bool {
-  if handling.hook is none {
-    every id, state in after.swatch.states {
-      is_mended = state == :knitted and before.swatch.states[id] == :dropped
-      if is_mended or after.hook.will_mend(after.swatch, id) {
-        before.hook.will_mend(before.swatch, id)
-      }
-    }
-  }
-}
-
-// However far a drop's ladders run by themselves, cancelling it is still straight away.
-spec fn only_goes_on_dropping(before: Scene, after: Scene, handling: Handling) -> Bool {
-  if before.is_left_alone(handling) {
-    after.is_left_alone(handling) and every start: Swatch {
-      if before.has_only_dropped(start) { after.has_only_dropped(start) }
-    }
-  }
-}
-
-// Returns what happened to stitches, in order. Time passes in ticks of one length, and not at all
-// on a table at rest, so the frame rate decides how often it's seen and never what happens.
-pub fn Scene.advance(edit self, seconds: F64, handling: Handling) -> ignorable List<Change> {
-  claim terminates
-  claim is_same_knitting(old @swatch, @swatch)
-  claim pulls_only_as_asked(old self, self, handling)
-    and mends_only_as_asked(old self, self, handling)
-
-  // No frame changes a twist, but by pulling its crossing right out.
-  claim keeps_twists(old @swatch, @swatch)
-
-  // A drop is credited with no more than the frame has put on the count.
-  claim @undone_for_good() >= (old self).undone_for_good()
-  claim only_goes_on_dropping(old self, self, handling)
-
-  // However hard it's stretched, a wale that was sound stays sound.
-  claim starts_no_ladder(old self, self)
-
-  // Unless the wool is stretched, no stitch drops but on the way to one that was chosen.
-  spec is_left_slack = not handling.is_stretching and old @stretch.is_over()
-  claim if is_left_slack { drops_only_the_doomed(old self, self) and @stretch.is_over() }
-
-  var changes = List<Change>()
-  for _ in 0..@clock.steps(seconds, 1.0 / tick_seconds) {
-    invariant if is_left_slack { @stretch.is_over() and drops_only_the_doomed(old self, self) }
-
-    invariant if @is_knitting_back(handling) { @swatch.attached >= old @swatch.attached }
-
-    if handling == Handling {} and not @is_moving() { break }
-    changes.append(@tick(handling))
+// The stitch or rung that shows at a place. Where cables cross, that's the one on top.
+pub fn Scene.stitch_at(self, place: Vector) -> Size? {
+  var found: Size? = none, best = F64.infinity()
+  for id in 0..@swatch.attached {
+    distance = @cloth.place(id).distance_to(place)
+    score = distance - 0.35 * @shape.spots[id].height
+    if distance < stitch_reach and score < best { (found, best) = (id, score) }
   }
 
-  changes
+  found
 }
 
-fn Scene.tick(edit self, handling: Handling) -> List<Change> {
-  claim is_same_knitting(old @swatch, @swatch) and winds_one_way(old self, self, handling)
-  claim pulls_only_as_asked(old self, self, handling) and starts_no_ladder(old self, self)
-  claim mends_only_as_asked(old self, self, handling) and keeps_twists(old @swatch, @swatch)
-  claim @undone_for_good() >= (old self).undone_for_good()
-  claim only_goes_on_dropping(old self, self, handling)
-  claim if not handling.is_stretching and old @stretch.is_over() {
-    @stretch.is_over() and drops_only_the_doomed(old self, self)
-  }
-
-  @stretch.tick()
-  grips = handling.grips + @stretch.grips(@swatch)
-  @unheld.keep_while_gripped(@cloth, grips)
-  if @unheld.cloth is some(unheld) and (handling.is_stretching or @stretch.is_firm()) {
-    @runs.give_way(@swatch, @cloth, unheld)
-  }
-
-  changes = @work_stitches(handling)
-
-  @drops.tick()
-  tick_pops(edit @pops, changes, @cloth)
-
-  tugs = @loose_end.tugs(@swatch, @cloth)
-  @cloth.tick(@swatch, changes, grips + tugs)
-  @unheld.tick(@swatch, changes, tugs)
-  @needle.advance(tick_seconds, @swatch.fabric, @cloth, handling.needle, @layout.needle)
-  @calm_ticks = if handling != Handling {} or @is_stirring() { 0 } else { @calm_ticks + 1 }
-  changes
-}
-
-fn Scene.work_stitches(edit self, handling: Handling) -> List<Change> {
-  claim is_same_knitting(old @swatch, @swatch) and winds_one_way(old self, self, handling)
-  claim pulls_only_as_asked(old self, self, handling) and starts_no_ladder(old self, self)
-  claim mends_only_as_asked(old self, self, handling) and keeps_twists(old @swatch, @swatch)
-  claim @undone_for_good() >= (old self).undone_for_good()
-  claim only_goes_on_dropping(old self, self, handling)
-  claim drops_only_the_doomed(old self, self)
-
-  dropped = @runs.advance(tick_seconds, edit @swatch)
-  hooked = @hook.advance(tick_seconds, edit @swatch, @cloth, handling.hook, @layout.hook)
-
-  // The hook catches a ladder that's still running, or the two could undo each other for ever.
-  @runs.stop_in_wales(@swatch, hooked)
-  @drops.follow(@swatch, @runs, dropped, hooked)
-  prove every start: Swatch {
-    if (old self).is_left_alone(handling) and (old self).has_only_dropped(start) {
-      @drops.is_all_since(start, @swatch, @runs)
-    }
-  } by {
-    if (old self).is_left_alone(handling) and (old self).has_only_dropped(start) {
-      prove every id in dropped { (old self).is_doomed(id) }
-      if old @drops.latest is some(drop) {
-        prove drop.accounts_for(old @swatch, dropped)
-        prove drop.accounts_for(@swatch, dropped) and hooked.is_empty()
-
-        // So the drop has added all that just fell to what had fallen before.
-        runs.falls_add_up(drop.fallen, dropped, start, old @swatch, @swatch)
-      } else {
-        prove dropped.is_empty() and hooked.is_empty() and @runs.is_empty()
-        prove @swatch.states == start.states
-      }
-    }
-  }
-
-  wrong_count = @swatch.wrong.size
-  wound = @loose_end.advance(tick_seconds, edit @swatch, handling.pull, @layout.ring)
-  if @swatch.wrong.size < wrong_count { @shape = Shape(@swatch.fabric, wrong: @swatch.wrong) }
-  dropped.map(id => Change(:dropped, @swatch.fabric, id))
-    + hooked.map(id => Change(:hooked, @swatch.fabric, id))
-    + wound.map(
-      id => Change(if id < @swatch.attached { :knitted_back } else { :pulled }, @swatch.fabric, id)
-    )
-}
+pub fn Scene.can_cancel_drop(self) -> Bool { @drops.can_cancel(@swatch) }
 
 pub fn Scene.is_finished(self) -> Bool {
   claim result
@@ -491,15 +430,4 @@ pub fn Scene.is_busy(self) -> Bool {
   not @runs.is_empty() or @hook.has_errands() or @loose_end.tension > 0.5
 }
 
-pub fn Scene.is_moving(self) -> Bool { @calm_ticks < ticks_to_rest or @is_stirring() }
-
-fn Scene.is_stirring(self) -> Bool {
-  not @runs.is_empty()
-    or @drops.any_is_fresh()
-    or not @pops.is_empty()
-    or not @stretch.is_over()
-    or @loose_end.is_moving(@layout.ring)
-    or @hook.is_moving(@layout.hook)
-    or @needle.is_moving()
-    or @cloth.is_moving()
-}
+pub fn Scene.is_moving(self) -> Bool { not @rest.has_come() or is_stirring(self) }
