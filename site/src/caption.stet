@@ -1,10 +1,10 @@
 // The line under the swatch, which says what has happened or what can be done next.
-import ./hands { Thing }
 import ./ladder
 import ./needle
 import ./repair
 import ./scene { Scene }
 import ./swatch { Swatch }
+import ./things { Thing }
 
 // `aim` is what the pointer or the keyboard is on.
 pub fn caption(scene: Scene, aim: Thing?) -> Text {

@@ -1,13 +1,13 @@
 // What the pointers are doing. A mouse is one hand, and so is each finger.
 import ./cloth { Grip }
 import ./handling { Handling }
-import ./hook { hook_length }
-import ./layout { Layout, heap_radius }
+import ./layout { Layout }
 import ./loose_end { Pull }
 import ./needle
 import ./scene { Scene }
-import ./spans
 import ./stretch { firm_stretch }
+import ./tag { carries_ring }
+import ./things { Thing, thing_at }
 import ./vector { Vector }
 
 // However far a hand goes, the wool follows it no further than this.
@@ -16,36 +16,8 @@ const longest_stretch = 11.0
 // A hand that's lifted without ever going this far has tapped.
 const tap_reach = 0.6
 
-// How near the loose yarn counts as being on it. That's further in the heap's room, so that a
-// finger can find a small heap, and doesn't fall between the strands of a large one.
-const yarn_reach = 1.2
-const heap_reach = 3.0
-
-// How near the needle counts as being on it, on the bare table and where it lies over the wool.
-const bare_needle_reach = 2.0
+// How near the needle counts as being on it, where it lies over the wool.
 const needle_width = 0.8
-
-pub type Thing = stitch(Size) | loose_end | hook | needle
-
-pub fn thing_at(scene: Scene, place: Vector) -> Thing? {
-  if scene.stitch_at(place) is some(id) { return :stitch(id) }
-  hook = scene.layout.hook
-  if place.is_near_line(hook, hook + Vector { x: hook_length }, 2.0) { return :hook }
-  if is_on_loose_end(scene, place) { return :loose_end }
-  if scene.needle.is_near(place, bare_needle_reach) { :needle } else { none }
-}
-
-fn is_on_loose_end(scene: Scene, place: Vector) -> Bool {
-  (ring, heap) = (scene.loose_end.ring, scene.heap_middle())
-  is_on_tag = place.is_near_line(ring, ring + Vector { x: 4.5, y: -1.4 }, 2.2)
-  is_in_heap_room =
-    place.is_near_line(ring, heap, 2.5) or place.distance_to(heap) < heap_radius + yarn_reach
-  reach = if is_in_heap_room { heap_reach } else { yarn_reach }
-  yarn = spans.from_swatch(scene) + spans.to_heap(scene)
-  is_on_tag
-    or yarn.any(point => point.distance_to(place) < reach)
-    or scene.heap.is_near(scene.swatch.pulled_count(), place - heap, reach)
-}
 
 // `offset` is how far a stitch had already been moved when it was picked up. The needle may lie
 // over something else, and then a drag moves the needle but a tap goes through to `tapped`.
@@ -159,10 +131,9 @@ pub fn Hands.handling(self, layout: Layout) -> Handling {
   handling
 }
 
-// A hand that took the ring or its tag carries it along. The ring slides to one that took the yarn.
 fn Hand.pull(self, ring: Vector) -> Pull {
   moved = @place - @start
-  place = if @start.distance_to(ring) < 6.5 { ring + moved } else { @place }
+  place = if carries_ring(ring, @start) { ring + moved } else { @place }
   Pull { place, distance: moved.length() }
 }
 

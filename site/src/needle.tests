@@ -3,7 +3,7 @@ import test_tabs { BrowserTab, TestColor, css, wait }
 import ./commands { Command }
 import ./design { Seed }
 import ./handling { Handling }
-import ./hands { Hands, thing_at }
+import ./hands { Hands }
 import ./helpers { choose, lay_out, place_of, press, tap }
 import ./page_helpers {
   caption_on, chart_pixel, color_at, counts_on, finger_down, finger_move, is_on_chart_at, on_needle,
@@ -11,6 +11,7 @@ import ./page_helpers {
 }
 import ./scene { Scene }
 import ./swatch { State }
+import ./things { thing_at }
 
 test "the needle finds a crossing from its middle, and from each of its stitches" (seed: Seed) {
   scene = Scene(seed)

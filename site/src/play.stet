@@ -2,9 +2,10 @@
 import ./choices
 import ./commands { Command }
 import ./cursor { Direction }
-import ./hands { Hands, Thing, thing_at }
+import ./hands { Hands }
 import ./scene { Scene }
 import ./sound
+import ./things { Thing, thing_at }
 import ./vector { Vector }
 
 pub var scene = Scene(choices.seed, has_mistakes: choices.has_mistakes)

@@ -2,7 +2,7 @@
 import test_tabs { BrowserTab, TestColor, css, wait }
 import ./design { Seed }
 import ./handling { Handling }
-import ./hands { Hands, thing_at }
+import ./hands { Hands }
 import ./heap { piece_count }
 import ./helpers { lay_out, run_for, tap }
 import ./layout { heap_radius }
@@ -12,6 +12,7 @@ import ./page_helpers {
 }
 import ./scene { Across, Down, Scene, carry_ring_to, pull_at_once }
 import ./spans
+import ./things { thing_at }
 import ./vector { Vector }
 
 // Where the loose end's parts lie beside the swatch.

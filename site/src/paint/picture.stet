@@ -1,9 +1,9 @@
 // Paints the whole table, from the back to the front.
 import browser
 import ../design { Seed }
-import ../hands { Thing }
 import ../layout { Camera }
 import ../scene { Scene }
+import ../things { Thing }
 import ./brush { Brush }
 import ./cable_needle
 import ./crochet_hook

@@ -3,6 +3,7 @@ import browser
 import math { tau }
 import ../scene { Scene }
 import ../spans
+import ../tag { tag_angle, tag_outline, tag_word_middle }
 import ../vector { Vector }
 import ./brush { Brush }
 
@@ -44,16 +45,14 @@ fn paint_tag(brush: Brush, ring: Vector, word: Str) {
   pen = brush.pen
   brush.use_table_units()
   pen.translate(ring.x, ring.y)
-  pen.rotate(-0.3)
+  pen.rotate(tag_angle)
   for (drop, color) in [(0.25, "rgb(0 0 0 / 0.3)"), (0.0, "#c2452d")] {
     pen.begin_path()
-    for (x, y) in [(0.9, -0.4), (1.8, -1.1), (6.0, -1.1), (6.0, 1.1), (1.8, 1.1), (0.9, 0.4)] {
-      pen.line_to(x, y + drop)
-    }
+    for (x, y) in tag_outline { pen.line_to(x, y + drop) }
 
     pen.fill_style = color
     pen.fill()
   }
 
-  brush.write(word, Vector { x: 3.8 }, 1.45, "#fff4e0")
+  brush.write(word, tag_word_middle, 1.45, "#fff4e0")
 }
