@@ -1,138 +1,146 @@
 # Unravel the Fisherman’s Sweater
 
-A cable-knit swatch lies on a table, and you get to do the forbidden thing to it.
+This page lays a cable-knit swatch on a table, and lets you do the forbidden thing to it. You can stretch it, drop a stitch and watch the ladder follow the cables, or pull the loose end until it’s all a heap. Then you can put it right, which is good practice for real knitting.
 
-- **Stretch** it by dragging, with a mouse or several fingers.
-- **Drop** any stitch with a tap. A ladder runs down to it, following the twists. Stretch the ladder and it runs further. A drop that you didn’t mean can be cancelled.
-- **Mend** it by dragging the hook to the ladder’s foot and drawing it up. Or tap a rung, and the hook does it for you.
-- **Pull** the red tag, or the loose yarn itself. The further you pull, the faster the stitches pop into a heap. You can knit it all back.
-- **Cross** a cable again if it doesn’t match the chart. Choose it with the purple needle, drop it, cross it and mend it.
+## Try it
 
-Each of those has a button and a key, and the arrow keys move a cursor over the stitches. A swatch’s number is in the address, as in `/?swatch=8`, and always gives the same cables. The 9,999 numbers share 120 designs.
-
-It’s written in Stet, whose pages are experimental. It has been tried only in Chromium, and needs Node 22.15 or later to build.
+The page is written in Stet, whose pages are experimental. It needs Node 22.15 or later to build.
 
     stet run --watch                   # serves it at http://127.0.0.1:8080
     stet prove --thorough              # proves the rules
     stet test --thorough --scripts     # tests the rest, partly in Chromium
     stet release                       # writes the site to site/dist
 
-## Taps and fingers
+Open http://127.0.0.1:8080/?swatch=6, and let each of these steps finish. For the click, point down the second line of stitches from the left until the caption says “A purl in row 24.”
 
-- **A finger that’s down at any moment while another drags something is holding,** and lifting it does nothing. A lone finger taps, and so do several of which none drags. One that’s itself dragging the needle still lets it go on a crossing.
-- **A touch on bare table pulls nothing.** It has to start within three stitch widths of the tag, the ring or the loose yarn that’s drawn just then.
-- **For half a second after a drop is made, a tap on one of its own rungs does nothing,** by pointer or cursor, even if another drop has been made since. After that it calls the hook. “Mend ladders” and dragging the hook work at any time.
-- **A tap on a knitted stitch that has nothing to drop changes nothing.** That’s the cast-on under a whole ladder, or a stitch that a running ladder is already going to take.
+| Step | Knitted | Loose in ladders | Loose on the table | Stitches undone |
+|-|-|-|-|-|
+| Open the page. | 28,904 mm | 0 mm | 200 mm | 0 |
+| Click that purl, and a ladder runs down to it. | 28,670 mm | 234 mm | 200 mm | 9 |
+| Press “Stretch it”, and the ladder runs on. | 28,072 mm | 832 mm | 200 mm | 32 |
+| Press “Mend ladders”. | 28,904 mm | 0 mm | 200 mm | 32 |
 
-## Finding and fixing a mis-crossed cable
+To fix a cable, turn on “Knit it with mistakes”. Press “Show me one”, “Drop this cable” and “Cross it again”, three times over, and then “Mend ladders”. The page celebrates with “176 stitches undone. Fewest possible: 176.”
 
-- **Mistakes.** “Knit it with mistakes” starts the swatch afresh with three crossings wrong, as in `/?swatch=6&mistakes=on`. They’re knits over knits in three different rows, a number always gives the same three, and only their twist marks them.
-- **The chart** shows the design and never the mistakes. It marks the stitch under the pointer or the cursor.
-- **The cable needle** chooses a crossing, which changes no stitch. “Drop this cable” ladders its knitted stitches. “Cross it again” swaps which group is in front, once none of its stitches is knitted and at least one is a rung.
-- **Ripping back** is the other cure. A crossing that’s pulled right out comes back as charted, and one that’s partly pulled out keeps its twist.
-- **A stitch counts as undone** each time that it goes from knitted to dropped or pulled. Only cancelling a drop takes any off.
-- **It’s finished** when the switch is on, no crossing is wrong and every stitch is knitted.
+## The words
 
-The keys are C to choose the crossing at the cursor, W for “Show me one”, L to drop it, X to cross it again and B to put the needle back.
+- A **swatch** is a small piece of knitting. Each **stitch** is a loop of yarn through a loop in the row below. A **knit** shows a V, and a **purl** shows a bump.
+- The **cast-on** is the bottom row, which is row 0.
+- A **wale** is a line of linked stitches, from the cast-on to the top, wherever the cables take it.
+- A **crossing** is where two groups of stitches swap places, and its **twist** is which group is in front. The left group starts on the left, so with that in front it leans right.
+- A **cable** is a whole plait of crossings, though the button “Drop this cable” means one crossing. The **chart** is the printed design.
+- A **dropped** stitch has slipped out and left a straight **rung**. A **ladder** is the rungs in one wale, and its **foot** is the lowest.
+- The **loose end** runs from the last stitch, through a ring with a red tag, to the heap. To **rip back** is to pull it.
+- The **tally** shows where the yarn is, and the **count** is “Stitches undone”.
 
-## Cancelling a drop
+## The keys
 
-- **A drop** is a tap on a knitted stitch, or a press of “Drop a stitch” or “Drop this cable”. One that has no stitch to drop doesn’t count, and does nothing.
-- **“Cancel last drop”,** or Z, stops the latest drop’s ladders, knits its stitches again at once and takes them off the count. Earlier rungs, the needle and any work elsewhere stay as they are. A stretch carries on, and may still run other ladders.
-- **It goes back one drop only,** and it’s too late once the hook has mended any of that drop’s stitches.
-- **A drop can’t be cancelled while a crossing that it helped to free has another twist.** Cancelling mustn’t change a twist (rule 6), and keeping the new one would fix a mistake for less than the fewest possible. Crossing it back lets the drop be cancelled again.
-- **Nor while a stretch has run its ladder further.** A stretch isn’t a drop, so its rungs stay, and the drop’s stitches have no loop to go through (rule 1).
-- **Rungs that have been pulled out stay out, and stay counted.** The rest come back, with any that have been knitted back as rungs. Other rungs that “Knit it back” laid over the ladder are left for the hook, and a stretch runs them as it would an earlier ladder.
-- **A stitch that a running ladder is already going to take belongs to that ladder.** So a double tap is one drop, and cancelling a tap lower down lets the earlier ladder finish.
-- Cancelling doesn’t send the hook back to a ladder that the drop called it off.
-- **On an upright phone or tablet,** the table stays on the screen while the chart and the buttons scroll under it. A window under 320 pixels high has no room for that, and scrolls as a whole.
+| Key | What it does | Key | What it does |
+|-|-|-|-|
+| S | Stretch it | C | Choose the crossing at the cursor |
+| D | Drop a stitch | W | Show me one |
+| Z | Cancel last drop | L | Drop this cable |
+| M | Mend ladders, or stop | X | Cross it again |
+| P | Pull a stitch | B | Put needle back |
+| R | Pull a row | Arrows | Move the cursor over the stitches |
+| U | Unravel it all, or stop | Enter or Space | Tap the stitch at the cursor |
+| K | Knit it back, or stop | | |
 
-## The rules, and what’s proved
+The arrows, Enter and Space need the focus to be on the swatch.
 
-A stitch’s *column* here is the line of loops that it’s linked to, wherever the cables take it. A *frame* is one step of the animation.
+## The rules
 
-Only `swatch.stet` can change a stitch or a twist, and it’s proved that the swatch always has the links and the yarn that its chart gave it. So the first three rules hold whatever the hands, buttons and keys do.
+A rule that begins with **Proved** holds for every input. The others aren’t proved, and rest on the tests.
 
-1. **A stitch comes undone only when no other loop passes through it.** That’s proved. A stitch can drop exactly when it’s knitted, isn’t in the cast-on and has no loop through it. Pulling always takes the last stitch or rung on the yarn. Neither changes any other stitch.
-2. **A ladder follows the actual links.** It’s proved that each stitch goes through the loop that the chart names, crossings included, and that a ladder goes down those links one stitch at a time. Making a chart from a number is only tested.
-3. **Knitted and loose yarn add up to the same whole number of millimetres.** That’s proved, and so is that each figure in the tally is the yarn that’s really there, with the 200 mm tail on the table.
-4. **A ladder can be mended.** It’s proved that the hook can always start at a ladder’s lowest rung, and changes only the ladder that it’s in. “Mend ladders” sends it to every ladder. Left to itself, it mends only those that it was sent to, and forgets none. Mending a stitch that was just dropped restores all but the count.
-5. **Nothing comes undone by itself.** It’s proved that:
-   - A tap sets only that stitch and those above it in its column to drop. On a knitted stitch that has nothing to drop, it changes nothing at all.
-   - While one finger drags something, every other is holding, and lifting one that’s holding neither drops nor pulls. That a finger stays holding until it’s lifted is only tested.
-   - A frame drops only stitches that were set to drop, unless the wool is being stretched. That takes “Stretch it”, or a drag of over 1.5 stitches.
-   - A stretch starts no ladder in a sound column, unless one was already set to run there.
-   - With no hand on the loose end, no more is pulled out than was asked for.
-6. **A twist changes only while none of its stitches is knitted, and only by “Cross it again” or by being pulled right out.** That’s proved. Crossing again changes just the chosen crossing, and works exactly when none of its stitches is knitted and one is a rung. A crossing that’s pulled right out comes back as charted.
-7. **Mistakes and recrossing change nothing but which group is in front.** That’s proved. That the right group is painted on top is only tested.
-8. **The counts are true.** It’s proved that:
-   - “Stitches undone” starts at 0, gains 1 for each knitted stitch that’s dropped or pulled, and loses 1 for each that a cancel knits again.
-   - The stitches that “must drop” are the knitted ones in a crossing or above it in its columns. It can’t be freed with fewer, and “Drop this cable” sets just those to drop.
-   - “Show me one” finds the highest wrong crossing, and then the leftmost.
-   - A swatch is finished just when it was knitted with mistakes, none is left and every stitch is knitted.
-9. **Mistakes are knits over knits, in different rows.** That’s proved, and so is that there are at most three. That there are just three, and always the same, is tested for all 9,999 numbers.
-10. **A drop that’s cancelled straight away leaves every stitch, the tally and both counts as they were.** That’s proved when the drop is all that happens: nothing else is under way when it’s made, and nothing else is done before the cancel but tapping knitted stitches that have nothing to drop. It doesn’t matter how far its ladders have run, and they all stop. With an earlier ladder still running, it’s only tested. While the wool is being stretched or knitted back, it may not hold.
-11. **Cancelling never undoes a stitch, and never takes more off the count than that drop put on.** That’s proved of the moment of cancelling, whatever went before. It knits just the rungs that were recorded as the drop’s, and leaves the other stitches, the twists and the needle alone. There’s nothing to cancel on a fresh swatch or just after a cancel. Recording the right rungs is only tested.
-12. **The stitches that a cancel knits stay knitted, unless they’re dropped anew or pulled out, or a stretch runs an earlier ladder down to them.** It’s proved that a cancel leaves no ladder running in a column where it has knitted a stitch, whatever went before. So by rule 5, no frame drops one, unless the wool is stretched while that column has other rungs.
+### Stitches and yarn
 
-The proofs stop here:
+Only `swatch.stet` can change a stitch or a twist, so these hold whatever the hands, buttons and keys do.
 
-- They say what a frame may do, and not that it does anything. That ladders, the hook and the pulling really finish is only tested.
-- They don’t rule out a panic, though a frame is proved never to hang.
-- They don’t say how far a stretch runs a ladder. While the wool is being stretched anywhere, they allow every ladder to run to the cast-on.
-- They start from a stitch, a hand’s place on the table or a number of stitches to pull, and end at the swatch. Turning taps, buttons and keys into those is only tested, but for rule 5’s holding fingers, and so is all the drawing.
+- **Proved:** A stitch comes undone only when no other loop passes through it. It can drop exactly when it’s knitted, isn’t in the cast-on and has no loop through it. Pulling always takes the last stitch or rung on the yarn. Neither changes any other stitch.
+- **Proved:** The swatch keeps the links and the yarn that its chart gave it. Each stitch goes through the loop that the chart names, and a ladder goes down those links one stitch at a time.
+- **Proved:** Knitted and loose yarn always add up to the same whole number of millimetres. Each figure in the tally is the yarn that’s really there, with a 200 mm tail on the table, so a stretch changes none.
+- **Proved:** The count starts at 0, gains 1 for each knitted stitch that’s dropped or pulled, and loses 1 only for each that a cancel knits again.
 
-Two things are checked each time that a chart is knitted, and tested for all 120 designs: that its crossings fit above the cast-on and don’t overlap, and that no loop is knitted into twice.
+### Dropping
 
-## What’s only tested
+- A **drop** is a tap on a knitted stitch, or a press of “Drop a stitch” or “Drop this cable”. The yarn is never cut, so the wale drops from the top down to that stitch, or to just above the cast-on.
+- **Proved:** A tap sets only that stitch and those above it in its wale to drop. Unless the wool is being stretched, nothing drops that wasn’t set to.
+- **Proved:** A tap on a knitted stitch with nothing to drop changes nothing at all. That’s the cast-on under a whole ladder, or a stitch that a running ladder is already going to take. A button with nothing to drop makes no drop either.
+- For half a second after a drop, a tap on one of its own rungs does nothing, by pointer or cursor, even if another drop came in between. So a double tap is one drop.
 
-- **The frame rate doesn’t change what happens.** The table moves in ticks of 1/300 s. Random sessions give the same changes and the same table at 60 frames a second as at uneven rates from 10 to 400, and one page test runs at 10, 60 and 120. The other page tests run at 10. A hand is seen once a frame, and below 10 frames a second time slows down.
-- That each of the 9,999 numbers keeps its cables, and how much yarn each kind of stitch takes.
-- **A touch on bare table never pulls a stitch.** That’s tried all over the table, with heaps of every size, in both layouts.
-- That a still finger taps just when no other has dragged, however three of them come and go.
-- Which rungs are a drop’s own, and when its half second ends.
-- Which stitch a tap lands on, that all the loose yarn can be taken hold of, what each button asks for, and the pace of ladders, the hook and the pulling.
-- That a chosen stitch’s ladder runs all the way down to it, and that the hook works it all the way back.
-- Which stretches make a ladder run, and that a squeeze or a small tug on the far side doesn’t, even with a whole cable laddered. The tug is also tried while ladders run, the hook works and rows are pulled.
-- That “fewest possible” can be reached, and that random ways of fixing the mistakes never beat it. It counts the stitches that must drop to free all three, each once.
-- When the hook, a stretch, pulling or a new twist makes it too late to cancel.
-- That the whole table shows while each button is pressed, in four upright windows from 320 by 568 to 820 by 1,100, and that the focus doesn’t go under it.
-- Which crossing the needle, the cursor or a tap on the chart chooses, and what the chart shows.
-- That the swatch and the chart are both on the first screen, in nine windows from 320 by 568 and 568 by 320 up. In a smaller one, as at 400% zoom, the chart has to be scrolled to.
-- That the springs stay stable and come to rest, and that the heap stays in its room.
-- That after random sessions of three fingers and the buttons at once, knitting back and mending restores the swatch, with the twists and the count that a plain model gives.
-- What the page shows. Page tests read back the figures, the bar, the captions and chosen pixels, and compare them with answers worked out by hand.
+### Stretching
 
-Nobody has listened to the sounds. The tests check only that a fake speaker is woken and given them just when the switch is on. The drawn yarn isn’t to scale: a stretch doesn’t change any length in the tally. Without a GPU, a large window paints about 15 frames a second while things move. Nothing is painted while the table is still.
+- Dragging the swatch stretches it. Holding S down, or pressing “Stretch it” again, keeps it wide for longer.
+- **Proved:** Only “Stretch it” or a drag of over 1.5 stitches can run a ladder further. Neither starts one in a sound wale, unless one was already set to run there.
+- A stretch runs a ladder only if it adds to the strain that the foot would have with no hand on the wool. A wide ladder’s own strain, a squeeze and a small tug on the far side aren’t enough.
 
-## Where the brief was silent
+### Mending
 
-- A stitch in the middle is held by the one above it, and rule 1 forbids undoing it first. So freeing it drops its column from the top down to it, as a knitter would. The yarn is never cut.
-- A ladder stops above the cast-on, which only pulling can undo.
-- A stretch runs a ladder only if it adds to the strain that the ladder’s foot would have with no hand on the wool. A wide ladder strains its own foot, and that alone isn’t enough.
-- Knitting back over a ladder adds a rung, since there’s no loop to knit into.
-- The hook stops a ladder that’s still running. Dropping a stitch lower down calls the hook off.
-- Holding S down, or pressing “Stretch it” again, keeps the swatch wide for longer.
-
-The owner has settled these:
-
-- A reload, Back or another number forgets the damage and the repairs. Only the wool’s colour and the sound switch are kept.
+- You can drag the hook to a ladder’s foot and draw it up, or press “Mend ladders”, at any time. A tap on a rung sends the hook to that ladder.
+- **Proved:** The hook can always start at a ladder’s foot, and changes only the ladder that it’s in. “Mend ladders” sends it to every ladder. Left to itself, it mends only those that it was sent to, and forgets none. Mending a stitch that was just dropped restores all but the count.
+- The hook stops a ladder that’s still running. Dropping a stitch lower down calls the hook off, and cancelling that drop doesn’t send it back.
 - The hook can’t be caught while it mends by itself. A tap on it goes through to the stitch underneath.
-- Any move of the loose end pulls it, even toward the swatch.
-- “New swatch” always changes the number, but may repeat a design.
-- A crossing’s left group is the one that starts on the left, so with that in front it leans right.
-- The needle lies just below its crossing. A drag there moves it, and a tap goes through to the stitch. Letting it go away from any crossing puts it back.
-- A tap on the chart chooses the nearest crossing within about a row and a half. C chooses one only with the cursor on one of its own stitches.
-- Pointing at the chart also points at that stitch on the swatch.
-- A crossing that’s pulled right out can still be chosen on the chart, but can’t be crossed again.
+
+### Pulling and knitting back
+
+- Any move of the loose end pulls it, even toward the swatch. The further you go, the faster the stitches pop. Only pulling undoes the cast-on.
+- A touch pulls only if it starts within three stitch widths of the tag, the ring or the loose yarn that’s drawn just then. All of that yarn can be taken hold of.
+- **Proved:** With no hand on the loose end, no more is pulled out than was asked for.
+- “Knit it back” returns the pulled stitches. Over a ladder there’s no loop to knit into, so it adds a rung.
+
+### Cancelling a drop
+
+- “Cancel last drop” stops the latest drop’s ladders, knits its stitches again at once and takes them off the count. It goes back one drop only. An earlier ladder runs on to its own end, and a stretch carries on and may run other ladders.
+- Rungs that have been pulled out stay out, and stay counted, unless they’ve been knitted back as rungs. Other rungs that “Knit it back” laid over the ladder are left for the hook, and count as an earlier ladder.
+- A drop can’t be cancelled once the hook has mended any of its stitches, or while a stretch has run its ladder further and left it no loop to go through.
+- A drop can’t be cancelled while a crossing that it helped to free has another twist, since that would fix a mistake for nothing. Crossing it back allows the cancel again.
+- **Proved:** Cancelling never undoes a stitch, and never takes more off the count than the drop put on. It knits just the rungs that were recorded as the drop’s, and leaves the other stitches, the twists and the needle alone. There’s nothing to cancel on a fresh swatch or just after a cancel. Recording the right rungs is only tested.
+- **Proved:** A cancel leaves nothing running in a wale where it has knitted. So those stitches stay knitted unless they’re dropped anew, pulled out, or reached by an earlier ladder that a stretch runs.
+- **Proved:** If the drop is all that has happened, cancelling stops all its ladders and leaves every stitch, twist and figure as it was, however far they’ve run. That needs nothing else under way when it’s made, and nothing since but taps with nothing to drop. With an earlier ladder still running it’s only tested, and during a stretch or “Knit it back” it may not hold.
+
+### Fixing a crossing
+
+- “Knit it with mistakes” starts the swatch afresh with three crossings wrong, as in `/?swatch=6&mistakes=on`. A number always gives the same three. Turning it off starts afresh too.
+- **Proved:** There are at most three mistakes, and they’re knits over knits in different rows. Mistakes and crossing again change nothing but the twist.
+- The chart shows the design and never the mistakes. It marks the stitch under the pointer or the cursor, and pointing at the chart also points at that stitch on the swatch.
+- The purple needle chooses a crossing, which changes no stitch, and lies just below it. A drag there moves the needle, and a tap goes through to the stitch. Letting it go away from any crossing puts it back.
+- A tap on the chart chooses the nearest crossing within about a row and a half, even one that’s pulled right out. C chooses one only with the cursor on one of its own stitches.
+- **Proved:** “Show me one” finds the highest wrong crossing, and then the leftmost.
+- **Proved:** The stitches that “must drop” are the knitted ones in a crossing or above it in its wales. It can’t be freed with fewer, and “Drop this cable” sets just those to drop.
+- **Proved:** A twist changes in only two ways. “Cross it again” swaps just the chosen crossing’s, and works exactly when none of its stitches is knitted and one is a rung. And a crossing that’s pulled right out comes back as charted, though one that’s partly pulled out keeps its twist.
 - While the chosen crossing can be crossed again, it shows a band for each group, since rungs hardly show a twist.
-- Turning the mistakes off starts afresh too.
-- The celebration shows whenever the swatch is finished. More play hides it, and mending brings it back with the higher count.
+- **Proved:** A swatch is finished just when it was knitted with mistakes, none is left and every stitch is knitted.
+- The celebration shows whenever the swatch is finished. More play hides it, and mending brings it back with the higher count. Its “fewest possible” counts the stitches that must drop to free all three mistakes, each once.
+
+### Several fingers
+
+- A finger that’s down at any moment while another drags something is **steadying** the swatch, until it’s lifted. A lone finger taps, and so do several of which none drags.
+- **Proved:** While one finger drags, every other is steadying. Lifting one of those does nothing, except that one that’s itself dragging the needle still lets it go on a crossing.
+
+### The page
+
+- A swatch’s number is in the address, as in `/?swatch=8`, and always gives the same cables. The 9,999 numbers share 120 designs, so “New swatch” always changes the number but may repeat a design.
+- A reload, Back or another number forgets the damage and the repairs. Only the wool’s colour and the sound switch are kept.
+- The swatch and the chart are both on the first screen, from 320 by 568 and 568 by 320 up. In a smaller window, as at 400% zoom, you scroll to the chart.
+- On an upright phone or tablet, the chart and the buttons scroll under the table, and the focus never goes under it. A window under 320 pixels high scrolls as a whole.
+- The frame rate doesn’t change what happens, since the table moves in ticks of 1/300 s. A hand is seen once a frame, and below 10 frames a second time slows down. Nothing is painted while the table is still.
+
+## What is only tested
+
+The proofs start from a stitch, a hand’s place or a number of stitches to pull, and end at the swatch. They say what may happen, and not that it does. They don’t rule out a panic, though a frame is proved never to hang. While the wool is stretched anywhere, they allow every ladder to run to the cast-on. So the tests cover the rest:
+
+- They check what each tap, button and key asks for, how far a stretch runs a ladder, and that ladders, the hook and the pulling keep their pace and finish.
+- They check the cables and the mistakes of all 9,999 numbers, and each kind of stitch’s yarn. That crossings fit above the cast-on without overlapping, and that no loop is knitted into twice, is also checked whenever a chart is knitted.
+- They compare random sessions of three fingers and the buttons with a plain model, and then put the swatch right. Sessions have to go the same way at 10 to 400 frames a second.
+- They reach the “fewest possible”, and never beat it with random repairs.
+- They touch the table all over, with heaps of every size, and check that the springs come to rest and the heap stays in its room.
+- They read back the figures, the bar, the captions, the chart and chosen pixels, and compare them with answers worked out by hand. Nothing about the drawing is proved.
+
+The page has been tried only in Chromium. Nobody has listened to the sounds, which are tested only with a fake speaker.
 
 ## Known limits
 
-The owner has chosen to leave these, which [REVIEWS.md](REVIEWS.md) describes:
-
+- The wool shifts as a ladder opens, so the second tap of a double tap near a stitch’s edge can land on a neighbour, and drop that.
 - A drop can’t be cancelled once its crossing has been ripped back and has come back with another twist.
 - The page doesn’t say why a stretch or a new twist has disabled “Cancel last drop”, and its caption invites a stretch.
 - A tap that’s cancelled while “Knit it back” runs can still leave rungs for the hook.
@@ -142,20 +150,23 @@ The owner has chosen to leave these, which [REVIEWS.md](REVIEWS.md) describes:
 - On an upright phone, “New swatch” and “Knit it with mistakes” scroll the page back to the top.
 - With large text on a phone, the count and some buttons run off the side, and the caption covers the hook and the needle.
 - A dark high-contrast theme hides the chart’s row numbers and the wools’ colours.
-
-The wool also shifts as a ladder opens. So the second tap of a double tap near a stitch’s edge can land on a neighbour, and drop that.
+- The drawn yarn isn’t to scale.
+- Without a GPU, a large window paints about 15 frames a second while things move.
 
 ## The code
 
-It’s all in `site/src`. `proofs/found` has the prover’s saved searches.
+It’s all in `site/src`, and `proofs/found` has the prover’s saved searches.
 
-| | |
+| For | Read |
 |-|-|
-| The rules | `fabric` (links), `swatch` (undoing and twists), `ladder`, `repair` |
-| The cables | `chart`, `motifs`, `design`, `mistakes` |
-| The table, with no browser in it | `scene`, which has `shape`, `cloth`, `runs`, `last_drop`, `fresh_drops`, `hook`, `needle`, `loose_end`, `heap` and `layout`. `hands`, `commands` and `cursor` act on it, and `caption` and `spans` describe it |
-| Painting | `paint/`, starting from `picture` |
-| The printed chart | `grid` says where things go, and `chart_sheet` draws them |
-| The page | `play` and `choices` have the state. `app`, `stage`, `actions`, `workbench`, `finish`, `tally`, `pattern`, `keys`, `sound` and `speaker` are the rest |
+| The knitting | `fabric` (links), `swatch` (undoing and twists), `ladder`, `repair` |
+| The designs | `chart`, `motifs`, `design`, `mistakes` |
+| The table, with no browser in it | `Scene.tick` in `scene`, which leads to each of its parts. `scene_specs` has the words of its claims |
+| A drop | `drop`, `drops`, `runs` |
+| What acts on the table | `hands`, `things`, `tag`, `commands`, `cursor` |
+| The pictures | `paint/picture` for the table, and `grid` and `chart_sheet` for the chart |
+| The page | `app` for the views, and `play` and `choices` for the state |
 
-It uses Stet’s look, icons, dialog and shortcuts. It leaves out extra/gestures, which merges the pointers into one pan or pinch, where each finger here holds a thing of its own. It leaves out extra/zoomable too, since a drag has to stretch the swatch and not move the view, and the chart has to show whole beside it. The celebration isn’t a dialog, which would stop the play, or a toast, since it lasts just as long as the swatch is finished. The chart isn’t in extra/panes, since the window’s shape decides where it goes.
+Tests are filed by subject, as in `dropping.tests` or `cancelling.tests`, with a rule’s page tests beside its others. They share `helpers.tests` and `page_helpers.tests`.
+
+The page uses Stet’s look, icons, dialog and shortcuts. It leaves out extra/gestures, since each finger here has a thing of its own, and extra/zoomable, since a drag has to stretch the swatch and the chart has to show whole. The celebration isn’t a dialog, which would stop the play, or a toast, since it lasts as long as the swatch is finished. The chart isn’t in extra/panes, since the window’s shape decides where it goes.

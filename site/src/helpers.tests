@@ -1,5 +1,5 @@
 // What the tests share when they play on a table with no page round it. As in the code, rows and
-// columns both count from 0, so a test's column 1 is the README's column 2.
+// columns both count from 0.
 import ./change { Change }
 import ./commands { Command }
 import ./fabric { CrossedStitches, Fabric, Stitch }
