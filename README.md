@@ -58,19 +58,19 @@ Only `swatch.stet` can change a stitch or a twist, so these hold whatever the ha
 
 - **Proved:** A stitch comes undone only when no other loop passes through it. It can drop exactly when it’s knitted, isn’t in the cast-on and has no loop through it. Pulling always takes the last stitch or rung on the yarn. Neither changes any other stitch.
 - **Proved:** The swatch keeps the links and the yarn that its chart gave it. Each stitch goes through the loop that the chart names, and a ladder goes down those links one stitch at a time.
-- **Proved:** Knitted and loose yarn always add up to the same whole number of millimetres. Each figure in the tally is the yarn that’s really there, with a 200 mm tail on the table, so a stretch changes none.
+- **Proved:** Knitted and loose yarn always add up to the same whole number of millimetres. Each figure in the tally is the yarn that’s really there, with a 200 mm tail on the table.
 - **Proved:** The count starts at 0, gains 1 for each knitted stitch that’s dropped or pulled, and loses 1 only for each that a cancel knits again.
 
 ### Dropping
 
-- A **drop** is a tap on a knitted stitch, or a press of “Drop a stitch” or “Drop this cable”. The yarn is never cut, so the wale drops from the top down to that stitch, or to just above the cast-on.
+- A **drop** is a tap on a knitted stitch, or a press of “Drop a stitch” or “Drop this cable”. One with no stitch to drop doesn’t count, and does nothing. The yarn is never cut, so the wale drops from the top down to that stitch, or to just above the cast-on.
 - **Proved:** A tap sets only that stitch and those above it in its wale to drop. Unless the wool is being stretched, nothing drops that wasn’t set to.
-- **Proved:** A tap on a knitted stitch with nothing to drop changes nothing at all. That’s the cast-on under a whole ladder, or a stitch that a running ladder is already going to take. A button with nothing to drop makes no drop either.
+- **Proved:** A tap on a knitted stitch with nothing to drop changes nothing at all. That’s the cast-on under a whole ladder, or a stitch that a running ladder is already going to take, which belongs to that ladder.
 - For half a second after a drop, a tap on one of its own rungs does nothing, by pointer or cursor, even if another drop came in between. So a double tap is one drop.
 
 ### Stretching
 
-- Dragging the swatch stretches it. Holding S down, or pressing “Stretch it” again, keeps it wide for longer.
+- Dragging the swatch stretches it, with a mouse or several fingers. Holding S down, or pressing “Stretch it” again, keeps it wide for longer.
 - **Proved:** Only “Stretch it” or a drag of over 1.5 stitches can run a ladder further. Neither starts one in a sound wale, unless one was already set to run there.
 - A stretch runs a ladder only if it adds to the strain that the foot would have with no hand on the wool. A wide ladder’s own strain, a squeeze and a small tug on the far side aren’t enough.
 
@@ -90,7 +90,7 @@ Only `swatch.stet` can change a stitch or a twist, so these hold whatever the ha
 
 ### Cancelling a drop
 
-- “Cancel last drop” stops the latest drop’s ladders, knits its stitches again at once and takes them off the count. It goes back one drop only. An earlier ladder runs on to its own end, and a stretch carries on and may run other ladders.
+- “Cancel last drop” stops the latest drop’s ladders, knits its stitches again at once and takes them off the count. It goes back one drop only. Other work carries on, so an earlier ladder runs to its own end, and a stretch may still run other ladders.
 - Rungs that have been pulled out stay out, and stay counted, unless they’ve been knitted back as rungs. Other rungs that “Knit it back” laid over the ladder are left for the hook, and count as an earlier ladder.
 - A drop can’t be cancelled once the hook has mended any of its stitches, or while a stretch has run its ladder further and left it no loop to go through.
 - A drop can’t be cancelled while a crossing that it helped to free has another twist, since that would fix a mistake for nothing. Crossing it back allows the cancel again.
@@ -115,14 +115,15 @@ Only `swatch.stet` can change a stitch or a twist, so these hold whatever the ha
 ### Several fingers
 
 - A finger that’s down at any moment while another drags something is **steadying** the swatch, until it’s lifted. A lone finger taps, and so do several of which none drags.
-- **Proved:** While one finger drags, every other is steadying. Lifting one of those does nothing, except that one that’s itself dragging the needle still lets it go on a crossing.
+- **Proved:** While one finger drags, every other is steadying. Lifting one of those does nothing, unless it’s itself dragging the needle.
+- A finger that drags the needle still lets it go on a crossing, whatever the others do.
 
 ### The page
 
 - A swatch’s number is in the address, as in `/?swatch=8`, and always gives the same cables. The 9,999 numbers share 120 designs, so “New swatch” always changes the number but may repeat a design.
 - A reload, Back or another number forgets the damage and the repairs. Only the wool’s colour and the sound switch are kept.
 - The swatch and the chart are both on the first screen, from 320 by 568 and 568 by 320 up. In a smaller window, as at 400% zoom, you scroll to the chart.
-- On an upright phone or tablet, the chart and the buttons scroll under the table, and the focus never goes under it. A window under 320 pixels high scrolls as a whole.
+- On an upright phone or tablet, the table stays on the screen while the chart and the buttons scroll under it, and the focus stays in view. A window under 320 pixels high scrolls as a whole.
 - The frame rate doesn’t change what happens, since the table moves in ticks of 1/300 s. A hand is seen once a frame, and below 10 frames a second time slows down. Nothing is painted while the table is still.
 
 ## What is only tested
@@ -150,7 +151,7 @@ The page has been tried only in Chromium. Nobody has listened to the sounds, whi
 - On an upright phone, “New swatch” and “Knit it with mistakes” scroll the page back to the top.
 - With large text on a phone, the count and some buttons run off the side, and the caption covers the hook and the needle.
 - A dark high-contrast theme hides the chart’s row numbers and the wools’ colours.
-- The drawn yarn isn’t to scale.
+- The drawn yarn isn’t to scale, so stretching a stitch adds no length to the tally.
 - Without a GPU, a large window paints about 15 frames a second while things move.
 
 ## The code
