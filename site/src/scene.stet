@@ -140,6 +140,8 @@ fn Scene.tick(edit self, handling: Handling) -> List<Change> {
     @runs.give_way(@swatch, @cloth, unheld)
   }
 
+  prove starts_no_ladder(old self, self)  // This step keeps the proof quick.
+
   // Stitches come and go.
   changes = @work_ladders(handling) + @work_loose_end(handling)
   @drops.tick()
